@@ -1,0 +1,16 @@
+# Notes
+
+## Open questions
+SPEC.md leaves these open. Each has the answer that the code gives today.
+
+- **Is there a wire format that the terminals already speak?** None is given, so this package defines one.
+- **Does the host know what's in a cell that's being typed in, or where the typist left the cursor?** Taken as no. A stream depends on neither, so it counts its moves from the top left corner. That costs a jump, even when nothing has changed.
+- **What if the new screen changes a cell that's being typed in?** The typist wins. The cell is left alone, and is the one exception to "exactly the new characters".
+
+## Rules that must always hold
+1. The terminal ends up showing exactly the new characters and attributes, with the cursor where I asked.
+2. Nothing that a student is typing is touched, not even by writing the same character over it.
+3. Whatever a student has typed, the rest of the screen comes out right.
+4. An update never takes more bytes than clearing the screen and repainting it, leaving out the cells that are being typed in.
+5. No bytes from the line can crash or hang the terminal. A stream that it refuses changes nothing.
+6. A screen is coded in well under a millisecond.

@@ -1,0 +1,3 @@
+// Finds a short stream of orders that turns one text terminal screen into the next.
+
+pub module
