@@ -1,0 +1,90 @@
+// What a terminal shows: a grid of characters, a grid of attributes, and a cursor.
+
+// The character of a blank cell.
+pub const space: u8 = ' '
+
+// A number of rows or columns. A screen needs at least one cell, for its cursor.
+pub type Extent = Size where it >= 1
+
+// Rows and columns count from 0, at the top left corner.
+pub data Position { row: Int, column: Int }
+
+// Both grids are stored row after row. A cell's index is its place in them.
+pub type Screen {
+  pub readonly columns: Extent,
+  pub readonly characters: List<u8>,
+  pub readonly attributes: List<u8>,
+  internal readonly cursor_index: Size,
+}
+  where attributes.size == characters.size,
+    columns <= characters.size,
+    cursor_index < characters.size
+
+pub Screen is Equal
+
+// Some cells, starting here, aren't all on the screen.
+pub data OffScreen { start: Position }
+
+OffScreen is Shown {
+  fn text(self) -> Text {
+    "the cells from row {@start.row}, column {@start.column} don't fit on the screen"
+  }
+}
+
+pub data NotAGrid {}
+
+NotAGrid is Shown {
+  fn text(self) -> Text {
+    "the grids must be the same size, and have one or more whole rows"
+  }
+}
+
+// Returns a screen of spaces with attribute 0, whose cursor is in the top left corner.
+pub fn Screen.new(rows: Extent, columns: Extent) -> Screen {
+  Screen {
+    columns,
+    characters: List.filled(rows * columns, space),
+    attributes: List.filled(rows * columns, u8(0)),
+    cursor_index: 0,
+  }
+}
+
+// Makes a screen from grids that are stored row after row. Its cursor is in the top left corner.
+pub fn Screen.from_grids(
+  columns: Extent,
+  take characters: List<u8>,
+  take attributes: List<u8>,
+) -> Screen fails NotAGrid {
+  has_whole_rows = characters.size >= columns and characters.size % columns == 0
+  if not has_whole_rows or attributes.size != characters.size { fail NotAGrid {} }
+  Screen { columns, characters, attributes, cursor_index: 0 }
+}
+
+pub fn Screen.rows(self) -> Size { @characters.size / @columns }
+
+pub fn Screen.cell_count(self) -> Size { @characters.size }
+
+pub fn Screen.cursor(self) -> Position {
+  Position { row: @cursor_index / @columns, column: @cursor_index % @columns }
+}
+
+pub fn Screen.move_cursor(edit self, row: Int, column: Int) fails OffScreen {
+  @cursor_index = @index_of(Position { row, column }, 1)
+}
+
+// Puts one byte of the text in each cell, and runs on into the next row if the text is long. The
+// cursor stays where it is. If the text doesn't fit on the screen, nothing changes.
+pub fn Screen.put(edit self, row: Int, column: Int, text: [u8], attribute: u8 = 0) fails OffScreen {
+  start = @index_of(Position { row, column }, text.size)
+  @characters[start..start + text.size].copy_from(text)
+  @attributes[start..start + text.size].fill(attribute)
+}
+
+// Returns the index of a cell, if there's room for `length` cells from there on.
+internal fn Screen.index_of(self, start: Position, length: Int) -> Size fails OffScreen {
+  is_on_screen = 0 <= start.row < @rows() and 0 <= start.column < @columns
+  if not is_on_screen { fail OffScreen { start } }
+  index = start.row * @columns + start.column
+  if length < 0 or length > @cell_count() - index { fail OffScreen { start } }
+  index
+}
