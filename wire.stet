@@ -1,0 +1,126 @@
+// The orders that a terminal obeys, and their bytes.
+//
+// An order begins with a header, which has an opcode (o) and an operand (n):
+//
+//   ooo0nnnn            for an operand from 0 to 15
+//   ooo1nnnn nnnnnnnn   for one up to 4095, high bits first
+//
+// A count is sent as one less than itself. A write is followed by its characters, and a repeat by
+// its one character.
+
+must not panic
+
+// The largest counts that a header of one byte, and of two, can hold.
+pub const max_short_count = 16
+pub const max_count = 4096
+
+pub type Count = Int where 1 <= it <= max_count
+pub type RowOffset = Int where -max_count / 2 <= it < max_count / 2
+
+type Operand = Int where 0 <= it < max_count
+
+// A write, a repeat or an erase paints cells from the cursor on, in the current attribute, and
+// leaves the cursor just after them. A copy replaces the whole row that the cursor is in, and
+// leaves the cursor at the start of the next.
+pub type Order =
+  | jump_forward(Count)
+  | jump_back(Count)
+  | write([u8])  // Has from 1 to max_count characters.
+  | repeat(Count, u8)
+  | erase(Count)  // Paints spaces.
+  | set_attribute(u8)
+  | copy_old_row(RowOffset)  // Copies the row this far down, as it was before the stream began.
+  | copy_row_above(Count)    // Copies the row this far up, as it is now.
+
+table Opcode {
+  jump_forward
+  jump_back
+  write
+  repeat
+  erase
+  set_attribute
+  copy_old_row
+  copy_row_above
+}
+
+const long_flag = 0x10
+
+// Each case has the offset in the stream of the order that was refused.
+pub type BadStream = truncated(Size) | bad_attribute(Size)
+
+BadStream is Shown {
+  fn text(self) -> Text {
+    match self {
+      :truncated(offset) => "the order at byte {offset} is incomplete"
+      :bad_attribute(offset) => "the order at byte {offset} sets an attribute above 255"
+    }
+  }
+}
+
+// Adds an order to a stream, in its shortest form.
+pub inline fn put(edit stream: List<u8>, order: Order) {
+  require if order is :write(characters) { 1 <= characters.size <= max_count }
+
+  match order {
+    :jump_forward(count) => put_header(edit stream, :jump_forward, count - 1)
+    :jump_back(count) => put_header(edit stream, :jump_back, count - 1)
+    :write(characters) => {
+      put_header(edit stream, :write, characters.size - 1)
+      stream.extend(characters)
+    }
+    :repeat(count, character) => {
+      put_header(edit stream, :repeat, count - 1)
+      stream.push(character)
+    }
+    :erase(count) => put_header(edit stream, :erase, count - 1)
+    :set_attribute(attribute) => put_header(edit stream, :set_attribute, attribute)
+    :copy_old_row(offset) => put_header(edit stream, :copy_old_row, to_zigzag(offset))
+    :copy_row_above(count) => put_header(edit stream, :copy_row_above, count - 1)
+  }
+}
+
+fn put_header(edit stream: List<u8>, opcode: Opcode, operand: Operand) {
+  if operand < max_short_count {
+    stream.push(u8(Int(opcode) * 32 + operand))
+  } else {
+    stream.push(u8(Int(opcode) * 32 + long_flag + operand / 256))
+    stream.push(u8(operand % 256))
+  }
+}
+
+// Returns the order that begins at an offset, and the offset of the next.
+pub inline fn read_order(stream: [u8], offset: Size) -> (Order, Size) fails BadStream {
+  require offset < stream.size
+  claim if succeeds { offset < result.1 <= stream.size }
+
+  header = Int(stream[offset])
+  var operand: Operand = header % 16, end: Size = offset + 1
+  if header % 32 >= long_flag {
+    low_bits = stream.get(end) else fail :truncated(offset)
+    operand = (header % 16) * 256 + low_bits
+    end += 1
+  }
+
+  count = operand + 1
+  match Opcode.all[header / 32] {
+    :jump_forward => (:jump_forward(count), end)
+    :jump_back => (:jump_back(count), end)
+    :write => (:write(stream.slice(end, end + count) else fail :truncated(offset)), end + count)
+    :repeat => (:repeat(count, stream.get(end) else fail :truncated(offset)), end + 1)
+    :erase => (:erase(count), end)
+    :set_attribute => (:set_attribute(u8.of(operand) else fail :bad_attribute(offset)), end)
+    :copy_old_row => (:copy_old_row(from_zigzag(operand)), end)
+    :copy_row_above => (:copy_row_above(count), end)
+  }
+}
+
+// The offsets 0, -1, 1, -2, 2… are sent as 0, 1, 2, 3, 4…
+fn to_zigzag(offset: RowOffset) -> Operand {
+  claim from_zigzag(result) == offset
+
+  if offset < 0 { -2 * offset - 1 } else { 2 * offset }
+}
+
+fn from_zigzag(operand: Operand) -> RowOffset {
+  if operand % 2 == 1 { -(operand + 1) / 2 } else { operand / 2 }
+}
