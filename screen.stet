@@ -14,7 +14,7 @@ pub type Screen {
   pub readonly columns: Extent,
   pub readonly characters: List<u8>,
   pub readonly attributes: List<u8>,
-  internal readonly cursor_index: Size,
+  internal cursor_index: Size,
 }
   where attributes.size == characters.size,
     columns <= characters.size,
@@ -75,9 +75,7 @@ pub fn Screen.move_cursor(edit self, row: Int, column: Int) fails OffScreen {
 // Puts one byte of the text in each cell, and runs on into the next row if the text is long. The
 // cursor stays where it is. If the text doesn't fit on the screen, nothing changes.
 pub fn Screen.put(edit self, row: Int, column: Int, text: [u8], attribute: u8 = 0) fails OffScreen {
-  start = @index_of(Position { row, column }, text.size)
-  @characters[start..start + text.size].copy_from(text)
-  @attributes[start..start + text.size].fill(attribute)
+  @write(@index_of(Position { row, column }, text.size), text, attribute)
 }
 
 // Returns the index of a cell, if there's room for `length` cells from there on.
@@ -87,4 +85,33 @@ internal fn Screen.index_of(self, start: Position, length: Int) -> Size fails Of
   index = start.row * @columns + start.column
   if length < 0 or length > @cell_count() - index { fail OffScreen { start } }
   index
+}
+
+internal fn Screen.write(edit self, start: Size, text: [u8], attribute: u8) {
+  require start + text.size <= @characters.size
+
+  @characters[start..start + text.size].copy_from(text)
+  @attributes[start..start + text.size].fill(attribute)
+}
+
+internal fn Screen.fill(edit self, start: Size, count: Size, character: u8, attribute: u8) {
+  require start + count <= @characters.size
+
+  @characters[start..start + count].fill(character)
+  @attributes[start..start + count].fill(attribute)
+}
+
+// Copies a row of another screen. `from` and `to` are the indexes of the rows' first cells.
+internal fn Screen.copy_row_of(edit self, source: Screen, from: Size, to: Size) {
+  require from + @columns <= source.characters.size, to + @columns <= @characters.size
+
+  @characters[to..to + @columns].copy_from(source.characters[from..from + @columns])
+  @attributes[to..to + @columns].copy_from(source.attributes[from..from + @columns])
+}
+
+internal fn Screen.copy_row(edit self, from: Size, to: Size) {
+  require from + @columns <= @characters.size, to + @columns <= @characters.size
+
+  @characters.copy_items(from, to, @columns)
+  @attributes.copy_items(from, to, @columns)
 }

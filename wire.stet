@@ -45,14 +45,16 @@ table Opcode {
 
 const long_flag = 0x10
 
-// Each case has the offset in the stream of the order that was refused.
-pub type BadStream = truncated(Size) | bad_attribute(Size)
+// The number is the offset in the stream of the order that was refused.
+pub type BadStream = truncated(Size) | bad_attribute(Size) | off_screen(Size) | cursor_past_end
 
 BadStream is Shown {
   fn text(self) -> Text {
     match self {
       :truncated(offset) => "the order at byte {offset} is incomplete"
       :bad_attribute(offset) => "the order at byte {offset} sets an attribute above 255"
+      :off_screen(offset) => "the order at byte {offset} reaches outside the screen"
+      :cursor_past_end => "the stream leaves the cursor past the last cell"
     }
   }
 }

@@ -1,0 +1,61 @@
+import ./helpers { screen_of, stream_of }
+import ./screen { Position }
+
+test "an empty stream only sends the cursor home" {
+  var before = screen_of(["ab", "cd"])
+  before.move_cursor(1, 1)
+  expect apply(before, []) == screen_of(["ab", "cd"])
+}
+
+test "painting uses the current attribute, and runs on into the next row" {
+  stream = stream_of([
+    :write("a".bytes),
+    :set_attribute(9),
+    :jump_forward(1),
+    :repeat(3, 'b'),
+    :erase(2),
+    :jump_back(3),
+  ])
+
+  after = apply(screen_of(["....", "...."]), stream)
+  expect after.characters == "a.bbb  .".bytes
+  expect after.attributes == [0, 0, 9, 9, 9, 9, 9, 0]
+  expect after.cursor() == Position { row: 1, column: 0 }
+}
+
+test "old rows can be swapped, with their attributes" {
+  var before = screen_of(["ab", "cd", "ef"])
+  before.put(0, 0, "a", attribute: 3)
+  after = apply(before, stream_of([:jump_forward(1), :copy_old_row(1), :copy_old_row(-1)]))
+  expect after.characters == "cdabef".bytes and after.attributes == [0, 0, 3, 0, 0, 0]
+  expect after.cursor() == Position { row: 2, column: 0 }
+}
+
+test "a row above is copied as it is now" {
+  stream = stream_of([:set_attribute(3), :write("x".bytes), :jump_forward(2), :copy_row_above(1)])
+  after = apply(screen_of(["ab", "cd", "ef"]), stream)
+  expect after.characters == "xbxbef".bytes and after.attributes == [3, 0, 3, 0, 0, 0]
+}
+
+test "an order that reaches outside the screen is refused" {
+  before = screen_of(["ab", "cd"])
+  order: wire.Order = each(
+    :jump_forward(3),
+    :jump_back(3),
+    :write("xyz".bytes),
+    :repeat(3, 'x'),
+    :erase(3),
+    :copy_old_row(1),
+    :copy_old_row(-2),
+    :copy_row_above(2),
+  )
+
+  expect apply(before, stream_of([:jump_forward(2), order])) fails :off_screen(1)
+}
+
+test "the cursor may pass the last cell, but can't copy there or stay there" {
+  before = screen_of(["ab", "cd"])
+  expect apply(before, stream_of([:erase(4), :jump_back(4)])) == Screen.new(2, 2)
+  expect apply(before, stream_of([:erase(4), :copy_row_above(1)])) fails :off_screen(1)
+  expect apply(before, stream_of([:erase(4)])) fails :cursor_past_end
+}
