@@ -2,6 +2,7 @@
 
 pub module
 
+import ./encoder
 import ./screen
 import ./terminal
 import ./wire
@@ -13,6 +14,20 @@ pub type Position = screen.Position
 pub type OffScreen = screen.OffScreen
 pub type NotAGrid = screen.NotAGrid
 pub type BadStream = wire.BadStream
+
+pub data DifferentSizes {}
+
+DifferentSizes is Shown {
+  fn text(self) -> Text {
+    "the old and new screens must have the same rows and columns"
+  }
+}
+
+// Returns the orders that turn what a terminal shows into the screen that's wanted.
+pub fn encode(before: Screen, wanted: Screen) -> List<u8> fails DifferentSizes {
+  if before.columns != wanted.columns or before.rows() != wanted.rows() { fail DifferentSizes {} }
+  encoder.encode(before, wanted)
+}
 
 // The terminal's decoder. Returns what a terminal shows once it has obeyed a whole stream.
 pub fn apply(before: Screen, stream: [u8]) -> Screen fails BadStream {

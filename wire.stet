@@ -59,6 +59,10 @@ BadStream is Shown {
   }
 }
 
+pub fn header_size(count: Int) -> Int {
+  if count <= max_short_count { 1 } else { 2 }
+}
+
 // Adds an order to a stream, in its shortest form.
 pub inline fn put(edit stream: List<u8>, order: Order) {
   require if order is :write(characters) { 1 <= characters.size <= max_count }
