@@ -1,17 +1,15 @@
 import random
-import ./helpers { random_scene }
+import ./helpers { Scene, random_scene }
 import ./model
-import ./terminal
 
-fn expect_shortest(before: Screen, wanted: Screen) {
-  stream = encode(before, wanted)
-  expect terminal.apply(before, stream) == wanted
-  expect stream.size == model.shortest_size(before, wanted)
+fn expect_shortest(scene: Scene) {
+  stream = encode(scene.before, scene.wanted, scene.typing)
+  model.expect_correct(scene, stream)
+  expect stream.size == model.shortest_size(scene)
 }
 
 test "the painter finds the shortest stream that goes from left to right" (seed: u64) {
-  scene = random_scene(seed, 4, 40)
-  expect_shortest(scene.before, scene.wanted)
+  expect_shortest(random_scene(seed, 4, 40))
 }
 
 // Generated screens are too small to need a second order for one stretch.
@@ -26,8 +24,8 @@ test "stretches at and just past the longest count" {
   text.write(0, noise, 0)
   far.put(0, length - 1, "x")
 
-  expect_shortest(blank, text)
-  expect_shortest(blank, dashes)
-  expect_shortest(dashes, blank)
-  expect_shortest(blank, far)
+  expect_shortest(Scene { before: blank, wanted: text })
+  expect_shortest(Scene { before: blank, wanted: dashes })
+  expect_shortest(Scene { before: dashes, wanted: blank })
+  expect_shortest(Scene { before: blank, wanted: far })
 }

@@ -1,7 +1,7 @@
 // Helpers that the tests of several modules share.
 
 import random
-import ./screen { Screen }
+import ./screen { Field, Screen }
 import ./wire { Order }
 
 // Returns a screen with these rows, all in attribute 0.
@@ -17,7 +17,7 @@ pub fn stream_of(orders: [Order]) -> List<u8> {
   stream
 }
 
-pub data Scene { before: Screen, wanted: Screen }
+pub data Scene { before: Screen, wanted: Screen, typing: List<Field> = [] }
 
 // Makes two screens that have much in common. Few characters and attributes are used, so that runs
 // and chance matches are common, and rows are moved, repeated and then edited.
@@ -41,7 +41,13 @@ pub fn random_scene(seed: u64, max_rows: Int, max_columns: Int) -> Scene {
   for _ in 0..rng.below(6) { scribble(edit rng, edit wanted) }
   before.move_cursor(rng.below(rows), rng.below(columns))
   wanted.move_cursor(rng.below(rows), rng.below(columns))
-  Scene { before, wanted }
+  typing = List.filled_by(max(rng.between(-2, 3), 0), _ => {
+    start = rng.below(rows * columns)
+    length = min(rng.below(6), rows * columns - start)
+    Field { row: start / columns, column: start % columns, length }
+  })
+
+  Scene { before, wanted, typing }
 }
 
 fn scribble(edit rng: random.Rng, edit shown: Screen) {

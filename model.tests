@@ -1,6 +1,7 @@
 // Slow, plain versions to test against. They follow the format's description, and call none of the
 // package's coding or decoding.
 
+import ./helpers { Scene }
 import ./screen { Screen }
 
 const never_reached = 1 << 40
@@ -17,9 +18,11 @@ fn jump_bytes(distance: Int) -> Int {
 
 // Returns the size of the shortest stream that paints from left to right, with no copies, and then
 // jumps to the cursor. It tries every order from every place, with every attribute.
-pub fn shortest_size(before: Screen, wanted: Screen, start: Int = 0) -> Int {
+pub fn shortest_size(scene: Scene, start: Int = 0) -> Int {
+  (before, wanted, is_typed) = (scene.before, scene.wanted, typed_cells(scene))
   size = wanted.cell_count()
   is_right = List.filled_by(size, i => {
+    if is_typed[i] { return true }
     before.characters[i] == wanted.characters[i] and before.attributes[i] == wanted.attributes[i]
   })
 
@@ -46,7 +49,7 @@ pub fn shortest_size(before: Screen, wanted: Screen, start: Int = 0) -> Int {
       for end in place + 1..=min(size, place + 4096) {
         (cell, count) = (end - 1, end - place)
         can_jump = can_jump and is_right[cell]
-        can_write = can_write and wanted.attributes[cell] == attribute
+        can_write = can_write and wanted.attributes[cell] == attribute and not is_typed[cell]
         can_repeat =
           can_repeat and can_write and wanted.characters[cell] == wanted.characters[place]
         if not can_jump and not can_write { break }
@@ -66,4 +69,76 @@ pub fn shortest_size(before: Screen, wanted: Screen, start: Int = 0) -> Int {
   }
 
   best
+}
+
+pub fn typed_cells(scene: Scene) -> List<Bool> {
+  List.filled_by(scene.wanted.cell_count(), i => {
+    scene.typing.any(
+      field => 0 <= i - (field.row * scene.wanted.columns + field.column) < field.length
+    )
+  })
+}
+
+// A terminal that remembers which cells were painted. Each cell is a character and an attribute.
+pub data Terminal { cells: List<(u8, u8)>, cursor: Int, touched: List<Bool> }
+
+pub fn cells_of(shown: Screen) -> List<(u8, u8)> {
+  List.filled_by(shown.cell_count(), i => (shown.characters[i], shown.attributes[i]))
+}
+
+// Obeys a stream a cell at a time. Returns none if it should be refused.
+pub fn obey(before: Screen, stream: [u8]) -> Terminal? {
+  (old_cells, size, width) = (cells_of(before), before.cell_count(), before.columns)
+  var cells = copy old_cells, touched = List.filled(size, false)
+  var cursor = 0, pen: u8 = 0, input = stream.reversed()
+  while input.pop() is some(header) {
+    var operand = Int(header & 15)
+    if header & 16 != 0 { operand = operand * 256 + (try input.pop()) }
+    var painted = List<(u8, u8)>()
+    match header >> 5 {
+      0 => cursor += operand + 1
+      1 => cursor -= operand + 1
+      2 => for _ in 0..=operand { painted.push((try input.pop(), pen)) }
+      3 => painted = List.filled(operand + 1, (try input.pop(), pen))
+      4 => painted = List.filled(operand + 1, (u8(32), pen))
+      5 => pen = try u8.of(operand)
+      6 => {
+        row = cursor / width + if operand % 2 == 0 { operand / 2 } else { -1 - operand / 2 }
+        for column in 0..width { painted.push(try old_cells.get(row * width + column)) }
+        cursor -= cursor % width
+      }
+      else => {
+        row = cursor / width - 1 - operand
+        for column in 0..width { painted.push(try cells.get(row * width + column)) }
+        cursor -= cursor % width
+      }
+    }
+
+    if cursor < 0 or cursor + painted.size > size { return none }
+    for cell in painted {
+      cells[cursor] = cell
+      touched[cursor] = true
+      cursor += 1
+    }
+  }
+
+  if cursor == size { none } else { Terminal { cells, cursor, touched } }
+}
+
+// Plays a stream on a terminal where someone has typed and moved the cursor since the host last
+// looked. The typed cells must be untouched, and all else as it's wanted.
+pub fn expect_correct(scene: Scene, stream: [u8]) {
+  is_typed = typed_cells(scene)
+  var shown = copy scene.before, expected = copy scene.wanted
+  for cell, typed in is_typed {
+    if typed {
+      shown.write(cell, "?", 99)
+      expected.write(cell, "?", 99)
+      shown.cursor_index = cell
+    }
+  }
+
+  after = obey(shown, stream) else panic("the stream was refused")
+  expect after.cells == cells_of(expected) and after.cursor == expected.cursor_index
+  for cell, typed in is_typed { expect not (typed and after.touched[cell]) }
 }

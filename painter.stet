@@ -13,8 +13,9 @@
 import ./screen { Screen, space }
 import ./wire { max_count, max_short_count }
 
-// How a cell on the terminal compares with the screen that's wanted.
-pub type Mark = correct | stale
+// How a cell on the terminal compares with the screen that's wanted. A typed cell can only be
+// jumped over.
+pub type Mark = correct | stale | typed
 
 // Of two moves that cost the same, the earlier one here is chosen. Jumps have to come first, or an
 // erase of correct cells might be chosen, and then need an attribute that wasn't counted.
@@ -33,6 +34,7 @@ const move_shift = 12
 const cost_shift = 14
 const one_byte: Step = 1 << cost_shift
 const unreachable: Step = Int.max_value()
+const no_attribute = -1
 
 // A stream that's being written, and the state that it leaves the terminal in.
 pub type Painter {
@@ -115,14 +117,21 @@ fn find_steps(characters: [u8], attributes: [u8], marks: [Mark], edit steps: [St
 
   // The earliest starts of a jump and of a repeat across this cell, and the best start of a write.
   var jump_start = 0, repeat_start = 0, write_start = 0
+  var run_attribute = no_attribute
   steps[0] = 0
   for cell, mark in marks {
     end = cell + 1
     var best = unreachable
     if mark == :stale { jump_start = end } else { best = best_run(steps, :jump, jump_start, end) }
 
-    if cell == 0 or attributes[cell] != attributes[cell - 1] {
-      (repeat_start, write_start) = (cell, cell)
+    if mark == :typed {
+      steps[end] = best
+      run_attribute = no_attribute
+      continue
+    }
+
+    if attributes[cell] != run_attribute {
+      (repeat_start, write_start, run_attribute) = (cell, cell, attributes[cell])
     } else {
       if characters[cell] != characters[cell - 1] { repeat_start = cell }
       if excess(steps, cell) <= excess(steps, write_start) { write_start = cell }

@@ -7,10 +7,10 @@ import ./screen
 import ./terminal
 import ./wire
 
-pub type Extent = screen.Extent
-
 pub type Screen = screen.Screen
+pub type Extent = screen.Extent
 pub type Position = screen.Position
+pub type Field = screen.Field
 pub type OffScreen = screen.OffScreen
 pub type NotAGrid = screen.NotAGrid
 pub type BadStream = wire.BadStream
@@ -24,9 +24,13 @@ DifferentSizes is Shown {
 }
 
 // Returns the orders that turn what a terminal shows into the screen that's wanted.
-pub fn encode(before: Screen, wanted: Screen) -> List<u8> fails DifferentSizes {
+//
+// No order touches a cell that's in one of the `typing` fields, and it doesn't matter what either
+// screen or the terminal has there. The fields may overlap, and be in any order.
+pub fn encode(before: Screen, wanted: Screen, typing: [Field] = []) -> List<u8>
+    fails DifferentSizes | OffScreen {
   if before.columns != wanted.columns or before.rows() != wanted.rows() { fail DifferentSizes {} }
-  encoder.encode(before, wanted)
+  encoder.encode(before, wanted, typing)
 }
 
 // The terminal's decoder. Returns what a terminal shows once it has obeyed a whole stream.

@@ -26,3 +26,21 @@ test "screens of different shapes are refused" {
   wanted = each(Screen.new(3, 2), Screen.new(3, 3), Screen.new(2, 4))
   expect encode(Screen.new(2, 3), wanted) fails DifferentSizes {}
 }
+
+test "a typed cell is jumped over, though rewriting it would be shorter" {
+  typing = [Field { row: 0, column: 1, length: 1 }]
+  expect encode(screen_of(["abc"]), screen_of(["XbX"]), typing)
+    == stream_of([:write("X".bytes), :jump_forward(1), :write("X".bytes), :jump_back(3)])
+}
+
+test "the typist wins over the new screen" {
+  everything = [Field { row: 0, column: 0, length: 4 }]
+  expect encode(screen_of(["ab", "cd"]), screen_of(["wx", "yz"]), everything) == []
+}
+
+test "a field that isn't on the screen is refused" {
+  (row, column, length) =
+    each((2, 0, 1), (0, 3, 1), (-1, 0, 1), (1, 2, 2), (0, 1, -1), (0, 1, Int.max_value()))
+  blank = Screen.new(2, 3)
+  expect encode(blank, blank, [Field { row, column, length }]) fails OffScreen { .. }
+}

@@ -9,6 +9,9 @@ pub type Extent = Size where it >= 1
 // Rows and columns count from 0, at the top left corner.
 pub data Position { row: Int, column: Int }
 
+// Cells that follow one another. A long field runs on into the next row.
+pub data Field { row: Int, column: Int, length: Int }
+
 // Both grids are stored row after row. A cell's index is its place in them.
 pub type Screen {
   pub readonly columns: Extent,

@@ -1,4 +1,5 @@
-import ./helpers { screen_of, stream_of }
+import ./helpers { random_scene, screen_of, stream_of }
+import ./model
 import ./screen { Position }
 
 test "an empty stream only sends the cursor home" {
@@ -58,4 +59,25 @@ test "the cursor may pass the last cell, but can't copy there or stay there" {
   expect apply(before, stream_of([:erase(4), :jump_back(4)])) == Screen.new(2, 2)
   expect apply(before, stream_of([:erase(4), :copy_row_above(1)])) fails :off_screen(1)
   expect apply(before, stream_of([:erase(4)])) fails :cursor_past_end
+}
+
+fn expect_same_as_model(before: Screen, stream: [u8]) {
+  expected = model.obey(before, stream)
+  after = apply(before, stream) catch _ {
+    expect expected is none
+    return
+  }
+
+  expect expected?.cells == model.cells_of(after) and expected?.cursor == after.cursor_index
+}
+
+test "the decoder agrees with a plain one on any bytes" (seed: u64, bytes: List<u8>) {
+  before = random_scene(seed, 12, 12).before
+
+  // Most random bytes soon leave the screen, so the operands are also made small.
+  for mask in [u8(0xff), 0xe3] {
+    for size in 0..=bytes.size {
+      expect_same_as_model(before, bytes[..size].map(b => b & mask))
+    }
+  }
 }
