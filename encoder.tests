@@ -3,9 +3,13 @@ import ./helpers { Scene, random_scene }
 import ./model
 
 fn expect_shortest(scene: Scene) {
-  stream = encode(scene.before, scene.wanted, scene.typing)
-  model.expect_correct(scene, stream)
-  expect stream.size == model.shortest_size(scene)
+  update = plan_update(scene.before, scene.wanted, scene.typing).stream(scene.wanted)
+  model.expect_correct(scene, update)
+  expect update.size == model.shortest_size(scene)
+
+  repainted = plan_repaint(scene.wanted, scene.typing).stream(scene.wanted)
+  model.expect_correct(scene, repainted)
+  expect repainted.size == model.clear_and_paint_size(scene)
 }
 
 test "the painter finds the shortest stream that goes from left to right" (seed: u64) {
@@ -28,4 +32,11 @@ test "stretches at and just past the longest count" {
   expect_shortest(Scene { before: blank, wanted: dashes })
   expect_shortest(Scene { before: dashes, wanted: blank })
   expect_shortest(Scene { before: blank, wanted: far })
+}
+
+test "a plan is never passed over on a bound that's too high" (seed: u64) {
+  Scene { before, wanted, typing } = random_scene(seed, 8, 40)
+  for plan in [plan_update(before, wanted, typing), plan_repaint(wanted, typing)] {
+    expect least_size(plan.marks, wanted.characters) <= plan.stream(wanted).size
+  }
 }

@@ -71,6 +71,32 @@ pub fn shortest_size(scene: Scene, start: Int = 0) -> Int {
   best
 }
 
+// Returns the size of the shortest such stream that first erases all but the typed cells.
+pub fn clear_and_paint_size(scene: Scene) -> Int {
+  is_typed = typed_cells(scene)
+  var size = 0, cursor = 0, run_start = 0
+  for cell in 0..=is_typed.size {
+    if cell < is_typed.size and not is_typed[cell] { continue }
+    if cell > run_start {
+      // An erase costs the same as a jump across its cells.
+      size += jump_bytes(run_start - cursor) + jump_bytes(cell - run_start)
+      cursor = cell
+    }
+
+    run_start = cell + 1
+  }
+
+  blank = Screen.new(scene.wanted.rows(), scene.wanted.columns)
+  size + shortest_size(Scene { ..scene, before: blank }, start: cursor)
+}
+
+// Returns the size of the shortest such stream that paints over all but the typed cells.
+pub fn paint_all_size(scene: Scene) -> Int {
+  wanted = scene.wanted
+  opposite = Screen.from_grids(wanted.columns, wanted.characters.map(c => ~c), wanted.attributes)
+  shortest_size(Scene { ..scene, before: opposite })
+}
+
 pub fn typed_cells(scene: Scene) -> List<Bool> {
   List.filled_by(scene.wanted.cell_count(), i => {
     scene.typing.any(

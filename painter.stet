@@ -47,6 +47,23 @@ pub type Painter {
 
 pub fn Painter.new() -> Painter { Painter {} }
 
+// Blanks every cell that isn't being typed in.
+pub fn Painter.clear(edit self, marks: [Mark]) {
+  var start = 0
+  while start < marks.size {
+    reach = marks[start..min(start + max_count, marks.size)]
+    count = reach.find(:typed) else reach.size
+    if count > 0 {
+      @jump_to(start)
+      @use_attribute(0)
+      wire.put(edit @stream, :erase(count))
+      @cursor += count
+    }
+
+    start += max(count, 1)
+  }
+}
+
 // Paints the stale cells from start up to end, and leaves the cursor at goal.
 pub fn Painter.paint(edit self, wanted: Screen, marks: [Mark], start: Size, end: Size, goal: Size) {
   require marks.size == wanted.cell_count(), start <= @cursor, start <= end, goal <= end

@@ -33,6 +33,12 @@ pub fn encode(before: Screen, wanted: Screen, typing: [Field] = []) -> List<u8>
   encoder.encode(before, wanted, typing)
 }
 
+// Returns the orders that clear the screen and repaint it, apart from the `typing` fields. They
+// work whatever the terminal shows, so send them when it has just connected or has lost a stream.
+pub fn repaint(wanted: Screen, typing: [Field] = []) -> List<u8> fails OffScreen {
+  encoder.repaint(wanted, typing)
+}
+
 // The terminal's decoder. Returns what a terminal shows once it has obeyed a whole stream.
 pub fn apply(before: Screen, stream: [u8]) -> Screen fails BadStream {
   terminal.apply(before, stream)

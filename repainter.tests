@@ -1,4 +1,5 @@
-import ./helpers { screen_of, stream_of }
+import ./helpers { Scene, random_scene, screen_of, stream_of }
+import ./model
 
 test "a few unchanged cells are rewritten, and more are jumped over" {
   before = screen_of(["abcdefgh"])
@@ -43,4 +44,45 @@ test "a field that isn't on the screen is refused" {
     each((2, 0, 1), (0, 3, 1), (-1, 0, 1), (1, 2, 2), (0, 1, -1), (0, 1, Int.max_value()))
   blank = Screen.new(2, 3)
   expect encode(blank, blank, [Field { row, column, length }]) fails OffScreen { .. }
+}
+
+test "the screen is cleared first when that saves changes of attribute" {
+  var wanted = Screen.new(1, 14)
+  for column in 0..14 by 3 { wanted.put(0, column, "x", attribute: 200) }
+  stream = encode(screen_of(["abcdefghijklmn"]), wanted)
+  expect stream.starts_with(stream_of([:erase(14), :jump_back(14), :set_attribute(200)]))
+  expect stream == repaint(wanted)
+}
+
+fn expect_every_rule(scene: Scene) {
+  stream = encode(scene.before, scene.wanted, scene.typing)
+  repainted = repaint(scene.wanted, scene.typing)
+  model.expect_correct(scene, stream)
+  model.expect_correct(scene, repainted)
+  expect stream.size <= repainted.size <= model.clear_and_paint_size(scene)
+  expect stream.size <= model.paint_all_size(scene)
+  expect stream.size <= model.shortest_size(scene)
+}
+
+test "every rule holds on generated screens" (seed: u64) {
+  expect_every_rule(random_scene(seed, 8, 24))
+}
+
+// Each of four cells is blank or a letter in either attribute, before and after.
+test "every rule holds on every tiny screen" {
+  set_time_limit(120s)
+  screens = List.filled_by(81, n => {
+    kinds = [n % 3, n / 3 % 3, n / 9 % 3, n / 27]
+    Screen.from_grids(2, kinds.map(kind => " aa".bytes[kind]), kinds.map(kind => u8(kind / 2)))
+  })
+
+  (row, column, length) = each((0, 0, 0), (0, 0, 1), (0, 1, 2), (1, 0, 1), (1, 1, 1))
+  typing = [Field { row, column, length }]
+  for index, before in screens {
+    for wanted in screens {
+      var scene = Scene { before, wanted, typing }
+      scene.wanted.cursor_index = index % 4
+      expect_every_rule(scene)
+    }
+  }
 }
