@@ -1,20 +1,27 @@
 // Draws up a few plans for an update, and sends the one that takes the fewest bytes.
 
-import ./painter { Mark, Painter }
-import ./screen { Field, OffScreen, Position, Screen, space }
+import ./comparison { Mark }
+import ./copies { RowCopy }
+import ./painter { Painter }
+import ./screen { Field, OffScreen, Position, Screen }
 
-// The marks are those that hold once the screen has been cleared, if the plan does that.
-type Plan { clears: Bool, marks: List<Mark> }
+// The marks say what's left to paint, after any clearing and copying.
+type Plan { clears: Bool, copies: List<RowCopy> = [], marks: List<Mark> }
 
 // The plans include those of `repaint`, so the result can't be longer than that.
 pub fn encode(before: Screen, wanted: Screen, typing: [Field]) -> List<u8> fails OffScreen {
   require before.columns == wanted.columns, before.cell_count() == wanted.cell_count()
 
-  shortest_stream([plan_update(before, wanted, typing), plan_repaint(wanted, typing)], wanted)
+  updates = with_and_without_copies(plan_update(before, wanted, typing), before, wanted)
+  shortest_stream(updates + repaint_plans(wanted, typing), wanted)
 }
 
 pub fn repaint(wanted: Screen, typing: [Field]) -> List<u8> fails OffScreen {
-  shortest_stream([plan_repaint(wanted, typing)], wanted)
+  shortest_stream(repaint_plans(wanted, typing), wanted)
+}
+
+fn repaint_plans(wanted: Screen, typing: [Field]) -> List<Plan> fails OffScreen {
+  with_and_without_copies(plan_repaint(wanted, typing), none, wanted)
 }
 
 fn plan_update(before: Screen, wanted: Screen, typing: [Field]) -> Plan fails OffScreen {
@@ -26,24 +33,20 @@ fn plan_repaint(wanted: Screen, typing: [Field]) -> Plan fails OffScreen {
   Plan { clears: true, marks: mark_cells(blank, wanted, typing) }
 }
 
+// The plan with copies comes first. It's usually the shorter, and may rule the other out.
+fn with_and_without_copies(take plan: Plan, before: read Screen?, wanted: Screen) -> List<Plan> {
+  var marks = copy plan.marks
+  chosen = copies.choose(before, wanted, edit marks)
+  if chosen.is_empty() { return [plan] }
+  [Plan { clears: plan.clears, copies: chosen, marks }, plan]
+}
+
 fn mark_cells(shown: Screen, wanted: Screen, typing: [Field]) -> List<Mark> fails OffScreen {
-  var marks = compare(shown, wanted)
+  var marks = List.filled(wanted.cell_count(), Mark.correct)
+  comparison.compare(shown.cells(), wanted.cells(), edit marks)
   for field in typing {
     start = wanted.index_of(Position { row: field.row, column: field.column }, field.length)
     marks[start..start + field.length].fill(:typed)
-  }
-
-  marks
-}
-
-simd fn compare(shown: Screen, wanted: Screen) -> List<Mark> {
-  require shown.cell_count() == wanted.cell_count()
-
-  var marks = List.filled(wanted.cell_count(), Mark.correct)
-  for cell in 0..marks.size {
-    differs = (shown.characters[cell] != wanted.characters[cell])
-      | (shown.attributes[cell] != wanted.attributes[cell])
-    marks[cell] = if differs { :stale } else { :correct }
   }
 
   marks
@@ -54,7 +57,7 @@ fn shortest_stream(plans: [Plan], wanted: Screen) -> List<u8> {
 
   var best = plans[0].stream(wanted)
   for plan in plans[1..] {
-    if least_size(plan.marks, wanted.characters) >= best.size { continue }
+    if plan.least_size(wanted) >= best.size { continue }
     stream = plan.stream(wanted)
     if stream.size < best.size { best = stream }
   }
@@ -62,23 +65,22 @@ fn shortest_stream(plans: [Plan], wanted: Screen) -> List<u8> {
   best
 }
 
-fn Plan.stream(self, wanted: Screen) -> List<u8> {
-  var painter = Painter.new()
-  if @clears { painter.clear(@marks) }
-  painter.paint(wanted, @marks, 0, wanted.cell_count(), wanted.cursor_index)
-  painter.stream
+fn Plan.least_size(self, wanted: Screen) -> Int {
+  @copies.size + comparison.least_size(@marks, wanted.characters)
 }
 
-// Returns a lower bound on the bytes that painting takes. A stale cell's character has to be sent,
-// unless it's a space or the same as the one before.
-simd fn least_size(marks: [Mark], characters: [u8]) -> Int {
-  require characters.size == marks.size
+fn Plan.stream(self, wanted: Screen) -> List<u8> {
+  var painter = Painter.new(), painted_to: Size = 0
+  if @clears { painter.clear(@marks) }
+  for row_copy in @copies {
+    row_start = row_copy.row * wanted.columns
+    painter.paint(wanted, @marks, painted_to, row_start, goal: row_start)
+    painter.copy_row(row_copy.source.order(), wanted.columns)
 
-  var count = 0
-  for cell in 1..marks.size {
-    is_new = (characters[cell] != space) & (characters[cell] != characters[cell - 1])
-    count += Int(is_new & (marks[cell] == :stale))
+    // The next stretch includes this row, to repair it.
+    painted_to = row_start
   }
 
-  count
+  painter.paint(wanted, @marks, painted_to, wanted.cell_count(), goal: wanted.cursor_index)
+  painter.stream
 }

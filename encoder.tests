@@ -34,9 +34,13 @@ test "stretches at and just past the longest count" {
   expect_shortest(Scene { before: blank, wanted: far })
 }
 
-test "a plan is never passed over on a bound that's too high" (seed: u64) {
-  Scene { before, wanted, typing } = random_scene(seed, 8, 40)
-  for plan in [plan_update(before, wanted, typing), plan_repaint(wanted, typing)] {
-    expect least_size(plan.marks, wanted.characters) <= plan.stream(wanted).size
+test "every plan works, and its lower bound holds, even if it isn't the one sent" (seed: u64) {
+  scene = random_scene(seed, 20, 40)
+  Scene { before, wanted, typing } = scene
+  updates = with_and_without_copies(plan_update(before, wanted, typing), before, wanted)
+  for plan in updates + repaint_plans(wanted, typing) {
+    stream = plan.stream(wanted)
+    model.expect_correct(scene, stream)
+    expect plan.least_size(wanted) <= stream.size
   }
 }

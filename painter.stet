@@ -10,12 +10,9 @@
 // - Headers differ by at most a byte. So a write should start wherever its characters would bring
 //   the total lowest, and at the last such place if there's a tie.
 
+import ./comparison { Mark }
 import ./screen { Screen, space }
 import ./wire { max_count, max_short_count }
-
-// How a cell on the terminal compares with the screen that's wanted. A typed cell can only be
-// jumped over.
-pub type Mark = correct | stale | typed
 
 // Of two moves that cost the same, the earlier one here is chosen. Jumps have to come first, or an
 // erase of correct cells might be chosen, and then need an attribute that wasn't counted.
@@ -62,6 +59,12 @@ pub fn Painter.clear(edit self, marks: [Mark]) {
 
     start += max(count, 1)
   }
+}
+
+// Sends a copy order, for the row that begins at the cursor.
+pub fn Painter.copy_row(edit self, order: wire.Order, columns: Size) {
+  wire.put(edit @stream, order)
+  @cursor += columns
 }
 
 // Paints the stale cells from start up to end, and leaves the cursor at goal.

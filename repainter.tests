@@ -86,3 +86,38 @@ test "every rule holds on every tiny screen" {
     }
   }
 }
+
+const one = "one potato, two potato"
+const two = "THREE POTATO AND FOUR!"
+const three = "5 spuds 6 spuds 7 more"
+const empty = "                      "
+
+test "scrolling either way takes a byte for each row" {
+  before = screen_of([one, two, three])
+  expect encode(before, screen_of([two, three, three]))
+    == stream_of([:copy_old_row(1), :copy_old_row(1), :jump_back(44)])
+  expect encode(before, screen_of([one, one, two]))
+    == stream_of([:jump_forward(22), :copy_old_row(-1), :copy_old_row(-1), :jump_back(66)])
+}
+
+test "rows can trade places" {
+  expect encode(screen_of([one, two, three]), screen_of([three, one, two]))
+    == stream_of([:copy_old_row(2), :copy_old_row(-1), :copy_old_row(-1), :jump_back(66)])
+}
+
+test "a row that has just been painted is copied" {
+  expect encode(screen_of([empty, empty]), screen_of([one, one]))
+    == stream_of([:write(one.bytes), :copy_row_above(1), :jump_back(44)])
+}
+
+test "a row that's nearly right is copied and then repaired" {
+  expect encode(screen_of([one, two]), screen_of(["THREE POTATO AND FOUR?", two]))
+    == stream_of([:copy_old_row(1), :jump_back(1), :write("?".bytes), :jump_back(22)])
+}
+
+test "a row with a typed cell is neither copied nor copied over" {
+  typing = [Field { row: each(0, 1), column: 5, length: 1 }]
+  before = screen_of([one, two])
+  wanted = each(screen_of([two, one]), screen_of([three, three]))
+  expect_every_rule(Scene { before, wanted, typing })
+}

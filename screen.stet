@@ -25,6 +25,9 @@ pub type Screen {
 
 pub Screen is Equal
 
+// A borrowed stretch of both grids.
+internal data Cells { characters: [u8], attributes: [u8] } where attributes.size == characters.size
+
 // Some cells, starting here, aren't all on the screen.
 pub data OffScreen { start: Position }
 
@@ -79,6 +82,18 @@ pub fn Screen.move_cursor(edit self, row: Int, column: Int) fails OffScreen {
 // cursor stays where it is. If the text doesn't fit on the screen, nothing changes.
 pub fn Screen.put(edit self, row: Int, column: Int, text: [u8], attribute: u8 = 0) fails OffScreen {
   @write(@index_of(Position { row, column }, text.size), text, attribute)
+}
+
+internal fn Screen.cells(self) -> Cells {
+  Cells { characters: @characters, attributes: @attributes }
+}
+
+internal fn Screen.row(self, row: Int) -> Cells {
+  @cells().part(row * @columns, (row + 1) * @columns)
+}
+
+internal fn Cells.part(self, start: Int, end: Int) -> Cells {
+  Cells { characters: @characters[start..end], attributes: @attributes[start..end] }
 }
 
 // Returns the index of a cell, if there's room for `length` cells from there on.

@@ -121,7 +121,7 @@ pub inline fn read_order(stream: [u8], offset: Size) -> (Order, Size) fails BadS
 }
 
 // The offsets 0, -1, 1, -2, 2… are sent as 0, 1, 2, 3, 4…
-fn to_zigzag(offset: RowOffset) -> Operand {
+pub fn to_zigzag(offset: RowOffset) -> Operand {
   claim from_zigzag(result) == offset
 
   if offset < 0 { -2 * offset - 1 } else { 2 * offset }

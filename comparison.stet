@@ -1,0 +1,30 @@
+// Compares what a terminal shows with what's wanted.
+
+import ./screen { Cells, space }
+
+// A typed cell is neither right nor wrong, and can only be jumped over.
+pub type Mark = correct | stale | typed
+
+pub simd fn compare(shown: Cells, wanted: Cells, edit marks: [Mark]) {
+  require shown.characters.size == marks.size, wanted.characters.size == marks.size
+
+  for cell in 0..marks.size {
+    differs = (shown.characters[cell] != wanted.characters[cell])
+      | (shown.attributes[cell] != wanted.attributes[cell])
+    marks[cell] = if differs { :stale } else { :correct }
+  }
+}
+
+// Returns a lower bound on the bytes that painting takes. A stale cell's character has to be sent,
+// unless it's a space or the same as the one before.
+pub simd fn least_size(marks: [Mark], characters: [u8]) -> Int {
+  require characters.size == marks.size
+
+  var count = 0
+  for cell in 1..marks.size {
+    is_new = (characters[cell] != space) & (characters[cell] != characters[cell - 1])
+    count += Int(is_new & (marks[cell] == :stale))
+  }
+
+  count
+}
