@@ -30,7 +30,6 @@ type Step = Int
 const move_shift = 12
 const cost_shift = 14
 const one_byte: Step = 1 << cost_shift
-const unreachable: Step = Int.max_value()
 const no_attribute = -1
 
 // A stream that's being written, and the state that it leaves the terminal in.
@@ -136,54 +135,67 @@ fn find_steps(characters: [u8], attributes: [u8], marks: [Mark], edit steps: [St
   require characters.size == marks.size, attributes.size == marks.size, steps.size == marks.size + 1
 
   // The earliest starts of a jump and of a repeat across this cell, and the best start of a write.
-  var jump_start = 0, repeat_start = 0, write_start = 0
-  var run_attribute = no_attribute
-  steps[0] = 0
+  var jump_start = 0, repeat_start = 0, write_start = 0, write_excess = 0
+  var run_attribute = no_attribute, run_character = space, best: Step = 0
+  steps[0] = best
   for cell, mark in marks {
-    end = cell + 1
-    var best = unreachable
-    if mark == :stale { jump_start = end } else { best = best_run(steps, :jump, jump_start, end) }
-
-    if mark == :typed {
-      steps[end] = best
-      run_attribute = no_attribute
-      continue
+    (end, character, attribute) = (cell + 1, characters[cell], Int(attributes[cell]))
+    cell_excess = cost_of(best) - cell
+    if attribute != run_attribute {
+      (repeat_start, write_start, write_excess) = (cell, cell, cell_excess)
     }
 
-    if attributes[cell] != run_attribute {
-      (repeat_start, write_start, run_attribute) = (cell, cell, attributes[cell])
-    } else {
-      if characters[cell] != characters[cell - 1] { repeat_start = cell }
-      if excess(steps, cell) <= excess(steps, write_start) { write_start = cell }
+    if character != run_character { repeat_start = cell }
+    if cell_excess <= write_excess { (write_start, write_excess) = (cell, cell_excess) }
+    (run_attribute, run_character) =
+      (if mark == :typed { no_attribute } else { attribute }, character)
+
+    if mark == :stale {
       if end - write_start > max_count {
-        write_start = best_write_start(steps, write_start + 1, end)
+        write_start = best_write_start(steps, end - max_count, end)
+        write_excess = excess(steps, write_start)
+      }
+
+      length = end - write_start
+      best = make_step(write_excess + end + wire.header_size(length), :write, length)
+      if repeat_start < cell or character == space {
+        best = min(best, best_fill(steps, character, repeat_start, end))
+      }
+
+      jump_start = end
+    } else {
+      // A write that ends on a correct cell is no better than one that stops short and jumps.
+      best = best_run(steps, :jump, jump_start, end)
+      if repeat_start < jump_start and mark == :correct {
+        best = min(best, best_fill(steps, character, repeat_start, end))
       }
     }
 
-    if characters[cell] == space {
-      best = min(best, best_run(steps, :erase, repeat_start, end))
-    } else {
-      best = min(best, best_run(steps, :repeat, repeat_start, end) + one_byte)
-    }
-
-    length = end - write_start
-    write_size = wire.header_size(length) + length
-    steps[end] = min(best, step_after(steps[write_start], :write, length) + write_size * one_byte)
+    steps[end] = best
   }
+}
+
+// Returns the best step that ends with an erase or a repeat.
+inline fn best_fill(steps: [Step], character: u8, earliest: Int, end: Int) -> Step {
+  if character == space { return best_run(steps, :erase, earliest, end) }
+  best_run(steps, :repeat, earliest, end) + one_byte
 }
 
 // Returns the best step that ends with a move whose only cost is its header.
 inline fn best_run(steps: [Step], move: Move, earliest: Int, end: Int) -> Step {
-  short_start = max(earliest, end - max_short_count)
+  if end - earliest <= max_short_count {
+    return make_step(cost_of(steps[earliest]) + 1, move, end - earliest)
+  }
+
   long_start = max(earliest, end - max_count)
   min(
-    step_after(steps[short_start], move, end - short_start) + one_byte,
-    step_after(steps[long_start], move, end - long_start) + 2 * one_byte,
+    make_step(cost_of(steps[end - max_short_count]) + 1, move, max_short_count),
+    make_step(cost_of(steps[long_start]) + 2, move, end - long_start),
   )
 }
 
 // Returns how much more it costs to reach a place than a byte for each cell.
-inline fn excess(steps: [Step], place: Int) -> Int { (steps[place] >> cost_shift) - place }
+inline fn excess(steps: [Step], place: Int) -> Int { cost_of(steps[place]) - place }
 
 // This scan is only needed when the best start falls out of reach. The next best has a higher
 // excess, and a write adds at most two to that, so there are only a few scans in every max_count
@@ -197,10 +209,11 @@ fn best_write_start(steps: [Step], earliest: Int, end: Int) -> Int {
   best
 }
 
-// Returns a step that has the cost of the one before it. The caller adds the move's own.
-inline fn step_after(before: Step, move: Move, count: Int) -> Step {
-  (before & -one_byte) | (Int(move) << move_shift) | (count - 1)
+inline fn make_step(cost: Int, move: Move, count: Int) -> Step {
+  (cost * one_byte) | (Int(move) << move_shift) | (count - 1)
 }
+
+inline fn cost_of(step: Step) -> Int { step >> cost_shift }
 
 fn move_of(step: Step) -> Move { Move.all[(step >> move_shift) & 3] }
 
