@@ -5,13 +5,15 @@ import ./screen { Cells, space }
 // A typed cell is neither right nor wrong, and can only be jumped over.
 pub type Mark = correct | stale | typed
 
+pub inline fn differs(a: Cells, b: Cells, cell: Size) -> Bool {
+  (a.characters[cell] != b.characters[cell]) | (a.attributes[cell] != b.attributes[cell])
+}
+
 pub simd fn compare(shown: Cells, wanted: Cells, edit marks: [Mark]) {
   require shown.characters.size == marks.size, wanted.characters.size == marks.size
 
   for cell in 0..marks.size {
-    differs = (shown.characters[cell] != wanted.characters[cell])
-      | (shown.attributes[cell] != wanted.attributes[cell])
-    marks[cell] = if differs { :stale } else { :correct }
+    marks[cell] = if differs(shown, wanted, cell) { :stale } else { :correct }
   }
 }
 

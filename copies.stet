@@ -14,6 +14,9 @@ const search_reach = 64
 // Repairing a copied row takes a jump back into it, and another out of it.
 const repair_overhead = 4
 
+// Rows are compared this many cells at a time, which is one vector.
+const block_size = 16
+
 // Each case says how far away the row is, as the copy orders do.
 pub type Source = old_row(wire.RowOffset) | row_above(wire.Count)
 
@@ -37,7 +40,7 @@ fn Source.order_size(self) -> Int {
 
 // Returns the copies from top to bottom, and changes the marks of their rows to match. Old rows are
 // only used if `before` is given.
-pub fn choose(before: read Screen?, wanted: Screen, edit marks: [Mark]) -> List<RowCopy> {
+pub simd fn choose(before: read Screen?, wanted: Screen, edit marks: [Mark]) -> List<RowCopy> {
   require marks.size == wanted.cell_count()
 
   // A row with a typed cell can't be copied over. Nor can it be copied, as its contents are
@@ -47,10 +50,11 @@ pub fn choose(before: read Screen?, wanted: Screen, edit marks: [Mark]) -> List<
   for row in 0..wanted.rows() {
     if not is_usable[row] { continue }
     (start, end) = (row * wanted.columns, (row + 1) * wanted.columns)
-    painting_size = estimate_size(wanted, start, marks[start..end])
-    if painting_size == 0 { continue }
-
     stale_count = marks[start..end].count(mark => mark == :stale)
+    if stale_count == 0 { continue }
+    painting_size = estimate_size(wanted, start, marks[start..end])
+    if painting_size <= 1 { continue }  // No copy is shorter.
+
     closest = closest_row(before, wanted, is_usable, row, stale_count) else continue
     comparison.compare(closest.cells, wanted.row(row), edit marks_after_copy)
     var copying_size = closest.source.order_size()
@@ -69,7 +73,7 @@ pub fn choose(before: read Screen?, wanted: Screen, edit marks: [Mark]) -> List<
 
 // Returns the source that differs least from a wanted row, if any differs by less than `to_beat`.
 // Nearer rows are tried first, as their orders are shorter.
-fn closest_row(
+simd fn closest_row(
   before: read Screen?,
   wanted: Screen,
   is_usable: [Bool],
@@ -81,7 +85,7 @@ fn closest_row(
   for distance in 1..=min(search_reach, max(row, is_usable.size - 1 - row)) {
     for source in [Source.old_row(distance), :old_row(-distance), :row_above(distance)] {
       cells = source_cells(before, wanted, is_usable, row, source) else continue
-      count = count_differences(cells, target)
+      count = count_differences(cells, target, fewest)
       if count < fewest { (closest, fewest) = (Match { source, cells }, count) }
       if count == 0 { return closest }
     }
@@ -106,34 +110,41 @@ inline fn source_cells(
   }
 }
 
-inline fn count_differences(a: Cells, b: Cells) -> Int {
+// Counts the cells that differ, but may stop once it has found `enough`.
+inline fn count_differences(a: Cells, b: Cells, enough: Int) -> Int {
   require a.characters.size == b.characters.size
 
-  var count = 0
-  for cell in 0..a.characters.size {
-    count += Int(
-      (a.characters[cell] != b.characters[cell]) | (a.attributes[cell] != b.attributes[cell])
-    )
+  var count = 0, start: Size = 0
+  while start + block_size <= a.characters.size {
+    var block_count: u8 = 0
+    for k in 0..block_size { block_count += u8(comparison.differs(a, b, start + k)) }
+    count += block_count
+    if count >= enough { return count }
+    start += block_size
   }
 
+  for cell in start..a.characters.size { count += Int(comparison.differs(a, b, cell)) }
   count
 }
 
 // Guesses the bytes that it takes to paint the stale cells among those that begin at `start`. A
-// cell counts if it needs a character or an attribute sent. It costs a byte, and up to two more to
-// get there from the last one, by rewriting the gap or by a jump and a new header.
+// cell counts if it needs a character or an attribute sent. It's charged for the two cells after it
+// as well, which stand for rewriting a short gap, or for a jump and a new header.
 fn estimate_size(wanted: Screen, start: Size, marks: [Mark]) -> Int {
-  var size = 0, last_counted = -3
+  cells = wanted.cells().part(start, start + marks.size)
+  var previous = (space, u8(0))
+  if start > 0 {
+    previous = (wanted.characters[start - 1], wanted.attributes[start - 1])
+  }
+
+  // last_three has a bit for each of those cells that counted.
+  var size = 0, last_three = 0
   for column, mark in marks {
-    if mark != :stale { continue }
-    cell = start + column
-    character = wanted.characters[cell]
-    if cell == 0
-        or (character != space and character != wanted.characters[cell - 1])
-        or wanted.attributes[cell] != wanted.attributes[cell - 1] {
-      size += min(column - last_counted, 3)
-      last_counted = column
-    }
+    (character, attribute) = (cells.characters[column], cells.attributes[column])
+    is_new = ((character != space) & (character != previous.0)) | (attribute != previous.1)
+    last_three = (last_three * 2 + Int(is_new & (mark == :stale))) & 0b111
+    size += Int(last_three != 0)
+    previous = (character, attribute)
   }
 
   size
