@@ -44,3 +44,15 @@ test "every plan works, and its lower bound holds, even if it isn't the one sent
     expect plan.least_size(wanted) <= stream.size
   }
 }
+
+// The runs move the best start of a write, and each is too short to be sure of a repeat.
+test "a long write is split at the best places" {
+  set_time_limit(120s)
+  var rng = random.new(u64(each(0..3))), wanted = Screen.new(1, 9000)
+  wanted.write(0, List.filled_by(9000, _ => u8(rng.between(33, 255))), 0)
+  for _ in 0..6 {
+    wanted.fill(rng.below(8990), rng.between(1, 5), " -".bytes[rng.below(2)], 0)
+  }
+
+  expect_shortest(Scene { before: Screen.new(1, 9000), wanted })
+}

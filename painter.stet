@@ -92,6 +92,8 @@ pub fn Painter.paint(edit self, wanted: Screen, marks: [Mark], start: Size, end:
 
 fn Painter.jump_to(edit self, goal: Size) {
   while @cursor != goal {
+    decreases (goal - @cursor).abs()
+
     count = min((goal - @cursor).abs(), max_count)
     if goal > @cursor {
       wire.put(edit @stream, :jump_forward(count))

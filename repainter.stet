@@ -29,6 +29,9 @@ DifferentSizes is Shown {
 // screen or the terminal has there. The fields may overlap, and be in any order.
 pub fn encode(before: Screen, wanted: Screen, typing: [Field] = []) -> List<u8>
     fails DifferentSizes | OffScreen {
+  tested claim if succeeds { paints(before, result, wanted, typing) }
+  tested claim if succeeds { result.size <= repaint(wanted, typing).size }
+
   if before.columns != wanted.columns or before.rows() != wanted.rows() { fail DifferentSizes {} }
   encoder.encode(before, wanted, typing)
 }
@@ -42,4 +45,18 @@ pub fn repaint(wanted: Screen, typing: [Field] = []) -> List<u8> fails OffScreen
 // The terminal's decoder. Returns what a terminal shows once it has obeyed a whole stream.
 pub fn apply(before: Screen, stream: [u8]) -> Screen fails BadStream {
   terminal.apply(before, stream)
+}
+
+// Whether a stream leaves the typed cells as they were, and everything else as it's wanted.
+spec fn paints(before: Screen, stream: [u8], wanted: Screen, typing: [Field]) -> Bool {
+  after = apply(before, stream) catch _ { return false }
+  after.cursor_index == wanted.cursor_index and every cell in 0..wanted.cell_count() {
+    is_typed = any field in typing {
+      0 <= cell - (field.row * wanted.columns + field.column) < field.length
+    }
+
+    expected = if is_typed { before } else { wanted }
+    after.characters[cell] == expected.characters[cell]
+      and after.attributes[cell] == expected.attributes[cell]
+  }
 }

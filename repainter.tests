@@ -1,3 +1,4 @@
+import random
 import ./helpers { Scene, random_scene, screen_of, stream_of }
 import ./model
 
@@ -120,4 +121,49 @@ test "a row with a typed cell is neither copied nor copied over" {
   before = screen_of([one, two])
   wanted = each(screen_of([two, one]), screen_of([three, three]))
   expect_every_rule(Scene { before, wanted, typing })
+}
+
+fn noise(rows: Int, columns: Int) -> Screen {
+  var rng = random.new(7)
+  Screen.from_grids(columns, rng.bytes(rows * columns), rng.bytes(rows * columns))
+}
+
+test "rows are copied from as far as 64 away, and painted if they're further" {
+  set_time_limit(120s)
+  (before, distance) = (noise(140, 10), each(8, 17, 64, 65))
+  var wanted = copy before
+  (from, to) = each((0, distance), (distance, 0))
+  wanted.copy_row_of(before, from * 10, to * 10)
+  stream = encode(before, wanted)
+  model.expect_correct(Scene { before, wanted }, stream)
+
+  // That's a copy, and a jump each way.
+  expect (stream.size <= 6) == (distance <= 64)
+}
+
+test "screens that are very wide, very tall or a single cell" {
+  set_time_limit(120s)
+  (rows, columns) = each((3, 5000), (5000, 1), (1, 1))
+  before = noise(rows, columns)
+  var wanted = copy before
+  for row in 1..rows {
+    wanted.copy_row_of(before, row * columns, (row - 1) * columns)
+  }
+
+  wanted.put(0, 0, "x")
+  wanted.move_cursor(rows - 1, columns - 1)
+  typing = [Field { row: rows - 1, column: 0, length: each(0, columns) }]
+  scene = Scene { before, wanted, typing }
+  model.expect_correct(scene, encode(before, wanted, typing))
+  model.expect_correct(scene, repaint(wanted, typing))
+}
+
+test "text that's too long for one write takes two" {
+  var wanted = Screen.new(50, 100)
+  wanted.put(0, 0, noise(1, 4999).characters.map(character => character | 0x80))
+  wanted.move_cursor(49, 99)
+  scene = Scene { before: Screen.new(50, 100), wanted }
+  stream = encode(scene.before, wanted)
+  model.expect_correct(scene, stream)
+  expect stream.size <= 4999 + 2 * 2
 }

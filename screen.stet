@@ -21,6 +21,7 @@ pub type Screen {
 }
   where attributes.size == characters.size,
     columns <= characters.size,
+    characters.size % columns == 0,
     cursor_index < characters.size
 
 pub Screen is Equal
