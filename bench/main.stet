@@ -48,39 +48,45 @@ fn noise(rows: Size, columns: Size, kinds: Int, seed: u64) -> Screen {
   shown
 }
 
-fn updates(rows: Size, columns: Size) -> List<Update> {
-  log = job_log(rows, columns, 100)
+fn updates(rows: Size, columns: Size, variant: Size) -> List<Update> {
+  top = 100 * (variant + 1)
+  log = job_log(rows, columns, top)
   var ticked = copy log
   ticked.put(0, columns - 8, "12:00:01")
   ticked.move_cursor(rows - 1, 5)
-  (noisy, noisier) = (noise(rows, columns, 3, 1), noise(rows, columns, 3, 2))
+  (noisy, noisier) = (noise(rows, columns, 3, u64(top)), noise(rows, columns, 3, u64(top + 1)))
   fields = List.filled_by(rows - 3, i => Field { row: i + 3, column: 20, length: 10 })
   [
     Update { name: "clock tick", before: log, wanted: ticked },
-    Update { name: "scroll up", before: log, wanted: job_log(rows, columns, 101) },
-    Update { name: "scroll down", before: log, wanted: job_log(rows, columns, 97) },
-    Update { name: "next page", before: log, wanted: job_log(rows, columns, 100 + rows) },
+    Update { name: "scroll up", before: log, wanted: job_log(rows, columns, top + 1) },
+    Update { name: "scroll down", before: log, wanted: job_log(rows, columns, top - 3) },
+    Update { name: "next page", before: log, wanted: job_log(rows, columns, top + rows) },
     Update { name: "new form", before: log, wanted: ruled_form(rows, columns) },
     Update { name: "noise", before: noisy, wanted: noisier },
     Update { name: "noise, typing", before: noisy, wanted: noisier, typing: fields },
   ]
 }
 
-fn report(rows: Size, columns: Size) {
+// Each kind of update is timed on several variants, or the processor would learn its branches.
+fn report(rows: Size, columns: Size, variant_count: Size) {
   Console.print("{rows} rows of {columns}:")
-  for update in updates(rows, columns) {
+  variants = List.filled_by(variant_count, variant => updates(rows, columns, variant))
+  for kind, update in variants[0] {
     stream = repainter.encode(update.before, update.wanted, update.typing)
     repainted = repainter.repaint(update.wanted, update.typing)
-    (screens, streams) = (timing.inputs([update]), timing.inputs([stream]))
+    alike = variants.map(each_variant => each_variant[kind])
+    screens = timing.inputs(alike)
+    streams =
+      timing.inputs(alike.map(u => (u.before, repainter.encode(u.before, u.wanted, u.typing))))
     times = timing.run(timing.Options { time_per_case: 200ms, rounds: 10 }, (edit bench) => {
       bench.time("encode", screens, u => repainter.encode(u.before, u.wanted, u.typing))
-      bench.time("apply", streams, bytes => repainter.apply(update.before, bytes))
+      bench.time("apply", streams, ((before, bytes)) => repainter.apply(before, bytes))
     })
 
     var line = "  {update.name.pad_end(14)}{"{stream.size}".pad_start(8)} bytes"
     line.add(" of {"{repainted.size}".pad_start(7)}")
     for case in times.cases {
-      line.add("   {case.name}{(case.median() / 1000.0).to_fixed(1).pad_start(8)} us")
+      line.add("   {case.name}{(case.median() / 1000.0).to_fixed(1).pad_start(9)} us")
     }
 
     Console.print(line)
@@ -88,7 +94,7 @@ fn report(rows: Size, columns: Size) {
 }
 
 fn main() {
-  report(24, 80)
-  report(43, 132)
-  report(1000, 1000)
+  report(24, 80, variant_count: 32)
+  report(43, 132, variant_count: 32)
+  report(1000, 1000, variant_count: 1)
 }
