@@ -14,3 +14,11 @@ SPEC.md leaves these open. Each has the answer that the code gives today.
 4. An update never takes more bytes than clearing the screen and repainting it, leaving out the cells that are being typed in.
 5. No bytes from the line can crash or hang the terminal. A stream that it refuses changes nothing.
 6. A screen is coded in well under a millisecond.
+
+## Other rules
+- A blank cell is a space with attribute 0. Every byte is a valid character and a valid attribute, and neither has any other meaning here.
+- With typed cells, clearing means erasing all the other cells.
+- A row that has a typed cell is never copied, or copied over.
+- A row is only copied from up to 64 rows away. One that has moved further is painted.
+- The old screen's cursor is ignored. An empty stream isn't "no change": it sends the cursor to the top left corner.
+- A screen can be any size from one cell up. A move or a run of more than 4,096 cells takes several orders.
