@@ -4,7 +4,7 @@
 // there with no stale cell left behind. Three facts make that take constant time for each cell:
 //
 // - Attributes can be left out of the search. An order that paints no stale cell is no cheaper than
-//   a jump, so every best path sets the same attributes: those of the stale cells, in turn.
+//   a jump, so a best path only needs the attributes of the stale cells, in turn.
 // - Getting further never costs less. So a jump, a repeat or an erase should start as early as it
 //   can, and there's just one start to try for each size of header.
 // - Headers differ by at most a byte. So a write should start wherever its characters would bring
