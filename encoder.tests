@@ -1,6 +1,7 @@
 import random
-import ./helpers { Scene, random_scene }
+import ./helpers { Scene, random_scene, text_scene }
 import ./model
+import ./plain
 
 fn expect_shortest(scene: Scene) {
   update = plan_update(scene.before, scene.wanted, scene.typing).stream(scene.wanted)
@@ -55,4 +56,33 @@ test "a long write is split at the best places" {
   }
 
   expect_shortest(Scene { before: Screen.new(1, 9000), wanted })
+}
+
+// Each plan's stream is compared, since a slip in one that usually loses would seldom show.
+fn expect_same_as_plain(scene: Scene) {
+  Scene { before, wanted, typing } = scene
+  expect encode(before, wanted, typing) == plain.encode(scene)
+  expect repaint(wanted, typing) == plain.repaint(scene)
+
+  var streams = List<List<u8>>()
+  updates = with_and_without_copies(plan_update(before, wanted, typing), before, wanted)
+  for plans in [updates, repaint_plans(wanted, typing)] {
+    streams.extend([plans[0].stream(wanted), plans[plans.size - 1].stream(wanted)])
+  }
+
+  expect streams == plain.streams(scene)
+}
+
+test "the plain encoder's bytes are sent for scribbles" (seed: u64) {
+  expect_same_as_plain(random_scene(seed, 10, 90))
+}
+
+test "the plain encoder's bytes are sent for text" (seed: u64, rows: u8, columns: u8) {
+  expect_same_as_plain(text_scene(seed, 1 + rows % 8, 1 + Int(columns)))
+}
+
+test "the plain encoder's bytes are sent for real sizes of screen, and odd ones" {
+  set_time_limit(120s)
+  (rows, columns) = each((24, 80), (43, 132), (1, 9000), (3, 4200), (150, 5))
+  for seed in 0..8 { expect_same_as_plain(text_scene(u64(seed), rows, columns)) }
 }

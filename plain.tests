@@ -1,0 +1,250 @@
+// The plain encoder, which visits every cell and builds every plan. The real one has to send the
+// very same bytes, ties included. This calls none of the package's coding.
+
+import ./helpers { Scene }
+import ./model
+import ./screen { Screen }
+
+type Mark = correct | stale | typed
+
+data RowCopy { row: Int, order: List<u8> }
+
+// The marks say what's left to paint, after any clearing and copying.
+data Plan { clears: Bool, copies: List<RowCopy>, marks: List<Mark> }
+
+// Returns the streams that update with and without copies, and then those that clear first.
+pub fn streams(scene: Scene) -> List<List<u8>> {
+  [false, true].flat_map(clears => plans(scene, clears)).map(plan => stream(plan, scene.wanted))
+}
+
+pub fn encode(scene: Scene) -> List<u8> { shortest(streams(scene)) }
+
+pub fn repaint(scene: Scene) -> List<u8> {
+  shortest(plans(scene, true).map(plan => stream(plan, scene.wanted)))
+}
+
+fn shortest(choices: [List<u8>]) -> List<u8> {
+  choices.min_by(choice => choice.size) else panic("there's always a plan")
+}
+
+fn header(opcode: Int, operand: Int) -> List<u8> {
+  if operand < 16 { return [u8(opcode * 32 + operand)] }
+  [u8(opcode * 32 + 16 + operand / 256), u8(operand % 256)]
+}
+
+fn plans(scene: Scene, clears: Bool) -> List<Plan> {
+  wanted = scene.wanted
+  shown = if clears { Screen.new(wanted.rows(), wanted.columns) } else { scene.before }
+  var marks = compare(shown, 0, wanted, 0, wanted.cell_count())
+  for cell, is_typed in model.typed_cells(scene) {
+    if is_typed { marks[cell] = :typed }
+  }
+
+  without_copies = Plan { clears, copies: [], marks }
+  [with_copies(scene, without_copies), without_copies]
+}
+
+fn compare(shown: Screen, from: Int, wanted: Screen, to: Int, count: Int) -> List<Mark> {
+  List.filled_by(count, i => {
+    is_same = shown.characters[from + i] == wanted.characters[to + i]
+      and shown.attributes[from + i] == wanted.attributes[to + i]
+    if is_same { Mark.correct } else { Mark.stale }
+  })
+}
+
+// Each row is copied from the source that differs least, and the nearest such, if that's estimated
+// to save bytes.
+fn with_copies(scene: Scene, take plan: Plan) -> Plan {
+  (wanted, columns) = (scene.wanted, scene.wanted.columns)
+  is_usable = plan.marks.chunks(columns).map(marks => not marks.has(:typed))
+  var result = plan
+  for row in 0..wanted.rows() {
+    (start, end) = (row * columns, (row + 1) * columns)
+    var closest = copy result.marks[start..end], order = List<u8>()
+    if not is_usable[row] or not closest.has(:stale) { continue }
+    painting_size = estimate(wanted, start, closest)
+    for distance in 1..=min(64, wanted.rows()) {
+      for (is_old, source, opcode, operand) in [
+        (true, row + distance, 6, 2 * distance),
+        (true, row - distance, 6, 2 * distance - 1),
+        (false, row - distance, 7, distance - 1),
+      ] {
+        if is_usable.get(source) != true or (is_old and result.clears) { continue }
+        marks = if is_old {
+          compare(scene.before, source * columns, wanted, start, columns)
+        } else {
+          compare(wanted, source * columns, wanted, start, columns)
+        }
+
+        if marks.count(mark => mark == :stale) < closest.count(mark => mark == :stale) {
+          (closest, order) = (marks, header(opcode, operand))
+        }
+      }
+    }
+
+    repair_size = if closest.has(:stale) { 4 + estimate(wanted, start, closest) } else { 0 }
+    if not order.is_empty() and order.size + repair_size < painting_size {
+      result.copies.push(RowCopy { row, order })
+      result.marks[start..end].copy_from(closest)
+    }
+  }
+
+  result
+}
+
+// Counts each stale cell that needs a character or an attribute sent, and the two cells after it.
+fn estimate(wanted: Screen, start: Int, marks: [Mark]) -> Int {
+  var size = 0, charged_to = 0
+  for column, mark in marks {
+    cell = start + column
+    character = wanted.characters[cell]
+    is_new = (character != ' ' and character != (wanted.characters.get(cell - 1) else ' '))
+      or wanted.attributes[cell] != (wanted.attributes.get(cell - 1) else 0)
+    if is_new and mark == :stale { charged_to = column + 3 }
+    if column < charged_to { size += 1 }
+  }
+
+  size
+}
+
+data Pen { stream: List<u8> = [], cursor: Int = 0, attribute: u8 = 0 }
+
+fn stream(plan: Plan, wanted: Screen) -> List<u8> {
+  var pen = Pen {}, painted_to = 0
+  if plan.clears { pen.clear(plan.marks) }
+  for row_copy in plan.copies {
+    row_start = row_copy.row * wanted.columns
+    pen.paint(wanted, plan.marks, painted_to, row_start, goal: row_start)
+    pen.stream.extend(row_copy.order)
+    pen.cursor += wanted.columns
+    painted_to = row_start
+  }
+
+  pen.paint(wanted, plan.marks, painted_to, wanted.cell_count(), goal: wanted.cursor_index)
+  pen.stream
+}
+
+fn Pen.clear(edit self, marks: [Mark]) {
+  var start = 0
+  while start < marks.size {
+    reach = marks[start..min(start + 4096, marks.size)]
+    count = reach.find(:typed) else reach.size
+    if count > 0 {
+      @jump_to(start)
+      @stream.extend(header(4, count - 1))
+      @cursor += count
+    }
+
+    start += max(count, 1)
+  }
+}
+
+fn Pen.jump_to(edit self, goal: Int) {
+  while @cursor != goal {
+    distance = (goal - @cursor).clamp(-4096, 4096)
+    @stream.extend(header(if distance > 0 { 0 } else { 1 }, distance.abs() - 1))
+    @cursor += distance
+  }
+}
+
+// Of two moves that cost the same, the earlier one here is chosen, and then the shorter.
+table Move | opcode: Int {
+  jump     | 0
+  erase    | 4
+  write    | 2
+  repeat   | 3
+}
+
+// The cost of a path, its last move's place in the table, and the cells which that covers.
+type Step = (Int, Int, Int)
+
+fn Pen.paint(edit self, wanted: Screen, marks: [Mark], start: Int, end: Int, goal: Int) {
+  stretch = marks[start..end]
+  if stretch.find(:stale) is some(first) and stretch.find_last(:stale) is some(last) {
+    @jump_to(min(@cursor, start + first))
+    (from, to) = (@cursor, max(start + last + 1, goal))
+    steps = find_steps(wanted.characters[from..to], wanted.attributes[from..to], marks[from..to])
+    var path = List<Step>(), place = to - from
+    while place > 0 {
+      path.push(steps[place])
+      place -= steps[place].2
+    }
+
+    while path.pop() is some((_, position, count)) {
+      (move, attribute) = (Move.all[position], wanted.attributes[@cursor])
+      if move != :jump and attribute != @attribute {
+        @stream.extend(header(5, attribute))
+        @attribute = attribute
+      }
+
+      @stream.extend(header(move.opcode, count - 1))
+      if move == :write { @stream.extend(wanted.characters[@cursor..@cursor + count]) }
+      if move == :repeat { @stream.push(wanted.characters[@cursor]) }
+      @cursor += count
+    }
+  }
+
+  @jump_to(goal)
+}
+
+// Returns the best way across the first n cells, for each n. Attributes are left out of the costs.
+fn find_steps(characters: [u8], attributes: [u8], marks: [Mark]) -> List<Step> {
+  var steps: List<Step> = [(0, 0, 0)]
+
+  // The earliest starts of a jump and of a repeat across this cell, and the best start of a write.
+  var jump_start = 0, repeat_start = 0, write_start = 0
+  for cell, mark in marks {
+    end = cell + 1
+    if cell == 0 or attributes[cell] != attributes[cell - 1] or marks[cell - 1] == :typed {
+      (repeat_start, write_start) = (cell, cell)
+    } else if characters[cell] != characters[cell - 1] {
+      repeat_start = cell
+    }
+
+    if excess(steps, cell) <= excess(steps, write_start) { write_start = cell }
+    fill = best_run(steps, if characters[cell] == ' ' { :erase } else { :repeat }, repeat_start)
+    if mark == :stale {
+      if end - write_start > 4096 {
+        write_start = end - 4096
+        for place in end - 4096..end {
+          if excess(steps, place) <= excess(steps, write_start) { write_start = place }
+        }
+      }
+
+      write = step_from(steps, :write, write_start)
+      steps.push(
+        if repeat_start < cell or characters[cell] == ' ' { min(write, fill) } else { write }
+      )
+      jump_start = end
+    } else {
+      jump = best_run(steps, :jump, jump_start)
+      steps.push(
+        if repeat_start < jump_start and mark == :correct { min(jump, fill) } else { jump }
+      )
+    }
+  }
+
+  steps
+}
+
+// Returns how much more it costs to reach a place than a byte for each cell.
+fn excess(steps: [Step], place: Int) -> Int { steps[place].0 - place }
+
+fn best_run(steps: [Step], move: Move, earliest: Int) -> Step {
+  min(
+    step_from(steps, move, max(earliest, steps.size - 16)),
+    step_from(steps, move, max(earliest, steps.size - 4096)),
+  )
+}
+
+// Returns the step that goes from a place to the first one that has no step yet.
+fn step_from(steps: [Step], move: Move, start: Int) -> Step {
+  count = steps.size - start
+  payload = match move {
+    :jump | :erase => 0
+    :repeat => 1
+    :write => count
+  }
+
+  (steps[start].0 + (if count <= 16 { 1 } else { 2 }) + payload, Int(move), count)
+}
