@@ -1,28 +1,28 @@
 // Chooses the rows that are worth copying, whole or with a few repairs.
 //
-// The choice rests on an estimate. A poor one can't make a stream wrong, as the marks say what each
-// copy leaves stale, or longer, as the encoder also tries going without copies.
+// The choice rests on an estimate. A poor one can't make a stream wrong, as the stale cells are
+// worked out again after each copy, or longer, as the encoder also tries going without copies.
 
-import ./comparison { Mark }
-import ./screen { Cells, Screen, space }
+import cpu/simd512
+import ./bitmap { word_size }
+import ./rows { Rank, Row, Rows, Score, Shape, one_difference }
+import ./screen { Cells, Screen }
+import ./survey { Block, Survey }
 import ./wire
 
-// Sources are looked for this many rows away, which covers any usual screen, and keeps the time
-// for a very tall one in proportion to its size.
-const search_reach = 64
+// With fewer differences than this to beat, it's quicker to sift the rows than to sweep them.
+const close_match = 10 * one_difference
 
 // Repairing a copied row takes a jump back into it, and another out of it.
 const repair_overhead = 4
-
-// Rows are compared this many cells at a time, which is one vector.
-const block_size = 16
 
 // Each case says how far away the row is, as the copy orders do.
 pub type Source = old_row(wire.RowOffset) | row_above(wire.Count)
 
 pub data RowCopy { row: Size, source: Source }
 
-type Match { source: Source, cells: Cells }
+// After a clear, no old row is used, and `old` is just another name for `new`.
+data Sources { old: Rows, new: Rows, uses_old: Bool, has_typing: [Bool] }
 
 pub fn Source.order(self) -> wire.Order {
   match self {
@@ -38,114 +38,155 @@ fn Source.order_size(self) -> Int {
   }
 }
 
-// Returns the copies from top to bottom, and changes the marks of their rows to match. Old rows are
-// only used if `before` is given.
-pub simd fn choose(before: read Screen?, wanted: Screen, edit marks: [Mark]) -> List<RowCopy> {
-  require marks.size == wanted.cell_count()
-
-  // A row with a typed cell can't be copied over. Nor can it be copied, as its contents are
-  // unknown.
-  is_usable = marks.chunks(wanted.columns).map(row_marks => not row_marks.has(:typed))
-  var chosen = List<RowCopy>(), marks_after_copy = List.filled(wanted.columns, Mark.correct)
-  for row in 0..wanted.rows() {
-    if not is_usable[row] { continue }
-    (start, end) = (row * wanted.columns, (row + 1) * wanted.columns)
-    stale_count = marks[start..end].count(mark => mark == :stale)
-    if stale_count == 0 { continue }
-    painting_size = estimate_size(wanted, start, marks[start..end])
-    if painting_size <= 1 { continue }  // No copy is shorter.
-
-    closest = closest_row(before, wanted, is_usable, row, stale_count) else continue
-    comparison.compare(closest.cells, wanted.row(row), edit marks_after_copy)
-    var copying_size = closest.source.order_size()
-    if marks_after_copy.has(:stale) {
-      copying_size += repair_overhead + estimate_size(wanted, start, marks_after_copy)
-    }
-
-    if copying_size < painting_size {
-      chosen.push(RowCopy { row, source: closest.source })
-      marks[start..end].copy_from(marks_after_copy)
-    }
+inline fn source_of(rank: Rank) -> Source {
+  distance = rank / 4
+  match rank % 4 {
+    0 => :old_row(distance + 1)
+    1 => :old_row(-distance - 1)
+    else => :row_above(distance + 1)
   }
+}
+
+// Returns the copies from top to bottom, and changes the stale cells of their rows to match. Old
+// rows are only used if `before` is given.
+pub fn choose(
+  before: read Screen?,
+  wanted: Screen,
+  facts: Survey,
+  edit stale: [u64],
+) -> List<RowCopy> {
+  (new, uses_old) = (wanted.cells(), before is not none)
+  old_cells = if before is some(shown) { shown.cells() } else { new }
+  with_margin(old_cells, wanted.columns, old_rows => with_margin(new, wanted.columns, new_rows => {
+    sources = Sources { old: old_rows, new: new_rows, uses_old, has_typing: facts.row_has_typing }
+    sources.choose(facts.blocks, edit stale)
+  }))
+}
+
+inline fn with_margin<T: Owned>(cells: Cells, columns: Size, f: fn(Rows) -> T) -> T {
+  if columns >= word_size { return f(Rows { cells, columns }) }
+  margin = List.filled(rows.margin(columns), u8(0))
+  (characters, attributes) =
+    (concat([margin, cells.characters]), concat([margin, cells.attributes]))
+  f(Rows { cells: Cells { characters, attributes }, columns })
+}
+
+simd fn Sources.choose(self, blocks: [Block], edit stale: [u64]) -> List<RowCopy> {
+  simd512.enable()
+  columns = @new.columns
+  size = columns * @has_typing.size
+  var chosen = List<RowCopy>(), next_stale = -1, last_score = rows.no_match
+  rows.with_shape(columns, shape => {
+    for row, has_typing in @has_typing {
+      start = row * columns
+      if next_stale < start { next_stale = bitmap.first_in(start, size, i => stale[i]) }
+
+      // A row with a typed cell can't be copied over.
+      if next_stale >= start + columns or has_typing { continue }
+      (stale_count, painting_size) = estimate(
+        blocks,
+        start,
+        shape,
+        word => bitmap.window(start + word * word_size, i => stale[i]),
+      )
+      if painting_size <= 1 { continue }  // No copy is shorter.
+
+      // In a scroll, each row's best source is as far away as the last one's was.
+      target = @new.row(row)
+      var to_beat = stale_count * one_difference
+      if last_score < close_match {
+        to_beat = min(to_beat, @score(last_score & 255, target, row, shape))
+      }
+
+      last_score = @closest(target, row, to_beat)
+      if last_score >= stale_count * one_difference {
+        last_score = rows.no_match
+        continue
+      }
+
+      rank = last_score & 255
+      (source, copied) = (source_of(rank), @row_of(rank, row))
+      var copying_size = source.order_size()
+      if last_score >= one_difference {
+        copying_size += repair_overhead
+          + estimate(blocks, start, shape, word => { shape.differences(copied, target, word) }).1
+      }
+
+      if copying_size >= painting_size { continue }
+      chosen.push(RowCopy { row, source })
+      for word in 0..shape.words {
+        left = shape.differences(copied, target, word)
+        bitmap.set_window(edit stale, start + word * word_size, shape.cells_in(word), left)
+      }
+    }
+  })
 
   chosen
 }
 
-// Returns the source that differs least from a wanted row, if any differs by less than `to_beat`.
-// Nearer rows are tried first, as their orders are shorter.
-simd fn closest_row(
-  before: read Screen?,
-  wanted: Screen,
-  is_usable: [Bool],
+inline fn source_row(rank: Rank, row: Size) -> Int {
+  distance = rank / 4 + 1
+  if rank % 4 == 0 { row + distance } else { row - distance }
+}
+
+inline fn Sources.row_of(self, rank: Rank, row: Size) -> Row {
+  (if rank % 4 == 2 { @new } else { @old }).row(source_row(rank, row))
+}
+
+inline fn Sources.score(self, rank: Rank, target: Row, row: Size, shape: Shape) -> Score {
+  if @has_typing.get(source_row(rank, row)) != false { return rows.no_match }
+  shape.count_differences(@row_of(rank, row), target, Int.max_value()) * one_difference + rank
+}
+
+// Returns the best score of any source, or else `to_beat`.
+inline fn Sources.closest(self, target: Row, row: Size, to_beat: Score) -> Score {
+  // Only a nearer row can beat an exact match.
+  reach = if to_beat < one_difference { to_beat / 4 + 1 } else { rows.reach }
+  (top, bottom) = (max(row - reach, 0), min(row + reach + 1, @has_typing.size))
+  var best = to_beat
+  if @uses_old { best = @closest_of(@old, top, bottom, target, row, best) }
+
+  // A new row ranks just after the old one in the same place.
+  @closest_of(@new, top, row, target, row, best - 1) + 1
+}
+
+inline fn Sources.closest_of(
+  self,
+  grid: Rows,
+  top: Size,
+  bottom: Size,
+  target: Row,
   row: Size,
-  to_beat: Int,
-) -> Match? {
-  target = wanted.row(row)
-  var closest: Match? = none, fewest = to_beat
-  for distance in 1..=min(search_reach, max(row, is_usable.size - 1 - row)) {
-    for source in [Source.old_row(distance), :old_row(-distance), :row_above(distance)] {
-      cells = source_cells(before, wanted, is_usable, row, source) else continue
-      count = count_differences(cells, target, fewest)
-      if count < fewest { (closest, fewest) = (Match { source, cells }, count) }
-      if count == 0 { return closest }
-    }
+  to_beat: Score,
+) -> Score {
+  if to_beat >= close_match {
+    best = grid.sweep(top, bottom, target, row)
+    if best >= to_beat { return to_beat }
+    if not @has_typing[source_row(best & 255, row)] { return best }
   }
 
-  closest
+  grid.sift(top, bottom, target, row, @has_typing, to_beat)
 }
 
-// Returns what a copy would put in a row. The rows above it have been painted by then.
-inline fn source_cells(
-  before: read Screen?,
-  wanted: Screen,
-  is_usable: [Bool],
-  row: Size,
-  source: Source,
-) -> Cells? {
-  match source {
-    :old_row(rows_down) if is_usable.get(row + rows_down) == true =>
-      (try before).row(row + rows_down)
-    :row_above(rows_up) if is_usable.get(row - rows_up) == true => wanted.row(row - rows_up)
-    else => none
-  }
-}
-
-// Counts the cells that differ, but may stop once it has found `enough`.
-inline fn count_differences(a: Cells, b: Cells, enough: Int) -> Int {
-  require a.characters.size == b.characters.size
-
-  var count = 0, start: Size = 0
-  while start + block_size <= a.characters.size {
-    var block_count: u8 = 0
-    for k in 0..block_size { block_count += u8(comparison.differs(a, b, start + k)) }
-    count += block_count
-    if count >= enough { return count }
-    start += block_size
+// Returns how many of a row's cells are stale, and a guess at the bytes that it takes to paint
+// them. A cell counts if it needs a character or an attribute sent. It's charged for the two cells
+// after it as well, which stand for rewriting a short gap, or for a jump and a new header.
+inline fn estimate(
+  blocks: [Block],
+  start: Size,
+  shape: Shape,
+  stale_in: fn(Size) -> u64,
+) -> (Int, Int) {
+  var stale_count = 0, size = 0, previous: u64 = 0
+  for word in 0..shape.words {
+    in_row = bitmap.first_bits(shape.cells_in(word))
+    stale = stale_in(word) & in_row
+    counted = stale & bitmap.window(start + word * word_size, i => blocks[i].novel)
+    charged = counted | (counted <<% 1) | (counted <<% 2) | (previous >> 63) | (previous >> 62)
+    stale_count += stale.count_ones()
+    size += (charged & in_row).count_ones()
+    previous = counted
   }
 
-  for cell in start..a.characters.size { count += Int(comparison.differs(a, b, cell)) }
-  count
-}
-
-// Guesses the bytes that it takes to paint the stale cells among those that begin at `start`. A
-// cell counts if it needs a character or an attribute sent. It's charged for the two cells after it
-// as well, which stand for rewriting a short gap, or for a jump and a new header.
-fn estimate_size(wanted: Screen, start: Size, marks: [Mark]) -> Int {
-  cells = wanted.cells().part(start, start + marks.size)
-  var previous = (space, u8(0))
-  if start > 0 {
-    previous = (wanted.characters[start - 1], wanted.attributes[start - 1])
-  }
-
-  // last_three has a bit for each of those cells that counted.
-  var size = 0, last_three = 0
-  for column, mark in marks {
-    (character, attribute) = (cells.characters[column], cells.attributes[column])
-    is_new = ((character != space) & (character != previous.0)) | (attribute != previous.1)
-    last_three = (last_three * 2 + Int(is_new & (mark == :stale))) & 0b111
-    size += Int(last_three != 0)
-    previous = (character, attribute)
-  }
-
-  size
+  (stale_count, size)
 }

@@ -1,86 +1,88 @@
 // Draws up a few plans for an update, and sends the one that takes the fewest bytes.
 
-import ./comparison { Mark }
 import ./copies { RowCopy }
-import ./painter { Painter }
-import ./screen { Field, OffScreen, Position, Screen }
+import ./painter { Mark, Painter }
+import ./screen { Field, OffScreen, Screen }
+import ./survey { Survey }
+import ./bitmap
 
-// The marks say what's left to paint, after any clearing and copying.
-type Plan { clears: Bool, copies: List<RowCopy> = [], marks: List<Mark> }
+// The stale cells are what's left to paint, after any clearing and copying.
+type Plan { clears: Bool, copies: List<RowCopy> = [], stale: List<u64> }
 
 // The plans include those of `repaint`, so the result can't be longer than that.
 pub fn encode(before: Screen, wanted: Screen, typing: [Field]) -> List<u8> fails OffScreen {
   require before.columns == wanted.columns, before.cell_count() == wanted.cell_count()
 
-  updates = with_and_without_copies(plan_update(before, wanted, typing), before, wanted)
-  shortest_stream(updates + repaint_plans(wanted, typing), wanted)
+  facts = Survey.new(wanted, typing)
+  updates = with_and_without_copies(plan_update(before, wanted, facts), before, wanted, facts)
+  shortest_stream(updates + repaint_plans(wanted, facts), wanted, facts)
 }
 
 pub fn repaint(wanted: Screen, typing: [Field]) -> List<u8> fails OffScreen {
-  shortest_stream(repaint_plans(wanted, typing), wanted)
+  facts = Survey.new(wanted, typing)
+  shortest_stream(repaint_plans(wanted, facts), wanted, facts)
 }
 
-fn repaint_plans(wanted: Screen, typing: [Field]) -> List<Plan> fails OffScreen {
-  with_and_without_copies(plan_repaint(wanted, typing), none, wanted)
+fn repaint_plans(wanted: Screen, facts: Survey) -> List<Plan> {
+  with_and_without_copies(plan_repaint(facts), none, wanted, facts)
 }
 
-fn plan_update(before: Screen, wanted: Screen, typing: [Field]) -> Plan fails OffScreen {
-  Plan { clears: false, marks: mark_cells(before, wanted, typing) }
+fn plan_update(before: Screen, wanted: Screen, facts: Survey) -> Plan {
+  Plan { clears: false, stale: facts.stale_cells(before, wanted) }
 }
 
-fn plan_repaint(wanted: Screen, typing: [Field]) -> Plan fails OffScreen {
-  blank = Screen.new(wanted.rows(), wanted.columns)
-  Plan { clears: true, marks: mark_cells(blank, wanted, typing) }
-}
+fn plan_repaint(facts: Survey) -> Plan { Plan { clears: true, stale: facts.inked_cells() } }
 
 // The plan with copies comes first. It's usually the shorter, and may rule the other out.
-fn with_and_without_copies(take plan: Plan, before: read Screen?, wanted: Screen) -> List<Plan> {
-  var marks = copy plan.marks
-  chosen = copies.choose(before, wanted, edit marks)
+fn with_and_without_copies(
+  take plan: Plan,
+  before: read Screen?,
+  wanted: Screen,
+  facts: Survey,
+) -> List<Plan> {
+  var stale = copy plan.stale
+  chosen = copies.choose(before, wanted, facts, edit stale)
   if chosen.is_empty() { return [plan] }
-  [Plan { clears: plan.clears, copies: chosen, marks }, plan]
+  [Plan { clears: plan.clears, copies: chosen, stale }, plan]
 }
 
-fn mark_cells(shown: Screen, wanted: Screen, typing: [Field]) -> List<Mark> fails OffScreen {
-  var marks = List.filled(wanted.cell_count(), Mark.correct)
-  comparison.compare(shown.cells(), wanted.cells(), edit marks)
-  for field in typing {
-    start = wanted.index_of(Position { row: field.row, column: field.column }, field.length)
-    marks[start..start + field.length].fill(:typed)
-  }
-
-  marks
-}
-
-fn shortest_stream(plans: [Plan], wanted: Screen) -> List<u8> {
+fn shortest_stream(plans: [Plan], wanted: Screen, facts: Survey) -> List<u8> {
   require plans.size >= 1
 
-  var best = plans[0].stream(wanted)
+  var best = plans[0].stream(wanted, facts)
   for plan in plans[1..] {
-    if plan.least_size(wanted) >= best.size { continue }
-    stream = plan.stream(wanted)
+    if plan.least_size(facts) >= best.size { continue }
+    stream = plan.stream(wanted, facts)
     if stream.size < best.size { best = stream }
   }
 
   best
 }
 
-fn Plan.least_size(self, wanted: Screen) -> Int {
-  @copies.size + comparison.least_size(@marks, wanted.characters)
+// Returns a lower bound on the stream's size. A stale cell takes a byte if it's novel.
+fn Plan.least_size(self, facts: Survey) -> Int {
+  var size = @copies.size
+  for index, stale in @stale { size += (stale & facts.blocks[index].novel).count_ones() }
+  size
 }
 
-fn Plan.stream(self, wanted: Screen) -> List<u8> {
+fn Plan.stream(self, wanted: Screen, facts: Survey) -> List<u8> {
+  marks = List.filled_by(wanted.cell_count(), cell => {
+    is_typed = bitmap.has(cell, i => facts.blocks[i].typed)
+    if bitmap.has(cell, i => @stale[i]) { Mark.stale } else if is_typed { :typed } else { :correct }
+  })
+
   var painter = Painter.new(), painted_to: Size = 0
-  if @clears { painter.clear(@marks) }
+  if @clears { painter.clear(marks) }
   for row_copy in @copies {
     row_start = row_copy.row * wanted.columns
-    painter.paint(wanted, @marks, painted_to, row_start, goal: row_start)
+    painter.paint(wanted, marks, painted_to, row_start, goal: row_start)
     painter.copy_row(row_copy.source.order(), wanted.columns)
 
     // The next stretch includes this row, to repair it.
     painted_to = row_start
   }
 
-  painter.paint(wanted, @marks, painted_to, wanted.cell_count(), goal: wanted.cursor_index)
+  painter.paint(wanted, marks, painted_to, wanted.cell_count(), goal: wanted.cursor_index)
   painter.stream
 }

@@ -4,11 +4,12 @@ import ./model
 import ./plain
 
 fn expect_shortest(scene: Scene) {
-  update = plan_update(scene.before, scene.wanted, scene.typing).stream(scene.wanted)
+  facts = Survey.new(scene.wanted, scene.typing)
+  update = plan_update(scene.before, scene.wanted, facts).stream(scene.wanted, facts)
   model.expect_correct(scene, update)
   expect update.size == model.shortest_size(scene)
 
-  repainted = plan_repaint(scene.wanted, scene.typing).stream(scene.wanted)
+  repainted = plan_repaint(facts).stream(scene.wanted, facts)
   model.expect_correct(scene, repainted)
   expect repainted.size == model.clear_and_paint_size(scene)
 }
@@ -38,11 +39,12 @@ test "stretches at and just past the longest count" {
 test "every plan works, and its lower bound holds, even if it isn't the one sent" (seed: u64) {
   scene = random_scene(seed, 20, 40)
   Scene { before, wanted, typing } = scene
-  updates = with_and_without_copies(plan_update(before, wanted, typing), before, wanted)
-  for plan in updates + repaint_plans(wanted, typing) {
-    stream = plan.stream(wanted)
+  facts = Survey.new(wanted, typing)
+  updates = with_and_without_copies(plan_update(before, wanted, facts), before, wanted, facts)
+  for plan in updates + repaint_plans(wanted, facts) {
+    stream = plan.stream(wanted, facts)
     model.expect_correct(scene, stream)
-    expect plan.least_size(wanted) <= stream.size
+    expect plan.least_size(facts) <= stream.size
   }
 }
 
@@ -65,9 +67,10 @@ fn expect_same_as_plain(scene: Scene) {
   expect repaint(wanted, typing) == plain.repaint(scene)
 
   var streams = List<List<u8>>()
-  updates = with_and_without_copies(plan_update(before, wanted, typing), before, wanted)
-  for plans in [updates, repaint_plans(wanted, typing)] {
-    streams.extend([plans[0].stream(wanted), plans[plans.size - 1].stream(wanted)])
+  facts = Survey.new(wanted, typing)
+  updates = with_and_without_copies(plan_update(before, wanted, facts), before, wanted, facts)
+  for plans in [updates, repaint_plans(wanted, facts)] {
+    streams.extend([plans[0].stream(wanted, facts), plans[plans.size - 1].stream(wanted, facts)])
   }
 
   expect streams == plain.streams(scene)

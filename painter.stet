@@ -10,9 +10,11 @@
 // - Headers differ by at most a byte. So a write should start wherever its characters would bring
 //   the total lowest, and at the last such place if there's a tie.
 
-import ./comparison { Mark }
 import ./screen { Screen, space }
 import ./wire { max_count, max_short_count }
+
+// A typed cell is neither right nor wrong, and can only be jumped over.
+pub type Mark = correct | stale | typed
 
 // Of two moves that cost the same, the earlier one here is chosen. Jumps have to come first, or an
 // erase of correct cells might be chosen, and then need an attribute that wasn't counted.

@@ -1,0 +1,62 @@
+// Sets of cells, with a bit for each. Cell n is bit n % 64 of word n / 64.
+//
+// Most of these take a function that gives each word, so that they work on a field of a record, or
+// on several sets combined.
+
+pub const word_size = 64
+
+pub type WordCells = Int where 0 <= it <= word_size
+
+// Returns a word whose first `count` bits are set.
+pub inline fn first_bits(count: WordCells) -> u64 {
+  if count == word_size { u64.max_value() } else { (u64(1) << count) - 1 }
+}
+
+pub inline fn has(cell: Size, word: fn(Size) -> u64) -> Bool {
+  (word(cell / word_size) >> (cell % word_size)) & 1 == 1
+}
+
+// Returns the bits of the 64 cells from `start` on. It always reads two words.
+pub inline fn window(start: Size, word: fn(Size) -> u64) -> u64 {
+  (index, shift) = (start / word_size, start % word_size)
+  (word(index) >> shift) | (word(index + 1) <<% 1 <<% (63 - shift))
+}
+
+// Replaces the bits of `count` cells from `start` on. It always writes two words.
+pub inline fn set_window(edit words: [u64], start: Size, count: WordCells, bits: u64) {
+  (index, shift) = (start / word_size, start % word_size)
+  changes = (window(start, i => words[i]) ^ bits) & first_bits(count)
+  words[index] ^= changes <<% shift
+  words[index + 1] ^= changes >> 1 >> (63 - shift)
+}
+
+// Returns the first of the set's cells in start..end, or else `end`.
+pub inline fn first_in(start: Size, end: Size, word: fn(Size) -> u64) -> Size {
+  var index = start / word_size, base = start, bits = word(index) >> (start % word_size)
+  while bits == 0 {
+    index += 1
+    base = index * word_size
+    if base >= end { return end }
+    bits = word(index)
+  }
+
+  min(base + bits.trailing_zeros(), end)
+}
+
+// Returns the place just after the last of the set's cells in start..end, or else `start`.
+pub inline fn after_last_in(start: Size, end: Size, word: fn(Size) -> u64) -> Size {
+  var index = end / word_size, bits = word(index) & first_bits(end % word_size)
+  while bits == 0 {
+    if index * word_size <= start { return start }
+    index -= 1
+    bits = word(index)
+  }
+
+  max((index + 1) * word_size - bits.leading_zeros(), start)
+}
+
+// Returns the bits of one word that stand for cells in start..end.
+pub inline fn span(index: Size, start: Size, end: Size) -> u64 {
+  base = index * word_size
+  first_bits((end - base).clamp(0, word_size)) & ~first_bits((start - base).clamp(0, word_size))
+}

@@ -1,0 +1,25 @@
+type Cell = Int where 0 <= it <= 192
+
+fn cells_of(words: [u64]) -> List<Bool> {
+  List.filled_by(words.size * 64, cell => (words[cell / 64] >> (cell % 64)) & 1 == 1)
+}
+
+test "searches agree with a list of cells" (a: u64, b: u64, c: u64, x: Cell, y: Cell) {
+  words = [a, b, c, 0]
+  (cells, start, end) = (cells_of(words), min(x, y), max(x, y))
+  expect has(start, i => words[i]) == cells[start]
+  expect first_in(start, end, i => words[i])
+    == start + (cells[start..end].find(true) else end - start)
+  expect after_last_in(start, end, i => words[i])
+    == start + 1 + (cells[start..end].find_last(true) else -1)
+  expect cells_of(List.filled_by(4, i => span(i, start, end)))
+    == List.filled_by(256, cell => start <= cell < end)
+}
+
+test "a window is read and replaced" (a: u64, b: u64, bits: u64, start: Cell, count: WordCells) {
+  var words = [a, b, ~a, ~b, a], cells = cells_of(words)
+  expect cells_of([window(start, i => words[i])]) == cells[start..start + 64]
+  set_window(edit words, start, count, bits)
+  cells[start..start + count].copy_from(cells_of([bits])[..count])
+  expect cells_of(words) == cells
+}
