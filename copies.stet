@@ -16,36 +16,10 @@ const close_match = 10 * one_difference
 // Repairing a copied row takes a jump back into it, and another out of it.
 const repair_overhead = 4
 
-// Each case says how far away the row is, as the copy orders do.
-pub type Source = old_row(wire.RowOffset) | row_above(wire.Count)
-
-pub data RowCopy { row: Size, source: Source }
+pub data RowCopy { row: Size, opcode: wire.Opcode, operand: wire.Operand }
 
 // After a clear, no old row is used, and `old` is just another name for `new`.
 data Sources { old: Rows, new: Rows, uses_old: Bool, has_typing: [Bool] }
-
-pub fn Source.order(self) -> wire.Order {
-  match self {
-    :old_row(rows_down) => :copy_old_row(rows_down)
-    :row_above(rows_up) => :copy_row_above(rows_up)
-  }
-}
-
-fn Source.order_size(self) -> Int {
-  match self {
-    :old_row(rows_down) => wire.header_size(wire.to_zigzag(rows_down) + 1)
-    :row_above(rows_up) => wire.header_size(rows_up)
-  }
-}
-
-inline fn source_of(rank: Rank) -> Source {
-  distance = rank / 4
-  match rank % 4 {
-    0 => :old_row(distance + 1)
-    1 => :old_row(-distance - 1)
-    else => :row_above(distance + 1)
-  }
-}
 
 // Returns the copies from top to bottom, and changes the stale cells of their rows to match. Old
 // rows are only used if `before` is given.
@@ -105,15 +79,15 @@ simd fn Sources.choose(self, blocks: [Block], edit stale: [u64]) -> List<RowCopy
       }
 
       rank = last_score & 255
-      (source, copied) = (source_of(rank), @row_of(rank, row))
-      var copying_size = source.order_size()
+      (row_copy, copied) = (copy_of(rank, row), @row_of(rank, row))
+      var copying_size = wire.header_size(row_copy.operand + 1)
       if last_score >= one_difference {
         copying_size += repair_overhead
           + estimate(blocks, start, shape, word => { shape.differences(copied, target, word) }).1
       }
 
       if copying_size >= painting_size { continue }
-      chosen.push(RowCopy { row, source })
+      chosen.push(row_copy)
       for word in 0..shape.words {
         left = shape.differences(copied, target, word)
         bitmap.set_window(edit stale, start + word * word_size, shape.cells_in(word), left)
@@ -122,6 +96,16 @@ simd fn Sources.choose(self, blocks: [Block], edit stale: [u64]) -> List<RowCopy
   })
 
   chosen
+}
+
+inline fn copy_of(rank: Rank, row: Size) -> RowCopy {
+  is_above = rank % 4 == 2
+  opcode = if is_above { wire.Opcode.copy_row_above } else { wire.Opcode.copy_old_row }
+  RowCopy {
+    row,
+    opcode,
+    operand: if is_above { rank / 4 } else { wire.to_zigzag(source_row(rank, row) - row) },
+  }
 }
 
 inline fn source_row(rank: Rank, row: Size) -> Int {

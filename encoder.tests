@@ -9,7 +9,7 @@ fn expect_shortest(scene: Scene) {
   model.expect_correct(scene, update)
   expect update.size == model.shortest_size(scene)
 
-  repainted = plan_repaint(facts).stream(scene.wanted, facts)
+  repainted = plan_repaint(scene.wanted, facts).stream(scene.wanted, facts)
   model.expect_correct(scene, repainted)
   expect repainted.size == model.clear_and_paint_size(scene)
 }
@@ -44,7 +44,7 @@ test "every plan works, and its lower bound holds, even if it isn't the one sent
   for plan in updates + repaint_plans(wanted, facts) {
     stream = plan.stream(wanted, facts)
     model.expect_correct(scene, stream)
-    expect plan.least_size(facts) <= stream.size
+    expect least_size(plan, facts) <= stream.size
   }
 }
 
@@ -88,4 +88,9 @@ test "the plain encoder's bytes are sent for real sizes of screen, and odd ones"
   set_time_limit(120s)
   (rows, columns) = each((24, 80), (43, 132), (1, 9000), (3, 4200), (150, 5))
   for seed in 0..8 { expect_same_as_plain(text_scene(u64(seed), rows, columns)) }
+}
+
+test "the plain encoder's bytes are sent when orders reach the longest count" (seed: u64) {
+  set_time_limit(120s)
+  expect_same_as_plain(text_scene(seed, 2, 6400))
 }

@@ -17,7 +17,7 @@ pub const max_count = 4096
 pub type Count = Int where 1 <= it <= max_count
 pub type RowOffset = Int where -max_count / 2 <= it < max_count / 2
 
-type Operand = Int where 0 <= it < max_count
+pub type Operand = Int where 0 <= it < max_count
 
 // A write, a repeat or an erase paints cells from the cursor on, in the current attribute, and
 // leaves the cursor just after them. A copy replaces the whole row that the cursor is in, and
@@ -32,7 +32,7 @@ pub type Order =
   | copy_old_row(RowOffset)  // Copies the row this far down, as it was before the stream began.
   | copy_row_above(Count)    // Copies the row this far up, as it is now.
 
-table Opcode {
+pub table Opcode {
   jump_forward
   jump_back
   write
