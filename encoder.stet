@@ -50,6 +50,7 @@ fn shortest_stream(plans: [Plan], wanted: Screen, facts: Survey) -> List<u8> {
   var best = plans[0].stream(wanted, facts)
   for plan in plans[1..] {
     if least_size(plan, facts) >= best.size { continue }
+    if plan.size(wanted, facts) is some(size) and size >= best.size { continue }
     stream = plan.stream(wanted, facts)
     if stream.size < best.size { best = stream }
   }

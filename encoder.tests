@@ -70,7 +70,12 @@ fn expect_same_as_plain(scene: Scene) {
   facts = Survey.new(wanted, typing)
   updates = with_and_without_copies(plan_update(before, wanted, facts), before, wanted, facts)
   for plans in [updates, repaint_plans(wanted, facts)] {
-    streams.extend([plans[0].stream(wanted, facts), plans[plans.size - 1].stream(wanted, facts)])
+    for plan in [plans[0], plans[plans.size - 1]] {
+      stream = plan.stream(wanted, facts)
+      if plan.size(wanted, facts) is some(size) { expect size == stream.size }
+      expect least_size(plan, facts) <= stream.size
+      streams.push(stream)
+    }
   }
 
   expect streams == plain.streams(scene)

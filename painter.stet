@@ -4,6 +4,7 @@ import ./bitmap
 import ./copies { RowCopy }
 import ./frontier
 import ./path { Path, Stretch }
+import ./pieces { Trail }
 import ./screen { Screen }
 import ./survey { Survey }
 import ./wire { max_count }
@@ -35,13 +36,14 @@ pub fn clear(facts: Survey, cell_count: Size) -> Opening {
 }
 
 pub simd fn Plan.stream(self, wanted: Screen, facts: Survey) -> List<u8> {
-  var found = Path {}
+  var found = Path {}, trail = Trail.new()
   found.reversed_steps.reserve(64)
   for index in reverse 0..=@copies.size {
     if @copies.get(index) is some(row_copy) { found.prepend(row_copy.opcode, row_copy.operand + 1) }
     leg = @leg(index, wanted)
     found.prepend_jump(leg.stretch.to, leg.goal)
-    if leg.stretch.from < leg.stretch.to {
+    if leg.stretch.from < leg.stretch.to
+        and not trail.search(facts.blocks, @stale, leg.stretch, edit found) {
       frontier.search(facts.blocks, @stale, leg.stretch, edit found)
     }
 
@@ -51,6 +53,26 @@ pub simd fn Plan.stream(self, wanted: Screen, facts: Survey) -> List<u8> {
   var stream = copy @opening.orders
   found.write(wanted, @opening.cursor, edit stream)
   stream
+}
+
+// Returns the size of the plan's stream, or none if there's no quick way to tell.
+pub simd fn Plan.size(self, wanted: Screen, facts: Survey) -> Int? {
+  var size = @opening.orders.size, attribute: u8 = 0
+  for row_copy in @copies { size += wire.header_size(row_copy.operand + 1) }
+  for index in 0..=@copies.size {
+    Leg { cursor, stretch, goal } = @leg(index, wanted)
+    size += jump_size((stretch.from - cursor).abs()) + jump_size((goal - stretch.to).abs())
+    if stretch.from < stretch.to {
+      size += try pieces.measure(facts.blocks, @stale, stretch, wanted.attributes, edit attribute)
+    }
+  }
+
+  size
+}
+
+inline fn jump_size(distance: Size) -> Int {
+  rest = distance % max_count
+  2 * (distance / max_count) + Int(rest > 0) + Int(rest > wire.max_short_count)
 }
 
 // Returns the leg that ends at a copy, or after the last of them, the one that ends the stream. It
