@@ -1,6 +1,10 @@
-// Draws up a few plans for an update, and sends the one that takes the fewest bytes.
+// Considers a few plans for an update, and sends the first of those that take the fewest bytes.
+//
+// There's one with copies and one without, and then the same again after clearing the screen. The
+// first usually wins, so it's written out, and the others are ruled out as cheaply as they can be.
 
-import ./copies
+import ./bound
+import ./copies { Chooser }
 import ./painter { Opening, Plan }
 import ./screen { Field, OffScreen, Screen }
 import ./survey { Survey }
@@ -10,57 +14,68 @@ pub fn encode(before: Screen, wanted: Screen, typing: [Field]) -> List<u8> fails
   require before.columns == wanted.columns, before.cell_count() == wanted.cell_count()
 
   facts = Survey.new(wanted, typing)
-  updates = with_and_without_copies(plan_update(before, wanted, facts), before, wanted, facts)
-  shortest_stream(updates + repaint_plans(wanted, facts), wanted, facts)
+  var chooser = Chooser.new(facts), best: List<u8>? = none
+  each_plan(
+    before,
+    wanted,
+    facts,
+    edit chooser,
+    unbeaten,
+    plan => consider(plan, wanted, facts, edit best),
+  )
+  each_plan(
+    none,
+    wanted,
+    facts,
+    edit chooser,
+    best?.size else unbeaten,
+    plan => consider(plan, wanted, facts, edit best),
+  )
+  best else panic("the first plan is always written")
 }
 
 pub fn repaint(wanted: Screen, typing: [Field]) -> List<u8> fails OffScreen {
   facts = Survey.new(wanted, typing)
-  shortest_stream(repaint_plans(wanted, facts), wanted, facts)
+  var chooser = Chooser.new(facts), best: List<u8>? = none
+  each_plan(
+    none,
+    wanted,
+    facts,
+    edit chooser,
+    unbeaten,
+    plan => consider(plan, wanted, facts, edit best),
+  )
+  best else panic("the first plan is always written")
 }
 
-fn repaint_plans(wanted: Screen, facts: Survey) -> List<Plan> {
-  with_and_without_copies(plan_repaint(wanted, facts), none, wanted, facts)
-}
+const unbeaten = Int.max_value()
 
-fn plan_update(before: Screen, wanted: Screen, facts: Survey) -> Plan {
-  Plan { opening: Opening {}, stale: facts.stale_cells(before, wanted) }
-}
-
-fn plan_repaint(wanted: Screen, facts: Survey) -> Plan {
-  Plan { opening: painter.clear(facts, wanted.cell_count()), stale: facts.inked_cells() }
-}
-
-// The plan with copies comes first. It's usually the shorter, and may rule the other out.
-fn with_and_without_copies(
-  take plan: Plan,
+// Calls `f` with the plan that has copies, if any are worth making, and then with the one that has
+// none. Those clear the screen unless `before` is given. It may leave out both if neither takes
+// fewer bytes than `to_beat`.
+inline fn each_plan(
   before: read Screen?,
   wanted: Screen,
   facts: Survey,
-) -> List<Plan> {
-  var stale = copy plan.stale
-  chosen = copies.choose(before, wanted, facts, edit stale)
-  if chosen.is_empty() { return [plan] }
-  [Plan { opening: plan.opening, copies: chosen, stale }, plan]
+  edit chooser: Chooser,
+  to_beat: Int,
+  f: fn(Plan),
+) {
+  stale = if before is some(shown) { facts.stale_cells(shown, wanted) } else { facts.inked_cells() }
+  var left = copy stale
+  chosen = chooser.choose(before, wanted, facts, edit left, to_beat) else return
+  opening = if before is none { painter.clear(facts, wanted.cell_count()) } else { Opening {} }
+  if not chosen.is_empty() { f(Plan { opening, copies: chosen, stale: left }) }
+  f(Plan { opening, copies: [], stale })
 }
 
-fn shortest_stream(plans: [Plan], wanted: Screen, facts: Survey) -> List<u8> {
-  require plans.size >= 1
-
-  var best = plans[0].stream(wanted, facts)
-  for plan in plans[1..] {
-    if least_size(plan, facts) >= best.size { continue }
-    if plan.size(wanted, facts) is some(size) and size >= best.size { continue }
-    stream = plan.stream(wanted, facts)
-    if stream.size < best.size { best = stream }
+fn consider(plan: Plan, wanted: Screen, facts: Survey, edit best: List<u8>?) {
+  to_beat = best?.size else unbeaten
+  if best is not none {
+    if bound.least_size(plan, facts, to_beat) >= to_beat { return }
+    if plan.size(wanted, facts) is some(size) and size >= to_beat { return }
   }
 
-  best
-}
-
-// Returns a lower bound on the stream's size. A stale cell takes a byte if it's novel.
-fn least_size(plan: Plan, facts: Survey) -> Int {
-  var size = plan.copies.size
-  for index, stale in plan.stale { size += (stale & facts.blocks[index].novel).count_ones() }
-  size
+  stream = plan.stream(wanted, facts)
+  if stream.size < to_beat { best = stream }
 }

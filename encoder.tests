@@ -3,13 +3,33 @@ import ./helpers { Scene, random_scene, text_scene }
 import ./model
 import ./plain
 
+// Returns the streams of the plans with and without copies, after checking what's predicted of
+// each.
+fn streams_of(scene: Scene, clears: Bool) -> List<List<u8>> {
+  (wanted, facts) = (scene.wanted, Survey.new(scene.wanted, scene.typing))
+  before: read Screen? = if clears { none } else { scene.before }
+  var chooser = Chooser.new(facts), streams = List<List<u8>>()
+  each_plan(before, wanted, facts, edit chooser, unbeaten, plan => {
+    stream = plan.stream(wanted, facts)
+    if plan.size(wanted, facts) is some(size) { expect size == stream.size }
+    expect bound.least_size(plan, facts, unbeaten) <= stream.size
+    streams.push(stream)
+  })
+
+  // The plans mustn't be left out if either could win.
+  var count = 0
+  to_beat = min(streams[0].size, streams[streams.size - 1].size) + 1
+  each_plan(before, wanted, facts, edit chooser, to_beat, _ => count += 1)
+  expect count == streams.size
+  [streams[0], streams[streams.size - 1]]
+}
+
 fn expect_shortest(scene: Scene) {
-  facts = Survey.new(scene.wanted, scene.typing)
-  update = plan_update(scene.before, scene.wanted, facts).stream(scene.wanted, facts)
+  update = streams_of(scene, clears: false)[1]
   model.expect_correct(scene, update)
   expect update.size == model.shortest_size(scene)
 
-  repainted = plan_repaint(scene.wanted, facts).stream(scene.wanted, facts)
+  repainted = streams_of(scene, clears: true)[1]
   model.expect_correct(scene, repainted)
   expect repainted.size == model.clear_and_paint_size(scene)
 }
@@ -38,13 +58,8 @@ test "stretches at and just past the longest count" {
 
 test "every plan works, and its lower bound holds, even if it isn't the one sent" (seed: u64) {
   scene = random_scene(seed, 20, 40)
-  Scene { before, wanted, typing } = scene
-  facts = Survey.new(wanted, typing)
-  updates = with_and_without_copies(plan_update(before, wanted, facts), before, wanted, facts)
-  for plan in updates + repaint_plans(wanted, facts) {
-    stream = plan.stream(wanted, facts)
+  for stream in streams_of(scene, clears: false) + streams_of(scene, clears: true) {
     model.expect_correct(scene, stream)
-    expect least_size(plan, facts) <= stream.size
   }
 }
 
@@ -65,20 +80,7 @@ fn expect_same_as_plain(scene: Scene) {
   Scene { before, wanted, typing } = scene
   expect encode(before, wanted, typing) == plain.encode(scene)
   expect repaint(wanted, typing) == plain.repaint(scene)
-
-  var streams = List<List<u8>>()
-  facts = Survey.new(wanted, typing)
-  updates = with_and_without_copies(plan_update(before, wanted, facts), before, wanted, facts)
-  for plans in [updates, repaint_plans(wanted, facts)] {
-    for plan in [plans[0], plans[plans.size - 1]] {
-      stream = plan.stream(wanted, facts)
-      if plan.size(wanted, facts) is some(size) { expect size == stream.size }
-      expect least_size(plan, facts) <= stream.size
-      streams.push(stream)
-    }
-  }
-
-  expect streams == plain.streams(scene)
+  expect streams_of(scene, clears: false) + streams_of(scene, clears: true) == plain.streams(scene)
 }
 
 test "the plain encoder's bytes are sent for scribbles" (seed: u64) {

@@ -13,7 +13,7 @@ import ./wire { max_count }
 pub data Opening { orders: List<u8> = [], cursor: Size = 0 }
 
 // The stale cells are what's left to paint, after the opening and the copies.
-pub data Plan { opening: Opening, copies: List<RowCopy> = [], stale: List<u64> }
+pub data Plan { opening: read Opening, copies: [RowCopy], stale: [u64] }
 
 // The way from one copy to the next: a jump to a stretch, across it, and a jump to the goal.
 data Leg { cursor: Size, stretch: Stretch, goal: Size }
