@@ -134,3 +134,8 @@ internal fn Screen.copy_row(edit self, from: Size, to: Size) {
   @characters.copy_items(from, to, @columns)
   @attributes.copy_items(from, to, @columns)
 }
+
+// Lends the characters and the attributes.
+internal inline fn Screen.edit_grids<T>(edit self, f: fn(edit [u8], edit [u8]) -> T) -> T {
+  f(edit @characters, edit @attributes)
+}

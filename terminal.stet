@@ -1,6 +1,7 @@
 // The terminal's decoder.
 
 import ./screen { Screen, space }
+import ./shortcuts { Pen, Shortcuts }
 import ./wire { BadStream }
 
 // Every stream begins with the cursor in the top left corner and the attribute at 0. The cursor may
@@ -13,7 +14,18 @@ pub fn apply(before: Screen, stream: [u8]) -> Screen fails BadStream {
   }
 
   var after = copy before, cursor: Size = 0, attribute: u8 = 0, offset: Size = 0
+  var ahead = Shortcuts.new()
   while offset < stream.size {
+    if shortcuts.may_have(stream[offset]) {
+      pen = after.edit_grids((edit characters, edit attributes) => {
+        ahead.follow(stream, edit characters, edit attributes, Pen { offset, cursor, attribute })
+      })
+
+      (offset, cursor, attribute) = (pen.offset, pen.cursor, pen.attribute)
+      if offset == stream.size { break }
+    }
+
+    // Any order can be obeyed here, and this is the only place that refuses one.
     (order, next_offset) = wire.read_order(stream, offset)
     row_start = cursor - cursor % before.columns
     next_cursor = match order {

@@ -1,3 +1,4 @@
+import random
 import ./helpers { random_scene, screen_of, stream_of }
 import ./model
 import ./screen { Position }
@@ -80,4 +81,36 @@ test "the decoder agrees with a plain one on any bytes" (seed: u64, bytes: List<
       expect_same_as_model(before, bytes[..size].map(b => b & mask))
     }
   }
+}
+
+// The counts are around those at which an order stops having a shortcut, and the streams are long
+// enough to need several tables of them.
+test "the decoder agrees with a plain one on long streams, whole, cut short or damaged" (
+  seed: u64,
+) {
+  var rng = random.new(seed), stream = List<u8>(), cursor = 0
+  before = random_scene(seed, 12, 200).before
+  for _ in 0..rng.below(200) {
+    count = [1, 2, 5, 16, 17, 63, 64, 65, 127, 128, 129, 257][rng.below(12)]
+    text = rng.bytes(count)
+    (order, distance): (wire.Order, Int) = match rng.below(7) {
+      0 => (:jump_forward(count), count)
+      1 => (:jump_back(count), -count)
+      2 => (:write(text), count)
+      3 => (:repeat(count, text[0]), count)
+      4 => (:erase(count), count)
+      5 => (:set_attribute(text[0] >> rng.below(8)), 0)
+      else => (:copy_old_row(0), before.columns - cursor % before.columns)
+    }
+
+    if not (0 <= cursor + distance < before.cell_count()) { continue }
+    wire.put(edit stream, order)
+    cursor += distance
+  }
+
+  expect apply(before, stream).cursor_index == cursor
+  expect_same_as_model(before, stream)
+  expect_same_as_model(before, stream[..rng.below(stream.size + 1)])
+  if not stream.is_empty() { stream[rng.below(stream.size)] = u8(rng.below(256)) }
+  expect_same_as_model(before, stream)
 }

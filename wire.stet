@@ -43,7 +43,7 @@ pub table Opcode {
   copy_row_above
 }
 
-const long_flag = 0x10
+pub const long_flag = 0x10
 
 // The number is the offset in the stream of the order that was refused.
 pub type BadStream = truncated(Size) | bad_attribute(Size) | off_screen(Size) | cursor_past_end
