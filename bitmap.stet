@@ -1,36 +1,45 @@
 // Sets of cells, with a bit for each. Cell n is bit n % 64 of word n / 64.
 //
-// Most of these take a function that gives each word, so that they work on a field of a record, or
-// on several sets combined.
+// Vectors work on a band of words at a time. A bitmap has whole bands, which cover the place just
+// past the last cell, and then a spare word, so that a window can begin anywhere.
+
+import arrays
 
 pub const word_size = 64
+pub const band_size = 8
 
+pub type Band = [u64; band_size]
 pub type WordCells = Int where 0 <= it <= word_size
+
+pub fn new(cell_count: Size) -> List<u64> {
+  List.filled((cell_count / word_size + 1).round_up(band_size) + 1, u64(0))
+}
 
 // Returns a word whose first `count` bits are set.
 pub inline fn first_bits(count: WordCells) -> u64 {
   if count == word_size { u64.max_value() } else { (u64(1) << count) - 1 }
 }
 
-pub inline fn has(cell: Size, word: fn(Size) -> u64) -> Bool {
-  (word(cell / word_size) >> (cell % word_size)) & 1 == 1
+pub inline fn has(words: [u64], cell: Size) -> Bool {
+  (words[cell / word_size] >> (cell % word_size)) & 1 == 1
 }
 
 // Returns the bits of the 64 cells from `start` on. It always reads two words.
-pub inline fn window(start: Size, word: fn(Size) -> u64) -> u64 {
+pub inline fn window(words: [u64], start: Size) -> u64 {
   (index, shift) = (start / word_size, start % word_size)
-  (word(index) >> shift) | (word(index + 1) <<% 1 <<% (63 - shift))
+  (words[index] >> shift) | (words[index + 1] <<% 1 <<% (63 - shift))
 }
 
 // Replaces the bits of `count` cells from `start` on. It always writes two words.
 pub inline fn set_window(edit words: [u64], start: Size, count: WordCells, bits: u64) {
   (index, shift) = (start / word_size, start % word_size)
-  changes = (window(start, i => words[i]) ^ bits) & first_bits(count)
+  changes = (window(words, start) ^ bits) & first_bits(count)
   words[index] ^= changes <<% shift
   words[index + 1] ^= changes >> 1 >> (63 - shift)
 }
 
-// Returns the first of the set's cells in start..end, or else `end`.
+// Returns the first of the set's cells in start..end, or else `end`. The set is given a word
+// at a time, so that it can be a bitmap's complement.
 pub inline fn first_in(start: Size, end: Size, word: fn(Size) -> u64) -> Size {
   var index = start / word_size, base = start, bits = word(index) >> (start % word_size)
   while bits == 0 {
@@ -59,4 +68,18 @@ pub inline fn after_last_in(start: Size, end: Size, word: fn(Size) -> u64) -> Si
 pub inline fn span(index: Size, start: Size, end: Size) -> u64 {
   base = index * word_size
   first_bits((end - base).clamp(0, word_size)) & ~first_bits((start - base).clamp(0, word_size))
+}
+
+pub inline fn band(word: fn(Int) -> u64) -> Band { arrays.filled_by(word) }
+
+pub inline fn band_at(words: [u64], start: Size) -> Band {
+  var loaded: Band = [0; band_size]
+  loaded.copy_from(words[start..start + band_size])
+  loaded
+}
+
+// Returns the cells that come just after those of a set, given a band of it and the band before.
+pub inline fn following(words: Band, previous: Band) -> Band {
+  earlier = band(k => if k == 0 { previous[band_size - 1] } else { words[k - 1] })
+  band(k => (words[k] <<% 1) | (earlier[k] >> 63))
 }

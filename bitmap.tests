@@ -7,7 +7,7 @@ fn cells_of(words: [u64]) -> List<Bool> {
 test "searches agree with a list of cells" (a: u64, b: u64, c: u64, x: Cell, y: Cell) {
   words = [a, b, c, 0]
   (cells, start, end) = (cells_of(words), min(x, y), max(x, y))
-  expect has(start, i => words[i]) == cells[start]
+  expect has(words, start) == cells[start]
   expect first_in(start, end, i => words[i])
     == start + (cells[start..end].find(true) else end - start)
   expect after_last_in(start, end, i => words[i])
@@ -18,8 +18,17 @@ test "searches agree with a list of cells" (a: u64, b: u64, c: u64, x: Cell, y: 
 
 test "a window is read and replaced" (a: u64, b: u64, bits: u64, start: Cell, count: WordCells) {
   var words = [a, b, ~a, ~b, a], cells = cells_of(words)
-  expect cells_of([window(start, i => words[i])]) == cells[start..start + 64]
+  expect cells_of([window(words, start)]) == cells[start..start + 64]
   set_window(edit words, start, count, bits)
   cells[start..start + count].copy_from(cells_of([bits])[..count])
   expect cells_of(words) == cells
 }
+
+test "the cells that follow a set's are found across words and bands" (
+  words: Band,
+  previous: Band,
+) {
+  expect cells_of(following(words, previous)) == cells_of(concat_bands(previous, words))[511..1023]
+}
+
+fn concat_bands(a: Band, b: Band) -> List<u64> { a.list() + b.list() }

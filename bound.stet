@@ -11,33 +11,40 @@
 //   between.
 // - A change of attribute between two stale cells is charged for the order that sets it.
 
+import cpu/simd512
+import ./bitmap { band, band_at, band_size, following }
 import ./painter { Plan }
 import ./survey { Survey }
 
-// May stop counting once it has found `enough`.
-pub simd fn least_size(plan: Plan, facts: Survey, enough: Int) -> Int {
-  require plan.stale.size == facts.blocks.size
+pub simd fn least_size(plan: Plan, facts: Survey) -> Int {
+  require plan.stale.size == facts.typed.size
 
-  // The last gap needn't be crossed.
-  var size = plan.opening.orders.size - 1
-  var last_stale: u64 = 0, last_repeats: u64 = 0, last_free: u64 = 0
-  for index in 0..plan.stale.size - 1 {
-    (stale, block) = (plan.stale[index], facts.blocks[index])
-    after_stale = follow(stale, last_stale)
-    firsts = ~block.repeats & (stale | after_stale)
-    seconds = block.repeats & ~follow(block.repeats, last_repeats) & ~block.spaces & stale
-    in_run = block.repeats | (block.repeats >> 1) | (facts.blocks[index + 1].repeats <<% 63)
-    plain = stale & ~block.spaces & ~in_run
-    free = ~(firsts | seconds) | (~block.joined & ~plain)
-    headers = plain & (~block.joined | follow(free, last_free))
-    attributes = stale & after_stale & ~block.joined
-    size += (firsts | seconds).count_ones() + headers.count_ones() + attributes.count_ones()
-    if size >= enough { break }
-    (last_stale, last_repeats, last_free) = (stale, block.repeats, free)
+  simd512.enable()
+  var charges = [0; band_size]
+  var last_stale = band(_ => 0), last_repeats = band(_ => 0), last_free = band(_ => 0)
+  for base in 0..plan.stale.size / band_size {
+    at = base * band_size
+    (stale, spaces) = (band_at(plan.stale, at), band_at(facts.spaces, at))
+    (joined, repeats) = (band_at(facts.joined, at), band_at(facts.repeats, at))
+    (after_stale, after_repeat) = (following(stale, last_stale), following(repeats, last_repeats))
+    in_runs = facts.in_runs(at)
+    charged = band(k => {
+      (~repeats[k] & (stale[k] | after_stale[k]))
+        | (repeats[k] & ~after_repeat[k] & ~spaces[k] & stale[k])
+    })
+
+    plain = band(k => stale[k] & ~spaces[k] & ~in_runs[k])
+    free = band(k => ~charged[k] | ~(joined[k] | plain[k]))
+    after_free = following(free, last_free)
+    for k in 0..band_size {
+      headers = plain[k] & (~joined[k] | after_free[k])
+      attributes = stale[k] & after_stale[k] & ~joined[k]
+      charges[k] += charged[k].count_ones() + headers.count_ones() + attributes.count_ones()
+    }
+
+    (last_stale, last_repeats, last_free) = (stale, repeats, free)
   }
 
-  size
+  // The last gap needn't be crossed.
+  plan.opening.orders.size + charges.sum() - 1
 }
-
-// Returns the cells that follow those of a set, given one of its words and the word before.
-inline fn follow(word: u64, previous: u64) -> u64 { (word <<% 1) | (previous >> 63) }

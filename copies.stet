@@ -7,7 +7,7 @@ import cpu/simd512
 import ./bitmap { word_size }
 import ./rows { Rank, Row, Rows, Score, Shape, one_difference }
 import ./screen { Cells, Screen }
-import ./survey { Block, Survey }
+import ./survey { Survey }
 import ./wire
 
 // With fewer differences than this to beat, it's quicker to sift the rows than to sweep them.
@@ -51,7 +51,7 @@ pub fn Chooser.choose(
   old_cells = if before is some(shown) { shown.cells() } else { new }
   with_margin(old_cells, wanted.columns, old_rows => with_margin(new, wanted.columns, new_rows => {
     sources = Sources { old: old_rows, new: new_rows, uses_old, has_typing: facts.row_has_typing }
-    sources.choose(facts.blocks, edit stale, edit @scores_above, to_beat)
+    sources.choose(facts, edit stale, edit @scores_above, to_beat)
   }))
 }
 
@@ -65,7 +65,7 @@ inline fn with_margin<T: Owned>(cells: Cells, columns: Size, f: fn(Rows) -> T) -
 
 simd fn Sources.choose(
   self,
-  blocks: [Block],
+  facts: Survey,
   edit stale: [u64],
   edit scores_above: [Score],
   to_beat: Int,
@@ -82,12 +82,8 @@ simd fn Sources.choose(
 
       // A row with a typed cell can't be copied over.
       if next_stale >= start + columns or has_typing { continue }
-      painting = estimate(
-        blocks,
-        start,
-        shape,
-        word => bitmap.window(start + word * word_size, i => stale[i]),
-      )
+      painting =
+        estimate(facts, start, shape, word => bitmap.window(stale, start + word * word_size))
       least_size += painting.novel
       if painting.size <= 1 { continue }  // No copy is shorter.
 
@@ -109,7 +105,7 @@ simd fn Sources.choose(
       (row_copy, copied) = (copy_of(rank, row), @row_of(rank, row))
       var copying_size = wire.header_size(row_copy.operand + 1), repair = Estimate {}
       if last_score >= one_difference {
-        repair = estimate(blocks, start, shape, word => shape.differences(copied, target, word))
+        repair = estimate(facts, start, shape, word => shape.differences(copied, target, word))
         copying_size += repair_overhead + repair.size
       }
 
@@ -197,7 +193,7 @@ inline fn Sources.sweep(
 // two cells after it as well, which stand for rewriting a short gap, or for a jump and a new
 // header.
 inline fn estimate(
-  blocks: [Block],
+  facts: Survey,
   start: Size,
   shape: Shape,
   stale_in: fn(Size) -> u64,
@@ -206,7 +202,7 @@ inline fn estimate(
   for word in 0..shape.words {
     in_row = bitmap.first_bits(shape.cells_in(word))
     stale = stale_in(word) & in_row
-    counted = stale & bitmap.window(start + word * word_size, i => blocks[i].novel)
+    counted = stale & bitmap.window(facts.novel, start + word * word_size)
     charged = counted | (counted <<% 1) | (counted <<% 2) | (previous >> 63) | (previous >> 62)
     total.stale += stale.count_ones()
     total.novel += counted.count_ones()

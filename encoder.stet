@@ -13,7 +13,7 @@ import ./survey { Survey }
 pub fn encode(before: Screen, wanted: Screen, typing: [Field]) -> List<u8> fails OffScreen {
   require before.columns == wanted.columns, before.cell_count() == wanted.cell_count()
 
-  facts = Survey.new(wanted, typing)
+  facts = Survey.new(before, wanted, typing)
   var chooser = Chooser.new(facts), best: List<u8>? = none
   each_plan(
     before,
@@ -35,7 +35,7 @@ pub fn encode(before: Screen, wanted: Screen, typing: [Field]) -> List<u8> fails
 }
 
 pub fn repaint(wanted: Screen, typing: [Field]) -> List<u8> fails OffScreen {
-  facts = Survey.new(wanted, typing)
+  facts = Survey.new(wanted, wanted, typing)
   var chooser = Chooser.new(facts), best: List<u8>? = none
   each_plan(
     none,
@@ -61,7 +61,7 @@ inline fn each_plan(
   to_beat: Int,
   f: fn(Plan),
 ) {
-  stale = if before is some(shown) { facts.stale_cells(shown, wanted) } else { facts.inked_cells() }
+  stale = if before is none { facts.inked[..] } else { facts.changed[..] }
   var left = copy stale
   chosen = chooser.choose(before, wanted, facts, edit left, to_beat) else return
   opening = if before is none { painter.clear(facts, wanted.cell_count()) } else { Opening {} }
@@ -72,7 +72,7 @@ inline fn each_plan(
 fn consider(plan: Plan, wanted: Screen, facts: Survey, edit best: List<u8>?) {
   to_beat = best?.size else unbeaten
   if best is not none {
-    if bound.least_size(plan, facts, to_beat) >= to_beat { return }
+    if bound.least_size(plan, facts) >= to_beat { return }
     if plan.size(wanted, facts) is some(size) and size >= to_beat { return }
   }
 

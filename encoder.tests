@@ -6,13 +6,13 @@ import ./plain
 // Returns the streams of the plans with and without copies, after checking what's predicted of
 // each.
 fn streams_of(scene: Scene, clears: Bool) -> List<List<u8>> {
-  (wanted, facts) = (scene.wanted, Survey.new(scene.wanted, scene.typing))
+  (wanted, facts) = (scene.wanted, Survey.new(scene.before, scene.wanted, scene.typing))
   before: read Screen? = if clears { none } else { scene.before }
   var chooser = Chooser.new(facts), streams = List<List<u8>>()
   each_plan(before, wanted, facts, edit chooser, unbeaten, plan => {
     stream = plan.stream(wanted, facts)
     if plan.size(wanted, facts) is some(size) { expect size == stream.size }
-    expect bound.least_size(plan, facts, unbeaten) <= stream.size
+    expect bound.least_size(plan, facts) <= stream.size
     streams.push(stream)
   })
 

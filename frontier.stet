@@ -16,7 +16,7 @@
 
 import ./bitmap
 import ./path { Path, Stretch }
-import ./survey { Block }
+import ./survey { Survey }
 import ./wire { max_count, max_short_count }
 
 // `write_start` is where to start a write that covers one more cell for one more byte, if any does.
@@ -25,8 +25,8 @@ data Frontier { place: Size, write_start: Int }
 const no_write = -1
 
 // Puts the stretch's orders before those that a path already has.
-pub fn search(blocks: [Block], stale: [u64], stretch: Stretch, edit found: Path) {
-  frontiers = advance(blocks, stale, stretch)
+pub fn search(facts: Survey, stale: [u64], stretch: Stretch, edit found: Path) {
+  frontiers = advance(facts, stale, stretch)
   var place = stretch.to, cost = frontiers.size
   while cost > 0 {
     earliest = max(stretch.from, place - max_count)
@@ -37,7 +37,7 @@ pub fn search(blocks: [Block], stale: [u64], stretch: Stretch, edit found: Path)
       place -= count
     } else {
       place -= prepend_paint(
-        blocks,
+        facts,
         frontiers,
         cost,
         earliest,
@@ -53,7 +53,7 @@ pub fn search(blocks: [Block], stale: [u64], stretch: Stretch, edit found: Path)
 
 // Adds the best order that paints up to `place`, and returns how many cells it covers.
 fn prepend_paint(
-  blocks: [Block],
+  facts: Survey,
   frontiers: [Frontier],
   cost: Size,
   earliest: Size,
@@ -61,8 +61,8 @@ fn prepend_paint(
   is_last_stale: Bool,
   edit found: Path,
 ) -> wire.Count {
-  run_start = bitmap.after_last_in(earliest + 1, place, i => ~blocks[i].repeats) - 1
-  is_space = bitmap.has(place - 1, i => blocks[i].spaces)
+  run_start = bitmap.after_last_in(earliest + 1, place, i => ~facts.repeats[i]) - 1
+  is_space = bitmap.has(facts.spaces, place - 1)
   if is_space and count_to(frontiers, cost, run_start, place) is some(count) {
     found.prepend(:erase, count)
     return count
@@ -89,7 +89,7 @@ inline fn count_to(frontiers: [Frontier], cost: Int, earliest: Size, place: Size
 }
 
 // Returns the frontier of each cost that isn't enough to cross the stretch.
-fn advance(blocks: [Block], stale: [u64], stretch: Stretch) -> List<Frontier> {
+fn advance(facts: Survey, stale: [u64], stretch: Stretch) -> List<Frontier> {
   var frontiers = List<Frontier>(), place: Int = stretch.from
 
   // How far two and three more bytes are known to reach.
@@ -103,12 +103,12 @@ fn advance(blocks: [Block], stale: [u64], stretch: Stretch) -> List<Frontier> {
   while place < stretch.to {
     cost = frontiers.size
     if place > gap_end { gap_end = bitmap.first_in(place, stretch.to, i => stale[i]) }
-    is_typed = bitmap.has(place, i => blocks[i].typed)
+    is_typed = bitmap.has(facts.typed, place)
     if place >= run_end {
       run_end = if is_typed {
         place
       } else {
-        bitmap.first_in(place + 1, stretch.to, i => ~blocks[i].repeats)
+        bitmap.first_in(place + 1, stretch.to, i => ~facts.repeats[i])
       }
     }
 
@@ -119,18 +119,14 @@ fn advance(blocks: [Block], stale: [u64], stretch: Stretch) -> List<Frontier> {
     }
 
     if place >= attribute_end {
-      attribute_end = bitmap.first_in(place + 1, stretch.to, i => ~blocks[i].joined)
+      attribute_end = bitmap.first_in(place + 1, stretch.to, i => ~facts.joined[i])
     }
 
     can_write =
       not is_typed and write_excess + place + wire.header_size(place + 1 - write_start) <= cost
     frontiers.push(Frontier { place, write_start: if can_write { write_start } else { no_write } })
 
-    free_end = if bitmap.has(place, i => blocks[i].spaces) {
-      max(gap_end, run_end)
-    } else {
-      gap_end
-    }
+    free_end = if bitmap.has(facts.spaces, place) { max(gap_end, run_end) } else { gap_end }
 
     (short, long) = (place + max_short_count, place + max_count)
     (place, second, third) = (

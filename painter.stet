@@ -20,16 +20,16 @@ data Leg { cursor: Size, stretch: Stretch, goal: Size }
 
 // Blanks every cell that isn't being typed in.
 pub fn clear(facts: Survey, cell_count: Size) -> Opening {
-  var opening = Opening {}, start = bitmap.first_in(0, cell_count, i => ~facts.blocks[i].typed)
+  var opening = Opening {}, start = bitmap.first_in(0, cell_count, i => ~facts.typed[i])
   while start < cell_count {
-    end = bitmap.first_in(start, min(start + max_count, cell_count), i => facts.blocks[i].typed)
+    end = bitmap.first_in(start, min(start + max_count, cell_count), i => facts.typed[i])
     for from in opening.cursor..start by max_count {
       wire.put(edit opening.orders, :jump_forward(min(start - from, max_count)))
     }
 
     wire.put(edit opening.orders, :erase(end - start))
     opening.cursor = end
-    start = bitmap.first_in(end, cell_count, i => ~facts.blocks[i].typed)
+    start = bitmap.first_in(end, cell_count, i => ~facts.typed[i])
   }
 
   opening
@@ -43,8 +43,8 @@ pub simd fn Plan.stream(self, wanted: Screen, facts: Survey) -> List<u8> {
     leg = @leg(index, wanted)
     found.prepend_jump(leg.stretch.to, leg.goal)
     if leg.stretch.from < leg.stretch.to
-        and not trail.search(facts.blocks, @stale, leg.stretch, edit found) {
-      frontier.search(facts.blocks, @stale, leg.stretch, edit found)
+        and not trail.search(facts, @stale, leg.stretch, edit found) {
+      frontier.search(facts, @stale, leg.stretch, edit found)
     }
 
     found.prepend_jump(leg.cursor, leg.stretch.from)
@@ -63,7 +63,7 @@ pub simd fn Plan.size(self, wanted: Screen, facts: Survey) -> Int? {
     Leg { cursor, stretch, goal } = @leg(index, wanted)
     size += jump_size((stretch.from - cursor).abs()) + jump_size((goal - stretch.to).abs())
     if stretch.from < stretch.to {
-      size += try pieces.measure(facts.blocks, @stale, stretch, wanted.attributes, edit attribute)
+      size += try pieces.measure(facts, @stale, stretch, wanted.attributes, edit attribute)
     }
   }
 

@@ -12,7 +12,7 @@
 
 import ./bitmap { word_size }
 import ./path { Path, Step, Stretch }
-import ./survey { Block }
+import ./survey { Survey }
 import ./wire { Opcode, max_count, max_short_count }
 
 // The best order that ends with a piece, and the piece before that order. For a run, it's the write
@@ -97,7 +97,7 @@ data Cuts { firsts: u64, lasts: u64, runs: u64, spaces: u64, cut_off: u64 }
 // if an order might reach max_count.
 pub simd fn Trail.search(
   edit self,
-  blocks: [Block],
+  facts: Survey,
   stale: [u64],
   stretch: Stretch,
   edit found: Path,
@@ -106,7 +106,7 @@ pub simd fn Trail.search(
   @pieces.clear()
   @runs.clear()
   @pieces.push(Piece { start: 0, end: u32(stretch.from), previous: 0, kind: :text })
-  cost = walk(blocks, stale, stretch, edit self) else return false
+  cost = walk(facts, stale, stretch, edit self) else return false
   found.size += cost
   @trace_back(stretch.to, edit found.reversed_steps)
   true
@@ -115,21 +115,21 @@ pub simd fn Trail.search(
 // Returns the bytes that the stretch's orders take, with those that set attributes, or none if an
 // order might reach max_count.
 pub simd fn measure(
-  blocks: [Block],
+  facts: Survey,
   stale: [u64],
   stretch: Stretch,
   attributes: [u8],
   edit attribute: u8,
 ) -> Int? {
   var changes = AttributeChanges { attributes, current: attribute }
-  cost = try walk(blocks, stale, stretch, edit changes)
+  cost = try walk(facts, stale, stretch, edit changes)
   attribute = changes.current
   cost + changes.size
 }
 
 // Returns the cost of crossing a stretch, and reports each piece as it goes.
 inline fn walk<O: Observer>(
-  blocks: [Block],
+  facts: Survey,
   stale: [u64],
   stretch: Stretch,
   edit observer: O,
@@ -147,7 +147,7 @@ inline fn walk<O: Observer>(
     left = stale[index] & bitmap.span(index, at.end, to)
     if left == 0 { continue }
     if base + word_size - at.write_start > max_count { return none }
-    cuts = cut(blocks, stale, index, left)
+    cuts = cut(facts, stale, index, left)
     var firsts = cuts.firsts, lasts = cuts.lasts
     while firsts != 0 {
       (bit, first) = (firsts & (0 -% firsts), base + firsts.trailing_zeros())
@@ -168,9 +168,9 @@ inline fn walk<O: Observer>(
         )
         (firsts, lasts) = (firsts ^ bit, lasts & (lasts -% 1))
       } else {
-        run_end = bitmap.first_in(first + 1, to, i => ~blocks[i].repeats)
+        run_end = bitmap.first_in(first + 1, to, i => ~facts.repeats[i])
         if run_end - oldest > max_count { return none }
-        run_start = bitmap.after_last_in(at.end + 1, first + 1, i => ~blocks[i].repeats) - 1
+        run_start = bitmap.after_last_in(at.end + 1, first + 1, i => ~facts.repeats[i]) - 1
         end = bitmap.after_last_in(first, run_end, i => stale[i])
         observer.note_run(at.paint_run(run_start, first, end, run_end, is_space))
         observer.finish(at.write_start, end, :run)
@@ -255,9 +255,9 @@ inline fn Progress.paint_run(
 
 // Divides some stale cells of a word into pieces. Text ends with the word, though its write may
 // not.
-inline fn cut(blocks: [Block], stale: [u64], index: Size, left: u64) -> Cuts {
-  Block { spaces, joined, repeats, .. } = blocks[index]
-  in_run = repeats | (repeats >> 1) | (blocks[index + 1].repeats <<% 63)
+inline fn cut(facts: Survey, stale: [u64], index: Size, left: u64) -> Cuts {
+  (spaces, joined, repeats) = (facts.spaces[index], facts.joined[index], facts.repeats[index])
+  in_run = repeats | (repeats >> 1) | (facts.repeats[index + 1] <<% 63)
   plain = left & ~spaces & ~in_run
 
   // Breaking off a write gains at a second correct cell or space, and at a third cell of any run.
@@ -273,7 +273,7 @@ inline fn cut(blocks: [Block], stale: [u64], index: Size, left: u64) -> Cuts {
   // cell's bit up to the next stale one.
   var earlier: u64 = 0
   if index > 0 {
-    earlier = u64(~(blocks[index - 1].joined | stale[index - 1]) > stale[index - 1])
+    earlier = u64(~(facts.joined[index - 1] | stale[index - 1]) > stale[index - 1])
   }
 
   Cuts {
