@@ -3,8 +3,6 @@
 // Vectors work on a band of words at a time. A bitmap has whole bands, which cover the place just
 // past the last cell, and then a spare word, so that a window can begin anywhere.
 
-import arrays
-
 pub const word_size = 64
 pub const band_size = 8
 
@@ -70,7 +68,11 @@ pub inline fn span(index: Size, start: Size, end: Size) -> u64 {
   first_bits((end - base).clamp(0, word_size)) & ~first_bits((start - base).clamp(0, word_size))
 }
 
-pub inline fn band(word: fn(Int) -> u64) -> Band { arrays.filled_by(word) }
+pub inline fn band(word: fn(Int) -> u64) -> Band {
+  var words: Band = [0; band_size]
+  for k in 0..band_size { words[k] = word(k) }
+  words
+}
 
 pub inline fn band_at(words: [u64], start: Size) -> Band {
   var loaded: Band = [0; band_size]

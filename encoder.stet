@@ -1,11 +1,11 @@
 // Considers a few plans for an update, and sends the first of those that take the fewest bytes.
 //
 // There's one with copies and one without, and then the same again after clearing the screen. The
-// first usually wins, so it's written out, and the others are ruled out as cheaply as they can be.
+// first usually wins, and the others are ruled out as cheaply as they can be.
 
 import ./bound
 import ./copies { Chooser }
-import ./painter { Opening, Plan }
+import ./painter { Draft, Opening, Plan }
 import ./screen { Field, OffScreen, Screen }
 import ./survey { Survey }
 
@@ -14,7 +14,7 @@ pub fn encode(before: Screen, wanted: Screen, typing: [Field]) -> List<u8> fails
   require before.columns == wanted.columns, before.cell_count() == wanted.cell_count()
 
   facts = Survey.new(before, wanted, typing)
-  var chooser = Chooser.new(facts), best: List<u8>? = none
+  var chooser = Chooser.new(facts), best: Draft? = none
   each_plan(
     before,
     wanted,
@@ -28,15 +28,15 @@ pub fn encode(before: Screen, wanted: Screen, typing: [Field]) -> List<u8> fails
     wanted,
     facts,
     edit chooser,
-    best?.size else unbeaten,
+    size_to_beat(best),
     plan => consider(plan, wanted, facts, edit best),
   )
-  best else panic("the first plan is always written")
+  (best else panic("the first plan is always drafted")).stream(wanted)
 }
 
 pub fn repaint(wanted: Screen, typing: [Field]) -> List<u8> fails OffScreen {
   facts = Survey.new(wanted, wanted, typing)
-  var chooser = Chooser.new(facts), best: List<u8>? = none
+  var chooser = Chooser.new(facts), best: Draft? = none
   each_plan(
     none,
     wanted,
@@ -45,7 +45,7 @@ pub fn repaint(wanted: Screen, typing: [Field]) -> List<u8> fails OffScreen {
     unbeaten,
     plan => consider(plan, wanted, facts, edit best),
   )
-  best else panic("the first plan is always written")
+  (best else panic("the first plan is always drafted")).stream(wanted)
 }
 
 const unbeaten = Int.max_value()
@@ -69,13 +69,13 @@ inline fn each_plan(
   f(Plan { opening, copies: [], stale })
 }
 
-fn consider(plan: Plan, wanted: Screen, facts: Survey, edit best: List<u8>?) {
-  to_beat = best?.size else unbeaten
-  if best is not none {
-    if bound.least_size(plan, facts) >= to_beat { return }
-    if plan.size(wanted, facts) is some(size) and size >= to_beat { return }
-  }
+fn size_to_beat(best: read Draft?) -> Int {
+  if best is some(draft) { draft.size() } else { unbeaten }
+}
 
-  stream = plan.stream(wanted, facts)
-  if stream.size < to_beat { best = stream }
+fn consider(plan: Plan, wanted: Screen, facts: Survey, edit best: Draft?) {
+  to_beat = size_to_beat(best)
+  if best is not none and bound.least_size(plan, facts) >= to_beat { return }
+  draft = plan.draft(wanted, facts)
+  if draft.size() < to_beat { best = draft }
 }

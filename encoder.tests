@@ -10,8 +10,10 @@ fn streams_of(scene: Scene, clears: Bool) -> List<List<u8>> {
   before: read Screen? = if clears { none } else { scene.before }
   var chooser = Chooser.new(facts), streams = List<List<u8>>()
   each_plan(before, wanted, facts, edit chooser, unbeaten, plan => {
-    stream = plan.stream(wanted, facts)
-    if plan.size(wanted, facts) is some(size) { expect size == stream.size }
+    draft = plan.draft(wanted, facts)
+    size = draft.size()
+    stream = draft.stream(wanted)
+    expect size == stream.size
     expect bound.least_size(plan, facts) <= stream.size
     streams.push(stream)
   })
@@ -93,7 +95,8 @@ test "the plain encoder's bytes are sent for text" (seed: u64, rows: u8, columns
 
 test "the plain encoder's bytes are sent for real sizes of screen, and odd ones" {
   set_time_limit(120s)
-  (rows, columns) = each((24, 80), (43, 132), (1, 9000), (3, 4200), (150, 5))
+  (rows, columns) =
+    each((24, 80), (43, 132), (1, 9000), (3, 4200), (150, 5), (100, 160), (1, 16_001))
   for seed in 0..8 { expect_same_as_plain(text_scene(u64(seed), rows, columns)) }
 }
 

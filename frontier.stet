@@ -15,68 +15,82 @@
 // chosen, and then need an attribute that wasn't counted.
 
 import ./bitmap
-import ./path { Path, Stretch }
+import ./pieces { Stretch }
+import ./screen { Cells }
 import ./survey { Survey }
-import ./wire { max_count, max_short_count }
+import ./wire { Opcode, max_count, max_short_count }
 
 // `write_start` is where to start a write that covers one more cell for one more byte, if any does.
 data Frontier { place: Size, write_start: Int }
 
 const no_write = -1
 
-// Puts the stretch's orders before those that a path already has.
-pub fn search(facts: Survey, stale: [u64], stretch: Stretch, edit found: Path) {
+data Step { opcode: Opcode, count: wire.Count }
+
+// Adds a stretch's orders to a stream, given the attribute that it has left the terminal in.
+pub simd fn paint(
+  wanted: Cells,
+  facts: Survey,
+  stale: [u64],
+  stretch: Stretch,
+  edit attribute: u8,
+  edit stream: List<u8>,
+) {
   frontiers = advance(facts, stale, stretch)
-  var place = stretch.to, cost = frontiers.size
+  var steps = List<Step>(), place = stretch.to, cost = frontiers.size
+  steps.reserve(16)
   while cost > 0 {
-    earliest = max(stretch.from, place - max_count)
-    jump_start = bitmap.after_last_in(earliest, place, i => stale[i])
-    size_before = found.size
-    if count_to(frontiers, cost, jump_start, place) is some(count) {
-      found.prepend(:jump_forward, count)
-      place -= count
-    } else {
-      place -= prepend_paint(
-        facts,
-        frontiers,
-        cost,
-        earliest,
-        place,
-        jump_start == place,
-        edit found,
-      )
+    step = last_step(facts, stale, frontiers[..cost], max(stretch.from, place - max_count), place)
+    steps.push(step)
+    place -= step.count
+    cost -= wire.header_size(step.count)
+      + (if step.opcode == :write { step.count } else { Int(step.opcode == :repeat) })
+  }
+
+  stream.reserve(frontiers.size)
+  for step in reverse steps {
+    if step.opcode != :jump_forward and wanted.attributes[place] != attribute {
+      attribute = wanted.attributes[place]
+      wire.put(edit stream, :set_attribute(attribute))
     }
 
-    cost -= found.size - size_before
+    wire.put(edit stream, match step.opcode {
+      :write => :write(wanted.characters[place..place + step.count])
+      :repeat => :repeat(step.count, wanted.characters[place])
+      :erase => :erase(step.count)
+      else => :jump_forward(step.count)
+    })
+
+    place += step.count
   }
 }
 
-// Adds the best order that paints up to `place`, and returns how many cells it covers.
-fn prepend_paint(
+// Returns the best order that ends at `place`, given the frontiers of all the lower costs.
+inline fn last_step(
   facts: Survey,
+  stale: [u64],
   frontiers: [Frontier],
-  cost: Size,
   earliest: Size,
   place: Size,
-  is_last_stale: Bool,
-  edit found: Path,
-) -> wire.Count {
+) -> Step {
+  (cost, jump_start) = (frontiers.size, bitmap.after_last_in(earliest, place, i => stale[i]))
+  if count_to(frontiers, cost, jump_start, place) is some(count) {
+    return Step { opcode: :jump_forward, count }
+  }
+
   run_start = bitmap.after_last_in(earliest + 1, place, i => ~facts.repeats[i]) - 1
-  is_space = bitmap.has(facts.spaces, place - 1)
-  if is_space and count_to(frontiers, cost, run_start, place) is some(count) {
-    found.prepend(:erase, count)
-    return count
+  if bitmap.has(facts.spaces, place - 1)
+      and count_to(frontiers, cost, run_start, place) is some(count) {
+    return Step { opcode: :erase, count }
   }
 
   last = frontiers[cost - 1]
-  if is_last_stale and last.place == place - 1 and last.write_start != no_write {
-    found.prepend(:write, place - last.write_start)
-    return place - last.write_start
+  if jump_start == place and last.place == place - 1 and last.write_start != no_write {
+    return Step { opcode: :write, count: place - last.write_start }
   }
 
   count = count_to(frontiers, cost - 1, run_start, place) else panic("some order got this far")
-  found.prepend(:repeat, count)
-  count
+  Step { opcode: :repeat, count }
 }
 
 // Returns the count of an order that starts no sooner than `earliest` and ends at `place`, if one
@@ -91,6 +105,7 @@ inline fn count_to(frontiers: [Frontier], cost: Int, earliest: Size, place: Size
 // Returns the frontier of each cost that isn't enough to cross the stretch.
 fn advance(facts: Survey, stale: [u64], stretch: Stretch) -> List<Frontier> {
   var frontiers = List<Frontier>(), place: Int = stretch.from
+  frontiers.reserve(64)
 
   // How far two and three more bytes are known to reach.
   var second = place, third = place

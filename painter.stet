@@ -3,8 +3,8 @@
 import ./bitmap
 import ./copies { RowCopy }
 import ./frontier
-import ./path { Path, Stretch }
-import ./pieces { Trail }
+import ./pieces { Pieces, Stretch }
+import ./route { Route }
 import ./screen { Screen }
 import ./survey { Survey }
 import ./wire { max_count }
@@ -15,18 +15,18 @@ pub data Opening { orders: List<u8> = [], cursor: Size = 0 }
 // The stale cells are what's left to paint, after the opening and the copies.
 pub data Plan { opening: read Opening, copies: [RowCopy], stale: [u64] }
 
-// The way from one copy to the next: a jump to a stretch, across it, and a jump to the goal.
-data Leg { cursor: Size, stretch: Stretch, goal: Size }
+// The orders that come before each stretch, and after the last. `ends` says where each lot ends.
+type Hops { orders: List<u8>, ends: List<Size> }
+
+// A stream whose size is known, though it may not have been written out yet.
+pub type Draft = routed(Route, Hops) | written(List<u8>)
 
 // Blanks every cell that isn't being typed in.
 pub fn clear(facts: Survey, cell_count: Size) -> Opening {
   var opening = Opening {}, start = bitmap.first_in(0, cell_count, i => ~facts.typed[i])
   while start < cell_count {
     end = bitmap.first_in(start, min(start + max_count, cell_count), i => facts.typed[i])
-    for from in opening.cursor..start by max_count {
-      wire.put(edit opening.orders, :jump_forward(min(start - from, max_count)))
-    }
-
+    put_jump(edit opening.orders, opening.cursor, start)
     wire.put(edit opening.orders, :erase(end - start))
     opening.cursor = end
     start = bitmap.first_in(end, cell_count, i => ~facts.typed[i])
@@ -35,59 +35,92 @@ pub fn clear(facts: Survey, cell_count: Size) -> Opening {
   opening
 }
 
-pub simd fn Plan.stream(self, wanted: Screen, facts: Survey) -> List<u8> {
-  var found = Path {}, trail = Trail.new()
-  found.reversed_steps.reserve(64)
-  for index in reverse 0..=@copies.size {
-    if @copies.get(index) is some(row_copy) { found.prepend(row_copy.opcode, row_copy.operand + 1) }
-    leg = @leg(index, wanted)
-    found.prepend_jump(leg.stretch.to, leg.goal)
-    if leg.stretch.from < leg.stretch.to
-        and not trail.search(facts, @stale, leg.stretch, edit found) {
-      frontier.search(facts, @stale, leg.stretch, edit found)
-    }
-
-    found.prepend_jump(leg.cursor, leg.stretch.from)
+// Both searches find the same orders. The first is much quicker, but can't take every plan.
+pub fn Plan.draft(self, wanted: Screen, facts: Survey) -> Draft {
+  (stretches, hops) = @divide(wanted)
+  if wanted.cell_count() <= pieces.max_cells
+      and Route.find(Pieces.new(wanted.cells(), facts, @stale, stretches)) is some(found) {
+    return :routed(found, hops)
   }
 
-  var stream = copy @opening.orders
-  found.write(wanted, @opening.cursor, edit stream)
+  :written(@search_by_frontiers(wanted, facts, stretches, hops))
+}
+
+fn Plan.search_by_frontiers(
+  self,
+  wanted: Screen,
+  facts: Survey,
+  stretches: [Stretch],
+  hops: Hops,
+) -> List<u8> {
+  var stream = copy hops.orders[..hops.ends[0]], attribute: u8 = 0
+  for index, stretch in stretches {
+    frontier.paint(wanted.cells(), facts, @stale, stretch, edit attribute, edit stream)
+    stream.extend(hops.orders[hops.ends[index]..hops.ends[index + 1]])
+  }
+
   stream
 }
 
-// Returns the size of the plan's stream, or none if there's no quick way to tell.
-pub simd fn Plan.size(self, wanted: Screen, facts: Survey) -> Int? {
-  var size = @opening.orders.size, attribute: u8 = 0
-  for row_copy in @copies { size += wire.header_size(row_copy.operand + 1) }
+pub fn Draft.size(self) -> Int {
+  match self {
+    :routed(found, hops) => found.size + hops.orders.size
+    :written(stream) => stream.size
+  }
+}
+
+pub fn Draft.stream(take self, wanted: Screen) -> List<u8> {
+  match take self {
+    :routed(found, hops) => found.write(wanted.characters, hops.orders, hops.ends)
+    :written(stream) => stream
+  }
+}
+
+// A stretch has the stale cells between one copy and the next. That includes the row that has just
+// been copied, to repair it.
+simd fn Plan.divide(self, wanted: Screen) -> (List<Stretch>, Hops) {
+  var stretches = List<Stretch>(), hops = Hops { orders: [], ends: [] }
+  stretches.reserve_exact(@copies.size + 1)
+  hops.ends.reserve_exact(@copies.size + 2)
+  hops.orders.reserve_exact(@opening.orders.size + 6 * @copies.size + 8)
+  hops.orders.extend(@opening.orders)
+  size = wanted.cell_count()
+  var cursor = @opening.cursor, first = bitmap.first_in(0, size, i => @stale[i])
   for index in 0..=@copies.size {
-    Leg { cursor, stretch, goal } = @leg(index, wanted)
-    size += jump_size((stretch.from - cursor).abs()) + jump_size((goal - stretch.to).abs())
-    if stretch.from < stretch.to {
-      size += try pieces.measure(facts, @stale, stretch, wanted.attributes, edit attribute)
+    is_last = index == @copies.size
+    end = if is_last { size } else { @copies[index].row * wanted.columns }
+    goal = if is_last { wanted.cursor_index } else { end }
+    if first < end {
+      after_last = bitmap.after_last_in(first, end, i => @stale[i])
+      stretch = Stretch {
+        from: min(cursor, first),
+        to: max(after_last, goal),
+        last_stale: after_last - 1,
+      }
+
+      put_jump(edit hops.orders, cursor, stretch.from)
+      hops.ends.push(hops.orders.size)
+      stretches.push(stretch)
+      (cursor, first) = (stretch.to, bitmap.first_in(end, size, i => @stale[i]))
+    }
+
+    put_jump(edit hops.orders, cursor, goal)
+    if not is_last {
+      wire.put_header(edit hops.orders, @copies[index].opcode, @copies[index].operand)
+      cursor = end + wanted.columns
     }
   }
 
-  size
+  hops.ends.push(hops.orders.size)
+  (stretches, hops)
 }
 
-inline fn jump_size(distance: Size) -> Int {
-  rest = distance % max_count
-  2 * (distance / max_count) + Int(rest > 0) + Int(rest > wire.max_short_count)
-}
-
-// Returns the leg that ends at a copy, or after the last of them, the one that ends the stream. It
-// includes the row that has just been copied, to repair it.
-inline fn Plan.leg(self, index: Size, wanted: Screen) -> Leg {
-  start = if index == 0 { 0 } else { @copies[index - 1].row * wanted.columns }
-  cursor = if index == 0 { @opening.cursor } else { start + wanted.columns }
-  is_last = index == @copies.size
-  end = if is_last { wanted.cell_count() } else { @copies[index].row * wanted.columns }
-  goal = if is_last { wanted.cursor_index } else { end }
-  first = bitmap.first_in(start, end, i => @stale[i])
-  if first == end {
-    return Leg { cursor, stretch: Stretch { from: cursor, to: cursor }, goal }
+inline fn put_jump(edit stream: List<u8>, from: Size, to: Size) {
+  opcode = if from < to { wire.Opcode.jump_forward } else { wire.Opcode.jump_back }
+  var distance = (to - from).abs()
+  while distance > 0 {
+    count = min(distance, max_count)
+    wire.put_header(edit stream, opcode, count - 1)
+    distance -= count
   }
-
-  to = bitmap.after_last_in(max(first, goal), end, i => @stale[i])
-  Leg { cursor, stretch: Stretch { from: min(cursor, first), to }, goal }
 }

@@ -1,349 +1,331 @@
-// Finds the same path as frontier.stet, several times faster, if no order would reach max_count.
-//
-// It takes the stale cells a piece at a time. A piece is one of these:
+// Divides a plan's stale cells into pieces, each of which can be painted in only a few ways:
 //
 // - Text that only a write can paint. It may have holes of up to three cells, such as a space, a
 //   double letter or a cell that's already right, where breaking off the write would gain nothing.
-// - A lone space, which is erased unless a write goes over it.
 // - A run of like cells, from the first that's stale to the last. An erase or a repeat may begin
-//   before that and end after it, and so do the work of a jump.
+//   before that and end after it, and so do the work of a jump. A lone space is a run too.
+// - A hop, which stands for the jumps and copies between one stretch and the next. There's also one
+//   before the first stretch, and one after the last.
 //
-// Between pieces the cost rises by at most two, so two places are enough to describe it.
+// Bitmaps first cut the cells into segments: a text, or a part of a run that's all stale or all
+// correct. Packing those into lists puts each one's neighbors next to it, however long they are.
 
-import ./bitmap { word_size }
-import ./path { Path, Step, Stretch }
+import masks
+import cpu/filters
+import cpu/simd512
+import ./bitmap { Band, band, band_at, band_size, following, word_size }
+import ./screen { Cells }
 import ./survey { Survey }
-import ./wire { Opcode, max_count, max_short_count }
 
-// The best order that ends with a piece, and the piece before that order. For a run, it's the write
-// that could cover it, and the rest is in a `Run`.
-data Piece { start: u32, end: u32, previous: u32, kind: Kind }
+// Places are kept in 16 bits, with room for adding two of them.
+pub const max_cells = 16_000
+pub const lane_count = 32
 
-table Kind {
-  text
-  space
-  run
+pub type Place = i16 where 0 <= it <= max_cells
+pub type Lanes<T: Plain> = [T; lane_count]
+
+// Cells to be painted from left to right. The cursor has to go from one end to the other.
+pub data Stretch { from: Size, to: Size, last_stale: Size }
+
+// The flags of a segment or a piece. A hop isn't stale.
+pub const stale_flag: u8 = 1
+pub const text_flag: u8 = 2
+pub const cut_off_flag: u8 = 4  // No write can go on from the piece before.
+const begins_flag: u8 = 8       // It doesn't continue a run.
+const hop_flag: u8 = 16
+
+// The stale cells are first..end, in a run of run_start..run_end. A hop goes from `first` to `end`,
+// in either direction, and has the attribute of the piece before it. `cell` has the first cell's
+// attribute and then its character.
+pub data Piece { run_start: Place, first: Place, end: Place, run_end: Place, cell: u16, flags: u16 }
+
+// A vector's worth of pieces. The last group is filled out with zeros, which are empty hops.
+pub data Group {
+  run_starts: Lanes<Place>,
+  firsts: Lanes<Place>,
+  ends: Lanes<Place>,
+  run_ends: Lanes<Place>,
+  cells: Lanes<u16>,
+  flags: Lanes<u16>,
 }
 
-// A fill is an erase or a repeat.
-data Run {
-  start: u32,
-  first_stale: u32,
-  // A fill that begins up to here does as well with a short header as a long one.
-  short_limit: u32,
-  same_cost_to: u32,
-  one_more_to: u32,
-  fill: Opcode,
-  ends_with_write: Bool,
+pub data Pieces { count: Size, groups: List<Group> }
+
+// The pieces are first packed into one list, which has a part for each of these.
+table Column {
+  run_start
+  first
+  end
+  run_end
+  cell
+  flags
 }
 
-// Scratch space, which records how each piece was reached.
-pub type Trail { pieces: List<Piece> = [], runs: List<Run> = [], before_write: Size = 0 }
-
-pub fn Trail.new() -> Trail { Trail {} }
-
-trait Observer {
-  begin(edit self, first: Size, is_new_write: Bool)
-  note_run(edit self, run: Run)
-  finish(edit self, start: Int, end: Int, kind: Kind)
+// Each has a place before the first segment and after the last, for their neighbors.
+type Segments {
+  count: Size,
+  places: List<u16>,
+  flags: List<u8>,
+  characters: List<u8>,
+  attributes: List<u8>,
 }
 
-Trail is Observer {
-  inline fn begin(edit self, _first: Size, is_new_write: Bool) {
-    @before_write = if is_new_write { @pieces.size - 1 } else { @before_write }
+// The cells that begin a segment, and their flags.
+data Cuts { segments: Band, begins: Band, texts: Band, cut_off: Band }
+
+pub inline fn lanes<T: Plain + Copy>(lane: fn(masks.Lane32) -> T) -> Lanes<T> {
+  var values = [lane(0); lane_count]
+  for k in 0..lane_count { values[k] = lane(k) }
+  values
+}
+
+inline fn lanes_at<T: Plain + Copy>(values: [T], start: Size) -> Lanes<T> {
+  var loaded = [values[start]; lane_count]
+  loaded.copy_from(values[start..start + lane_count])
+  loaded
+}
+
+pub inline fn Group.piece(self, k: masks.Lane32) -> Piece {
+  Piece {
+    run_start: @run_starts[k],
+    first: @firsts[k],
+    end: @ends[k],
+    run_end: @run_ends[k],
+    cell: @cells[k],
+    flags: @flags[k],
+  }
+}
+
+pub inline fn Piece.has(self, flag: u8) -> Bool { @flags & u16(flag) != 0 }
+
+pub inline fn Piece.is_space(self) -> Bool { @cell & 255 == u16(screen.space) }
+
+pub fn Pieces.new(wanted: Cells, facts: Survey, stale: [u64], stretches: [Stretch]) -> Pieces {
+  require wanted.characters.size <= max_cells
+
+  (cuts, segment_count, stale_count) = cut(facts, stale, stretches)
+  hops = 2 * stretches.size + 1
+  segments = list_segments(wanted, stale, stretches, cuts, segment_count + hops)
+  capacity = stale_count + hops + lane_count
+  var columns = List.filled(Column.all.size * capacity, u16(0))
+  count = pack(segments, edit columns, capacity)
+  Pieces { count, groups: group(columns, capacity, count) }
+}
+
+// Returns how many pieces the segments make.
+simd fn pack(segments: Segments, edit columns: [u16], capacity: Size) -> Size {
+  require columns.size == Column.all.size * capacity
+
+  simd512.enable()
+  var first_count: Size = 0, last_count: Size = 0
+  for base in 0..segments.count.ceil_div(lane_count) {
+    at = base * lane_count + 1
+    (earlier, here) = (lanes_at(segments.flags, at - 1), lanes_at(segments.flags, at))
+    (next, after_next) = (lanes_at(segments.flags, at + 1), lanes_at(segments.flags, at + 2))
+
+    // In a run, stale and correct segments take turns.
+    is_piece = masks.bitmask_x32(k => here[k] & (stale_flag | hop_flag) != 0)
+    firsts = u64(is_piece & masks.bitmask_x32(k => (earlier[k] | here[k]) & begins_flag != 0))
+    lasts = u64(is_piece & masks.bitmask_x32(k => (next[k] | after_next[k]) & begins_flag != 0))
+    (before, first) = (lanes_at(segments.places, at - 1), lanes_at(segments.places, at))
+    (end, after) = (lanes_at(segments.places, at + 1), lanes_at(segments.places, at + 2))
+    (characters, attributes) =
+      (lanes_at(segments.characters, at), lanes_at(segments.attributes, at))
+    run_start = lanes(k => if here[k] & begins_flag != 0 { first[k] } else { before[k] })
+    run_end = lanes(k => if next[k] & begins_flag != 0 { end[k] } else { after[k] })
+    cell = lanes(k => u16(attributes[k]) * 256 + u16(characters[k]))
+    append(edit columns, capacity, :run_start, first_count, run_start, firsts)
+    append(edit columns, capacity, :first, first_count, first, firsts)
+    append(edit columns, capacity, :end, last_count, end, lasts)
+    append(edit columns, capacity, :run_end, last_count, run_end, lasts)
+    append(edit columns, capacity, :cell, first_count, cell, firsts)
+    append(edit columns, capacity, :flags, first_count, lanes(k => u16(here[k])), firsts)
+    first_count += firsts.count_ones()
+    last_count += lasts.count_ones()
   }
 
-  inline fn note_run(edit self, run: Run) { @runs.push(run) }
-
-  inline fn finish(edit self, start: Int, end: Int, kind: Kind) {
-    previous = if kind == :space { @pieces.size - 1 } else { @before_write }
-    @pieces.push(Piece { start: u32(start), end: u32(end), previous: u32(previous), kind })
-  }
-}
-
-// Adds up the bytes of the orders that set attributes.
-type AttributeChanges { attributes: [u8], current: u8, size: Int = 0 }
-
-AttributeChanges is Observer {
-  inline fn begin(edit self, first: Size, _is_new_write: Bool) {
-    next = @attributes[first]
-    @size += Int(next != @current) * wire.header_size(Int(next) + 1)
-    @current = next
+  for column in Column.all {
+    append(edit columns, capacity, column, first_count, [0; lane_count], 0xffff_ffff)
   }
 
-  inline fn note_run(edit self, _run: Run) {}
-
-  inline fn finish(edit self, _start: Int, _end: Int, _kind: Kind) {}
+  first_count
 }
 
-// What's known once a piece has been painted.
-type Progress {
-  end: Int,
-  cost: Int = 0,
-
-  // The last places that take no more bytes to reach, and one more. The rest take two more.
-  same_cost_to: Int,
-  one_more_to: Int,
-
-  // The best start of a write, and how much more it costs to reach than a byte for each cell.
-  write_start: Int,
-  write_excess: Int = 1 << 60,
+inline fn append(
+  edit columns: [u16],
+  capacity: Size,
+  column: Column,
+  size: Size,
+  values: Lanes<u16>,
+  chosen: u64,
+) {
+  _ = filters.append_selected_u16(values, chosen, edit columns, Int(column) * capacity + size)
 }
 
-// The pieces in one word of cells. The last three only mean anything at a piece's first cell.
-data Cuts { firsts: u64, lasts: u64, runs: u64, spaces: u64, cut_off: u64 }
+simd fn group(columns: [u16], capacity: Size, count: Size) -> List<Group> {
+  require columns.size == Column.all.size * capacity, count + lane_count <= capacity
 
-// Puts the stretch's orders before those that a path already has. Returns false, and adds nothing,
-// if an order might reach max_count.
-pub simd fn Trail.search(
-  edit self,
-  facts: Survey,
-  stale: [u64],
-  stretch: Stretch,
-  edit found: Path,
-) -> Bool {
-  if stretch.to > u32.max_value() - 2 * max_count { return false }
-  @pieces.clear()
-  @runs.clear()
-  @pieces.push(Piece { start: 0, end: u32(stretch.from), previous: 0, kind: :text })
-  cost = walk(facts, stale, stretch, edit self) else return false
-  found.size += cost
-  @trace_back(stretch.to, edit found.reversed_steps)
-  true
-}
-
-// Returns the bytes that the stretch's orders take, with those that set attributes, or none if an
-// order might reach max_count.
-pub simd fn measure(
-  facts: Survey,
-  stale: [u64],
-  stretch: Stretch,
-  attributes: [u8],
-  edit attribute: u8,
-) -> Int? {
-  var changes = AttributeChanges { attributes, current: attribute }
-  cost = try walk(facts, stale, stretch, edit changes)
-  attribute = changes.current
-  cost + changes.size
-}
-
-// Returns the cost of crossing a stretch, and reports each piece as it goes.
-inline fn walk<O: Observer>(
-  facts: Survey,
-  stale: [u64],
-  stretch: Stretch,
-  edit observer: O,
-) -> Int? {
-  Stretch { from, to } = stretch
-  var at = Progress {
-    end: from,
-    same_cost_to: from,
-    one_more_to: from + max_short_count,
-    write_start: from,
-  }
-
-  for index in from / word_size..=to / word_size {
-    base = index * word_size
-    left = stale[index] & bitmap.span(index, at.end, to)
-    if left == 0 { continue }
-    if base + word_size - at.write_start > max_count { return none }
-    cuts = cut(facts, stale, index, left)
-    var firsts = cuts.firsts, lasts = cuts.lasts
-    while firsts != 0 {
-      (bit, first) = (firsts & (0 -% firsts), base + firsts.trailing_zeros())
-      (cost, oldest) = (at.cost_to(first), at.write_start)
-      is_new_write = (cuts.cut_off & bit != 0) | (cost - first <= at.write_excess)
-      at.write_start = if is_new_write { first } else { at.write_start }
-      at.write_excess = if is_new_write { cost - first } else { at.write_excess }
-      observer.begin(first, is_new_write)
-      is_space = cuts.spaces & bit != 0
-      if cuts.runs & bit == 0 {
-        end = base + lasts.trailing_zeros() + 1
-        at.cost = if is_space { cost + 1 } else { at.write_cost(end) }
-        (at.end, at.same_cost_to, at.one_more_to) = (end, end, end + max_short_count)
-        observer.finish(
-          if is_space { first } else { at.write_start },
-          end,
-          if is_space { :space } else { :text },
-        )
-        (firsts, lasts) = (firsts ^ bit, lasts & (lasts -% 1))
-      } else {
-        run_end = bitmap.first_in(first + 1, to, i => ~facts.repeats[i])
-        if run_end - oldest > max_count { return none }
-        run_start = bitmap.after_last_in(at.end + 1, first + 1, i => ~facts.repeats[i]) - 1
-        end = bitmap.after_last_in(first, run_end, i => stale[i])
-        observer.note_run(at.paint_run(run_start, first, end, run_end, is_space))
-        observer.finish(at.write_start, end, :run)
-        later = ~bitmap.first_bits(min(end - base, word_size))
-        (firsts, lasts) = (firsts & later, lasts & later)
-      }
+  simd512.enable()
+  List.filled_by(count.ceil_div(lane_count), index => {
+    start = index * lane_count
+    Group {
+      run_starts: places_at(columns, Int(Column.run_start) * capacity + start),
+      firsts: places_at(columns, Int(Column.first) * capacity + start),
+      ends: places_at(columns, Int(Column.end) * capacity + start),
+      run_ends: places_at(columns, Int(Column.run_end) * capacity + start),
+      cells: lanes_at(columns, Int(Column.cell) * capacity + start),
+      flags: lanes_at(columns, Int(Column.flags) * capacity + start),
     }
-  }
-
-  if to - at.end > max_count { return none }
-  at.cost_to(to)
+  })
 }
 
-inline fn Progress.cost_to(self, place: Int) -> Int {
-  @cost + Int(place > @same_cost_to) + Int(place > @one_more_to)
+inline fn places_at(columns: [u16], start: Size) -> Lanes<Place> {
+  values = lanes_at(columns, start)
+  var places: Lanes<Place> = [0; lane_count]
+  for k in 0..lane_count { places[k] = Place(values[k]) }
+  places
 }
 
-inline fn Progress.write_cost(self, end: Int) -> Int {
-  @write_excess + end + wire.header_size(end - @write_start)
+// Returns the cuts of each band, and how many segments there are, and how many of those are stale.
+simd fn cut(facts: Survey, stale_cells: [u64], stretches: [Stretch]) -> (List<Cuts>, Size, Size) {
+  require stale_cells.size == facts.typed.size
+
+  simd512.enable()
+  var ends = List.filled(stale_cells.size, u64(0))
+  for stretch in stretches {
+    ends[stretch.to / word_size] |= u64(1) << (stretch.to % word_size)
+  }
+
+  var cuts = List<Cuts>(), counts = band(_ => 0)
+  cuts.reserve_exact(stale_cells.size / band_size)
+  var last_text = band(_ => 0)
+  var last_cells = band(_ => 0)
+  var last_in_runs = band(_ => 0)
+  var last_broken = band(_ => 0)
+  for base in 0..stale_cells.size / band_size {
+    at = base * band_size
+    (stale, spaces, repeats) =
+      (band_at(stale_cells, at), band_at(facts.spaces, at), band_at(facts.repeats, at))
+    (in_runs, all_joined, fences) =
+      (facts.in_runs(at), band_at(facts.joined, at), band_at(ends, at))
+    joined = band(k => all_joined[k] & ~fences[k])
+    text = band(k => text_cells(stale[k], spaces[k], joined[k], repeats[k], in_runs[k]))
+    cells = band(k => text[k] | stale[k])
+
+    // A word's top bit says if a cell that isn't joined comes after its last stale one.
+    broken = band(k => if ~(joined[k] | stale[k]) > stale[k] { u64(1) << 63 } else { 0 })
+    (after_text, after_cell) = (following(text, last_text), following(cells, last_cells))
+    (after_run, after_broken) = (following(in_runs, last_in_runs), following(broken, last_broken))
+    begins = band(k => ~repeats[k] & ~(text[k] & after_text[k] & joined[k]))
+
+    // Correct cells that aren't in runs needn't be told apart.
+    segments =
+      band(k => (cells[k] ^ after_cell[k]) | (begins[k] & (cells[k] | in_runs[k] | after_run[k])))
+
+    // Adding carries the bit of a cell that isn't joined up to the next stale one.
+    cut_off = band(k => ~joined[k] | ((~(joined[k] | stale[k]) | after_broken[k]) +% ~stale[k]))
+    cuts.push(Cuts { segments, begins, texts: text, cut_off })
+    counts = band(
+      k => counts[k]
+        + u64(segments[k].count_ones())
+        + (u64((segments[k] & stale[k]).count_ones()) << 32)
+    )
+    (last_text, last_cells, last_in_runs, last_broken) = (text, cells, in_runs, broken)
+  }
+
+  var total: u64 = 0
+  for k in 0..band_size { total += counts[k] }
+  (cuts, Int(total & 0xffff_ffff), Int(total >> 32))
 }
 
-// The run is start..run_end, and its stale cells are among first..end.
-inline fn Progress.paint_run(
-  edit self,
-  start: Int,
-  first: Int,
-  end: Int,
-  run_end: Int,
-  is_space: Bool,
-) -> Run {
-  // These are the last places before the stale cells that cost as much as the run's start, and that
-  // cost no more than a byte above that.
-  start_cost = @cost_to(start)
-  level_end = min(
-    first,
-    if start <= @same_cost_to {
-      start
-    } else if start <= @one_more_to {
-      @one_more_to
-    } else {
-      first
-    },
-  )
-  next_level_end = min(first, if start <= @same_cost_to { @one_more_to } else { first })
-
-  // A fill has a short header if it ends by `short_end`.
-  (short_cost, short_end) = (start_cost + 1 + Int(not is_space), level_end + max_short_count)
-  (fill_cost, write_cost) = (short_cost + Int(end > short_end), @write_cost(end))
-  cost = min(fill_cost, write_cost)
-  short_reach = min(run_end, short_end)
-  fill_reach = if cost > short_cost {
-    run_end
-  } else if cost == short_cost {
-    short_reach
-  } else {
-    end
-  }
-
-  next_fill_reach = if cost >= short_cost { run_end } else { short_reach }
-
-  // One cell further than `next_level_end` may be as cheap, by a write that's under way.
-  short_limit = if is_space {
-    max(next_level_end, short_end)
-  } else if @write_cost(first + 1) == start_cost + 1 {
-    first + 1
-  } else {
-    next_level_end
-  }
-
-  (@end, @cost, @same_cost_to) = (end, cost, max(end, fill_reach))
-  @one_more_to = max(@same_cost_to + max_short_count, next_fill_reach)
-  Run {
-    start: u32(start),
-    first_stale: u32(first),
-    short_limit: u32(short_limit),
-    same_cost_to: u32(@same_cost_to),
-    one_more_to: u32(@one_more_to),
-    fill: if is_space { :erase } else { :repeat },
-    ends_with_write: (not is_space) & (write_cost <= fill_cost),
-  }
-}
-
-// Divides some stale cells of a word into pieces. Text ends with the word, though its write may
-// not.
-inline fn cut(facts: Survey, stale: [u64], index: Size, left: u64) -> Cuts {
-  (spaces, joined, repeats) = (facts.spaces[index], facts.joined[index], facts.repeats[index])
-  in_run = repeats | (repeats >> 1) | (facts.repeats[index + 1] <<% 63)
-  plain = left & ~spaces & ~in_run
+// Returns the cells of a word that are text. A hole that crosses into another word is left out.
+inline fn text_cells(stale: u64, spaces: u64, joined: u64, repeats: u64, in_runs: u64) -> u64 {
+  plain = stale & ~spaces & ~in_runs
 
   // Breaking off a write gains at a second correct cell or space, and at a third cell of any run.
-  gains = (~left & ~(left <<% 1)) | (repeats & (spaces | (repeats <<% 1)))
+  gains = (~stale & ~(stale <<% 1)) | (repeats & (spaces | (repeats <<% 1)))
   carries_on = joined & ~gains
-  var follows_plain = plain, text = plain
-  for _ in 0..3 { follows_plain |= (follows_plain <<% 1) & carries_on }
-  for _ in 0..3 { text |= ((text & carries_on) >> 1) & follows_plain }
-
-  (cells, inside) = (text | left, (text & (text <<% 1) & joined) | (left & (left <<% 1) & repeats))
-
-  // A write is cut off if any cell since the last stale one isn't joined. Adding carries each such
-  // cell's bit up to the next stale one.
-  var earlier: u64 = 0
-  if index > 0 {
-    earlier = u64(~(facts.joined[index - 1] | stale[index - 1]) > stale[index - 1])
-  }
-
-  Cuts {
-    firsts: cells & ~inside,
-    lasts: cells & ~(inside >> 1),
-    runs: in_run & ~text,
-    spaces,
-    cut_off: ~joined | (((~joined & ~left) | earlier) +% ~left),
-  }
+  var near_plain = plain | ((plain <<% 1) & carries_on)
+  near_plain |= (near_plain <<% 1) & carries_on
+  near_plain |= (near_plain <<% 1) & carries_on
+  var text = plain | (((plain & carries_on) >> 1) & near_plain)
+  text |= ((text & carries_on) >> 1) & near_plain
+  text | (((text & carries_on) >> 1) & near_plain)
 }
 
-// Adds the steps of the best path to a place, from last to first.
-inline fn Trail.trace_back(self, to: Size, edit reversed_steps: List<Step>) {
-  var count: Size = reversed_steps.size
-  reversed_steps.grow_by(3 * @pieces.size + 2 * @runs.size, 0)
-  edit steps = reversed_steps[..]
-  var place: Int = to, index = @pieces.size - 1, run_index = @runs.size
-  while index > 0 {
-    piece = @pieces[index]
-    if piece.kind != :run {
-      put_gap(edit steps, edit count, place - piece.end)
-      steps[count] =
-        path.step(if piece.kind == :space { :erase } else { :write }, piece.end - piece.start)
-      (count, place, index) = (count + 1, piece.start, piece.previous)
-      continue
+simd fn list_segments(
+  wanted: Cells,
+  stale: [u64],
+  stretches: [Stretch],
+  cuts: [Cuts],
+  most: Size,
+) -> Segments {
+  simd512.enable()
+  capacity = most + word_size + 2
+  var places = List.filled(capacity, u16(0)), flags = List.filled(capacity, u8(0))
+  var characters = List.filled(capacity, u8(0)), attributes = List.filled(capacity, u8(0)), end = 2
+  hop = hop_flag | begins_flag | cut_off_flag
+  flags[1] = hop
+  for stretch in stretches {
+    var opening = u64(1) << (stretch.from % word_size), within = ~(opening - 1)
+    for index in stretch.from / word_size..=(stretch.to - 1) / word_size {
+      (base, k) = (index * word_size, index % band_size)
+      word = cuts[index / band_size]
+      chosen =
+        (word.segments[k] | opening) & within & bitmap.first_bits(min(stretch.to - base, word_size))
+      (stale_cells, texts, cut_off, begins) =
+        (stale[index], word.texts[k], word.cut_off[k], word.begins[k] | opening)
+      var word_flags: survey.Vector = [0; word_size]
+      for i in 0..word_size {
+        word_flags[i] = flag_at(stale_cells, i, stale_flag)
+          | flag_at(texts, i, text_flag)
+          | flag_at(cut_off, i, cut_off_flag)
+          | flag_at(begins, i, begins_flag)
+      }
+
+      count = min(wanted.characters.size - base, word_size)
+      start = u16(Place(base))
+      middle = filters.append_selected_u16(
+        lanes(i => start + u16(i)),
+        chosen & 0xffff_ffff,
+        edit places,
+        end,
+      )
+      _ = filters.append_selected_u16(
+        lanes(i => start + u16(i + lane_count)),
+        chosen >> 32,
+        edit places,
+        middle,
+      )
+      _ = filters.append_selected_u8(
+        survey.load_some(wanted.characters, base, count),
+        chosen,
+        edit characters,
+        end,
+      )
+      _ = filters.append_selected_u8(
+        survey.load_some(wanted.attributes, base, count),
+        chosen,
+        edit attributes,
+        end,
+      )
+      end = filters.append_selected_u8(word_flags, chosen, edit flags, end)
+      (opening, within) = (0, u64.max_value())
     }
 
-    // A write may have gone over some runs.
-    run_index -= 1
-    while @runs[run_index].first_stale >= piece.end { run_index -= 1 }
-    run = @runs[run_index]
-    (end, same_cost_to, one_more_to) = (Int(piece.end), Int(run.same_cost_to), Int(run.one_more_to))
-    if place > one_more_to {
-      jump = if place - max_short_count <= one_more_to { max_short_count } else { place - end }
-      steps[count] = path.step(:jump_forward, jump)
-      (count, place) = (count + 1, place - jump)
-    }
-
-    if place > same_cost_to and place - max_short_count <= same_cost_to {
-      jump = min(place - end, max_short_count)
-      steps[count] = path.step(:jump_forward, jump)
-      (count, place) = (count + 1, place - jump)
-    }
-
-    var is_write = run.ends_with_write and place == end
-    while place > run.first_stale and not is_write {
-      is_short = place - max_short_count <= run.short_limit
-      filled = if is_short { min(place - run.start, max_short_count) } else { place - run.start }
-      steps[count] = path.step(run.fill, filled)
-      (count, place) = (count + 1, place - filled)
-      is_write = run.fill == :repeat and place > run.first_stale
-    }
-
-    index -= 1
-    if is_write {
-      steps[count] = path.step(:write, place - piece.start)
-      (count, place, index) = (count + 1, piece.start, piece.previous)
-    }
+    (places[end], flags[end], attributes[end]) =
+      (u16(stretch.to), hop, wanted.attributes[stretch.last_stale])
+    end += 1
   }
 
-  put_gap(edit steps, edit count, place - @pieces[0].end)
-  reversed_steps.truncate(count)
+  // The last hop ends at 0, where the zeros that follow it begin.
+  flags[end..end + word_size].copy_from([u8(0); word_size])
+  (places[end], flags[end]) = (0, begins_flag)
+  Segments { count: end - 1, places, flags, characters, attributes }
 }
 
-// Two short jumps are chosen over a long one. A step is stored even if it isn't needed, to save a
-// branch.
-inline fn put_gap(edit steps: [Step], edit count: Size, gap: Int) {
-  is_two = (gap > max_short_count) & (gap <= 2 * max_short_count)
-  steps[count] = path.step(:jump_forward, max_short_count)
-  count += Int(is_two)
-  steps[count] = path.step(:jump_forward, max(gap - max_short_count * Int(is_two), 1))
-  count += Int(gap > 0)
+inline fn flag_at(word: u64, bit: Int, flag: u8) -> u8 {
+  require 0 <= bit < word_size
+
+  if (word >> bit) & 1 == 1 { flag } else { 0 }
 }

@@ -85,7 +85,7 @@ pub inline fn put(edit stream: List<u8>, order: Order) {
   }
 }
 
-fn put_header(edit stream: List<u8>, opcode: Opcode, operand: Operand) {
+pub inline fn put_header(edit stream: List<u8>, opcode: Opcode, operand: Operand) {
   if operand < max_short_count {
     stream.push(u8(Int(opcode) * 32 + operand))
   } else {

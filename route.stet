@@ -1,0 +1,450 @@
+// Finds the same orders as frontier.stet, many times faster, if none of them would reach max_count.
+//
+// Between two pieces the cost rises by at most two, so a few numbers say all that matters about the
+// way to a piece's end. They depend on those of the piece before, but seldom through more than a
+// few. So a vector of pieces starts from a guess, and each is worked out again from its neighbor
+// until nothing changes. Tracing the best path back works the same way.
+
+import masks
+import cpu/simd512
+import ./bitmap { word_size }
+import ./pieces { Group, Lanes, Piece, Pieces, Place, lane_count, lanes, max_cells }
+import ./wire { Opcode, max_count }
+import ./survey
+
+const short: i16 = wire.max_short_count
+
+// A place that may be a few short orders past the end of the screen.
+type Reach = i16 where 0 <= it <= max_cells + 2 * short
+type Slack = i16 where 0 <= it <= 2
+
+// What's known once a piece has been painted.
+data Progress {
+  // The last places that take no more bytes to reach than its end, and one more. The rest take two.
+  same_cost_to: Place,
+  one_more_to: Reach,
+
+  // The best start of a write, and the bytes that going on with it saves over starting one here.
+  write_start: Place,
+  slack: Slack,
+}
+
+data GroupProgress {
+  same_cost_to: Lanes<Place>,
+  one_more_to: Lanes<Reach>,
+  write_starts: Lanes<Place>,
+  slacks: Lanes<Slack>,
+}
+
+// How a piece is best painted.
+data Choice {
+  progress: Progress,
+  added_cost: i16,
+  // A fill that begins up to here does as well with a short header as a long one.
+  short_limit: Reach,
+  ends_with_write: Bool,
+  span: i16,  // No order that was considered covers more cells.
+}
+
+data GroupChoice {
+  progress: GroupProgress,
+  short_limits: Lanes<Reach>,
+  ends_with_write: Lanes<u16>,
+  sets_attribute: Lanes<u16>,
+  exits: Lanes<Place>,  // Where the next piece's first order begins, once the path is traced.
+}
+
+// The orders that paint a piece and go on to the next, in turn. A count of 0 means there's none.
+data Orders {
+  start: i16,
+  count: i16,
+  is_write: Bool,
+  second_fill: i16,
+  near_jump: i16,
+  far_jump: i16,
+}
+
+// The size is in bytes, and leaves out the hops.
+pub type Route { pub readonly size: Int, pieces: Pieces, choices: List<GroupChoice> }
+
+inline fn GroupProgress.lane(self, k: masks.Lane32) -> Progress {
+  Progress {
+    same_cost_to: @same_cost_to[k],
+    one_more_to: @one_more_to[k],
+    write_start: @write_starts[k],
+    slack: @slacks[k],
+  }
+}
+
+// Returns what each lane's predecessor has, given the group before.
+inline fn earlier<T: Plain + Copy>(values: Lanes<T>, previous: Lanes<T>) -> Lanes<T> {
+  lanes(k => if k == 0 { previous[lane_count - 1] } else { values[k - 1] })
+}
+
+inline fn later<T: Plain + Copy>(values: Lanes<T>, next: Lanes<T>) -> Lanes<T> {
+  lanes(k => if k == lane_count - 1 { next[0] } else { values[k + 1] })
+}
+
+// Returns none if an order might reach max_count.
+pub simd fn Route.find(take found: Pieces) -> Route? {
+  simd512.enable()
+  var choices = List<GroupChoice>(), size = 0
+  choices.reserve_exact(found.groups.size)
+  var last_ends: Lanes<Place> = [0; lane_count], last_cells: Lanes<u16> = [0; lane_count]
+  var last = GroupProgress {
+    same_cost_to: last_ends,
+    one_more_to: [0; lane_count],
+    write_starts: last_ends,
+    slacks: [0; lane_count],
+  }
+
+  for group in found.groups {
+    (ends_before, cells_before) = (earlier(group.ends, last_ends), earlier(group.cells, last_cells))
+    var guess = GroupProgress {
+      same_cost_to: group.run_ends,
+      one_more_to: lanes(k => group.run_ends[k] + short),
+      write_starts: group.firsts,
+      slacks: [0; lane_count],
+    }
+
+    var short_limits: Lanes<Reach> = [0; lane_count], ends_with_write: Lanes<u16> = [0; lane_count]
+    var costs: Lanes<i16> = [0; lane_count], spans: Lanes<i16> = [0; lane_count]
+
+    // Each pass settles at least one more lane.
+    for _ in 0..lane_count {
+      before = GroupProgress {
+        same_cost_to: earlier(guess.same_cost_to, last.same_cost_to),
+        one_more_to: earlier(guess.one_more_to, last.one_more_to),
+        write_starts: earlier(guess.write_starts, last.write_starts),
+        slacks: earlier(guess.slacks, last.slacks),
+      }
+
+      var changes: Lanes<i16> = [0; lane_count]
+      for k in 0..lane_count {
+        choice = choose(group.piece(k), ends_before[k], before.lane(k))
+        next = choice.progress
+        changes[k] = (next.same_cost_to ^ guess.same_cost_to[k])
+          | (next.one_more_to ^ guess.one_more_to[k])
+          | (next.write_start ^ guess.write_starts[k])
+          | (next.slack ^ guess.slacks[k])
+        (guess.same_cost_to[k], guess.one_more_to[k]) = (next.same_cost_to, next.one_more_to)
+        (guess.write_starts[k], guess.slacks[k]) = (next.write_start, next.slack)
+        (short_limits[k], ends_with_write[k]) = (choice.short_limit, u16(choice.ends_with_write))
+        (costs[k], spans[k]) = (choice.added_cost, choice.span)
+      }
+
+      if masks.bitmask_x32(k => changes[k] != 0) == 0 { break }
+    }
+
+    if masks.bitmask_x32(k => spans[k] > max_count) != 0 { return none }
+    sets_attribute = lanes(
+      k => u16(group.piece(k).has(pieces.stale_flag) & ((group.cells[k] ^ cells_before[k]) > 255))
+    )
+    var group_size: i32 = 0
+    for k in 0..lane_count {
+      group_size += i32(costs[k])
+        + i32(if group.cells[k] >> 8 >= 16 { sets_attribute[k] * 2 } else { sets_attribute[k] })
+    }
+
+    size += group_size
+    choices.push(GroupChoice {
+      progress: guess,
+      short_limits,
+      ends_with_write,
+      sets_attribute,
+      exits: [0; lane_count],
+    })
+
+    (last, last_ends, last_cells) = (guess, group.ends, group.cells)
+  }
+
+  Route { size, pieces: found, choices }
+}
+
+// Costs here count from the end of the piece before.
+inline fn choose(piece: Piece, end_before: Place, before: Progress) -> Choice {
+  Piece { run_start, first, end, run_end, .. } = piece
+  (is_stale, is_space) = (piece.has(pieces.stale_flag), piece.is_space())
+  first_cost = i16(first > before.same_cost_to) + i16(first > before.one_more_to)
+  start_cost = i16(run_start > before.same_cost_to) + i16(run_start > before.one_more_to)
+
+  slack = if piece.has(pieces.cut_off_flag) {
+    0
+  } else {
+    max(before.slack + first_cost - (first - end_before), 0)
+  }
+
+  write_start = if slack == 0 { first } else { before.write_start }
+  write_header = 1 + i16(end - write_start > short)
+  write_cost = first_cost + (end - first) + write_header - slack
+
+  // These are the last places up to `first` that cost as much as the run's start, and at most a
+  // byte more. A fill has a short header if it ends by `short_end`.
+  one_more_end = min(first, before.one_more_to)
+  level_end = if start_cost == 0 {
+    run_start
+  } else if start_cost == 1 {
+    one_more_end
+  } else {
+    first
+  }
+
+  next_level_end = if start_cost == 0 { one_more_end } else { first }
+  (short_cost, short_end) = (start_cost + 1 + i16(not is_space), level_end + short)
+  fill_cost = short_cost + i16(end > short_end)
+  ends_with_write =
+    piece.has(pieces.text_flag) | (not is_stale) | ((not is_space) & (write_cost <= fill_cost))
+  saving = if piece.has(pieces.text_flag) { 0 } else { max(write_cost - fill_cost, 0) }
+  cost = write_cost - saving
+
+  short_reach = min(run_end, short_end)
+  fill_reach = if cost > short_cost {
+    run_end
+  } else if cost == short_cost {
+    short_reach
+  } else {
+    end
+  }
+
+  same_cost_to = max(end, fill_reach)
+  one_more_to = max(same_cost_to + short, if cost >= short_cost { run_end } else { short_reach })
+
+  // A write that's under way may reach one cell past `next_level_end` as cheaply.
+  is_next_as_cheap = first_cost + 1 + i16(first - write_start >= short) - slack == start_cost
+  Choice {
+    progress: Progress {
+      same_cost_to,
+      one_more_to,
+      write_start,
+      slack: if is_stale { max(write_header - saving, 0) } else { 0 },
+    },
+    added_cost: if is_stale { cost } else { first_cost },
+    short_limit: if is_space {
+      max(next_level_end, short_end)
+    } else if is_next_as_cheap {
+      first + 1
+    } else {
+      next_level_end
+    },
+    ends_with_write,
+    span: (if is_stale { run_end } else { first })
+      - (if slack == 0 { end_before } else { write_start }),
+  }
+}
+
+// Returns the orders of the best path to `exit`, back to where the piece's first one begins. A
+// write that goes over the whole piece belongs to a later one.
+inline fn GroupChoice.orders(self, piece: Piece, k: masks.Lane32, exit: Place) -> Orders {
+  Progress { same_cost_to, one_more_to, write_start, .. } = @progress.lane(k)
+  far_jump = if exit <= one_more_to {
+    0
+  } else if exit - short <= one_more_to {
+    short
+  } else {
+    exit - piece.end
+  }
+
+  near = exit - far_jump
+  near_jump = if (near > same_cost_to) & (near - short <= same_cost_to) {
+    min(near - piece.end, short)
+  } else {
+    0
+  }
+
+  painted = near - near_jump
+  is_all_written = (@ends_with_write[k] != 0) & (painted == piece.end)
+  whole = painted - piece.run_start
+  fill = if is_all_written {
+    0
+  } else if painted - short <= @short_limits[k] {
+    min(whole, short)
+  } else {
+    whole
+  }
+
+  // If the last fill leaves stale cells before it, an erase or a write paints those.
+  rest = painted - fill
+  has_rest = is_all_written | (rest > piece.first)
+  is_write = has_rest & (is_all_written | (not piece.is_space()))
+  start = if is_write {
+    write_start
+  } else if has_rest {
+    max(rest - short, piece.run_start)
+  } else {
+    rest
+  }
+
+  is_stale = piece.has(pieces.stale_flag)
+  is_covered = is_stale & (exit <= piece.first)
+  is_painted = is_stale & (not is_covered)
+  Orders {
+    start: if is_covered { exit } else { start },
+    count: if not is_painted { 0 } else if has_rest { rest - start } else { fill },
+    is_write,
+    second_fill: if is_painted & has_rest { fill } else { 0 },
+    near_jump,
+    far_jump,
+  }
+}
+
+simd fn Route.trace_back(edit self) {
+  simd512.enable()
+  var next_starts: Lanes<Place> = [0; lane_count]
+  for index in reverse 0..@choices.size {
+    group = @pieces.groups[index]
+    edit chosen = @choices[index]
+    var starts = lanes(k => if chosen.ends_with_write[k] != 0 {
+      chosen.progress.write_starts[k]
+    } else {
+      group.run_starts[k]
+    })
+
+    for _ in 0..lane_count {
+      exits = later(starts, next_starts)
+      revised: Lanes<Place> = lanes(k => chosen.orders(group.piece(k), k, exits[k]).start)
+      is_settled = masks.bitmask_x32(k => revised[k] != starts[k]) == 0
+      starts = revised
+      if is_settled { break }
+    }
+
+    chosen.exits = later(starts, next_starts)
+    next_starts = starts
+  }
+}
+
+// Up to two bytes, and then up to four. The first is the lowest.
+data Pair { bits: u16, size: u16 } where size <= 2
+data Quad { bits: u32, size: QuadSize }
+
+type QuadSize = u16 where it <= 4
+
+inline fn Pair.then(self, more: Pair) -> Quad {
+  Quad { bits: u32(@bits) | (u32(more.bits) << (@size * 8)), size: @size + more.size }
+}
+
+// Returns an order's header, or nothing if its count is 0.
+inline fn header(opcode: u16, count: i16) -> Pair {
+  operand = u16(max(count, 1) - 1)
+  long = opcode | wire.long_flag | (operand >> 8) | ((operand & 255) << 8)
+  bits = if count <= 0 { 0 } else if count <= short { opcode | operand } else { long }
+  Pair { bits, size: u16(count > 0) + u16(count > short) }
+}
+
+inline fn code(opcode: Opcode) -> u16 { u16(Int(opcode) * 32) }
+
+// Each piece's bytes are a head, some of the screen's characters, and a tail.
+data GroupBytes {
+  heads: Lanes<u32> = [0; lane_count],
+  head_sizes: Lanes<QuadSize> = [0; lane_count],
+  text_starts: Lanes<i16> = [0; lane_count],
+  text_sizes: Lanes<i16> = [0; lane_count],
+  tails: Lanes<u32> = [0; lane_count],
+  tail_sizes: Lanes<QuadSize> = [0; lane_count],
+}
+
+const hop_size: i16 = -1
+
+simd fn GroupBytes.spell(edit self, group: Group, chosen: GroupChoice) {
+  simd512.enable()
+  for k in 0..lane_count {
+    piece = group.piece(k)
+    orders = chosen.orders(piece, k, chosen.exits[k])
+    fill = if piece.is_space() { code(:erase) } else { code(:repeat) }
+    attribute = header(
+      code(:set_attribute),
+      if chosen.sets_attribute[k] != 0 { i16(piece.cell >> 8) + 1 } else { 0 },
+    )
+    head = attribute.then(header(if orders.is_write { code(:write) } else { fill }, orders.count))
+
+    // A second fill, or a second jump, always has the longest count for a short header.
+    character = if piece.is_space() { 0 } else { (piece.cell & 255) << 8 }
+    second_fill = Pair {
+      bits: if orders.second_fill == 0 { 0 } else { fill | 15 | character },
+      size: if orders.second_fill == 0 { 0 } else if piece.is_space() { 1 } else { 2 },
+    }
+
+    is_two = (orders.near_jump > 0) & (orders.far_jump > 0)
+    jump = header(
+      code(:jump_forward),
+      if orders.near_jump > 0 { orders.near_jump } else { orders.far_jump },
+    )
+    tail = second_fill.then(Pair {
+      bits: if is_two { jump.bits | (15 << 8) } else { jump.bits },
+      size: if is_two { 2 } else { jump.size },
+    })
+
+    text_size = if orders.is_write {
+      orders.count
+    } else {
+      i16((orders.count > 0) & (not piece.is_space()))
+    }
+
+    (@heads[k], @head_sizes[k], @tails[k], @tail_sizes[k]) =
+      (head.bits, head.size, tail.bits, tail.size)
+    @text_starts[k] = orders.start
+    @text_sizes[k] = if piece.has(pieces.stale_flag) { text_size } else { hop_size }
+  }
+}
+
+// Stores the bytes of pieces from lane `first` on, until one is a hop or has a text that isn't part
+// of a whole vector. Returns that lane, and the stream's new size. Each part is stored whole, and
+// the next overwrites what it didn't need.
+simd fn GroupBytes.store(
+  self,
+  first: Size,
+  characters: [u8],
+  edit stream: [u8],
+  size: Size,
+) -> (Size, Size) {
+  simd512.enable()
+  var end = size
+  for k in first..lane_count {
+    (start, count) = (Int(@text_starts[k]), Int(@text_sizes[k]))
+    if count < 0 or count > word_size or start < 0 or start + word_size > characters.size {
+      return (k, end)
+    }
+
+    edit room = stream[end..end + spare_bytes]
+    (text_at, tail_at) = (Int(@head_sizes[k]), Int(@head_sizes[k]) + count)
+    room.store_le32(0, @heads[k])
+    room[text_at..text_at + word_size].copy_from(survey.load(characters, start))
+    room.store_le32(tail_at, @tails[k])
+    end += tail_at + @tail_sizes[k]
+  }
+
+  (lane_count, end)
+}
+
+const spare_bytes = 4 + word_size + 4
+
+// Returns the stream. The orders of each hop are in `hops`, and end where `hop_ends` says.
+pub fn Route.write(take self, characters: [u8], hops: [u8], hop_ends: [Size]) -> List<u8> {
+  var route = self
+  route.trace_back()
+  var stream = List.filled(route.size + hops.size + spare_bytes, u8(0)), bytes = GroupBytes {}
+  var end: Size = 0, hop = 0, hop_start = 0
+  for index, chosen in route.choices {
+    bytes.spell(route.pieces.groups[index], chosen)
+    var k: Size = 0
+    while hop < hop_ends.size {
+      (k, end) = bytes.store(k, characters, edit stream, end)
+      if k >= lane_count { break }
+      (start, count) = (Int(bytes.text_starts[k]), Int(bytes.text_sizes[k]))
+      text = if count == hop_size {
+        hops[hop_start..hop_ends[hop]]
+      } else {
+        characters[start..start + count]
+      }
+
+      if count == hop_size { (hop_start, hop) = (hop_ends[hop], hop + 1) }
+      stream.store_le32(end, bytes.heads[k])
+      end += bytes.head_sizes[k]
+      stream[end..end + text.size].copy_from(text)
+      stream.store_le32(end + text.size, bytes.tails[k])
+      (k, end) = (k + 1, end + text.size + bytes.tail_sizes[k])
+    }
+  }
+
+  stream.truncate(end)
+  stream
+}
