@@ -13,9 +13,9 @@ pub fn new(cell_count: Size) -> List<u64> {
   List.filled((cell_count / word_size + 1).round_up(band_size) + 1, u64(0))
 }
 
-// Returns a word whose first `count` bits are set.
-pub inline fn first_bits(count: WordCells) -> u64 {
-  if count == word_size { u64.max_value() } else { (u64(1) << count) - 1 }
+// Returns a word whose first `size` bits are set.
+pub inline fn first_bits(size: WordCells) -> u64 {
+  if size == word_size { u64.max_value() } else { (u64(1) << size) - 1 }
 }
 
 pub inline fn has(words: [u64], cell: Size) -> Bool {
@@ -28,13 +28,14 @@ pub inline fn window(words: [u64], start: Size) -> u64 {
   (words[index] >> shift) | (words[index + 1] <<% 1 <<% (63 - shift))
 }
 
-// Replaces the bits of `count` cells from `start` on. It always writes two words.
-pub inline fn set_window(edit words: [u64], start: Size, count: WordCells, bits: u64) {
+// Flips some bits of the 64 cells from `start` on. It always writes two words.
+pub inline fn flip(edit words: [u64], start: Size, bits: u64) {
   (index, shift) = (start / word_size, start % word_size)
-  changes = (window(words, start) ^ bits) & first_bits(count)
-  words[index] ^= changes <<% shift
-  words[index + 1] ^= changes >> 1 >> (63 - shift)
+  words[index] ^= bits <<% shift
+  words[index + 1] ^= bits >> 1 >> (63 - shift)
 }
+
+pub inline fn count(words: [u64]) -> Int { words.sum(word => word.count_ones()) }
 
 // Returns the first of the set's cells in start..end, or else `end`. The set is given a word
 // at a time, so that it can be a bitmap's complement.

@@ -16,12 +16,12 @@ test "searches agree with a list of cells" (a: u64, b: u64, c: u64, x: Cell, y: 
     == List.filled_by(256, cell => start <= cell < end)
 }
 
-test "a window is read and replaced" (a: u64, b: u64, bits: u64, start: Cell, count: WordCells) {
+test "a window is read and flipped" (a: u64, b: u64, bits: u64, start: Cell) {
   var words = [a, b, ~a, ~b, a], cells = cells_of(words)
   expect cells_of([window(words, start)]) == cells[start..start + 64]
-  set_window(edit words, start, count, bits)
-  cells[start..start + count].copy_from(cells_of([bits])[..count])
-  expect cells_of(words) == cells
+  flip(edit words, start, bits)
+  for i, is_flipped in cells_of([bits]) { cells[start + i] = cells[start + i] != is_flipped }
+  expect cells_of(words) == cells and count(words) == cells.count(is_set => is_set)
 }
 
 test "the cells that follow a set's are found across words and bands" (

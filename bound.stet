@@ -11,9 +11,11 @@
 //   between.
 // - A change of attribute between two stale cells is charged for the order that sets it.
 
+import masks
 import cpu/simd512
 import ./bitmap { band, band_at, band_size, following }
 import ./painter { Plan }
+import ./rows { Rows }
 import ./survey { Survey }
 
 pub simd fn least_size(plan: Plan, facts: Survey) -> Int {
@@ -47,4 +49,35 @@ pub simd fn least_size(plan: Plan, facts: Survey) -> Int {
 
   // The last gap needn't be crossed.
   plan.opening.orders.size + charges.sum() - 1
+}
+
+// Whether it's quick to see that clearing and repainting takes at least `size` bytes, whichever
+// rows are then copied. That's usual for a small update, and saves choosing the copies.
+//
+// A cell that's novel takes a byte unless it's blank or comes with a copy. This only looks at each
+// row's first word, and supposes that the row is copied from whichever one above would bring most.
+pub simd fn repaint_takes(size: Int, wanted: Rows, facts: Survey) -> Bool {
+  simd512.enable()
+  if size * 3 > bitmap.count(facts.novel) * 2 { return false }
+  (characters, columns, skipped) =
+    (wanted.cells.characters, wanted.columns, rows.margin(wanted.columns))
+  var least = 0
+  for row in 0..facts.row_has_typing.size {
+    start = row * columns
+    novel = (bitmap.window(facts.novel, start) & bitmap.window(facts.inked, start)) <<% skipped
+    target = survey.load(characters, start)
+    var fewest = novel.count_ones(), from = max(row - rows.reach, 0) * columns
+    while from < start {
+      fewest = min(
+        fewest,
+        (masks.bitmask_x64(k => characters[from + k] != target[k]) & novel).count_ones(),
+      )
+      from += columns
+    }
+
+    least += fewest
+    if least >= size { return true }
+  }
+
+  false
 }

@@ -3,212 +3,210 @@
 // The choice rests on an estimate. A poor one can't make a stream wrong, as the stale cells are
 // worked out again after each copy, or longer, as the encoder also tries going without copies.
 
+import hint
+import masks
 import cpu/simd512
-import ./bitmap { word_size }
-import ./rows { Rank, Row, Rows, Score, Shape, one_difference }
-import ./screen { Cells, Screen }
+import ./bitmap { Band, band, band_size, word_size }
+import ./planes { Matches }
+import ./rows { Rank, Rows, Score, one_difference, reach }
+import ./screen { Extent }
 import ./survey { Survey }
 import ./wire
-
-// With fewer differences than this to beat, it's quicker to sift the rows than to sweep them.
-const close_match = 10 * one_difference
 
 // Repairing a copied row takes a jump back into it, and another out of it.
 const repair_overhead = 4
 
+// With more stale cells than this for each row of the screen, it's quicker to match all the rows by
+// their planes than to sift the sources for each.
+const many_stale = 4
+
 pub data RowCopy { row: Size, opcode: wire.Opcode, operand: wire.Operand }
 
-// Chooses copies for one screen. It remembers each row's best score among the new rows above, since
-// that's the same whether or not the screen is cleared.
-pub type Chooser { scores_above: List<Score> }
-
-const unknown = -1
-
 // After a clear, no old row is used, and `old` is just another name for `new`.
-data Sources { old: Rows, new: Rows, uses_old: Bool, has_typing: [Bool] }
+pub data Sources { old: Rows, new: Rows, uses_old: Bool, has_typing: [Bool] }
 
-// Of a row's cells, how many are stale, and how many of those are novel, which take at least a byte
-// each. `size` is a guess at the bytes that it takes to paint them.
-data Estimate { stale: Int = 0, novel: Int = 0, size: Int = 0 }
+// Rows are weighed up to eight at a time, each in a lane. This is one word of each.
+data Lines { stale: Band, novel: Band, left: Band }
 
-pub fn Chooser.new(facts: Survey) -> Chooser {
-  Chooser { scores_above: List.filled(facts.row_has_typing.size, unknown) }
-}
+// How many of each row's cells are stale, and a guess at the bytes that it takes to paint them.
+data Estimates { counts: Band, sizes: Band }
 
-// Returns the copies from top to bottom, and changes the stale cells of their rows to match. Old
-// rows are only used if `before` is given.
-//
-// It gives up once it's clear that the stale cells take `to_beat` bytes, with or without copies.
-pub fn Chooser.choose(
-  edit self,
-  before: read Screen?,
-  wanted: Screen,
-  facts: Survey,
-  edit stale: [u64],
-  to_beat: Int,
-) -> List<RowCopy>? {
-  (new, uses_old) = (wanted.cells(), before is not none)
-  old_cells = if before is some(shown) { shown.cells() } else { new }
-  with_margin(old_cells, wanted.columns, old_rows => with_margin(new, wanted.columns, new_rows => {
-    sources = Sources { old: old_rows, new: new_rows, uses_old, has_typing: facts.row_has_typing }
-    sources.choose(facts, edit stale, edit @scores_above, to_beat)
-  }))
-}
+type Lane = Int where 0 <= it < band_size
 
-inline fn with_margin<T: Owned>(cells: Cells, columns: Size, f: fn(Rows) -> T) -> T {
-  if columns >= word_size { return f(Rows { cells, columns }) }
-  margin = List.filled(rows.margin(columns), u8(0))
-  (characters, attributes) =
-    (concat([margin, cells.characters]), concat([margin, cells.attributes]))
-  f(Rows { cells: Cells { characters, attributes }, columns })
-}
-
-simd fn Sources.choose(
+// Returns the copies from top to bottom, and changes the stale cells of their rows to match.
+// `known` is scratch space for one pair of screens, which has to be used with old rows first.
+pub simd fn Sources.choose(
   self,
   facts: Survey,
   edit stale: [u64],
-  edit scores_above: [Score],
-  to_beat: Int,
-) -> List<RowCopy>? {
+  edit known: Matches,
+) -> List<RowCopy> {
   simd512.enable()
-  columns = @new.columns
-  size = columns * @has_typing.size
-  var chosen = List<RowCopy>(), least_size = 0, next_stale = -1, last_score = rows.no_match
-  rows.with_shape(columns, shape => {
-    for row, has_typing in @has_typing {
-      if least_size >= to_beat { break }
-      start = row * columns
-      if next_stale < start { next_stale = bitmap.first_in(start, size, i => stale[i]) }
+  (columns, row_count) = (@new.columns, @has_typing.size)
+  uses_planes = bitmap.count(stale) > many_stale * row_count
+  empty = band(_ => 0)
+  var chosen = List<RowCopy>()
+  var lines =
+    List.filled(columns.ceil_div(word_size), Lines { stale: empty, novel: empty, left: empty })
+  var next_stale = bitmap.first_in(0, row_count * columns, i => stale[i])
+  while next_stale < row_count * columns {
+    top = next_stale / columns
+    end = min(top + band_size, row_count) * columns
+    count = (bitmap.after_last_in(next_stale, end, i => stale[i]) - 1) / columns + 1 - top
+    next_stale = bitmap.first_in(end, row_count * columns, i => stale[i])
+    gather(stale, facts.novel, top, count, columns, edit lines)
+    painting = estimate(lines, columns, line => line.stale)
 
-      // A row with a typed cell can't be copied over.
-      if next_stale >= start + columns or has_typing { continue }
-      painting =
-        estimate(facts, start, shape, word => bitmap.window(stale, start + word * word_size))
-      least_size += painting.novel
-      if painting.size <= 1 { continue }  // No copy is shorter.
+    // No copy is shorter than a byte, and a row with a typed cell can't be copied over.
+    var scores = [0; band_size], matched: u64 = 0
+    for lane in 0..count {
+      (row, own_score) = (top + lane, Int(painting.counts[lane]) * one_difference)
+      if painting.sizes[lane] <= 1 or @has_typing[row] { continue }
+      if uses_planes and not known.has(row) { known = @match_rows(row) }
+      scores[lane] = if known.has(row) { known.best(row, @uses_old) } else { @sift(row, own_score) }
+      if scores[lane] >= own_score { continue }
+      @compare(row, scores[lane] % one_difference, lane, edit lines)
+      matched |= u64(1) << lane
+    }
 
-      // In a scroll, each row's best source is as far away as the last one's was.
-      (target, own_score) = (@new.row(row), painting.stale * one_difference)
-      guess = if last_score < close_match {
-        @score(last_score & 255, target, row, shape)
-      } else {
-        own_score
+    var repair = estimate(lines, columns, line => line.left)
+    while matched != 0 {
+      lane = masks.first_set_bit(matched)
+      matched = masks.clear_first_set_bit(matched)
+      var score = scores[lane]
+      if Int(repair.counts[lane]) != score / one_difference {
+        // Some digests were the same by chance.
+        own_score = Int(painting.counts[lane]) * one_difference
+        score = @sift(
+          top + lane,
+          min(own_score, Int(repair.counts[lane]) * one_difference + score % one_difference),
+        )
+        if score >= own_score { continue }
+        @compare(top + lane, score % one_difference, lane, edit lines)
+        repair = estimate(lines, columns, line => line.left)
       }
 
-      last_score = @closest(target, row, min(guess, own_score), edit scores_above[row])
-      if last_score >= own_score {
-        last_score = rows.no_match
-        continue
-      }
-
-      rank = last_score & 255
-      (row_copy, copied) = (copy_of(rank, row), @row_of(rank, row))
-      var copying_size = wire.header_size(row_copy.operand + 1), repair = Estimate {}
-      if last_score >= one_difference {
-        repair = estimate(facts, start, shape, word => shape.differences(copied, target, word))
-        copying_size += repair_overhead + repair.size
-      }
-
-      if copying_size >= painting.size { continue }
+      row_copy = copy_of(score % one_difference, top + lane)
+      overhead =
+        wire.header_size(row_copy.operand + 1) + repair_overhead * Int(score >= one_difference)
+      if overhead + Int(repair.sizes[lane]) >= Int(painting.sizes[lane]) { continue }
+      if chosen.is_empty() { chosen.reserve(min(row_count, reach)) }
       chosen.push(row_copy)
-      least_size += min(1 + repair.novel - painting.novel, 0)
-      for word in 0..shape.words {
-        left = shape.differences(copied, target, word)
-        bitmap.set_window(edit stale, start + word * word_size, shape.cells_in(word), left)
+      for word, line in lines {
+        bitmap.flip(
+          edit stale,
+          (top + lane) * columns + word * word_size,
+          line.stale[lane] ^ line.left[lane],
+        )
       }
     }
-  })
-
-  if least_size >= to_beat { none } else { chosen }
-}
-
-inline fn copy_of(rank: Rank, row: Size) -> RowCopy {
-  is_above = rank % 4 == 2
-  opcode = if is_above { wire.Opcode.copy_row_above } else { wire.Opcode.copy_old_row }
-  RowCopy {
-    row,
-    opcode,
-    operand: if is_above { rank / 4 } else { wire.to_zigzag(source_row(rank, row) - row) },
-  }
-}
-
-inline fn source_row(rank: Rank, row: Size) -> Int {
-  distance = rank / 4 + 1
-  if rank % 4 == 0 { row + distance } else { row - distance }
-}
-
-inline fn Sources.row_of(self, rank: Rank, row: Size) -> Row {
-  (if rank % 4 == 2 { @new } else { @old }).row(source_row(rank, row))
-}
-
-inline fn Sources.score(self, rank: Rank, target: Row, row: Size, shape: Shape) -> Score {
-  if @has_typing.get(source_row(rank, row)) != false { return rows.no_match }
-  shape.count_differences(@row_of(rank, row), target, Int.max_value()) * one_difference + rank
-}
-
-// Returns the best score of any source, or else `to_beat`.
-inline fn Sources.closest(
-  self,
-  target: Row,
-  row: Size,
-  to_beat: Score,
-  edit score_above: Score,
-) -> Score {
-  // Only a nearer row can beat an exact match.
-  reach = if to_beat < one_difference { to_beat / 4 + 1 } else { rows.reach }
-  (top, bottom) = (max(row - reach, 0), min(row + reach + 1, @has_typing.size))
-  var best = to_beat
-  if @uses_old {
-    swept = if best >= close_match { @sweep(@old, top, bottom, target, row) } else { unknown }
-    best = if swept != unknown {
-      min(best, swept)
-    } else {
-      @old.sift(top, bottom, target, row, @has_typing, best)
-    }
   }
 
-  // A new row ranks just after the old one in the same place.
-  if score_above == unknown and best >= close_match {
-    score_above = @sweep(@new, top, row, target, row)
-  }
-
-  if score_above != unknown { return min(best - 1, score_above) + 1 }
-  @new.sift(top, row, target, row, @has_typing, best - 1) + 1
+  chosen
 }
 
-// The result is unknown if the best row has a typed cell.
-inline fn Sources.sweep(
-  self,
-  grid: Rows,
+// Fills in the stale and the novel cells of `count` rows.
+simd fn gather(
+  stale: [u64],
+  novel: [u64],
   top: Size,
-  bottom: Size,
-  target: Row,
-  row: Size,
-) -> Score {
-  best = grid.sweep(top, bottom, target, row)
-  if @has_typing.get(source_row(best & 255, row)) == true { unknown } else { best }
+  count: Size,
+  columns: Extent,
+  edit lines: [Lines],
+) {
+  require count <= band_size, novel.size == stale.size
+
+  hint.no_inline()
+  var column: Size = 0
+  for edit line in lines {
+    in_row = bitmap.first_bits((columns - column).clamp(0, word_size))
+    var start: Size = top * columns + column
+    for lane in 0..count {
+      line.stale[lane] = bitmap.window(stale, start) & in_row
+      line.novel[lane] = bitmap.window(novel, start)
+      start += columns
+    }
+
+    column += word_size
+  }
 }
 
 // A cell counts toward the size if it needs a character or an attribute sent. It's charged for the
 // two cells after it as well, which stand for rewriting a short gap, or for a jump and a new
 // header.
-inline fn estimate(
-  facts: Survey,
-  start: Size,
-  shape: Shape,
-  stale_in: fn(Size) -> u64,
-) -> Estimate {
-  var total = Estimate {}, previous: u64 = 0
-  for word in 0..shape.words {
-    in_row = bitmap.first_bits(shape.cells_in(word))
-    stale = stale_in(word) & in_row
-    counted = stale & bitmap.window(facts.novel, start + word * word_size)
-    charged = counted | (counted <<% 1) | (counted <<% 2) | (previous >> 63) | (previous >> 62)
-    total.stale += stale.count_ones()
-    total.novel += counted.count_ones()
-    total.size += (charged & in_row).count_ones()
+inline fn estimate(lines: [Lines], columns: Extent, stale_in: fn(Lines) -> Band) -> Estimates {
+  var counts = band(_ => 0), sizes = band(_ => 0), previous = band(_ => 0)
+  for word, line in lines {
+    (stale, in_row) =
+      (stale_in(line), bitmap.first_bits((columns - word * word_size).clamp(0, word_size)))
+    counted = band(k => stale[k] & line.novel[k])
+    charged = band(
+      k => counted[k]
+        | (counted[k] <<% 1)
+        | (counted[k] <<% 2)
+        | (previous[k] >> 63)
+        | (previous[k] >> 62)
+    )
+    counts = band(k => counts[k] + u64(stale[k].count_ones()))
+    sizes = band(k => sizes[k] + u64((charged[k] & in_row).count_ones()))
     previous = counted
   }
 
-  total
+  Estimates { counts, sizes }
+}
+
+// Fills in the cells of a row that a copy would leave stale.
+simd fn Sources.compare(self, row: Size, rank: Rank, lane: Lane, edit lines: [Lines]) {
+  hint.no_inline()
+  simd512.enable()
+  source = (if rows.is_new(rank) { @new } else { @old }).row(row + rows.rows_down(rank))
+  target = @new.row(row)
+  width = source.characters.size
+  var start: Size = 0
+  for edit line in lines {
+    if start + word_size >= width {
+      line.left[lane] =
+        survey.differences(source, target, width - word_size) >> (-@new.columns & 63)
+      break
+    }
+
+    line.left[lane] = survey.differences(source, target, start)
+    start += word_size
+  }
+}
+
+// Matches the rows from one on, as many as can share their sources' planes.
+fn Sources.match_rows(self, row: Size) -> Matches {
+  hint.no_inline()
+  start = row / reach * reach
+  Matches.new(
+    if @uses_old { @old } else { none },
+    @new,
+    @has_typing,
+    start,
+    min(start + reach, @has_typing.size),
+  )
+}
+
+// Returns the best score of any source, or else `to_beat`.
+fn Sources.sift(self, row: Size, to_beat: Score) -> Score {
+  hint.no_inline()
+  (top, bottom) = (max(row - reach, 0), min(row + reach + 1, @has_typing.size))
+  target = @new.row(row)
+  best = if @uses_old {
+    @old.sift(false, top, bottom, target, row, @has_typing, to_beat)
+  } else {
+    to_beat
+  }
+
+  @new.sift(true, top, row, target, row, @has_typing, best)
+}
+
+inline fn copy_of(rank: Rank, row: Size) -> RowCopy {
+  opcode = if rows.is_new(rank) { wire.Opcode.copy_row_above } else { wire.Opcode.copy_old_row }
+  RowCopy {
+    row,
+    opcode,
+    operand: if rows.is_new(rank) { rank / 4 } else { wire.to_zigzag(rows.rows_down(rank)) },
+  }
 }

@@ -4,8 +4,10 @@
 // first usually wins, and the others are ruled out as cheaply as they can be.
 
 import ./bound
-import ./copies { Chooser }
+import ./copies { Sources }
 import ./painter { Draft, Opening, Plan }
+import ./planes { Matches }
+import ./rows { Rows, with_rows }
 import ./screen { Field, OffScreen, Screen }
 import ./survey { Survey }
 
@@ -14,68 +16,76 @@ pub fn encode(before: Screen, wanted: Screen, typing: [Field]) -> List<u8> fails
   require before.columns == wanted.columns, before.cell_count() == wanted.cell_count()
 
   facts = Survey.new(before, wanted, typing)
-  var chooser = Chooser.new(facts), best: Draft? = none
-  each_plan(
-    before,
-    wanted,
-    facts,
-    edit chooser,
-    unbeaten,
-    plan => consider(plan, wanted, facts, edit best),
-  )
-  each_plan(
-    none,
-    wanted,
-    facts,
-    edit chooser,
-    size_to_beat(best),
-    plan => consider(plan, wanted, facts, edit best),
-  )
-  (best else panic("the first plan is always drafted")).stream(wanted)
+  var known = Matches.empty(), best: Draft? = none
+  with_rows(wanted, new_rows => {
+    with_rows(before, old_rows => {
+      each_plan(
+        old_rows,
+        new_rows,
+        facts,
+        edit known,
+        plan => consider(plan, wanted, facts, edit best),
+      )
+    })
+
+    if not bound.repaint_takes(size_of(best), new_rows, facts) {
+      each_plan(none, new_rows, facts, edit known, plan => consider(plan, wanted, facts, edit best))
+    }
+  })
+
+  finish(best, wanted)
 }
 
 pub fn repaint(wanted: Screen, typing: [Field]) -> List<u8> fails OffScreen {
   facts = Survey.new(wanted, wanted, typing)
-  var chooser = Chooser.new(facts), best: Draft? = none
-  each_plan(
-    none,
-    wanted,
-    facts,
-    edit chooser,
-    unbeaten,
-    plan => consider(plan, wanted, facts, edit best),
-  )
-  (best else panic("the first plan is always drafted")).stream(wanted)
+  var known = Matches.empty(), best: Draft? = none
+  with_rows(wanted, new_rows => {
+    each_plan(none, new_rows, facts, edit known, plan => consider(plan, wanted, facts, edit best))
+  })
+
+  finish(best, wanted)
 }
 
-const unbeaten = Int.max_value()
-
 // Calls `f` with the plan that has copies, if any are worth making, and then with the one that has
-// none. Those clear the screen unless `before` is given. It may leave out both if neither takes
-// fewer bytes than `to_beat`.
+// none. They clear the screen unless the old rows are given.
 inline fn each_plan(
-  before: read Screen?,
-  wanted: Screen,
+  old_rows: read Rows?,
+  new_rows: Rows,
   facts: Survey,
-  edit chooser: Chooser,
-  to_beat: Int,
+  edit known: Matches,
   f: fn(Plan),
 ) {
-  stale = if before is none { facts.inked[..] } else { facts.changed[..] }
+  uses_old = old_rows is not none
+  sources = Sources {
+    old: old_rows else new_rows,
+    new: new_rows,
+    uses_old,
+    has_typing: facts.row_has_typing,
+  }
+
+  stale = if uses_old { facts.changed[..] } else { facts.inked[..] }
   var left = copy stale
-  chosen = chooser.choose(before, wanted, facts, edit left, to_beat) else return
-  opening = if before is none { painter.clear(facts, wanted.cell_count()) } else { Opening {} }
+  chosen = sources.choose(facts, edit left, edit known)
+  opening = if uses_old {
+    Opening {}
+  } else {
+    painter.clear(facts, facts.row_has_typing.size * new_rows.columns)
+  }
+
   if not chosen.is_empty() { f(Plan { opening, copies: chosen, stale: left }) }
   f(Plan { opening, copies: [], stale })
 }
 
-fn size_to_beat(best: read Draft?) -> Int {
-  if best is some(draft) { draft.size() } else { unbeaten }
+fn consider(plan: Plan, wanted: Screen, facts: Survey, edit best: Draft?) {
+  if best is not none and bound.least_size(plan, facts) >= size_of(best) { return }
+  draft = plan.draft(wanted, facts)
+  if best is none or draft.size() < size_of(best) { best = draft }
 }
 
-fn consider(plan: Plan, wanted: Screen, facts: Survey, edit best: Draft?) {
-  to_beat = size_to_beat(best)
-  if best is not none and bound.least_size(plan, facts) >= to_beat { return }
-  draft = plan.draft(wanted, facts)
-  if draft.size() < to_beat { best = draft }
+fn size_of(best: read Draft?) -> Int {
+  (best else panic("the first plan is always drafted")).size()
+}
+
+fn finish(take best: Draft?, wanted: Screen) -> List<u8> {
+  (best else panic("the first plan is always drafted")).stream(wanted)
 }

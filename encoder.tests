@@ -7,22 +7,18 @@ import ./plain
 // each.
 fn streams_of(scene: Scene, clears: Bool) -> List<List<u8>> {
   (wanted, facts) = (scene.wanted, Survey.new(scene.before, scene.wanted, scene.typing))
-  before: read Screen? = if clears { none } else { scene.before }
-  var chooser = Chooser.new(facts), streams = List<List<u8>>()
-  each_plan(before, wanted, facts, edit chooser, unbeaten, plan => {
-    draft = plan.draft(wanted, facts)
-    size = draft.size()
-    stream = draft.stream(wanted)
-    expect size == stream.size
-    expect bound.least_size(plan, facts) <= stream.size
-    streams.push(stream)
-  })
+  var known = Matches.empty(), streams = List<List<u8>>()
+  with_rows(scene.before, old_rows => with_rows(wanted, new_rows => {
+    each_plan(if clears { none } else { old_rows }, new_rows, facts, edit known, plan => {
+      draft = plan.draft(wanted, facts)
+      size = draft.size()
+      streams.push(draft.stream(wanted))
+      expect size == streams[streams.size - 1].size
+      expect bound.least_size(plan, facts) <= size
+      expect not (clears and bound.repaint_takes(size + 1, new_rows, facts))
+    })
+  }))
 
-  // The plans mustn't be left out if either could win.
-  var count = 0
-  to_beat = min(streams[0].size, streams[streams.size - 1].size) + 1
-  each_plan(before, wanted, facts, edit chooser, to_beat, _ => count += 1)
-  expect count == streams.size
   [streams[0], streams[streams.size - 1]]
 }
 
@@ -103,4 +99,36 @@ test "the plain encoder's bytes are sent for real sizes of screen, and odd ones"
 test "the plain encoder's bytes are sent when orders reach the longest count" (seed: u64) {
   set_time_limit(120s)
   expect_same_as_plain(text_scene(seed, 2, 6400))
+}
+
+// Flipping a character's top bit and an attribute's bottom one leaves the cell's digest as it was.
+test "the plain encoder's bytes are sent when rows differ, but their digests don't" (seed: u64) {
+  var rng = random.new(seed)
+  (rows, columns) = (rng.between(2, 12), rng.between(8, 100))
+  line = List.filled_by(columns, _ => u8(rng.between(33, 127)))
+  var before = Screen.new(rows, columns), wanted = Screen.new(rows, columns)
+  for cell in 0..rows * columns {
+    character = line[cell % columns]
+    (was_flipped, is_flipped) = (u8(rng.below(8) == 0), u8(rng.below(8) == 0))
+    before.fill(cell, 1, character ^ (was_flipped << 7), was_flipped)
+    wanted.fill(cell, 1, character ^ (is_flipped << 7), is_flipped)
+  }
+
+  expect_same_as_plain(Scene { before, wanted })
+}
+
+test "the plain encoder's bytes are sent when a tall screen scrolls about as far as rows are sought" {
+  set_time_limit(120s)
+  (rows, columns, distance) = (200, 10, each(-65, -64, -63, -1, 1, 63, 64, 65))
+  var rng = random.new(1)
+  text = List.filled_by(3 * rows * columns, _ => u8(rng.between(33, 127)))
+  var before = Screen.new(rows, columns), wanted = Screen.new(rows, columns)
+  before.write(0, text[rows * columns..][..rows * columns], 0)
+  wanted.write(0, text[(rows + distance) * columns..][..rows * columns], 0)
+  expect_same_as_plain(Scene { before, wanted })
+
+  // The same rows come round again, and so can be copied from above.
+  period = distance.abs() * columns
+  wanted.write(0, List.filled_by(rows * columns, cell => text[cell % period]), 0)
+  expect_same_as_plain(Scene { before, wanted })
 }

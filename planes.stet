@@ -1,0 +1,174 @@
+// Finds the best sources for eight rows at once, for a screen on which many rows have changed.
+//
+// Each cell is reduced to a byte, its digest, and each word of a row to eight planes, which have
+// one bit of each digest. Two cells differ if any of their planes do. So a vector that has a plane
+// from each of eight rows does the work of one that has characters and one that has attributes, and
+// counts each row's differences in a lane of its own.
+//
+// Cells that differ in both ways can have the same digest. A score here is then too good, so the
+// winner's has to be checked.
+
+import arrays
+import masks
+import cpu/simd512
+import ./bitmap { Band, band, band_at, band_size, word_size }
+import ./rows { Rows, Score, one_difference, reach }
+import ./survey
+
+const plane_count = 8
+
+// One word of a band of eight rows.
+type Tile = [Band; plane_count]
+
+// The best scores by digests, for some rows from `start` on. A score is huge if there's no source.
+pub type Matches { start: Size = 0, old: List<u64> = [], new: List<u64> = [] }
+
+const unusable: u64 = 1 << 60
+
+// A source's ranks for the rows from `overhang` above it on.
+const overhang = reach + band_size
+type Ranks = [u64; 2 * overhang + band_size]
+const old_ranks: Ranks = arrays.filled_by(i => rank_if_usable(overhang - i, false))
+const new_ranks: Ranks = arrays.filled_by(i => rank_if_usable(overhang - i, true))
+
+fn rank_if_usable(rows_down: Int, is_new: Bool) -> u64 {
+  is_usable = -reach <= rows_down < 0 or (0 < rows_down <= reach and not is_new)
+  if is_usable { u64(rows.rank_of(rows_down, is_new)) } else { unusable }
+}
+
+pub fn Matches.empty() -> Matches { Matches {} }
+
+// Scores the rows in start..end.
+pub fn Matches.new(
+  old_rows: read Rows?,
+  new_rows: Rows,
+  has_typing: [Bool],
+  start: Size,
+  end: Size,
+) -> Matches {
+  require start % band_size == 0, start < end <= has_typing.size
+
+  top = max(start - reach, 0)
+  (targets, bottom) = (Tiles.new(new_rows, top, end), min(end + reach, has_typing.size))
+  penalties = List.filled_by((bottom - top).round_up(band_size), i => {
+    if has_typing.get(top + i) == false { 0 } else { unusable }
+  })
+
+  first = (start - top) / band_size
+  Matches {
+    start,
+    old: if old_rows is some(grid) {
+      best_scores(targets, first, Tiles.new(grid, top, bottom), false, penalties)
+    } else {
+      []
+    },
+    new: best_scores(targets, first, targets, true, penalties),
+  }
+}
+
+pub fn Matches.has(self, row: Size) -> Bool { @start <= row < @start + @new.size }
+
+pub inline fn Matches.best(self, row: Size, uses_old: Bool) -> Score {
+  Int(min(@new[row - @start], if uses_old { @old[row - @start] } else { unusable }))
+}
+
+// Each band has a tile for each word of a row.
+type Tiles { band_count: Size, words: Size, tiles: List<Tile> }
+
+simd fn Tiles.new(grid: Rows, top: Size, bottom: Size) -> Tiles {
+  require top < bottom
+
+  simd512.enable()
+  (columns, band_count) = (grid.columns, (bottom - top).ceil_div(band_size))
+  words = columns.ceil_div(word_size)
+  var tiles = List.filled(band_count * words, [[u64(0); band_size]; plane_count])
+  for column in 0..columns by word_size {
+    word = rows.word_at(column, columns)
+    var in_word = [u8(0); word_size], start = top * columns + word.start
+    for k in 0..word_size {
+      in_word[k] = if u8(k) >= u8(word.skipped) { 255 } else { 0 }
+    }
+
+    for i in 0..bottom - top {
+      (characters, attributes) =
+        (survey.load(grid.cells.characters, start), survey.load(grid.cells.attributes, start))
+
+      // Small attributes go in the top bits, which vary least in text.
+      var digests = [u8(0); word_size]
+      for k in 0..word_size {
+        digests[k] = (characters[k] ^ attributes[k].reverse_bits()) & in_word[k]
+      }
+
+      edit tile = tiles[i / band_size * words + column / word_size]
+      for plane in 0..plane_count {
+        tile[plane][i % band_size] = masks.bitmask_x64(k => digests[k] & (u8(1) << plane) != 0)
+      }
+
+      start += columns
+    }
+  }
+
+  Tiles { band_count, words, tiles }
+}
+
+// Returns the best score of each target from band number `first` on. Both sets of tiles begin with
+// the same row, as do the penalties, which rule out some sources.
+simd fn best_scores(
+  targets: Tiles,
+  first: Size,
+  sources: Tiles,
+  are_new: Bool,
+  penalties: [u64],
+) -> List<u64> {
+  simd512.enable()
+  (ranks, words) = (if are_new { new_ranks[..] } else { old_ranks[..] }, targets.words)
+  var scores = List.filled((targets.band_count - first) * band_size, u64(0))
+  for number in first..targets.band_count {
+    target = targets.tiles[number * words..][..words]
+    top = max(number - reach / band_size, 0)
+    bottom = if are_new {
+      number + 1
+    } else {
+      min(number + reach / band_size + 1, sources.band_count)
+    }
+
+    var best = band(_ => unusable)
+    for other in top..bottom {
+      differences = score_differences(target, sources.tiles[other * words..][..words])
+      source_penalties = penalties[other * band_size..][..band_size]
+      source_ranks = ranks[overhang + (number - other - 1) * band_size..][..2 * band_size]
+      for lane in 0..band_size {
+        (rank, penalty) = (band_at(source_ranks, band_size - lane), source_penalties[lane])
+        score = differences[lane]
+        best = band(k => min(best[k], score[k] | rank[k] | penalty))
+      }
+    }
+
+    scores[(number - first) * band_size..][..band_size].copy_from(best)
+  }
+
+  scores
+}
+
+// For each row of a source band, scores the cells in which each row of a target band differs.
+inline fn score_differences(targets: [Tile], sources: [Tile]) -> [Band; band_size] {
+  require targets.size == sources.size
+
+  var scores = [[u64(0); band_size]; band_size]
+  for word, source in sources {
+    var wanted = [[u64(0); band_size]; plane_count]
+    for plane in 0..plane_count { wanted[plane] = targets[word][plane] }
+    for lane in 0..band_size {
+      var differences = band(_ => 0)
+      for plane in 0..plane_count {
+        bits = source[plane][lane]
+        for k in 0..band_size { differences[k] |= wanted[plane][k] ^ bits }
+      }
+
+      score = scores[lane]
+      scores[lane] = band(k => score[k] + u64(differences[k].count_ones() * one_difference))
+    }
+  }
+
+  scores
+}
