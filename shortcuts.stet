@@ -18,7 +18,7 @@ type Lanes = [u8; lane_count]
 pub data Pen { offset: Size, cursor: Size, attribute: u8 }
 
 // What the order at each offset in start..end of one stream would do. An order that sets an
-// attribute with a short header is taken together with the next.
+// attribute is taken together with the next.
 pub type Shortcuts {
   start: Size = 0,
   end: Size = 0,
@@ -40,7 +40,7 @@ inline fn header_of(opcode: Opcode) -> u8 { u8(Int(opcode) * 32) }
 
 pub fn Shortcuts.new() -> Shortcuts { Shortcuts {} }
 
-pub fn may_have(header: u8) -> Bool { header < header_of(:set_attribute) + long_flag }
+pub fn may_have(header: u8) -> Bool { header <= header_of(:set_attribute) + long_flag }
 
 // Obeys orders until the stream ends, or one has no shortcut or might have to be refused.
 pub simd fn Shortcuts.follow(
@@ -95,12 +95,15 @@ inline fn Shortcuts.look_ahead(edit self, stream: [u8], start: Size) {
   for base in 0..@end - start by lane_count {
     at = start + base
     (first, second) = (load(stream, at), load(stream, at + 1))
-    (third, fourth) = (load(stream, at + 2), load(stream, at + 3))
+    (third, fourth, fifth) = (load(stream, at + 2), load(stream, at + 3), load(stream, at + 4))
     for k in 0..lane_count {
-      sets_attribute = first[k] & 0xf0 == header_of(:set_attribute)
-      header = if sets_attribute { second[k] } else { first[k] }
-      next = if sets_attribute { third[k] } else { second[k] }
-      after_next = if sets_attribute { fourth[k] } else { third[k] }
+      sets_low = first[k] & 0xf0 == header_of(:set_attribute)
+      sets_high =
+        (first[k] == header_of(:set_attribute) + long_flag) & (second[k] != same_attribute)
+      header = if sets_low { second[k] } else if sets_high { third[k] } else { first[k] }
+      next = if sets_low { third[k] } else if sets_high { fourth[k] } else { second[k] }
+      after_next = if sets_low { fourth[k] } else if sets_high { fifth[k] } else { third[k] }
+      attribute_size: u8 = if sets_low { 1 } else if sets_high { 2 } else { 0 }
       (opcode, is_long) = (header & opcode_bits, header & long_flag != 0)
       operand = if is_long { next } else { header & 15 }
       paints = opcode >= header_of(:write)
@@ -110,7 +113,7 @@ inline fn Shortcuts.look_ahead(edit self, stream: [u8], start: Size) {
 
       count = if is_usual { operand + 1 } else { 0 }
       written = if opcode == header_of(:write) { count } else { 0 }
-      size = 1 + u8(sets_attribute) + u8(is_long) + u8(opcode == header_of(:repeat)) + written
+      size = attribute_size + 1 + u8(is_long) + u8(opcode == header_of(:repeat)) + written
       @sizes[base + k] = if is_usual { size } else { 0 }
       @moved[base + k] = if opcode == header_of(:jump_back) { -i8(count) } else { i8(count) }
       @painted[base + k] = if paints { count } else { 0 }
@@ -123,7 +126,13 @@ inline fn Shortcuts.look_ahead(edit self, stream: [u8], start: Size) {
         next
       }
 
-      @attributes[base + k] = if sets_attribute { first[k] & 15 } else { same_attribute }
+      @attributes[base + k] = if sets_low {
+        first[k] & 15
+      } else if sets_high {
+        second[k]
+      } else {
+        same_attribute
+      }
     }
   }
 }

@@ -114,3 +114,13 @@ test "the decoder agrees with a plain one on long streams, whole, cut short or d
   if not stream.is_empty() { stream[rng.below(stream.size)] = u8(rng.below(256)) }
   expect_same_as_model(before, stream)
 }
+
+// The highest attribute is also what a shortcut has if it sets none.
+test "every attribute can be set, in front of each kind of order" {
+  before = screen_of(["abcdefgh", "ijklmnop"])
+  order: wire.Order = each(:write("xy".bytes), :repeat(3, 'x'), :erase(2), :jump_forward(4))
+  for attribute in 0..256 {
+    orders: List<wire.Order> = [:set_attribute(7), :erase(1), :set_attribute(u8(attribute)), order]
+    expect_same_as_model(before, stream_of(orders + [:erase(1)]))
+  }
+}
