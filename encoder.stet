@@ -77,14 +77,12 @@ inline fn each_plan(
 }
 
 fn consider(plan: Plan, wanted: Screen, facts: Survey, edit best: Draft?) {
-  if best is not none and bound.least_size(plan, facts) >= size_of(best) { return }
-  draft = plan.draft(wanted, facts)
-  if best is none or draft.size() < size_of(best) { best = draft }
+  limit = size_of(best)
+  if best is not none and bound.least_size(plan, facts) >= limit { return }
+  if plan.draft(wanted, facts, limit) is some(draft) { best = draft }
 }
 
-fn size_of(best: read Draft?) -> Int {
-  (best else panic("the first plan is always drafted")).size()
-}
+fn size_of(best: read Draft?) -> Int { best?.size() else Int.max_value() }
 
 fn finish(take best: Draft?, wanted: Screen) -> List<u8> {
   (best else panic("the first plan is always drafted")).stream(wanted)

@@ -10,8 +10,10 @@ fn streams_of(scene: Scene, clears: Bool) -> List<List<u8>> {
   var known = Matches.empty(), streams = List<List<u8>>()
   with_rows(scene.before, old_rows => with_rows(wanted, new_rows => {
     each_plan(if clears { none } else { old_rows }, new_rows, facts, edit known, plan => {
-      draft = plan.draft(wanted, facts)
+      draft = plan.draft(wanted, facts, Int.max_value()) else panic("there was no limit")
       size = draft.size()
+      expect plan.draft(wanted, facts, size) is none
+      expect plan.draft(wanted, facts, size + 1) is not none
       streams.push(draft.stream(wanted))
       expect size == streams[streams.size - 1].size
       expect bound.least_size(plan, facts) <= size

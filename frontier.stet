@@ -27,16 +27,52 @@ const no_write = -1
 
 data Step { opcode: Opcode, count: wire.Count }
 
+// The frontiers of each of a plan's stretches. The size is in bytes, and leaves out the hops.
+pub type Search { pub readonly size: Int, stale: [u64], stretches: List<(Stretch, List<Frontier>)> }
+
+pub fn Search.new(wanted: Cells, facts: Survey, stale: [u64], stretches: [Stretch]) -> Search {
+  searched = stretches.map(stretch => (stretch, advance(facts, stale, stretch)))
+  size = searched.sum(((_, frontiers)) => frontiers.size) + attribute_bytes(wanted, facts, stale)
+  Search { size, stale, stretches: searched }
+}
+
+// Returns the stream. The orders of each hop are in `hops`, and end where `hop_ends` says.
+pub fn Search.write(self, wanted: Cells, facts: Survey, hops: [u8], hop_ends: [Size]) -> List<u8> {
+  var stream = copy hops[..hop_ends[0]], attribute: u8 = 0
+  stream.reserve_exact(@size + hops.size - stream.size)
+  for index, (stretch, frontiers) in @stretches {
+    paint(wanted, facts, @stale, stretch, frontiers, edit attribute, edit stream)
+    stream.extend(hops[hop_ends[index]..hop_ends[index + 1]])
+  }
+
+  stream
+}
+
+// Returns the bytes that it takes to set the attribute of each stale cell in turn.
+fn attribute_bytes(wanted: Cells, facts: Survey, stale: [u64]) -> Int {
+  end = wanted.attributes.size
+  var bytes = 0, attribute: u8 = 0, place = bitmap.first_in(0, end, i => stale[i])
+  while place < end {
+    next = wanted.attributes[place]
+    bytes += if next == attribute { 0 } else { wire.header_size(Int(next) + 1) }
+    attribute = next
+    place = bitmap.first_in(place + 1, end, i => ~facts.joined[i])
+    place = bitmap.first_in(place, end, i => stale[i])
+  }
+
+  bytes
+}
+
 // Adds a stretch's orders to a stream, given the attribute that it has left the terminal in.
-pub simd fn paint(
+simd fn paint(
   wanted: Cells,
   facts: Survey,
   stale: [u64],
   stretch: Stretch,
+  frontiers: [Frontier],
   edit attribute: u8,
   edit stream: List<u8>,
 ) {
-  frontiers = advance(facts, stale, stretch)
   var steps = List<Step>(), place = stretch.to, cost = frontiers.size
   steps.reserve(16)
   while cost > 0 {
@@ -47,7 +83,6 @@ pub simd fn paint(
       + (if step.opcode == :write { step.count } else { Int(step.opcode == :repeat) })
   }
 
-  stream.reserve(frontiers.size)
   for step in reverse steps {
     if step.opcode != :jump_forward and wanted.attributes[place] != attribute {
       attribute = wanted.attributes[place]

@@ -2,7 +2,7 @@
 
 import ./bitmap
 import ./copies { RowCopy }
-import ./frontier
+import ./frontier { Search }
 import ./pieces { Pieces, Stretch }
 import ./route { Route }
 import ./screen { Screen }
@@ -35,31 +35,20 @@ pub fn clear(facts: Survey, cell_count: Size) -> Opening {
   opening
 }
 
-// Both searches find the same orders. The first is much quicker, but can't take every plan.
-pub fn Plan.draft(self, wanted: Screen, facts: Survey) -> Draft {
+// Returns none if the plan takes `limit` bytes or more.
+//
+// Both searches find the same orders. The first is much quicker, but can't take every plan. The
+// second's stream is written at once, as that's far smaller than its frontiers.
+pub fn Plan.draft(self, wanted: Screen, facts: Survey, limit: Int) -> Draft? {
   (stretches, hops) = @divide(wanted)
   if wanted.cell_count() <= pieces.max_cells
       and Route.find(Pieces.new(wanted.cells(), facts, @stale, stretches)) is some(found) {
-    return :routed(found, hops)
+    return if found.size + hops.orders.size < limit { :routed(found, hops) } else { none }
   }
 
-  :written(@search_by_frontiers(wanted, facts, stretches, hops))
-}
-
-fn Plan.search_by_frontiers(
-  self,
-  wanted: Screen,
-  facts: Survey,
-  stretches: [Stretch],
-  hops: Hops,
-) -> List<u8> {
-  var stream = copy hops.orders[..hops.ends[0]], attribute: u8 = 0
-  for index, stretch in stretches {
-    frontier.paint(wanted.cells(), facts, @stale, stretch, edit attribute, edit stream)
-    stream.extend(hops.orders[hops.ends[index]..hops.ends[index + 1]])
-  }
-
-  stream
+  search = Search.new(wanted.cells(), facts, @stale, stretches)
+  if search.size + hops.orders.size >= limit { return none }
+  :written(search.write(wanted.cells(), facts, hops.orders, hops.ends))
 }
 
 pub fn Draft.size(self) -> Int {

@@ -6,10 +6,12 @@ test "no plan on a small screen needs the slow search, which finds the same orde
   facts = Survey.new(scene.before, scene.wanted, scene.typing)
   opening = Opening {}
   plan = Plan { opening, copies: [], stale: facts.changed }
-  draft = plan.draft(scene.wanted, facts)
+  draft = plan.draft(scene.wanted, facts, Int.max_value()) else panic("there was no limit")
   expect draft is :routed(_, _)
 
   (stretches, hops) = plan.divide(scene.wanted)
+  search = Search.new(scene.wanted.cells(), facts, plan.stale, stretches)
+  expect draft.size() == search.size + hops.orders.size
   expect draft.stream(scene.wanted)
-    == plan.search_by_frontiers(scene.wanted, facts, stretches, hops)
+    == search.write(scene.wanted.cells(), facts, hops.orders, hops.ends)
 }
