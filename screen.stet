@@ -89,10 +89,6 @@ internal fn Screen.cells(self) -> Cells {
   Cells { characters: @characters, attributes: @attributes }
 }
 
-internal fn Screen.row(self, row: Int) -> Cells {
-  @cells().part(row * @columns, (row + 1) * @columns)
-}
-
 internal fn Cells.part(self, start: Int, end: Int) -> Cells {
   Cells { characters: @characters[start..end], attributes: @attributes[start..end] }
 }

@@ -3,8 +3,6 @@
 // Where an order begins isn't known until the one before has been read. So vectors first work out
 // what an order would do at every offset, and then each real one takes only a few lookups.
 
-must not panic
-
 import cpu/simd512
 import ./screen { space }
 import ./wire { Opcode }
