@@ -12,7 +12,6 @@
 // - A change of attribute between two stale cells is charged for the order that sets it.
 
 import masks
-import cpu/simd512
 import ./bitmap { band, band_at, band_size, following }
 import ./painter { Plan }
 import ./rows { Rows }
@@ -21,7 +20,6 @@ import ./survey { Survey }
 pub simd fn least_size(plan: Plan, facts: Survey) -> Int {
   require plan.stale.size == facts.typed.size
 
-  simd512.enable()
   var charges = [0; band_size]
   var last_stale = band(_ => 0), last_repeats = band(_ => 0), last_free = band(_ => 0)
   for base in 0..plan.stale.size / band_size {
@@ -57,7 +55,6 @@ pub simd fn least_size(plan: Plan, facts: Survey) -> Int {
 // A cell that's novel takes a byte unless it's blank or comes with a copy. This only looks at each
 // row's first word, and supposes that the row is copied from whichever one above would bring most.
 pub simd fn repaint_takes(size: Int, wanted: Rows, facts: Survey) -> Bool {
-  simd512.enable()
   if size * 3 > bitmap.count(facts.novel) * 2 { return false }
   (characters, columns, skipped) =
     (wanted.cells.characters, wanted.columns, rows.margin(wanted.columns))

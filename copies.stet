@@ -3,9 +3,7 @@
 // The choice rests on an estimate. A poor one can't make a stream wrong, as the stale cells are
 // worked out again after each copy, or longer, as the encoder also tries going without copies.
 
-import hint
 import masks
-import cpu/simd512
 import ./bitmap { Band, band, band_size, word_size }
 import ./planes { Matches }
 import ./rows { Rank, Rows, Score, one_difference, reach }
@@ -41,7 +39,6 @@ pub simd fn Sources.choose(
   edit stale: [u64],
   edit known: Matches,
 ) -> List<RowCopy> {
-  simd512.enable()
   (columns, row_count) = (@new.columns, @has_typing.size)
   uses_planes = bitmap.count(stale) > many_stale * row_count
   empty = band(_ => 0)
@@ -116,7 +113,6 @@ simd fn gather(
 ) {
   require count <= band_size, novel.size == stale.size
 
-  hint.no_inline()
   var column: Size = 0
   for edit line in lines {
     in_row = bitmap.first_bits((columns - column).clamp(0, word_size))
@@ -157,16 +153,15 @@ inline fn estimate(lines: [Lines], columns: Extent, stale_in: fn(Lines) -> Band)
 
 // Fills in the cells of a row that a copy would leave stale.
 simd fn Sources.compare(self, row: Size, rank: Rank, lane: Lane, edit lines: [Lines]) {
-  hint.no_inline()
-  simd512.enable()
   source = (if rows.is_new(rank) { @new } else { @old }).row(row + rows.rows_down(rank))
   target = @new.row(row)
   width = source.characters.size
   var start: Size = 0
   for edit line in lines {
     if start + word_size >= width {
-      line.left[lane] =
-        survey.differences(source, target, width - word_size) >> (-@new.columns & 63)
+      // The last vector ends where the row does.
+      skipped = -@new.columns & (word_size - 1)
+      line.left[lane] = survey.differences(source, target, width - word_size) >> skipped
       break
     }
 
@@ -177,7 +172,6 @@ simd fn Sources.compare(self, row: Size, rank: Rank, lane: Lane, edit lines: [Li
 
 // Matches the rows from one on, as many as can share their sources' planes.
 fn Sources.match_rows(self, row: Size) -> Matches {
-  hint.no_inline()
   start = row / reach * reach
   Matches.new(
     if @uses_old { @old } else { none },
@@ -190,7 +184,6 @@ fn Sources.match_rows(self, row: Size) -> Matches {
 
 // Returns the best score of any source, or else `to_beat`.
 fn Sources.sift(self, row: Size, to_beat: Score) -> Score {
-  hint.no_inline()
   (top, bottom) = (max(row - reach, 0), min(row + reach + 1, @has_typing.size))
   target = @new.row(row)
   best = if @uses_old {

@@ -134,3 +134,23 @@ test "the plain encoder's bytes are sent when a tall screen scrolls about as far
   wanted.write(0, List.filled_by(rows * columns, cell => text[cell % period]), 0)
   expect_same_as_plain(Scene { before, wanted })
 }
+
+// The runs are long enough for whole words to have one cut or none.
+test "the plain encoder's bytes are sent for a few changes among long runs" (seed: u64) {
+  var rng = random.new(seed), before = Screen.new(1, 900), cell = 0
+  while cell < 900 {
+    count = min(rng.between(1, [3, 40, 200][rng.below(3)]), 900 - cell)
+    before.fill(cell, count, " -x".bytes[rng.below(3)], 0)
+    cell += count
+  }
+
+  wanted = copy before
+  for _ in 0..rng.between(1, 6) {
+    // Half of the changes end where a word does.
+    end = if rng.chance(0.5) { 64 * rng.between(1, 14) } else { rng.between(3, 900) }
+    count = rng.between(1, 3)
+    before.fill(end - count, count, '?', 0)
+  }
+
+  expect_same_as_plain(Scene { before, wanted })
+}

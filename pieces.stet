@@ -11,9 +11,8 @@
 // correct. Packing those into lists puts each one's neighbors next to it, however long they are.
 
 import masks
-import cpu/filters
-import cpu/simd512
 import ./bitmap { Band, band, band_at, band_size, following, word_size }
+import ./packing
 import ./screen { Cells }
 import ./survey { Survey }
 
@@ -116,7 +115,6 @@ pub fn Pieces.new(wanted: Cells, facts: Survey, stale: [u64], stretches: [Stretc
 simd fn pack(segments: Segments, edit columns: [u16], capacity: Size) -> Size {
   require columns.size == Column.all.size * capacity
 
-  simd512.enable()
   var first_count: Size = 0, last_count: Size = 0
   for base in 0..segments.count.ceil_div(lane_count) {
     at = base * lane_count + 1
@@ -134,18 +132,20 @@ simd fn pack(segments: Segments, edit columns: [u16], capacity: Size) -> Size {
     run_start = lanes(k => if here[k] & begins_flag != 0 { first[k] } else { before[k] })
     run_end = lanes(k => if next[k] & begins_flag != 0 { end[k] } else { after[k] })
     cell = lanes(k => u16(attributes[k]) * 256 + u16(characters[k]))
-    append(edit columns, capacity, :run_start, first_count, run_start, firsts)
-    append(edit columns, capacity, :first, first_count, first, firsts)
-    append(edit columns, capacity, :end, last_count, end, lasts)
-    append(edit columns, capacity, :run_end, last_count, run_end, lasts)
-    append(edit columns, capacity, :cell, first_count, cell, firsts)
-    append(edit columns, capacity, :flags, first_count, lanes(k => u16(here[k])), firsts)
+    (first_order, last_order) =
+      (packing.order<lane_count>(firsts), packing.order<lane_count>(lasts))
+    append(edit columns, capacity, :run_start, first_count, run_start, first_order)
+    append(edit columns, capacity, :first, first_count, first, first_order)
+    append(edit columns, capacity, :end, last_count, end, last_order)
+    append(edit columns, capacity, :run_end, last_count, run_end, last_order)
+    append(edit columns, capacity, :cell, first_count, cell, first_order)
+    append(edit columns, capacity, :flags, first_count, lanes(k => u16(here[k])), first_order)
     first_count += firsts.count_ones()
     last_count += lasts.count_ones()
   }
 
   for column in Column.all {
-    append(edit columns, capacity, column, first_count, [0; lane_count], 0xffff_ffff)
+    columns[Int(column) * capacity + first_count..][..lane_count].copy_from([u16(0); lane_count])
   }
 
   first_count
@@ -157,15 +157,14 @@ inline fn append(
   column: Column,
   size: Size,
   values: Lanes<u16>,
-  chosen: u64,
+  order: Lanes<u8>,
 ) {
-  _ = filters.append_selected_u16(values, chosen, edit columns, Int(column) * capacity + size)
+  packing.store(values, order, edit columns, Int(column) * capacity + size)
 }
 
 simd fn group(columns: [u16], capacity: Size, count: Size) -> List<Group> {
   require columns.size == Column.all.size * capacity, count + lane_count <= capacity
 
-  simd512.enable()
   List.filled_by(count.ceil_div(lane_count), index => {
     start = index * lane_count
     Group {
@@ -190,7 +189,6 @@ inline fn places_at(columns: [u16], start: Size) -> Lanes<Place> {
 simd fn cut(facts: Survey, stale_cells: [u64], stretches: [Stretch]) -> (List<Cuts>, Size, Size) {
   require stale_cells.size == facts.typed.size
 
-  simd512.enable()
   var ends = List.filled(stale_cells.size, u64(0))
   for stretch in stretches {
     ends[stretch.to / word_size] |= u64(1) << (stretch.to % word_size)
@@ -260,7 +258,6 @@ simd fn list_segments(
   cuts: [Cuts],
   most: Size,
 ) -> Segments {
-  simd512.enable()
   capacity = most + word_size + 2
   var places = List.filled(capacity, u16(0)), flags = List.filled(capacity, u8(0))
   var characters = List.filled(capacity, u8(0)), attributes = List.filled(capacity, u8(0)), end = 2
@@ -268,7 +265,9 @@ simd fn list_segments(
   flags[1] = hop
   for stretch in stretches {
     var opening = u64(1) << (stretch.from % word_size), within = ~(opening - 1)
-    for index in stretch.from / word_size..=(stretch.to - 1) / word_size {
+    var index: Size = stretch.from / word_size
+    end_index = stretch.to.ceil_div(word_size)
+    while index < end_index {
       (base, k) = (index * word_size, index % band_size)
       word = cuts[index / band_size]
       chosen =
@@ -285,32 +284,21 @@ simd fn list_segments(
 
       count = min(wanted.characters.size - base, word_size)
       start = u16(Place(base))
-      middle = filters.append_selected_u16(
-        lanes(i => start + u16(i)),
-        chosen & 0xffff_ffff,
-        edit places,
-        end,
-      )
-      _ = filters.append_selected_u16(
-        lanes(i => start + u16(i + lane_count)),
-        chosen >> 32,
-        edit places,
-        middle,
-      )
-      _ = filters.append_selected_u8(
-        survey.load_some(wanted.characters, base, count),
-        chosen,
-        edit characters,
-        end,
-      )
-      _ = filters.append_selected_u8(
-        survey.load_some(wanted.attributes, base, count),
-        chosen,
-        edit attributes,
-        end,
-      )
-      end = filters.append_selected_u8(word_flags, chosen, edit flags, end)
+      order = packing.order<word_size>(chosen)
+      var word_places = [u16(0); word_size]
+      for i in 0..word_size { word_places[i] = start + u16(order[i]) }
+      places[end..end + word_size].copy_from(word_places)
+      packing.store(survey.load_some(wanted.characters, base, count), order, edit characters, end)
+      packing.store(survey.load_some(wanted.attributes, base, count), order, edit attributes, end)
+      packing.store(word_flags, order, edit flags, end)
+      end += chosen.count_ones()
       (opening, within) = (0, u64.max_value())
+
+      // Of a gap's segments, only the first two and the last are ever a piece's neighbors.
+      index += 1
+      if stale_cells == 0 and chosen.count_ones() >= 2 {
+        index = skip_gap(stale, cuts, index, end_index)
+      }
     }
 
     (places[end], flags[end], attributes[end]) =
@@ -322,6 +310,22 @@ simd fn list_segments(
   flags[end..end + word_size].copy_from([u8(0); word_size])
   (places[end], flags[end]) = (0, begins_flag)
   Segments { count: end - 1, places, flags, characters, attributes }
+}
+
+// Returns the last word from `start` on that has a cut, and comes before the first with a stale
+// cell. If there's none, it returns that first word. It returns `end` if no word has a stale cell.
+inline fn skip_gap(stale: [u64], cuts: [Cuts], start: Size, end: Size) -> Size {
+  var last_cut = -1
+  for index in start..end {
+    if stale[index] != 0 {
+      return if last_cut < 0 { index } else { last_cut }
+    }
+
+    has_cut = cuts[index / band_size].segments[index % band_size] != 0
+    last_cut = if has_cut { index } else { last_cut }
+  }
+
+  end
 }
 
 inline fn flag_at(word: u64, bit: Int, flag: u8) -> u8 {

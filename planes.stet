@@ -8,9 +8,7 @@
 // Cells that differ in both ways can have the same digest. A score here is then too good, so the
 // winner's has to be checked.
 
-import arrays
 import masks
-import cpu/simd512
 import ./bitmap { Band, band, band_at, band_size, word_size }
 import ./rows { Rows, Score, one_difference, reach }
 import ./survey
@@ -28,12 +26,18 @@ const unusable: u64 = 1 << 60
 // A source's ranks for the rows from `overhang` above it on.
 const overhang = reach + band_size
 type Ranks = [u64; 2 * overhang + band_size]
-const old_ranks: Ranks = arrays.filled_by(i => rank_if_usable(overhang - i, false))
-const new_ranks: Ranks = arrays.filled_by(i => rank_if_usable(overhang - i, true))
+const old_ranks: Ranks = list_ranks(false)
+const new_ranks: Ranks = list_ranks(true)
 
-fn rank_if_usable(rows_down: Int, is_new: Bool) -> u64 {
-  is_usable = -reach <= rows_down < 0 or (0 < rows_down <= reach and not is_new)
-  if is_usable { u64(rows.rank_of(rows_down, is_new)) } else { unusable }
+fn list_ranks(are_new: Bool) -> Ranks {
+  var ranks: Ranks = [unusable; 2 * overhang + band_size]
+  for rows_down in -reach..=reach {
+    if rows_down < 0 or (rows_down > 0 and not are_new) {
+      ranks[overhang - rows_down] = u64(rows.rank_of(rows_down, are_new))
+    }
+  }
+
+  ranks
 }
 
 pub fn Matches.empty() -> Matches { Matches {} }
@@ -78,7 +82,6 @@ type Tiles { band_count: Size, words: Size, tiles: List<Tile> }
 simd fn Tiles.new(grid: Rows, top: Size, bottom: Size) -> Tiles {
   require top < bottom
 
-  simd512.enable()
   (columns, band_count) = (grid.columns, (bottom - top).ceil_div(band_size))
   words = columns.ceil_div(word_size)
   var tiles = List.filled(band_count * words, [[u64(0); band_size]; plane_count])
@@ -120,7 +123,6 @@ simd fn best_scores(
   are_new: Bool,
   penalties: [u64],
 ) -> List<u64> {
-  simd512.enable()
   (ranks, words) = (if are_new { new_ranks[..] } else { old_ranks[..] }, targets.words)
   var scores = List.filled((targets.band_count - first) * band_size, u64(0))
   for number in first..targets.band_count {

@@ -6,7 +6,6 @@
 // until nothing changes. Tracing the best path back works the same way.
 
 import masks
-import cpu/simd512
 import ./bitmap { word_size }
 import ./pieces { Group, Lanes, Piece, Pieces, Place, lane_count, lanes, max_cells }
 import ./wire { Opcode, max_count }
@@ -87,7 +86,6 @@ inline fn later<T: Plain + Copy>(values: Lanes<T>, next: Lanes<T>) -> Lanes<T> {
 
 // Returns none if an order might reach max_count.
 pub simd fn Route.find(take found: Pieces) -> Route? {
-  simd512.enable()
   var choices = List<GroupChoice>(), size = 0
   choices.reserve_exact(found.groups.size)
   var last_ends: Lanes<Place> = [0; lane_count], last_cells: Lanes<u16> = [0; lane_count]
@@ -288,7 +286,6 @@ inline fn GroupChoice.orders(self, piece: Piece, k: masks.Lane32, exit: Place) -
 }
 
 simd fn Route.trace_back(edit self) {
-  simd512.enable()
   var next_starts: Lanes<Place> = [0; lane_count]
   for index in reverse 0..@choices.size {
     group = @pieces.groups[index]
@@ -345,7 +342,6 @@ data GroupBytes {
 const hop_size: i16 = -1
 
 simd fn GroupBytes.spell(edit self, group: Group, chosen: GroupChoice) {
-  simd512.enable()
   for k in 0..lane_count {
     piece = group.piece(k)
     orders = chosen.orders(piece, k, chosen.exits[k])
@@ -396,7 +392,6 @@ simd fn GroupBytes.store(
   edit stream: [u8],
   size: Size,
 ) -> (Size, Size) {
-  simd512.enable()
   var end = size
   for k in first..lane_count {
     (start, count) = (Int(@text_starts[k]), Int(@text_sizes[k]))

@@ -1,8 +1,6 @@
 // Compares rows a vector at a time, and scores one as a source for copying to another.
 
-import hint
 import masks
-import cpu/simd512
 import ./bitmap { word_size }
 import ./screen { Cells, Extent, Screen }
 import ./survey
@@ -86,7 +84,6 @@ pub simd fn Rows.sift(
   has_typing: [Bool],
   to_beat: Score,
 ) -> Score {
-  simd512.enable()
   var best = to_beat, start = top * @columns
   end = bottom * @columns
   while start < end {
@@ -95,7 +92,7 @@ pub simd fn Rows.sift(
       @columns,
       start,
       target.characters,
-      best >> 8,
+      best / one_difference,
     )
     if start >= end { break }
     source = start / @columns
@@ -119,8 +116,6 @@ pub simd fn Rows.sift(
 simd fn next_glance(characters: [u8], columns: Extent, from: Size, target: [u8], most: Int) -> Int {
   require target.size >= word_size
 
-  hint.no_inline()
-  simd512.enable()
   (wanted, skipped) = (survey.load(target, 0), margin(columns))
   var start: Int = from
   while start + word_size <= characters.size {

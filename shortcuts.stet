@@ -3,7 +3,6 @@
 // Where an order begins isn't known until the one before has been read. So vectors first work out
 // what an order would do at every offset, and then each real one takes only a few lookups.
 
-import cpu/simd512
 import ./screen { space }
 import ./wire { Opcode }
 
@@ -52,7 +51,6 @@ pub simd fn Shortcuts.follow(
   require from.offset <= stream.size, from.cursor <= characters.size
   claim from.offset <= result.offset <= stream.size, result.cursor <= characters.size
 
-  simd512.enable()
   var offset = from.offset, cursor = from.cursor, attribute = from.attribute
   while offset < stream.size {
     if not (@start <= offset < min(@end, @start + table_size)) { @look_ahead(stream, offset) }
@@ -71,9 +69,11 @@ pub simd fn Shortcuts.follow(
         return Pen { offset, cursor, attribute }
       }
 
-      // With AVX-512, each of these copies is one masked load or store.
+      // With AVX-512, each of these copies is one masked load or store. It's the loop over `pens`
+      // that gets this function a version for it.
       attribute = if @attributes[i] == same_attribute { attribute } else { @attributes[i] }
-      var text = [@fills[i]; lane_count], pens = [attribute; lane_count]
+      var text = [@fills[i]; lane_count], pens: Lanes = [0; lane_count]
+      for k in 0..lane_count { pens[k] = attribute }
       text[..written].copy_from(stream[next_offset - written..next_offset])
       characters[cursor..cursor + painted].copy_from(text[..painted])
       attributes[cursor..cursor + painted].copy_from(pens[..painted])

@@ -1,7 +1,6 @@
 // Looks over the screens once, and notes as bitmaps all that the encoder needs to know about them.
 
 import masks
-import cpu/simd512
 import ./bitmap { Band, WordCells, band, band_at, band_size, word_size }
 import ./screen { Cells, Field, OffScreen, Position, Screen, space }
 
@@ -68,7 +67,6 @@ simd fn Survey.describe(edit self, before: Cells, wanted: Cells) {
   require before.characters.size == wanted.characters.size
   require 1 <= wanted.characters.size <= @typed.size * word_size
 
-  simd512.enable()
   last = (wanted.characters.size - 1) / word_size
   for index in 0..last { @compare(before, wanted, index, word_size, word_size) }
   left = wanted.characters.size - last * word_size
