@@ -119,7 +119,7 @@ test "the plain encoder's bytes are sent when rows differ, but their digests don
   expect_same_as_plain(Scene { before, wanted })
 }
 
-test "the plain encoder's bytes are sent when a tall screen scrolls about as far as rows are sought" {
+test "the plain encoder's bytes are sent when rows move about as far as they're sought" {
   set_time_limit(120s)
   (rows, columns, distance) = (200, 10, each(-65, -64, -63, -1, 1, 63, 64, 65))
   var rng = random.new(1)
