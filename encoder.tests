@@ -1,7 +1,8 @@
 import random
-import ./helpers { Scene, random_scene, text_scene }
-import ./model
-import ./plain
+import ./helpers { expect_correct }
+import ./reference/scenes { Scene, random_scene, text_scene }
+import ./reference/model
+import ./reference/plain
 
 // Returns the streams of the plans with and without copies, after checking what's predicted of
 // each.
@@ -26,11 +27,11 @@ fn streams_of(scene: Scene, clears: Bool) -> List<List<u8>> {
 
 fn expect_shortest(scene: Scene) {
   update = streams_of(scene, clears: false)[1]
-  model.expect_correct(scene, update)
+  expect_correct(scene, update)
   expect update.size == model.shortest_size(scene)
 
   repainted = streams_of(scene, clears: true)[1]
-  model.expect_correct(scene, repainted)
+  expect_correct(scene, repainted)
   expect repainted.size == model.clear_and_paint_size(scene)
 }
 
@@ -59,7 +60,7 @@ test "stretches at and just past the longest count" {
 test "every plan works, and its lower bound holds, even if it isn't the one sent" (seed: u64) {
   scene = random_scene(seed, 20, 40)
   for stream in streams_of(scene, clears: false) + streams_of(scene, clears: true) {
-    model.expect_correct(scene, stream)
+    expect_correct(scene, stream)
   }
 }
 

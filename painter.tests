@@ -1,4 +1,4 @@
-import ./helpers { text_scene }
+import ./reference/scenes { text_scene }
 
 // If the quick search gave up on everything, the other tests would still pass.
 test "no plan on a small screen needs the slow search, which finds the same orders" (seed: u64) {

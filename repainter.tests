@@ -1,6 +1,7 @@
 import random
-import ./helpers { Scene, random_scene, screen_of, stream_of }
-import ./model
+import ./helpers { expect_correct, screen_of, stream_of }
+import ./reference/scenes { Scene, random_scene }
+import ./reference/model
 
 test "a few unchanged cells are rewritten, and more are jumped over" {
   before = screen_of(["abcdefgh"])
@@ -58,8 +59,8 @@ test "the screen is cleared first when that saves changes of attribute" {
 fn expect_every_rule(scene: Scene) {
   stream = encode(scene.before, scene.wanted, scene.typing)
   repainted = repaint(scene.wanted, scene.typing)
-  model.expect_correct(scene, stream)
-  model.expect_correct(scene, repainted)
+  expect_correct(scene, stream)
+  expect_correct(scene, repainted)
   expect stream.size <= repainted.size <= model.clear_and_paint_size(scene)
   expect stream.size <= model.paint_all_size(scene)
   expect stream.size <= model.shortest_size(scene)
@@ -135,7 +136,7 @@ test "rows are copied from as far as 64 away, and painted if they're further" {
   (from, to) = each((0, distance), (distance, 0))
   wanted.copy_row_of(before, from * 10, to * 10)
   stream = encode(before, wanted)
-  model.expect_correct(Scene { before, wanted }, stream)
+  expect_correct(Scene { before, wanted }, stream)
 
   // That's a copy, and a jump each way.
   expect (stream.size <= 6) == (distance <= 64)
@@ -154,8 +155,8 @@ test "screens that are very wide, very tall or a single cell" {
   wanted.move_cursor(rows - 1, columns - 1)
   typing = [Field { row: rows - 1, column: 0, length: each(0, columns) }]
   scene = Scene { before, wanted, typing }
-  model.expect_correct(scene, encode(before, wanted, typing))
-  model.expect_correct(scene, repaint(wanted, typing))
+  expect_correct(scene, encode(before, wanted, typing))
+  expect_correct(scene, repaint(wanted, typing))
 }
 
 test "text that's too long for one write takes two" {
@@ -164,6 +165,6 @@ test "text that's too long for one write takes two" {
   wanted.move_cursor(49, 99)
   scene = Scene { before: Screen.new(50, 100), wanted }
   stream = encode(scene.before, wanted)
-  model.expect_correct(scene, stream)
+  expect_correct(scene, stream)
   expect stream.size <= 4999 + 2 * 2
 }

@@ -1,6 +1,7 @@
 import random
-import ./helpers { random_scene, screen_of, stream_of }
-import ./model
+import ./helpers { screen_of, stream_of }
+import ./reference/scenes { random_scene }
+import ./reference/model
 import ./screen { Position }
 
 test "an empty stream only sends the cursor home" {

@@ -1,9 +1,9 @@
 // The plain encoder, which visits every cell and builds every plan. The real one has to send the
 // very same bytes, ties included. This calls none of the package's coding.
 
-import ./helpers { Scene }
+import ./scenes { Scene }
 import ./model
-import ./screen { Screen }
+import /screen { Screen }
 
 type Mark = correct | stale | typed
 

@@ -1,8 +1,8 @@
 // Slow, plain versions to test against. They follow the format's description, and call none of the
 // package's coding or decoding.
 
-import ./helpers { Scene }
-import ./screen { Screen }
+import ./scenes { Scene }
+import /screen { Screen }
 
 const never_reached = 1 << 40
 
@@ -149,22 +149,4 @@ pub fn obey(before: Screen, stream: [u8]) -> Terminal? {
   }
 
   if cursor == size { none } else { Terminal { cells, cursor, touched } }
-}
-
-// Plays a stream on a terminal where someone has typed and moved the cursor since the host last
-// looked. The typed cells must be untouched, and all else as it's wanted.
-pub fn expect_correct(scene: Scene, stream: [u8]) {
-  is_typed = typed_cells(scene)
-  var shown = copy scene.before, expected = copy scene.wanted
-  for cell, typed in is_typed {
-    if typed {
-      shown.write(cell, "?", 99)
-      expected.write(cell, "?", 99)
-      shown.cursor_index = cell
-    }
-  }
-
-  after = obey(shown, stream) else panic("the stream was refused")
-  expect after.cells == cells_of(expected) and after.cursor == expected.cursor_index
-  for cell, typed in is_typed { expect not (typed and after.touched[cell]) }
 }

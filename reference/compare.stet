@@ -1,0 +1,58 @@
+// Compares the package with the plain encoder and decoder, on as many generated scenes as it's
+// told to. Tests run vector code a lane at a time, so it takes a build of this to try the real
+// instructions. test/vectors.sh runs it.
+
+import random
+import /repainter { Screen }
+import ./model
+import ./plain
+import ./scenes { Scene, random_scene, text_scene }
+
+// The largest are too big for the quick search, or have orders that reach the longest count.
+const rare_shapes = [(24, 80), (43, 132), (150, 5), (100, 160), (2, 6400), (1, 16_001), (130, 130)]
+
+fn scene_number(seed: Int) -> Scene {
+  if seed % 50 == 0 {
+    (rows, columns) = rare_shapes[seed / 50 % rare_shapes.size]
+    return text_scene(u64(seed), rows, columns)
+  }
+
+  if seed % 2 == 0 { return random_scene(u64(seed), 20, 90) }
+  text_scene(u64(seed), 1 + seed % 13, 1 + seed % 199)
+}
+
+fn decoders_agree(before: Screen, stream: [u8]) -> Bool {
+  expected = model.obey(before, stream)
+  after = repainter.apply(before, stream) catch _ { return expected is none }
+  expected?.cells == model.cells_of(after) and expected?.cursor == after.cursor_index
+}
+
+// Returns the name of a call that disagrees with its plain version.
+fn disagreement(seed: Int) -> Str? {
+  scene = scene_number(seed)
+  var stream = repainter.encode(scene.before, scene.wanted, scene.typing)
+  if stream != plain.encode(scene) { return "encode" }
+  if repainter.repaint(scene.wanted, scene.typing) != plain.repaint(scene) { return "repaint" }
+  if not decoders_agree(scene.before, stream) { return "apply" }
+
+  var rng = random.new(u64(seed))
+  if not stream.is_empty() { stream[rng.below(stream.size)] = u8(rng.below(256)) }
+  if decoders_agree(scene.before, stream) { none } else { "apply, given a damaged stream," }
+}
+
+fn main() -> u8 {
+  count = Env.args().first()?.to_int() else {
+    Log.line("usage: compare COUNT")
+    return 2
+  }
+
+  for seed in 0..count {
+    if disagreement(seed) is some(call) {
+      Console.print("{call} disagrees with the plain version on scene {seed}")
+      return 1
+    }
+  }
+
+  Console.print("{count} scenes agree")
+  0
+}
