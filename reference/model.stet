@@ -10,7 +10,7 @@ fn header_bytes(operand: Int) -> Int {
   if operand < 16 { 1 } else { 2 }
 }
 
-fn jump_bytes(distance: Int) -> Int {
+fn jump_bytes(distance: Size) -> Int {
   if distance == 0 { return 0 }
   first = min(distance, 4096)
   header_bytes(first - 1) + jump_bytes(distance - first)

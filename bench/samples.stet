@@ -1,0 +1,75 @@
+// Typical and hostile updates, for timing.
+
+import random
+import repainter { Field, Screen }
+
+pub data Update { name: Text, before: Screen, wanted: Screen, typing: List<Field> = [] }
+
+const words: List<Text> = [
+  "JOB", "step", "ended", "dataset", "allocated", "RC=0000", "SYS1.LINKLIB", "on",
+]
+
+// Shows a job log from one of its lines on. Every fifth line is highlighted.
+fn job_log(rows: Size, columns: Size, first_line: Int) -> Screen {
+  var shown = Screen.new(rows, columns)
+  for row in 0..rows {
+    line = first_line + row
+    var rng = random.new(u64(line)), text = "{line.zero_pad(5)} "
+    length = rng.between(columns / 3, columns)
+    while text.size < length { text.add("{words[rng.below(words.size)]} ") }
+    shown.put(row, 0, text.first_bytes(length), attribute: if line % 5 == 0 { 8 } else { 0 })
+  }
+
+  shown
+}
+
+// Shows an empty table, in which most rows are alike.
+fn ruled_form(rows: Size, columns: Size) -> Screen {
+  var shown = Screen.new(rows, columns)
+  for row in 0..rows {
+    pattern = if row % 4 == 0 { "+-----------" } else { "|           " }
+    shown.put(row, 0, pattern.repeat(columns).first_bytes(columns), attribute: 3)
+    if row % 4 == 1 { shown.put(row, 2, "Seat {row}", attribute: 7) }
+  }
+
+  shown
+}
+
+// With few kinds of character and attribute, every branch is hard to predict and every plan is
+// tried.
+fn noise(rows: Size, columns: Size, kinds: Int, seed: u64) -> Screen {
+  var rng = random.new(seed)
+  characters = List.filled_by(rows * columns, _ => u8(32 + rng.below(kinds)))
+  attributes = List.filled_by(rows * columns, _ => u8(rng.below(8) / 7))
+  var shown = Screen.from_grids(columns, characters, attributes)
+  shown.put(1, 0, characters[..columns])
+  shown.put(2, 0, characters[..columns])
+  shown
+}
+
+pub fn updates(rows: Size, columns: Size, variant: Size) -> List<Update> {
+  top = 100 * (variant + 1)
+  log = job_log(rows, columns, top)
+  var ticked = copy log
+  ticked.put(0, columns - 8, "12:00:01")
+  ticked.move_cursor(rows - 1, 5)
+  (noisy, noisier) = (noise(rows, columns, 3, u64(top)), noise(rows, columns, 3, u64(top + 1)))
+  fields = List.filled_by(rows - 3, i => Field { row: i + 3, column: 20, length: 10 })
+  every_other = List.filled_by(rows * columns / 2, i => {
+    Field { row: 2 * i / columns, column: 2 * i % columns, length: 1 }
+  })
+
+  var rng = random.new(u64(top))
+  garbage = Screen.from_grids(columns, rng.bytes(rows * columns), rng.bytes(rows * columns))
+  [
+    Update { name: "clock tick", before: log, wanted: ticked },
+    Update { name: "scroll up", before: log, wanted: job_log(rows, columns, top + 1) },
+    Update { name: "scroll down", before: log, wanted: job_log(rows, columns, top - 3) },
+    Update { name: "next page", before: log, wanted: job_log(rows, columns, top + rows) },
+    Update { name: "new form", before: log, wanted: ruled_form(rows, columns) },
+    Update { name: "noise", before: noisy, wanted: noisier },
+    Update { name: "noise, typing", before: noisy, wanted: noisier, typing: fields },
+    Update { name: "many fields", before: noisy, wanted: noisier, typing: every_other },
+    Update { name: "random bytes", before: noisy, wanted: garbage },
+  ]
+}
