@@ -2,6 +2,7 @@
 
 pub module
 
+import ./effect
 import ./encoder
 import ./screen
 import ./terminal
@@ -44,6 +45,17 @@ pub fn repaint(wanted: Screen, typing: [Field] = []) -> List<u8> fails OffScreen
 
 // The terminal's decoder. Returns what a terminal shows once it has obeyed a whole stream.
 pub fn apply(before: Screen, stream: [u8]) -> Screen fails BadStream {
+  claim never panics
+  claim terminates
+
+  // It obeys the table of orders, and refuses a stream just where and why the table does.
+  spec outcome = effect.outcome(stream, before)
+  claim if succeeds {
+    outcome is :obeyed(done) and done.turns(before, result) and result.cursor_index == done.cursor
+  }
+
+  claim if fails problem { outcome == effect.refusal(problem) }
+
   terminal.apply(before, stream)
 }
 

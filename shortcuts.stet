@@ -3,6 +3,9 @@
 // Where an order begins isn't known until the one before has been read. So vectors first work out
 // what an order would do at every offset, and then each real one takes only a few lookups.
 
+part proofs/shortcuts
+
+import ./effect { Effect, Source }
 import ./screen { space }
 import ./wire { Opcode }
 
@@ -14,12 +17,25 @@ type Lanes = [u8; lane_count]
 // The terminal's state between orders.
 pub data Pen { offset: Size, cursor: Size, attribute: u8 }
 
-// What the order at each offset in start..end of one stream would do. An order that sets an
-// attribute is taken together with the next.
+pub spec fn Pen.is_at(self, so_far: Effect) -> Bool {
+  @offset == so_far.offset and @cursor == so_far.cursor and @attribute == so_far.attribute
+}
+
+// What an order would do. One that sets an attribute is taken together with the next.
+data Shortcut {
+  size: u8,  // This is 0 if there's no shortcut.
+  moved: i8,
+  painted: u8,
+  written: u8,
+  fill: u8,
+  attribute: u8,
+}
+
+// The shortcut at each offset in start..end of one stream.
 pub type Shortcuts {
   start: Size = 0,
   end: Size = 0,
-  sizes: [u8; table_size] = [0; table_size],  // This is 0 if there's no shortcut.
+  sizes: [u8; table_size] = [0; table_size],
   moved: [i8; table_size] = [0; table_size],
   painted: [u8; table_size] = [0; table_size],
   written: [u8; table_size] = [0; table_size],
@@ -46,16 +62,36 @@ pub simd fn Shortcuts.follow(
   edit characters: [u8],
   edit attributes: [u8],
   from: Pen,
+  edit so_far: ProofOnly<Effect>,
 ) -> Pen {
   require attributes.size == characters.size
   require from.offset <= stream.size, from.cursor <= characters.size
   claim from.offset <= result.offset <= stream.size, result.cursor <= characters.size
+  proved require @describes(stream), from.is_at(so_far), so_far.cells.size == characters.size
+  claim @describes(stream), result.is_at(so_far)
+  claim so_far.obey_rest(stream) == (old so_far).obey_rest(stream)
+  claim keeps_step(old so_far, old characters, old attributes, so_far, characters, attributes)
 
   var offset = from.offset, cursor = from.cursor, attribute = from.attribute
   while offset < stream.size {
+    invariant @describes(stream) and Pen { offset, cursor, attribute }.is_at(so_far)
+    invariant so_far.obey_rest(stream) == (old so_far).obey_rest(stream)
+    invariant keeps_step(old so_far, old characters, old attributes, so_far, characters, attributes)
+
     if not (@start <= offset < min(@end, @start + table_size)) { @look_ahead(stream, offset) }
     (start, end) = (@start, min(@end, @start + table_size))
     while offset < end {
+      invariant @describes(stream) and Pen { offset, cursor, attribute }.is_at(so_far)
+      invariant so_far.obey_rest(stream) == (old so_far).obey_rest(stream)
+      invariant keeps_step(
+        old so_far,
+        old characters,
+        old attributes,
+        so_far,
+        characters,
+        attributes,
+      )
+
       i = offset - start
       (next_offset, next_cursor) = (offset + @sizes[i], cursor + @moved[i])
       (painted, written) = (Int(@painted[i]), Int(@written[i]))
@@ -68,6 +104,10 @@ pub simd fn Shortcuts.follow(
           or cursor + painted > characters.size {
         return Pen { offset, cursor, attribute }
       }
+
+      spec taken = @entry(i)
+      proof shortcut_is_right(stream, so_far, taken)
+      so_far = proof_only(taken.effect(stream, so_far))
 
       // With AVX-512, each of these copies is one masked load or store. It's the loop over `pens`
       // that gets this function a version for it.
@@ -84,64 +124,97 @@ pub simd fn Shortcuts.follow(
   Pen { offset, cursor, attribute }
 }
 
-// There are shortcuts for painting up to a vector's worth of cells, and for jumps that fit an i8.
 inline fn Shortcuts.look_ahead(edit self, stream: [u8], start: Size) {
   require start < stream.size
   claim @start == start, start < @end <= stream.size
+  claim @describes(stream)
 
   (@start, @end) = (start, min(start + table_size, stream.size))
   for base in 0..@end - start by lane_count {
+    invariant @start == start and @end == min(start + table_size, stream.size)
+    invariant every i in 0..min(base, table_size) { @entry(i) == shortcut_at(stream, start + i) }
+
     at = start + base
     (first, second) = (load(stream, at), load(stream, at + 1))
     (third, fourth, fifth) = (load(stream, at + 2), load(stream, at + 3), load(stream, at + 4))
     for k in 0..lane_count {
-      sets_low = first[k] & 0xf0 == header_of(:set_attribute)
-      sets_high =
-        (first[k] == header_of(:set_attribute) + long_flag) & (second[k] != same_attribute)
-      header = if sets_low { second[k] } else if sets_high { third[k] } else { first[k] }
-      next = if sets_low { third[k] } else if sets_high { fourth[k] } else { second[k] }
-      after_next = if sets_low { fourth[k] } else if sets_high { fifth[k] } else { third[k] }
-      attribute_size: u8 = if sets_low { 1 } else if sets_high { 2 } else { 0 }
-      (opcode, is_long) = (header & opcode_bits, header & long_flag != 0)
-      operand = if is_long { next } else { header & 15 }
-      paints = opcode >= header_of(:write)
-      limit: u8 = if paints { lane_count } else { 127 }
-      is_usual =
-        (opcode <= header_of(:erase)) & (header & ~opcode_bits <= long_flag) & (operand < limit)
+      invariant @start == start and @end == min(start + table_size, stream.size)
+      invariant every i in 0..base + k { @entry(i) == shortcut_at(stream, start + i) }
 
-      count = if is_usual { operand + 1 } else { 0 }
-      written = if opcode == header_of(:write) { count } else { 0 }
-      size = attribute_size + 1 + u8(is_long) + u8(opcode == header_of(:repeat)) + written
-      @sizes[base + k] = if is_usual { size } else { 0 }
-      @moved[base + k] = if opcode == header_of(:jump_back) { -i8(count) } else { i8(count) }
-      @painted[base + k] = if paints { count } else { 0 }
-      @written[base + k] = written
-      @fills[base + k] = if opcode == header_of(:erase) {
-        space
-      } else if is_long {
-        after_next
-      } else {
-        next
-      }
-
-      @attributes[base + k] = if sets_low {
-        first[k] & 15
-      } else if sets_high {
-        second[k]
-      } else {
-        same_attribute
-      }
+      found = shortcut(first[k], second[k], third[k], fourth[k], fifth[k])
+      prove found == shortcut_at(stream, at + k)
+      @sizes[base + k] = found.size
+      @moved[base + k] = found.moved
+      @painted[base + k] = found.painted
+      @written[base + k] = found.written
+      @fills[base + k] = found.fill
+      @attributes[base + k] = found.attribute
     }
+  }
+}
+
+// There are shortcuts for painting up to a vector's worth of cells, and for jumps that fit an i8.
+inline fn shortcut(first: u8, second: u8, third: u8, fourth: u8, fifth: u8) -> Shortcut {
+  sets_low = first & 0xf0 == header_of(:set_attribute)
+  sets_high = (first == header_of(:set_attribute) + long_flag) & (second != same_attribute)
+  header = if sets_low { second } else if sets_high { third } else { first }
+  next = if sets_low { third } else if sets_high { fourth } else { second }
+  after_next = if sets_low { fourth } else if sets_high { fifth } else { third }
+  attribute_size: u8 = if sets_low { 1 } else if sets_high { 2 } else { 0 }
+  (opcode, is_long) = (header & opcode_bits, header & long_flag != 0)
+  operand = if is_long { next } else { header & 15 }
+  paints = opcode >= header_of(:write)
+  limit: u8 = if paints { lane_count } else { 127 }
+  is_usual =
+    (opcode <= header_of(:erase)) & (header & ~opcode_bits <= long_flag) & (operand < limit)
+
+  count = if is_usual { operand + 1 } else { 0 }
+  written = if opcode == header_of(:write) { count } else { 0 }
+  size = attribute_size + 1 + u8(is_long) + u8(opcode == header_of(:repeat)) + written
+  Shortcut {
+    size: if is_usual { size } else { 0 },
+    moved: if opcode == header_of(:jump_back) { -i8(count) } else { i8(count) },
+    painted: if paints { count } else { 0 },
+    written,
+    fill: if opcode == header_of(:erase) { space } else if is_long { after_next } else { next },
+    attribute: if sets_low { first & 15 } else if sets_high { second } else { same_attribute },
   }
 }
 
 // Returns the bytes from `start` on, followed by zeros if there aren't enough.
 inline fn load(bytes: [u8], start: Int) -> Lanes {
   require start >= 0
+  claim every k in 0..lane_count { result[k] == byte_at(bytes, start + k) }
 
   var lanes: Lanes = [0; lane_count]
   from = min(start, bytes.size)
   count = min(bytes.size - from, lane_count)
   lanes[..count].copy_from(bytes[from..from + count])
   lanes
+}
+
+// Whether the table is right for this stream.
+pub spec fn Shortcuts.describes(self, stream: [u8]) -> Bool {
+  every i in 0..min(@end - @start, table_size) { @entry(i) == shortcut_at(stream, @start + i) }
+}
+
+// Whether the grids have changed just as the effect has, if that's only been painting.
+pub spec fn keeps_step(
+  earlier: Effect,
+  old_characters: [u8],
+  old_attributes: [u8],
+  now: Effect,
+  characters: [u8],
+  attributes: [u8],
+) -> Bool {
+  size = earlier.cells.size
+  now.columns == earlier.columns
+    and now.cells.size == size
+    and old_characters.size == old_attributes.size == characters.size == attributes.size == size
+    and every cell in 0..size {
+      now.cells[cell] == :painted(characters[cell], attributes[cell])
+        or (now.cells[cell] == earlier.cells[cell]
+          and characters[cell] == old_characters[cell]
+          and attributes[cell] == old_attributes[cell])
+    }
 }

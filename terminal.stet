@@ -1,5 +1,6 @@
 // The terminal's decoder.
 
+import ./effect { Effect }
 import ./screen { Screen, space }
 import ./shortcuts { Pen, Shortcuts }
 import ./wire { BadStream }
@@ -9,57 +10,85 @@ import ./wire { BadStream }
 pub fn apply(before: Screen, stream: [u8]) -> Screen fails BadStream {
   claim never panics
   claim terminates
+  spec outcome = effect.outcome(stream, before)
   claim if succeeds {
-    result.columns == before.columns and result.characters.size == before.characters.size
+    outcome is :obeyed(done) and done.turns(before, result) and result.cursor_index == done.cursor
   }
 
-  var after = copy before, cursor: Size = 0, attribute: u8 = 0, offset: Size = 0
+  claim if fails problem { outcome == effect.refusal(problem) }
+
+  var after = copy before, pen = Pen { offset: 0, cursor: 0, attribute: 0 }
   var ahead = Shortcuts.new()
-  while offset < stream.size {
-    if shortcuts.may_have(stream[offset]) {
+  var so_far: ProofOnly<Effect> = proof_only(effect.at_start(before))
+  while pen.offset < stream.size {
+    invariant so_far.turns(before, after) and pen.is_at(so_far) and ahead.describes(stream)
+    invariant so_far.obey_rest(stream) == effect.at_start(before).obey_rest(stream)
+    invariant pen.offset <= stream.size
+    decreases stream.size - pen.offset
+
+    if shortcuts.may_have(stream[pen.offset]) {
       pen = after.edit_grids((edit characters, edit attributes) => {
-        ahead.follow(stream, edit characters, edit attributes, Pen { offset, cursor, attribute })
+        ahead.follow(stream, edit characters, edit attributes, pen, edit so_far)
       })
 
-      (offset, cursor, attribute) = (pen.offset, pen.cursor, pen.attribute)
-      if offset == stream.size { break }
+      if pen.offset == stream.size { break }
     }
 
-    // Any order can be obeyed here, and this is the only place that refuses one.
-    (order, next_offset) = wire.read_order(stream, offset)
-    row_start = cursor - cursor % before.columns
-    next_cursor = match order {
-      :jump_forward(count) | :repeat(count, _) | :erase(count) => cursor + count
-      :jump_back(count) => cursor - count
-      :write(characters) => cursor + characters.size
-      :set_attribute(_) => cursor
-      :copy_old_row(_) | :copy_row_above(_) => row_start + before.columns
-    }
-
-    if not (0 <= next_cursor <= before.cell_count()) { fail :off_screen(offset) }
-    match order {
-      :jump_forward(_) | :jump_back(_) => {}
-      :write(characters) => after.write(cursor, characters, attribute)
-      :repeat(count, character) => after.fill(cursor, count, character, attribute)
-      :erase(count) => after.fill(cursor, count, space, attribute)
-      :set_attribute(chosen) => attribute = chosen
-      :copy_old_row(rows_down) => {
-        source = row_below(before, row_start, rows_down) else fail :off_screen(offset)
-        after.copy_row_of(before, source, row_start)
-      }
-      :copy_row_above(rows_up) => {
-        source = row_below(before, row_start, -rows_up) else fail :off_screen(offset)
-        after.copy_row(source, row_start)
-      }
-    }
-
-    cursor = next_cursor
-    offset = next_offset
+    pen = obey(before, stream, edit after, pen, so_far)
+    so_far = proof_only(if so_far.obey_next(stream) is :obeyed(next) { next } else { so_far })
   }
 
-  if cursor == before.cell_count() { fail :cursor_past_end }
-  after.cursor_index = cursor
+  if pen.cursor == before.cell_count() { fail :cursor_past_end }
+  after.cursor_index = pen.cursor
   after
+}
+
+// Obeys the next order, of any kind. This is the only place that refuses one.
+inline fn obey(
+  before: Screen,
+  stream: [u8],
+  edit after: Screen,
+  pen: Pen,
+  so_far: ProofOnly<Effect>,
+) -> Pen fails BadStream {
+  require pen.offset < stream.size
+  proved require so_far.turns(before, after) and pen.is_at(so_far)
+  spec next = so_far.obey_next(stream)
+  claim if succeeds {
+    next is :obeyed(now) and now.turns(before, after) and result.is_at(now)
+  }
+
+  claim if fails problem { next == effect.refusal(problem) }
+
+  Pen { offset, cursor, attribute } = pen
+  (order, next_offset) = wire.read_order(stream, offset)
+  row_start = cursor - cursor % before.columns
+  next_cursor = match order {
+    :jump_forward(count) | :repeat(count, _) | :erase(count) => cursor + count
+    :jump_back(count) => cursor - count
+    :write(characters) => cursor + characters.size
+    :set_attribute(_) => cursor
+    :copy_old_row(_) | :copy_row_above(_) => row_start + before.columns
+  }
+
+  if not (0 <= next_cursor <= before.cell_count()) { fail :off_screen(offset) }
+  match order {
+    :jump_forward(_) | :jump_back(_) => {}
+    :write(characters) => after.write(cursor, characters, attribute)
+    :repeat(count, character) => after.fill(cursor, count, character, attribute)
+    :erase(count) => after.fill(cursor, count, space, attribute)
+    :set_attribute(chosen) => return Pen { offset: next_offset, cursor, attribute: chosen }
+    :copy_old_row(rows_down) => {
+      source = row_below(before, row_start, rows_down) else fail :off_screen(offset)
+      after.copy_row_of(before, source, row_start)
+    }
+    :copy_row_above(rows_up) => {
+      source = row_below(before, row_start, -rows_up) else fail :off_screen(offset)
+      after.copy_row(source, row_start)
+    }
+  }
+
+  Pen { offset: next_offset, cursor: next_cursor, attribute }
 }
 
 // Returns the index of the first cell of another row, if the screen has that row.

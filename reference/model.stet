@@ -10,10 +10,10 @@ fn header_bytes(operand: Int) -> Int {
   if operand < 16 { 1 } else { 2 }
 }
 
-fn jump_bytes(distance: Size) -> Int {
-  if distance == 0 { return 0 }
-  first = min(distance, 4096)
-  header_bytes(first - 1) + jump_bytes(distance - first)
+fn jump_bytes(distance: Int) -> Int {
+  var bytes = 0
+  for done in 0..distance by 4096 { bytes += header_bytes(min(distance - done, 4096) - 1) }
+  bytes
 }
 
 // Returns the size of the shortest stream that paints from left to right, with no copies, and then
