@@ -3,24 +3,53 @@
 // Vectors work on a band of words at a time. A bitmap has whole bands, which cover the place just
 // past the last cell, and then a spare word, so that a window can begin anywhere.
 
+import masks
+
 pub const word_size = 64
 pub const band_size = 8
 
 pub type Band = [u64; band_size]
 pub type WordCells = Int where 0 <= it <= word_size
 
-pub fn new(cell_count: Size) -> List<u64> {
-  List.filled((cell_count / word_size + 1).round_up(band_size) + 1, u64(0))
+// Returns the number of words in a bitmap.
+pub fn size_for(cell_count: Size) -> Size {
+  (cell_count / (band_size * word_size) + 1) * band_size + 1
 }
+
+pub fn new(cell_count: Size) -> List<u64> { List.filled(size_for(cell_count), u64(0)) }
 
 // Returns a word whose first `size` bits are set.
 pub inline fn first_bits(size: WordCells) -> u64 {
+  claim every k in 0..word_size { has_bit(result, k) == (k < size) }
+
   if size == word_size { u64.max_value() } else { (u64(1) << size) - 1 }
 }
 
 pub inline fn has(words: [u64], cell: Size) -> Bool {
   (words[cell / word_size] >> (cell % word_size)) & 1 == 1
 }
+
+// Adds the cells in start..end to a set.
+pub inline fn add(edit words: [u64], start: Size, end: Size) {
+  require start <= end <= words.size * word_size
+  claim every cell in 0..words.size * word_size {
+    is_set(words[cell / word_size], cell)
+      == (start <= cell < end or is_set((old words)[cell / word_size], cell))
+  }
+
+  for index in start / word_size..end.ceil_div(word_size) {
+    invariant every cell in 0..words.size * word_size {
+      is_set(words[cell / word_size], cell)
+        == (start <= cell < min(end, index * word_size)
+          or is_set((old words)[cell / word_size], cell))
+    }
+
+    words[index] |= span(index, start, end)
+  }
+}
+
+// Whether a cell is in a set, given its word.
+pub spec fn is_set(word: u64, cell: Int) -> Bool { has_bit(word, cell.floor_mod(word_size)) }
 
 // Returns the bits of the 64 cells from `start` on. It always reads two words.
 pub inline fn window(words: [u64], start: Size) -> u64 {
@@ -40,21 +69,57 @@ pub inline fn count(words: [u64]) -> Int { words.sum(word => word.count_ones()) 
 // Returns the first of the set's cells in start..end, or else `end`. The set is given a word
 // at a time, so that it can be a bitmap's complement.
 pub inline fn first_in(start: Size, end: Size, word: fn(Size) -> u64) -> Size {
+  claim min(start, end) <= result <= end
+  claim result == end or is_set(word(result / word_size), result)
+  claim every cell in start..result { not is_set(word(cell / word_size), cell) }
+
   var index = start / word_size, base = start, bits = word(index) >> (start % word_size)
   while bits == 0 {
+    invariant base == max(start, index * word_size) and index == base / word_size
+    invariant bits == word(index) >> (base % word_size)
+    invariant every cell in start..base { not is_set(word(cell / word_size), cell) }
+
     index += 1
     base = index * word_size
     if base >= end { return end }
     bits = word(index)
   }
 
+  proof none_before_first(word(index), base % word_size)
+  prove every cell in base..base + bits.trailing_zeros() {
+    cell / word_size == index and not has_bit(word(index), cell % word_size)
+  }
+
   min(base + bits.trailing_zeros(), end)
+}
+
+proof fn none_before_first(word: u64, from: masks.Lane64) {
+  require word >> from != 0
+
+  spec first = from + (word >> from).trailing_zeros()
+  claim has_bit(word, first)
+  claim every k in 0..word_size {
+    if from <= k < first { not has_bit(word, k) }
+  }
 }
 
 // Returns the place just after the last of the set's cells in start..end, or else `start`.
 pub inline fn after_last_in(start: Size, end: Size, word: fn(Size) -> u64) -> Size {
+  claim start <= result <= max(start, end)
+  claim result == start or is_set(word((result - 1) / word_size), result - 1)
+  claim every cell in result..end { not is_set(word(cell / word_size), cell) }
+
   var index = end / word_size, bits = word(index) & first_bits(end % word_size)
   while bits == 0 {
+    invariant 0 <= index <= end / word_size
+    invariant every k in 0..word_size {
+      has_bit(bits, k) == (index * word_size + k < end and has_bit(word(index), k))
+    }
+
+    invariant every cell in (index + 1) * word_size..end {
+      not is_set(word(cell / word_size), cell)
+    }
+
     if index * word_size <= start { return start }
     index -= 1
     bits = word(index)
@@ -65,6 +130,8 @@ pub inline fn after_last_in(start: Size, end: Size, word: fn(Size) -> u64) -> Si
 
 // Returns the bits of one word that stand for cells in start..end.
 pub inline fn span(index: Size, start: Size, end: Size) -> u64 {
+  claim every k in 0..word_size { has_bit(result, k) == (start <= index * word_size + k < end) }
+
   base = index * word_size
   first_bits((end - base).clamp(0, word_size)) & ~first_bits((start - base).clamp(0, word_size))
 }

@@ -8,14 +8,15 @@ import ./copies { Sources }
 import ./painter { Draft, Opening, Plan }
 import ./planes { Matches }
 import ./rows { Rows, with_rows }
-import ./screen { Field, OffScreen, Screen }
+import ./screen { Screen }
 import ./survey { Survey }
+import ./typed { TypedCells }
 
 // The plans include those of `repaint`, so the result can't be longer than that.
-pub fn encode(before: Screen, wanted: Screen, typing: [Field]) -> List<u8> fails OffScreen {
+pub fn encode(before: Screen, wanted: Screen, typed: TypedCells) -> List<u8> {
   require before.columns == wanted.columns, before.cell_count() == wanted.cell_count()
 
-  facts = Survey.new(before, wanted, typing)
+  facts = Survey.new(before, wanted, typed)
   var known = Matches.empty(), best: Draft? = none
   with_rows(wanted, new_rows => {
     with_rows(before, old_rows => {
@@ -36,8 +37,8 @@ pub fn encode(before: Screen, wanted: Screen, typing: [Field]) -> List<u8> fails
   finish(best, wanted)
 }
 
-pub fn repaint(wanted: Screen, typing: [Field]) -> List<u8> fails OffScreen {
-  facts = Survey.new(wanted, wanted, typing)
+pub fn repaint(wanted: Screen, typed: TypedCells) -> List<u8> {
+  facts = Survey.new(wanted, wanted, typed)
   var known = Matches.empty(), best: Draft? = none
   with_rows(wanted, new_rows => {
     each_plan(none, new_rows, facts, edit known, plan => consider(plan, wanted, facts, edit best))

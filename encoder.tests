@@ -7,7 +7,7 @@ import ./reference/plain
 // Returns the streams of the plans with and without copies, after checking what's predicted of
 // each.
 fn streams_of(scene: Scene, clears: Bool) -> List<List<u8>> {
-  (wanted, facts) = (scene.wanted, Survey.new(scene.before, scene.wanted, scene.typing))
+  (wanted, facts) = (scene.wanted, Survey.new(scene.before, scene.wanted, scene.typed()))
   var known = Matches.empty(), streams = List<List<u8>>()
   with_rows(scene.before, old_rows => with_rows(wanted, new_rows => {
     each_plan(if clears { none } else { old_rows }, new_rows, facts, edit known, plan => {
@@ -78,9 +78,9 @@ test "a long write is split at the best places" {
 
 // Each plan's stream is compared, since a slip in one that usually loses would seldom show.
 fn expect_same_as_plain(scene: Scene) {
-  Scene { before, wanted, typing } = scene
-  expect encode(before, wanted, typing) == plain.encode(scene)
-  expect repaint(wanted, typing) == plain.repaint(scene)
+  (before, wanted, typed) = (scene.before, scene.wanted, scene.typed())
+  expect encode(before, wanted, typed) == plain.encode(scene)
+  expect repaint(wanted, typed) == plain.repaint(scene)
   expect streams_of(scene, clears: false) + streams_of(scene, clears: true) == plain.streams(scene)
 }
 

@@ -6,6 +6,7 @@ import ./effect
 import ./encoder
 import ./screen
 import ./terminal
+import ./typed { TypedCells }
 import ./wire
 
 pub type Screen = screen.Screen
@@ -34,13 +35,13 @@ pub fn encode(before: Screen, wanted: Screen, typing: [Field] = []) -> List<u8>
   tested claim if succeeds { result.size <= repaint(wanted, typing).size }
 
   if before.columns != wanted.columns or before.rows() != wanted.rows() { fail DifferentSizes {} }
-  encoder.encode(before, wanted, typing)
+  encoder.encode(before, wanted, TypedCells.new(typing, wanted))
 }
 
 // Returns the orders that clear the screen and repaint it, apart from the `typing` fields. They
 // work whatever the terminal shows, so send them when it has just connected or has lost a stream.
 pub fn repaint(wanted: Screen, typing: [Field] = []) -> List<u8> fails OffScreen {
-  encoder.repaint(wanted, typing)
+  encoder.repaint(wanted, TypedCells.new(typing, wanted))
 }
 
 // The terminal's decoder. Returns what a terminal shows once it has obeyed a whole stream.

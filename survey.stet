@@ -2,7 +2,8 @@
 
 import masks
 import ./bitmap { Band, WordCells, band, band_at, band_size, word_size }
-import ./screen { Cells, Field, OffScreen, Position, Screen, space }
+import ./screen { Cells, Screen, space }
+import ./typed { TypedCells }
 
 // A typed cell is in no other bitmap, apart from `novel`, and nor is the cell after it in `joined`
 // or `repeats`. Cells past the end of the screen count as typed.
@@ -26,26 +27,15 @@ pub data Survey {
 // The bytes of 64 cells.
 pub type Vector = [u8; word_size]
 
-pub fn Survey.new(before: Screen, wanted: Screen, typing: [Field]) -> Survey fails OffScreen {
-  require before.cell_count() == wanted.cell_count()
+pub fn Survey.new(before: Screen, wanted: Screen, typed_cells: TypedCells) -> Survey {
+  require before.cell_count() == wanted.cell_count() == typed_cells.cell_count
 
-  size = wanted.cell_count()
-  var typed = bitmap.new(size), row_has_typing = List.filled(wanted.rows(), false)
-  typed[size / word_size..].fill(u64.max_value())
-  typed[size / word_size] = ~bitmap.first_bits(size % word_size)
-  for field in typing {
-    start = wanted.index_of(Position { row: field.row, column: field.column }, field.length)
-    if field.length == 0 { continue }
-    end = start + field.length
-    for index in start / word_size..=(end - 1) / word_size {
-      typed[index] |= bitmap.span(index, start, end)
-    }
-
-    var row = field.row
-    while row * wanted.columns < end {
-      row_has_typing[row] = true
-      row += 1
-    }
+  (size, typed) = (wanted.cell_count(), typed_cells.words)
+  var row_has_typing = List.filled(wanted.rows(), false), cell = typed_cells.first_in(0, size)
+  while cell < size {
+    row = cell / wanted.columns
+    row_has_typing[row] = true
+    cell = typed_cells.first_in((row + 1) * wanted.columns, size)
   }
 
   var survey = Survey {

@@ -2,8 +2,11 @@
 
 import random
 import /screen { Field, Screen }
+import /typed { TypedCells }
 
 pub data Scene { before: Screen, wanted: Screen, typing: List<Field> = [] }
+
+pub fn Scene.typed(self) -> TypedCells { TypedCells.new(@typing, @wanted) }
 
 // Makes two screens that have much in common. Few characters and attributes are used, so that runs
 // and chance matches are common, and rows are moved, repeated and then edited.

@@ -1,0 +1,63 @@
+// The cells that are being typed in.
+
+import ./bitmap { word_size }
+import ./promises
+import ./screen { Field, OffScreen, Position, Screen }
+
+// In the bitmap, cells past the end of the screen count as typed.
+pub type TypedCells { pub readonly cell_count: Size, pub readonly words: List<u64> }
+  where words.size == bitmap.size_for(cell_count)
+
+pub fn TypedCells.new(typing: [Field], shown: Screen) -> TypedCells fails OffScreen {
+  claim fails == any field in typing { not promises.is_on_screen(field, shown) }
+  claim if succeeds {
+    result.cell_count == shown.cell_count() and result.list() == promises.typed_cells(typing, shown)
+  }
+
+  size = shown.cell_count()
+  var words = bitmap.new(size)
+  words[size / word_size..].fill(u64.max_value())
+  words[size / word_size] = ~bitmap.first_bits(size % word_size)
+  for done, field in typing {
+    invariant every earlier in typing[..done] { promises.is_on_screen(earlier, shown) }
+    invariant every cell in 0..size {
+      bitmap.is_set(words[cell / word_size], cell) == promises.is_typed(cell, typing[..done], shown)
+    }
+
+    start = shown.index_of(Position { row: field.row, column: field.column }, field.length)
+    bitmap.add(edit words, start, start + field.length)
+  }
+
+  TypedCells { cell_count: size, words }
+}
+
+pub spec fn TypedCells.list(self) -> [Bool] {
+  range_list(0, @cell_count).map(cell => bitmap.is_set(@words.get(cell / word_size) else 0, cell))
+}
+
+// Returns the first typed cell in start..end, or else `end`.
+pub inline fn TypedCells.first_in(self, start: Size, end: Size) -> Size {
+  require start <= end <= @cell_count
+  claim start <= result <= end, result == end or @list()[result]
+  claim every cell in start..result { not @list()[cell] }
+
+  bitmap.first_in(start, end, i => @words[i])
+}
+
+// Returns the first cell from `start` on that isn't typed in, or else the number of cells.
+pub inline fn TypedCells.next_free(self, start: Size) -> Size {
+  require start <= @cell_count
+  claim start <= result <= @cell_count, result == @cell_count or not @list()[result]
+  claim every cell in start..result { @list()[cell] }
+
+  bitmap.first_in(start, @cell_count, i => ~@words[i])
+}
+
+// Returns the place just after the last typed cell before `end`, or else 0.
+pub inline fn TypedCells.after_last(self, end: Size) -> Size {
+  require end <= @cell_count
+  claim result <= end
+  claim every cell in result..end { not @list()[cell] }
+
+  bitmap.after_last_in(0, end, i => @words[i])
+}
