@@ -53,6 +53,10 @@ pub spec fn is_set(word: u64, cell: Int) -> Bool { has_bit(word, cell.floor_mod(
 
 // Returns the bits of the 64 cells from `start` on. It always reads two words.
 pub inline fn window(words: [u64], start: Size) -> u64 {
+  claim every cell in start..start + word_size {
+    has_bit(result, cell - start) == is_set(words[cell / word_size], cell)
+  }
+
   (index, shift) = (start / word_size, start % word_size)
   (words[index] >> shift) | (words[index + 1] <<% 1 <<% (63 - shift))
 }

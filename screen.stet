@@ -85,6 +85,16 @@ pub fn Screen.put(edit self, row: Int, column: Int, text: [u8], attribute: u8 = 
   @write(@index_of(Position { row, column }, text.size), text, attribute)
 }
 
+// Returns a screen of the same shape, with one character in every cell.
+internal fn Screen.filled_with(self, character: u8) -> Screen {
+  Screen {
+    columns: @columns,
+    characters: List.filled(@cell_count(), character),
+    attributes: List.filled(@cell_count(), u8(0)),
+    cursor_index: 0,
+  }
+}
+
 internal fn Screen.cells(self) -> Cells {
   Cells { characters: @characters, attributes: @attributes }
 }

@@ -7,6 +7,7 @@ part proofs/shortcuts
 
 import ./effect { Effect, Source }
 import ./screen { space }
+import ./typed { TypedCells, list_of }
 import ./wire { Opcode }
 
 const lane_count = 64
@@ -61,36 +62,37 @@ pub simd fn Shortcuts.follow(
   stream: [u8],
   edit characters: [u8],
   edit attributes: [u8],
+  typed: read TypedCells?,
   from: Pen,
   edit so_far: ProofOnly<Effect>,
 ) -> Pen {
   require attributes.size == characters.size
   require from.offset <= stream.size, from.cursor <= characters.size
+  require if typed is some(cells) { cells.cell_count == characters.size }
   claim from.offset <= result.offset <= stream.size, result.cursor <= characters.size
   proved require @describes(stream), from.is_at(so_far), so_far.cells.size == characters.size
   claim @describes(stream), result.is_at(so_far)
   claim so_far.obey_rest(stream) == (old so_far).obey_rest(stream)
-  claim keeps_step(old so_far, old characters, old attributes, so_far, characters, attributes)
+  spec earlier = Snapshot {
+    effect: old so_far,
+    characters: old characters,
+    attributes: old attributes,
+  }
+
+  claim earlier.leads_to(so_far, characters, attributes, list_of(typed))
 
   var offset = from.offset, cursor = from.cursor, attribute = from.attribute
   while offset < stream.size {
     invariant @describes(stream) and Pen { offset, cursor, attribute }.is_at(so_far)
     invariant so_far.obey_rest(stream) == (old so_far).obey_rest(stream)
-    invariant keeps_step(old so_far, old characters, old attributes, so_far, characters, attributes)
+    invariant earlier.leads_to(so_far, characters, attributes, list_of(typed))
 
     if not (@start <= offset < min(@end, @start + table_size)) { @look_ahead(stream, offset) }
     (start, end) = (@start, min(@end, @start + table_size))
     while offset < end {
       invariant @describes(stream) and Pen { offset, cursor, attribute }.is_at(so_far)
       invariant so_far.obey_rest(stream) == (old so_far).obey_rest(stream)
-      invariant keeps_step(
-        old so_far,
-        old characters,
-        old attributes,
-        so_far,
-        characters,
-        attributes,
-      )
+      invariant earlier.leads_to(so_far, characters, attributes, list_of(typed))
 
       i = offset - start
       (next_offset, next_cursor) = (offset + @sizes[i], cursor + @moved[i])
@@ -101,7 +103,8 @@ pub simd fn Shortcuts.follow(
           or written > lane_count
           or painted > lane_count
           or not (0 <= next_cursor <= characters.size)
-          or cursor + painted > characters.size {
+          or cursor + painted > characters.size
+          or (typed is some(cells) and cells.any_of(cursor, painted)) {
         return Pen { offset, cursor, attribute }
       }
 
@@ -198,23 +201,26 @@ pub spec fn Shortcuts.describes(self, stream: [u8]) -> Bool {
   every i in 0..min(@end - @start, table_size) { @entry(i) == shortcut_at(stream, @start + i) }
 }
 
-// Whether the grids have changed just as the effect has, if that's only been painting.
-pub spec fn keeps_step(
-  earlier: Effect,
-  old_characters: [u8],
-  old_attributes: [u8],
+pub spec data Snapshot { effect: Effect, characters: [u8], attributes: [u8] }
+
+// Whether the grids have since changed just as the effect has, which has only painted untyped
+// cells.
+pub spec fn Snapshot.leads_to(
+  self,
   now: Effect,
   characters: [u8],
   attributes: [u8],
+  typed: [Bool],
 ) -> Bool {
-  size = earlier.cells.size
-  now.columns == earlier.columns
+  size = @effect.cells.size
+  now.columns == @effect.columns
     and now.cells.size == size
-    and old_characters.size == old_attributes.size == characters.size == attributes.size == size
+    and @characters.size == @attributes.size == characters.size == attributes.size == size
     and every cell in 0..size {
-      now.cells[cell] == :painted(characters[cell], attributes[cell])
-        or (now.cells[cell] == earlier.cells[cell]
-          and characters[cell] == old_characters[cell]
-          and attributes[cell] == old_attributes[cell])
+      is_painted = now.cells[cell] == :painted(characters[cell], attributes[cell])
+      is_as_it_was = now.cells[cell] == @effect.cells[cell]
+        and characters[cell] == @characters[cell]
+        and attributes[cell] == @attributes[cell]
+      is_as_it_was or (is_painted and typed.get(cell) != true)
     }
 }

@@ -17,7 +17,7 @@ test "the usual orders all have shortcuts" {
   var so_far: ProofOnly<Effect> = proof_only(effect.at_start(shown))
   pen = shown.edit_grids((edit characters, edit attributes) => {
     start = Pen { offset: 0, cursor: 0, attribute: 0 }
-    ahead.follow(stream, edit characters, edit attributes, start, edit so_far)
+    ahead.follow(stream, edit characters, edit attributes, none, start, edit so_far)
   })
 
   expect pen == Pen { offset: stream.size, cursor: 205, attribute: 200 }

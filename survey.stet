@@ -99,8 +99,7 @@ inline fn Survey.compare(
   start = index * word_size
   (characters, attributes) =
     (load_some(wanted.characters, start, count), load_some(wanted.attributes, start, count))
-  @changed[index] = unequal(characters, load_some(before.characters, start, count))
-    | unequal(attributes, load_some(before.attributes, start, count))
+  @changed[index] = few_differences(before, wanted, start, count)
   @repeats[index] = equal(characters, load_some(wanted.characters, start + 1, followed))
   @joined[index] = equal(attributes, load_some(wanted.attributes, start + 1, followed))
   @spaces[index] = masks.bitmask_x64(k => characters[k] == space)
@@ -123,6 +122,12 @@ pub inline fn differences(a: Cells, b: Cells, start: Size) -> u64 {
     (a.characters[start + k] != b.characters[start + k])
       | (a.attributes[start + k] != b.attributes[start + k])
   })
+}
+
+// The same, for up to 64 cells.
+pub inline fn few_differences(a: Cells, b: Cells, start: Size, count: WordCells) -> u64 {
+  unequal(load_some(a.characters, start, count), load_some(b.characters, start, count))
+    | unequal(load_some(a.attributes, start, count), load_some(b.attributes, start, count))
 }
 
 inline fn unequal(a: Vector, b: Vector) -> u64 { masks.bitmask_x64(k => a[k] != b[k]) }

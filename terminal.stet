@@ -1,21 +1,31 @@
 // The terminal's decoder.
 
 import ./effect { Effect }
+import ./promises { spares }
 import ./screen { Screen, space }
 import ./shortcuts { Pen, Shortcuts }
+import ./typed { TypedCells, list_of }
 import ./wire { BadStream }
 
 // Every stream begins with the cursor in the top left corner and the attribute at 0. The cursor may
 // rest just past the last cell between orders, but not at the end.
-pub fn apply(before: Screen, stream: [u8]) -> Screen fails BadStream {
+//
+// A host that's checking a stream passes the typed cells. They then count as off the screen, for
+// an order that paints them, copies over them or copies from them.
+pub fn apply(before: Screen, stream: [u8], typed: read TypedCells? = none) -> Screen
+    fails BadStream {
+  require if typed is some(cells) { cells.cell_count == before.cell_count() }
   claim never panics
   claim terminates
   spec outcome = effect.outcome(stream, before)
   claim if succeeds {
-    outcome is :obeyed(done) and done.turns(before, result) and result.cursor_index == done.cursor
+    outcome is :obeyed(done)
+      and done.turns(before, result)
+      and result.cursor_index == done.cursor
+      and spares(done.cells, list_of(typed))
   }
 
-  claim if fails problem { outcome == effect.refusal(problem) }
+  claim if typed is none and fails problem { outcome == effect.refusal(problem) }
 
   var after = copy before, pen = Pen { offset: 0, cursor: 0, attribute: 0 }
   var ahead = Shortcuts.new()
@@ -23,18 +33,18 @@ pub fn apply(before: Screen, stream: [u8]) -> Screen fails BadStream {
   while pen.offset < stream.size {
     invariant so_far.turns(before, after) and pen.is_at(so_far) and ahead.describes(stream)
     invariant so_far.obey_rest(stream) == effect.at_start(before).obey_rest(stream)
-    invariant pen.offset <= stream.size
+    invariant pen.offset <= stream.size and spares(so_far.cells, list_of(typed))
     decreases stream.size - pen.offset
 
     if shortcuts.may_have(stream[pen.offset]) {
       pen = after.edit_grids((edit characters, edit attributes) => {
-        ahead.follow(stream, edit characters, edit attributes, pen, edit so_far)
+        ahead.follow(stream, edit characters, edit attributes, typed, pen, edit so_far)
       })
 
       if pen.offset == stream.size { break }
     }
 
-    pen = obey(before, stream, edit after, pen, so_far)
+    pen = obey(before, stream, edit after, typed, pen, so_far)
     so_far = proof_only(if so_far.obey_next(stream) is :obeyed(next) { next } else { so_far })
   }
 
@@ -48,17 +58,23 @@ inline fn obey(
   before: Screen,
   stream: [u8],
   edit after: Screen,
+  typed: read TypedCells?,
   pen: Pen,
   so_far: ProofOnly<Effect>,
 ) -> Pen fails BadStream {
   require pen.offset < stream.size
   proved require so_far.turns(before, after) and pen.is_at(so_far)
+  proved require spares(so_far.cells, list_of(typed))
+  proved require if typed is some(cells) { cells.cell_count == before.cell_count() }
   spec next = so_far.obey_next(stream)
   claim if succeeds {
-    next is :obeyed(now) and now.turns(before, after) and result.is_at(now)
+    next is :obeyed(now)
+      and now.turns(before, after)
+      and result.is_at(now)
+      and spares(now.cells, list_of(typed))
   }
 
-  claim if fails problem { next == effect.refusal(problem) }
+  claim if typed is none and fails problem { next == effect.refusal(problem) }
 
   Pen { offset, cursor, attribute } = pen
   (order, next_offset) = wire.read_order(stream, offset)
@@ -72,6 +88,13 @@ inline fn obey(
   }
 
   if not (0 <= next_cursor <= before.cell_count()) { fail :off_screen(offset) }
+  first_painted = match order {
+    :jump_forward(_) | :jump_back(_) | :set_attribute(_) => next_cursor
+    :write(_) | :repeat(_, _) | :erase(_) => cursor
+    :copy_old_row(_) | :copy_row_above(_) => row_start
+  }
+
+  if has_typed(typed, first_painted, next_cursor) { fail :off_screen(offset) }
   match order {
     :jump_forward(_) | :jump_back(_) => {}
     :write(characters) => after.write(cursor, characters, attribute)
@@ -79,11 +102,11 @@ inline fn obey(
     :erase(count) => after.fill(cursor, count, space, attribute)
     :set_attribute(chosen) => return Pen { offset: next_offset, cursor, attribute: chosen }
     :copy_old_row(rows_down) => {
-      source = row_below(before, row_start, rows_down) else fail :off_screen(offset)
+      source = row_below(before, typed, row_start, rows_down) else fail :off_screen(offset)
       after.copy_row_of(before, source, row_start)
     }
     :copy_row_above(rows_up) => {
-      source = row_below(before, row_start, -rows_up) else fail :off_screen(offset)
+      source = row_below(before, typed, row_start, -rows_up) else fail :off_screen(offset)
       after.copy_row(source, row_start)
     }
   }
@@ -91,10 +114,21 @@ inline fn obey(
   Pen { offset: next_offset, cursor: next_cursor, attribute }
 }
 
-// Returns the index of the first cell of another row, if the screen has that row.
-fn row_below(shown: Screen, row_start: Size, rows_down: Int) -> Size? {
+// Returns the index of the first cell of another row, if the screen has that row and it can be
+// used.
+inline fn row_below(
+  shown: Screen,
+  typed: read TypedCells?,
+  row_start: Size,
+  rows_down: Int,
+) -> Size? {
   require row_start <= shown.characters.size, -wire.max_count <= rows_down <= wire.max_count
 
   start = row_start + rows_down * shown.columns
-  if 0 <= start <= shown.cell_count() - shown.columns { start } else { none }
+  if not (0 <= start <= shown.cell_count() - shown.columns) { return none }
+  if has_typed(typed, start, start + shown.columns) { none } else { start }
+}
+
+inline fn has_typed(typed: read TypedCells?, start: Size, end: Size) -> Bool {
+  typed is some(cells) and cells.first_in(start, end) < end
 }

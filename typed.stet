@@ -1,6 +1,6 @@
 // The cells that are being typed in.
 
-import ./bitmap { word_size }
+import ./bitmap { WordCells, word_size }
 import ./promises
 import ./screen { Field, OffScreen, Position, Screen }
 
@@ -53,11 +53,15 @@ pub inline fn TypedCells.next_free(self, start: Size) -> Size {
   bitmap.first_in(start, @cell_count, i => ~@words[i])
 }
 
-// Returns the place just after the last typed cell before `end`, or else 0.
-pub inline fn TypedCells.after_last(self, end: Size) -> Size {
-  require end <= @cell_count
-  claim result <= end
-  claim every cell in result..end { not @list()[cell] }
+// Whether any of a few cells is typed in.
+pub inline fn TypedCells.any_of(self, start: Size, count: WordCells) -> Bool {
+  require start + count <= @cell_count
+  claim result or every cell in start..start + count { not @list()[cell] }
 
-  bitmap.after_last_in(0, end, i => @words[i])
+  bitmap.window(@words, start) & bitmap.first_bits(count) != 0
+}
+
+// Where it's optional, none means that no cell is typed in.
+pub spec fn list_of(typed: read TypedCells?) -> [Bool] {
+  if typed is some(cells) { cells.list() } else { [] }
 }

@@ -1,0 +1,53 @@
+// Checks a stream before it's sent, by playing it on the terminal's own decoder.
+
+import ./bitmap { word_size }
+import ./promises
+import ./screen { Screen }
+import ./survey
+import ./terminal
+import ./typed { TypedCells }
+
+pub fn updates(stream: [u8], before: Screen, wanted: Screen, typed: TypedCells) -> Bool {
+  require before.columns == wanted.columns
+  require before.cell_count() == wanted.cell_count() == typed.cell_count
+  claim if result { promises.updates(stream, before, wanted, typed.list()) }
+
+  after = terminal.apply(before, stream, typed) catch _ { return false }
+  after.cursor_index == wanted.cursor_index and agree(after, wanted, typed)
+}
+
+// A cell that a stream doesn't paint keeps a character of the background. That can't pass for the
+// wanted one if the screen has no such character, or on two different backgrounds.
+pub fn repaints(stream: [u8], wanted: Screen, typed: TypedCells) -> Bool {
+  require wanted.cell_count() == typed.cell_count
+  claim if result { promises.repaints(stream, wanted, typed.list()) }
+
+  updates(stream, wanted.filled_with(0), wanted, typed)
+    and (not wanted.characters.has(0) or updates(stream, wanted.filled_with(1), wanted, typed))
+}
+
+// Whether two screens have the same cells, apart from typed ones.
+simd fn agree(a: Screen, b: Screen, typed: TypedCells) -> Bool {
+  require a.cell_count() == b.cell_count() == typed.cell_count
+  claim if result {
+    every cell in 0..a.cell_count() { agree_at(a, b, typed.list(), cell) }
+  }
+
+  whole_words = a.cell_count() / word_size
+  for index in 0..whole_words {
+    invariant every cell in 0..index * word_size { agree_at(a, b, typed.list(), cell) }
+
+    differing = survey.differences(a.cells(), b.cells(), index * word_size)
+    if differing & ~typed.words[index] != 0 { return false }
+  }
+
+  (start, count) = (whole_words * word_size, a.cell_count() % word_size)
+  differing = survey.few_differences(a.cells(), b.cells(), start, count)
+  differing & ~typed.words[whole_words] == 0
+}
+
+spec fn agree_at(a: Screen, b: Screen, typed: [Bool], cell: Int) -> Bool {
+  typed.get(cell) == true
+    or (a.characters.get(cell) == b.characters.get(cell)
+      and a.attributes.get(cell) == b.attributes.get(cell))
+}

@@ -1,0 +1,58 @@
+import random
+import ./helpers { screen_of, stream_of }
+import ./reference/model
+import ./reference/plain
+import ./reference/scenes { Scene, random_scene, text_scene }
+import ./screen { Field }
+import ./wire { Order }
+
+fn passes(scene: Scene, stream: [u8]) -> Bool {
+  updates(stream, scene.before, scene.wanted, scene.typed())
+}
+
+// The claims would hold if the check passed nothing.
+test "the check passes the stream of every plan" (seed: u64) {
+  scene = each(random_scene(seed, 10, 90), text_scene(seed, 6, 80))
+  for stream in plain.streams(scene) { expect passes(scene, stream) }
+  expect repaints(plain.repaint(scene), scene.wanted, scene.typed())
+}
+
+test "an order that covers a typed cell fails the check, even if it changes nothing" {
+  shown = screen_of(["   ", "   ", "   "])
+  order: Order =
+    each(:write("   ".bytes), :repeat(3, ' '), :erase(3), :copy_old_row(0), :copy_row_above(1))
+
+  stream = stream_of([:jump_forward(3), order, :jump_back(6)])
+  typing = [Field { row: 1, column: each(0..3), length: 1 }]
+  expect passes(Scene { before: shown, wanted: shown }, stream)
+  expect not passes(Scene { before: shown, wanted: shown, typing }, stream)
+}
+
+test "a copy from a typed cell fails the check" {
+  scene = Scene { before: screen_of(["ab", "cd"]), wanted: screen_of(["ab", "ab"]) }
+  order: Order = each(:copy_old_row(-1), :copy_row_above(1))
+  stream = stream_of([:jump_forward(2), order, :jump_back(4)])
+  expect passes(scene, stream)
+  expect not passes(Scene { ..scene, typing: [Field { row: 0, column: 1, length: 1 }] }, stream)
+}
+
+test "a repaint that leaves a cell out fails the check, whatever is wanted there" {
+  var wanted = screen_of(["ab"])
+  wanted.put(0, 1, [each(u8(0), 1, ' ')])
+  typed = TypedCells.new([], wanted)
+  expect repaints(stream_of([:write(wanted.characters), :jump_back(2)]), wanted, typed)
+  expect not repaints(stream_of([:write("a".bytes), :jump_back(1)]), wanted, typed)
+}
+
+test "a damaged stream only passes the check if it's still right" (seed: u64) {
+  scene = random_scene(seed, 6, 40)
+  var rng = random.new(seed), stream = plain.encode(scene)
+  if not stream.is_empty() { stream[rng.below(stream.size)] ^= u8(1) << rng.below(8) }
+  if passes(scene, stream) {
+    helpers.expect_correct(scene, stream)
+  } else if scene.typing.is_empty() {
+    after = model.obey(scene.before, stream)
+    expect after?.cells != model.cells_of(scene.wanted)
+      or after?.cursor != scene.wanted.cursor_index
+  }
+}
