@@ -63,3 +63,60 @@ pub spec fn is_painted_as(source: Source, cell: Int, wanted: Screen) -> Bool {
   0 <= cell < wanted.characters.size
     and source == :painted(wanted.characters[cell], wanted.attributes[cell])
 }
+
+// The bytes that it takes to clear the screen and repaint it, with no cleverness: erase each
+// stretch of untyped cells, write each stretch that has one attribute, and then place the cursor.
+pub spec fn full_repaint_size(wanted: Screen, typed: [Bool]) -> Int {
+  size_from_clearing(wanted, typed, cell: 0, cursor: 0)
+}
+
+pub spec fn size_from_clearing(wanted: Screen, typed: [Bool], cell: Int, cursor: Int) -> Int {
+  decreases typed.size - cell
+
+  is_typed_here = typed.get(cell) else return size_from_writing(wanted, typed, 0, cursor, 0)
+  if is_typed_here { return size_from_clearing(wanted, typed, cell + 1, cursor) }
+  end = stretch_end([], typed, cell, cell + 1)
+  jump_size(cursor, cell) + header_size(end - cell) + size_from_clearing(wanted, typed, end, end)
+}
+
+pub spec fn size_from_writing(
+  wanted: Screen,
+  typed: [Bool],
+  cell: Int,
+  cursor: Int,
+  attribute: u8,
+) -> Int {
+  decreases typed.size - cell
+
+  is_typed_here = typed.get(cell) else return jump_size(cursor, wanted.cursor_index)
+  if is_typed_here {
+    return size_from_writing(wanted, typed, cell + 1, cursor, attribute)
+  }
+
+  end = stretch_end(wanted.attributes, typed, cell, cell + 1)
+  next = wanted.attributes.get(cell) else 0
+  jump_size(cursor, cell)
+    + (if next == attribute { 0 } else { header_size(next + 1) })
+    + header_size(end - cell)
+    + (end - cell)
+    + size_from_writing(wanted, typed, end, end, next)
+}
+
+// One order goes on until a typed cell, its longest count or any change in the given attributes.
+pub spec fn stretch_end(attributes: [u8], typed: [Bool], start: Int, end: Int) -> Int {
+  decreases typed.size - end
+  claim result >= end
+
+  goes_on =
+    typed.get(end) == false and end - start < 4096 and attributes.get(end) == attributes.get(start)
+  if goes_on { stretch_end(attributes, typed, start, end + 1) } else { end }
+}
+
+pub spec fn jump_size(from: Int, to: Int) -> Int {
+  distance = (to - from).abs()
+  distance / 4096 * 2 + if distance % 4096 == 0 { 0 } else { header_size(distance % 4096) }
+}
+
+pub spec fn header_size(count: Int) -> Int {
+  if count <= 16 { 1 } else { 2 }
+}

@@ -35,6 +35,13 @@ pub spec fn TypedCells.list(self) -> [Bool] {
   range_list(0, @cell_count).map(cell => bitmap.is_set(@words.get(cell / word_size) else 0, cell))
 }
 
+pub inline fn TypedCells.has(self, cell: Size) -> Bool {
+  require cell < @cell_count
+  claim result == @list()[cell]
+
+  bitmap.has(@words, cell)
+}
+
 // Returns the first typed cell in start..end, or else `end`.
 pub inline fn TypedCells.first_in(self, start: Size, end: Size) -> Size {
   require start <= end <= @cell_count

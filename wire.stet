@@ -66,6 +66,7 @@ pub fn header_size(count: Int) -> Int {
 // Adds an order to a stream, in its shortest form.
 pub inline fn put(edit stream: List<u8>, order: Order) {
   require if order is :write(characters) { 1 <= characters.size <= max_count }
+  claim stream == old stream + bytes_for(order)
 
   match order {
     :jump_forward(count) => put_header(edit stream, :jump_forward, count - 1)
@@ -92,6 +93,25 @@ pub inline fn put_header(edit stream: List<u8>, opcode: Opcode, operand: Operand
     stream.push(u8(Int(opcode) * 32 + long_flag + operand / 256))
     stream.push(u8(operand % 256))
   }
+}
+
+pub spec fn bytes_for(order: Order) -> [u8] {
+  match order {
+    :jump_forward(count) => header_for(0, count - 1)
+    :jump_back(count) => header_for(1, count - 1)
+    :write(characters) => header_for(2, characters.size - 1) + characters
+    :repeat(count, character) => header_for(3, count - 1) + [character]
+    :erase(count) => header_for(4, count - 1)
+    :set_attribute(attribute) => header_for(5, attribute)
+    :copy_old_row(offset) => header_for(6, to_zigzag(offset))
+    :copy_row_above(count) => header_for(7, count - 1)
+  }
+}
+
+spec fn header_for(opcode: Int, operand: Int) -> [u8] {
+  if not (0 <= opcode < 8 and 0 <= operand < max_count) { return [] }
+  if operand < 16 { return [u8(opcode * 32 + operand)] }
+  [u8(opcode * 32 + 16 + operand / 256), u8(operand % 256)]
 }
 
 // Returns the order that begins at an offset, and the offset of the next.

@@ -1,0 +1,146 @@
+// Clears and repaints a screen with no cleverness. It's what is sent if the encoder ever goes
+// wrong.
+
+part proofs/fallback
+
+import ./effect { Effect, Outcome }
+import ./promises { size_from_clearing, size_from_writing }
+import ./screen { Screen }
+import ./typed { TypedCells }
+import ./wire { Order, max_count }
+
+// A stream, and the state that it leaves a terminal in.
+type Writer {
+  stream: List<u8> = [],
+  cursor: Size = 0,
+  attribute: u8 = 0,
+  so_far: ProofOnly<Effect>,
+}
+
+pub fn repaint(wanted: Screen, typed: TypedCells) -> List<u8> {
+  require typed.cell_count == wanted.cell_count()
+  claim promises.repaints(result, wanted, typed.list())
+  claim result.size == promises.full_repaint_size(wanted, typed.list())
+
+  var writer = Writer { so_far: proof_only(effect.at_start(wanted)) }
+  writer.clear(wanted, typed)
+  writer.paint(wanted, typed)
+  writer.stream
+}
+
+fn Writer.clear(edit self, wanted: Screen, typed: TypedCells) {
+  require typed.cell_count == wanted.cell_count()
+  proved require @has_painted(wanted, typed.list(), 0) and @attribute == 0
+  claim @has_painted(wanted, typed.list(), 0) and @attribute == 0
+  spec total = old @stream.size + size_from_clearing(wanted, typed.list(), 0, old @cursor)
+  claim @stream.size + size_from_writing(wanted, typed.list(), 0, @cursor, 0) == total
+
+  var done: Size = 0
+  loop {
+    invariant @has_painted(wanted, typed.list(), 0) and @attribute == 0 and done <= typed.cell_count
+    invariant @stream.size + size_from_clearing(wanted, typed.list(), done, @cursor) == total
+    decreases typed.cell_count - done
+
+    start = typed.next_free(done)
+    proof clearing_skips(wanted, typed.list(), done, start, @cursor)
+    if start == typed.cell_count { return }
+    end = typed.first_in(start, min(start + max_count, typed.cell_count))
+    proof stretch_ends([], typed.list(), start, start + 1, end)
+    @jump_to(start, wanted)
+    @put(:erase(end - start), wanted)
+    done = end
+  }
+}
+
+fn Writer.paint(edit self, wanted: Screen, typed: TypedCells) {
+  require typed.cell_count == wanted.cell_count()
+  proved require @has_painted(wanted, typed.list(), 0)
+  claim @has_painted(wanted, typed.list(), typed.cell_count) and @cursor == wanted.cursor_index
+  spec total =
+    old @stream.size + size_from_writing(wanted, typed.list(), 0, old @cursor, old @attribute)
+  claim @stream.size == total
+
+  var done: Size = 0
+  loop {
+    invariant @has_painted(wanted, typed.list(), done) and done <= typed.cell_count
+    invariant @stream.size + size_from_writing(wanted, typed.list(), done, @cursor, @attribute)
+      == total
+    decreases typed.cell_count - done
+
+    start = typed.next_free(done)
+    proof writing_skips(wanted, typed.list(), done, start, @cursor, @attribute)
+    if start == typed.cell_count { break }
+    end = write_end(wanted, typed, start)
+    @jump_to(start, wanted)
+    attribute = wanted.attributes[start]
+    if attribute != @attribute { @put(:set_attribute(attribute), wanted) }
+    @put(:write(wanted.characters[start..end]), wanted)
+    done = end
+  }
+
+  @jump_to(wanted.cursor_index, wanted)
+}
+
+inline fn write_end(wanted: Screen, typed: TypedCells, start: Size) -> Size {
+  require start < typed.cell_count == wanted.cell_count()
+  proved require not typed.list()[start]
+  claim start < result <= min(start + max_count, typed.cell_count)
+  claim every cell in start..result {
+    not typed.list()[cell] and wanted.attributes[cell] == wanted.attributes[start]
+  }
+
+  claim result == promises.stretch_end(wanted.attributes, typed.list(), start, start + 1)
+
+  var end = start + 1
+  while end < min(start + max_count, typed.cell_count)
+      and wanted.attributes[end] == wanted.attributes[start]
+      and not typed.has(end) {
+    invariant start < end <= min(start + max_count, typed.cell_count)
+    invariant every cell in start..end {
+      not typed.list()[cell] and wanted.attributes[cell] == wanted.attributes[start]
+    }
+
+    end += 1
+  }
+
+  proof stretch_ends(wanted.attributes, typed.list(), start, start + 1, end)
+  end
+}
+
+fn Writer.jump_to(edit self, goal: Size, shape: Screen) {
+  require goal <= shape.cell_count()
+  proved require @is_obeyed(shape)
+  claim @is_obeyed(shape) and @so_far.cells == (old @so_far).cells
+  claim @cursor == goal and @attribute == old @attribute
+  claim @stream.size == old @stream.size + promises.jump_size(old @cursor, goal)
+
+  while @cursor != goal {
+    invariant @is_obeyed(shape)
+      and @so_far.cells == (old @so_far).cells
+      and @attribute == old @attribute
+    invariant @stream.size + promises.jump_size(@cursor, goal)
+      == old @stream.size + promises.jump_size(old @cursor, goal)
+    decreases (goal - @cursor).abs()
+
+    count = min((goal - @cursor).abs(), max_count)
+    if @cursor < goal { @put(:jump_forward(count), shape) } else { @put(:jump_back(count), shape) }
+  }
+}
+
+inline fn Writer.put(edit self, order: Order, _shape: Screen) {
+  proved require @is_obeyed(_shape) and meaning(order, @so_far) is :obeyed(_)
+  claim @is_obeyed(_shape) and meaning(order, old @so_far) == :obeyed(@so_far)
+
+  spec earlier = @stream
+  wire.put(edit @stream, order)
+  proof reads_back(earlier, order, @stream, @so_far)
+  proof more_is_obeyed_later(earlier, @stream, effect.at_start(_shape), @so_far)
+  @so_far = proof_only(if meaning(order, @so_far) is :obeyed(next) { next } else { @so_far })
+  match order {
+    :jump_forward(count) | :erase(count) => @cursor += count
+    :jump_back(count) => @cursor -= count
+    :write(characters) => @cursor += characters.size
+    :set_attribute(attribute) => @attribute = attribute
+    :repeat(_, _) | :copy_old_row(_) | :copy_row_above(_) => never
+  }
+}

@@ -1,0 +1,29 @@
+import ./helpers { expect_correct, screen_of, stream_of }
+import ./reference/model
+import ./reference/scenes { Scene, random_scene, text_scene }
+import ./screen { Field }
+
+// This pins down the size that the claims measure streams against.
+test "a full repaint, worked by hand" {
+  var wanted = screen_of(["abc", "def"])
+  wanted.put(1, 1, "ef", attribute: 7)
+  wanted.move_cursor(0, 1)
+  typed = TypedCells.new([Field { row: 0, column: 2, length: 1 }], wanted)
+  expect repaint(wanted, typed) == stream_of([
+    :erase(2),
+    :jump_forward(1),
+    :erase(3),
+    :jump_back(6),
+    :write("ab".bytes),
+    :jump_forward(1),
+    :write("d".bytes),
+    :set_attribute(7),
+    :write("ef".bytes),
+    :jump_back(5),
+  ])
+}
+
+test "a full repaint works on the plain decoder" (seed: u64) {
+  scene = each(random_scene(seed, 8, 24), text_scene(seed, 2, 4500))
+  expect_correct(scene, repaint(scene.wanted, scene.typed()))
+}
