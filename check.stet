@@ -1,13 +1,39 @@
 // Checks a stream before it's sent, by playing it on the terminal's own decoder.
 
 import ./bitmap { word_size }
+import ./fallback
 import ./promises
 import ./screen { Screen }
 import ./survey
 import ./terminal
 import ./typed { TypedCells }
 
-pub fn updates(stream: [u8], before: Screen, wanted: Screen, typed: TypedCells) -> Bool {
+// Returns the encoder's stream if it keeps every promise, and otherwise the fallback's.
+pub fn vetted_update(
+  take stream: List<u8>,
+  before: Screen,
+  wanted: Screen,
+  typed: TypedCells,
+) -> List<u8> {
+  require before.columns == wanted.columns
+  require before.cell_count() == wanted.cell_count() == typed.cell_count
+  claim promises.updates(result, before, wanted, typed.list())
+  claim result.size <= promises.full_repaint_size(wanted, typed.list())
+
+  if not updates(stream, before, wanted, typed) { return fallback.repaint(wanted, typed) }
+  fallback.or_shorter(stream, wanted, typed)
+}
+
+pub fn vetted_repaint(take stream: List<u8>, wanted: Screen, typed: TypedCells) -> List<u8> {
+  require wanted.cell_count() == typed.cell_count
+  claim promises.repaints(result, wanted, typed.list())
+  claim result.size <= promises.full_repaint_size(wanted, typed.list())
+
+  if not repaints(stream, wanted, typed) { return fallback.repaint(wanted, typed) }
+  fallback.or_shorter(stream, wanted, typed)
+}
+
+fn updates(stream: [u8], before: Screen, wanted: Screen, typed: TypedCells) -> Bool {
   require before.columns == wanted.columns
   require before.cell_count() == wanted.cell_count() == typed.cell_count
   claim if result { promises.updates(stream, before, wanted, typed.list()) }
@@ -18,7 +44,7 @@ pub fn updates(stream: [u8], before: Screen, wanted: Screen, typed: TypedCells) 
 
 // A cell that a stream doesn't paint keeps a character of the background. That can't pass for the
 // wanted one if the screen has no such character, or on two different backgrounds.
-pub fn repaints(stream: [u8], wanted: Screen, typed: TypedCells) -> Bool {
+fn repaints(stream: [u8], wanted: Screen, typed: TypedCells) -> Bool {
   require wanted.cell_count() == typed.cell_count
   claim if result { promises.repaints(stream, wanted, typed.list()) }
 

@@ -56,3 +56,22 @@ test "a damaged stream only passes the check if it's still right" (seed: u64) {
       or after?.cursor != scene.wanted.cursor_index
   }
 }
+
+test "a stream that's wrong or too long is replaced by a full repaint, and no other is" {
+  (before, wanted) = (screen_of(["abcd"]), screen_of(["wxyz"]))
+  typed = TypedCells.new([], wanted)
+  full = fallback.repaint(wanted, typed)
+  right = stream_of([:write("wxyz".bytes), :jump_back(4)])
+  idle = stream_of([:set_attribute(0)])
+  expect full.size == right.size + 2
+
+  for stream in [right, right + idle + idle] {
+    expect vetted_update(stream, before, wanted, typed) == stream
+    expect vetted_repaint(stream, wanted, typed) == stream
+  }
+
+  for stream in [List<u8>(), copy right[..3], right + idle + idle + idle] {
+    expect vetted_update(stream, before, wanted, typed) == full
+    expect vetted_repaint(stream, wanted, typed) == full
+  }
+}

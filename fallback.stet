@@ -28,6 +28,19 @@ pub fn repaint(wanted: Screen, typed: TypedCells) -> List<u8> {
   writer.stream
 }
 
+// Returns a stream, or else the fallback's if that's shorter.
+pub fn or_shorter(take stream: List<u8>, wanted: Screen, typed: TypedCells) -> List<u8> {
+  require typed.cell_count == wanted.cell_count()
+  claim result == stream or promises.repaints(result, wanted, typed.list())
+  claim result.size == min(stream.size, promises.full_repaint_size(wanted, typed.list()))
+
+  // Nearly every stream has fewer bytes than the screen has cells.
+  proof clearing_takes(wanted, typed.list(), 0, 0)
+  if stream.size <= typed.free_count() { return stream }
+  full = repaint(wanted, typed)
+  if stream.size <= full.size { stream } else { full }
+}
+
 fn Writer.clear(edit self, wanted: Screen, typed: TypedCells) {
   require typed.cell_count == wanted.cell_count()
   proved require @has_painted(wanted, typed.list(), 0) and @attribute == 0

@@ -1,5 +1,4 @@
 import ./helpers { expect_correct, screen_of, stream_of }
-import ./reference/model
 import ./reference/scenes { Scene, random_scene, text_scene }
 import ./screen { Field }
 

@@ -105,7 +105,7 @@ pub spec fn size_from_writing(
 // One order goes on until a typed cell, its longest count or any change in the given attributes.
 pub spec fn stretch_end(attributes: [u8], typed: [Bool], start: Int, end: Int) -> Int {
   decreases typed.size - end
-  claim result >= end
+  claim end <= result <= max(end, typed.size)
 
   goes_on =
     typed.get(end) == false and end - start < 4096 and attributes.get(end) == attributes.get(start)

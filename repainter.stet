@@ -2,8 +2,10 @@
 
 pub module
 
+import ./check
 import ./effect
 import ./encoder
+import ./promises
 import ./screen
 import ./terminal
 import ./typed { TypedCells }
@@ -31,17 +33,33 @@ DifferentSizes is Shown {
 // screen or the terminal has there. The fields may overlap, and be in any order.
 pub fn encode(before: Screen, wanted: Screen, typing: [Field] = []) -> List<u8>
     fails DifferentSizes | OffScreen {
-  tested claim if succeeds { paints(before, result, wanted, typing) }
+  spec typed = promises.typed_cells(typing, wanted)
+  spec is_same_shape =
+    before.columns == wanted.columns and before.cell_count() == wanted.cell_count()
+  claim succeeds
+    == (is_same_shape and every field in typing { promises.is_on_screen(field, wanted) })
+  claim if succeeds { promises.updates(result, before, wanted, typed) }
+  claim if succeeds { result.size <= promises.full_repaint_size(wanted, typed) }
   tested claim if succeeds { result.size <= repaint(wanted, typing).size }
 
-  if before.columns != wanted.columns or before.rows() != wanted.rows() { fail DifferentSizes {} }
-  encoder.encode(before, wanted, TypedCells.new(typing, wanted))
+  if before.columns != wanted.columns or before.cell_count() != wanted.cell_count() {
+    fail DifferentSizes {}
+  }
+
+  cells = TypedCells.new(typing, wanted)
+  check.vetted_update(encoder.encode(before, wanted, cells), before, wanted, cells)
 }
 
 // Returns the orders that clear the screen and repaint it, apart from the `typing` fields. They
 // work whatever the terminal shows, so send them when it has just connected or has lost a stream.
 pub fn repaint(wanted: Screen, typing: [Field] = []) -> List<u8> fails OffScreen {
-  encoder.repaint(wanted, TypedCells.new(typing, wanted))
+  spec typed = promises.typed_cells(typing, wanted)
+  claim succeeds == every field in typing { promises.is_on_screen(field, wanted) }
+  claim if succeeds { promises.repaints(result, wanted, typed) }
+  claim if succeeds { result.size <= promises.full_repaint_size(wanted, typed) }
+
+  cells = TypedCells.new(typing, wanted)
+  check.vetted_repaint(encoder.repaint(wanted, cells), wanted, cells)
 }
 
 // The terminal's decoder. Returns what a terminal shows once it has obeyed a whole stream.
@@ -58,18 +76,4 @@ pub fn apply(before: Screen, stream: [u8]) -> Screen fails BadStream {
   claim if fails problem { outcome == effect.refusal(problem) }
 
   terminal.apply(before, stream)
-}
-
-// Whether a stream leaves the typed cells as they were, and everything else as it's wanted.
-spec fn paints(before: Screen, stream: [u8], wanted: Screen, typing: [Field]) -> Bool {
-  after = apply(before, stream) catch _ { return false }
-  after.cursor_index == wanted.cursor_index and every cell in 0..wanted.cell_count() {
-    is_typed = any field in typing {
-      0 <= cell - (field.row * wanted.columns + field.column) < field.length
-    }
-
-    expected = if is_typed { before } else { wanted }
-    after.characters[cell] == expected.characters[cell]
-      and after.attributes[cell] == expected.attributes[cell]
-  }
 }

@@ -68,6 +68,24 @@ pub inline fn TypedCells.any_of(self, start: Size, count: WordCells) -> Bool {
   bitmap.window(@words, start) & bitmap.first_bits(count) != 0
 }
 
+pub fn TypedCells.free_count(self) -> Size {
+  claim result == @list().count(is_typed => not is_typed)
+
+  var count: Size = 0, done: Size = 0
+  while done < @cell_count {
+    invariant count <= done <= @cell_count
+      and count == @list()[..done].count(is_typed => not is_typed)
+
+    start = @next_free(done)
+    end = @first_in(start, @cell_count)
+    prove @list()[done..start].count(is_typed => not is_typed) == 0
+    prove @list()[start..end].count(is_typed => not is_typed) == end - start
+    (count, done) = (count + end - start, end)
+  }
+
+  count
+}
+
 // Where it's optional, none means that no cell is typed in.
 pub spec fn list_of(typed: read TypedCells?) -> [Bool] {
   if typed is some(cells) { cells.list() } else { [] }

@@ -95,3 +95,30 @@ proof fn stretch_ends(attributes: [u8], typed: [Bool], start: Int, from: Int, en
 
   if from < end { stretch_ends(attributes, typed, start, from + 1, end) }
 }
+
+// A full repaint takes at least a byte for each untyped cell.
+proof fn clearing_takes(wanted: Screen, typed: [Bool], cell: Int, cursor: Int) {
+  decreases typed.size - cell
+  claim size_from_clearing(wanted, typed, cell, cursor) >= typed.count(is_typed => not is_typed)
+
+  if typed.get(cell) is some(is_typed) {
+    end = if is_typed { cell + 1 } else { promises.stretch_end([], typed, cell, cell + 1) }
+    clearing_takes(wanted, typed, end, if is_typed { cursor } else { end })
+  } else {
+    writing_takes(wanted, typed, 0, cursor, 0)
+  }
+}
+
+proof fn writing_takes(wanted: Screen, typed: [Bool], cell: Int, cursor: Int, attribute: u8) {
+  require 0 <= cell <= typed.size
+  decreases typed.size - cell
+  claim size_from_writing(wanted, typed, cell, cursor, attribute)
+    >= typed[cell..].count(is_typed => not is_typed)
+
+  if typed.get(cell) == true {
+    writing_takes(wanted, typed, cell + 1, cursor, attribute)
+  } else if cell < typed.size {
+    end = promises.stretch_end(wanted.attributes, typed, cell, cell + 1)
+    writing_takes(wanted, typed, end, end, wanted.attributes.get(cell) else 0)
+  }
+}

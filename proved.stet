@@ -1,0 +1,41 @@
+// The rules from a student's side: what a terminal shows once it has obeyed a stream, whatever has
+// been typed on it and wherever its cursor is.
+
+import ./promises { is_typed }
+import ./repainter { Field, Screen, apply, encode, repaint }
+
+pub proof fn an_update_arrives(before: Screen, wanted: Screen, typing: [Field], shown: Screen) {
+  require is_same_shape(shown, before)
+  require every cell in 0..before.cell_count() {
+    is_typed(cell, typing, before) or has_same_cell(shown, before, cell)
+  }
+
+  claim if encode(before, wanted, typing) returns stream {
+    is_right(apply(shown, stream), shown, wanted, typing)
+  }
+}
+
+pub proof fn a_repaint_arrives(wanted: Screen, typing: [Field], shown: Screen) {
+  require is_same_shape(shown, wanted)
+  claim if repaint(wanted, typing) returns stream {
+    is_right(apply(shown, stream), shown, wanted, typing)
+  }
+}
+
+// The typed cells are as the student left them, and everything else is as the host wants it.
+spec fn is_right(after: Screen, shown: Screen, wanted: Screen, typing: [Field]) -> Bool {
+  is_same_shape(after, wanted)
+    and after.cursor_index == wanted.cursor_index
+    and every cell in 0..wanted.cell_count() {
+      has_same_cell(after, if is_typed(cell, typing, wanted) { shown } else { wanted }, cell)
+    }
+}
+
+spec fn is_same_shape(a: Screen, b: Screen) -> Bool {
+  a.columns == b.columns and a.cell_count() == b.cell_count()
+}
+
+spec fn has_same_cell(a: Screen, b: Screen, cell: Int) -> Bool {
+  a.characters.get(cell) == b.characters.get(cell)
+    and a.attributes.get(cell) == b.attributes.get(cell)
+}
