@@ -16,7 +16,11 @@ pub fn size_for(cell_count: Size) -> Size {
   (cell_count / (band_size * word_size) + 1) * band_size + 1
 }
 
-pub fn new(cell_count: Size) -> List<u64> { List.filled(size_for(cell_count), u64(0)) }
+pub fn new(cell_count: Size) -> List<u64> {
+  claim result.size == size_for(cell_count)
+
+  List.filled(size_for(cell_count), u64(0))
+}
 
 // Returns a word whose first `size` bits are set.
 pub inline fn first_bits(size: WordCells) -> u64 {

@@ -23,6 +23,8 @@ pub simd fn least_size(plan: Plan, facts: Survey) -> Int {
   var charges = [0; band_size]
   var last_stale = band(_ => 0), last_repeats = band(_ => 0), last_free = band(_ => 0)
   for base in 0..plan.stale.size / band_size {
+    invariant charges.all(charge => 0 <= charge <= 3 * bitmap.word_size * base)
+
     at = base * band_size
     (stale, spaces) = (band_at(plan.stale, at), band_at(facts.spaces, at))
     (joined, repeats) = (band_at(facts.joined, at), band_at(facts.repeats, at))
@@ -55,7 +57,9 @@ pub simd fn least_size(plan: Plan, facts: Survey) -> Int {
 // A cell that's novel takes a byte unless it's blank or comes with a copy. This only looks at each
 // row's first word, and supposes that the row is copied from whichever one above would bring most.
 pub simd fn repaint_takes(size: Int, wanted: Rows, facts: Survey) -> Bool {
-  if size * 3 > bitmap.count(facts.novel) * 2 { return false }
+  require wanted.count == facts.row_has_typing.size, wanted.columns == facts.columns
+
+  if size > bitmap.count(facts.novel) * 2 / 3 { return false }
   (characters, columns, skipped) =
     (wanted.cells.characters, wanted.columns, rows.margin(wanted.columns))
   var least = 0

@@ -5,9 +5,10 @@
 
 import masks
 import ./bitmap { Band, band, band_size, word_size }
+import ./doubt { GaveUp }
 import ./planes { Matches }
 import ./rows { Rank, Rows, Score, one_difference, reach }
-import ./screen { Extent }
+import ./screen { Extent, max_cell_count }
 import ./survey { Survey }
 import ./wire
 
@@ -22,12 +23,19 @@ pub data RowCopy { row: Size, opcode: wire.Opcode, operand: wire.Operand }
 
 // After a clear, no old row is used, and `old` is just another name for `new`.
 pub data Sources { old: Rows, new: Rows, uses_old: Bool, has_typing: [Bool] }
+  where old.count == new.count == has_typing.size, old.columns == new.columns
 
 // Rows are weighed up to eight at a time, each in a lane. This is one word of each.
 data Lines { stale: Band, novel: Band, left: Band }
 
 // How many of each row's cells are stale, and a guess at the bytes that it takes to paint them.
 data Estimates { counts: Band, sizes: Band }
+
+spec fn Estimates.are_within(self, words: Int) -> Bool {
+  every k in 0..band_size {
+    @counts[k] <= words * word_size and @sizes[k] <= words * word_size
+  }
+}
 
 type Lane = Int where 0 <= it < band_size
 
@@ -38,7 +46,11 @@ pub simd fn Sources.choose(
   facts: Survey,
   edit stale: [u64],
   edit known: Matches,
-) -> List<RowCopy> {
+) -> List<RowCopy> fails GaveUp {
+  require facts.cell_count == @new.count * @new.columns, stale.size == facts.typed.size
+  require not @uses_old or known.covers_old()
+  claim if succeeds { result.all(row_copy => row_copy.row < @new.count) }
+
   (columns, row_count) = (@new.columns, @has_typing.size)
   uses_planes = bitmap.count(stale) > many_stale * row_count
   empty = band(_ => 0)
@@ -47,6 +59,10 @@ pub simd fn Sources.choose(
     List.filled(columns.ceil_div(word_size), Lines { stale: empty, novel: empty, left: empty })
   var next_stale = bitmap.first_in(0, row_count * columns, i => stale[i])
   while next_stale < row_count * columns {
+    invariant chosen.all(row_copy => row_copy.row < row_count)
+    invariant not @uses_old or known.covers_old()
+    decreases row_count * columns - next_stale
+
     top = next_stale / columns
     end = min(top + band_size, row_count) * columns
     count = (bitmap.after_last_in(next_stale, end, i => stale[i]) - 1) / columns + 1 - top
@@ -57,6 +73,9 @@ pub simd fn Sources.choose(
     // No copy is shorter than a byte, and a row with a typed cell can't be copied over.
     var scores = [0; band_size], matched: u64 = 0
     for lane in 0..count {
+      invariant matched < 1 << lane and scores.all(score => score >= 0)
+      invariant not @uses_old or known.covers_old()
+
       (row, own_score) = (top + lane, Int(painting.counts[lane]) * one_difference)
       if painting.sizes[lane] <= 1 or @has_typing[row] { continue }
       if uses_planes and not known.has(row) { known = @match_rows(row) }
@@ -68,6 +87,9 @@ pub simd fn Sources.choose(
 
     var repair = estimate(lines, columns, line => line.left)
     while matched != 0 {
+      invariant matched < 1 << count and chosen.all(row_copy => row_copy.row < row_count)
+      invariant repair.are_within(lines.size)
+
       lane = masks.first_set_bit(matched)
       matched = masks.clear_first_set_bit(matched)
       var score = scores[lane]
@@ -111,13 +133,18 @@ simd fn gather(
   columns: Extent,
   edit lines: [Lines],
 ) {
-  require count <= band_size, novel.size == stale.size
+  require count <= band_size, novel.size == stale.size, lines.size == columns.ceil_div(word_size)
+  require (top + count) * columns / word_size + 1 < stale.size, top * columns <= max_cell_count
 
   var column: Size = 0
-  for edit line in lines {
+  for word, edit line in lines {
+    invariant column == word * word_size
+
     in_row = bitmap.first_bits((columns - column).clamp(0, word_size))
     var start: Size = top * columns + column
     for lane in 0..count {
+      invariant start == (top + lane) * columns + column
+
       line.stale[lane] = bitmap.window(stale, start) & in_row
       line.novel[lane] = bitmap.window(novel, start)
       start += columns
@@ -131,8 +158,13 @@ simd fn gather(
 // two cells after it as well, which stand for rewriting a short gap, or for a jump and a new
 // header.
 inline fn estimate(lines: [Lines], columns: Extent, stale_in: fn(Lines) -> Band) -> Estimates {
+  require lines.size <= max_cell_count / word_size
+  claim result.are_within(lines.size)
+
   var counts = band(_ => 0), sizes = band(_ => 0), previous = band(_ => 0)
   for word, line in lines {
+    invariant Estimates { counts, sizes }.are_within(word)
+
     (stale, in_row) =
       (stale_in(line), bitmap.first_bits((columns - word * word_size).clamp(0, word_size)))
     counted = band(k => stale[k] & line.novel[k])
@@ -152,8 +184,12 @@ inline fn estimate(lines: [Lines], columns: Extent, stale_in: fn(Lines) -> Band)
 }
 
 // Fills in the cells of a row that a copy would leave stale.
-simd fn Sources.compare(self, row: Size, rank: Rank, lane: Lane, edit lines: [Lines]) {
-  source = (if rows.is_new(rank) { @new } else { @old }).row(row + rows.rows_down(rank))
+simd fn Sources.compare(self, row: Size, rank: Rank, lane: Lane, edit lines: [Lines]) fails GaveUp {
+  require row < @new.count
+
+  source_row = row + rows.rows_down(rank)
+  if not (0 <= source_row < @new.count) { fail GaveUp {} }
+  source = (if rows.is_new(rank) { @new } else { @old }).row(source_row)
   target = @new.row(row)
   width = source.characters.size
   var start: Size = 0
@@ -172,6 +208,9 @@ simd fn Sources.compare(self, row: Size, rank: Rank, lane: Lane, edit lines: [Li
 
 // Matches the rows from one on, as many as can share their sources' planes.
 fn Sources.match_rows(self, row: Size) -> Matches {
+  require row < @new.count
+  claim not @uses_old or result.covers_old()
+
   start = row / reach * reach
   Matches.new(
     if @uses_old { @old } else { none },
@@ -184,6 +223,9 @@ fn Sources.match_rows(self, row: Size) -> Matches {
 
 // Returns the best score of any source, or else `to_beat`.
 fn Sources.sift(self, row: Size, to_beat: Score) -> Score {
+  require row < @new.count
+  claim min(to_beat, 0) <= result <= to_beat
+
   (top, bottom) = (max(row - reach, 0), min(row + reach + 1, @has_typing.size))
   target = @new.row(row)
   best = if @uses_old {

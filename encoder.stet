@@ -5,6 +5,7 @@
 
 import ./bound
 import ./copies { Sources }
+import ./doubt { GaveUp }
 import ./painter { Draft, Opening, Plan }
 import ./planes { Matches }
 import ./rows { Rows, with_rows }
@@ -13,8 +14,9 @@ import ./survey { Survey }
 import ./typed { TypedCells }
 
 // The plans include those of `repaint`, so the result can't be longer than that.
-pub fn encode(before: Screen, wanted: Screen, typed: TypedCells) -> List<u8> {
-  require before.columns == wanted.columns, before.cell_count() == wanted.cell_count()
+pub fn encode(before: Screen, wanted: Screen, typed: TypedCells) -> List<u8> fails GaveUp {
+  require before.columns == wanted.columns,
+    before.cell_count() == wanted.cell_count() == typed.cell_count
 
   facts = Survey.new(before, wanted, typed)
   var known = Matches.empty(), best: Draft? = none
@@ -37,7 +39,9 @@ pub fn encode(before: Screen, wanted: Screen, typed: TypedCells) -> List<u8> {
   finish(best, wanted)
 }
 
-pub fn repaint(wanted: Screen, typed: TypedCells) -> List<u8> {
+pub fn repaint(wanted: Screen, typed: TypedCells) -> List<u8> fails GaveUp {
+  require wanted.cell_count() == typed.cell_count
+
   facts = Survey.new(wanted, wanted, typed)
   var known = Matches.empty(), best: Draft? = none
   with_rows(wanted, new_rows => {
@@ -54,8 +58,8 @@ inline fn each_plan(
   new_rows: Rows,
   facts: Survey,
   edit known: Matches,
-  f: fn(Plan),
-) {
+  f: fn(Plan) fails GaveUp,
+) fails GaveUp {
   uses_old = old_rows is not none
   sources = Sources {
     old: old_rows else new_rows,
@@ -67,11 +71,7 @@ inline fn each_plan(
   stale = if uses_old { facts.changed[..] } else { facts.inked[..] }
   var left = copy stale
   chosen = sources.choose(facts, edit left, edit known)
-  opening = if uses_old {
-    Opening {}
-  } else {
-    painter.clear(facts, facts.row_has_typing.size * new_rows.columns)
-  }
+  opening = if uses_old { Opening {} } else { painter.clear(facts, facts.cell_count) }
 
   if not chosen.is_empty() { f(Plan { opening, copies: chosen, stale: left }) }
   f(Plan { opening, copies: [], stale })

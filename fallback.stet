@@ -133,9 +133,9 @@ fn Writer.jump_to(edit self, goal: Size, shape: Screen) {
       and @attribute == old @attribute
     invariant @stream.size + promises.jump_size(@cursor, goal)
       == old @stream.size + promises.jump_size(old @cursor, goal)
-    decreases (goal - @cursor).abs()
+    decreases max(goal - @cursor, @cursor - goal)
 
-    count = min((goal - @cursor).abs(), max_count)
+    count = min(max(goal - @cursor, @cursor - goal), max_count)
     if @cursor < goal { @put(:jump_forward(count), shape) } else { @put(:jump_back(count), shape) }
   }
 }

@@ -9,7 +9,7 @@ fn list_set_bits() -> [u64; 256] {
   var lists = [u64(0); 256]
   for byte in 0..256 {
     for bit in reverse 0..8 {
-      if (byte >> bit) & 1 == 1 { lists[byte] = lists[byte] * 256 + u64(bit) }
+      if (byte >> bit) & 1 == 1 { lists[byte] = (lists[byte] <<% 8) | u64(bit) }
     }
   }
 

@@ -11,6 +11,7 @@
 import masks
 import ./bitmap { Band, band, band_at, band_size, word_size }
 import ./rows { Rows, Score, one_difference, reach }
+import ./screen { max_cell_count }
 import ./survey
 
 const plane_count = 8
@@ -19,7 +20,9 @@ const plane_count = 8
 type Tile = [Band; plane_count]
 
 // The best scores by digests, for some rows from `start` on. A score is huge if there's no source.
-pub type Matches { start: Size = 0, old: List<u64> = [], new: List<u64> = [] }
+pub type Matches { start: Size = 0, old: List<Best> = [], new: List<Best> = [] }
+
+type Best = u64 where it <= unusable
 
 const unusable: u64 = 1 << 60
 
@@ -50,7 +53,12 @@ pub fn Matches.new(
   start: Size,
   end: Size,
 ) -> Matches {
-  require start % band_size == 0, start < end <= has_typing.size
+  require start % band_size == 0, start < end <= has_typing.size, new_rows.count == has_typing.size
+  require if old_rows is some(grid) {
+    grid.count == new_rows.count and grid.columns == new_rows.columns
+  }
+
+  claim if old_rows is not none { result.covers_old() }
 
   top = max(start - reach, 0)
   (targets, bottom) = (Tiles.new(new_rows, top, end), min(end + reach, has_typing.size))
@@ -72,15 +80,23 @@ pub fn Matches.new(
 
 pub fn Matches.has(self, row: Size) -> Bool { @start <= row < @start + @new.size }
 
+// Whether the old rows were among the sources.
+pub fn Matches.covers_old(self) -> Bool { @old.size == @new.size }
+
 pub inline fn Matches.best(self, row: Size, uses_old: Bool) -> Score {
+  require @has(row), not uses_old or @covers_old()
+
   Int(min(@new[row - @start], if uses_old { @old[row - @start] } else { unusable }))
 }
 
 // Each band has a tile for each word of a row.
 type Tiles { band_count: Size, words: Size, tiles: List<Tile> }
+  where tiles.size == band_count * words, 1 <= words <= max_cell_count / word_size
 
 simd fn Tiles.new(grid: Rows, top: Size, bottom: Size) -> Tiles {
-  require top < bottom
+  require top < bottom <= grid.count
+  claim result.band_count == (bottom - top).ceil_div(band_size)
+  claim result.words == grid.columns.ceil_div(word_size)
 
   (columns, band_count) = (grid.columns, (bottom - top).ceil_div(band_size))
   words = columns.ceil_div(word_size)
@@ -93,6 +109,8 @@ simd fn Tiles.new(grid: Rows, top: Size, bottom: Size) -> Tiles {
     }
 
     for i in 0..bottom - top {
+      invariant start == (top + i) * columns + word.start
+
       (characters, attributes) =
         (survey.load(grid.cells.characters, start), survey.load(grid.cells.attributes, start))
 
@@ -122,9 +140,13 @@ simd fn best_scores(
   sources: Tiles,
   are_new: Bool,
   penalties: [u64],
-) -> List<u64> {
+) -> List<Best> {
+  require first <= targets.band_count <= sources.band_count, sources.words == targets.words
+  require penalties.size >= sources.band_count * band_size
+  claim result.size == (targets.band_count - first) * band_size
+
   (ranks, words) = (if are_new { new_ranks[..] } else { old_ranks[..] }, targets.words)
-  var scores = List.filled((targets.band_count - first) * band_size, u64(0))
+  var scores = List.filled((targets.band_count - first) * band_size, Best(0))
   for number in first..targets.band_count {
     target = targets.tiles[number * words..][..words]
     top = max(number - reach / band_size, 0)
@@ -134,7 +156,7 @@ simd fn best_scores(
       min(number + reach / band_size + 1, sources.band_count)
     }
 
-    var best = band(_ => unusable)
+    var best = [Best(unusable); band_size]
     for other in top..bottom {
       differences = score_differences(target, sources.tiles[other * words..][..words])
       source_penalties = penalties[other * band_size..][..band_size]
@@ -142,7 +164,7 @@ simd fn best_scores(
       for lane in 0..band_size {
         (rank, penalty) = (band_at(source_ranks, band_size - lane), source_penalties[lane])
         score = differences[lane]
-        best = band(k => min(best[k], score[k] | rank[k] | penalty))
+        for k in 0..band_size { best[k] = min(best[k], score[k] | rank[k] | penalty) }
       }
     }
 
@@ -154,13 +176,24 @@ simd fn best_scores(
 
 // For each row of a source band, scores the cells in which each row of a target band differs.
 inline fn score_differences(targets: [Tile], sources: [Tile]) -> [Band; band_size] {
-  require targets.size == sources.size
+  require targets.size == sources.size <= max_cell_count / word_size
+  claim never panics
 
   var scores = [[u64(0); band_size]; band_size]
   for word, source in sources {
+    invariant every i in 0..band_size {
+      every k in 0..band_size { scores[i][k] <= word * word_size * one_difference }
+    }
+
     var wanted = [[u64(0); band_size]; plane_count]
     for plane in 0..plane_count { wanted[plane] = targets[word][plane] }
     for lane in 0..band_size {
+      invariant every i in 0..band_size {
+        every k in 0..band_size {
+          scores[i][k] <= (word + Int(i < lane)) * word_size * one_difference
+        }
+      }
+
       var differences = band(_ => 0)
       for plane in 0..plane_count {
         bits = source[plane][lane]

@@ -5,6 +5,7 @@ pub module
 import ./check
 import ./effect
 import ./encoder
+import ./fallback
 import ./promises
 import ./screen
 import ./terminal
@@ -47,7 +48,8 @@ pub fn encode(before: Screen, wanted: Screen, typing: [Field] = []) -> List<u8>
   }
 
   cells = TypedCells.new(typing, wanted)
-  check.vetted_update(encoder.encode(before, wanted, cells), before, wanted, cells)
+  stream = encoder.encode(before, wanted, cells) catch _ { fallback.repaint(wanted, cells) }
+  check.vetted_update(stream, before, wanted, cells)
 }
 
 // Returns the orders that clear the screen and repaint it, apart from the `typing` fields. They
@@ -59,7 +61,8 @@ pub fn repaint(wanted: Screen, typing: [Field] = []) -> List<u8> fails OffScreen
   claim if succeeds { result.size <= promises.full_repaint_size(wanted, typed) }
 
   cells = TypedCells.new(typing, wanted)
-  check.vetted_repaint(encoder.repaint(wanted, cells), wanted, cells)
+  stream = encoder.repaint(wanted, cells) catch _ { fallback.repaint(wanted, cells) }
+  check.vetted_repaint(stream, wanted, cells)
 }
 
 // The terminal's decoder. Returns what a terminal shows once it has obeyed a whole stream.

@@ -7,7 +7,8 @@ import ./survey
 
 // A screen's grids, in which each row can be read as whole vectors. A row's last vector is the 64
 // cells that end where it does. So if it's narrower than that, the grids begin with a margin.
-pub data Rows { cells: Cells, columns: Extent }
+pub data Rows { cells: Cells, columns: Extent, count: Extent }
+  where cells.characters.size == count * columns + max(word_size - columns, 0)
 
 // A row, and any cells before it that fill out a vector.
 pub type Row = Cells where it.characters.size >= word_size
@@ -43,16 +44,19 @@ pub inline fn is_new(rank: Rank) -> Bool { rank % 4 == 2 }
 
 pub inline fn margin(columns: Extent) -> Size { max(word_size - columns, 0) }
 
-pub inline fn with_rows<T: Owned>(shown: Screen, f: fn(Rows) -> T) -> T {
-  columns = shown.columns
-  if columns >= word_size { return f(Rows { cells: shown.cells(), columns }) }
+pub inline fn with_rows<E>(shown: Screen, f: fn(Rows) fails E) fails E {
+  (columns, count) = (shown.columns, shown.rows())
+  if columns >= word_size { return f(Rows { cells: shown.cells(), columns, count }) }
   filler = List.filled(margin(columns), u8(0))
   (characters, attributes) =
     (concat([filler, shown.characters]), concat([filler, shown.attributes]))
-  f(Rows { cells: Cells { characters, attributes }, columns })
+  f(Rows { cells: Cells { characters, attributes }, columns, count })
 }
 
 pub inline fn Rows.row(self, row: Int) -> Row {
+  require 0 <= row < @count
+  claim result.characters.size == max(@columns, word_size)
+
   start = row * @columns
   @cells.part(start, start + max(@columns, word_size))
 }
@@ -84,9 +88,16 @@ pub simd fn Rows.sift(
   has_typing: [Bool],
   to_beat: Score,
 ) -> Score {
+  require row - reach <= top <= bottom <= min(row + reach + 1, @count), has_typing.size == @count
+  require target.characters.size == max(@columns, word_size)
+  claim min(to_beat, 0) <= result <= to_beat
+
   var best = to_beat, start = top * @columns
   end = bottom * @columns
   while start < end {
+    invariant top * @columns <= start and min(to_beat, 0) <= best <= to_beat
+    decreases end + @columns - start
+
     start = next_glance(
       @cells.characters[..end + margin(@columns)],
       @columns,
@@ -99,6 +110,8 @@ pub simd fn Rows.sift(
     if not has_typing[source] {
       var count = 0
       for column in 0..@columns by word_size {
+        invariant 0 <= count <= column
+
         count += differences(@row(source), target, word_at(column, @columns)).count_ones()
       }
 
@@ -115,6 +128,7 @@ pub simd fn Rows.sift(
 // differ, or else a place past the last row.
 simd fn next_glance(characters: [u8], columns: Extent, from: Size, target: [u8], most: Int) -> Int {
   require target.size >= word_size
+  claim result >= from
 
   (wanted, skipped) = (survey.load(target, 0), margin(columns))
   var start: Int = from

@@ -3,6 +3,9 @@
 // The character of a blank cell.
 pub const space: u8 = ' '
 
+// No list can hold more than this.
+pub const max_cell_count = 1 << 48
+
 // A number of rows or columns. A screen needs at least one cell, for its cursor.
 pub type Extent = Size where it >= 1
 
@@ -48,6 +51,8 @@ NotAGrid is Shown {
 
 // Returns a screen of spaces with attribute 0, whose cursor is in the top left corner.
 pub fn Screen.new(rows: Extent, columns: Extent) -> Screen {
+  require rows * columns <= Int.max_value()
+
   Screen {
     columns,
     characters: List.filled(rows * columns, space),
@@ -87,6 +92,8 @@ pub fn Screen.put(edit self, row: Int, column: Int, text: [u8], attribute: u8 = 
 
 // Returns a screen of the same shape, with one character in every cell.
 internal fn Screen.filled_with(self, character: u8) -> Screen {
+  claim result.columns == @columns and result.characters.size == @characters.size
+
   Screen {
     columns: @columns,
     characters: List.filled(@cell_count(), character),
@@ -100,11 +107,17 @@ internal fn Screen.cells(self) -> Cells {
 }
 
 internal fn Cells.part(self, start: Int, end: Int) -> Cells {
+  require 0 <= start <= end <= @characters.size
+
   Cells { characters: @characters[start..end], attributes: @attributes[start..end] }
 }
 
 // Returns the index of a cell, if there's room for `length` cells from there on.
 internal fn Screen.index_of(self, start: Position, length: Int) -> Size fails OffScreen {
+  claim if succeeds {
+    result < @characters.size and 0 <= length <= @characters.size - result
+  }
+
   is_on_screen = 0 <= start.row < @rows() and 0 <= start.column < @columns
   if not is_on_screen { fail OffScreen { start } }
   index = start.row * @columns + start.column

@@ -2,12 +2,14 @@
 
 import masks
 import ./bitmap { Band, WordCells, band, band_at, band_size, word_size }
-import ./screen { Cells, Screen, space }
+import ./screen { Cells, Extent, Screen, max_cell_count, space }
 import ./typed { TypedCells }
 
 // A typed cell is in no other bitmap, apart from `novel`, and nor is the cell after it in `joined`
 // or `repeats`. Cells past the end of the screen count as typed.
 pub data Survey {
+  cell_count: Size,
+  columns: Extent,
   typed: List<u64>,
   changed: List<u64>,  // It differs from the old screen.
   inked: List<u64>,    // It isn't blank.
@@ -17,7 +19,10 @@ pub data Survey {
   novel: List<u64>,    // It has a new attribute, or a new character other than a space.
   row_has_typing: List<Bool>,
 }
-  where changed.size == typed.size,
+  where typed.size == bitmap.size_for(cell_count),
+    row_has_typing.size * columns == cell_count,
+    1 <= cell_count <= max_cell_count,
+    changed.size == typed.size,
     inked.size == typed.size,
     spaces.size == typed.size,
     joined.size == typed.size,
@@ -29,6 +34,7 @@ pub type Vector = [u8; word_size]
 
 pub fn Survey.new(before: Screen, wanted: Screen, typed_cells: TypedCells) -> Survey {
   require before.cell_count() == wanted.cell_count() == typed_cells.cell_count
+  claim result.cell_count == wanted.cell_count() and result.columns == wanted.columns
 
   (size, typed) = (wanted.cell_count(), typed_cells.words)
   var row_has_typing = List.filled(wanted.rows(), false), cell = typed_cells.first_in(0, size)
@@ -39,6 +45,8 @@ pub fn Survey.new(before: Screen, wanted: Screen, typed_cells: TypedCells) -> Su
   }
 
   var survey = Survey {
+    cell_count: size,
+    columns: wanted.columns,
     changed: List.filled(typed.size, u64(0)),
     inked: List.filled(typed.size, u64(0)),
     spaces: List.filled(typed.size, u64(0)),

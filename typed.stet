@@ -75,6 +75,7 @@ pub fn TypedCells.free_count(self) -> Size {
   while done < @cell_count {
     invariant count <= done <= @cell_count
       and count == @list()[..done].count(is_typed => not is_typed)
+    decreases @cell_count - done
 
     start = @next_free(done)
     end = @first_in(start, @cell_count)
