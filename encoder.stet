@@ -71,13 +71,17 @@ inline fn each_plan(
   stale = if uses_old { facts.changed[..] } else { facts.inked[..] }
   var left = copy stale
   chosen = sources.choose(facts, edit left, edit known)
-  opening = if uses_old { Opening {} } else { painter.clear(facts, facts.cell_count) }
+  opening = if uses_old { Opening {} } else { painter.clear(facts) }
 
   if not chosen.is_empty() { f(Plan { opening, copies: chosen, stale: left }) }
   f(Plan { opening, copies: [], stale })
 }
 
-fn consider(plan: Plan, wanted: Screen, facts: Survey, edit best: Draft?) {
+fn consider(plan: Plan, wanted: Screen, facts: Survey, edit best: Draft?) fails GaveUp {
+  require wanted.cell_count() == facts.cell_count, wanted.columns == facts.columns
+  proved require plan.fits(facts)
+  claim if succeeds { best is not none }
+
   limit = size_of(best)
   if best is not none and bound.least_size(plan, facts) >= limit { return }
   if plan.draft(wanted, facts, limit) is some(draft) { best = draft }
@@ -85,6 +89,8 @@ fn consider(plan: Plan, wanted: Screen, facts: Survey, edit best: Draft?) {
 
 fn size_of(best: read Draft?) -> Int { best?.size() else Int.max_value() }
 
-fn finish(take best: Draft?, wanted: Screen) -> List<u8> {
-  (best else panic("the first plan is always drafted")).stream(wanted)
+fn finish(take best: Draft?, wanted: Screen) -> List<u8> fails GaveUp {
+  proved require best is not none
+
+  (best else never).stream(wanted)
 }

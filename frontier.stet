@@ -15,44 +15,69 @@
 // chosen, and then need an attribute that wasn't counted.
 
 import ./bitmap
+import ./doubt { GaveUp }
+import ./hops { Hops }
 import ./pieces { Stretch }
 import ./screen { Cells }
 import ./survey { Survey }
 import ./wire { Opcode, max_count, max_short_count }
 
 // `write_start` is where to start a write that covers one more cell for one more byte, if any does.
-data Frontier { place: Size, write_start: Int }
+data Frontier { place: Size, write_start: Int } where no_write <= write_start <= place
 
 const no_write = -1
 
 data Step { opcode: Opcode, count: wire.Count }
 
 // The frontiers of each of a plan's stretches. The size is in bytes, and leaves out the hops.
-pub type Search { pub readonly size: Int, stale: [u64], stretches: List<(Stretch, List<Frontier>)> }
+pub type Search {
+  pub readonly size: Size,
+  stale: [u64],
+  stretches: List<(Stretch, List<Frontier>)>,
+}
 
-pub fn Search.new(wanted: Cells, facts: Survey, stale: [u64], stretches: [Stretch]) -> Search {
+pub fn Search.new(wanted: Cells, facts: Survey, stale: [u64], stretches: [Stretch]) -> Search
+    fails GaveUp {
+  require wanted.characters.size == facts.cell_count, stale.size == facts.typed.size
+  proved require stretches.all(stretch => stretch.to <= facts.cell_count)
+  claim if succeeds { result.fits(facts, stretches.size) }
+
   searched = stretches.map(stretch => (stretch, advance(facts, stale, stretch)))
-  size = searched.sum(((_, frontiers)) => frontiers.size) + attribute_bytes(wanted, facts, stale)
+  var size = attribute_bytes(wanted, facts, stale)
+  for (_, frontiers) in searched { size = Size.of(size + frontiers.size) else fail GaveUp {} }
   Search { size, stale, stretches: searched }
 }
 
-// Returns the stream. The orders of each hop are in `hops`, and end where `hop_ends` says.
-pub fn Search.write(self, wanted: Cells, facts: Survey, hops: [u8], hop_ends: [Size]) -> List<u8> {
-  var stream = copy hops[..hop_ends[0]], attribute: u8 = 0
-  stream.reserve_exact(@size + hops.size - stream.size)
+pub spec fn Search.fits(self, facts: Survey, stretch_count: Int) -> Bool {
+  @stale.size == facts.typed.size
+    and @stretches.size == stretch_count
+    and every searched in @stretches { searched.0.to <= facts.cell_count }
+}
+
+// Returns the stream.
+pub fn Search.write(self, wanted: Cells, facts: Survey, hops: Hops) -> List<u8> fails GaveUp {
+  require wanted.characters.size == facts.cell_count
+  proved require @fits(facts, hops.count() - 1)
+
+  var stream = copy hops.orders_of(0), attribute: u8 = 0
+  stream.reserve_exact(@size + hops.size() - stream.size)
   for index, (stretch, frontiers) in @stretches {
     paint(wanted, facts, @stale, stretch, frontiers, edit attribute, edit stream)
-    stream.extend(hops[hop_ends[index]..hop_ends[index + 1]])
+    stream.extend(hops.orders_of(index + 1))
   }
 
   stream
 }
 
 // Returns the bytes that it takes to set the attribute of each stale cell in turn.
-fn attribute_bytes(wanted: Cells, facts: Survey, stale: [u64]) -> Int {
+fn attribute_bytes(wanted: Cells, facts: Survey, stale: [u64]) -> Size {
+  require wanted.characters.size == facts.cell_count, stale.size == facts.typed.size
+
   end = wanted.attributes.size
   var bytes = 0, attribute: u8 = 0, place = bitmap.first_in(0, end, i => stale[i])
   while place < end {
+    invariant 0 <= bytes <= 2 * place and place <= end
+
     next = wanted.attributes[place]
     bytes += if next == attribute { 0 } else { wire.header_size(Int(next) + 1) }
     attribute = next
@@ -72,10 +97,15 @@ simd fn paint(
   frontiers: [Frontier],
   edit attribute: u8,
   edit stream: List<u8>,
-) {
+) fails GaveUp {
+  require stretch.to <= wanted.characters.size == facts.cell_count, stale.size == facts.typed.size
+
   var steps = List<Step>(), place = stretch.to, cost = frontiers.size
   steps.reserve(16)
   while cost > 0 {
+    invariant stretch.from <= place and place + steps.sum(step => step.count) == stretch.to
+
+    if place == stretch.from { fail GaveUp {} }
     step = last_step(facts, stale, frontiers[..cost], max(stretch.from, place - max_count), place)
     steps.push(step)
     place -= step.count
@@ -83,7 +113,9 @@ simd fn paint(
       + (if step.opcode == :write { step.count } else { Int(step.opcode == :repeat) })
   }
 
-  for step in reverse steps {
+  for left, step in reverse steps {
+    invariant place + steps[..left].sum(each_step => each_step.count) == stretch.to
+
     if step.opcode != :jump_forward and wanted.attributes[place] != attribute {
       attribute = wanted.attributes[place]
       wire.put(edit stream, :set_attribute(attribute))
@@ -107,7 +139,11 @@ inline fn last_step(
   frontiers: [Frontier],
   earliest: Size,
   place: Size,
-) -> Step {
+) -> Step fails GaveUp {
+  require frontiers.size >= 1, stale.size == facts.typed.size
+  require earliest < place <= min(earliest + max_count, facts.cell_count)
+  claim if succeeds { result.count <= place - earliest }
+
   (cost, jump_start) = (frontiers.size, bitmap.after_last_in(earliest, place, i => stale[i]))
   if count_to(frontiers, cost, jump_start, place) is some(count) {
     return Step { opcode: :jump_forward, count }
@@ -121,16 +157,18 @@ inline fn last_step(
 
   last = frontiers[cost - 1]
   if jump_start == place and last.place == place - 1 and last.write_start != no_write {
+    if last.write_start < earliest { fail GaveUp {} }
     return Step { opcode: :write, count: place - last.write_start }
   }
 
-  count = count_to(frontiers, cost - 1, run_start, place) else panic("some order got this far")
+  count = count_to(frontiers, cost - 1, run_start, place) else fail GaveUp {}
   Step { opcode: :repeat, count }
 }
 
 // Returns the count of an order that starts no sooner than `earliest` and ends at `place`, if one
 // can with the path up to its header costing no more than `cost`.
 inline fn count_to(frontiers: [Frontier], cost: Int, earliest: Size, place: Size) -> Int? {
+  if earliest == place { return none }
   short_start = max(earliest, place - max_short_count)
   if cost >= 1 and short_start <= frontiers[cost - 1].place { return place - short_start }
   if cost >= 2 and earliest <= frontiers[cost - 2].place { return place - earliest }
@@ -138,7 +176,9 @@ inline fn count_to(frontiers: [Frontier], cost: Int, earliest: Size, place: Size
 }
 
 // Returns the frontier of each cost that isn't enough to cross the stretch.
-fn advance(facts: Survey, stale: [u64], stretch: Stretch) -> List<Frontier> {
+fn advance(facts: Survey, stale: [u64], stretch: Stretch) -> List<Frontier> fails GaveUp {
+  require stretch.to <= facts.cell_count, stale.size == facts.typed.size
+
   var frontiers = List<Frontier>(), place: Int = stretch.from
   frontiers.reserve(64)
 
@@ -151,7 +191,13 @@ fn advance(facts: Survey, stale: [u64], stretch: Stretch) -> List<Frontier> {
   // A place's excess is how much more it costs to reach than a byte for each cell.
   var write_start = 0, write_excess = 0
   while place < stretch.to {
+    invariant 0 <= write_start <= place and -stretch.to <= write_excess <= 2 * stretch.to
+    invariant frontiers.all(frontier => frontier.place <= place)
+    decreases 2 * stretch.to + 1 - frontiers.size
+
+    // No cell takes more than two bytes.
     cost = frontiers.size
+    if cost > 2 * stretch.to { fail GaveUp {} }
     if place > gap_end { gap_end = bitmap.first_in(place, stretch.to, i => stale[i]) }
     is_typed = bitmap.has(facts.typed, place)
     if place >= run_end {
@@ -195,6 +241,9 @@ fn advance(facts: Survey, stale: [u64], stretch: Stretch) -> List<Frontier> {
 // excess, and a write adds at most two to that, so there are only a few scans in every max_count
 // cells.
 fn best_write_start(frontiers: [Frontier], place: Size) -> (Int, Int) {
+  proved require frontiers.all(frontier => frontier.place <= place)
+  claim 0 <= result.0 <= place and -place <= result.1 <= frontiers.size
+
   var start: Int = place, excess = frontiers.size - place
   for cost, frontier in reverse frontiers {
     if frontier.place <= place - max_count { break }

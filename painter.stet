@@ -2,7 +2,9 @@
 
 import ./bitmap
 import ./copies { RowCopy }
+import ./doubt { GaveUp }
 import ./frontier { Search }
+import ./hops { Hops }
 import ./pieces { Pieces, Stretch }
 import ./route { Route }
 import ./screen { Screen }
@@ -15,16 +17,26 @@ pub data Opening { orders: List<u8> = [], cursor: Size = 0 }
 // The stale cells are what's left to paint, after the opening and the copies.
 pub data Plan { opening: read Opening, copies: [RowCopy], stale: [u64] }
 
-// The orders that come before each stretch, and after the last. `ends` says where each lot ends.
-type Hops { orders: List<u8>, ends: List<Size> }
+pub spec fn Plan.fits(self, facts: Survey) -> Bool {
+  @stale.size == facts.typed.size
+    and @opening.cursor <= facts.cell_count
+    and every row_copy in @copies { row_copy.row < facts.row_has_typing.size }
+}
 
 // A stream whose size is known, though it may not have been written out yet.
 pub type Draft = routed(Route, Hops) | written(List<u8>)
 
 // Blanks every cell that isn't being typed in.
-pub fn clear(facts: Survey, cell_count: Size) -> Opening {
+pub fn clear(facts: Survey) -> Opening {
+  claim result.cursor <= facts.cell_count
+
+  cell_count = facts.cell_count
   var opening = Opening {}, start = bitmap.first_in(0, cell_count, i => ~facts.typed[i])
   while start < cell_count {
+    invariant opening.cursor <= cell_count
+    invariant start == cell_count or not bitmap.is_set(facts.typed[start / bitmap.word_size], start)
+    decreases cell_count - start
+
     end = bitmap.first_in(start, min(start + max_count, cell_count), i => facts.typed[i])
     put_jump(edit opening.orders, opening.cursor, start)
     wire.put(edit opening.orders, :erase(end - start))
@@ -39,45 +51,61 @@ pub fn clear(facts: Survey, cell_count: Size) -> Opening {
 //
 // Both searches find the same orders. The first is much quicker, but can't take every plan. The
 // second's stream is written at once, as that's far smaller than its frontiers.
-pub fn Plan.draft(self, wanted: Screen, facts: Survey, limit: Int) -> Draft? {
-  (stretches, hops) = @divide(wanted)
+pub fn Plan.draft(self, wanted: Screen, facts: Survey, limit: Int) -> Draft? fails GaveUp {
+  require wanted.cell_count() == facts.cell_count, wanted.columns == facts.columns
+  proved require @fits(facts)
+  claim if succeeds and limit == Int.max_value() { result is not none }
+
+  (stretches, hops) = @divide(wanted, facts)
   if wanted.cell_count() <= pieces.max_cells
       and Route.find(Pieces.new(wanted.cells(), facts, @stale, stretches)) is some(found) {
-    return if found.size + hops.orders.size < limit { :routed(found, hops) } else { none }
+    return if found.size + hops.size() < limit { :routed(found, hops) } else { none }
   }
 
   search = Search.new(wanted.cells(), facts, @stale, stretches)
-  if search.size + hops.orders.size >= limit { return none }
-  :written(search.write(wanted.cells(), facts, hops.orders, hops.ends))
+  if search.size + hops.size() >= limit { return none }
+  :written(search.write(wanted.cells(), facts, hops))
 }
 
 pub fn Draft.size(self) -> Int {
   match self {
-    :routed(found, hops) => found.size + hops.orders.size
+    :routed(found, hops) => found.size + hops.size()
     :written(stream) => stream.size
   }
 }
 
-pub fn Draft.stream(take self, wanted: Screen) -> List<u8> {
+pub fn Draft.stream(take self, wanted: Screen) -> List<u8> fails GaveUp {
   match take self {
-    :routed(found, hops) => found.write(wanted.characters, hops.orders, hops.ends)
+    :routed(found, hops) => found.write(wanted.characters, hops)
     :written(stream) => stream
   }
 }
 
 // A stretch has the stale cells between one copy and the next. That includes the row that has just
 // been copied, to repair it.
-simd fn Plan.divide(self, wanted: Screen) -> (List<Stretch>, Hops) {
-  var stretches = List<Stretch>(), hops = Hops { orders: [], ends: [] }
+simd fn Plan.divide(self, wanted: Screen, facts: Survey) -> (List<Stretch>, Hops) {
+  require wanted.cell_count() == facts.cell_count, wanted.columns == facts.columns
+  require @stale.size == facts.typed.size
+  proved require @fits(facts)
+  claim result.0.all(stretch => stretch.to <= facts.cell_count)
+  claim result.1.count() == result.0.size + 1
+
+  var stretches = List<Stretch>(), orders = List<u8>(), ends = List<Size>()
   stretches.reserve_exact(@copies.size + 1)
-  hops.ends.reserve_exact(@copies.size + 2)
-  hops.orders.reserve_exact(@opening.orders.size + 6 * @copies.size + 8)
-  hops.orders.extend(@opening.orders)
+  ends.reserve_exact(@copies.size + 2)
+  orders.reserve_exact(@opening.orders.size + 6 * @copies.size + 8)
+  orders.extend(@opening.orders)
   size = wanted.cell_count()
   var cursor = @opening.cursor, first = bitmap.first_in(0, size, i => @stale[i])
   for index in 0..=@copies.size {
+    invariant stretches.all(stretch => stretch.to <= size) and ends.size == stretches.size
+    invariant ends.is_sorted() and ends.all(end => end <= orders.size)
+    invariant first == size
+      or (first < size and bitmap.is_set(@stale[first / bitmap.word_size], first))
+
     is_last = index == @copies.size
     end = if is_last { size } else { @copies[index].row * wanted.columns }
+    prove end <= size
     goal = if is_last { wanted.cursor_index } else { end }
     if first < end {
       after_last = bitmap.after_last_in(first, end, i => @stale[i])
@@ -87,24 +115,26 @@ simd fn Plan.divide(self, wanted: Screen) -> (List<Stretch>, Hops) {
         last_stale: after_last - 1,
       }
 
-      put_jump(edit hops.orders, cursor, stretch.from)
-      hops.ends.push(hops.orders.size)
+      put_jump(edit orders, cursor, stretch.from)
+      ends.push(orders.size)
       stretches.push(stretch)
       (cursor, first) = (stretch.to, bitmap.first_in(end, size, i => @stale[i]))
     }
 
-    put_jump(edit hops.orders, cursor, goal)
+    put_jump(edit orders, cursor, goal)
     if not is_last {
-      wire.put_header(edit hops.orders, @copies[index].opcode, @copies[index].operand)
+      wire.put_header(edit orders, @copies[index].opcode, @copies[index].operand)
       cursor = end + wanted.columns
     }
   }
 
-  hops.ends.push(hops.orders.size)
-  (stretches, hops)
+  ends.push(orders.size)
+  (stretches, Hops.new(orders, ends))
 }
 
 inline fn put_jump(edit stream: List<u8>, from: Size, to: Size) {
+  claim stream.size >= old stream.size
+
   opcode = if from < to { wire.Opcode.jump_forward } else { wire.Opcode.jump_back }
   var distance = (to - from).abs()
   while distance > 0 {

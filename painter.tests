@@ -9,9 +9,8 @@ test "no plan on a small screen needs the slow search, which finds the same orde
   draft = plan.draft(scene.wanted, facts, Int.max_value()) else panic("there was no limit")
   expect draft is :routed(_, _)
 
-  (stretches, hops) = plan.divide(scene.wanted)
+  (stretches, hops) = plan.divide(scene.wanted, facts)
   search = Search.new(scene.wanted.cells(), facts, plan.stale, stretches)
-  expect draft.size() == search.size + hops.orders.size
-  expect draft.stream(scene.wanted)
-    == search.write(scene.wanted.cells(), facts, hops.orders, hops.ends)
+  expect draft.size() == search.size + hops.size()
+  expect draft.stream(scene.wanted) == search.write(scene.wanted.cells(), facts, hops)
 }

@@ -24,7 +24,7 @@ pub type Place = i16 where 0 <= it <= max_cells
 pub type Lanes<T: Plain> = [T; lane_count]
 
 // Cells to be painted from left to right. The cursor has to go from one end to the other.
-pub data Stretch { from: Size, to: Size, last_stale: Size }
+pub data Stretch { from: Size, to: Size, last_stale: Size } where from <= last_stale < to
 
 // The flags of a segment or a piece. A hop isn't stale.
 pub const stale_flag: u8 = 1

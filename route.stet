@@ -7,6 +7,7 @@
 
 import masks
 import ./bitmap { word_size }
+import ./hops { Hops }
 import ./pieces { Group, Lanes, Piece, Pieces, Place, lane_count, lanes, max_cells }
 import ./wire { Opcode, max_count }
 import ./survey
@@ -64,7 +65,7 @@ data Orders {
 }
 
 // The size is in bytes, and leaves out the hops.
-pub type Route { pub readonly size: Int, pieces: Pieces, choices: List<GroupChoice> }
+pub type Route { pub readonly size: Size, pieces: Pieces, choices: List<GroupChoice> }
 
 inline fn GroupProgress.lane(self, k: masks.Lane32) -> Progress {
   Progress {
@@ -412,26 +413,22 @@ simd fn GroupBytes.store(
 
 const spare_bytes = 4 + word_size + 4
 
-// Returns the stream. The orders of each hop are in `hops`, and end where `hop_ends` says.
-pub fn Route.write(take self, characters: [u8], hops: [u8], hop_ends: [Size]) -> List<u8> {
+// Returns the stream.
+pub fn Route.write(take self, characters: [u8], hops: Hops) -> List<u8> {
   var route = self
   route.trace_back()
-  var stream = List.filled(route.size + hops.size + spare_bytes, u8(0)), bytes = GroupBytes {}
-  var end: Size = 0, hop = 0, hop_start = 0
+  var stream = List.filled(route.size + hops.size() + spare_bytes, u8(0)), bytes = GroupBytes {}
+  var end: Size = 0, hop: Size = 0
   for index, chosen in route.choices {
     bytes.spell(route.pieces.groups[index], chosen)
     var k: Size = 0
-    while hop < hop_ends.size {
+    while hop < hops.count() {
       (k, end) = bytes.store(k, characters, edit stream, end)
       if k >= lane_count { break }
       (start, count) = (Int(bytes.text_starts[k]), Int(bytes.text_sizes[k]))
-      text = if count == hop_size {
-        hops[hop_start..hop_ends[hop]]
-      } else {
-        characters[start..start + count]
-      }
+      text = if count == hop_size { hops.orders_of(hop) } else { characters[start..start + count] }
 
-      if count == hop_size { (hop_start, hop) = (hop_ends[hop], hop + 1) }
+      if count == hop_size { hop += 1 }
       stream.store_le32(end, bytes.heads[k])
       end += bytes.head_sizes[k]
       stream[end..end + text.size].copy_from(text)
