@@ -30,6 +30,8 @@ pub inline fn first_bits(size: WordCells) -> u64 {
 }
 
 pub inline fn has(words: [u64], cell: Size) -> Bool {
+  require cell / word_size < words.size
+
   (words[cell / word_size] >> (cell % word_size)) & 1 == 1
 }
 
@@ -57,6 +59,7 @@ pub spec fn is_set(word: u64, cell: Int) -> Bool { has_bit(word, cell.floor_mod(
 
 // Returns the bits of the 64 cells from `start` on. It always reads two words.
 pub inline fn window(words: [u64], start: Size) -> u64 {
+  require start / word_size + 1 < words.size
   claim every cell in start..start + word_size {
     has_bit(result, cell - start) == is_set(words[cell / word_size], cell)
   }
@@ -67,6 +70,8 @@ pub inline fn window(words: [u64], start: Size) -> u64 {
 
 // Flips some bits of the 64 cells from `start` on. It always writes two words.
 pub inline fn flip(edit words: [u64], start: Size, bits: u64) {
+  require start / word_size + 1 < words.size
+
   (index, shift) = (start / word_size, start % word_size)
   words[index] ^= bits <<% shift
   words[index + 1] ^= bits >> 1 >> (63 - shift)
@@ -151,6 +156,8 @@ pub inline fn band(word: fn(Int) -> u64) -> Band {
 }
 
 pub inline fn band_at(words: [u64], start: Size) -> Band {
+  require start + band_size <= words.size
+
   var loaded: Band = [0; band_size]
   loaded.copy_from(words[start..start + band_size])
   loaded

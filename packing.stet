@@ -35,6 +35,8 @@ pub inline fn store<T: Plain + Copy, n>(
   edit into: [T],
   start: Size,
 ) {
+  require start + n <= into.size
+
   var packed = values
   for k in 0..n { packed[k] = values[Int(order[k]) % n] }
   into[start..start + n].copy_from(packed)

@@ -108,7 +108,7 @@ simd fn Plan.divide(self, wanted: Screen, facts: Survey) -> (List<Stretch>, Hops
     prove end <= size
     goal = if is_last { wanted.cursor_index } else { end }
     if first < end {
-      after_last = bitmap.after_last_in(first, end, i => @stale[i])
+      after_last = @after_last_stale(first, end)
       stretch = Stretch {
         from: min(cursor, first),
         to: max(after_last, goal),
@@ -130,6 +130,14 @@ simd fn Plan.divide(self, wanted: Screen, facts: Survey) -> (List<Stretch>, Hops
 
   ends.push(orders.size)
   (stretches, Hops.new(orders, ends))
+}
+
+inline fn Plan.after_last_stale(self, first: Size, end: Size) -> Size {
+  require first < end, end / bitmap.word_size < @stale.size
+  proved require bitmap.is_set(@stale[first / bitmap.word_size], first)
+  claim first < result <= end
+
+  bitmap.after_last_in(first, end, i => @stale[i])
 }
 
 inline fn put_jump(edit stream: List<u8>, from: Size, to: Size) {

@@ -12,6 +12,7 @@
 
 import masks
 import ./bitmap { Band, band, band_at, band_size, following, word_size }
+import ./doubt { GaveUp }
 import ./packing
 import ./screen { Cells }
 import ./survey { Survey }
@@ -68,6 +69,10 @@ type Segments {
   characters: List<u8>,
   attributes: List<u8>,
 }
+  where count + word_size < places.size,
+    flags.size == places.size,
+    characters.size == places.size,
+    attributes.size == places.size
 
 // The cells that begin a segment, and their flags.
 data Cuts { segments: Band, begins: Band, texts: Band, cut_off: Band }
@@ -99,8 +104,10 @@ pub inline fn Piece.has(self, flag: u8) -> Bool { @flags & u16(flag) != 0 }
 
 pub inline fn Piece.is_space(self) -> Bool { @cell & 255 == u16(screen.space) }
 
-pub fn Pieces.new(wanted: Cells, facts: Survey, stale: [u64], stretches: [Stretch]) -> Pieces {
-  require wanted.characters.size <= max_cells
+pub fn Pieces.new(wanted: Cells, facts: Survey, stale: [u64], stretches: [Stretch]) -> Pieces
+    fails GaveUp {
+  require wanted.characters.size == facts.cell_count <= max_cells, stale.size == facts.typed.size
+  proved require stretches.all(stretch => stretch.to <= facts.cell_count)
 
   (cuts, segment_count, stale_count) = cut(facts, stale, stretches)
   hops = 2 * stretches.size + 1
@@ -112,8 +119,9 @@ pub fn Pieces.new(wanted: Cells, facts: Survey, stale: [u64], stretches: [Stretc
 }
 
 // Returns how many pieces the segments make.
-simd fn pack(segments: Segments, edit columns: [u16], capacity: Size) -> Size {
-  require columns.size == Column.all.size * capacity
+simd fn pack(segments: Segments, edit columns: [u16], capacity: Size) -> Size fails GaveUp {
+  require columns.size == Column.all.size * capacity, capacity >= lane_count
+  claim if succeeds { result + lane_count <= capacity }
 
   var first_count: Size = 0, last_count: Size = 0
   for base in 0..segments.count.ceil_div(lane_count) {
@@ -142,6 +150,7 @@ simd fn pack(segments: Segments, edit columns: [u16], capacity: Size) -> Size {
     append(edit columns, capacity, :flags, first_count, lanes(k => u16(here[k])), first_order)
     first_count += firsts.count_ones()
     last_count += lasts.count_ones()
+    if max(first_count, last_count) + lane_count > capacity { fail GaveUp {} }
   }
 
   for column in Column.all {
@@ -162,7 +171,7 @@ inline fn append(
   packing.store(values, order, edit columns, Int(column) * capacity + size)
 }
 
-simd fn group(columns: [u16], capacity: Size, count: Size) -> List<Group> {
+simd fn group(columns: [u16], capacity: Size, count: Size) -> List<Group> fails GaveUp {
   require columns.size == Column.all.size * capacity, count + lane_count <= capacity
 
   List.filled_by(count.ceil_div(lane_count), index => {
@@ -178,8 +187,9 @@ simd fn group(columns: [u16], capacity: Size, count: Size) -> List<Group> {
   })
 }
 
-inline fn places_at(columns: [u16], start: Size) -> Lanes<Place> {
+inline fn places_at(columns: [u16], start: Size) -> Lanes<Place> fails GaveUp {
   values = lanes_at(columns, start)
+  if masks.bitmask_x32(k => values[k] > max_cells) != 0 { fail GaveUp {} }
   var places: Lanes<Place> = [0; lane_count]
   for k in 0..lane_count { places[k] = Place(values[k]) }
   places
@@ -187,7 +197,9 @@ inline fn places_at(columns: [u16], start: Size) -> Lanes<Place> {
 
 // Returns the cuts of each band, and how many segments there are, and how many of those are stale.
 simd fn cut(facts: Survey, stale_cells: [u64], stretches: [Stretch]) -> (List<Cuts>, Size, Size) {
-  require stale_cells.size == facts.typed.size
+  require stale_cells.size == facts.typed.size, facts.cell_count <= max_cells
+  proved require stretches.all(stretch => stretch.to <= facts.cell_count)
+  claim result.0.size == stale_cells.size / band_size, result.1 < 1 << 32, result.2 < 1 << 32
 
   var ends = List.filled(stale_cells.size, u64(0))
   for stretch in stretches {
@@ -201,6 +213,8 @@ simd fn cut(facts: Survey, stale_cells: [u64], stretches: [Stretch]) -> (List<Cu
   var last_in_runs = band(_ => 0)
   var last_broken = band(_ => 0)
   for base in 0..stale_cells.size / band_size {
+    invariant cuts.size == base and every k in 0..band_size { counts[k] <= base << 39 }
+
     at = base * band_size
     (stale, spaces, repeats) =
       (band_at(stale_cells, at), band_at(facts.spaces, at), band_at(facts.repeats, at))
@@ -257,17 +271,26 @@ simd fn list_segments(
   stretches: [Stretch],
   cuts: [Cuts],
   most: Size,
-) -> Segments {
+) -> Segments fails GaveUp {
+  require wanted.characters.size <= min(max_cells, cuts.size * band_size * word_size)
+  require cuts.size * band_size <= stale.size, 1 <= most <= 1 << 50
+  proved require stretches.all(stretch => stretch.to <= wanted.characters.size)
+
   capacity = most + word_size + 2
   var places = List.filled(capacity, u16(0)), flags = List.filled(capacity, u8(0))
   var characters = List.filled(capacity, u8(0)), attributes = List.filled(capacity, u8(0)), end = 2
   hop = hop_flag | begins_flag | cut_off_flag
   flags[1] = hop
   for stretch in stretches {
+    invariant 2 <= end <= capacity - word_size
+
     var opening = u64(1) << (stretch.from % word_size), within = ~(opening - 1)
     var index: Size = stretch.from / word_size
     end_index = stretch.to.ceil_div(word_size)
     while index < end_index {
+      invariant 2 <= end <= capacity - word_size
+      decreases end_index - index
+
       (base, k) = (index * word_size, index % band_size)
       word = cuts[index / band_size]
       chosen =
@@ -292,6 +315,7 @@ simd fn list_segments(
       packing.store(survey.load_some(wanted.attributes, base, count), order, edit attributes, end)
       packing.store(word_flags, order, edit flags, end)
       end += chosen.count_ones()
+      if end + word_size > capacity { fail GaveUp {} }
       (opening, within) = (0, u64.max_value())
 
       // Of a gap's segments, only the first two and the last are ever a piece's neighbors.
@@ -304,6 +328,7 @@ simd fn list_segments(
     (places[end], flags[end], attributes[end]) =
       (u16(stretch.to), hop, wanted.attributes[stretch.last_stale])
     end += 1
+    if end + word_size > capacity { fail GaveUp {} }
   }
 
   // The last hop ends at 0, where the zeros that follow it begin.
@@ -315,6 +340,9 @@ simd fn list_segments(
 // Returns the last word from `start` on that has a cut, and comes before the first with a stale
 // cell. If there's none, it returns that first word. It returns `end` if no word has a stale cell.
 inline fn skip_gap(stale: [u64], cuts: [Cuts], start: Size, end: Size) -> Size {
+  require start <= end <= min(stale.size, cuts.size * band_size)
+  claim start <= result <= end
+
   var last_cut = -1
   for index in start..end {
     if stale[index] != 0 {

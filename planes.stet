@@ -177,7 +177,6 @@ simd fn best_scores(
 // For each row of a source band, scores the cells in which each row of a target band differs.
 inline fn score_differences(targets: [Tile], sources: [Tile]) -> [Band; band_size] {
   require targets.size == sources.size <= max_cell_count / word_size
-  claim never panics
 
   var scores = [[u64(0); band_size]; band_size]
   for word, source in sources {
@@ -200,10 +199,21 @@ inline fn score_differences(targets: [Tile], sources: [Tile]) -> [Band; band_siz
         for k in 0..band_size { differences[k] |= wanted[plane][k] ^ bits }
       }
 
-      score = scores[lane]
-      scores[lane] = band(k => score[k] + u64(differences[k].count_ones() * one_difference))
+      scores[lane] = add_differences(scores[lane], differences)
     }
   }
 
   scores
+}
+
+inline fn add_differences(score: Band, differences: Band) -> Band {
+  proved require every k in 0..band_size { score[k] <= 1 << 56 }
+  claim every k in 0..band_size { result[k] <= score[k] + word_size * one_difference }
+
+  var sums = score
+  for k in 0..band_size {
+    sums[k] = score[k] + u64(differences[k].count_ones() * one_difference)
+  }
+
+  sums
 }

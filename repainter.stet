@@ -2,6 +2,9 @@
 
 pub module
 
+// One host serves every classroom, so a panic would stop them all.
+must not panic
+
 import ./check
 import ./effect
 import ./encoder
@@ -34,6 +37,7 @@ DifferentSizes is Shown {
 // screen or the terminal has there. The fields may overlap, and be in any order.
 pub fn encode(before: Screen, wanted: Screen, typing: [Field] = []) -> List<u8>
     fails DifferentSizes | OffScreen {
+  claim terminates
   spec typed = promises.typed_cells(typing, wanted)
   spec is_same_shape =
     before.columns == wanted.columns and before.cell_count() == wanted.cell_count()
@@ -55,6 +59,7 @@ pub fn encode(before: Screen, wanted: Screen, typing: [Field] = []) -> List<u8>
 // Returns the orders that clear the screen and repaint it, apart from the `typing` fields. They
 // work whatever the terminal shows, so send them when it has just connected or has lost a stream.
 pub fn repaint(wanted: Screen, typing: [Field] = []) -> List<u8> fails OffScreen {
+  claim terminates
   spec typed = promises.typed_cells(typing, wanted)
   claim succeeds == every field in typing { promises.is_on_screen(field, wanted) }
   claim if succeeds { promises.repaints(result, wanted, typed) }

@@ -7,6 +7,7 @@
 
 import masks
 import ./bitmap { word_size }
+import ./doubt { GaveUp }
 import ./hops { Hops }
 import ./pieces { Group, Lanes, Piece, Pieces, Place, lane_count, lanes, max_cells }
 import ./wire { Opcode, max_count }
@@ -66,6 +67,7 @@ data Orders {
 
 // The size is in bytes, and leaves out the hops.
 pub type Route { pub readonly size: Size, pieces: Pieces, choices: List<GroupChoice> }
+  where choices.size == pieces.groups.size
 
 inline fn GroupProgress.lane(self, k: masks.Lane32) -> Progress {
   Progress {
@@ -86,8 +88,8 @@ inline fn later<T: Plain + Copy>(values: Lanes<T>, next: Lanes<T>) -> Lanes<T> {
 }
 
 // Returns none if an order might reach max_count.
-pub simd fn Route.find(take found: Pieces) -> Route? {
-  var choices = List<GroupChoice>(), size = 0
+pub simd fn Route.find(take found: Pieces) -> Route? fails GaveUp {
+  var choices = List<GroupChoice>(), size: Size = 0
   choices.reserve_exact(found.groups.size)
   var last_ends: Lanes<Place> = [0; lane_count], last_cells: Lanes<u16> = [0; lane_count]
   var last = GroupProgress {
@@ -145,7 +147,7 @@ pub simd fn Route.find(take found: Pieces) -> Route? {
         + i32(if group.cells[k] >> 8 >= 16 { sets_attribute[k] * 2 } else { sets_attribute[k] })
     }
 
-    size += group_size
+    size = Size.of(size + group_size) else fail GaveUp {}
     choices.push(GroupChoice {
       progress: guess,
       short_limits,
@@ -383,9 +385,9 @@ simd fn GroupBytes.spell(edit self, group: Group, chosen: GroupChoice) {
   }
 }
 
-// Stores the bytes of pieces from lane `first` on, until one is a hop or has a text that isn't part
-// of a whole vector. Returns that lane, and the stream's new size. Each part is stored whole, and
-// the next overwrites what it didn't need.
+// Stores the bytes of pieces from lane `first` on, until one is a hop, has no room or has a text
+// that isn't part of a whole vector. Returns that lane, and the stream's new size. Each part is
+// stored whole, and the next overwrites what it didn't need.
 simd fn GroupBytes.store(
   self,
   first: Size,
@@ -393,10 +395,16 @@ simd fn GroupBytes.store(
   edit stream: [u8],
   size: Size,
 ) -> (Size, Size) {
+  claim result.0 >= min(first, lane_count)
+
   var end = size
   for k in first..lane_count {
     (start, count) = (Int(@text_starts[k]), Int(@text_sizes[k]))
-    if count < 0 or count > word_size or start < 0 or start + word_size > characters.size {
+    if count < 0
+        or count > word_size
+        or start < 0
+        or start + word_size > characters.size
+        or end + spare_bytes > stream.size {
       return (k, end)
     }
 
@@ -414,7 +422,7 @@ simd fn GroupBytes.store(
 const spare_bytes = 4 + word_size + 4
 
 // Returns the stream.
-pub fn Route.write(take self, characters: [u8], hops: Hops) -> List<u8> {
+pub fn Route.write(take self, characters: [u8], hops: Hops) -> List<u8> fails GaveUp {
   var route = self
   route.trace_back()
   var stream = List.filled(route.size + hops.size() + spare_bytes, u8(0)), bytes = GroupBytes {}
@@ -423,12 +431,19 @@ pub fn Route.write(take self, characters: [u8], hops: Hops) -> List<u8> {
     bytes.spell(route.pieces.groups[index], chosen)
     var k: Size = 0
     while hop < hops.count() {
+      decreases lane_count - k
+
       (k, end) = bytes.store(k, characters, edit stream, end)
       if k >= lane_count { break }
       (start, count) = (Int(bytes.text_starts[k]), Int(bytes.text_sizes[k]))
-      text = if count == hop_size { hops.orders_of(hop) } else { characters[start..start + count] }
+      text = if count == hop_size {
+        hops.orders_of(hop)
+      } else {
+        characters.slice(start, start + count) else fail GaveUp {}
+      }
 
       if count == hop_size { hop += 1 }
+      if end + 4 + text.size + 4 > stream.size { fail GaveUp {} }
       stream.store_le32(end, bytes.heads[k])
       end += bytes.head_sizes[k]
       stream[end..end + text.size].copy_from(text)

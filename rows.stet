@@ -73,6 +73,8 @@ pub inline fn word_at(column: Size, columns: Extent) -> Word {
 
 // Returns a bit for each of a word's cells that differs.
 pub inline fn differences(a: Row, b: Row, word: Word) -> u64 {
+  require word.start + word_size <= min(a.characters.size, b.characters.size)
+
   survey.differences(a, b, word.start) >> word.skipped
 }
 

@@ -116,6 +116,8 @@ inline fn Survey.compare(
 
 // Returns the cells of a band that are like the one before them or the one after.
 pub inline fn Survey.in_runs(self, at: Size) -> Band {
+  require at + band_size < @repeats.size
+
   (repeats, later) = (band_at(@repeats, at), band_at(@repeats, at + 1))
   band(k => repeats[k] | (repeats[k] >> 1) | (later[k] <<% 63))
 }
@@ -134,16 +136,24 @@ pub inline fn differences(a: Cells, b: Cells, start: Size) -> u64 {
 
 // The same, for up to 64 cells.
 pub inline fn few_differences(a: Cells, b: Cells, start: Size, count: WordCells) -> u64 {
+  require start + count <= a.characters.size, start + count <= b.characters.size
+
   unequal(load_some(a.characters, start, count), load_some(b.characters, start, count))
     | unequal(load_some(a.attributes, start, count), load_some(b.attributes, start, count))
 }
 
 inline fn unequal(a: Vector, b: Vector) -> u64 { masks.bitmask_x64(k => a[k] != b[k]) }
 
-pub inline fn load(bytes: [u8], start: Size) -> Vector { load_some(bytes, start, word_size) }
+pub inline fn load(bytes: [u8], start: Size) -> Vector {
+  require start + word_size <= bytes.size
+
+  load_some(bytes, start, word_size)
+}
 
 // Returns `count` bytes, followed by zeros.
 pub inline fn load_some(bytes: [u8], start: Size, count: WordCells) -> Vector {
+  require start + count <= bytes.size
+
   var vector: Vector = [0; word_size]
   vector[..count].copy_from(bytes[start..start + count])
   vector
