@@ -206,14 +206,12 @@ inline fn score_differences(targets: [Tile], sources: [Tile]) -> [Band; band_siz
   scores
 }
 
+// The claim shows that the sum doesn't wrap. A guard on it would slow the encoder's busiest loop.
 inline fn add_differences(score: Band, differences: Band) -> Band {
   proved require every k in 0..band_size { score[k] <= 1 << 56 }
-  claim every k in 0..band_size { result[k] <= score[k] + word_size * one_difference }
-
-  var sums = score
-  for k in 0..band_size {
-    sums[k] = score[k] + u64(differences[k].count_ones() * one_difference)
+  claim every k in 0..band_size {
+    score[k] <= result[k] <= score[k] + word_size * one_difference
   }
 
-  sums
+  band(k => score[k] +% u64(differences[k].count_ones() * one_difference))
 }

@@ -10,7 +10,7 @@ import ./typed { TypedCells }
 pub data Survey {
   cell_count: Size,
   columns: Extent,
-  typed: List<u64>,
+  typed: [u64],
   changed: List<u64>,  // It differs from the old screen.
   inked: List<u64>,    // It isn't blank.
   spaces: List<u64>,
@@ -36,7 +36,7 @@ pub fn Survey.new(before: Screen, wanted: Screen, typed_cells: TypedCells) -> Su
   require before.cell_count() == wanted.cell_count() == typed_cells.cell_count
   claim result.cell_count == wanted.cell_count() and result.columns == wanted.columns
 
-  (size, typed) = (wanted.cell_count(), typed_cells.words)
+  (size, typed) = (wanted.cell_count(), typed_cells.words[..])
   var row_has_typing = List.filled(wanted.rows(), false), cell = typed_cells.first_in(0, size)
   while cell < size {
     row = cell / wanted.columns

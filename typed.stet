@@ -1,5 +1,6 @@
 // The cells that are being typed in.
 
+import masks
 import ./bitmap { WordCells, word_size }
 import ./promises
 import ./screen { Field, OffScreen, Position, Screen }
@@ -68,23 +69,39 @@ pub inline fn TypedCells.any_of(self, start: Size, count: WordCells) -> Bool {
   bitmap.window(@words, start) & bitmap.first_bits(count) != 0
 }
 
-pub fn TypedCells.free_count(self) -> Size {
+pub simd fn TypedCells.free_count(self) -> Size {
   claim result == @list().count(is_typed => not is_typed)
 
-  var count: Size = 0, done: Size = 0
-  while done < @cell_count {
-    invariant count <= done <= @cell_count
-      and count == @list()[..done].count(is_typed => not is_typed)
-    decreases @cell_count - done
+  var count: Size = 0
+  for index in 0..@cell_count.ceil_div(word_size) {
+    invariant count <= index * word_size
+    invariant count
+      == @list()[..min(index * word_size, @cell_count)].count(is_typed => not is_typed)
 
-    start = @next_free(done)
-    end = @first_in(start, @cell_count)
-    prove @list()[done..start].count(is_typed => not is_typed) == 0
-    prove @list()[start..end].count(is_typed => not is_typed) == end - start
-    (count, done) = (count + end - start, end)
+    size = min(@cell_count - index * word_size, word_size)
+    proof counts_clear_bits(@words[index], @list()[index * word_size..][..size])
+    count += (~@words[index] & bitmap.first_bits(size)).count_ones()
   }
 
   count
+}
+
+proof fn counts_clear_bits(word: u64, bits: [Bool]) {
+  require bits.size <= word_size, every k, bit in bits { bit == has_bit(word, k) }
+  decreases bits.size
+  claim (~word & bitmap.first_bits(bits.size)).count_ones() == bits.count(bit => not bit)
+
+  if bits.size > 0 {
+    counts_clear_bits(word, bits[..bits.size - 1])
+    counts_one_more(~word, bits.size - 1)
+  }
+}
+
+proof fn counts_one_more(word: u64, size: masks.Lane64) {
+  claim (word & bitmap.first_bits(size + 1)).count_ones()
+      == (word & bitmap.first_bits(size)).count_ones() + Int(has_bit(word, size)) by {
+    cases size
+  }
 }
 
 // Where it's optional, none means that no cell is typed in.
