@@ -52,6 +52,9 @@ NotAGrid is Shown {
 // Returns a screen of spaces with attribute 0, whose cursor is in the top left corner.
 pub fn Screen.new(rows: Extent, columns: Extent) -> Screen {
   require rows * columns <= Int.max_value()
+  claim result.columns == columns and result.cell_count() == rows * columns
+  claim result.characters.all(c => c == ' ') and result.attributes.all(a => a == 0)
+  claim result.cursor_index == 0
 
   Screen {
     columns,
@@ -67,6 +70,14 @@ pub fn Screen.from_grids(
   take characters: List<u8>,
   take attributes: List<u8>,
 ) -> Screen fails NotAGrid {
+  claim succeeds == (attributes.size == characters.size > 0 and characters.size % columns == 0)
+  claim if succeeds {
+    result.columns == columns
+      and result.characters == characters
+      and result.attributes == attributes
+      and result.cursor_index == 0
+  }
+
   has_whole_rows = characters.size >= columns and characters.size % columns == 0
   if not has_whole_rows or attributes.size != characters.size { fail NotAGrid {} }
   Screen { columns, characters, attributes, cursor_index: 0 }
@@ -77,16 +88,38 @@ pub fn Screen.rows(self) -> Size { @characters.size / @columns }
 pub fn Screen.cell_count(self) -> Size { @characters.size }
 
 pub fn Screen.cursor(self) -> Position {
+  claim 0 <= result.column < @columns and result.row * @columns + result.column == @cursor_index
+
   Position { row: @cursor_index / @columns, column: @cursor_index % @columns }
 }
 
 pub fn Screen.move_cursor(edit self, row: Int, column: Int) fails OffScreen {
+  claim succeeds == (0 <= row < @rows() and 0 <= column < @columns)
+  claim if succeeds { @cursor() == Position { row, column } } else { self == old self }
+  claim @columns == old @columns
+    and @characters == old @characters
+    and @attributes == old @attributes
+
   @cursor_index = @index_of(Position { row, column }, 1)
 }
 
 // Puts one byte of the text in each cell, and runs on into the next row if the text is long. The
 // cursor stays where it is. If the text doesn't fit on the screen, nothing changes.
 pub fn Screen.put(edit self, row: Int, column: Int, text: [u8], attribute: u8 = 0) fails OffScreen {
+  spec start = row * (old @columns) + column
+  claim succeeds
+    == (0 <= row < @rows() and 0 <= column < @columns and start + text.size <= @cell_count())
+  claim @columns == old @columns
+    and @cell_count() == (old self).cell_count()
+    and @cursor_index == old @cursor_index
+  claim every cell in 0..@cell_count() {
+    if succeeds and start <= cell < start + text.size {
+      @characters[cell] == text[cell - start] and @attributes[cell] == attribute
+    } else {
+      @characters[cell] == (old @characters)[cell] and @attributes[cell] == (old @attributes)[cell]
+    }
+  }
+
   @write(@index_of(Position { row, column }, text.size), text, attribute)
 }
 
