@@ -1,7 +1,8 @@
 import random
 import ./helpers { expect_correct, screen_of, stream_of }
-import ./reference/scenes { Scene, random_scene }
+import ./reference/scenes { Scene, random_scene, text_scene }
 import ./reference/model
+import ./reference/plain
 
 test "a few unchanged cells are rewritten, and more are jumped over" {
   before = screen_of(["abcdefgh"])
@@ -167,4 +168,23 @@ test "text that's too long for one write takes two" {
   stream = encode(scene.before, wanted)
   expect_correct(scene, stream)
   expect stream.size <= 4999 + 2 * 2
+}
+
+// The proofs would hold if every stream were the fallback's. Some of these sizes end just before,
+// at or after the end of a bitmap's word or band.
+test "the encoder never gives up or fails the check, however the fields fall" (seed: u64) {
+  set_time_limit(120s)
+  (rows, columns) = each((1, 63), (1, 64), (5, 13), (7, 73), (8, 64), (19, 27), (24, 80))
+  var rng = random.new(seed), scene = text_scene(seed, rows, columns)
+
+  // They're in no order, and may overlap, be empty or reach the last cell.
+  size = rows * columns
+  scene.typing = List.filled_by([1, 3, 40][rng.below(3)], _ => {
+    start = if rng.chance(0.2) { size - 1 } else { rng.below(size) }
+    length = min([0, 1, 2, 63, 64, 65][rng.below(6)], size - start)
+    Field { row: start / columns, column: start % columns, length }
+  })
+
+  expect encode(scene.before, scene.wanted, scene.typing) == plain.encode(scene)
+  expect repaint(scene.wanted, scene.typing) == plain.repaint(scene)
 }
