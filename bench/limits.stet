@@ -1,7 +1,7 @@
 // Fails if any call is too slow on any of the sample updates. test/speed.sh runs it, optimized.
 
 import repainter
-import ./samples { Update, updates }
+import ./samples { Update, hostile, typical }
 
 // The best of many tries isn't thrown off by a busy machine.
 fn best_time<T, E>(tries: Int, call: fn() -> T fails E) -> Duration {
@@ -15,9 +15,9 @@ fn best_time<T, E>(tries: Int, call: fn() -> T fails E) -> Duration {
   best
 }
 
-fn is_in_time(rows: Size, columns: Size, tries: Int, limit: Duration) -> Bool {
+fn is_in_time(updates: [Update], tries: Int, limit: Duration) -> Bool {
   var slowest: (Duration, Text) = (0s, "")
-  for Update { name, before, wanted, typing } in updates(rows, columns, 0) {
+  for Update { name, before, wanted, typing } in updates {
     stream = repainter.encode(before, wanted, typing)
     if typing.is_empty() and repainter.apply(before, stream) != wanted {
       panic("a stream gave the wrong screen")
@@ -32,20 +32,25 @@ fn is_in_time(rows: Size, columns: Size, tries: Int, limit: Duration) -> Bool {
     }
   }
 
+  (rows, columns) = (updates[0].wanted.rows(), updates[0].wanted.columns)
   Console.print("{rows} rows of {columns}: {slowest.1} took {slowest.0}, of {limit} allowed")
   slowest.0 <= limit
 }
 
+// Each limit is at least three times the usual time, to leave room for a slower machine.
 fn main() -> u8 {
-  results = [
-    is_in_time(24, 80, tries: 200, limit: 250us),
-    is_in_time(43, 132, tries: 200, limit: 750us),
-
-    // These catch work that grows faster than the number of cells.
-    is_in_time(1000, 1000, tries: 2, limit: 2s),
-    is_in_time(30_000, 32, tries: 2, limit: 2s),
-    is_in_time(4, 250_000, tries: 2, limit: 2s),
+  var results: List<Bool> = [
+    is_in_time(typical(24, 80, 0), tries: 1000, limit: 100us),
+    is_in_time(hostile(24, 80, 0), tries: 500, limit: 400us),
+    is_in_time(typical(43, 132, 0), tries: 500, limit: 300us),
+    is_in_time(hostile(43, 132, 0), tries: 200, limit: 1ms),
   ]
+
+  // These catch work that grows faster than the number of cells.
+  for (rows, columns) in [(1000, 1000), (30_000, 32), (4, 250_000)] {
+    updates = typical(rows, columns, 0) + hostile(rows, columns, 0)
+    results.push(is_in_time(updates, tries: 2, limit: 2s))
+  }
 
   if results.has(false) { 1 } else { 0 }
 }

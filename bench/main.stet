@@ -2,12 +2,13 @@
 
 import repainter
 import extra/timing
-import ./samples { updates }
+import ./samples { hostile, typical }
 
 // Each kind of update is timed on several variants, or the processor would learn its branches.
 fn report(rows: Size, columns: Size, variant_count: Size) {
   Console.print("{rows} rows of {columns}:")
-  variants = List.filled_by(variant_count, variant => updates(rows, columns, variant))
+  variants =
+    List.filled_by(variant_count, i => typical(rows, columns, i) + hostile(rows, columns, i))
   for kind, update in variants[0] {
     stream = repainter.encode(update.before, update.wanted, update.typing)
     repainted = repainter.repaint(update.wanted, update.typing)

@@ -47,26 +47,32 @@ fn noise(rows: Size, columns: Size, kinds: Int, seed: u64) -> Screen {
   shown
 }
 
-pub fn updates(rows: Size, columns: Size, variant: Size) -> List<Update> {
+pub fn typical(rows: Size, columns: Size, variant: Size) -> List<Update> {
   top = 100 * (variant + 1)
   log = job_log(rows, columns, top)
   var ticked = copy log
   ticked.put(0, columns - 8, "12:00:01")
   ticked.move_cursor(rows - 1, 5)
-  (noisy, noisier) = (noise(rows, columns, 3, u64(top)), noise(rows, columns, 3, u64(top + 1)))
-  fields = List.filled_by(rows - 3, i => Field { row: i + 3, column: 20, length: 10 })
-  every_other = List.filled_by(rows * columns / 2, i => {
-    Field { row: 2 * i / columns, column: 2 * i % columns, length: 1 }
-  })
-
-  var rng = random.new(u64(top))
-  garbage = Screen.from_grids(columns, rng.bytes(rows * columns), rng.bytes(rows * columns))
   [
     Update { name: "clock tick", before: log, wanted: ticked },
     Update { name: "scroll up", before: log, wanted: job_log(rows, columns, top + 1) },
     Update { name: "scroll down", before: log, wanted: job_log(rows, columns, top - 3) },
     Update { name: "next page", before: log, wanted: job_log(rows, columns, top + rows) },
     Update { name: "new form", before: log, wanted: ruled_form(rows, columns) },
+  ]
+}
+
+pub fn hostile(rows: Size, columns: Size, variant: Size) -> List<Update> {
+  seed = 100 * (variant + 1)
+  (noisy, noisier) = (noise(rows, columns, 3, u64(seed)), noise(rows, columns, 3, u64(seed + 1)))
+  fields = List.filled_by(rows - 3, i => Field { row: i + 3, column: 20, length: 10 })
+  every_other = List.filled_by(rows * columns / 2, i => {
+    Field { row: 2 * i / columns, column: 2 * i % columns, length: 1 }
+  })
+
+  var rng = random.new(u64(seed))
+  garbage = Screen.from_grids(columns, rng.bytes(rows * columns), rng.bytes(rows * columns))
+  [
     Update { name: "noise", before: noisy, wanted: noisier },
     Update { name: "noise, typing", before: noisy, wanted: noisier, typing: fields },
     Update { name: "many fields", before: noisy, wanted: noisier, typing: every_other },
