@@ -44,12 +44,6 @@ pub inline fn add(edit words: [u64], start: Size, end: Size) {
   }
 
   for index in start / word_size..end.ceil_div(word_size) {
-    invariant every cell in 0..words.size * word_size {
-      is_set(words[cell / word_size], cell)
-        == (start <= cell < min(end, index * word_size)
-          or is_set((old words)[cell / word_size], cell))
-    }
-
     words[index] |= span(index, start, end)
   }
 }
@@ -99,9 +93,6 @@ pub inline fn first_in(start: Size, end: Size, word: fn(Size) -> u64) -> Size {
   }
 
   proof none_before_first(word(index), base % word_size)
-  prove every cell in base..base + bits.trailing_zeros() {
-    cell / word_size == index and not has_bit(word(index), cell % word_size)
-  }
 
   min(base + bits.trailing_zeros(), end)
 }

@@ -23,8 +23,6 @@ pub simd fn least_size(plan: Plan, facts: Survey) -> Int {
   var charges = [0; band_size]
   var last_stale = band(_ => 0), last_repeats = band(_ => 0), last_free = band(_ => 0)
   for base in 0..plan.stale.size / band_size {
-    invariant charges.all(charge => 0 <= charge <= 3 * bitmap.word_size * base)
-
     at = base * band_size
     (stale, spaces) = (band_at(plan.stale, at), band_at(facts.spaces, at))
     (joined, repeats) = (band_at(facts.joined, at), band_at(facts.repeats, at))

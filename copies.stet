@@ -60,7 +60,6 @@ pub simd fn Sources.choose(
   var next_stale = bitmap.first_in(0, row_count * columns, i => stale[i])
   while next_stale < row_count * columns {
     invariant chosen.all(row_copy => row_copy.row < row_count)
-    invariant not @uses_old or known.covers_old()
     decreases row_count * columns - next_stale
 
     top = next_stale / columns
@@ -74,7 +73,6 @@ pub simd fn Sources.choose(
     var scores = [0; band_size], matched: u64 = 0
     for lane in 0..count {
       invariant matched < 1 << lane and scores.all(score => score >= 0)
-      invariant not @uses_old or known.covers_old()
 
       (row, own_score) = (top + lane, Int(painting.counts[lane]) * one_difference)
       if painting.sizes[lane] <= 1 or @has_typing[row] { continue }
@@ -88,7 +86,6 @@ pub simd fn Sources.choose(
     var repair = estimate(lines, columns, line => line.left)
     while matched != 0 {
       invariant matched < 1 << count and chosen.all(row_copy => row_copy.row < row_count)
-      invariant repair.are_within(lines.size)
 
       lane = masks.first_set_bit(matched)
       matched = masks.clear_first_set_bit(matched)
@@ -137,14 +134,10 @@ simd fn gather(
   require (top + count) * columns / word_size + 1 < stale.size, top * columns <= max_cell_count
 
   var column: Size = 0
-  for word, edit line in lines {
-    invariant column == word * word_size
-
+  for edit line in lines {
     in_row = bitmap.first_bits((columns - column).clamp(0, word_size))
     var start: Size = top * columns + column
     for lane in 0..count {
-      invariant start == (top + lane) * columns + column
-
       line.stale[lane] = bitmap.window(stale, start) & in_row
       line.novel[lane] = bitmap.window(novel, start)
       start += columns

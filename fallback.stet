@@ -50,7 +50,8 @@ fn Writer.clear(edit self, wanted: Screen, typed: TypedCells) {
 
   var done: Size = 0
   loop {
-    invariant @has_painted(wanted, typed.list(), 0) and @attribute == 0 and done <= typed.cell_count
+    // Clearing only has to spare the typed cells, since the rest are all painted afterward.
+    invariant @has_painted(wanted, typed.list(), 0)
     invariant @stream.size + size_from_clearing(wanted, typed.list(), done, @cursor) == total
     decreases typed.cell_count - done
 
@@ -108,15 +109,9 @@ inline fn write_end(wanted: Screen, typed: TypedCells, start: Size) -> Size {
   while end < min(start + max_count, typed.cell_count)
       and wanted.attributes[end] == wanted.attributes[start]
       and not typed.has(end) {
-    invariant start < end <= min(start + max_count, typed.cell_count)
-    invariant every cell in start..end {
-      not typed.list()[cell] and wanted.attributes[cell] == wanted.attributes[start]
-    }
-
     end += 1
   }
 
-  proof stretch_ends(wanted.attributes, typed.list(), start, start + 1, end)
   end
 }
 
@@ -128,9 +123,6 @@ fn Writer.jump_to(edit self, goal: Size, shape: Screen) {
   claim @stream.size == old @stream.size + promises.jump_size(old @cursor, goal)
 
   while @cursor != goal {
-    invariant @is_obeyed(shape)
-      and @so_far.cells == (old @so_far).cells
-      and @attribute == old @attribute
     invariant @stream.size + promises.jump_size(@cursor, goal)
       == old @stream.size + promises.jump_size(old @cursor, goal)
     decreases max(goal - @cursor, @cursor - goal)

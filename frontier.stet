@@ -76,8 +76,6 @@ fn attribute_bytes(wanted: Cells, facts: Survey, stale: [u64]) -> Size {
   end = wanted.attributes.size
   var bytes = 0, attribute: u8 = 0, place = bitmap.first_in(0, end, i => stale[i])
   while place < end {
-    invariant 0 <= bytes <= 2 * place and place <= end
-
     next = wanted.attributes[place]
     bytes += if next == attribute { 0 } else { wire.header_size(Int(next) + 1) }
     attribute = next
@@ -113,9 +111,7 @@ simd fn paint(
       + (if step.opcode == :write { step.count } else { Int(step.opcode == :repeat) })
   }
 
-  for left, step in reverse steps {
-    invariant place + steps[..left].sum(each_step => each_step.count) == stretch.to
-
+  for step in reverse steps {
     if step.opcode != :jump_forward and wanted.attributes[place] != attribute {
       attribute = wanted.attributes[place]
       wire.put(edit stream, :set_attribute(attribute))
@@ -192,7 +188,6 @@ fn advance(facts: Survey, stale: [u64], stretch: Stretch) -> List<Frontier> fail
   var write_start = 0, write_excess = 0
   while place < stretch.to {
     invariant 0 <= write_start <= place and -stretch.to <= write_excess <= 2 * stretch.to
-    invariant frontiers.all(frontier => frontier.place <= place)
     decreases 2 * stretch.to + 1 - frontiers.size
 
     // No cell takes more than two bytes.

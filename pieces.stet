@@ -282,13 +282,10 @@ simd fn list_segments(
   hop = hop_flag | begins_flag | cut_off_flag
   flags[1] = hop
   for stretch in stretches {
-    invariant 2 <= end <= capacity - word_size
-
     var opening = u64(1) << (stretch.from % word_size), within = ~(opening - 1)
     var index: Size = stretch.from / word_size
     end_index = stretch.to.ceil_div(word_size)
     while index < end_index {
-      invariant 2 <= end <= capacity - word_size
       decreases end_index - index
 
       (base, k) = (index * word_size, index % band_size)

@@ -180,10 +180,6 @@ inline fn score_differences(targets: [Tile], sources: [Tile]) -> [Band; band_siz
 
   var scores = [[u64(0); band_size]; band_size]
   for word, source in sources {
-    invariant every i in 0..band_size {
-      every k in 0..band_size { scores[i][k] <= word * word_size * one_difference }
-    }
-
     var wanted = [[u64(0); band_size]; plane_count]
     for plane in 0..plane_count { wanted[plane] = targets[word][plane] }
     for lane in 0..band_size {

@@ -97,7 +97,6 @@ pub simd fn Rows.sift(
   var best = to_beat, start = top * @columns
   end = bottom * @columns
   while start < end {
-    invariant top * @columns <= start and min(to_beat, 0) <= best <= to_beat
     decreases end + @columns - start
 
     start = next_glance(
@@ -112,8 +111,6 @@ pub simd fn Rows.sift(
     if not has_typing[source] {
       var count = 0
       for column in 0..@columns by word_size {
-        invariant 0 <= count <= column
-
         count += differences(@row(source), target, word_at(column, @columns)).count_ones()
       }
 

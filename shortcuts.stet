@@ -83,15 +83,15 @@ pub simd fn Shortcuts.follow(
 
   var offset = from.offset, cursor = from.cursor, attribute = from.attribute
   while offset < stream.size {
-    invariant @describes(stream) and Pen { offset, cursor, attribute }.is_at(so_far)
+    // Going on from here by the table of orders ends just as going on from `from` would.
     invariant so_far.obey_rest(stream) == (old so_far).obey_rest(stream)
+    invariant @describes(stream) and Pen { offset, cursor, attribute }.is_at(so_far)
     invariant earlier.leads_to(so_far, characters, attributes, list_of(typed))
 
     if not (@start <= offset < min(@end, @start + table_size)) { @look_ahead(stream, offset) }
     (start, end) = (@start, min(@end, @start + table_size))
     while offset < end {
       invariant @describes(stream) and Pen { offset, cursor, attribute }.is_at(so_far)
-      invariant so_far.obey_rest(stream) == (old so_far).obey_rest(stream)
       invariant earlier.leads_to(so_far, characters, attributes, list_of(typed))
 
       i = offset - start
@@ -134,18 +134,13 @@ inline fn Shortcuts.look_ahead(edit self, stream: [u8], start: Size) {
 
   (@start, @end) = (start, min(start + table_size, stream.size))
   for base in 0..@end - start by lane_count {
-    invariant @start == start and @end == min(start + table_size, stream.size)
     invariant every i in 0..min(base, table_size) { @entry(i) == shortcut_at(stream, start + i) }
 
     at = start + base
     (first, second) = (load(stream, at), load(stream, at + 1))
     (third, fourth, fifth) = (load(stream, at + 2), load(stream, at + 3), load(stream, at + 4))
     for k in 0..lane_count {
-      invariant @start == start and @end == min(start + table_size, stream.size)
-      invariant every i in 0..base + k { @entry(i) == shortcut_at(stream, start + i) }
-
       found = shortcut(first[k], second[k], third[k], fourth[k], fifth[k])
-      prove found == shortcut_at(stream, at + k)
       @sizes[base + k] = found.size
       @moved[base + k] = found.moved
       @painted[base + k] = found.painted

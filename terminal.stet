@@ -33,7 +33,9 @@ pub fn apply(before: Screen, stream: [u8], typed: read TypedCells? = none) -> Sc
   while pen.offset < stream.size {
     invariant so_far.turns(before, after) and pen.is_at(so_far) and ahead.describes(stream)
     invariant so_far.obey_rest(stream) == effect.at_start(before).obey_rest(stream)
-    invariant pen.offset <= stream.size and spares(so_far.cells, list_of(typed))
+
+    // No order so far has covered a typed cell, or brought one's contents anywhere else.
+    invariant spares(so_far.cells, list_of(typed))
     decreases stream.size - pen.offset
 
     if shortcuts.may_have(stream[pen.offset]) {

@@ -74,7 +74,6 @@ pub simd fn TypedCells.free_count(self) -> Size {
 
   var count: Size = 0
   for index in 0..@cell_count.ceil_div(word_size) {
-    invariant count <= index * word_size
     invariant count
       == @list()[..min(index * word_size, @cell_count)].count(is_typed => not is_typed)
 
@@ -99,9 +98,7 @@ proof fn counts_clear_bits(word: u64, bits: [Bool]) {
 
 proof fn counts_one_more(word: u64, size: masks.Lane64) {
   claim (word & bitmap.first_bits(size + 1)).count_ones()
-      == (word & bitmap.first_bits(size)).count_ones() + Int(has_bit(word, size)) by {
-    cases size
-  }
+    == (word & bitmap.first_bits(size)).count_ones() + Int(has_bit(word, size))
 }
 
 // Where it's optional, none means that no cell is typed in.

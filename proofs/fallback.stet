@@ -49,7 +49,6 @@ proof fn more_is_obeyed_later(stream: [u8], longer: [u8], from: Effect, to: Effe
   claim from.obey_rest(longer) == to.obey_rest(longer)
 
   if from.offset < stream.size and from.obey_next(stream) is :obeyed(next) {
-    prove from.obey_next(longer) == :obeyed(next)
     more_is_obeyed_later(stream, longer, next, to)
   }
 }
