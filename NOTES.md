@@ -6,6 +6,8 @@ SPEC.md leaves these open. Each has the answer that the code gives today.
 - **Is there a wire format that the terminals already speak?** None is given, so this package defines one.
 - **Does the host know what's in a cell that's being typed in, or where the typist left the cursor?** Taken as no. A stream depends on neither, so it counts its moves from the top left corner. That costs a jump, even when nothing has changed.
 - **What if the new screen changes a cell that's being typed in?** The typist wins. The cell is left alone, and is the one exception to "exactly the new characters".
+- **How clever is the repaint that a stream may never be longer than?** Taken as not at all: it erases all the untyped cells, and then writes them all. `repaint` is usually much shorter, and `encode` is held to that too.
+- **Should the host hear of it if the encoder goes wrong?** Taken as no. It gets a full repaint, which is right but long, and nothing else says so.
 
 ## Rules that must always hold
 1. The terminal ends up showing exactly the new characters and attributes, with the cursor where I asked.
@@ -14,6 +16,7 @@ SPEC.md leaves these open. Each has the answer that the code gives today.
 4. An update never takes more bytes than clearing the screen and repainting it, leaving out the cells that are being typed in.
 5. No bytes from the line can crash or hang the terminal. A stream that it refuses changes nothing.
 6. A screen is coded in well under a millisecond.
+7. No screen or list of fields can crash or hang the host.
 
 ## Other rules
 - A blank cell is a space with attribute 0. Every byte is a valid character and a valid attribute, and neither has any other meaning here.
