@@ -6,7 +6,7 @@ SPEC.md leaves these open. Each has the answer that the code gives today.
 - **Is there a wire format that the terminals already speak?** None is given, so this package defines one.
 - **Does the host know what's in a cell that's being typed in, or where the typist left the cursor?** Taken as no. A stream depends on neither, so it counts its moves from the top left corner. That costs a jump, even when nothing has changed.
 - **What if the new screen changes a cell that's being typed in?** The typist wins. The cell is left alone, and is the one exception to "exactly the new characters".
-- **How clever is the repaint that a stream may never be longer than?** Taken as not at all: it erases all the untyped cells, and then writes them all. `repaint` is usually much shorter, and `encode` is held to that too.
+- **How clever is the repaint that a stream may never be longer than?** Taken as not at all: it erases all the untyped cells, and then writes them all. `repaint` is usually much shorter, and `encode` may never be longer than that either.
 - **Should the host hear of it if the encoder goes wrong?** Taken as no. It gets a full repaint, which is right but long, and nothing else says so.
 
 ## Rules that must always hold
