@@ -37,6 +37,7 @@ DifferentSizes is Shown {
 // screen or the terminal has there. The fields may overlap, and be in any order.
 pub fn encode(before: Screen, wanted: Screen, typing: [Field] = []) -> List<u8>
     fails DifferentSizes | OffScreen {
+  claim never panics
   claim terminates
   spec typed = promises.typed_cells(typing, wanted)
   spec is_same_shape =
@@ -59,6 +60,7 @@ pub fn encode(before: Screen, wanted: Screen, typing: [Field] = []) -> List<u8>
 // Returns the orders that clear the screen and repaint it, apart from the `typing` fields. They
 // work whatever the terminal shows, so send them when it has just connected or has lost a stream.
 pub fn repaint(wanted: Screen, typing: [Field] = []) -> List<u8> fails OffScreen {
+  claim never panics
   claim terminates
   spec typed = promises.typed_cells(typing, wanted)
   claim succeeds == every field in typing { promises.is_on_screen(field, wanted) }
