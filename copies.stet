@@ -63,9 +63,9 @@ pub simd fn Sources.choose(
     decreases row_count * columns - next_stale
 
     top = next_stale / columns
-    end = min(top + band_size, row_count) * columns
-    count = (bitmap.after_last_in(next_stale, end, i => stale[i]) - 1) / columns + 1 - top
-    next_stale = bitmap.first_in(end, row_count * columns, i => stale[i])
+    bottom = min(top + band_size, row_count)
+    count = rows_to_last_stale(stale, next_stale, top, bottom, columns)
+    next_stale = bitmap.first_in(bottom * columns, row_count * columns, i => stale[i])
     gather(stale, facts.novel, top, count, columns, edit lines)
     painting = estimate(lines, columns, line => line.stale)
 
@@ -86,6 +86,7 @@ pub simd fn Sources.choose(
     var repair = estimate(lines, columns, line => line.left)
     while matched != 0 {
       invariant matched < 1 << count and chosen.all(row_copy => row_copy.row < row_count)
+      invariant repair.are_within(lines.size)
 
       lane = masks.first_set_bit(matched)
       matched = masks.clear_first_set_bit(matched)
@@ -108,7 +109,9 @@ pub simd fn Sources.choose(
       if overhead + Int(repair.sizes[lane]) >= Int(painting.sizes[lane]) { continue }
       if chosen.is_empty() { chosen.reserve(min(row_count, reach)) }
       chosen.push(row_copy)
+      prove (top + lane + 1) * columns <= facts.cell_count
       for word, line in lines {
+        prove word * word_size < columns
         bitmap.flip(
           edit stale,
           (top + lane) * columns + word * word_size,
@@ -119,6 +122,20 @@ pub simd fn Sources.choose(
   }
 
   chosen
+}
+
+// Returns how many of the rows in top..bottom it takes to reach their last stale cell.
+inline fn rows_to_last_stale(
+  stale: [u64],
+  first: Size,
+  top: Size,
+  bottom: Size,
+  columns: Extent,
+) -> Size {
+  require top * columns <= first < bottom * columns, bottom * columns / word_size < stale.size
+  claim top + result <= bottom and (top + result) * columns <= bottom * columns
+
+  (bitmap.after_last_in(first, bottom * columns, i => stale[i]) - 1) / columns + 1 - top
 }
 
 // Fills in the stale and the novel cells of `count` rows.

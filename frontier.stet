@@ -76,6 +76,8 @@ fn attribute_bytes(wanted: Cells, facts: Survey, stale: [u64]) -> Size {
   end = wanted.attributes.size
   var bytes = 0, attribute: u8 = 0, place = bitmap.first_in(0, end, i => stale[i])
   while place < end {
+    invariant 0 <= bytes <= 2 * place
+
     next = wanted.attributes[place]
     bytes += if next == attribute { 0 } else { wire.header_size(Int(next) + 1) }
     attribute = next
@@ -163,7 +165,9 @@ inline fn last_step(
 
 // Returns the count of an order that starts no sooner than `earliest` and ends at `place`, if one
 // can with the path up to its header costing no more than `cost`.
-inline fn count_to(frontiers: [Frontier], cost: Int, earliest: Size, place: Size) -> Int? {
+inline fn count_to(frontiers: [Frontier], cost: Int, earliest: Size, place: Size) -> wire.Count? {
+  require earliest <= place <= earliest + max_count
+
   if earliest == place { return none }
   short_start = max(earliest, place - max_short_count)
   if cost >= 1 and short_start <= frontiers[cost - 1].place { return place - short_start }
