@@ -1,4 +1,4 @@
-// A host sends three screens to a terminal, while a student types a command on it.
+// A host updates a terminal while a student types a command on it, and again when they've finished.
 
 import codec
 import repainter { Field, Screen }
@@ -38,16 +38,26 @@ fn main() {
   var terminal = repainter.apply(Screen.new(rows, columns), first)
   show("Connected", first, terminal)
 
-  // The host never sees this text. It only knows which field the student may be typing in.
-  terminal.put(command_field.row, command_field.column, "submit payro")
+  // Until the student has finished, the host only knows which field they may be typing in.
+  command = "submit payro"
+  terminal.put(command_field.row, command_field.column, command)
+
+  // The host suggests a command of its own, which has to wait for them.
+  var scrolled = log_screen("09:01", 1)
+  scrolled.put(command_field.row, command_field.column, "print output of 41")
 
   for (title, wanted) in [
     ("The clock ticks", log_screen("09:01", 0)),
-    ("The log scrolls", log_screen("09:01", 1)),
+    ("The log scrolls", scrolled),
   ] {
     stream = repainter.encode(sent, wanted, typing: [command_field])
     terminal = repainter.apply(terminal, stream)
     show(title, stream, terminal)
-    sent = wanted
+    sent = copy wanted
   }
+
+  // Now the host hears what was typed, and can paint the field.
+  sent.put(command_field.row, command_field.column, command)
+  last = repainter.encode(sent, scrolled)
+  show("The student finishes", last, repainter.apply(terminal, last))
 }

@@ -1,6 +1,6 @@
 import system { FakeLog, FakeStdout }
 
-test "the log scrolls around what the student has typed" {
+test "the log scrolls around what the student types, and the field is painted when they finish" {
   var stdout = FakeStdout.new()
   code = with Console = edit stdout, Log = FakeLog.new() { main() }
   expect code == 0
@@ -14,6 +14,13 @@ test "the log scrolls around what the student has typed" {
       |STEP 3 RUN read 1,204 records           |
       |JOB 41 PAYROLL ended normally           |
       |===> submit payro                       |
+    The student finishes: 24 bytes
+      |== JOB LOG ===================== 09:01 =|
+      |STEP 1 COMPILE ended with code 0        |
+      |STEP 2 LINK ended with code 4           |
+      |STEP 3 RUN read 1,204 records           |
+      |JOB 41 PAYROLL ended normally           |
+      |===> print output of 41                 |
 
     """)
 }
