@@ -188,3 +188,25 @@ test "the encoder never gives up or fails the check, however the fields fall" (s
   expect encode(scene.before, scene.wanted, scene.typing) == plain.encode(scene)
   expect repaint(scene.wanted, scene.typing) == plain.repaint(scene)
 }
+
+// The host keeps its screen as README.md says. It changes the field too, while it's being typed in.
+test "a terminal stays right through a session of updates and typing" (seed: u64) {
+  (rows, columns) = (4, 30)
+  var rng = random.new(seed), typing = List<Field>(), keys = List<u8>()
+  var sent = Screen.new(rows, columns), shown = Screen.new(rows, columns)
+  for _ in 0..12 {
+    if typing.is_empty() {
+      field = Field { row: rng.below(rows - 1), column: rng.below(columns), length: 20 }
+      (typing, keys) = ([field], rng.bytes(rng.below(field.length)))
+      shown.put(field.row, field.column, keys, attribute: 1)
+    } else if rng.chance(0.5) {
+      sent.put(typing[0].row, typing[0].column, keys, attribute: 1)
+      typing.clear()
+    }
+
+    wanted = text_scene(rng.next(), rows, columns).wanted
+    stream = if rng.chance(0.1) { repaint(wanted, typing) } else { encode(sent, wanted, typing) }
+    expect_correct(Scene { before: shown, wanted, typing }, stream)
+    (sent, shown) = (apply(sent, stream), apply(shown, stream))
+  }
+}

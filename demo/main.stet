@@ -53,7 +53,9 @@ fn main() {
     stream = repainter.encode(sent, wanted, typing: [command_field])
     terminal = repainter.apply(terminal, stream)
     show(title, stream, terminal)
-    sent = copy wanted
+
+    // This isn't always `wanted`, since the stream leaves out the typed cells.
+    sent = repainter.apply(sent, stream)
   }
 
   // Now the host hears what was typed, and can paint the field.
