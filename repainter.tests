@@ -42,11 +42,18 @@ test "the typist wins over the new screen" {
   expect encode(screen_of(["ab", "cd"]), screen_of(["wx", "yz"]), everything) == []
 }
 
-test "a field that isn't on the screen is refused" {
+test "the first field that isn't on the screen is refused by name" {
   (row, column, length) =
     each((2, 0, 1), (0, 3, 1), (-1, 0, 1), (1, 2, 2), (0, 1, -1), (0, 1, Int.max_value()))
   blank = Screen.new(2, 3)
-  expect encode(blank, blank, [Field { row, column, length }]) fails OffScreen { .. }
+  typing = [
+    Field { row: 1, column: 0, length: 3 },
+    Field { row, column, length },
+    Field { row: 9, column: 9, length: 1 },
+  ]
+
+  expect encode(blank, blank, typing) fails OffScreen { start: Position { row, column } }
+  expect repaint(blank, typing) fails OffScreen { start: Position { row, column } }
 }
 
 test "the screen is cleared first when that saves changes of attribute" {
