@@ -10,7 +10,7 @@ SPEC.md leaves these open. Each has the answer that the code gives today.
 - **What if the new screen changes a cell that's being typed in?** The typist wins. The cell is left alone, and is the one exception to "exactly the new characters".
 - **How clever is the repaint that a stream may never be longer than?** Taken as not at all: it erases all the untyped cells, and then writes them all. `repaint` is usually much shorter, and `encode` may never be longer than that either.
 - **Will hosts mark fields in rows that scroll?** Taken as seldom, so such a row isn't copied. A scroll that takes 82 bytes takes 204 with a field in one row, and 1,162 with one in every row. The alternative is an order that copies part of a row.
-- **How short is short enough?** Taken as the best without copies, and a quick estimate of which rows to copy. The estimate never copies a row that only needs some cells blanked. So emptying a table of 12 rows and 8 columns can take 195 bytes, where 30 would do.
+- **How short is short enough?** Taken as the best without copies, and a quick estimate of which rows to copy. The estimate overlooks most of what it costs to blank cells. So emptying a table of 12 rows and 8 columns can take 195 bytes, where 30 would do.
 - **Which screens have to take well under a millisecond?** Taken as those of real terminals. The slowest that's been found takes 0.2 ms on 24 rows of 80, and 0.6 ms on 62 of 160. A far larger or narrower one can take longer, as README.md says.
 - **Should the host hear of it if the encoder goes wrong?** Taken as no. It gets a full repaint, which is right but long, and nothing else says so.
 
