@@ -4,15 +4,8 @@
 SPEC.md leaves these open. Each has the answer that the code gives today.
 
 - **Should an update move the cursor of a student who's typing?** Taken as yes, since SPEC.md asks for exactly the new cursor. So when a clock ticks, their cursor goes back to where the host last put it, and their next key can overwrite what they've typed. The alternative is a stream that leaves the cursor alone, which needs a change to the orders.
-- **Can the line cut a stream short or damage it?** Taken as no. If it does, the terminal often shows a wrong screen with no warning, until the next `repaint`. It accepts 29 of the 82 ways to cut a one-line scroll, and three in four flipped bits. A length and a checksum would add about 4 bytes to each stream.
-- **Is there a wire format that the terminals already speak?** None is given, so this package defines one.
-- **Does the host know what's in a cell that's being typed in, or where the typist left the cursor?** Taken as no. A stream depends on neither, so it counts its moves from the top left corner. That costs a jump, even when nothing has changed.
-- **What if the new screen changes a cell that's being typed in?** The typist wins. The cell is left alone, and is the one exception to "exactly the new characters".
-- **How clever is the repaint that a stream may never be longer than?** Taken as not at all: it erases all the untyped cells, and then writes them all. `repaint` is usually much shorter, and `encode` may never be longer than that either.
-- **Will hosts mark fields in rows that scroll?** Taken as seldom, so such a row isn't copied. A scroll that takes 82 bytes takes 204 with a field in one row, and 1,162 with one in every row. The alternative is an order that copies part of a row.
 - **How short is short enough?** Taken as the best without copies, and a quick estimate of which rows to copy. The estimate overlooks most of what it costs to blank cells. So emptying a table of 12 rows and 8 columns can take 195 bytes, where 30 would do.
 - **Which screens have to take well under a millisecond?** Taken as those of real terminals. The slowest that's been found takes 0.2 ms on 24 rows of 80, and 0.6 ms on 62 of 160. A far larger or narrower one can take longer, as README.md says.
-- **Should the host hear of it if the encoder goes wrong?** Taken as no. It gets a full repaint, which is right but long, and nothing else says so.
 
 ## Rules that must always hold
 1. The terminal ends up showing exactly the new characters and attributes, with the cursor where I asked.
@@ -25,8 +18,13 @@ SPEC.md leaves these open. Each has the answer that the code gives today.
 
 ## Other rules
 - A blank cell is a space with attribute 0. Every byte is a valid character and a valid attribute, and neither has any other meaning here.
-- With typed cells, clearing means erasing all the other cells.
-- A row that has a typed cell is never copied, or copied over.
+- The wire format is this package's own. Delivering each stream whole and undamaged is the line's job. If it doesn't, a terminal can show a wrong screen with no warning, until the next `repaint`.
+- The host knows neither what's in a typed cell nor where the typist's cursor is, so a stream depends on neither.
+- If the new screen changes a typed cell, the typist wins. That's the one exception to rule 1's cells.
+- The limit in rule 4 is the plain full repaint, which erases all the untyped cells and then writes them all. `repaint` is usually much shorter, and `encode` is never longer than that either.
+- If the encoder goes wrong, the host gets that full repaint, and isn't told.
+- A row that has a typed cell is never copied, or copied over, for now. So a scroll that takes 82 bytes takes 204 with a field in one row, and 1,162 with one in every row.
+- A host can prove `claim never panics` of its calls, and that's enough. It needn't be able to write `must not panic`.
 - A row is only copied from up to 64 rows away. One that has moved further is painted.
 - The old screen's cursor is ignored. An empty stream isn't "no change": it sends the cursor to the top left corner.
 - A screen can be any size from one cell up. A move or a run of more than 4,096 cells takes several orders.
