@@ -29,6 +29,9 @@ fn show(title: Str, stream: [u8], terminal: Screen) {
   Console.print("{title}: {stream.size} bytes")
   if stream.size <= 20 { Console.print("  {codec.hex(stream)}") }
   for row in terminal.characters.chunks(columns) { Console.print("  |{row.utf8_lossy()}|") }
+  Console.print(
+    "  The cursor is at row {terminal.cursor().row}, column {terminal.cursor().column}."
+  )
 }
 
 fn main() {
@@ -41,6 +44,7 @@ fn main() {
   // Until the student has finished, the host only knows which field they may be typing in.
   command = "submit payro"
   terminal.put(command_field.row, command_field.column, command)
+  terminal.move_cursor(command_field.row, command_field.column + command.size)
 
   // The host suggests a command of its own, which has to wait for them.
   var scrolled = log_screen("09:01", 1)

@@ -14,6 +14,7 @@ test "the log scrolls around what the student types, and the field is painted wh
       |STEP 3 RUN read 1,204 records           |
       |JOB 41 PAYROLL ended normally           |
       |===> submit payro                       |
+      The cursor is at row 5, column 17.
     The student finishes: 24 bytes
       |== JOB LOG ===================== 09:01 =|
       |STEP 1 COMPILE ended with code 0        |
@@ -21,6 +22,7 @@ test "the log scrolls around what the student types, and the field is painted wh
       |STEP 3 RUN read 1,204 records           |
       |JOB 41 PAYROLL ended normally           |
       |===> print output of 41                 |
+      The cursor is at row 5, column 5.
 
     """)
 }
