@@ -38,8 +38,10 @@ fn updates(stream: [u8], before: Screen, wanted: Screen, typed: TypedCells) -> B
   require before.cell_count() == wanted.cell_count() == typed.cell_count
   claim if result { promises.updates(stream, before, wanted, typed.list()) }
 
-  after = terminal.apply(before, stream, typed) catch _ { return false }
-  after.cursor_index == wanted.cursor_index and agree(after, wanted, typed)
+  played = terminal.play(before, stream, typed) catch _ { return false }
+  not played.leaves_cursor
+    and played.shown.cursor_index == wanted.cursor_index
+    and agree(played.shown, wanted, typed)
 }
 
 // A cell that a stream doesn't paint keeps a character of the background. That can't pass for the

@@ -13,8 +13,14 @@ pub spec type Source =
   | old_cell(Int)    // A copy of what this cell held before the stream.
 
 // The effect of the orders before `offset`.
-pub spec data Effect { columns: Int, cells: [Source], cursor: Int, attribute: u8, offset: Int }
-  where columns >= 1, 0 <= cursor <= cells.size, offset >= 0
+pub spec data Effect {
+  columns: Int,
+  cells: [Source],
+  cursor: Int,
+  attribute: u8,
+  leaves_cursor: Bool,
+  offset: Int,
+} where columns >= 1, 0 <= cursor <= cells.size, offset >= 0
 
 // The number is the offset of the order that's refused.
 pub spec type Outcome =
@@ -27,7 +33,7 @@ pub spec type Outcome =
 // Returns what a whole stream does to any screen of this one's shape.
 pub spec fn outcome(stream: [u8], shape: Screen) -> Outcome {
   last = at_start(shape).obey_rest(stream)
-  if last is :obeyed(effect) and effect.cursor == effect.cells.size {
+  if last is :obeyed(effect) and effect.cursor == effect.cells.size and not effect.leaves_cursor {
     :cursor_past_end
   } else {
     last
@@ -36,7 +42,7 @@ pub spec fn outcome(stream: [u8], shape: Screen) -> Outcome {
 
 pub spec fn at_start(shape: Screen) -> Effect {
   cells = range_list(0, shape.characters.size).map(_ => Source.untouched)
-  Effect { columns: shape.columns, cells, cursor: 0, attribute: 0, offset: 0 }
+  Effect { columns: shape.columns, cells, cursor: 0, attribute: 0, leaves_cursor: false, offset: 0 }
 }
 
 pub spec fn Effect.obey_rest(self, stream: [u8]) -> Outcome {
@@ -68,6 +74,7 @@ pub spec fn Effect.obey_next(self, stream: [u8]) -> Outcome {
     2 | 3 => :truncated(@offset)
     4 => @paint(repeated_byte(' ', n + 1), end)
     5 if n <= 255 => :obeyed(Effect { ..self, attribute: u8(n), offset: end })
+    5 if n == 4095 => :obeyed(Effect { ..self, leaves_cursor: true, offset: end })
     5 => :bad_attribute(@offset)
     6 => @copy_row(if n % 2 == 0 { n / 2 } else { -(n + 1) / 2 }, is_old: true, end)
     else => @copy_row(-(n + 1), is_old: false, end)
@@ -135,6 +142,11 @@ pub spec fn Effect.turns(self, before: Screen, after: Screen) -> Bool {
     and every cell in 0..@cells.size {
       gives(@cells[cell], cell, before, after.characters[cell], after.attributes[cell])
     }
+}
+
+// Returns where the cursor ends, on a terminal that showed `before` when the stream began.
+pub spec fn Effect.last_cursor(self, before: Screen) -> Int {
+  if @leaves_cursor { before.cursor_index } else { @cursor }
 }
 
 pub spec fn refusal(problem: BadStream) -> Outcome {

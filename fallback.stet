@@ -146,6 +146,6 @@ inline fn Writer.put(edit self, order: Order, _shape: Screen) {
     :jump_back(count) => @cursor -= count
     :write(characters) => @cursor += characters.size
     :set_attribute(attribute) => @attribute = attribute
-    :repeat(_, _) | :copy_old_row(_) | :copy_row_above(_) => never
+    :repeat(_, _) | :copy_old_row(_) | :copy_row_above(_) | :leave_cursor => never
   }
 }

@@ -27,6 +27,7 @@ pub spec fn typed_cells(typing: [Field], shown: Screen) -> [Bool] {
 // copy over it, and nothing that's been typed may end up anywhere else.
 pub spec fn updates(stream: [u8], before: Screen, wanted: Screen, typed: [Bool]) -> Bool {
   effect.outcome(stream, wanted) is :obeyed(done)
+    and not done.leaves_cursor
     and done.cursor == wanted.cursor_index
     and spares(done.cells, typed)
     and every cell, source in done.cells {
@@ -37,6 +38,7 @@ pub spec fn updates(stream: [u8], before: Screen, wanted: Screen, typed: [Bool])
 // The same, for a terminal that may show anything.
 pub spec fn repaints(stream: [u8], wanted: Screen, typed: [Bool]) -> Bool {
   effect.outcome(stream, wanted) is :obeyed(done)
+    and not done.leaves_cursor
     and done.cursor == wanted.cursor_index
     and every cell, source in done.cells {
       if typed.get(cell) == true {

@@ -80,10 +80,12 @@ pub fn apply(before: Screen, stream: [u8]) -> Screen fails BadStream {
   // It obeys the table of orders, and refuses a stream just where and why the table does.
   spec outcome = effect.outcome(stream, before)
   claim if succeeds {
-    outcome is :obeyed(done) and done.turns(before, result) and result.cursor_index == done.cursor
+    outcome is :obeyed(done)
+      and done.turns(before, result)
+      and result.cursor_index == done.last_cursor(before)
   }
 
   claim if fails problem { outcome == effect.refusal(problem) }
 
-  terminal.apply(before, stream)
+  terminal.play(before, stream).shown
 }

@@ -16,10 +16,13 @@ const table_size = 4 * lane_count
 type Lanes = [u8; lane_count]
 
 // The terminal's state between orders.
-pub data Pen { offset: Size, cursor: Size, attribute: u8 }
+pub data Pen { offset: Size, cursor: Size, attribute: u8, leaves_cursor: Bool }
 
 pub spec fn Pen.is_at(self, so_far: Effect) -> Bool {
-  @offset == so_far.offset and @cursor == so_far.cursor and @attribute == so_far.attribute
+  @offset == so_far.offset
+    and @cursor == so_far.cursor
+    and @attribute == so_far.attribute
+    and @leaves_cursor == so_far.leaves_cursor
 }
 
 // What an order would do. One that sets an attribute is taken together with the next.
@@ -85,13 +88,13 @@ pub simd fn Shortcuts.follow(
   while offset < stream.size {
     // Going on from here by the table of orders ends just as going on from `from` would.
     invariant so_far.obey_rest(stream) == (old so_far).obey_rest(stream)
-    invariant @describes(stream) and Pen { offset, cursor, attribute }.is_at(so_far)
+    invariant @describes(stream) and Pen { ..from, offset, cursor, attribute }.is_at(so_far)
     invariant earlier.leads_to(so_far, characters, attributes, list_of(typed))
 
     if not (@start <= offset < min(@end, @start + table_size)) { @look_ahead(stream, offset) }
     (start, end) = (@start, min(@end, @start + table_size))
     while offset < end {
-      invariant @describes(stream) and Pen { offset, cursor, attribute }.is_at(so_far)
+      invariant @describes(stream) and Pen { ..from, offset, cursor, attribute }.is_at(so_far)
       invariant earlier.leads_to(so_far, characters, attributes, list_of(typed))
 
       i = offset - start
@@ -105,7 +108,7 @@ pub simd fn Shortcuts.follow(
           or not (0 <= next_cursor <= characters.size)
           or cursor + painted > characters.size
           or (typed is some(cells) and cells.any_of(cursor, painted)) {
-        return Pen { offset, cursor, attribute }
+        return Pen { ..from, offset, cursor, attribute }
       }
 
       spec taken = @entry(i)
@@ -124,7 +127,7 @@ pub simd fn Shortcuts.follow(
     }
   }
 
-  Pen { offset, cursor, attribute }
+  Pen { ..from, offset, cursor, attribute }
 }
 
 inline fn Shortcuts.look_ahead(edit self, stream: [u8], start: Size) {

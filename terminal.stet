@@ -7,12 +7,15 @@ import ./shortcuts { Pen, Shortcuts }
 import ./typed { TypedCells, list_of }
 import ./wire { BadStream }
 
+// A host can't tell from one screen whether its cursor was left alone, or put where it already was.
+pub data Played { shown: Screen, leaves_cursor: Bool }
+
 // Every stream begins with the cursor in the top left corner and the attribute at 0. The cursor may
-// rest just past the last cell between orders, but not at the end.
+// rest just past the last cell between orders, but not at the end, unless it's then put back.
 //
 // A host that's checking a stream passes the typed cells. They then count as off the screen, for
 // an order that paints them, copies over them or copies from them.
-pub fn apply(before: Screen, stream: [u8], typed: read TypedCells? = none) -> Screen
+pub fn play(before: Screen, stream: [u8], typed: read TypedCells? = none) -> Played
     fails BadStream {
   require if typed is some(cells) { cells.cell_count == before.cell_count() }
   claim never panics
@@ -20,14 +23,15 @@ pub fn apply(before: Screen, stream: [u8], typed: read TypedCells? = none) -> Sc
   spec outcome = effect.outcome(stream, before)
   claim if succeeds {
     outcome is :obeyed(done)
-      and done.turns(before, result)
-      and result.cursor_index == done.cursor
+      and done.turns(before, result.shown)
+      and result.shown.cursor_index == done.last_cursor(before)
+      and result.leaves_cursor == done.leaves_cursor
       and spares(done.cells, list_of(typed))
   }
 
   claim if typed is none and fails problem { outcome == effect.refusal(problem) }
 
-  var after = copy before, pen = Pen { offset: 0, cursor: 0, attribute: 0 }
+  var after = copy before, pen = Pen { offset: 0, cursor: 0, attribute: 0, leaves_cursor: false }
   var ahead = Shortcuts.new()
   var so_far: ProofOnly<Effect> = proof_only(effect.at_start(before))
   while pen.offset < stream.size {
@@ -50,9 +54,10 @@ pub fn apply(before: Screen, stream: [u8], typed: read TypedCells? = none) -> Sc
     so_far = proof_only(if so_far.obey_next(stream) is :obeyed(next) { next } else { so_far })
   }
 
-  if pen.cursor == before.cell_count() { fail :cursor_past_end }
-  after.cursor_index = pen.cursor
-  after
+  last_cursor = if pen.leaves_cursor { before.cursor_index } else { pen.cursor }
+  if last_cursor == before.cell_count() { fail :cursor_past_end }
+  after.cursor_index = last_cursor
+  Played { shown: after, leaves_cursor: pen.leaves_cursor }
 }
 
 // Obeys the next order, of any kind. This is the only place that refuses one.
@@ -78,20 +83,20 @@ inline fn obey(
 
   claim if typed is none and fails problem { next == effect.refusal(problem) }
 
-  Pen { offset, cursor, attribute } = pen
+  Pen { offset, cursor, attribute, .. } = pen
   (order, next_offset) = wire.read_order(stream, offset)
   row_start = cursor - cursor % before.columns
   next_cursor = match order {
     :jump_forward(count) | :repeat(count, _) | :erase(count) => cursor + count
     :jump_back(count) => cursor - count
     :write(characters) => cursor + characters.size
-    :set_attribute(_) => cursor
+    :set_attribute(_) | :leave_cursor => cursor
     :copy_old_row(_) | :copy_row_above(_) => row_start + before.columns
   }
 
   if not (0 <= next_cursor <= before.cell_count()) { fail :off_screen(offset) }
   first_painted = match order {
-    :jump_forward(_) | :jump_back(_) | :set_attribute(_) => next_cursor
+    :jump_forward(_) | :jump_back(_) | :set_attribute(_) | :leave_cursor => next_cursor
     :write(_) | :repeat(_, _) | :erase(_) => cursor
     :copy_old_row(_) | :copy_row_above(_) => row_start
   }
@@ -102,7 +107,8 @@ inline fn obey(
     :write(characters) => after.write(cursor, characters, attribute)
     :repeat(count, character) => after.fill(cursor, count, character, attribute)
     :erase(count) => after.fill(cursor, count, space, attribute)
-    :set_attribute(chosen) => return Pen { offset: next_offset, cursor, attribute: chosen }
+    :set_attribute(chosen) => return Pen { ..pen, offset: next_offset, attribute: chosen }
+    :leave_cursor => return Pen { ..pen, offset: next_offset, leaves_cursor: true }
     :copy_old_row(rows_down) => {
       source = row_below(before, typed, row_start, rows_down) else fail :off_screen(offset)
       after.copy_row_of(before, source, row_start)
@@ -113,7 +119,7 @@ inline fn obey(
     }
   }
 
-  Pen { offset: next_offset, cursor: next_cursor, attribute }
+  Pen { ..pen, offset: next_offset, cursor: next_cursor }
 }
 
 // Returns the index of the first cell of another row, if the screen has that row and it can be

@@ -2,6 +2,7 @@ import random
 import ./helpers { screen_of, stream_of }
 import ./reference/scenes { random_scene }
 import ./reference/model
+import ./repainter { apply }
 import ./screen { Position }
 
 test "an empty stream only sends the cursor home" {
@@ -63,6 +64,23 @@ test "the cursor may pass the last cell, but can't copy there or stay there" {
   expect apply(before, stream_of([:erase(4)])) fails :cursor_past_end
 }
 
+test "an order that leaves the cursor alone can come anywhere, and doesn't disturb the others" {
+  var before = screen_of(["ab", "cd"])
+  before.move_cursor(each(0, 1), each(0, 1))
+
+  // These end past the last cell.
+  var orders: List<wire.Order> = [:set_attribute(3), :jump_forward(2), :write("xy".bytes)]
+  orders.insert(each(0..=3), :leave_cursor)
+  after = apply(before, stream_of(orders))
+  expect after.characters == "abxy".bytes and after.attributes == [0, 0, 3, 3]
+  expect after.cursor() == before.cursor()
+}
+
+test "characters that look like the order to leave the cursor alone are just characters" {
+  after = apply(screen_of(["abcd"]), stream_of([:write(stream_of([:leave_cursor]))]))
+  expect after.characters == [0xbf, 0xff, 'c', 'd'] and after.cursor_index == 2
+}
+
 fn expect_same_as_model(before: Screen, stream: [u8]) {
   expected = model.obey(before, stream)
   after = apply(before, stream) catch _ {
@@ -111,6 +129,8 @@ test "the decoder agrees with a plain one on long streams, whole, cut short or d
 
   expect apply(before, stream).cursor_index == cursor
   expect_same_as_model(before, stream)
+  expect_same_as_model(before, stream + stream_of([:leave_cursor]))
+  expect_same_as_model(before, stream_of([:leave_cursor]) + stream)
   expect_same_as_model(before, stream[..rng.below(stream.size + 1)])
   if not stream.is_empty() { stream[rng.below(stream.size)] = u8(rng.below(256)) }
   expect_same_as_model(before, stream)

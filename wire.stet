@@ -6,7 +6,8 @@
 //   ooo1nnnn nnnnnnnn   for one up to 4095, high bits first
 //
 // A count is sent as one less than itself. A write is followed by its characters, and a repeat by
-// its one character.
+// its one character. The order that leaves the cursor alone has no opcode of its own. It's sent as
+// if it set the attribute to 4095, which no cell can have.
 
 must not panic
 
@@ -30,7 +31,8 @@ pub type Order =
   | erase(Count)  // Paints spaces.
   | set_attribute(u8)
   | copy_old_row(RowOffset)  // Copies the row this far down, as it was before the stream began.
-  | copy_row_above(Count)    // Copies the row this far up, as it is now.
+  | copy_row_above(Count)  // Copies the row this far up, as it is now.
+  | leave_cursor  // When the stream ends, the cursor goes back to where it was before it.
 
 pub table Opcode {
   jump_forward
@@ -44,6 +46,8 @@ pub table Opcode {
 }
 
 pub const long_flag = 0x10
+
+const leave_cursor_operand = 4095
 
 // The number is the offset in the stream of the order that was refused.
 pub type BadStream = truncated(Size) | bad_attribute(Size) | off_screen(Size) | cursor_past_end
@@ -83,6 +87,7 @@ pub inline fn put(edit stream: List<u8>, order: Order) {
     :set_attribute(attribute) => put_header(edit stream, :set_attribute, attribute)
     :copy_old_row(offset) => put_header(edit stream, :copy_old_row, to_zigzag(offset))
     :copy_row_above(count) => put_header(edit stream, :copy_row_above, count - 1)
+    :leave_cursor => put_header(edit stream, :set_attribute, leave_cursor_operand)
   }
 }
 
@@ -105,6 +110,7 @@ pub spec fn bytes_for(order: Order) -> [u8] {
     :set_attribute(attribute) => header_for(5, attribute)
     :copy_old_row(offset) => header_for(6, to_zigzag(offset))
     :copy_row_above(count) => header_for(7, count - 1)
+    :leave_cursor => header_for(5, 4095)
   }
 }
 
@@ -134,6 +140,7 @@ pub inline fn read_order(stream: [u8], offset: Size) -> (Order, Size) fails BadS
     :write => (:write(stream.slice(end, end + count) else fail :truncated(offset)), end + count)
     :repeat => (:repeat(count, stream.get(end) else fail :truncated(offset)), end + 1)
     :erase => (:erase(count), end)
+    :set_attribute if operand == leave_cursor_operand => (:leave_cursor, end)
     :set_attribute => (:set_attribute(u8.of(operand) else fail :bad_attribute(offset)), end)
     :copy_old_row => (:copy_old_row(from_zigzag(operand)), end)
     :copy_row_above => (:copy_row_above(count), end)

@@ -18,6 +18,7 @@ test "the format, worked by hand" {
   expect bytes_of(:copy_old_row(-8)) == [0xcf]
   expect bytes_of(:copy_old_row(8)) == [0xd0, 0x10]
   expect bytes_of(:copy_row_above(2)) == [0xe1]
+  expect bytes_of(:leave_cursor) == [0xbf, 0xff]
 }
 
 fn expect_round_trip(order: Order) {
@@ -30,6 +31,7 @@ fn expect_round_trip(order: Order) {
 
 test "every order reads back, and is refused if it's cut short" {
   characters = List.filled_by(max_count, i => u8(i % 251))
+  expect_round_trip(:leave_cursor)
   for count in 1..=max_count {
     expect_round_trip(:jump_forward(count))
     expect_round_trip(:jump_back(count))
@@ -48,4 +50,5 @@ test "a small operand may have a long header" {
 
 test "an attribute must fit in a byte" {
   expect read_order([0x00, 0xb1, 0x00], 1) fails :bad_attribute(1)
+  expect read_order([0x00, 0xbf, 0xfe], 1) fails :bad_attribute(1)
 }

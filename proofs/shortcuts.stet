@@ -49,7 +49,7 @@ spec fn Shortcut.effect(self, stream: [u8], now: Effect) -> Effect {
 
   sources = text.map(character => Source.painted(character, attribute))
   cells = now.cells[..now.cursor] + sources + now.cells[now.cursor + @painted..]
-  Effect { columns: now.columns, cells, cursor: now.cursor + @moved, attribute, offset }
+  Effect { ..now, cells, cursor: now.cursor + @moved, attribute, offset }
 }
 
 proof fn shortcut_is_right(stream: [u8], now: Effect, taken: Shortcut) {

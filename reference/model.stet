@@ -116,7 +116,7 @@ pub fn cells_of(shown: Screen) -> List<(u8, u8)> {
 pub fn obey(before: Screen, stream: [u8]) -> Terminal? {
   (old_cells, size, width) = (cells_of(before), before.cell_count(), before.columns)
   var cells = copy old_cells, touched = List.filled(size, false)
-  var cursor = 0, pen: u8 = 0, input = stream.reversed()
+  var cursor = 0, pen: u8 = 0, input = stream.reversed(), leaves_cursor = false
   while input.pop() is some(header) {
     var operand = Int(header & 15)
     if header & 16 != 0 { operand = operand * 256 + (try input.pop()) }
@@ -127,6 +127,7 @@ pub fn obey(before: Screen, stream: [u8]) -> Terminal? {
       2 => for _ in 0..=operand { painted.push((try input.pop(), pen)) }
       3 => painted = List.filled(operand + 1, (try input.pop(), pen))
       4 => painted = List.filled(operand + 1, (u8(32), pen))
+      5 if operand == 4095 => leaves_cursor = true
       5 => pen = try u8.of(operand)
       6 => {
         row = cursor / width + if operand % 2 == 0 { operand / 2 } else { -1 - operand / 2 }
@@ -148,5 +149,6 @@ pub fn obey(before: Screen, stream: [u8]) -> Terminal? {
     }
   }
 
+  if leaves_cursor { cursor = before.cursor_index }
   if cursor == size { none } else { Terminal { cells, cursor, touched } }
 }
