@@ -4,28 +4,41 @@
 import ./promises { is_typed }
 import ./repainter { Field, Screen, apply, encode, repaint }
 
-pub proof fn an_update_arrives(before: Screen, wanted: Screen, typing: [Field], shown: Screen) {
+pub proof fn an_update_arrives(
+  before: Screen,
+  wanted: Screen,
+  typing: [Field],
+  leave_cursor: Bool,
+  shown: Screen,
+) {
   require is_same_shape(shown, before)
   require every cell in 0..before.cell_count() {
     is_typed(cell, typing, before) or has_same_cell(shown, before, cell)
   }
 
-  claim if encode(before, wanted, typing) returns stream {
-    is_right(apply(shown, stream), shown, wanted, typing)
+  claim if encode(before, wanted, typing, leave_cursor) returns stream {
+    is_right(apply(shown, stream), shown, wanted, typing, leave_cursor)
   }
 }
 
-pub proof fn a_repaint_arrives(wanted: Screen, typing: [Field], shown: Screen) {
+pub proof fn a_repaint_arrives(wanted: Screen, typing: [Field], leave_cursor: Bool, shown: Screen) {
   require is_same_shape(shown, wanted)
-  claim if repaint(wanted, typing) returns stream {
-    is_right(apply(shown, stream), shown, wanted, typing)
+  claim if repaint(wanted, typing, leave_cursor) returns stream {
+    is_right(apply(shown, stream), shown, wanted, typing, leave_cursor)
   }
 }
 
-// The typed cells are as the student left them, and everything else is as the host wants it.
-spec fn is_right(after: Screen, shown: Screen, wanted: Screen, typing: [Field]) -> Bool {
+// The typed cells are as the student left them, and so is the cursor if the host asked for that.
+// Everything else is as the host wants it.
+spec fn is_right(
+  after: Screen,
+  shown: Screen,
+  wanted: Screen,
+  typing: [Field],
+  leave_cursor: Bool,
+) -> Bool {
   is_same_shape(after, wanted)
-    and after.cursor_index == wanted.cursor_index
+    and after.cursor_index == (if leave_cursor { shown } else { wanted }).cursor_index
     and every cell in 0..wanted.cell_count() {
       has_same_cell(after, if is_typed(cell, typing, wanted) { shown } else { wanted }, cell)
     }

@@ -35,8 +35,15 @@ DifferentSizes is Shown {
 //
 // No order touches a cell that's in one of the `typing` fields, and it doesn't matter what either
 // screen or the terminal has there. The fields may overlap, and be in any order.
-pub fn encode(before: Screen, wanted: Screen, typing: [Field] = []) -> List<u8>
-    fails DifferentSizes | OffScreen {
+//
+// With `leave_cursor`, the terminal's cursor ends where it was just before the stream, and not
+// where `wanted` has it. Ask for that while a student is typing.
+pub fn encode(
+  before: Screen,
+  wanted: Screen,
+  typing: [Field] = [],
+  leave_cursor: Bool = false,
+) -> List<u8> fails DifferentSizes | OffScreen {
   claim never panics
   claim terminates
   spec typed = promises.typed_cells(typing, wanted)
@@ -46,7 +53,7 @@ pub fn encode(before: Screen, wanted: Screen, typing: [Field] = []) -> List<u8>
     == (is_same_shape and every field in typing { promises.is_on_screen(field, wanted) })
   claim if succeeds { promises.updates(result, before, wanted, typed) }
   claim if succeeds { result.size <= promises.full_repaint_size(wanted, typed) }
-  tested claim if succeeds { result.size <= repaint(wanted, typing).size }
+  tested claim if succeeds { result.size <= repaint(wanted, typing, leave_cursor).size }
 
   if before.columns != wanted.columns or before.cell_count() != wanted.cell_count() {
     fail DifferentSizes {}
@@ -59,7 +66,9 @@ pub fn encode(before: Screen, wanted: Screen, typing: [Field] = []) -> List<u8>
 
 // Returns the orders that clear the screen and repaint it, apart from the `typing` fields. They
 // work whatever the terminal shows, so send them when it has just connected or has lost a stream.
-pub fn repaint(wanted: Screen, typing: [Field] = []) -> List<u8> fails OffScreen {
+// `leave_cursor` is as for `encode`.
+pub fn repaint(wanted: Screen, typing: [Field] = [], leave_cursor: Bool = false) -> List<u8>
+    fails OffScreen {
   claim never panics
   claim terminates
   spec typed = promises.typed_cells(typing, wanted)

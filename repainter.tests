@@ -78,6 +78,27 @@ test "every rule holds on generated screens" (seed: u64) {
   expect_every_rule(random_scene(seed, 8, 24))
 }
 
+test "a cursor that's left alone ends where it was, wherever any screen had it" (seed: u64) {
+  var rng = random.new(seed), scene = each(random_scene(seed, 8, 24), text_scene(seed, 3, 80))
+  is_repaint = each(false, true)
+  size = scene.wanted.cell_count()
+  left = send(scene, is_repaint, leave_cursor: true)
+  for cursor in [0, rng.below(size), size - 1] {
+    (scene.before.cursor_index, scene.wanted.cursor_index) = (rng.below(size), cursor)
+    placed = send(scene, is_repaint, leave_cursor: false)
+    var expected = apply(scene.before, placed)
+    expected.cursor_index = scene.before.cursor_index
+    expect apply(scene.before, left) == expected
+    expect send(scene, is_repaint, leave_cursor: true) == left
+    expect left.size <= placed.size + 2
+  }
+}
+
+fn send(scene: Scene, is_repaint: Bool, leave_cursor: Bool) -> List<u8> {
+  if is_repaint { return repaint(scene.wanted, scene.typing, leave_cursor) }
+  encode(scene.before, scene.wanted, scene.typing, leave_cursor)
+}
+
 // Each of four cells is blank or a letter in either attribute, before and after.
 test "every rule holds on every tiny screen" {
   set_time_limit(120s)
