@@ -3,15 +3,14 @@
 ## Open questions
 SPEC.md leaves these open. Each has the answer that the code gives today.
 
-- **Should an update move the cursor of a student who's typing?** Taken as yes, since SPEC.md asks for exactly the new cursor. So when a clock ticks, their cursor goes back to where the host last put it, and their next key can overwrite what they've typed. The alternative is a stream that leaves the cursor alone, which needs a change to the orders.
 - **How short is short enough?** Taken as the best without copies, and a quick estimate of which rows to copy. The estimate overlooks most of what it costs to blank cells. So emptying a table of 12 rows and 8 columns can take 195 bytes, where 30 would do.
 - **Which screens have to take well under a millisecond?** Taken as those of real terminals. The slowest that's been found takes 0.2 ms on 24 rows of 80, and 0.6 ms on 62 of 160. A far larger or narrower one can take longer, as README.md says.
 
 ## Rules that must always hold
-1. The terminal ends up showing exactly the new characters and attributes, with the cursor where I asked.
+1. The terminal ends up showing exactly the new characters and attributes. When I ask for the cursor to be left alone, it ends where the student had it. Otherwise it ends where I put it.
 2. Nothing that a student is typing is touched, not even by writing the same character over it.
 3. Whatever a student has typed, the rest of the screen comes out right.
-4. An update never takes more bytes than clearing the screen and repainting it, leaving out the cells that are being typed in.
+4. An update never takes more bytes than clearing the screen and repainting it, leaving out the cells that are being typed in. If the cursor is left alone, that repaint has 2 bytes in place of its last jump.
 5. No bytes from the line can crash or hang the terminal. A stream that it refuses changes nothing.
 6. A screen of a real terminal's size is coded in well under a millisecond.
 7. No screen or list of fields can crash or hang the host.
@@ -26,5 +25,5 @@ SPEC.md leaves these open. Each has the answer that the code gives today.
 - A row that has a typed cell is never copied, or copied over, for now. So a scroll that takes 82 bytes takes 204 with a field in one row, and 1,162 with one in every row.
 - A host can prove `claim never panics` of its calls, and that's enough. It needn't be able to write `must not panic`.
 - A row is only copied from up to 64 rows away. One that has moved further is painted.
-- The old screen's cursor is ignored. An empty stream isn't "no change": it sends the cursor to the top left corner.
+- `encode` ignores the old screen's cursor. An empty stream isn't "no change": it sends the cursor to the top left corner. The stream that changes nothing is `bf ff`.
 - A screen can be any size from one cell up. A move or a run of more than 4,096 cells takes several orders.

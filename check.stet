@@ -14,44 +14,67 @@ pub fn vetted_update(
   before: Screen,
   wanted: Screen,
   typed: TypedCells,
+  leave_cursor: Bool,
 ) -> List<u8> {
   require before.columns == wanted.columns
   require before.cell_count() == wanted.cell_count() == typed.cell_count
-  claim promises.updates(result, before, wanted, typed.list())
-  claim result.size <= promises.full_repaint_size(wanted, typed.list())
+  claim promises.updates(result, before, wanted, typed.list(), leave_cursor)
+  claim result.size <= promises.full_repaint_size(wanted, typed.list(), leave_cursor)
 
-  if not updates(stream, before, wanted, typed) { return fallback.repaint(wanted, typed) }
-  fallback.or_shorter(stream, wanted, typed)
+  if not updates(stream, before, wanted, typed, leave_cursor) {
+    return fallback.repaint(wanted, typed, leave_cursor)
+  }
+
+  fallback.or_shorter(stream, wanted, typed, leave_cursor)
 }
 
-pub fn vetted_repaint(take stream: List<u8>, wanted: Screen, typed: TypedCells) -> List<u8> {
+pub fn vetted_repaint(
+  take stream: List<u8>,
+  wanted: Screen,
+  typed: TypedCells,
+  leave_cursor: Bool,
+) -> List<u8> {
   require wanted.cell_count() == typed.cell_count
-  claim promises.repaints(result, wanted, typed.list())
-  claim result.size <= promises.full_repaint_size(wanted, typed.list())
+  claim promises.repaints(result, wanted, typed.list(), leave_cursor)
+  claim result.size <= promises.full_repaint_size(wanted, typed.list(), leave_cursor)
 
-  if not repaints(stream, wanted, typed) { return fallback.repaint(wanted, typed) }
-  fallback.or_shorter(stream, wanted, typed)
+  if not repaints(stream, wanted, typed, leave_cursor) {
+    return fallback.repaint(wanted, typed, leave_cursor)
+  }
+
+  fallback.or_shorter(stream, wanted, typed, leave_cursor)
 }
 
-fn updates(stream: [u8], before: Screen, wanted: Screen, typed: TypedCells) -> Bool {
+fn updates(
+  stream: [u8],
+  before: Screen,
+  wanted: Screen,
+  typed: TypedCells,
+  leave_cursor: Bool,
+) -> Bool {
   require before.columns == wanted.columns
   require before.cell_count() == wanted.cell_count() == typed.cell_count
-  claim if result { promises.updates(stream, before, wanted, typed.list()) }
+  claim if result {
+    promises.updates(stream, before, wanted, typed.list(), leave_cursor)
+  }
 
   played = terminal.play(before, stream, typed) catch _ { return false }
-  not played.leaves_cursor
-    and played.shown.cursor_index == wanted.cursor_index
+  played.leaves_cursor == leave_cursor
+    and (leave_cursor or played.shown.cursor_index == wanted.cursor_index)
     and agree(played.shown, wanted, typed)
 }
 
 // A cell that a stream doesn't paint keeps a character of the background. That can't pass for the
 // wanted one if the screen has no such character, or on two different backgrounds.
-fn repaints(stream: [u8], wanted: Screen, typed: TypedCells) -> Bool {
+fn repaints(stream: [u8], wanted: Screen, typed: TypedCells, leave_cursor: Bool) -> Bool {
   require wanted.cell_count() == typed.cell_count
-  claim if result { promises.repaints(stream, wanted, typed.list()) }
+  claim if result {
+    promises.repaints(stream, wanted, typed.list(), leave_cursor)
+  }
 
-  updates(stream, wanted.filled_with(0), wanted, typed)
-    and (not wanted.characters.has(0) or updates(stream, wanted.filled_with(1), wanted, typed))
+  updates(stream, wanted.filled_with(0), wanted, typed, leave_cursor)
+    and (not wanted.characters.has(0)
+      or updates(stream, wanted.filled_with(1), wanted, typed, leave_cursor))
 }
 
 // Whether two screens have the same cells, apart from typed ones.

@@ -7,14 +7,14 @@ import ./screen { Field }
 import ./wire { Order }
 
 fn passes(scene: Scene, stream: [u8]) -> Bool {
-  updates(stream, scene.before, scene.wanted, scene.typed())
+  updates(stream, scene.before, scene.wanted, scene.typed(), scene.leave_cursor)
 }
 
 // The claims would hold if the check passed nothing.
 test "the check passes the stream of every plan" (seed: u64) {
   scene = each(random_scene(seed, 10, 90), text_scene(seed, 6, 80))
   for stream in plain.streams(scene) { expect passes(scene, stream) }
-  expect repaints(plain.repaint(scene), scene.wanted, scene.typed())
+  expect repaints(plain.repaint(scene), scene.wanted, scene.typed(), scene.leave_cursor)
 }
 
 test "an order that covers a typed cell fails the check, even if it changes nothing" {
@@ -36,12 +36,33 @@ test "a copy from a typed cell fails the check" {
   expect not passes(Scene { ..scene, typing: [Field { row: 0, column: 1, length: 1 }] }, stream)
 }
 
+test "the check tells leaving the cursor from placing it, though both screens have it in one place" {
+  scene = Scene {
+    before: screen_of(["ab"]),
+    wanted: screen_of(["ab"]),
+    leave_cursor: each(false, true),
+  }
+
+  expect passes(scene, stream_of([:leave_cursor])) == scene.leave_cursor
+  expect passes(scene, []) == not scene.leave_cursor
+}
+
 test "a repaint that leaves a cell out fails the check, whatever is wanted there" {
   var wanted = screen_of(["ab"])
   wanted.put(0, 1, [each(u8(0), 1, ' ')])
   typed = TypedCells.new([], wanted)
-  expect repaints(stream_of([:write(wanted.characters), :jump_back(2)]), wanted, typed)
-  expect not repaints(stream_of([:write("a".bytes), :jump_back(1)]), wanted, typed)
+  expect repaints(
+    stream_of([:write(wanted.characters), :jump_back(2)]),
+    wanted,
+    typed,
+    leave_cursor: false,
+  )
+  expect not repaints(
+    stream_of([:write("a".bytes), :jump_back(1)]),
+    wanted,
+    typed,
+    leave_cursor: false,
+  )
 }
 
 test "a damaged stream only passes the check if it's still right" (seed: u64) {
@@ -51,27 +72,33 @@ test "a damaged stream only passes the check if it's still right" (seed: u64) {
   if passes(scene, stream) {
     helpers.expect_correct(scene, stream)
   } else if scene.typing.is_empty() {
-    after = model.obey(scene.before, stream)
-    expect after?.cells != model.cells_of(scene.wanted)
-      or after?.cursor != scene.wanted.cursor_index
+    // It's wrong on a terminal that has its cursor in one corner or the other.
+    expect [0, scene.before.cell_count() - 1].any(cursor => {
+      var shown = copy scene.before
+      shown.cursor_index = cursor
+      after = model.obey(shown, stream)
+      after?.cells != model.cells_of(scene.wanted)
+        or after?.cursor != (if scene.leave_cursor { cursor } else { scene.wanted.cursor_index })
+    })
   }
 }
 
 test "a stream that's wrong or too long is replaced by a full repaint, and no other is" {
   (before, wanted) = (screen_of(["abcd"]), screen_of(["wxyz"]))
   typed = TypedCells.new([], wanted)
-  full = fallback.repaint(wanted, typed)
-  right = stream_of([:write("wxyz".bytes), :jump_back(4)])
+  (leave_cursor, last): (Bool, Order) = each((false, :jump_back(4)), (true, :leave_cursor))
+  full = fallback.repaint(wanted, typed, leave_cursor)
+  right = stream_of([:write("wxyz".bytes), last])
   idle = stream_of([:set_attribute(0)])
   expect full.size == right.size + 2
 
   for stream in [right, right + idle + idle] {
-    expect vetted_update(stream, before, wanted, typed) == stream
-    expect vetted_repaint(stream, wanted, typed) == stream
+    expect vetted_update(stream, before, wanted, typed, leave_cursor) == stream
+    expect vetted_repaint(stream, wanted, typed, leave_cursor) == stream
   }
 
   for stream in [List<u8>(), copy right[..3], right + idle + idle + idle] {
-    expect vetted_update(stream, before, wanted, typed) == full
-    expect vetted_repaint(stream, wanted, typed) == full
+    expect vetted_update(stream, before, wanted, typed, leave_cursor) == full
+    expect vetted_repaint(stream, wanted, typed, leave_cursor) == full
   }
 }

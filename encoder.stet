@@ -14,11 +14,12 @@ import ./survey { Survey }
 import ./typed { TypedCells }
 
 // The plans include those of `repaint`, so the result can't be longer than that.
-pub fn encode(before: Screen, wanted: Screen, typed: TypedCells) -> List<u8> fails GaveUp {
+pub fn encode(before: Screen, wanted: Screen, typed: TypedCells, leave_cursor: Bool) -> List<u8>
+    fails GaveUp {
   require before.columns == wanted.columns,
     before.cell_count() == wanted.cell_count() == typed.cell_count
 
-  facts = Survey.new(before, wanted, typed)
+  facts = Survey.new(before, wanted, typed, leave_cursor)
   var known = Matches.empty(), best: Draft? = none
   with_rows(wanted, new_rows => {
     with_rows(before, old_rows => {
@@ -39,10 +40,10 @@ pub fn encode(before: Screen, wanted: Screen, typed: TypedCells) -> List<u8> fai
   finish(best, wanted)
 }
 
-pub fn repaint(wanted: Screen, typed: TypedCells) -> List<u8> fails GaveUp {
+pub fn repaint(wanted: Screen, typed: TypedCells, leave_cursor: Bool) -> List<u8> fails GaveUp {
   require wanted.cell_count() == typed.cell_count
 
-  facts = Survey.new(wanted, wanted, typed)
+  facts = Survey.new(wanted, wanted, typed, leave_cursor)
   var known = Matches.empty(), best: Draft? = none
   with_rows(wanted, new_rows => {
     each_plan(none, new_rows, facts, edit known, plan => consider(plan, wanted, facts, edit best))

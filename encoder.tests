@@ -7,7 +7,8 @@ import ./reference/plain
 // Returns the streams of the plans with and without copies, after checking what's predicted of
 // each.
 fn streams_of(scene: Scene, clears: Bool) -> List<List<u8>> {
-  (wanted, facts) = (scene.wanted, Survey.new(scene.before, scene.wanted, scene.typed()))
+  (wanted, facts) =
+    (scene.wanted, Survey.new(scene.before, scene.wanted, scene.typed(), scene.leave_cursor))
   var known = Matches.empty(), streams = List<List<u8>>()
   with_rows(scene.before, old_rows => with_rows(wanted, new_rows => {
     each_plan(if clears { none } else { old_rows }, new_rows, facts, edit known, plan => {
@@ -51,10 +52,11 @@ test "stretches at and just past the longest count" {
   text.write(0, noise, 0)
   far.put(0, length - 1, "x")
 
-  expect_shortest(Scene { before: blank, wanted: text })
-  expect_shortest(Scene { before: blank, wanted: dashes })
-  expect_shortest(Scene { before: dashes, wanted: blank })
-  expect_shortest(Scene { before: blank, wanted: far })
+  leave_cursor = each(false, true)
+  expect_shortest(Scene { before: blank, wanted: text, leave_cursor })
+  expect_shortest(Scene { before: blank, wanted: dashes, leave_cursor })
+  expect_shortest(Scene { before: dashes, wanted: blank, leave_cursor })
+  expect_shortest(Scene { before: blank, wanted: far, leave_cursor })
 }
 
 test "every plan works, and its lower bound holds, even if it isn't the one sent" (seed: u64) {
@@ -79,8 +81,8 @@ test "a long write is split at the best places" {
 // Each plan's stream is compared, since a slip in one that usually loses would seldom show.
 fn expect_same_as_plain(scene: Scene) {
   (before, wanted, typed) = (scene.before, scene.wanted, scene.typed())
-  expect encode(before, wanted, typed) == plain.encode(scene)
-  expect repaint(wanted, typed) == plain.repaint(scene)
+  expect encode(before, wanted, typed, scene.leave_cursor) == plain.encode(scene)
+  expect repaint(wanted, typed, scene.leave_cursor) == plain.repaint(scene)
   expect streams_of(scene, clears: false) + streams_of(scene, clears: true) == plain.streams(scene)
 }
 

@@ -17,46 +17,56 @@ type Writer {
   so_far: ProofOnly<Effect>,
 }
 
-pub fn repaint(wanted: Screen, typed: TypedCells) -> List<u8> {
+pub fn repaint(wanted: Screen, typed: TypedCells, leave_cursor: Bool) -> List<u8> {
   require typed.cell_count == wanted.cell_count()
-  claim promises.repaints(result, wanted, typed.list())
-  claim result.size == promises.full_repaint_size(wanted, typed.list())
+  claim promises.repaints(result, wanted, typed.list(), leave_cursor)
+  claim result.size == promises.full_repaint_size(wanted, typed.list(), leave_cursor)
 
   var writer = Writer { so_far: proof_only(effect.at_start(wanted)) }
-  writer.clear(wanted, typed)
-  writer.paint(wanted, typed)
+  writer.clear(wanted, typed, leave_cursor)
+  writer.paint(wanted, typed, leave_cursor)
   writer.stream
 }
 
 // Returns a stream, or else the fallback's if that's shorter.
-pub fn or_shorter(take stream: List<u8>, wanted: Screen, typed: TypedCells) -> List<u8> {
+pub fn or_shorter(
+  take stream: List<u8>,
+  wanted: Screen,
+  typed: TypedCells,
+  leave_cursor: Bool,
+) -> List<u8> {
   require typed.cell_count == wanted.cell_count()
-  claim result == stream or promises.repaints(result, wanted, typed.list())
-  claim result.size == min(stream.size, promises.full_repaint_size(wanted, typed.list()))
+  claim result == stream or promises.repaints(result, wanted, typed.list(), leave_cursor)
+  claim result.size
+    == min(stream.size, promises.full_repaint_size(wanted, typed.list(), leave_cursor))
 
   // Nearly every stream has fewer bytes than the screen has cells.
-  proof clearing_takes(wanted, typed.list(), 0, 0)
+  proof clearing_takes(wanted, typed.list(), leave_cursor, 0, 0)
   if stream.size <= typed.free_count() { return stream }
-  full = repaint(wanted, typed)
+  full = repaint(wanted, typed, leave_cursor)
   if stream.size <= full.size { stream } else { full }
 }
 
-fn Writer.clear(edit self, wanted: Screen, typed: TypedCells) {
+fn Writer.clear(edit self, wanted: Screen, typed: TypedCells, _leave_cursor: Bool) {
   require typed.cell_count == wanted.cell_count()
   proved require @has_painted(wanted, typed.list(), 0) and @attribute == 0
   claim @has_painted(wanted, typed.list(), 0) and @attribute == 0
-  spec total = old @stream.size + size_from_clearing(wanted, typed.list(), 0, old @cursor)
-  claim @stream.size + size_from_writing(wanted, typed.list(), 0, @cursor, 0) == total
+  claim @so_far.leaves_cursor == (old @so_far).leaves_cursor
+  spec total =
+    old @stream.size + size_from_clearing(wanted, typed.list(), _leave_cursor, 0, old @cursor)
+  claim @stream.size + size_from_writing(wanted, typed.list(), _leave_cursor, 0, @cursor, 0)
+    == total
 
   var done: Size = 0
   loop {
     // Clearing only has to spare the typed cells, since the rest are all painted afterward.
     invariant @has_painted(wanted, typed.list(), 0)
-    invariant @stream.size + size_from_clearing(wanted, typed.list(), done, @cursor) == total
+    invariant @stream.size + size_from_clearing(wanted, typed.list(), _leave_cursor, done, @cursor)
+      == total
     decreases typed.cell_count - done
 
     start = typed.next_free(done)
-    proof clearing_skips(wanted, typed.list(), done, start, @cursor)
+    proof clearing_skips(wanted, typed.list(), _leave_cursor, done, start, @cursor)
     if start == typed.cell_count { return }
     end = typed.first_in(start, min(start + max_count, typed.cell_count))
     proof stretch_ends([], typed.list(), start, start + 1, end)
@@ -66,23 +76,25 @@ fn Writer.clear(edit self, wanted: Screen, typed: TypedCells) {
   }
 }
 
-fn Writer.paint(edit self, wanted: Screen, typed: TypedCells) {
+fn Writer.paint(edit self, wanted: Screen, typed: TypedCells, leave_cursor: Bool) {
   require typed.cell_count == wanted.cell_count()
-  proved require @has_painted(wanted, typed.list(), 0)
-  claim @has_painted(wanted, typed.list(), typed.cell_count) and @cursor == wanted.cursor_index
-  spec total =
-    old @stream.size + size_from_writing(wanted, typed.list(), 0, old @cursor, old @attribute)
+  proved require @has_painted(wanted, typed.list(), 0) and not @so_far.leaves_cursor
+  claim @has_painted(wanted, typed.list(), typed.cell_count)
+  claim promises.ends_as_asked(@so_far, wanted, leave_cursor)
+  spec total = old @stream.size
+    + size_from_writing(wanted, typed.list(), leave_cursor, 0, old @cursor, old @attribute)
   claim @stream.size == total
 
   var done: Size = 0
   loop {
     invariant @has_painted(wanted, typed.list(), done) and done <= typed.cell_count
-    invariant @stream.size + size_from_writing(wanted, typed.list(), done, @cursor, @attribute)
+    invariant @stream.size
+        + size_from_writing(wanted, typed.list(), leave_cursor, done, @cursor, @attribute)
       == total
     decreases typed.cell_count - done
 
     start = typed.next_free(done)
-    proof writing_skips(wanted, typed.list(), done, start, @cursor, @attribute)
+    proof writing_skips(wanted, typed.list(), leave_cursor, done, start, @cursor, @attribute)
     if start == typed.cell_count { break }
     end = write_end(wanted, typed, start)
     @jump_to(start, wanted)
@@ -92,7 +104,7 @@ fn Writer.paint(edit self, wanted: Screen, typed: TypedCells) {
     done = end
   }
 
-  @jump_to(wanted.cursor_index, wanted)
+  if leave_cursor { @put(:leave_cursor, wanted) } else { @jump_to(wanted.cursor_index, wanted) }
 }
 
 inline fn write_end(wanted: Screen, typed: TypedCells, start: Size) -> Size {
@@ -120,6 +132,7 @@ fn Writer.jump_to(edit self, goal: Size, shape: Screen) {
   proved require @is_obeyed(shape)
   claim @is_obeyed(shape) and @so_far.cells == (old @so_far).cells
   claim @cursor == goal and @attribute == old @attribute
+  claim @so_far.leaves_cursor == (old @so_far).leaves_cursor
   claim @stream.size == old @stream.size + promises.jump_size(old @cursor, goal)
 
   while @cursor != goal {
@@ -146,6 +159,7 @@ inline fn Writer.put(edit self, order: Order, _shape: Screen) {
     :jump_back(count) => @cursor -= count
     :write(characters) => @cursor += characters.size
     :set_attribute(attribute) => @attribute = attribute
-    :repeat(_, _) | :copy_old_row(_) | :copy_row_above(_) | :leave_cursor => never
+    :leave_cursor => {}
+    :repeat(_, _) | :copy_old_row(_) | :copy_row_above(_) => never
   }
 }

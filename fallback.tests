@@ -8,7 +8,8 @@ test "a full repaint, worked by hand" {
   wanted.put(1, 1, "ef", attribute: 7)
   wanted.move_cursor(0, 1)
   typed = TypedCells.new([Field { row: 0, column: 2, length: 1 }], wanted)
-  expect repaint(wanted, typed) == stream_of([
+  (leave_cursor, last): (Bool, Order) = each((false, :jump_back(5)), (true, :leave_cursor))
+  expect repaint(wanted, typed, leave_cursor) == stream_of([
     :erase(2),
     :jump_forward(1),
     :erase(3),
@@ -18,11 +19,11 @@ test "a full repaint, worked by hand" {
     :write("d".bytes),
     :set_attribute(7),
     :write("ef".bytes),
-    :jump_back(5),
+    last,
   ])
 }
 
 test "a full repaint works on the plain decoder" (seed: u64) {
   scene = each(random_scene(seed, 8, 24), text_scene(seed, 2, 4500))
-  expect_correct(scene, repaint(scene.wanted, scene.typed()))
+  expect_correct(scene, repaint(scene.wanted, scene.typed(), scene.leave_cursor))
 }

@@ -31,6 +31,7 @@ pub fn expect_correct(scene: Scene, stream: [u8]) {
     }
   }
 
+  if scene.leave_cursor { expected.cursor_index = shown.cursor_index }
   after = model.obey(shown, stream) else panic("the stream was refused")
   expect after.cells == model.cells_of(expected) and after.cursor == expected.cursor_index
   for cell, typed in is_typed { expect not (typed and after.touched[cell]) }

@@ -1,4 +1,5 @@
-// A plan's jumps and copies, which come before each of its stretches and after the last.
+// A plan's jumps and copies, which come before each of its stretches and after the last. The last
+// hop places the cursor, or has the order to leave it alone.
 
 // `ends` says where each hop's orders end.
 pub type Hops { orders: List<u8>, ends: List<Size> }

@@ -106,12 +106,12 @@ simd fn Plan.divide(self, wanted: Screen, facts: Survey) -> (List<Stretch>, Hops
     is_last = index == @copies.size
     end = if is_last { size } else { @copies[index].row * wanted.columns }
     prove end <= size
-    goal = if is_last { wanted.cursor_index } else { end }
+    goal: Size? = if is_last { facts.cursor } else { end }
     if first < end {
       after_last = @after_last_stale(first, end)
       stretch = Stretch {
         from: min(cursor, first),
-        to: max(after_last, goal),
+        to: max(after_last, goal else after_last),
         last_stale: after_last - 1,
       }
 
@@ -121,7 +121,12 @@ simd fn Plan.divide(self, wanted: Screen, facts: Survey) -> (List<Stretch>, Hops
       (cursor, first) = (stretch.to, bitmap.first_in(end, size, i => @stale[i]))
     }
 
-    put_jump(edit orders, cursor, goal)
+    if goal is some(place) {
+      put_jump(edit orders, cursor, place)
+    } else {
+      wire.put(edit orders, :leave_cursor)
+    }
+
     if not is_last {
       wire.put_header(edit orders, @copies[index].opcode, @copies[index].operand)
       cursor = end + wanted.columns

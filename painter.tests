@@ -3,7 +3,7 @@ import ./reference/scenes { text_scene }
 // If the quick search gave up on everything, the other tests would still pass.
 test "no plan on a small screen needs the slow search, which finds the same orders" (seed: u64) {
   scene = text_scene(seed, 6, 80)
-  facts = Survey.new(scene.before, scene.wanted, scene.typed())
+  facts = Survey.new(scene.before, scene.wanted, scene.typed(), scene.leave_cursor)
   opening = Opening {}
   plan = Plan { opening, copies: [], stale: facts.changed }
   draft = plan.draft(scene.wanted, facts, Int.max_value()) else panic("there was no limit")

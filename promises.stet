@@ -1,6 +1,6 @@
 // What the package promises of a stream, for claims to use. It calls none of the package's coding.
 
-import ./effect { Source }
+import ./effect { Effect, Source }
 import ./screen { Field, Screen }
 
 pub spec fn is_on_screen(field: Field, shown: Screen) -> Bool {
@@ -25,10 +25,15 @@ pub spec fn typed_cells(typing: [Field], shown: Screen) -> [Bool] {
 
 // Whether a stream brings a terminal from `before` to `wanted`. No order may paint a typed cell or
 // copy over it, and nothing that's been typed may end up anywhere else.
-pub spec fn updates(stream: [u8], before: Screen, wanted: Screen, typed: [Bool]) -> Bool {
+pub spec fn updates(
+  stream: [u8],
+  before: Screen,
+  wanted: Screen,
+  typed: [Bool],
+  leave_cursor: Bool,
+) -> Bool {
   effect.outcome(stream, wanted) is :obeyed(done)
-    and not done.leaves_cursor
-    and done.cursor == wanted.cursor_index
+    and ends_as_asked(done, wanted, leave_cursor)
     and spares(done.cells, typed)
     and every cell, source in done.cells {
       typed.get(cell) == true or shows(source, cell, before, wanted)
@@ -36,10 +41,9 @@ pub spec fn updates(stream: [u8], before: Screen, wanted: Screen, typed: [Bool])
 }
 
 // The same, for a terminal that may show anything.
-pub spec fn repaints(stream: [u8], wanted: Screen, typed: [Bool]) -> Bool {
+pub spec fn repaints(stream: [u8], wanted: Screen, typed: [Bool], leave_cursor: Bool) -> Bool {
   effect.outcome(stream, wanted) is :obeyed(done)
-    and not done.leaves_cursor
-    and done.cursor == wanted.cursor_index
+    and ends_as_asked(done, wanted, leave_cursor)
     and every cell, source in done.cells {
       if typed.get(cell) == true {
         source is :untouched
@@ -47,6 +51,11 @@ pub spec fn repaints(stream: [u8], wanted: Screen, typed: [Bool]) -> Bool {
         is_painted_as(source, cell, wanted)
       }
     }
+}
+
+// Whether the cursor is left alone if the host asked for that, and otherwise put where it's wanted.
+pub spec fn ends_as_asked(done: Effect, wanted: Screen, leave_cursor: Bool) -> Bool {
+  done.leaves_cursor == leave_cursor and (leave_cursor or done.cursor == wanted.cursor_index)
 }
 
 pub spec fn spares(cells: [Source], typed: [Bool]) -> Bool {
@@ -68,31 +77,48 @@ pub spec fn is_painted_as(source: Source, cell: Int, wanted: Screen) -> Bool {
 
 // The bytes that it takes to clear the screen and repaint it, with no cleverness: erase each
 // stretch of untyped cells, write each stretch that has one attribute, and then place the cursor.
-pub spec fn full_repaint_size(wanted: Screen, typed: [Bool]) -> Int {
-  size_from_clearing(wanted, typed, cell: 0, cursor: 0)
+// Leaving the cursor alone takes 2 bytes in place of that last jump.
+pub spec fn full_repaint_size(wanted: Screen, typed: [Bool], leave_cursor: Bool) -> Int {
+  size_from_clearing(wanted, typed, leave_cursor, cell: 0, cursor: 0)
 }
 
-pub spec fn size_from_clearing(wanted: Screen, typed: [Bool], cell: Int, cursor: Int) -> Int {
+pub spec fn size_from_clearing(
+  wanted: Screen,
+  typed: [Bool],
+  leave_cursor: Bool,
+  cell: Int,
+  cursor: Int,
+) -> Int {
   decreases typed.size - cell
 
-  is_typed_here = typed.get(cell) else return size_from_writing(wanted, typed, 0, cursor, 0)
-  if is_typed_here { return size_from_clearing(wanted, typed, cell + 1, cursor) }
+  is_typed_here =
+    typed.get(cell) else return size_from_writing(wanted, typed, leave_cursor, 0, cursor, 0)
+  if is_typed_here {
+    return size_from_clearing(wanted, typed, leave_cursor, cell + 1, cursor)
+  }
+
   end = stretch_end([], typed, cell, cell + 1)
-  jump_size(cursor, cell) + header_size(end - cell) + size_from_clearing(wanted, typed, end, end)
+  jump_size(cursor, cell)
+    + header_size(end - cell)
+    + size_from_clearing(wanted, typed, leave_cursor, end, end)
 }
 
 pub spec fn size_from_writing(
   wanted: Screen,
   typed: [Bool],
+  leave_cursor: Bool,
   cell: Int,
   cursor: Int,
   attribute: u8,
 ) -> Int {
   decreases typed.size - cell
 
-  is_typed_here = typed.get(cell) else return jump_size(cursor, wanted.cursor_index)
+  is_typed_here = typed.get(cell) else {
+    return if leave_cursor { 2 } else { jump_size(cursor, wanted.cursor_index) }
+  }
+
   if is_typed_here {
-    return size_from_writing(wanted, typed, cell + 1, cursor, attribute)
+    return size_from_writing(wanted, typed, leave_cursor, cell + 1, cursor, attribute)
   }
 
   end = stretch_end(wanted.attributes, typed, cell, cell + 1)
@@ -101,7 +127,7 @@ pub spec fn size_from_writing(
     + (if next == attribute { 0 } else { header_size(next + 1) })
     + header_size(end - cell)
     + (end - cell)
-    + size_from_writing(wanted, typed, end, end, next)
+    + size_from_writing(wanted, typed, leave_cursor, end, end, next)
 }
 
 // One order goes on until a typed cell, its longest count or any change in the given attributes.

@@ -51,8 +51,14 @@ pub fn encode(
     before.columns == wanted.columns and before.cell_count() == wanted.cell_count()
   claim succeeds
     == (is_same_shape and every field in typing { promises.is_on_screen(field, wanted) })
-  claim if succeeds { promises.updates(result, before, wanted, typed) }
-  claim if succeeds { result.size <= promises.full_repaint_size(wanted, typed) }
+  claim if succeeds {
+    promises.updates(result, before, wanted, typed, leave_cursor)
+  }
+
+  claim if succeeds {
+    result.size <= promises.full_repaint_size(wanted, typed, leave_cursor)
+  }
+
   tested claim if succeeds { result.size <= repaint(wanted, typing, leave_cursor).size }
 
   if before.columns != wanted.columns or before.cell_count() != wanted.cell_count() {
@@ -60,8 +66,11 @@ pub fn encode(
   }
 
   cells = TypedCells.new(typing, wanted)
-  stream = encoder.encode(before, wanted, cells) catch _ { fallback.repaint(wanted, cells) }
-  check.vetted_update(stream, before, wanted, cells)
+  stream = encoder.encode(before, wanted, cells, leave_cursor) catch _ {
+    fallback.repaint(wanted, cells, leave_cursor)
+  }
+
+  check.vetted_update(stream, before, wanted, cells, leave_cursor)
 }
 
 // Returns the orders that clear the screen and repaint it, apart from the `typing` fields. They
@@ -73,12 +82,17 @@ pub fn repaint(wanted: Screen, typing: [Field] = [], leave_cursor: Bool = false)
   claim terminates
   spec typed = promises.typed_cells(typing, wanted)
   claim succeeds == every field in typing { promises.is_on_screen(field, wanted) }
-  claim if succeeds { promises.repaints(result, wanted, typed) }
-  claim if succeeds { result.size <= promises.full_repaint_size(wanted, typed) }
+  claim if succeeds { promises.repaints(result, wanted, typed, leave_cursor) }
+  claim if succeeds {
+    result.size <= promises.full_repaint_size(wanted, typed, leave_cursor)
+  }
 
   cells = TypedCells.new(typing, wanted)
-  stream = encoder.repaint(wanted, cells) catch _ { fallback.repaint(wanted, cells) }
-  check.vetted_repaint(stream, wanted, cells)
+  stream = encoder.repaint(wanted, cells, leave_cursor) catch _ {
+    fallback.repaint(wanted, cells, leave_cursor)
+  }
+
+  check.vetted_repaint(stream, wanted, cells, leave_cursor)
 }
 
 // The terminal's decoder. Returns what a terminal shows once it has obeyed a whole stream.

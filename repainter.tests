@@ -28,7 +28,7 @@ test "an unchanged screen only needs its cursor placed" {
 
 test "screens of different shapes are refused" {
   wanted = each(Screen.new(3, 2), Screen.new(3, 3), Screen.new(2, 4))
-  expect encode(Screen.new(2, 3), wanted) fails DifferentSizes {}
+  expect encode(Screen.new(2, 3), wanted, leave_cursor: each(false, true)) fails DifferentSizes {}
 }
 
 test "a typed cell is jumped over, though rewriting it would be shorter" {
@@ -52,8 +52,12 @@ test "the first field that isn't on the screen is refused by name" {
     Field { row: 9, column: 9, length: 1 },
   ]
 
-  expect encode(blank, blank, typing) fails OffScreen { start: Position { row, column } }
-  expect repaint(blank, typing) fails OffScreen { start: Position { row, column } }
+  leave_cursor = each(false, true)
+  expect encode(blank, blank, typing, leave_cursor) fails OffScreen {
+    start: Position { row, column },
+  }
+
+  expect repaint(blank, typing, leave_cursor) fails OffScreen { start: Position { row, column } }
 }
 
 test "the screen is cleared first when that saves changes of attribute" {
@@ -64,9 +68,61 @@ test "the screen is cleared first when that saves changes of attribute" {
   expect stream == repaint(wanted)
 }
 
+const command_field = Field { row: 23, column: 5, length: 60 }
+
+fn clock_screen(time: Str) -> Screen {
+  var shown = Screen.new(24, 80)
+  shown.put(0, 0, "Time {time}", attribute: 8)
+  shown.move_cursor(23, 5)
+  shown
+}
+
+fn with_typing(take shown: Screen, cursor: Position) -> Screen {
+  var typed_on = shown
+  typed_on.put(23, 5, "submit payro")
+  typed_on.move_cursor(cursor.row, cursor.column)
+  typed_on
+}
+
+test "a clock ticks, and a typing student keeps their place" {
+  (before, wanted) = (clock_screen("09:00"), clock_screen("09:01"))
+  stream = encode(before, wanted, [command_field], leave_cursor: true)
+  expect stream == [0x08, 0xa8, 0x40, 0x31, 0xbf, 0xff]
+  (row, column) = each((23, 17), (0, 0), (23, 79))
+  cursor = Position { row, column }
+  expect apply(with_typing(before, cursor), stream) == with_typing(wanted, cursor)
+}
+
+test "a host that doesn't ask still gets the new screen's cursor" {
+  (before, wanted) = (clock_screen("09:00"), clock_screen("09:01"))
+  stream = encode(before, wanted, [command_field])
+  expect stream == [0x08, 0xa8, 0x40, 0x31, 0x17, 0x2a]
+  expect apply(with_typing(before, Position { row: 23, column: 17 }), stream)
+    == with_typing(wanted, Position { row: 23, column: 5 })
+}
+
+test "a repaint clears garbage, and a typing student keeps their place" {
+  (wanted, cursor) = (clock_screen("09:01"), Position { row: 23, column: 17 })
+  var garbage = noise(24, 80)
+  garbage.put(23, 5, " ".repeat(command_field.length))
+  stream = repaint(wanted, [command_field], leave_cursor: true)
+  expect stream.size <= 21
+  expect apply(with_typing(garbage, cursor), stream) == with_typing(wanted, cursor)
+}
+
+test "if nothing changes, leaving the cursor alone is the whole stream" {
+  (rows, columns) = each((24, 80), (1, 1), (100, 100))
+  var shown = Screen.new(rows, columns)
+  stream = encode(shown, shown, leave_cursor: true)
+  expect stream == [0xbf, 0xff]
+  shown.move_cursor(rows - 1, columns / 2)
+  expect apply(shown, stream) == shown
+  expect apply(shown, []) == Screen.new(rows, columns)
+}
+
 fn expect_every_rule(scene: Scene) {
-  stream = encode(scene.before, scene.wanted, scene.typing)
-  repainted = repaint(scene.wanted, scene.typing)
+  stream = encode(scene.before, scene.wanted, scene.typing, scene.leave_cursor)
+  repainted = repaint(scene.wanted, scene.typing, scene.leave_cursor)
   expect_correct(scene, stream)
   expect_correct(scene, repainted)
   expect stream.size <= repainted.size <= model.clear_and_paint_size(scene)
@@ -108,10 +164,10 @@ test "every rule holds on every tiny screen" {
   })
 
   (row, column, length) = each((0, 0, 0), (0, 0, 1), (0, 1, 2), (1, 0, 1), (1, 1, 1))
-  typing = [Field { row, column, length }]
+  (typing, leave_cursor) = ([Field { row, column, length }], each(false, true))
   for index, before in screens {
     for wanted in screens {
-      var scene = Scene { before, wanted, typing }
+      var scene = Scene { before, wanted, typing, leave_cursor }
       scene.wanted.cursor_index = index % 4
       expect_every_rule(scene)
     }
@@ -213,8 +269,8 @@ test "the encoder never gives up or fails the check, however the fields fall" (s
     Field { row: start / columns, column: start % columns, length }
   })
 
-  expect encode(scene.before, scene.wanted, scene.typing) == plain.encode(scene)
-  expect repaint(scene.wanted, scene.typing) == plain.repaint(scene)
+  expect encode(scene.before, scene.wanted, scene.typing, scene.leave_cursor) == plain.encode(scene)
+  expect repaint(scene.wanted, scene.typing, scene.leave_cursor) == plain.repaint(scene)
 }
 
 // The host keeps its screen as README.md says. It changes the field too, while it's being typed in.
@@ -227,14 +283,16 @@ test "a terminal stays right through a session of updates and typing" (seed: u64
       field = Field { row: rng.below(rows - 1), column: rng.below(columns), length: 20 }
       (typing, keys) = ([field], rng.bytes(rng.below(field.length)))
       shown.put(field.row, field.column, keys, attribute: 1)
+      shown.cursor_index = field.row * columns + field.column + keys.size
     } else if rng.chance(0.5) {
       sent.put(typing[0].row, typing[0].column, keys, attribute: 1)
       typing.clear()
     }
 
     wanted = text_scene(rng.next(), rows, columns).wanted
-    stream = if rng.chance(0.1) { repaint(wanted, typing) } else { encode(sent, wanted, typing) }
-    expect_correct(Scene { before: shown, wanted, typing }, stream)
+    leave_cursor = not typing.is_empty() and rng.chance(0.8)
+    stream = send(Scene { before: sent, wanted, typing }, is_repaint: rng.chance(0.1), leave_cursor)
+    expect_correct(Scene { before: shown, wanted, typing, leave_cursor }, stream)
     (sent, shown) = (apply(sent, stream), apply(shown, stream))
   }
 }

@@ -18,10 +18,12 @@ pub data Survey {
   repeats: List<u64>,  // It has that cell's character too.
   novel: List<u64>,    // It has a new attribute, or a new character other than a space.
   row_has_typing: List<Bool>,
+  cursor: Size?,  // Where it has to end, unless it's to be left alone.
 }
   where typed.size == bitmap.size_for(cell_count),
     row_has_typing.size * columns == cell_count,
     1 <= cell_count <= max_cell_count,
+    (cursor else 0) < cell_count,
     changed.size == typed.size,
     inked.size == typed.size,
     spaces.size == typed.size,
@@ -32,7 +34,12 @@ pub data Survey {
 // The bytes of 64 cells.
 pub type Vector = [u8; word_size]
 
-pub fn Survey.new(before: Screen, wanted: Screen, typed_cells: TypedCells) -> Survey {
+pub fn Survey.new(
+  before: Screen,
+  wanted: Screen,
+  typed_cells: TypedCells,
+  leave_cursor: Bool,
+) -> Survey {
   require before.cell_count() == wanted.cell_count() == typed_cells.cell_count
   claim result.cell_count == wanted.cell_count() and result.columns == wanted.columns
 
@@ -55,6 +62,7 @@ pub fn Survey.new(before: Screen, wanted: Screen, typed_cells: TypedCells) -> Su
     novel: List.filled(typed.size, u64(0)),
     typed,
     row_has_typing,
+    cursor: if leave_cursor { none } else { wanted.cursor_index },
   }
 
   survey.describe(before.cells(), wanted.cells())

@@ -41,7 +41,8 @@ fn main() {
   var terminal = repainter.apply(Screen.new(rows, columns), first)
   show("Connected", first, terminal)
 
-  // Until the student has finished, the host only knows which field they may be typing in.
+  // Until the student has finished, the host only knows which field they may be typing in. It
+  // doesn't know where their cursor is, so its updates leave that alone.
   command = "submit payro"
   terminal.put(command_field.row, command_field.column, command)
   terminal.move_cursor(command_field.row, command_field.column + command.size)
@@ -54,7 +55,7 @@ fn main() {
     ("The clock ticks", log_screen("09:01", 0)),
     ("The log scrolls", scrolled),
   ] {
-    stream = repainter.encode(sent, wanted, typing: [command_field])
+    stream = repainter.encode(sent, wanted, typing: [command_field], leave_cursor: true)
     terminal = repainter.apply(terminal, stream)
     show(title, stream, terminal)
 
@@ -62,7 +63,7 @@ fn main() {
     sent = repainter.apply(sent, stream)
   }
 
-  // Now the host hears what was typed, and can paint the field.
+  // Now the host hears what was typed, and can paint the field and place the cursor.
   sent.put(command_field.row, command_field.column, command)
   last = repainter.encode(sent, scrolled)
   show("The student finishes", last, repainter.apply(terminal, last))

@@ -7,7 +7,7 @@ test "the log scrolls around what the student types, and the field is painted wh
   printed = stdout.out.utf8_lossy()
   expect printed.contains("The clock ticks: 7 bytes\n")
   expect printed.ends_with("""
-    The log scrolls: 25 bytes
+    The log scrolls: 26 bytes
       |== JOB LOG ===================== 09:01 =|
       |STEP 1 COMPILE ended with code 0        |
       |STEP 2 LINK ended with code 4           |

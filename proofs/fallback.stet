@@ -7,7 +7,6 @@ spec fn Writer.is_obeyed(self, shape: Screen) -> Bool {
     and @so_far.offset == @stream.size
     and @so_far.cursor == @cursor
     and @so_far.attribute == @attribute
-    and not @so_far.leaves_cursor
     and @so_far.cells.size == shape.characters.size
 }
 
@@ -32,6 +31,7 @@ spec fn meaning(order: Order, now: Effect) -> Outcome {
       now.paint(text, now.offset + promises.header_size(text.size) + text.size)
     :set_attribute(attribute) =>
       :obeyed(Effect { ..now, attribute, offset: now.offset + promises.header_size(attribute + 1) })
+    :leave_cursor => :obeyed(Effect { ..now, leaves_cursor: true, offset: now.offset + 2 })
     else => :off_screen(now.offset)
   }
 }
@@ -54,18 +54,28 @@ proof fn more_is_obeyed_later(stream: [u8], longer: [u8], from: Effect, to: Effe
   }
 }
 
-proof fn clearing_skips(wanted: Screen, typed: [Bool], from: Int, to: Int, cursor: Int) {
+proof fn clearing_skips(
+  wanted: Screen,
+  typed: [Bool],
+  leave_cursor: Bool,
+  from: Int,
+  to: Int,
+  cursor: Int,
+) {
   require 0 <= from <= to <= typed.size, every cell in from..to { typed[cell] }
   decreases to - from
-  claim size_from_clearing(wanted, typed, from, cursor)
-    == size_from_clearing(wanted, typed, to, cursor)
+  claim size_from_clearing(wanted, typed, leave_cursor, from, cursor)
+    == size_from_clearing(wanted, typed, leave_cursor, to, cursor)
 
-  if from < to { clearing_skips(wanted, typed, from + 1, to, cursor) }
+  if from < to {
+    clearing_skips(wanted, typed, leave_cursor, from + 1, to, cursor)
+  }
 }
 
 proof fn writing_skips(
   wanted: Screen,
   typed: [Bool],
+  leave_cursor: Bool,
   from: Int,
   to: Int,
   cursor: Int,
@@ -73,11 +83,11 @@ proof fn writing_skips(
 ) {
   require 0 <= from <= to <= typed.size, every cell in from..to { typed[cell] }
   decreases to - from
-  claim size_from_writing(wanted, typed, from, cursor, attribute)
-    == size_from_writing(wanted, typed, to, cursor, attribute)
+  claim size_from_writing(wanted, typed, leave_cursor, from, cursor, attribute)
+    == size_from_writing(wanted, typed, leave_cursor, to, cursor, attribute)
 
   if from < to {
-    writing_skips(wanted, typed, from + 1, to, cursor, attribute)
+    writing_skips(wanted, typed, leave_cursor, from + 1, to, cursor, attribute)
   }
 }
 
@@ -97,28 +107,36 @@ proof fn stretch_ends(attributes: [u8], typed: [Bool], start: Int, from: Int, en
 }
 
 // A full repaint takes at least a byte for each untyped cell.
-proof fn clearing_takes(wanted: Screen, typed: [Bool], cell: Int, cursor: Int) {
+proof fn clearing_takes(wanted: Screen, typed: [Bool], leave_cursor: Bool, cell: Int, cursor: Int) {
   decreases typed.size - cell
-  claim size_from_clearing(wanted, typed, cell, cursor) >= typed.count(is_typed => not is_typed)
+  claim size_from_clearing(wanted, typed, leave_cursor, cell, cursor)
+    >= typed.count(is_typed => not is_typed)
 
   if typed.get(cell) is some(is_typed) {
     end = if is_typed { cell + 1 } else { promises.stretch_end([], typed, cell, cell + 1) }
-    clearing_takes(wanted, typed, end, if is_typed { cursor } else { end })
+    clearing_takes(wanted, typed, leave_cursor, end, if is_typed { cursor } else { end })
   } else {
-    writing_takes(wanted, typed, 0, cursor, 0)
+    writing_takes(wanted, typed, leave_cursor, 0, cursor, 0)
   }
 }
 
-proof fn writing_takes(wanted: Screen, typed: [Bool], cell: Int, cursor: Int, attribute: u8) {
+proof fn writing_takes(
+  wanted: Screen,
+  typed: [Bool],
+  leave_cursor: Bool,
+  cell: Int,
+  cursor: Int,
+  attribute: u8,
+) {
   require 0 <= cell <= typed.size
   decreases typed.size - cell
-  claim size_from_writing(wanted, typed, cell, cursor, attribute)
+  claim size_from_writing(wanted, typed, leave_cursor, cell, cursor, attribute)
     >= typed[cell..].count(is_typed => not is_typed)
 
   if typed.get(cell) == true {
-    writing_takes(wanted, typed, cell + 1, cursor, attribute)
+    writing_takes(wanted, typed, leave_cursor, cell + 1, cursor, attribute)
   } else if cell < typed.size {
     end = promises.stretch_end(wanted.attributes, typed, cell, cell + 1)
-    writing_takes(wanted, typed, end, end, wanted.attributes.get(cell) else 0)
+    writing_takes(wanted, typed, leave_cursor, end, end, wanted.attributes.get(cell) else 0)
   }
 }

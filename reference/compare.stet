@@ -30,9 +30,12 @@ fn decoders_agree(before: Screen, stream: [u8]) -> Bool {
 // Returns the name of a call that disagrees with its plain version.
 fn disagreement(seed: Int) -> Str? {
   scene = scene_number(seed)
-  var stream = repainter.encode(scene.before, scene.wanted, scene.typing)
+  var stream = repainter.encode(scene.before, scene.wanted, scene.typing, scene.leave_cursor)
   if stream != plain.encode(scene) { return "encode" }
-  if repainter.repaint(scene.wanted, scene.typing) != plain.repaint(scene) { return "repaint" }
+  if repainter.repaint(scene.wanted, scene.typing, scene.leave_cursor) != plain.repaint(scene) {
+    return "repaint"
+  }
+
   if not decoders_agree(scene.before, stream) { return "apply" }
 
   var rng = random.new(u64(seed))

@@ -17,7 +17,8 @@ fn jump_bytes(distance: Int) -> Int {
 }
 
 // Returns the size of the shortest stream that paints from left to right, with no copies, and then
-// jumps to the cursor. It tries every order from every place, with every attribute.
+// jumps to the cursor or leaves it alone. It tries every order from every place, with every
+// attribute.
 pub fn shortest_size(scene: Scene, start: Int = 0) -> Int {
   (before, wanted, is_typed) = (scene.before, scene.wanted, typed_cells(scene))
   size = wanted.cell_count()
@@ -41,7 +42,8 @@ pub fn shortest_size(scene: Scene, start: Int = 0) -> Int {
     }
 
     if not is_right[place..].has(false) {
-      best = min(best, cheapest + jump_bytes((wanted.cursor_index - place).abs()))
+      ending = if scene.leave_cursor { 2 } else { jump_bytes((wanted.cursor_index - place).abs()) }
+      best = min(best, cheapest + ending)
     }
 
     for pen, attribute in pens {

@@ -14,13 +14,13 @@ data Plan { clears: Bool, copies: List<RowCopy>, marks: List<Mark> }
 
 // Returns the streams that update with and without copies, and then those that clear first.
 pub fn streams(scene: Scene) -> List<List<u8>> {
-  [false, true].flat_map(clears => plans(scene, clears)).map(plan => stream(plan, scene.wanted))
+  [false, true].flat_map(clears => plans(scene, clears)).map(plan => stream(plan, scene))
 }
 
 pub fn encode(scene: Scene) -> List<u8> { shortest(streams(scene)) }
 
 pub fn repaint(scene: Scene) -> List<u8> {
-  shortest(plans(scene, true).map(plan => stream(plan, scene.wanted)))
+  shortest(plans(scene, true).map(plan => stream(plan, scene)))
 }
 
 fn shortest(choices: [List<u8>]) -> List<u8> {
@@ -109,7 +109,8 @@ fn estimate(wanted: Screen, start: Int, marks: [Mark]) -> Int {
 
 data Pen { stream: List<u8> = [], cursor: Int = 0, attribute: u8 = 0 }
 
-fn stream(plan: Plan, wanted: Screen) -> List<u8> {
+fn stream(plan: Plan, scene: Scene) -> List<u8> {
+  wanted = scene.wanted
   var pen = Pen {}, painted_to = 0
   if plan.clears { pen.clear(plan.marks) }
   for row_copy in plan.copies {
@@ -120,7 +121,9 @@ fn stream(plan: Plan, wanted: Screen) -> List<u8> {
     painted_to = row_start
   }
 
-  pen.paint(wanted, plan.marks, painted_to, wanted.cell_count(), goal: wanted.cursor_index)
+  goal = if scene.leave_cursor { none } else { wanted.cursor_index }
+  pen.paint(wanted, plan.marks, painted_to, wanted.cell_count(), goal)
+  if scene.leave_cursor { pen.stream.extend(header(5, 4095)) }
   pen.stream
 }
 
@@ -158,11 +161,11 @@ table Move | opcode: Int {
 // The cost of a path, its last move's place in the table, and the cells which that covers.
 type Step = (Int, Int, Int)
 
-fn Pen.paint(edit self, wanted: Screen, marks: [Mark], start: Int, end: Int, goal: Int) {
+fn Pen.paint(edit self, wanted: Screen, marks: [Mark], start: Int, end: Int, goal: Int?) {
   stretch = marks[start..end]
   if stretch.find(:stale) is some(first) and stretch.find_last(:stale) is some(last) {
     @jump_to(min(@cursor, start + first))
-    (from, to) = (@cursor, max(start + last + 1, goal))
+    (from, to) = (@cursor, max(start + last + 1, goal else 0))
     steps = find_steps(wanted.characters[from..to], wanted.attributes[from..to], marks[from..to])
     var path = List<Step>(), place = to - from
     while place > 0 {
@@ -184,7 +187,7 @@ fn Pen.paint(edit self, wanted: Screen, marks: [Mark], start: Int, end: Int, goa
     }
   }
 
-  @jump_to(goal)
+  if goal is some(place) { @jump_to(place) }
 }
 
 // Returns the best way across the first n cells, for each n. Attributes are left out of the costs.

@@ -4,7 +4,12 @@ import random
 import /screen { Field, Screen }
 import /typed { TypedCells }
 
-pub data Scene { before: Screen, wanted: Screen, typing: List<Field> = [] }
+pub data Scene {
+  before: Screen,
+  wanted: Screen,
+  typing: List<Field> = [],
+  leave_cursor: Bool = false,
+}
 
 pub fn Scene.typed(self) -> TypedCells { TypedCells.new(@typing, @wanted) }
 
@@ -36,7 +41,7 @@ pub fn random_scene(seed: u64, max_rows: Int, max_columns: Int) -> Scene {
     Field { row: start / columns, column: start % columns, length }
   })
 
-  Scene { before, wanted, typing }
+  Scene { before, wanted, typing, leave_cursor: rng.chance(0.5) }
 }
 
 fn scribble(edit rng: random.Rng, edit shown: Screen) {
@@ -90,7 +95,7 @@ pub fn text_scene(seed: u64, rows: Int, columns: Int) -> Scene {
     Field { row: start / columns, column: start % columns, length }
   })
 
-  Scene { before, wanted, typing }
+  Scene { before, wanted, typing, leave_cursor: rng.chance(0.5) }
 }
 
 data Style { letters: Int, attribute_chance: F64, long_chance: F64 }
