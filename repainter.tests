@@ -202,6 +202,33 @@ test "a row that's nearly right is copied and then repaired" {
     == stream_of([:copy_old_row(1), :jump_back(1), :write("?".bytes), :jump_back(22)])
 }
 
+// Each figure is the number of the cell that has the "|" before it.
+fn ruled_table(top: Int, bottom: Int, digits: Int, has_figures: Bool) -> Screen {
+  var shown = Screen.new(24, 80)
+  shown.put(0, 0, "ABCDEFGHIJ".repeat(8))
+  shown.put(23, 0, "KLMNOPQRST".repeat(8))
+  for row in top..=bottom {
+    for column in 0..80 by digits + 1 {
+      shown.put(
+        row,
+        column,
+        if has_figures { "|{(80 * row + column).zero_pad(digits)}" } else { "|" },
+      )
+    }
+  }
+
+  shown
+}
+
+test "a table's figures are blanked by emptying one row and copying it down" {
+  (top, bottom, digits, most) = each((4, 15, 9, 30), (2, 21, 4, 54))
+  before = ruled_table(top, bottom, digits, has_figures: true)
+  wanted = ruled_table(top, bottom, digits, has_figures: false)
+  stream = encode(before, wanted)
+  expect_correct(Scene { before, wanted }, stream)
+  expect stream.size <= most
+}
+
 test "a row with a typed cell is neither copied nor copied over" {
   typing = [Field { row: each(0, 1), column: 5, length: 1 }]
   before = screen_of([one, two])
