@@ -3,6 +3,7 @@ import ./helpers { expect_correct, screen_of, stream_of }
 import ./reference/scenes { Scene, random_scene, text_scene }
 import ./reference/model
 import ./reference/plain
+import ./reference/tables { random_table }
 
 test "a few unchanged cells are rewritten, and more are jumped over" {
   before = screen_of(["abcdefgh"])
@@ -227,6 +228,18 @@ test "a table's figures are blanked by emptying one row and copying it down" {
   stream = encode(before, wanted)
   expect_correct(Scene { before, wanted }, stream)
   expect stream.size <= most
+}
+
+test "tables and forms are emptied as cheaply as by copying their first row down" (seed: u64) {
+  emptied = random_table(seed)
+  scene = emptied.scene
+  stream = encode(scene.before, scene.wanted, leave_cursor: scene.leave_cursor)
+  expect_correct(scene, stream)
+
+  // Copying a row and then repairing it is chosen by an estimate, which can miss a close call. That
+  // comes up in each numbered row, and in a form's first row if another has fewer cells to refill.
+  close_calls = 2 * Int(emptied.label_size > 0) * emptied.count + 4 * Int(emptied.filler != ' ')
+  expect stream.size <= model.copy_down_size(emptied) + close_calls
 }
 
 test "a row with a typed cell is neither copied nor copied over" {

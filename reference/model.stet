@@ -2,6 +2,7 @@
 // package's coding or decoding.
 
 import ./scenes { Scene }
+import ./tables { Table }
 import /screen { Screen }
 
 const never_reached = 1 << 40
@@ -97,6 +98,25 @@ pub fn paint_all_size(scene: Scene) -> Int {
   wanted = scene.wanted
   opposite = Screen.from_grids(wanted.columns, wanted.characters.map(c => ~c), wanted.attributes)
   shortest_size(Scene { ..scene, before: opposite })
+}
+
+// Returns the size of a stream that empties a table's first row, and copies it to each of the
+// others.
+pub fn copy_down_size(emptied: Table) -> Int {
+  Table { scene, top, count, step, label_size, .. } = emptied
+  columns = scene.wanted.columns
+  var begun = copy scene.before
+  begun.copy_row_of(scene.wanted, top * columns, top * columns)
+  begun.cursor_index = (top + step) * columns
+
+  // A label is put right by jumping back, writing it and going on to the next row of figures.
+  between = if label_size > 0 { 2 + 1 + label_size + 2 } else { jump_bytes((step - 1) * columns) }
+  last = if label_size > 0 { 2 + 1 + label_size } else { 0 }
+  shortest_size(Scene { before: scene.before, wanted: begun })
+    + (count - 1)
+    + (count - 2) * between
+    + last
+    + 2
 }
 
 pub fn typed_cells(scene: Scene) -> List<Bool> {
