@@ -3,7 +3,6 @@
 ## Open questions
 SPEC.md leaves these open. Each has the answer that the code gives today.
 
-- **How short is short enough?** Taken as the best without copies, and a quick estimate of which rows to copy. The estimate overlooks most of what it costs to blank cells. So emptying a table of 12 rows and 8 columns can take 195 bytes, where 30 would do.
 - **Which screens have to take well under a millisecond?** Taken as those of real terminals. The slowest that's been found takes 0.2 ms on 24 rows of 80, and 0.6 ms on 62 of 160. A far larger or narrower one can take longer, as README.md says.
 
 ## Rules that must always hold
@@ -24,6 +23,8 @@ SPEC.md leaves these open. Each has the answer that the code gives today.
 - If the encoder goes wrong, the host gets that full repaint, and isn't told.
 - A row that has a typed cell is never copied, or copied over, for now. So a scroll that takes 82 bytes takes 204 with a field in one row, and 1,162 with one in every row.
 - A host can prove `claim never panics` of its calls, and that's enough. It needn't be able to write `must not panic`.
+- A stream needn't be the shortest possible. But emptying a table or a form whose rows end up alike takes about as many bytes as emptying one row and copying it down, or fewer.
+- bench/day.stet's total of bytes mustn't rise.
 - A row is only copied from up to 64 rows away. One that has moved further is painted.
 - `encode` ignores the old screen's cursor. An empty stream isn't "no change": it sends the cursor to the top left corner. The stream that changes nothing is `bf ff`.
 - A screen can be any size from one cell up. A move or a run of more than 4,096 cells takes several orders.

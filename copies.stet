@@ -12,8 +12,8 @@ import ./screen { Extent, max_cell_count }
 import ./survey { Survey }
 import ./wire
 
-// Repairing a copied row takes a jump back into it, and another out of it.
-const repair_overhead = 4
+// Repairing a copied row takes a jump back into it. The estimate has the jump out of it.
+const repair_overhead = 2
 
 // With more stale cells than this for each row of the screen, it's quicker to match all the rows by
 // their planes than to sift the sources for each.
@@ -26,14 +26,14 @@ pub data Sources { old: Rows, new: Rows, uses_old: Bool, has_typing: [Bool] }
   where old.count == new.count == has_typing.size, old.columns == new.columns
 
 // Rows are weighed up to eight at a time, each in a lane. This is one word of each.
-data Lines { stale: Band, novel: Band, left: Band }
+data Lines { stale: Band, spaces: Band, repeats: Band, left: Band }
 
 // How many of each row's cells are stale, and a guess at the bytes that it takes to paint them.
 data Estimates { counts: Band, sizes: Band }
 
 spec fn Estimates.are_within(self, words: Int) -> Bool {
   every k in 0..band_size {
-    @counts[k] <= words * word_size and @sizes[k] <= words * word_size
+    @counts[k] <= words * word_size and @sizes[k] <= 3 * words * word_size + 2
   }
 }
 
@@ -55,8 +55,13 @@ pub simd fn Sources.choose(
   uses_planes = bitmap.count(stale) > many_stale * row_count
   empty = band(_ => 0)
   var chosen = List<RowCopy>()
-  var lines =
-    List.filled(columns.ceil_div(word_size), Lines { stale: empty, novel: empty, left: empty })
+  var lines = List.filled(columns.ceil_div(word_size), Lines {
+    stale: empty,
+    spaces: empty,
+    repeats: empty,
+    left: empty,
+  })
+
   var next_stale = bitmap.first_in(0, row_count * columns, i => stale[i])
   while next_stale < row_count * columns {
     invariant chosen.all(row_copy => row_copy.row < row_count)
@@ -66,7 +71,7 @@ pub simd fn Sources.choose(
     bottom = min(top + band_size, row_count)
     count = rows_to_last_stale(stale, next_stale, top, bottom, columns)
     next_stale = bitmap.first_in(bottom * columns, row_count * columns, i => stale[i])
-    gather(stale, facts.novel, top, count, columns, edit lines)
+    gather(stale, facts.spaces, facts.repeats, top, count, columns, edit lines)
     painting = estimate(lines, columns, line => line.stale)
 
     // No copy is shorter than a byte, and a row with a typed cell can't be copied over.
@@ -138,16 +143,19 @@ inline fn rows_to_last_stale(
   (bitmap.after_last_in(first, bottom * columns, i => stale[i]) - 1) / columns + 1 - top
 }
 
-// Fills in the stale and the novel cells of `count` rows.
+// Fills in the stale cells, the spaces and the repeats of `count` rows.
 simd fn gather(
   stale: [u64],
-  novel: [u64],
+  spaces: [u64],
+  repeats: [u64],
   top: Size,
   count: Size,
   columns: Extent,
   edit lines: [Lines],
 ) {
-  require count <= band_size, novel.size == stale.size, lines.size == columns.ceil_div(word_size)
+  require count <= band_size,
+    spaces.size == repeats.size == stale.size,
+    lines.size == columns.ceil_div(word_size)
   require (top + count) * columns / word_size + 1 < stale.size, top * columns <= max_cell_count
 
   var column: Size = 0
@@ -156,7 +164,8 @@ simd fn gather(
     var start: Size = top * columns + column
     for lane in 0..count {
       line.stale[lane] = bitmap.window(stale, start) & in_row
-      line.novel[lane] = bitmap.window(novel, start)
+      line.spaces[lane] = bitmap.window(spaces, start)
+      line.repeats[lane] = bitmap.window(repeats, start)
       start += columns
     }
 
@@ -164,33 +173,48 @@ simd fn gather(
   }
 }
 
-// A cell counts toward the size if it needs a character or an attribute sent. It's charged for the
-// two cells after it as well, which stand for rewriting a short gap, or for a jump and a new
-// header.
+// One order can paint a run of like cells, so only the first stale cell of each run counts toward
+// the size. If it needs a character sent, it's charged for the two cells after it as well, which
+// stand for rewriting a short gap, or for a jump and a new header. A space that isn't in such a gap
+// is charged for an erase and a jump.
+//
+// A row that only goes on with a run from the row above is free, as one order paints many of those.
 inline fn estimate(lines: [Lines], columns: Extent, stale_in: fn(Lines) -> Band) -> Estimates {
   require lines.size <= max_cell_count / word_size
   claim result.are_within(lines.size)
 
   var counts = band(_ => 0), sizes = band(_ => 0), previous = band(_ => 0)
+  var carries = band(_ => 1), run_starts = band(_ => 0)
   for word, line in lines {
-    invariant Estimates { counts, sizes }.are_within(word)
+    invariant every k in 0..band_size {
+      counts[k] <= word * word_size and sizes[k] <= 3 * word * word_size
+    }
 
     (stale, in_row) =
       (stale_in(line), bitmap.first_bits((columns - word * word_size).clamp(0, word_size)))
-    counted = band(k => stale[k] & line.novel[k])
+
+    // Adding carries the bit of a run's first cell up to the next stale one.
+    starts = band(k => ~line.repeats[k] | carries[k])
+    sums = band(k => (starts[k] & ~stale[k]) +% ~stale[k])
+    firsts = band(k => (starts[k] | sums[k]) & stale[k])
+    sent = band(k => firsts[k] & ~line.spaces[k])
     charged = band(
-      k => counted[k]
-        | (counted[k] <<% 1)
-        | (counted[k] <<% 2)
-        | (previous[k] >> 63)
-        | (previous[k] >> 62)
+      k => sent[k] | (sent[k] <<% 1) | (sent[k] <<% 2) | (previous[k] >> 63) | (previous[k] >> 62)
     )
     counts = band(k => counts[k] + u64(stale[k].count_ones()))
-    sizes = band(k => sizes[k] + u64((charged[k] & in_row).count_ones()))
-    previous = counted
+    sizes = band(
+      k => sizes[k] + u64(charged[k].count_ones()) + 2 * u64((firsts[k] & ~charged[k]).count_ones())
+    )
+    run_starts = band(k => run_starts[k] | (~line.repeats[k] & in_row))
+    (previous, carries) = (sent, band(k => u64(sums[k] < ~stale[k])))
   }
 
-  Estimates { counts, sizes }
+  // The two cells after a character are charged even if the row has ended.
+  past_end = band(k => u64(((previous[k] >> 63) | (previous[k] >> 62)).count_ones()))
+  Estimates {
+    counts,
+    sizes: band(k => if run_starts[k] == 0 { 0 } else { sizes[k] + past_end[k] }),
+  }
 }
 
 // Fills in the cells of a row that a copy would leave stale.

@@ -3,6 +3,7 @@ import ./helpers { expect_correct }
 import ./reference/scenes { Scene, random_scene, text_scene }
 import ./reference/model
 import ./reference/plain
+import ./reference/tables { random_table }
 
 // Returns the streams of the plans with and without copies, after checking what's predicted of
 // each.
@@ -92,6 +93,10 @@ test "the plain encoder's bytes are sent for scribbles" (seed: u64) {
 
 test "the plain encoder's bytes are sent for text" (seed: u64, rows: u8, columns: u8) {
   expect_same_as_plain(text_scene(seed, 1 + rows % 8, 1 + Int(columns)))
+}
+
+test "the plain encoder's bytes are sent for tables that are being emptied" (seed: u64) {
+  expect_same_as_plain(random_table(seed).scene)
 }
 
 test "the plain encoder's bytes are sent for real sizes of screen, and odd ones" {

@@ -7,6 +7,7 @@ import /repainter { Screen }
 import ./model
 import ./plain
 import ./scenes { Scene, random_scene, text_scene }
+import ./tables { random_table }
 
 // The largest are too big for the quick search, or have orders that reach the longest count.
 const rare_shapes = [(24, 80), (43, 132), (150, 5), (100, 160), (2, 6400), (1, 16_001), (130, 130)]
@@ -17,6 +18,7 @@ fn scene_number(seed: Int) -> Scene {
     return text_scene(u64(seed), rows, columns)
   }
 
+  if seed % 10 == 1 { return random_table(u64(seed)).scene }
   if seed % 2 == 0 { return random_scene(u64(seed), 20, 90) }
   text_scene(u64(seed), 1 + seed % 13, 1 + seed % 199)
 }

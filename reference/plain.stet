@@ -62,7 +62,8 @@ fn with_copies(scene: Scene, take plan: Plan) -> Plan {
     (start, end) = (row * columns, (row + 1) * columns)
     var closest = copy result.marks[start..end], order = List<u8>()
     if not is_usable[row] or not closest.has(:stale) { continue }
-    painting_size = estimate(wanted, start, closest)
+    follows_typing = result.marks.get(start - 1) == :typed
+    painting_size = estimate(wanted, start, closest, follows_typing)
     for distance in 1..=min(64, wanted.rows()) {
       for (is_old, source, opcode, operand) in [
         (true, row + distance, 6, 2 * distance),
@@ -82,7 +83,12 @@ fn with_copies(scene: Scene, take plan: Plan) -> Plan {
       }
     }
 
-    repair_size = if closest.has(:stale) { 4 + estimate(wanted, start, closest) } else { 0 }
+    repair_size = if closest.has(:stale) {
+      2 + estimate(wanted, start, closest, follows_typing)
+    } else {
+      0
+    }
+
     if not order.is_empty() and order.size + repair_size < painting_size {
       result.copies.push(RowCopy { row, order })
       result.marks[start..end].copy_from(closest)
@@ -92,19 +98,30 @@ fn with_copies(scene: Scene, take plan: Plan) -> Plan {
   result
 }
 
-// Counts each stale cell that needs a character or an attribute sent, and the two cells after it.
-fn estimate(wanted: Screen, start: Int, marks: [Mark]) -> Int {
-  var size = 0, charged_to = 0
+// Counts the first stale cell of each run of like cells. A character takes its own cell and the two
+// after it, and a space that isn't one of those takes 2. A row in which no run begins is free.
+fn estimate(wanted: Screen, start: Int, marks: [Mark], follows_typing: Bool) -> Int {
+  var size = 0, charged_to = 0, has_run_start = false, is_run_counted = false
   for column, mark in marks {
     cell = start + column
     character = wanted.characters[cell]
-    is_new = (character != ' ' and character != (wanted.characters.get(cell - 1) else ' '))
-      or wanted.attributes[cell] != (wanted.attributes.get(cell - 1) else 0)
-    if is_new and mark == :stale { charged_to = column + 3 }
-    if column < charged_to { size += 1 }
+    if character != (wanted.characters.get(cell - 1) else ' ')
+        or wanted.attributes[cell] != (wanted.attributes.get(cell - 1) else 0)
+        or (column == 0 and follows_typing) {
+      (has_run_start, is_run_counted) = (true, false)
+    }
+
+    if mark != :stale or is_run_counted { continue }
+    is_run_counted = true
+    if character != ' ' {
+      size += column + 3 - max(column, charged_to)
+      charged_to = column + 3
+    } else if column >= charged_to {
+      size += 2
+    }
   }
 
-  size
+  if has_run_start { size } else { 0 }
 }
 
 data Pen { stream: List<u8> = [], cursor: Int = 0, attribute: u8 = 0 }
