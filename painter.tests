@@ -1,4 +1,6 @@
+import ./bench/samples { hostile }
 import ./reference/scenes { text_scene }
+import ./typed { TypedCells }
 
 // If the quick search gave up on everything, the other tests would still pass.
 test "no plan on a small screen needs the slow search, which finds the same orders" (seed: u64) {
@@ -13,4 +15,19 @@ test "no plan on a small screen needs the slow search, which finds the same orde
   search = Search.new(scene.wanted.cells(), facts, plan.stale, stretches)
   expect draft.size() == search.size + hops.size()
   expect draft.stream(scene.wanted) == search.write(scene.wanted.cells(), facts, hops)
+}
+
+// The slow search takes four times as long on these. That's still inside test/speed.sh's limit, but
+// isn't well under a millisecond.
+test "hostile updates get the quick search, up to the largest terminal" {
+  set_time_limit(120s)
+  (rows, columns) = each((24, 80), (43, 132), (62, 160))
+  for update in hostile(rows, columns, 0) {
+    typed = TypedCells.new(update.typing, update.wanted)
+    facts = Survey.new(update.before, update.wanted, typed, leave_cursor: false)
+    for (opening, stale) in [(Opening {}, facts.changed), (clear(facts), facts.inked)] {
+      plan = Plan { opening, copies: [], stale }
+      expect plan.draft(update.wanted, facts, Int.max_value()) is some(:routed(_, _))
+    }
+  }
 }

@@ -3,10 +3,15 @@
 import repainter
 import ./samples { Update, hostile, typical }
 
-// The best of many tries isn't thrown off by a busy machine.
-fn best_time<T, E>(tries: Int, call: fn() -> T fails E) -> Duration {
-  var best = 1h
-  for _ in 0..tries {
+// A busy machine can run at half speed for seconds on end.
+const patience = 20s
+
+// Returns the best of many tries. If none is inside the limit, it waits for a quieter moment.
+fn best_time<T, E>(tries: Int, limit: Duration, call: fn() -> T fails E) -> Duration {
+  var best = 1h, tried = 0
+  deadline = Clock.monotonic() + patience
+  while tried < tries or (best > limit and Clock.monotonic() < deadline) {
+    tried += 1
     start = Clock.monotonic()
     _ = call()
     best = min(best, Clock.monotonic() - start)
@@ -24,9 +29,15 @@ fn is_in_time(updates: [Update], tries: Int, limit: Duration) -> Bool {
     }
 
     for (call, time) in [
-      ("encode", best_time(tries, () => repainter.encode(before, wanted, typing))),
-      ("repaint", best_time(tries, () => repainter.repaint(wanted, typing))),
-      ("apply", best_time(tries, () => repainter.apply(before, stream))),
+      ("encode", best_time(tries, limit, () => repainter.encode(before, wanted, typing))),
+      ("repaint", best_time(tries, limit, () => repainter.repaint(wanted, typing))),
+      (
+        "encode, leaving the cursor,",
+        best_time(tries, limit, () => {
+          repainter.encode(before, wanted, typing, leave_cursor: true)
+        }),
+      ),
+      ("apply", best_time(tries, limit, () => repainter.apply(before, stream))),
     ] {
       if time > slowest.0 { slowest = (time, "{call} on {name}") }
     }
@@ -37,13 +48,16 @@ fn is_in_time(updates: [Update], tries: Int, limit: Duration) -> Bool {
   slowest.0 <= limit
 }
 
-// Each limit is at least three times the usual time, to leave room for a slower machine.
+// Most limits are about three times the usual time or more, to leave room for a slower machine. But
+// NOTES.md allows no more than a millisecond, up to 62 rows of 160.
 fn main() -> u8 {
   var results: List<Bool> = [
     is_in_time(typical(24, 80, 0), tries: 1000, limit: 100us),
     is_in_time(hostile(24, 80, 0), tries: 500, limit: 400us),
     is_in_time(typical(43, 132, 0), tries: 500, limit: 300us),
     is_in_time(hostile(43, 132, 0), tries: 200, limit: 1ms),
+    is_in_time(typical(62, 160, 0), tries: 200, limit: 500us),
+    is_in_time(hostile(62, 160, 0), tries: 200, limit: 1ms),
   ]
 
   // These catch work that grows faster than the number of cells.
