@@ -1,7 +1,7 @@
 // Fails if any call is too slow on any of the sample updates. test/speed.sh runs it, optimized.
 
 import repainter
-import ./samples { Update, hostile, typical }
+import ./samples { Update, hostile, long_fields, typical }
 
 // A busy machine can run at half speed for seconds on end.
 const patience = 20s
@@ -58,6 +58,7 @@ fn main() -> u8 {
     is_in_time(hostile(43, 132, 0), tries: 200, limit: 1ms),
     is_in_time(typical(62, 160, 0), tries: 200, limit: 500us),
     is_in_time(hostile(62, 160, 0), tries: 200, limit: 1ms),
+    is_in_time(long_fields(62, 160), tries: 200, limit: 1ms),
   ]
 
   // These catch work that grows faster than the number of cells.

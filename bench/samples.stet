@@ -79,3 +79,18 @@ pub fn hostile(rows: Size, columns: Size, variant: Size) -> List<Update> {
     Update { name: "random bytes", before: noisy, wanted: garbage },
   ]
 }
+
+// Fields may overlap, and one of over 4,096 cells takes more than one order to jump across.
+pub fn long_fields(rows: Size, columns: Size) -> List<Update> {
+  size = rows * columns
+  (before, wanted) = (noise(rows, columns, 3, 1), noise(rows, columns, 3, 2))
+  overlapping = List.filled_by(2 * size, i => {
+    Field { row: 1, column: i % columns, length: size - 2 * columns }
+  })
+
+  lower_half = [Field { row: rows / 2, column: 0, length: size / 2 - columns }]
+  [
+    Update { name: "overlapping fields", before, wanted, typing: overlapping },
+    Update { name: "a long field", before, wanted, typing: lower_half },
+  ]
+}
