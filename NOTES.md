@@ -1,7 +1,7 @@
 # Notes
 
 ## Open questions
-None.
+- **Does rule 6's "any fields" mean any number of them?** Taken as up to a few for each cell. Each field has to be read, which takes 10 to 20 ns, so a list of 50,000 or more can take over a millisecond. It's still coded correctly, and isn't refused.
 
 ## Rules that must always hold
 1. The terminal ends up showing exactly the new characters and attributes. When I ask for the cursor to be left alone, it ends where the student had it. Otherwise it ends where I put it.

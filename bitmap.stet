@@ -43,8 +43,12 @@ pub inline fn add(edit words: [u64], start: Size, end: Size) {
       == (start <= cell < end or is_set((old words)[cell / word_size], cell))
   }
 
-  for index in start / word_size..end.ceil_div(word_size) {
-    words[index] |= span(index, start, end)
+  if start == end { return }
+  (first, last) = (start / word_size, (end - 1) / word_size)
+  words[first] |= span(first, start, end)
+  if first < last {
+    words[first + 1..last].fill(u64.max_value())
+    words[last] |= span(last, start, end)
   }
 }
 
