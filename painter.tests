@@ -1,5 +1,6 @@
 import ./bench/samples { hostile }
 import ./reference/scenes { text_scene }
+import ./screen { Field }
 import ./typed { TypedCells }
 
 // If the quick search gave up on everything, the other tests would still pass.
@@ -30,4 +31,18 @@ test "hostile updates get the quick search, up to the largest terminal" {
       expect plan.draft(update.wanted, facts, Int.max_value()) is some(:routed(_, _))
     }
   }
+}
+
+test "the quick search's size is a lower bound, even if it can't write the plan" (seed: u64) {
+  set_time_limit(120s)
+  scene = text_scene(seed, 62, 160)
+  typed = TypedCells.new([Field { row: 20, column: 0, length: 4200 }], scene.wanted)
+  facts = Survey.new(scene.before, scene.wanted, typed, scene.leave_cursor)
+  opening = clear(facts)
+  plan = Plan { opening, copies: [], stale: facts.inked }
+  (stretches, _) = plan.divide(scene.wanted, facts)
+  found = Route.find(Pieces.new(scene.wanted.cells(), facts, plan.stale, stretches))
+  size = Search.new(scene.wanted.cells(), facts, plan.stale, stretches).size
+  expect found.size <= size
+  expect found.size == size or not found.can_be_written
 }

@@ -65,9 +65,14 @@ data Orders {
   far_jump: i16,
 }
 
-// The size is in bytes, and leaves out the hops.
-pub type Route { pub readonly size: Size, pieces: Pieces, choices: List<GroupChoice> }
-  where choices.size == pieces.groups.size
+// The size is in bytes, and leaves out the hops. It supposes that an order can have any count. So
+// if one might reach max_count, the route can't be written, and its size is only a lower bound.
+pub type Route {
+  pub readonly size: Size,
+  pub readonly can_be_written: Bool,
+  pieces: Pieces,
+  choices: List<GroupChoice>,
+} where choices.size == pieces.groups.size
 
 inline fn GroupProgress.lane(self, k: masks.Lane32) -> Progress {
   Progress {
@@ -87,9 +92,8 @@ inline fn later<T: Plain + Copy>(values: Lanes<T>, next: Lanes<T>) -> Lanes<T> {
   lanes(k => if k == lane_count - 1 { next[0] } else { values[k + 1] })
 }
 
-// Returns none if an order might reach max_count.
-pub simd fn Route.find(take found: Pieces) -> Route? fails GaveUp {
-  var choices = List<GroupChoice>(), size: Size = 0
+pub simd fn Route.find(take found: Pieces) -> Route fails GaveUp {
+  var choices = List<GroupChoice>(), size: Size = 0, can_be_written = true
   choices.reserve_exact(found.groups.size)
   var last_ends: Lanes<Place> = [0; lane_count], last_cells: Lanes<u16> = [0; lane_count]
   var last = GroupProgress {
@@ -137,7 +141,7 @@ pub simd fn Route.find(take found: Pieces) -> Route? fails GaveUp {
       if masks.bitmask_x32(k => changes[k] != 0) == 0 { break }
     }
 
-    if masks.bitmask_x32(k => spans[k] > max_count) != 0 { return none }
+    if masks.bitmask_x32(k => spans[k] > max_count) != 0 { can_be_written = false }
     sets_attribute = lanes(
       k => u16(group.piece(k).has(pieces.stale_flag) & ((group.cells[k] ^ cells_before[k]) > 255))
     )
@@ -159,7 +163,7 @@ pub simd fn Route.find(take found: Pieces) -> Route? fails GaveUp {
     (last, last_ends, last_cells) = (guess, group.ends, group.cells)
   }
 
-  Route { size, pieces: found, choices }
+  Route { size, can_be_written, pieces: found, choices }
 }
 
 // Costs here count from the end of the piece before.
