@@ -19,7 +19,7 @@
 - If the new screen changes a typed cell, the typist wins. That's the one exception to rule 1's cells.
 - The limit in rule 4 is the plain full repaint, which erases all the untyped cells and then writes them all. `repaint` is usually much shorter, and `encode` is never longer than that either.
 - If the encoder goes wrong, the host gets that full repaint, and isn't told.
-- A row that has a typed cell is never copied, or copied over, for now. So a scroll that takes 82 bytes takes 204 with a field in one row, and 1,162 with one in every row.
+- A row that has a typed cell is never copied, or copied over, for now. So a scroll that takes 82 bytes takes up to about 220 with a field in one row, and over 1,000 with one in every row.
 - A host can prove `claim never panics` of its calls, and that's enough. It needn't be able to write `must not panic`.
 - A stream needn't be the shortest possible. But emptying a table or a form whose rows end up alike takes about as many bytes as emptying one row and copying it down, or fewer.
 - bench/day.stet's total of bytes mustn't rise.
