@@ -1,16 +1,17 @@
 # Notes
 
 ## Open questions
-- **Does rule 6's "any fields" mean any number of them?** Taken as up to a few for each cell. Each field has to be read, which takes 10 to 20 ns, so a list of 50,000 or more can take over a millisecond. It's still coded correctly, and isn't refused.
+None.
 
 ## Rules that must always hold
 1. The terminal ends up showing exactly the new characters and attributes. When I ask for the cursor to be left alone, it ends where the student had it. Otherwise it ends where I put it.
-2. Nothing that a student is typing is touched, not even by writing the same character over it.
+2. Nothing that a student is typing is touched, not even by writing the same character over it. Nor is it copied anywhere else.
 3. Whatever a student has typed, the rest of the screen comes out right.
 4. An update never takes more bytes than clearing the screen and repainting it, leaving out the cells that are being typed in. If the cursor is left alone, that repaint has 2 bytes in place of its last jump.
 5. No bytes from the line can crash or hang the terminal. A stream that it refuses changes nothing.
-6. Every screen of up to 62 rows and 160 columns, with any fields, is coded in well under a millisecond. One with more rows or columns may take longer.
+6. Every screen of up to 62 rows and 160 columns, with up to a few fields for each cell, is coded in well under a millisecond, whether or not I allow block copies. One with more rows, columns or fields is still coded correctly, and may take longer.
 7. No screen or list of fields can crash or hang the host.
+8. A terminal is never sent a block copy unless I allowed it for that update, and allowing it never costs a byte.
 
 ## Other rules
 - A blank cell is a space with attribute 0. Every byte is a valid character and a valid attribute, and neither has any other meaning here.
@@ -19,7 +20,9 @@
 - If the new screen changes a typed cell, the typist wins. That's the one exception to rule 1's cells.
 - The limit in rule 4 is the plain full repaint, which erases all the untyped cells and then writes them all. `repaint` is usually much shorter, and `encode` is never longer than that either.
 - If the encoder goes wrong, the host gets that full repaint, and isn't told.
-- A row that has a typed cell is never copied, or copied over, for now. So a scroll that takes 82 bytes takes up to about 220 with a field in one row, and over 1,000 with one in every row.
+- A row that has a typed cell is never copied whole, or copied over. A block copy can move the rest of it, but never covers a typed cell or copies from one. Text that comes out from under a field is painted.
+- A host that doesn't allow block copies gets the bytes that it got before there were any, as quickly. A repaint never has one.
+- If block copies are allowed, text that moves as one block costs about ten bytes, however many rows it has, plus painting what's new. The package finds what moved.
 - A host can prove `claim never panics` of its calls, and that's enough. It needn't be able to write `must not panic`.
 - A stream needn't be the shortest possible. But emptying a table or a form whose rows end up alike takes about as many bytes as emptying one row and copying it down, or fewer.
 - bench/day.stet's total of bytes mustn't rise.
