@@ -1,5 +1,5 @@
 import random
-import ./helpers { screen_of, stream_of }
+import ./helpers { block_copy, screen_of, stream_of }
 import ./reference/model
 import ./reference/plain
 import ./reference/scenes { Scene, random_scene, text_scene }
@@ -34,6 +34,15 @@ test "a copy from a typed cell fails the check" {
   stream = stream_of([:jump_forward(2), order, :jump_back(4)])
   expect passes(scene, stream)
   expect not passes(Scene { ..scene, typing: [Field { row: 0, column: 1, length: 1 }] }, stream)
+}
+
+test "a block fails the check just if it covers a typed cell or copies from one" {
+  shown = Screen.new(5, 6)
+  stream = stream_of([block_copy(to: (0, 1), size: (2, 2), from: (3, 3))])
+  (row, column) = (each(0..5), each(0..6))
+  is_used = (row < 2 and 1 <= column < 3) or (row >= 3 and 3 <= column < 5)
+  typing = [Field { row, column, length: 1 }]
+  expect passes(Scene { before: shown, wanted: shown, typing }, stream) == not is_used
 }
 
 test "the check tells leaving the cursor from placing it, though both screens have it in one place" {

@@ -75,6 +75,7 @@ pub spec fn Effect.obey_next(self, stream: [u8]) -> Outcome {
     4 => @paint(repeated_byte(' ', n + 1), end)
     5 if n <= 255 => :obeyed(Effect { ..self, attribute: u8(n), offset: end })
     5 if n == 4095 => :obeyed(Effect { ..self, leaves_cursor: true, offset: end })
+    5 if header == 0xb8 => @copy_block(stream)
     5 => :bad_attribute(@offset)
     6 => @copy_row(if n % 2 == 0 { n / 2 } else { -(n + 1) / 2 }, is_old: true, end)
     else => @copy_row(-(n + 1), is_old: false, end)
@@ -107,6 +108,29 @@ pub spec fn Effect.copy_row(self, rows_down: Int, is_old: Bool, next: Int) -> Ou
   })
 
   @replace(row_start, row, next)
+}
+
+pub spec fn Effect.copy_block(self, stream: [u8]) -> Outcome {
+  if @offset + 7 > stream.size { return :truncated(@offset) }
+  (row, column) = (Int(stream[@offset + 1]), Int(stream[@offset + 2]))
+  (height, width) = (Int(stream[@offset + 3]) + 1, Int(stream[@offset + 4]) + 1)
+  (from_row, from_column) = (Int(stream[@offset + 5]), Int(stream[@offset + 6]))
+  if max(column, from_column) + width > @columns
+      or (max(row, from_row) + height) * @columns > @cells.size {
+    return :off_screen(@offset)
+  }
+
+  distance = (from_row - row) * @columns + from_column - column
+  cells = range_list(0, @cells.size).map(cell => {
+    is_inside = row <= cell / @columns < row + height and column <= cell % @columns < column + width
+    if is_inside {
+      Source.old_cell(cell + distance)
+    } else {
+      @cells.get(cell) else Source.untouched
+    }
+  })
+
+  :obeyed(Effect { ..self, cells, offset: @offset + 7 })
 }
 
 pub spec fn Effect.replace(self, start: Int, sources: [Source], next: Int) -> Outcome {

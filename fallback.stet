@@ -160,6 +160,6 @@ inline fn Writer.put(edit self, order: Order, _shape: Screen) {
     :write(characters) => @cursor += characters.size
     :set_attribute(attribute) => @attribute = attribute
     :leave_cursor => {}
-    :repeat(_, _) | :copy_old_row(_) | :copy_row_above(_) => never
+    :repeat(_, _) | :copy_old_row(_) | :copy_row_above(_) | :copy_block(_) => never
   }
 }

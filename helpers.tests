@@ -3,7 +3,7 @@
 import ./reference/model
 import ./reference/scenes { Scene }
 import ./screen { Screen }
-import ./wire { Order }
+import ./wire { Block, Order }
 
 // Returns a screen with these rows, all in attribute 0.
 pub fn screen_of(rows: [Str]) -> Screen {
@@ -16,6 +16,18 @@ pub fn stream_of(orders: [Order]) -> List<u8> {
   var stream = List<u8>()
   for order in orders { wire.put(edit stream, order) }
   stream
+}
+
+// Returns the order that copies a block. Each pair is rows and then columns.
+pub fn block_copy(to: (Int, Int), size: (Int, Int), from: (Int, Int)) -> Order {
+  :copy_block(Block {
+    row: to.0,
+    column: to.1,
+    height: size.0,
+    width: size.1,
+    from_row: from.0,
+    from_column: from.1,
+  })
 }
 
 // Plays a stream on a terminal where someone has typed and moved the cursor since the host last

@@ -176,8 +176,20 @@ internal fn Screen.fill(edit self, start: Size, count: Size, character: u8, attr
 internal fn Screen.copy_row_of(edit self, source: Screen, from: Size, to: Size) {
   require from + @columns <= source.characters.size, to + @columns <= @characters.size
 
-  @characters[to..to + @columns].copy_from(source.characters[from..from + @columns])
-  @attributes[to..to + @columns].copy_from(source.attributes[from..from + @columns])
+  @copy_cells_of(source, from, to, @columns)
+}
+
+internal inline fn Screen.copy_cells_of(
+  edit self,
+  source: Screen,
+  from: Size,
+  to: Size,
+  count: Size,
+) {
+  require from + count <= source.characters.size, to + count <= @characters.size
+
+  @characters[to..to + count].copy_from(source.characters[from..from + count])
+  @attributes[to..to + count].copy_from(source.attributes[from..from + count])
 }
 
 internal fn Screen.copy_row(edit self, from: Size, to: Size) {

@@ -5,7 +5,7 @@ import ./promises { spares }
 import ./screen { Screen, space }
 import ./shortcuts { Pen, Shortcuts }
 import ./typed { TypedCells, list_of }
-import ./wire { BadStream }
+import ./wire { BadStream, Block }
 
 // A host can't tell from one screen whether its cursor was left alone, or put where it already was.
 pub data Played { shown: Screen, leaves_cursor: Bool }
@@ -90,13 +90,14 @@ inline fn obey(
     :jump_forward(count) | :repeat(count, _) | :erase(count) => cursor + count
     :jump_back(count) => cursor - count
     :write(characters) => cursor + characters.size
-    :set_attribute(_) | :leave_cursor => cursor
+    :set_attribute(_) | :copy_block(_) | :leave_cursor => cursor
     :copy_old_row(_) | :copy_row_above(_) => row_start + before.columns
   }
 
   if not (0 <= next_cursor <= before.cell_count()) { fail :off_screen(offset) }
   first_painted = match order {
-    :jump_forward(_) | :jump_back(_) | :set_attribute(_) | :leave_cursor => next_cursor
+    :jump_forward(_) | :jump_back(_) | :set_attribute(_) | :copy_block(_) | :leave_cursor =>
+      next_cursor
     :write(_) | :repeat(_, _) | :erase(_) => cursor
     :copy_old_row(_) | :copy_row_above(_) => row_start
   }
@@ -117,9 +118,33 @@ inline fn obey(
       source = row_below(before, typed, row_start, -rows_up) else fail :off_screen(offset)
       after.copy_row(source, row_start)
     }
+    :copy_block(block) => if not copy_block(before, edit after, typed, block) {
+      fail :off_screen(offset)
+    }
   }
 
   Pen { ..pen, offset: next_offset, cursor: next_cursor }
+}
+
+// Returns false if the block or its source leaves the screen, or has a typed cell.
+fn copy_block(before: Screen, edit after: Screen, typed: read TypedCells?, block: Block) -> Bool {
+  require after.columns == before.columns, after.cell_count() == before.cell_count()
+  proved require if typed is some(cells) { cells.cell_count == before.cell_count() }
+
+  Block { row, column, height, width, from_row, from_column } = block
+  if max(column, from_column) + width > before.columns
+      or max(row, from_row) + height > before.rows() {
+    return false
+  }
+
+  for i in 0..height {
+    (from, to) =
+      ((from_row + i) * before.columns + from_column, (row + i) * before.columns + column)
+    if has_typed(typed, from, from + width) or has_typed(typed, to, to + width) { return false }
+    after.copy_cells_of(before, from, to, width)
+  }
+
+  true
 }
 
 // Returns the index of the first cell of another row, if the screen has that row and it can be

@@ -1,5 +1,5 @@
 import random
-import ./helpers { screen_of, stream_of }
+import ./helpers { block_copy, screen_of, stream_of }
 import ./reference/scenes { random_scene }
 import ./reference/model
 import ./repainter { apply }
@@ -81,6 +81,39 @@ test "characters that look like the order to leave the cursor alone are just cha
   expect after.characters == [0xbf, 0xff, 'c', 'd'] and after.cursor_index == 2
 }
 
+fn two_rows_of_four() -> Screen {
+  Screen.from_grids(4, copy "abcdefgh".bytes, [1, 2, 3, 4, 5, 6, 7, 8])
+}
+
+test "a block is copied as it was before the stream, even over its own source" {
+  stream = stream_of([:write("Z".bytes), block_copy(to: (0, 1), size: (2, 3), from: (0, 0))])
+  after = apply(two_rows_of_four(), stream)
+  expect after.characters == "Zabceefg".bytes and after.attributes == [0, 1, 2, 3, 5, 5, 6, 7]
+  expect apply(two_rows_of_four(), stream[..stream.size - 1]) fails :truncated(2)
+}
+
+test "a block is refused if it or its source leaves the screen" {
+  (to, from) = each(((0, 2), (0, 0)), ((0, 1), (0, 2)), ((1, 1), (0, 0)), ((0, 1), (1, 0)))
+  stream = stream_of([:write("Z".bytes), block_copy(to, size: (2, 3), from)])
+  expect apply(two_rows_of_four(), stream) fails :off_screen(2)
+}
+
+test "a block doesn't wrap into the next row, though there's room there" {
+  (to, from) = each(((0, 3), (0, 0)), ((0, 0), (0, 3)), ((0, 4), (0, 0)))
+  expect apply(
+    two_rows_of_four(),
+    stream_of([block_copy(to, size: (1, 2), from)]),
+  ) fails :off_screen(0)
+}
+
+test "a block copy leaves the cursor and the attribute as they were" {
+  order = block_copy(to: (1, 0), size: (1, 2), from: (0, 2))
+  stream = stream_of([:set_attribute(9), :jump_forward(1), order, :write("x".bytes)])
+  after = apply(two_rows_of_four(), stream)
+  expect after.characters == "axcdcdgh".bytes and after.attributes == [1, 9, 3, 4, 3, 4, 7, 8]
+  expect after.cursor_index == 2
+}
+
 fn expect_same_as_model(before: Screen, stream: [u8]) {
   expected = model.obey(before, stream)
   after = apply(before, stream) catch _ {
@@ -144,4 +177,40 @@ test "every attribute can be set, in front of each kind of order" {
     orders: List<wire.Order> = [:set_attribute(7), :erase(1), :set_attribute(u8(attribute)), order]
     expect_same_as_model(before, stream_of(orders + [:erase(1)]))
   }
+}
+
+test "the decoder agrees with a plain one on blocks that fit, and ones that just don't" (
+  seed: u64,
+) {
+  var rng = random.new(seed), stream = List<u8>()
+  before = random_scene(seed, 12, 90).before
+  (rows, columns) = (before.rows(), before.columns)
+  for _ in 0..3 {
+    size = (rng.between(1, rows), rng.between(1, columns))
+    corners =
+      List.filled_by(2, _ => (rng.below(rows - size.0 + 2), rng.below(columns - size.1 + 2)))
+    stream.extend(stream_of([
+      :set_attribute(5),
+      block_copy(corners[0], size, corners[1]),
+      :erase(1),
+    ]))
+    expect_same_as_model(before, stream)
+  }
+}
+
+test "a block can be the whole screen, or go from corner to corner" {
+  set_time_limit(120s)
+  (rows, columns) = each((62, 160), (256, 256))
+  var rng = random.new(1)
+  before = Screen.from_grids(columns, rng.bytes(rows * columns), rng.bytes(rows * columns))
+  whole = block_copy(to: (0, 0), size: (rows, columns), from: (0, 0))
+  expect apply(before, stream_of([:erase(9), whole, :leave_cursor])) == before
+
+  first = (0, 0)
+  last = (rows - 1, columns - 1)
+  after =
+    apply(before, stream_of([block_copy(first, (1, 1), last), block_copy(last, (1, 1), first)]))
+  var swapped = model.cells_of(before)
+  swapped.swap(0, rows * columns - 1)
+  expect model.cells_of(after) == swapped
 }

@@ -7,7 +7,8 @@
 //
 // A count is sent as one less than itself. A write is followed by its characters, and a repeat by
 // its one character. The order that leaves the cursor alone has no opcode of its own. It's sent as
-// if it set the attribute to 4095, which no cell can have.
+// if it set the attribute to 4095, which no cell can have. Nor has a block copy, whose first
+// byte would set an attribute of 2048 or more. Six more follow it, one for each number of a Block.
 
 must not panic
 
@@ -20,9 +21,25 @@ pub type RowOffset = Int where -max_count / 2 <= it < max_count / 2
 
 pub type Operand = Int where 0 <= it < max_count
 
+// A block's corners are in the first this many rows and columns, and it's no taller or wider.
+pub const block_reach = 256
+
+pub type BlockPlace = Int where 0 <= it < block_reach
+pub type BlockExtent = Int where 1 <= it <= block_reach
+
+// A rectangle of cells, with the top left corners of where it goes and where it comes from.
+pub data Block {
+  row: BlockPlace,
+  column: BlockPlace,
+  height: BlockExtent,
+  width: BlockExtent,
+  from_row: BlockPlace,
+  from_column: BlockPlace,
+}
+
 // A write, a repeat or an erase paints cells from the cursor on, in the current attribute, and
-// leaves the cursor just after them. A copy replaces the whole row that the cursor is in, and
-// leaves the cursor at the start of the next.
+// leaves the cursor just after them. A row copy replaces the whole row that the cursor is in, and
+// leaves the cursor at the start of the next. A block copy neither uses the cursor nor moves it.
 pub type Order =
   | jump_forward(Count)
   | jump_back(Count)
@@ -32,6 +49,7 @@ pub type Order =
   | set_attribute(u8)
   | copy_old_row(RowOffset)  // Copies the row this far down, as it was before the stream began.
   | copy_row_above(Count)  // Copies the row this far up, as it is now.
+  | copy_block(Block)  // Copies cells as they were before the stream began.
   | leave_cursor  // When the stream ends, the cursor goes back to where it was before it.
 
 pub table Opcode {
@@ -48,6 +66,9 @@ pub table Opcode {
 pub const long_flag = 0x10
 
 const leave_cursor_operand = 4095
+
+const block_header = 0xb8
+pub const block_order_size = 7
 
 // The number is the offset in the stream of the order that was refused.
 pub type BadStream = truncated(Size) | bad_attribute(Size) | off_screen(Size) | cursor_past_end
@@ -87,6 +108,10 @@ pub inline fn put(edit stream: List<u8>, order: Order) {
     :set_attribute(attribute) => put_header(edit stream, :set_attribute, attribute)
     :copy_old_row(offset) => put_header(edit stream, :copy_old_row, to_zigzag(offset))
     :copy_row_above(count) => put_header(edit stream, :copy_row_above, count - 1)
+    :copy_block(Block { row, column, height, width, from_row, from_column }) => {
+      stream.extend([block_header, u8(row), u8(column), u8(height - 1), u8(width - 1)])
+      stream.extend([u8(from_row), u8(from_column)])
+    }
     :leave_cursor => put_header(edit stream, :set_attribute, leave_cursor_operand)
   }
 }
@@ -110,6 +135,15 @@ pub spec fn bytes_for(order: Order) -> [u8] {
     :set_attribute(attribute) => header_for(5, attribute)
     :copy_old_row(offset) => header_for(6, to_zigzag(offset))
     :copy_row_above(count) => header_for(7, count - 1)
+    :copy_block(Block { row, column, height, width, from_row, from_column }) => [
+      0xb8,
+      u8(row),
+      u8(column),
+      u8(height - 1),
+      u8(width - 1),
+      u8(from_row),
+      u8(from_column),
+    ]
     :leave_cursor => header_for(5, 4095)
   }
 }
@@ -141,9 +175,23 @@ pub inline fn read_order(stream: [u8], offset: Size) -> (Order, Size) fails BadS
     :repeat => (:repeat(count, stream.get(end) else fail :truncated(offset)), end + 1)
     :erase => (:erase(count), end)
     :set_attribute if operand == leave_cursor_operand => (:leave_cursor, end)
+    :set_attribute if header == block_header =>
+      (:copy_block(read_block(stream, offset)), offset + block_order_size)
     :set_attribute => (:set_attribute(u8.of(operand) else fail :bad_attribute(offset)), end)
     :copy_old_row => (:copy_old_row(from_zigzag(operand)), end)
     :copy_row_above => (:copy_row_above(count), end)
+  }
+}
+
+inline fn read_block(stream: [u8], offset: Size) -> Block fails BadStream {
+  bytes = stream.slice(offset, offset + block_order_size) else fail :truncated(offset)
+  Block {
+    row: bytes[1],
+    column: bytes[2],
+    height: Int(bytes[3]) + 1,
+    width: Int(bytes[4]) + 1,
+    from_row: bytes[5],
+    from_column: bytes[6],
   }
 }
 

@@ -1,3 +1,5 @@
+import ./helpers { block_copy }
+
 fn bytes_of(order: Order) -> List<u8> {
   var stream = List<u8>()
   put(edit stream, order)
@@ -19,6 +21,8 @@ test "the format, worked by hand" {
   expect bytes_of(:copy_old_row(8)) == [0xd0, 0x10]
   expect bytes_of(:copy_row_above(2)) == [0xe1]
   expect bytes_of(:leave_cursor) == [0xbf, 0xff]
+  expect bytes_of(block_copy(to: (2, 7), size: (19, 73), from: (3, 8)))
+    == [0xb8, 2, 7, 18, 72, 3, 8]
 }
 
 fn expect_round_trip(order: Order) {
@@ -42,6 +46,16 @@ test "every order reads back, and is refused if it's cut short" {
     expect_round_trip(:copy_old_row(count - 1 - max_count / 2))
     expect_round_trip(:copy_row_above(count))
   }
+}
+
+test "every block copy reads back, and is refused wherever it's cut short" (block: Block) {
+  stream = bytes_of(:copy_block(block))
+  expect read_order(stream, 0) == (:copy_block(block), block_order_size)
+  for size in 1..stream.size { expect read_order(stream[..size], 0) fails :truncated(0) }
+
+  // To a terminal that doesn't know the order, it sets a bad attribute.
+  operand = Int(stream[0] & 15) * 256 + stream[1]
+  expect stream[0] >> 4 == 0xb and 255 < operand < leave_cursor_operand
 }
 
 test "a small operand may have a long header" {

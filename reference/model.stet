@@ -134,6 +134,10 @@ pub fn cells_of(shown: Screen) -> List<(u8, u8)> {
   List.filled_by(shown.cell_count(), i => (shown.characters[i], shown.attributes[i]))
 }
 
+fn cell_at(shown: Screen, row: Int, column: Int) -> Int? {
+  if row < shown.rows() and column < shown.columns { row * shown.columns + column } else { none }
+}
+
 // Obeys a stream a cell at a time. Returns none if it should be refused.
 pub fn obey(before: Screen, stream: [u8]) -> Terminal? {
   (old_cells, size, width) = (cells_of(before), before.cell_count(), before.columns)
@@ -150,6 +154,18 @@ pub fn obey(before: Screen, stream: [u8]) -> Terminal? {
       3 => painted = List.filled(operand + 1, (try input.pop(), pen))
       4 => painted = List.filled(operand + 1, (u8(32), pen))
       5 if operand == 4095 => leaves_cursor = true
+      5 if header == 0xb8 => {
+        (top, left) = (operand % 256, Int(try input.pop()))
+        (last_row, last_column) = (Int(try input.pop()), Int(try input.pop()))
+        (from_top, from_left) = (Int(try input.pop()), Int(try input.pop()))
+        for row in 0..=last_row {
+          for column in 0..=last_column {
+            to = try cell_at(before, top + row, left + column)
+            cells[to] = old_cells[try cell_at(before, from_top + row, from_left + column)]
+            touched[to] = true
+          }
+        }
+      }
       5 => pen = try u8.of(operand)
       6 => {
         row = cursor / width + if operand % 2 == 0 { operand / 2 } else { -1 - operand / 2 }
