@@ -1,0 +1,255 @@
+// Finds the edges of a block that has moved, given one of its cells and where that came from.
+//
+// The block grows sideways from that cell, then up and down, and so on in turn. It may take in
+// cells that it gets wrong, as painting a few is cheaper than a second block.
+
+import ./bitmap { word_size }
+import ./screen { Cells, Screen }
+import ./survey { Survey }
+import ./wire { Block, BlockExtent, BlockPlace, block_reach }
+
+// A block doesn't grow past rows or columns that would spoil more than this many bytes' worth of
+// cells that are already right. Another block can go on from the far side.
+const max_harm = 10
+
+// Each round grows a block both ways, until its rows stay the same.
+const max_rounds = 3
+
+// The old and new screens. Each grid has a spare vector at its end, so one can begin at any cell.
+pub type Outliner {
+  pub readonly rows: BlockExtent,
+  pub readonly columns: BlockExtent,
+  pub readonly facts: read Survey,
+  old: Cells,
+  new: Cells,
+}
+  where facts.cell_count == rows * columns,
+    old.characters.size == facts.cell_count + word_size,
+    new.characters.size == facts.cell_count + word_size
+
+// A cell of the new screen, and the cell of the old one that it may have come from.
+pub data Seed { row: BlockPlace, column: BlockPlace, from_row: BlockPlace, from_column: BlockPlace }
+
+// How many rows or columns a block has on each side of its seed's.
+data Margins { before: BlockPlace, after: BlockPlace }
+
+// What copying would do to 64 cells.
+data Marks {
+  mended: u64,
+  wrong: u64,
+  harmed: u64,  // It's right as it is, and would take a byte to paint again.
+  lone: u64,    // It's harmed, and would take a jump and a header too.
+  barred: u64,  // It's typed in, or its source is.
+}
+
+// What taking in a row or a column would do. The harm is in bytes.
+data Tally { score: i16, harm: i16 }
+
+const most_harm_per_cell = max_harm + 5
+
+// Takes the number of cells that have each mark.
+inline fn Tally.new(mended: i16, wrong: i16, harmed: i16, lone: i16, barred: i16) -> Tally {
+  Tally { score: 2 * mended - wrong, harm: harmed + 3 * lone + (max_harm + 1) * barred }
+}
+
+pub inline fn with_outliner<T: Owned>(
+  before: Screen,
+  wanted: Screen,
+  facts: Survey,
+  f: fn(Outliner) -> T,
+) -> T {
+  require before.cell_count() == wanted.cell_count() == facts.cell_count
+  require facts.row_has_typing.size <= block_reach, facts.columns <= block_reach
+
+  spare = [u8(0); word_size]
+  (old_characters, old_attributes) =
+    (concat([before.characters, spare]), concat([before.attributes, spare]))
+  (characters, attributes) =
+    (concat([wanted.characters, spare]), concat([wanted.attributes, spare]))
+  f(Outliner {
+    rows: facts.row_has_typing.size,
+    columns: facts.columns,
+    facts,
+    old: Cells { characters: old_characters, attributes: old_attributes },
+    new: Cells { characters, attributes },
+  })
+}
+
+pub fn Outliner.has_seed(self, seed: Seed) -> Bool {
+  max(seed.row, seed.from_row) < @rows and max(seed.column, seed.from_column) < @columns
+}
+
+pub fn Outliner.has_block(self, block: Block) -> Bool {
+  max(block.row, block.from_row) + block.height <= @rows
+    and max(block.column, block.from_column) + block.width <= @columns
+}
+
+// Returns the block that grows from a seed. If neither of the seed's cells is typed in, nor is any
+// of the block's or its source's.
+pub simd fn Outliner.grow(self, seed: Seed, stale: [u64]) -> Block {
+  require @has_seed(seed), stale.size == @facts.typed.size
+  claim @has_block(result)
+
+  var rows = Margins { before: 0, after: 0 }, columns = Margins { before: 0, after: 0 }
+  for _ in 0..max_rounds {
+    columns = @grow_sideways(seed, rows, stale)
+    taller = @grow_up_and_down(seed, columns, stale)
+    if taller == rows { break }
+    rows = taller
+  }
+
+  Block {
+    row: seed.row - rows.before,
+    column: seed.column - columns.before,
+    height: rows.before + 1 + rows.after,
+    width: columns.before + 1 + columns.after,
+    from_row: seed.from_row - rows.before,
+    from_column: seed.from_column - columns.before,
+  }
+}
+
+// Whether a block with these margins stays on the screen one way, as does its source.
+fn Margins.fit(self, place: BlockPlace, from: BlockPlace, extent: BlockExtent) -> Bool {
+  @before <= min(place, from) and max(place, from) + @after < extent
+}
+
+inline fn Margins.widest(place: BlockPlace, from: BlockPlace, extent: BlockExtent) -> Margins {
+  require max(place, from) < extent
+
+  Margins { before: min(place, from), after: extent - 1 - max(place, from) }
+}
+
+inline fn Outliner.grow_sideways(self, seed: Seed, rows: Margins, stale: [u64]) -> Margins {
+  require @has_seed(seed), rows.fit(seed.row, seed.from_row, @rows), stale.size == @facts.typed.size
+  claim result.fit(seed.column, seed.from_column, @columns)
+
+  room = Margins.widest(seed.column, seed.from_column, @columns)
+  var scores = [i16(0); block_reach], harms = [i16(0); block_reach]
+  for word in 0..(room.before + 1 + room.after).ceil_div(word_size) {
+    var word_scores = [i16(0); word_size], word_harms = [i16(0); word_size]
+    for down in -rows.before..rows.after + 1 {
+      marks = @marks(seed, down, word * word_size - room.before, stale)
+      for k in 0..word_size {
+        tally = Tally.new(
+          bit(marks.mended, k),
+          bit(marks.wrong, k),
+          bit(marks.harmed, k),
+          bit(marks.lone, k),
+          bit(marks.barred, k),
+        )
+        word_scores[k] += tally.score
+        word_harms[k] += tally.harm
+      }
+    }
+
+    scores[word * word_size..][..word_size].copy_from(word_scores)
+    harms[word * word_size..][..word_size].copy_from(word_harms)
+  }
+
+  room.best(right => Tally { score: scores[room.before + right], harm: harms[room.before + right] })
+}
+
+inline fn Outliner.grow_up_and_down(self, seed: Seed, columns: Margins, stale: [u64]) -> Margins {
+  require @has_seed(seed), columns.fit(seed.column, seed.from_column, @columns)
+  require stale.size == @facts.typed.size
+  claim result.fit(seed.row, seed.from_row, @rows)
+
+  width = columns.before + 1 + columns.after
+  Margins.widest(seed.row, seed.from_row, @rows).best(down => {
+    var score: i16 = 0, harm: i16 = 0
+    for word in 0..width.ceil_div(word_size) {
+      marks = @marks(seed, down, word * word_size - columns.before, stale)
+      inside = bitmap.first_bits(min(width - word * word_size, word_size))
+      tally = Tally.new(
+        count(marks.mended & inside),
+        count(marks.wrong & inside),
+        count(marks.harmed & inside),
+        count(marks.lone & inside),
+        count(marks.barred & inside),
+      )
+      score += tally.score
+      harm += tally.harm
+    }
+
+    Tally { score, harm }
+  })
+}
+
+inline fn bit(word: u64, k: Int) -> i16 {
+  require 0 <= k < word_size
+
+  if (word >> k) & 1 == 1 { 1 } else { 0 }
+}
+
+inline fn count(word: u64) -> i16 { i16(word.count_ones()) }
+
+// Returns the margins within these that score best, given the tally at each distance from the seed.
+inline fn Margins.best(self, tally_at: fn(Int) -> Tally) -> Margins {
+  Margins {
+    before: best_margin(@before, distance => tally_at(-distance)),
+    after: best_margin(@after, distance => tally_at(distance)),
+  }
+}
+
+inline fn best_margin(room: BlockPlace, tally_at: fn(Int) -> Tally) -> BlockPlace {
+  claim result <= room
+
+  // The sums are of what lies beyond the best margin so far.
+  var best: BlockPlace = 0, score = 0, harm = 0
+  for distance in 1..room + 1 {
+    tally = tally_at(distance)
+    score += tally.score
+    harm += tally.harm
+    if harm > max_harm { break }
+    if score > 0 { (best, score, harm) = (distance, 0, 0) }
+  }
+
+  best
+}
+
+pub inline fn Outliner.cell_at(self, row: Int, column: Int) -> Size {
+  require 0 <= row < @rows, 0 <= column < @columns
+  claim result + (@columns - column) <= @facts.cell_count
+
+  row * @columns + column
+}
+
+// Returns the marks of the cells that begin this far from a seed.
+inline fn Outliner.marks(self, seed: Seed, down: Int, right: Int, stale_cells: [u64]) -> Marks {
+  to = @cell_at(seed.row + down, seed.column + right)
+  from = @cell_at(seed.from_row + down, seed.from_column + right)
+  (wrong, stale) = (@differences(from, to), bitmap.window(stale_cells, to))
+
+  // A cell is free to paint if it goes on with a run, or is a hole in a write.
+  written = stale & wrong
+  is_free = (bitmap.window(@facts.repeats, to) & (wrong <<% 1)) | ((written <<% 1) & (written >> 1))
+  harmed = wrong & ~stale & ~is_free
+  Marks {
+    mended: stale & ~wrong,
+    wrong,
+    harmed,
+    lone: harmed & ~(wrong <<% 1),
+    barred: bitmap.window(@facts.typed, to) | bitmap.window(@facts.typed, from),
+  }
+}
+
+// Returns a bit for each of 64 cells that a copy would get wrong.
+inline fn Outliner.differences(self, from: Size, to: Size) -> u64 {
+  require max(from, to) < @facts.cell_count
+
+  survey.differences(@old.part(from, from + word_size), @new.part(to, to + word_size), 0)
+}
+
+// Changes the stale cells to those that are left once a block has been copied.
+pub simd fn Outliner.copy_block(self, block: Block, edit stale: [u64]) {
+  require @has_block(block), stale.size == @facts.typed.size
+
+  for down in 0..block.height {
+    for right in 0..block.width by word_size {
+      to = @cell_at(block.row + down, block.column + right)
+      from = @cell_at(block.from_row + down, block.from_column + right)
+      inside = bitmap.first_bits(min(block.width - right, word_size))
+      bitmap.flip(edit stale, to, (bitmap.window(stale, to) ^ @differences(from, to)) & inside)
+    }
+  }
+}
