@@ -1,0 +1,146 @@
+// Finds where on the old screen a cell of the new one came from.
+//
+// One word can be in a hundred places. So the cell is taken together with a sample of the changed
+// cells around it, and that pattern is tried at every place, a vector of places at a time. It
+// needn't all match, as part of it may be new or belong to another block.
+
+import masks
+import ./bitmap { word_size }
+import ./screen { Cells }
+import ./survey { Survey }
+import ./wire { block_reach }
+
+pub const sample_size = 16
+
+// A sample reaches this many rows up and down, and so no more cells than the margin.
+const sample_rows = 8
+const margin = (sample_rows + 1) * block_reach
+
+// How far a sample reaches to each side. A wide one suits a single row, and a narrow one a column.
+pub table Shape | reach: Int {
+  square        | 3
+  wide          | 10
+  narrow        | 1
+}
+
+type Offset = Int where -margin <= it <= margin
+
+// `count` cells, by their distance from the one that's sought. They're repeated to fill the arrays.
+pub type Sample {
+  pub readonly count: Int where 0 <= it <= sample_size = 0,
+  pub readonly offsets: [Offset; sample_size] = [0; sample_size],
+  digests: [u8; sample_size] = [0; sample_size],
+}
+
+// `old` has a digest of each cell, between two margins. `scores` is scratch space.
+pub type Prober { facts: read Survey, new: Cells, old: List<u8>, scores: List<u8> }
+  where facts.columns <= block_reach,
+    new.characters.size == facts.cell_count,
+    old.size == margin + facts.cell_count + word_size + margin,
+    scores.size == facts.cell_count + word_size
+
+// Small attributes go in the top bits, which vary least in text.
+inline fn digest(character: u8, attribute: u8) -> u8 { character ^ attribute.reverse_bits() }
+
+pub simd fn Prober.new(before: Cells, wanted: Cells, facts: Survey) -> Prober {
+  require before.characters.size == wanted.characters.size == facts.cell_count
+  require facts.columns <= block_reach
+
+  size = facts.cell_count
+  var digests = List.filled(margin + size + word_size + margin, u8(0))
+  for start in 0..size by word_size {
+    count = min(size - start, word_size)
+    (characters, attributes) = (
+      survey.load_some(before.characters, start, count),
+      survey.load_some(before.attributes, start, count),
+    )
+
+    // What the host has in a typed cell mustn't affect the stream.
+    typed = facts.typed[start / word_size]
+    var vector = [u8(0); word_size]
+    for k in 0..word_size {
+      vector[k] = if (typed >> k) & 1 == 1 { 0 } else { digest(characters[k], attributes[k]) }
+    }
+
+    digests[margin + start..][..word_size].copy_from(vector)
+  }
+
+  Prober { facts, new: wanted, old: digests, scores: List.filled(size + word_size, u8(0)) }
+}
+
+inline fn Prober.wanted_at(self, cell: Size) -> u8 {
+  require cell < @facts.cell_count
+
+  digest(@new.characters[cell], @new.attributes[cell])
+}
+
+// Returns the clues around a cell, from the nearest rows first.
+pub fn Prober.sample(self, cell: Size, shape: Shape, clues: [u64]) -> Sample {
+  require cell < @facts.cell_count, clues.size == @facts.typed.size
+
+  columns = @facts.columns
+  (left, right) = (min(cell % columns, shape.reach), min(columns - 1 - cell % columns, shape.reach))
+  var sample = Sample {}
+  for step in 0..2 * sample_rows + 1 {
+    down = if step % 2 == 1 { (step + 1) / 2 } else { -step / 2 }
+    start = cell + down * columns - left
+    if not (0 <= start < @facts.cell_count) { continue }
+    var found = bitmap.window(clues, start) & bitmap.first_bits(left + 1 + right)
+    while found != 0 {
+      if sample.count == sample_size { return sample }
+      clue = start + masks.first_set_bit(found)
+      found = masks.clear_first_set_bit(found)
+      (sample.offsets[sample.count], sample.digests[sample.count]) = (clue - cell, @wanted_at(clue))
+      sample.count += 1
+    }
+  }
+
+  for i in sample.count..sample_size {
+    (sample.offsets[i], sample.digests[i]) =
+      (sample.offsets[i - sample.count], sample.digests[i - sample.count])
+  }
+
+  sample
+}
+
+// Returns how much of a cell's sample matches around an old cell, or 0 if those two cells differ.
+pub fn Prober.score(self, cell: Size, sample: Sample, from: Size) -> Int {
+  require max(cell, from) < @facts.cell_count
+
+  if @old[margin + from] != @wanted_at(cell) { return 0 }
+  var score = 0
+  for i in 0..sample_size {
+    score += Int(@old[margin + from + sample.offsets[i]] == sample.digests[i])
+  }
+
+  score
+}
+
+// Returns the old cell that scores best, and the nearest such, unless less than half matches there.
+pub simd fn Prober.best_source(edit self, cell: Size, sample: Sample) -> Size? {
+  require cell < @facts.cell_count
+  claim (result else 0) < @facts.cell_count
+
+  (size, sought) = (@facts.cell_count, @wanted_at(cell))
+  for start in 0..size by word_size {
+    around = @old[start..start + margin + word_size + margin]
+    var scores = [u8(0); word_size]
+    for i in 0..sample_size {
+      shifted = survey.load(around, margin + sample.offsets[i])
+      for k in 0..word_size { scores[k] += u8(shifted[k] == sample.digests[i]) }
+    }
+
+    for k in 0..word_size {
+      scores[k] = if around[margin + k] == sought { scores[k] } else { 0 }
+    }
+
+    @scores[start..start + word_size].copy_from(scores)
+  }
+
+  var best: u8 = 0
+  for score in @scores[..size] { best = max(best, score) }
+  if best < sample_size / 2 { return none }
+  earlier = @scores[..cell].find_last(best)
+  later = @scores[cell..size].find(best) else return earlier
+  if earlier is some(from) and cell - from < later { from } else { cell + later }
+}

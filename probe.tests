@@ -1,0 +1,57 @@
+import random
+import ./helpers { screen_of }
+import ./reference/scenes { Scene, random_scene }
+import ./screen { Field, Screen }
+
+fn source_of(scene: Scene, cell: Size, shape: Shape) -> Size? {
+  typed = scene.typed()
+  facts = Survey.new(scene.before, scene.wanted, typed, leave_cursor: true)
+  var prober = Prober.new(scene.before.cells(), scene.wanted.cells(), facts)
+  sample = prober.sample(cell, shape, facts.changed)
+  prober.best_source(cell, sample)
+}
+
+test "a word that's in several places is told apart by the row below" {
+  before = screen_of(["ADD ADD ADD ", "one two six ", "            ", "            "])
+  wanted = screen_of(["ADD ADD ADD ", "one two six ", "ADD         ", "two         "])
+  expect source_of(Scene { before, wanted }, 24, each(Shape.all)) == 4
+}
+
+test "of sources that match as well as each other, the nearest is taken" {
+  before = screen_of(["xyz...xyz......xyz"])
+  wanted = screen_of(["xyz...xyzxyz...xyz"])
+  expect source_of(Scene { before, wanted }, 9, :wide) == 6
+}
+
+test "text that's new, or was in a typed cell, has no source" {
+  before = screen_of(["abcdef......"])
+  expect source_of(Scene { before, wanted: screen_of(["abcdefaVWXYZ"]) }, 6, :wide) is none
+
+  scene = Scene { before, wanted: screen_of(["abcdefabcdef"]) }
+  typing = [Field { row: 0, column: 0, length: 6 }]
+  expect source_of(scene, 6, :wide) == 0
+  expect source_of(Scene { ..scene, typing }, 6, :wide) is none
+}
+
+// The margins are zeros, and would match better.
+test "a source is never past the last cell" {
+  before = Screen.from_grids(6, [1, 1, 1, 1, 0, 0], List.filled(6, u8(0)))
+  wanted = Screen.from_grids(6, List.filled(6, u8(0)), List.filled(6, u8(0)))
+  expect source_of(Scene { before, wanted }, 3, :wide) == 5
+}
+
+test "the vectors find the source that scoring each cell in turn does" (seed: u64) {
+  var rng = random.new(seed)
+  scene = random_scene(seed, 12, 90)
+  typed = scene.typed()
+  facts = Survey.new(scene.before, scene.wanted, typed, leave_cursor: true)
+  cell = bitmap.first_in(rng.below(facts.cell_count), facts.cell_count, i => facts.changed[i])
+  if cell == facts.cell_count { return }
+
+  var prober = Prober.new(scene.before.cells(), scene.wanted.cells(), facts)
+  sample = prober.sample(cell, each(Shape.all), facts.changed)
+  scores = List.filled_by(facts.cell_count, from => prober.score(cell, sample, from))
+  best = scores.max() else 0
+  expect prober.best_source(cell, sample).map(from => scores[from])
+    == (if best < 8 { none } else { best })
+}
