@@ -18,10 +18,10 @@ pub fn vetted_update(
 ) -> List<u8> {
   require before.columns == wanted.columns
   require before.cell_count() == wanted.cell_count() == typed.cell_count
-  claim promises.updates(result, before, wanted, typed.list(), leave_cursor)
+  claim promises.updates(result, before, wanted, typed.list(), leave_cursor, allow_blocks: false)
   claim result.size <= promises.full_repaint_size(wanted, typed.list(), leave_cursor)
 
-  if not updates(stream, before, wanted, typed, leave_cursor) {
+  if not updates(stream, before, wanted, typed, leave_cursor, allow_blocks: false) {
     return fallback.repaint(wanted, typed, leave_cursor)
   }
 
@@ -51,15 +51,17 @@ fn updates(
   wanted: Screen,
   typed: TypedCells,
   leave_cursor: Bool,
+  allow_blocks: Bool,
 ) -> Bool {
   require before.columns == wanted.columns
   require before.cell_count() == wanted.cell_count() == typed.cell_count
   claim if result {
-    promises.updates(stream, before, wanted, typed.list(), leave_cursor)
+    promises.updates(stream, before, wanted, typed.list(), leave_cursor, allow_blocks)
   }
 
   played = terminal.play(before, stream, typed) catch _ { return false }
   played.leaves_cursor == leave_cursor
+    and (allow_blocks or not played.has_block)
     and (leave_cursor or played.shown.cursor_index == wanted.cursor_index)
     and agree(played.shown, wanted, typed)
 }
@@ -72,9 +74,9 @@ fn repaints(stream: [u8], wanted: Screen, typed: TypedCells, leave_cursor: Bool)
     promises.repaints(stream, wanted, typed.list(), leave_cursor)
   }
 
-  updates(stream, wanted.filled_with(0), wanted, typed, leave_cursor)
+  updates(stream, wanted.filled_with(0), wanted, typed, leave_cursor, allow_blocks: false)
     and (not wanted.characters.has(0)
-      or updates(stream, wanted.filled_with(1), wanted, typed, leave_cursor))
+      or updates(stream, wanted.filled_with(1), wanted, typed, leave_cursor, allow_blocks: false))
 }
 
 // Whether two screens have the same cells, apart from typed ones.

@@ -6,8 +6,8 @@ import ./reference/scenes { Scene, random_scene, text_scene }
 import ./screen { Field }
 import ./wire { Order }
 
-fn passes(scene: Scene, stream: [u8]) -> Bool {
-  updates(stream, scene.before, scene.wanted, scene.typed(), scene.leave_cursor)
+fn passes(scene: Scene, stream: [u8], allow_blocks: Bool = false) -> Bool {
+  updates(stream, scene.before, scene.wanted, scene.typed(), scene.leave_cursor, allow_blocks)
 }
 
 // The claims would hold if the check passed nothing.
@@ -42,7 +42,18 @@ test "a block fails the check just if it covers a typed cell or copies from one"
   (row, column) = (each(0..5), each(0..6))
   is_used = (row < 2 and 1 <= column < 3) or (row >= 3 and 3 <= column < 5)
   typing = [Field { row, column, length: 1 }]
-  expect passes(Scene { before: shown, wanted: shown, typing }, stream) == not is_used
+  expect passes(Scene { before: shown, wanted: shown, typing }, stream, allow_blocks: true)
+    == not is_used
+}
+
+test "a block fails the check unless it's allowed, even if it's all painted over" {
+  shown = screen_of(["ab"])
+  scene = Scene { before: shown, wanted: shown }
+  block = block_copy(to: (0, 0), size: (1, 1), from: (0, 1))
+  stream = stream_of([block, :write("ab".bytes), :jump_back(2)])
+  expect passes(scene, stream, allow_blocks: true)
+  expect not passes(scene, stream, allow_blocks: false)
+  expect not repaints(stream, shown, scene.typed(), leave_cursor: false)
 }
 
 test "the check tells leaving the cursor from placing it, though both screens have it in one place" {

@@ -19,6 +19,7 @@ pub spec data Effect {
   cursor: Int,
   attribute: u8,
   leaves_cursor: Bool,
+  has_block: Bool,
   offset: Int,
 } where columns >= 1, 0 <= cursor <= cells.size, offset >= 0
 
@@ -42,7 +43,15 @@ pub spec fn outcome(stream: [u8], shape: Screen) -> Outcome {
 
 pub spec fn at_start(shape: Screen) -> Effect {
   cells = range_list(0, shape.characters.size).map(_ => Source.untouched)
-  Effect { columns: shape.columns, cells, cursor: 0, attribute: 0, leaves_cursor: false, offset: 0 }
+  Effect {
+    columns: shape.columns,
+    cells,
+    cursor: 0,
+    attribute: 0,
+    leaves_cursor: false,
+    has_block: false,
+    offset: 0,
+  }
 }
 
 pub spec fn Effect.obey_rest(self, stream: [u8]) -> Outcome {
@@ -130,7 +139,7 @@ pub spec fn Effect.copy_block(self, stream: [u8]) -> Outcome {
     }
   })
 
-  :obeyed(Effect { ..self, cells, offset: @offset + 7 })
+  :obeyed(Effect { ..self, cells, has_block: true, offset: @offset + 7 })
 }
 
 pub spec fn Effect.replace(self, start: Int, sources: [Source], next: Int) -> Outcome {

@@ -31,19 +31,22 @@ pub spec fn updates(
   wanted: Screen,
   typed: [Bool],
   leave_cursor: Bool,
+  allow_blocks: Bool,
 ) -> Bool {
   effect.outcome(stream, wanted) is :obeyed(done)
     and ends_as_asked(done, wanted, leave_cursor)
+    and (allow_blocks or not done.has_block)
     and spares(done.cells, typed)
     and every cell, source in done.cells {
       typed.get(cell) == true or shows(source, cell, before, wanted)
     }
 }
 
-// The same, for a terminal that may show anything.
+// The same, for a terminal that may show anything, and may not know the order that copies a block.
 pub spec fn repaints(stream: [u8], wanted: Screen, typed: [Bool], leave_cursor: Bool) -> Bool {
   effect.outcome(stream, wanted) is :obeyed(done)
     and ends_as_asked(done, wanted, leave_cursor)
+    and not done.has_block
     and every cell, source in done.cells {
       if typed.get(cell) == true {
         source is :untouched

@@ -52,7 +52,7 @@ pub fn encode(
   claim succeeds
     == (is_same_shape and every field in typing { promises.is_on_screen(field, wanted) })
   claim if succeeds {
-    promises.updates(result, before, wanted, typed, leave_cursor)
+    promises.updates(result, before, wanted, typed, leave_cursor, allow_blocks: false)
   }
 
   claim if succeeds {

@@ -16,13 +16,14 @@ const table_size = 4 * lane_count
 type Lanes = [u8; lane_count]
 
 // The terminal's state between orders.
-pub data Pen { offset: Size, cursor: Size, attribute: u8, leaves_cursor: Bool }
+pub data Pen { offset: Size, cursor: Size, attribute: u8, leaves_cursor: Bool, has_block: Bool }
 
 pub spec fn Pen.is_at(self, so_far: Effect) -> Bool {
   @offset == so_far.offset
     and @cursor == so_far.cursor
     and @attribute == so_far.attribute
     and @leaves_cursor == so_far.leaves_cursor
+    and @has_block == so_far.has_block
 }
 
 // What an order would do. One that sets an attribute is taken together with the next.

@@ -16,9 +16,15 @@ test "the usual orders all have shortcuts" {
   var shown = Screen.new(3, 80), ahead = Shortcuts.new()
   var so_far: ProofOnly<Effect> = proof_only(effect.at_start(shown))
   pen = shown.edit_grids((edit characters, edit attributes) => {
-    start = Pen { offset: 0, cursor: 0, attribute: 0, leaves_cursor: false }
+    start = Pen { offset: 0, cursor: 0, attribute: 0, leaves_cursor: false, has_block: false }
     ahead.follow(stream, edit characters, edit attributes, none, start, edit so_far)
   })
 
-  expect pen == Pen { offset: stream.size, cursor: 205, attribute: 200, leaves_cursor: false }
+  expect pen == Pen {
+    offset: stream.size,
+    cursor: 205,
+    attribute: 200,
+    leaves_cursor: false,
+    has_block: false,
+  }
 }

@@ -8,7 +8,8 @@ import ./typed { TypedCells, list_of }
 import ./wire { BadStream, Block }
 
 // A host can't tell from one screen whether its cursor was left alone, or put where it already was.
-pub data Played { shown: Screen, leaves_cursor: Bool }
+// Nor can it tell whether a block was copied.
+pub data Played { shown: Screen, leaves_cursor: Bool, has_block: Bool }
 
 // Every stream begins with the cursor in the top left corner and the attribute at 0. The cursor may
 // rest just past the last cell between orders, but not at the end, unless it's then put back.
@@ -26,13 +27,14 @@ pub fn play(before: Screen, stream: [u8], typed: read TypedCells? = none) -> Pla
       and done.turns(before, result.shown)
       and result.shown.cursor_index == done.last_cursor(before)
       and result.leaves_cursor == done.leaves_cursor
+      and result.has_block == done.has_block
       and spares(done.cells, list_of(typed))
   }
 
   claim if typed is none and fails problem { outcome == effect.refusal(problem) }
 
-  var after = copy before, pen = Pen { offset: 0, cursor: 0, attribute: 0, leaves_cursor: false }
-  var ahead = Shortcuts.new()
+  var after = copy before, ahead = Shortcuts.new()
+  var pen = Pen { offset: 0, cursor: 0, attribute: 0, leaves_cursor: false, has_block: false }
   var so_far: ProofOnly<Effect> = proof_only(effect.at_start(before))
   while pen.offset < stream.size {
     invariant so_far.turns(before, after) and pen.is_at(so_far) and ahead.describes(stream)
@@ -57,7 +59,7 @@ pub fn play(before: Screen, stream: [u8], typed: read TypedCells? = none) -> Pla
   last_cursor = if pen.leaves_cursor { before.cursor_index } else { pen.cursor }
   if last_cursor == before.cell_count() { fail :cursor_past_end }
   after.cursor_index = last_cursor
-  Played { shown: after, leaves_cursor: pen.leaves_cursor }
+  Played { shown: after, leaves_cursor: pen.leaves_cursor, has_block: pen.has_block }
 }
 
 // Obeys the next order, of any kind. This is the only place that refuses one.
@@ -118,8 +120,9 @@ inline fn obey(
       source = row_below(before, typed, row_start, -rows_up) else fail :off_screen(offset)
       after.copy_row(source, row_start)
     }
-    :copy_block(block) => if not copy_block(before, edit after, typed, block) {
-      fail :off_screen(offset)
+    :copy_block(block) => {
+      if not copy_block(before, edit after, typed, block) { fail :off_screen(offset) }
+      return Pen { ..pen, offset: next_offset, has_block: true }
     }
   }
 

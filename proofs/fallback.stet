@@ -7,6 +7,7 @@ spec fn Writer.is_obeyed(self, shape: Screen) -> Bool {
     and @so_far.offset == @stream.size
     and @so_far.cursor == @cursor
     and @so_far.attribute == @attribute
+    and not @so_far.has_block
     and @so_far.cells.size == shape.characters.size
 }
 
