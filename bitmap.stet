@@ -52,6 +52,12 @@ pub inline fn add(edit words: [u64], start: Size, end: Size) {
   }
 }
 
+pub inline fn remove(edit words: [u64], cell: Size) {
+  require cell / word_size < words.size
+
+  words[cell / word_size] &= ~(u64(1) << (cell % word_size))
+}
+
 // Whether a cell is in a set, given its word.
 pub spec fn is_set(word: u64, cell: Int) -> Bool { has_bit(word, cell.floor_mod(word_size)) }
 

@@ -28,6 +28,26 @@ pub fn vetted_update(
   fallback.or_shorter(stream, wanted, typed, leave_cursor)
 }
 
+// Returns the stream that copies blocks if it's shorter than the other, and keeps every promise.
+pub fn or_with_blocks(
+  take plain: List<u8>,
+  take with_blocks: List<u8>,
+  before: Screen,
+  wanted: Screen,
+  typed: TypedCells,
+  leave_cursor: Bool,
+) -> List<u8> {
+  require before.columns == wanted.columns
+  require before.cell_count() == wanted.cell_count() == typed.cell_count
+  claim result == plain
+    or (result.size < plain.size
+      and promises.updates(result, before, wanted, typed.list(), leave_cursor, allow_blocks: true))
+
+  is_better = with_blocks.size < plain.size
+    and updates(with_blocks, before, wanted, typed, leave_cursor, allow_blocks: true)
+  if is_better { with_blocks } else { plain }
+}
+
 pub fn vetted_repaint(
   take stream: List<u8>,
   wanted: Screen,

@@ -2,7 +2,11 @@
 //
 // There's one with copies and one without, and then the same again after clearing the screen. The
 // first usually wins, and the others are ruled out as cheaply as they can be.
+//
+// If the host allows it, two more begin by copying blocks. They only have to beat the best of
+// those.
 
+import ./blocks
 import ./bound
 import ./copies { Sources }
 import ./doubt { GaveUp }
@@ -12,6 +16,7 @@ import ./rows { Rows, with_rows }
 import ./screen { Screen }
 import ./survey { Survey }
 import ./typed { TypedCells }
+import ./wire
 
 // The plans include those of `repaint`, so the result can't be longer than that.
 pub fn encode(before: Screen, wanted: Screen, typed: TypedCells, leave_cursor: Bool) -> List<u8>
@@ -40,6 +45,32 @@ pub fn encode(before: Screen, wanted: Screen, typed: TypedCells, leave_cursor: B
   finish(best, wanted)
 }
 
+// Returns a stream that copies blocks, if it finds one that takes fewer bytes than `limit`.
+pub fn encode_with_blocks(
+  before: Screen,
+  wanted: Screen,
+  typed: TypedCells,
+  leave_cursor: Bool,
+  limit: Size,
+) -> List<u8>? fails GaveUp {
+  require before.columns == wanted.columns,
+    before.cell_count() == wanted.cell_count() == typed.cell_count
+
+  if limit <= wire.block_order_size { return none }
+  facts = Survey.new(before, wanted, typed, leave_cursor)
+  (chosen, stale) = blocks.choose(before, wanted, facts)
+  if chosen.is_empty() { return none }
+  var opening = Opening {}, known = Matches.empty(), best: Draft? = none
+  for block in chosen { wire.put(edit opening.orders, :copy_block(block)) }
+  with_rows(wanted, new_rows => with_rows(before, old_rows => {
+    each_plan_after(opening, stale, old_rows, new_rows, facts, edit known, plan => {
+      consider(plan, wanted, facts, edit best, limit)
+    })
+  }))
+
+  (try take best).stream(wanted)
+}
+
 pub fn repaint(wanted: Screen, typed: TypedCells, leave_cursor: Bool) -> List<u8> fails GaveUp {
   require wanted.cell_count() == typed.cell_count
 
@@ -61,30 +92,48 @@ inline fn each_plan(
   edit known: Matches,
   f: fn(Plan) fails GaveUp,
 ) fails GaveUp {
-  uses_old = old_rows is not none
+  opening = if old_rows is none { painter.clear(facts) } else { Opening {} }
+  stale = if old_rows is none { facts.inked[..] } else { facts.changed[..] }
+  each_plan_after(opening, stale, old_rows, new_rows, facts, edit known, f)
+}
+
+// The same, given an opening and the cells that it leaves stale.
+inline fn each_plan_after(
+  opening: Opening,
+  stale: [u64],
+  old_rows: read Rows?,
+  new_rows: Rows,
+  facts: Survey,
+  edit known: Matches,
+  f: fn(Plan) fails GaveUp,
+) fails GaveUp {
   sources = Sources {
     old: old_rows else new_rows,
     new: new_rows,
-    uses_old,
+    uses_old: old_rows is not none,
     has_typing: facts.row_has_typing,
   }
 
-  stale = if uses_old { facts.changed[..] } else { facts.inked[..] }
   var left = copy stale
   chosen = sources.choose(facts, edit left, edit known)
-  opening = if uses_old { Opening {} } else { painter.clear(facts) }
-
   if not chosen.is_empty() { f(Plan { opening, copies: chosen, stale: left }) }
   f(Plan { opening, copies: [], stale })
 }
 
-fn consider(plan: Plan, wanted: Screen, facts: Survey, edit best: Draft?) fails GaveUp {
+// Makes a plan the best if it's shorter than that, and than `to_beat`.
+fn consider(
+  plan: Plan,
+  wanted: Screen,
+  facts: Survey,
+  edit best: Draft?,
+  to_beat: Int = Int.max_value(),
+) fails GaveUp {
   require wanted.cell_count() == facts.cell_count, wanted.columns == facts.columns
   proved require plan.fits(facts)
-  claim if succeeds { best is not none }
+  claim if succeeds and to_beat == Int.max_value() { best is not none }
 
-  limit = size_of(best)
-  if best is not none and bound.least_size(plan, facts) >= limit { return }
+  limit = min(size_of(best), to_beat)
+  if limit < Int.max_value() and bound.least_size(plan, facts) >= limit { return }
   if plan.draft(wanted, facts, limit) is some(draft) { best = draft }
 }
 

@@ -11,7 +11,7 @@ import ./screen { Screen }
 import ./survey { Survey }
 import ./wire { max_count }
 
-// The orders that clear the screen, if any, and where they leave the cursor.
+// The orders that clear the screen or copy blocks, if any, and where they leave the cursor.
 pub data Opening { orders: List<u8> = [], cursor: Size = 0 }
 
 // The stale cells are what's left to paint, after the opening and the copies.

@@ -33,7 +33,7 @@ pub type Sample {
 }
 
 // `old` has a digest of each cell, between two margins. `scores` is scratch space.
-pub type Prober { facts: read Survey, new: Cells, old: List<u8>, scores: List<u8> }
+pub type Prober { pub readonly facts: read Survey, new: Cells, old: List<u8>, scores: List<u8> }
   where facts.columns <= block_reach,
     new.characters.size == facts.cell_count,
     old.size == margin + facts.cell_count + word_size + margin,

@@ -9,6 +9,7 @@ pub proof fn an_update_arrives(
   wanted: Screen,
   typing: [Field],
   leave_cursor: Bool,
+  allow_blocks: Bool,
   shown: Screen,
 ) {
   require is_same_shape(shown, before)
@@ -16,8 +17,19 @@ pub proof fn an_update_arrives(
     is_typed(cell, typing, before) or has_same_cell(shown, before, cell)
   }
 
-  claim if encode(before, wanted, typing, leave_cursor) returns stream {
+  claim if encode(before, wanted, typing, leave_cursor, allow_blocks) returns stream {
     is_right(apply(shown, stream), shown, wanted, typing, leave_cursor)
+  }
+}
+
+pub proof fn allowing_blocks_never_costs_a_byte(
+  before: Screen,
+  wanted: Screen,
+  typing: [Field],
+  leave_cursor: Bool,
+) {
+  claim if encode(before, wanted, typing, leave_cursor, allow_blocks: false) returns plain {
+    encode(before, wanted, typing, leave_cursor, allow_blocks: true).size <= plain.size
   }
 }
 

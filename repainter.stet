@@ -38,11 +38,16 @@ DifferentSizes is Shown {
 //
 // With `leave_cursor`, the terminal's cursor ends where it was just before the stream, and not
 // where `wanted` has it. Ask for that while a student is typing.
+//
+// With `allow_blocks`, the stream may copy blocks of text that have moved, if that makes it
+// shorter. Only ask for that if the terminal knows the order, as an older one would refuse the
+// stream.
 pub fn encode(
   before: Screen,
   wanted: Screen,
   typing: [Field] = [],
   leave_cursor: Bool = false,
+  allow_blocks: Bool = false,
 ) -> List<u8> fails DifferentSizes | OffScreen {
   claim never panics
   claim terminates
@@ -52,7 +57,7 @@ pub fn encode(
   claim succeeds
     == (is_same_shape and every field in typing { promises.is_on_screen(field, wanted) })
   claim if succeeds {
-    promises.updates(result, before, wanted, typed, leave_cursor, allow_blocks: false)
+    promises.updates(result, before, wanted, typed, leave_cursor, allow_blocks)
   }
 
   claim if succeeds {
@@ -70,7 +75,14 @@ pub fn encode(
     fallback.repaint(wanted, cells, leave_cursor)
   }
 
-  check.vetted_update(stream, before, wanted, cells, leave_cursor)
+  plain = check.vetted_update(stream, before, wanted, cells, leave_cursor)
+  if not allow_blocks { return plain }
+  found = encoder.encode_with_blocks(before, wanted, cells, leave_cursor, plain.size) catch _ {
+    none
+  }
+
+  with_blocks = found else return plain
+  check.or_with_blocks(plain, with_blocks, before, wanted, cells, leave_cursor)
 }
 
 // Returns the orders that clear the screen and repaint it, apart from the `typing` fields. They

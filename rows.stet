@@ -29,7 +29,7 @@ pub type Score = Int
 
 pub const one_difference: Score = 4 * reach
 
-// A row's own old contents get rank 0, but differ by too much to be chosen.
+// A row's own old contents have no rank, and are never a source.
 pub fn rank_of(rows_down: Int, is_new: Bool) -> Int {
   require -reach <= rows_down <= reach
 
@@ -108,7 +108,7 @@ pub simd fn Rows.sift(
     )
     if start >= end { break }
     source = start / @columns
-    if not has_typing[source] {
+    if not has_typing[source] and source != row {
       var count = 0
       for column in 0..@columns by word_size {
         count += differences(@row(source), target, word_at(column, @columns)).count_ones()

@@ -1,0 +1,116 @@
+import ./helpers { expect_correct }
+import ./reference/moves { line, put_cut }
+import ./reference/scenes { Scene }
+import ./repainter { apply, encode }
+import ./screen { Field }
+
+fn send(scene: Scene, allow_blocks: Bool) -> List<u8> {
+  encode(scene.before, scene.wanted, scene.typing, scene.leave_cursor, allow_blocks)
+}
+
+fn update(take before: Screen, take wanted: Screen, take typing: List<Field> = []) -> Scene {
+  Scene { before, wanted, typing, leave_cursor: true }
+}
+
+fn expect_sizes(scene: Scene, most: Int, without: Int) {
+  stream = send(scene, allow_blocks: true)
+  expect_correct(scene, stream)
+  expect stream.size <= most
+  expect send(scene, allow_blocks: false).size == without
+}
+
+fn editor(text_of: fn(Int) -> Text) -> Screen {
+  var shown = Screen.new(24, 80)
+  for row in 2..=21 {
+    shown.put(row, 0, row.zero_pad(6), attribute: 3)
+    put_cut(edit shown, row, 7, text_of(row))
+  }
+
+  shown
+}
+
+expect line(1) == "READ FROM TO GIVING END TOTAL PERFORM"
+
+test "an editor scrolls past a field in every row, and the typing stays where it is" {
+  typing = List.filled_by(20, i => Field { row: 2 + i, column: 0, length: 6 })
+  scene = update(editor(line), editor(row => line(row + 1)), typing)
+  expect_sizes(scene, most: 64, without: 988)
+
+  var shown = copy scene.before, expected = copy scene.wanted
+  for row in 2..=21 {
+    shown.put(row, 0, "key{row}", attribute: 9)
+    expected.put(row, 0, "key{row}", attribute: 9)
+  }
+
+  shown.move_cursor(7, 4)
+  expected.move_cursor(7, 4)
+  expect apply(shown, send(scene, allow_blocks: true)) == expected
+}
+
+test "an editor shifts sideways, with its cursor left alone or placed" {
+  var scene = update(editor(line), editor(row => line(row)[8..]))
+  expect_sizes(scene, most: 24, without: 848)
+
+  scene.leave_cursor = false
+  scene.wanted.move_cursor(1, 13)
+  stream = send(scene, allow_blocks: true)
+  expect stream.size <= 24
+  expect apply(scene.before, stream) == scene.wanted
+}
+
+test "some lines are indented" {
+  indented = editor(row => if 5 <= row <= 14 { "    {line(row)}" } else { line(row) })
+  expect_sizes(update(editor(line), indented), most: 56, without: 516)
+}
+
+test "a character is inserted in a line" {
+  var before = Screen.new(24, 80), wanted = Screen.new(24, 80)
+  before.put(5, 0, line(6))
+  wanted.put(5, 0, "{line(6)[..3]}X{line(6)[3..]}")
+  expect_sizes(update(before, wanted), most: 18, without: 61)
+}
+
+fn panes(rows: Int, columns: Int, left: Int, right: Int) -> Screen {
+  var shown = Screen.new(rows, columns)
+  for row in 0..rows {
+    shown.put(row, 0, line(row + left).first_bytes(columns / 2), attribute: 4)
+    put_cut(edit shown, row, columns / 2, "|{line(row + right)}", attribute: 1)
+  }
+
+  shown
+}
+
+test "two panes scroll opposite ways" {
+  expect_sizes(update(panes(24, 80, 1, 50), panes(24, 80, 2, 48)), most: 160, without: 1022)
+  expect_sizes(update(panes(62, 160, 1, 70), panes(62, 160, 2, 68)), most: 220, without: 3137)
+}
+
+fn window_at(row: Int, column: Int) -> Screen {
+  var shown = Screen.new(24, 80)
+  shown.put(0, 0, ".".repeat(24 * 80))
+  for i in 0..8 {
+    shown.put(row + i, column, line(i + 1).first_bytes(30).pad_end(30), attribute: 7)
+  }
+
+  shown
+}
+
+test "a window moves diagonally" {
+  expect_sizes(update(window_at(4, 10), window_at(6, 15)), most: 48, without: 283)
+}
+
+fn page(first: Int) -> Screen {
+  var shown = Screen.new(24, 80)
+  for row in 0..24 { put_cut(edit shown, row, 0, line(first + row)) }
+  shown
+}
+
+test "a page scrolls around a field, and text that comes out from under it is painted" {
+  scene = update(page(1), page(2), [Field { row: 10, column: 20, length: 10 }])
+  expect_sizes(scene, most: 125, without: 166)
+
+  var shown = page(1), expected = page(2)
+  shown.put(10, 20, "##########")
+  expected.put(10, 20, "##########")
+  expect apply(shown, send(scene, allow_blocks: true)) == expected
+}
