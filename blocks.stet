@@ -1,9 +1,10 @@
 // Chooses the blocks that are worth copying.
 //
-// It probes changed cells all over the screen for where they came from, and grows a block from each
-// that has a source. Those are then taken in order of what they save. As with rows, a poor choice
-// can't make a stream wrong or longer.
+// It probes stale cells all over the screen for where they came from, and grows a block from each
+// that has a source. Those are then taken in order of what they save, and what's left is swept
+// again. As with rows, a poor choice can't make a stream wrong or longer.
 
+import masks
 import ./bitmap { word_size }
 import ./outline { Outliner, Seed, with_outliner }
 import ./probe { Prober, Sample, Shape, sample_size }
@@ -13,7 +14,7 @@ import ./wire { Block, block_order_size, block_reach }
 
 // The search stops once it has done this much work, which keeps it inside the rule about time. A
 // unit is about what it takes to probe one vector of the old screen.
-const max_work = 12_000
+const max_work = 18_000
 
 // With fewer clues than this, a sample would match by chance.
 const min_clues = 4
@@ -21,14 +22,29 @@ const min_clues = 4
 // A block has to pay for its order, with a byte to spare as the saving is only an estimate.
 const min_saving = block_order_size + 2
 
+// A few words often match by chance. So a block that saves less than this may hide a better one,
+// and waits until the last sweep is over.
+const sure_saving = 25
+
 // Fields cut one move into many blocks, so the moves of this many leads are tried before probing.
 const recent_leads = 4
 
-// A seed whose block would save this many bytes, if it were the only one.
+// A seed whose block would have saved this many bytes when it was found.
 data Lead { seed: Seed, distance: Int, saving: Int }
 
 // A block, the bytes that it's estimated to save, and the cells that it leaves stale.
 data Trial { block: Block, saving: Int, stale: List<u64> }
+
+type Search {
+  outliner: read Outliner,
+  prober: Prober,
+  chosen: List<Block> = [],
+  stale: List<u64>,
+  leads: List<Lead> = [],
+  work: Int = 0,
+  turn: Size = 0,     // Which shape of sample is next.
+  fraction: u16 = 0,  // How far through the untried cells the last probe was.
+}
 
 // Returns the blocks in the order that they have to be copied, and the cells that they leave stale.
 // There are none if the order can't reach the whole screen.
@@ -36,83 +52,111 @@ pub fn choose(before: Screen, wanted: Screen, facts: Survey) -> (List<Block>, Li
   require before.cell_count() == wanted.cell_count() == facts.cell_count
   claim result.1.size == facts.typed.size
 
-  var chosen = List<Block>(), stale = copy facts.changed
   if facts.row_has_typing.size > block_reach or facts.columns > block_reach {
-    return (chosen, stale)
+    return ([], facts.changed)
   }
 
-  var prober = Prober.new(before.cells(), wanted.cells(), facts)
   with_outliner(before, wanted, facts, outliner => {
-    var leads = find_leads(outliner, edit prober)
-    leads.sort_by_int(lead => -lead.saving)
-    for lead in leads {
-      trial = try_seed(outliner, lead.seed, stale)
-      if trial.saving < min_saving { continue }
-      chosen.push(trial.block)
-      stale = trial.stale
-    }
-  })
+    prober = Prober.new(before.cells(), wanted.cells(), facts)
+    var search = Search { outliner, prober, stale: facts.changed }
 
-  (chosen, stale)
+    // Text is sought first. Blanks tell less, but help to place a block that has little else.
+    search.sweep(uses_blanks: false, [:square, :wide])
+    for _ in 0..2 {
+      search.sweep(uses_blanks: true, [:column, :narrow, :wide, :square])
+    }
+
+    search.follow_leads(min_saving)
+    (search.chosen, search.stale)
+  })
 }
 
-// A clue is a changed cell that isn't just more of a run, and that no lead's block puts right. Each
-// probe is at one that hasn't been in a sample yet.
-fn find_leads(outliner: Outliner, edit prober: Prober) -> List<Lead> {
-  (facts, columns) = (outliner.facts, outliner.columns)
-  size = facts.cell_count
-  var clues = List.filled_by(facts.changed.size, i => facts.changed[i] & facts.novel[i])
-  var untried = copy clues, leads = List<Lead>(), work = 0, misses = 0, place: Size = 0
-  while work < max_work {
-    // Steps of the golden ratio spread the probes evenly, however soon they stop.
-    place = (place + size * 618 / 1000 + 1) % size
-    var cell = bitmap.first_in(place, size, i => untried[i])
-    if cell == size { cell = bitmap.first_in(0, size, i => untried[i]) }
-    if cell == size { break }
+// Probes until each clue has been in a sample or is put right by a lead, and follows the sure
+// leads. A clue is a stale cell that isn't just more of a run.
+fn Search.sweep(edit self, uses_blanks: Bool, shapes: [Shape]) {
+  facts = @outliner.facts
+  var clues = List.filled_by(@stale.size, i => {
+    @stale[i] & (if uses_blanks { ~(facts.repeats[i] & (@stale[i] <<% 1)) } else { facts.novel[i] })
+  })
 
-    // A shape is kept for as long as it finds blocks.
-    var sample = prober.sample(cell, Shape.all[misses % Shape.all.size], clues)
-    if sample.count < sample_size { sample = prober.sample(cell, :wide, clues) }
+  var untried = copy clues
+  while @work < max_work {
+    @work += 24
+    @fraction = @fraction +% golden_step
+    cell = cell_at_fraction(untried, @fraction) else break
+    var sample = @prober.sample(cell, shapes[@turn % shapes.size], clues)
+    if sample.count < min_clues { sample = @prober.sample(cell, :wide, clues) }
     bitmap.remove(edit untried, cell)
     for offset in sample.offsets { bitmap.remove(edit untried, cell + offset) }
-    work += 16
     if sample.count < min_clues { continue }
 
-    var source = recent_source(prober, cell, sample, leads)
-    if source is none {
-      source = prober.best_source(cell, sample)
-      work += size / word_size
+    trial = @find_lead(cell, sample) else {
+      @turn += 1
+      continue
     }
 
-    misses += 1
-    from = source else continue
-    if bitmap.has(facts.typed, from) { continue }
-    seed = Seed {
-      row: cell / columns,
-      column: cell % columns,
-      from_row: from / columns,
-      from_column: from % columns,
-    }
+    for i, stale in trial.stale { untried[i] &= stale }
 
-    trial = try_seed(outliner, seed, facts.changed)
-    work += 64 + 4 * trial.block.height * columns.ceil_div(word_size)
-    if trial.saving < min_saving { continue }
-    misses -= 1
-    leads.push(Lead { seed, distance: from - cell, saving: trial.saving })
-    for i, stale in trial.stale {
-      clues[i] &= stale
-      untried[i] &= stale
+    // A shape is kept for as long as it finds sure leads.
+    if trial.saving < sure_saving {
+      @turn += 1
+    } else {
+      for i, stale in trial.stale { clues[i] &= stale }
     }
   }
 
-  leads
+  @follow_leads(sure_saving)
+}
+
+// Steps of the golden ratio spread the probes evenly, however soon they stop.
+const golden_step = 40_503
+
+// Returns the cell that's this many 65,536ths of the way through a set, unless it's empty.
+simd fn cell_at_fraction(cells: [u64], fraction: u16) -> Size? {
+  var skipped = bitmap.count(cells) * fraction / 65_536
+  for i, word in cells {
+    if skipped < word.count_ones() {
+      var rest = word
+      for _ in 0..skipped { rest = masks.clear_first_set_bit(rest) }
+      return i * word_size + masks.first_set_bit(rest)
+    }
+
+    skipped -= word.count_ones()
+  }
+
+  none
+}
+
+// Notes a lead and returns its trial, if a cell is in a block that's worth copying.
+fn Search.find_lead(edit self, cell: Size, sample: Sample) -> Trial? {
+  (facts, columns) = (@outliner.facts, @outliner.columns)
+  var source = @recent_source(cell, sample)
+  if source is none {
+    source = @prober.best_source(cell, sample)
+    @work += facts.cell_count / word_size
+  }
+
+  from = try source
+  if bitmap.has(facts.typed, from) { return none }
+  seed = Seed {
+    row: cell / columns,
+    column: cell % columns,
+    from_row: from / columns,
+    from_column: from % columns,
+  }
+
+  trial = @try_seed(seed)
+  if trial.saving < min_saving { return none }
+  @leads.push(Lead { seed, distance: from - cell, saving: trial.saving })
+  trial
 }
 
 // Returns a cell's source, if nearly all of its sample has moved as a recent lead did.
-fn recent_source(prober: Prober, cell: Size, sample: Sample, leads: [Lead]) -> Size? {
-  for lead in reverse leads.last_items(recent_leads) {
+fn Search.recent_source(self, cell: Size, sample: Sample) -> Size? {
+  for lead in reverse @leads.last_items(recent_leads) {
     from = cell + lead.distance
-    if 0 <= from < prober.facts.cell_count and prober.score(cell, sample, from) >= sample_size - 2 {
+    if 0 <= from < @prober.facts.cell_count
+        and @prober.score(cell, sample, from) >= sample_size - 2 {
       return from
     }
   }
@@ -120,14 +164,28 @@ fn recent_source(prober: Prober, cell: Size, sample: Sample, leads: [Lead]) -> S
   none
 }
 
-fn try_seed(outliner: Outliner, seed: Seed, stale: [u64]) -> Trial {
-  block = outliner.grow(seed, stale)
-  var left = copy stale
-  outliner.copy_block(block, edit left)
-  first = outliner.cell_at(block.row, 0) / word_size
-  last = outliner.cell_at(block.row + block.height - 1, outliner.columns - 1) / word_size
-  saving =
-    estimate(stale, outliner.facts, first, last) - estimate(left, outliner.facts, first, last)
+// Takes the leads that saved at least this much, best first. Each block is grown again, as those
+// before it may have done some of its work.
+fn Search.follow_leads(edit self, least: Int) {
+  @leads.sort_by_int(lead => lead.saving)
+  while @leads.last() is some(lead) and lead.saving >= least {
+    trial = @try_seed(lead.seed)
+    _ = @leads.pop()
+    if trial.saving < min_saving { continue }
+    @chosen.push(trial.block)
+    @stale = trial.stale
+  }
+}
+
+fn Search.try_seed(edit self, seed: Seed) -> Trial {
+  (facts, columns) = (@outliner.facts, @outliner.columns)
+  block = @outliner.grow(seed, @stale)
+  var left = copy @stale
+  @outliner.copy_block(block, edit left)
+  @work += 64 + 4 * block.height * columns.ceil_div(word_size)
+  first = @outliner.cell_at(block.row, 0) / word_size
+  last = @outliner.cell_at(block.row + block.height - 1, columns - 1) / word_size
+  saving = estimate(@stale, facts, first, last) - estimate(left, facts, first, last)
   Trial { block, saving, stale: left }
 }
 

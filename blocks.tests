@@ -1,5 +1,5 @@
-import ./helpers { expect_correct }
-import ./reference/moves { line, put_cut }
+import ./helpers { block_copy, expect_correct, stream_of }
+import ./reference/moves { line, put_cut, random_moves }
 import ./reference/scenes { Scene }
 import ./repainter { apply, encode }
 import ./screen { Field }
@@ -113,4 +113,38 @@ test "a page scrolls around a field, and text that comes out from under it is pa
   shown.put(10, 20, "##########")
   expected.put(10, 20, "##########")
   expect apply(shown, send(scene, allow_blocks: true)) == expected
+}
+
+test "a block that's tall, wide or neither takes one order, wherever it goes" {
+  set_time_limit(120s)
+  (height, width) = each((1, 30), (2, 12), (5, 5), (20, 1), (20, 2), (12, 40))
+  (to, from) = each(((0, 1), (0, 0)), ((4, 0), (1, 2)), ((24 - height, 80 - width), (0, 3)))
+  block = block_copy(to, size: (height, width), from)
+  scene = update(page(1), apply(page(1), stream_of([block])))
+  stream = send(scene, allow_blocks: true)
+  expect_correct(scene, stream)
+  expect stream.size <= block_order_size + 2
+}
+
+test "each line is shifted by its own distance" {
+  scene = update(editor(line), editor(row => line(row)[1 + row * row % 9..]))
+  stream = send(scene, allow_blocks: true)
+  expect_correct(scene, stream)
+  expect stream.size <= 20 * block_order_size + 2
+}
+
+// The search can miss a move, so this counts the misses in a fixed set of scenes.
+test "generated moves nearly always cost ten bytes each, plus painting what's new" {
+  set_time_limit(120s)
+  (panes_down, panes_across) = each((1, 1), (2, 2))
+  var misses = 0
+  for seed in 0..50 {
+    moved = random_moves(u64(seed), 24, 80, panes_down, panes_across)
+    stream = send(moved.scene, allow_blocks: true)
+    expect_correct(moved.scene, stream)
+    painting = send(moved.rest(), allow_blocks: false)
+    misses += Int(stream.size > 10 * moved.blocks.size + painting.size)
+  }
+
+  expect misses <= 1
 }

@@ -45,11 +45,10 @@ data Marks {
 // What taking in a row or a column would do. The harm is in bytes.
 data Tally { score: i16, harm: i16 }
 
-const most_harm_per_cell = max_harm + 5
-
-// Takes the number of cells that have each mark.
+// Takes the number of cells that have each mark. A wrong one counts against a block even if it was
+// stale anyway, or the block would spread over any text that's new.
 inline fn Tally.new(mended: i16, wrong: i16, harmed: i16, lone: i16, barred: i16) -> Tally {
-  Tally { score: 2 * mended - wrong, harm: harmed + 3 * lone + (max_harm + 1) * barred }
+  Tally { score: 2 * mended - wrong - 4 * lone, harm: harmed + 3 * lone + (max_harm + 1) * barred }
 }
 
 pub inline fn with_outliner<T: Owned>(

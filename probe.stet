@@ -21,6 +21,7 @@ pub table Shape | reach: Int {
   square        | 3
   wide          | 10
   narrow        | 1
+  column        | 0
 }
 
 type Offset = Int where -margin <= it <= margin
