@@ -76,7 +76,13 @@ pub fn choose(before: Screen, wanted: Screen, facts: Survey) -> (List<Block>, Li
 fn Search.sweep(edit self, uses_blanks: Bool, shapes: [Shape]) {
   facts = @outliner.facts
   var clues = List.filled_by(@stale.size, i => {
-    @stale[i] & (if uses_blanks { ~(facts.repeats[i] & (@stale[i] <<% 1)) } else { facts.novel[i] })
+    dull = if uses_blanks {
+      facts.repeats[i] & (@stale[i] <<% 1)
+    } else {
+      facts.repeats[i] | (facts.spaces[i] & facts.joined[i])
+    }
+
+    @stale[i] & ~dull
   })
 
   var untried = copy clues

@@ -1,7 +1,10 @@
+import random
+import ./encoder
 import ./helpers { block_copy, expect_correct, stream_of }
-import ./reference/moves { line, put_cut, random_moves }
-import ./reference/scenes { Scene }
-import ./repainter { apply, encode }
+import ./reference/moves { line, put_cut, random_moves, random_scroll }
+import ./reference/model
+import ./reference/scenes { Scene, random_scene, text_scene }
+import ./repainter { DifferentSizes, OffScreen, apply, encode }
 import ./screen { Field }
 
 fn send(scene: Scene, allow_blocks: Bool) -> List<u8> {
@@ -147,4 +150,75 @@ test "generated moves nearly always cost ten bytes each, plus painting what's ne
   }
 
   expect misses <= 1
+}
+
+fn any_scene(seed: u64) -> Scene {
+  each(
+    random_scene(seed, 10, 90),
+    text_scene(seed, 6, 80),
+    random_moves(seed, 12, 70, 1, 2).scene,
+    random_scroll(seed, 12, 70, field_count: 6),
+  )
+}
+
+// If the encoder gave up or failed the check, the stream without blocks would quietly be sent. So
+// this also asks the encoder itself, with no limit.
+fn expect_every_rule(scene: Scene) {
+  (stream, plain) = (send(scene, allow_blocks: true), send(scene, allow_blocks: false))
+  expect_correct(scene, stream)
+  found = encoder.encode_with_blocks(
+    scene.before,
+    scene.wanted,
+    scene.typed(),
+    scene.leave_cursor,
+    limit: 1 << 40,
+  )
+  if found is some(with_blocks) { expect_correct(scene, with_blocks) }
+  expect stream
+    == if found is some(shorter) and shorter.size < plain.size { shorter } else { plain }
+}
+
+test "blocks are sent if they save bytes, and the screen comes out right" (seed: u64) {
+  set_time_limit(120s)
+  expect_every_rule(any_scene(seed))
+}
+
+test "a stream with blocks depends on no typed cell, nor on a cursor that's left alone" (
+  seed: u64,
+) {
+  set_time_limit(120s)
+  var rng = random.new(seed), scene = any_scene(seed)
+  scene.leave_cursor = true
+  left = send(scene, allow_blocks: true)
+  size = scene.wanted.cell_count()
+  for cell, is_typed in model.typed_cells(scene) {
+    if not is_typed { continue }
+    scene.before.copy_cells_of(scene.wanted, rng.below(size), cell, 1)
+    scene.wanted.copy_cells_of(scene.before, rng.below(size), cell, 1)
+  }
+
+  (scene.before.cursor_index, scene.wanted.cursor_index) = (rng.below(size), rng.below(size))
+  expect send(scene, allow_blocks: true) == left
+  scene.leave_cursor = false
+  expect left.size <= send(scene, allow_blocks: true).size + 2
+}
+
+test "the same calls are refused if blocks are allowed" {
+  expect encode(page(1), Screen.new(24, 79), allow_blocks: true) fails DifferentSizes {}
+  typing = [Field { row: 23, column: 79, length: 2 }]
+  expect encode(page(1), page(2), typing, allow_blocks: true) fails OffScreen { .. }
+}
+
+test "blocks are found on up to 256 rows of 256, and larger screens come out right without" {
+  set_time_limit(120s)
+  (rows, columns) = each((256, 256), (256, 20), (2, 256), (257, 20), (2, 257))
+  var before = Screen.new(rows, columns), wanted = Screen.new(rows, columns)
+  for row in 0..2 {
+    before.put(row, 0, line(row)[..18])
+    wanted.put(rows - 2 + row, columns - 18, line(row)[..18])
+  }
+
+  scene = update(before, wanted)
+  expect_every_rule(scene)
+  expect (send(scene, allow_blocks: true)[0] == 0xb8) == (max(rows, columns) <= 256)
 }

@@ -1,5 +1,6 @@
 import random
-import ./helpers { expect_correct }
+import ./bitmap
+import ./helpers { expect_correct, screen_of }
 import ./reference/scenes { Scene, random_scene, text_scene }
 import ./reference/model
 import ./reference/plain
@@ -161,4 +162,20 @@ test "the plain encoder's bytes are sent for a few changes among long runs" (see
   }
 
   expect_same_as_plain(Scene { before, wanted })
+}
+
+// Only a block can leave a row further from what's wanted than it was. This one has few stale
+// cells, so its sources are sifted.
+test "a row isn't copied from its own old contents" {
+  before = screen_of(["abcdefgh", "ABCDEFGH"])
+  scene = Scene { before, wanted: before }
+  typed = scene.typed()
+  facts = Survey.new(before, before, typed, leave_cursor: false)
+  var stale = copy facts.changed, known = Matches.empty()
+  bitmap.add(edit stale, 8, 12)
+  with_rows(before, same => {
+    each_plan_after(Opening {}, stale, same, same, facts, edit known, plan => {
+      expect plan.copies.is_empty()
+    })
+  })
 }

@@ -217,19 +217,16 @@ pub inline fn Outliner.cell_at(self, row: Int, column: Int) -> Size {
 inline fn Outliner.marks(self, seed: Seed, down: Int, right: Int, stale_cells: [u64]) -> Marks {
   to = @cell_at(seed.row + down, seed.column + right)
   from = @cell_at(seed.from_row + down, seed.from_column + right)
-  (wrong, stale) = (@differences(from, to), bitmap.window(stale_cells, to))
+
+  // What the host has in a typed cell mustn't affect the stream, so that always counts as wrong.
+  barred = bitmap.window(@facts.typed, to) | bitmap.window(@facts.typed, from)
+  (wrong, stale) = (@differences(from, to) | barred, bitmap.window(stale_cells, to))
 
   // A cell is free to paint if it goes on with a run, or is a hole in a write.
   written = stale & wrong
   is_free = (bitmap.window(@facts.repeats, to) & (wrong <<% 1)) | ((written <<% 1) & (written >> 1))
   harmed = wrong & ~stale & ~is_free
-  Marks {
-    mended: stale & ~wrong,
-    wrong,
-    harmed,
-    lone: harmed & ~(wrong <<% 1),
-    barred: bitmap.window(@facts.typed, to) | bitmap.window(@facts.typed, from),
-  }
+  Marks { mended: stale & ~wrong, wrong, harmed, lone: harmed & ~(wrong <<% 1), barred }
 }
 
 // Returns a bit for each of 64 cells that a copy would get wrong.

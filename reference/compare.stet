@@ -3,8 +3,10 @@
 // instructions. test/vectors.sh runs it.
 
 import random
+import /encoder
 import /repainter { Screen }
 import ./model
+import ./moves { random_moves, random_scroll }
 import ./plain
 import ./scenes { Scene, random_scene, text_scene }
 import ./tables { random_table }
@@ -19,6 +21,11 @@ fn scene_number(seed: Int) -> Scene {
   }
 
   if seed % 10 == 1 { return random_table(u64(seed)).scene }
+  if seed % 20 == 3 {
+    return random_moves(u64(seed), 24, 80, 1 + seed % 3, 2).scene
+  }
+
+  if seed % 20 == 5 { return random_scroll(u64(seed), 24, 132, seed % 31) }
   if seed % 2 == 0 { return random_scene(u64(seed), 20, 90) }
   text_scene(u64(seed), 1 + seed % 13, 1 + seed % 199)
 }
@@ -27,6 +34,20 @@ fn decoders_agree(before: Screen, stream: [u8]) -> Bool {
   expected = model.obey(before, stream)
   after = repainter.apply(before, stream) catch _ { return expected is none }
   expected?.cells == model.cells_of(after) and expected?.cursor == after.cursor_index
+}
+
+// There's no plain search for blocks. So what's found is obeyed by the plain decoder, and has to
+// give what the stream without blocks does. It's sent if it's the shorter.
+fn blocks_agree(scene: Scene, without: [u8]) -> Bool {
+  Scene { before, wanted, typing, leave_cursor } = scene
+  sent = repainter.encode(before, wanted, typing, leave_cursor, allow_blocks: true)
+  found = encoder.encode_with_blocks(before, wanted, scene.typed(), leave_cursor, limit: 1 << 40)
+  stream = found else return sent == without
+  (after, expected) = (model.obey(before, stream), model.obey(before, without))
+  after?.cells == expected?.cells
+    and after?.cursor == expected?.cursor
+    and decoders_agree(before, stream)
+    and sent == if stream.size < without.size { stream[..] } else { without }
 }
 
 // Returns the name of a call that disagrees with its plain version.
@@ -39,6 +60,7 @@ fn disagreement(seed: Int) -> Str? {
   }
 
   if not decoders_agree(scene.before, stream) { return "apply" }
+  if not blocks_agree(scene, stream) { return "encode, with blocks," }
 
   var rng = random.new(u64(seed))
   if not stream.is_empty() { stream[rng.below(stream.size)] = u8(rng.below(256)) }

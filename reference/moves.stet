@@ -3,7 +3,7 @@
 
 import random { Rng }
 import ./scenes { Scene }
-import /screen { Screen }
+import /screen { Field, Screen }
 import /wire { Block }
 
 const words: List<Text> = [
@@ -107,4 +107,20 @@ pub fn Moves.rest(self) -> Scene {
   var scene = copy @scene
   for block in @blocks { copy_block(edit scene.before, @scene.before, block) }
   scene
+}
+
+// Scrolls a page by a few rows, past fields that are anywhere.
+pub fn random_scroll(seed: u64, rows: Int, columns: Int, field_count: Int) -> Scene {
+  var rng = random.new(seed)
+  distance = rng.between(1, 3)
+  page = random_page(edit rng, rows + distance, columns)
+  var top = Screen.new(rows, columns), bottom = Screen.new(rows, columns)
+  top.copy_cells_of(page, 0, 0, rows * columns)
+  bottom.copy_cells_of(page, distance * columns, 0, rows * columns)
+  typing = List.filled_by(field_count, _ => {
+    Field { row: rng.below(rows), column: rng.below(columns - 10), length: rng.between(1, 10) }
+  })
+
+  (before, wanted) = if rng.chance(0.5) { (top, bottom) } else { (bottom, top) }
+  Scene { before, wanted, typing, leave_cursor: true }
 }
