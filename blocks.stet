@@ -58,7 +58,7 @@ pub fn choose(before: Screen, wanted: Screen, facts: Survey) -> (List<Block>, Li
 
   with_outliner(before, wanted, facts, outliner => {
     prober = Prober.new(before.cells(), wanted.cells(), facts)
-    var search = Search { outliner, prober, stale: facts.changed }
+    var search = Search { outliner, prober, stale: facts.changed, work: head_start(facts) }
 
     // Text is sought first. Blanks tell less, but help to place a block that has little else.
     search.sweep(uses_blanks: false, [:square, :wide])
@@ -69,6 +69,13 @@ pub fn choose(before: Screen, wanted: Screen, facts: Survey) -> (List<Block>, Li
     search.follow_leads(min_saving)
     (search.chosen, search.stale)
   })
+}
+
+// Coding a screen is slowest if its attributes keep changing, which leaves less time to search.
+fn head_start(facts: Survey) -> Int {
+  changes =
+    bitmap.count(List.filled_by(facts.changed.size, i => facts.changed[i] & ~facts.joined[i]))
+  min(3 * changes, max_work * 2 / 3)
 }
 
 // Probes until each clue has been in a sample or is put right by a lead, and follows the sure

@@ -19,7 +19,8 @@ pub fn vetted_update(
   require before.columns == wanted.columns
   require before.cell_count() == wanted.cell_count() == typed.cell_count
   claim promises.updates(result, before, wanted, typed.list(), leave_cursor, allow_blocks: false)
-  claim result.size <= promises.full_repaint_size(wanted, typed.list(), leave_cursor)
+  spec full_size = promises.full_repaint_size(wanted, typed.list(), leave_cursor)
+  claim min(stream.size, full_size) <= result.size <= full_size
 
   if not updates(stream, before, wanted, typed, leave_cursor, allow_blocks: false) {
     return fallback.repaint(wanted, typed, leave_cursor)
@@ -28,24 +29,24 @@ pub fn vetted_update(
   fallback.or_shorter(stream, wanted, typed, leave_cursor)
 }
 
-// Returns the stream that copies blocks if it's shorter than the other, and keeps every promise.
-pub fn or_with_blocks(
-  take plain: List<u8>,
-  take with_blocks: List<u8>,
+// The same for a stream that copies blocks, except that a wrong one gives none.
+pub fn vetted_blocks(
+  take stream: List<u8>,
   before: Screen,
   wanted: Screen,
   typed: TypedCells,
   leave_cursor: Bool,
-) -> List<u8> {
+) -> List<u8>? {
   require before.columns == wanted.columns
   require before.cell_count() == wanted.cell_count() == typed.cell_count
-  claim result == plain
-    or (result.size < plain.size
-      and promises.updates(result, before, wanted, typed.list(), leave_cursor, allow_blocks: true))
+  claim if result is some(vetted) {
+    promises.updates(vetted, before, wanted, typed.list(), leave_cursor, allow_blocks: true)
+      and vetted.size
+        == min(stream.size, promises.full_repaint_size(wanted, typed.list(), leave_cursor))
+  }
 
-  is_better = with_blocks.size < plain.size
-    and updates(with_blocks, before, wanted, typed, leave_cursor, allow_blocks: true)
-  if is_better { with_blocks } else { plain }
+  if not updates(stream, before, wanted, typed, leave_cursor, allow_blocks: true) { return none }
+  fallback.or_shorter(stream, wanted, typed, leave_cursor)
 }
 
 pub fn vetted_repaint(

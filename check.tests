@@ -122,3 +122,12 @@ test "a stream that's wrong or too long is replaced by a full repaint, and no ot
     expect vetted_repaint(stream, wanted, typed, leave_cursor) == full
   }
 }
+
+test "a stream with blocks is dropped if it's wrong" {
+  (before, wanted) = (screen_of(["abcdefgh"]), screen_of(["bcdefghh"]))
+  typed = TypedCells.new([], wanted)
+  right = stream_of([block_copy(to: (0, 0), size: (1, 7), from: (0, 1))])
+  wrong = stream_of([block_copy(to: (0, 0), size: (1, 6), from: (0, 1))])
+  expect vetted_blocks(right, before, wanted, typed, leave_cursor: false) == right
+  expect vetted_blocks(wrong, before, wanted, typed, leave_cursor: false) is none
+}

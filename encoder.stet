@@ -6,6 +6,7 @@
 // If the host allows it, two more begin by copying blocks. They only have to beat the best of
 // those.
 
+import ./bitmap
 import ./blocks
 import ./bound
 import ./copies { Sources }
@@ -17,6 +18,10 @@ import ./screen { Screen }
 import ./survey { Survey }
 import ./typed { TypedCells }
 import ./wire
+
+// A large block leaves a gap that the quick search can't write a jump across. With more stale cells
+// than this there's no time left for the slow one, so the plan is cut into shorter stretches.
+const many_stale = 1000
 
 // The plans include those of `repaint`, so the result can't be longer than that.
 pub fn encode(before: Screen, wanted: Screen, typed: TypedCells, leave_cursor: Bool) -> List<u8>
@@ -62,9 +67,10 @@ pub fn encode_with_blocks(
   if chosen.is_empty() { return none }
   var opening = Opening {}, known = Matches.empty(), best: Draft? = none
   for block in chosen { wire.put(edit opening.orders, :copy_block(block)) }
+  longest_stretch = if bitmap.count(stale) > many_stale { wire.max_count } else { facts.cell_count }
   with_rows(wanted, new_rows => with_rows(before, old_rows => {
     each_plan_after(opening, stale, old_rows, new_rows, facts, edit known, plan => {
-      consider(plan, wanted, facts, edit best, limit)
+      consider(Plan { ..plan, longest_stretch }, wanted, facts, edit best, limit)
     })
   }))
 

@@ -1,5 +1,4 @@
 import random
-import ./bitmap
 import ./helpers { expect_correct, screen_of }
 import ./reference/scenes { Scene, random_scene, text_scene }
 import ./reference/model

@@ -7,7 +7,7 @@ import ./frontier { Search }
 import ./hops { Hops }
 import ./pieces { Pieces, Stretch }
 import ./route { Route }
-import ./screen { Screen }
+import ./screen { Extent, Screen, max_cell_count }
 import ./survey { Survey }
 import ./wire { max_count }
 
@@ -15,7 +15,15 @@ import ./wire { max_count }
 pub data Opening { orders: List<u8> = [], cursor: Size = 0 }
 
 // The stale cells are what's left to paint, after the opening and the copies.
-pub data Plan { opening: read Opening, copies: [RowCopy], stale: [u64] }
+//
+// If no stretch may be longer than max_count, the quick search can always write the plan. But each
+// cut can cost a byte or two.
+pub data Plan {
+  opening: read Opening,
+  copies: [RowCopy],
+  stale: [u64],
+  longest_stretch: Extent = max_cell_count,
+}
 
 pub spec fn Plan.fits(self, facts: Survey) -> Bool {
   @stale.size == facts.typed.size
@@ -84,7 +92,7 @@ pub fn Draft.stream(take self, wanted: Screen) -> List<u8> fails GaveUp {
 }
 
 // A stretch has the stale cells between one copy and the next. That includes the row that has just
-// been copied, to repair it.
+// been copied, to repair it. If that would be too long, it's cut into several.
 simd fn Plan.divide(self, wanted: Screen, facts: Survey) -> (List<Stretch>, Hops) {
   require wanted.cell_count() == facts.cell_count, wanted.columns == facts.columns
   require @stale.size == facts.typed.size
@@ -109,18 +117,26 @@ simd fn Plan.divide(self, wanted: Screen, facts: Survey) -> (List<Stretch>, Hops
     end = if is_last { size } else { @copies[index].row * wanted.columns }
     prove end <= size
     goal: Size? = if is_last { facts.cursor } else { end }
-    if first < end {
-      after_last = @after_last_stale(first, end)
+    while first < end {
+      invariant stretches.all(stretch => stretch.to <= size) and ends.size == stretches.size
+      invariant ends.is_sorted() and ends.all(hop_end => hop_end <= orders.size)
+      invariant first == size
+        or (first < size and bitmap.is_set(@stale[first / bitmap.word_size], first))
+      decreases size - first
+
+      from = if first - cursor < @longest_stretch { min(cursor, first) } else { first }
+      cut = min(from + @longest_stretch, end)
+      after_last = @after_last_stale(first, cut)
       stretch = Stretch {
-        from: min(cursor, first),
-        to: max(after_last, goal else after_last),
+        from,
+        to: if cut == end { max(after_last, goal else after_last) } else { after_last },
         last_stale: after_last - 1,
       }
 
       put_jump(edit orders, cursor, stretch.from)
       ends.push(orders.size)
       stretches.push(stretch)
-      (cursor, first) = (stretch.to, bitmap.first_in(end, size, i => @stale[i]))
+      (cursor, first) = (stretch.to, bitmap.first_in(cut, size, i => @stale[i]))
     }
 
     if goal is some(place) {

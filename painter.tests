@@ -1,4 +1,5 @@
 import ./bench/samples { hostile }
+import ./helpers { expect_correct }
 import ./reference/scenes { text_scene }
 import ./screen { Field }
 import ./typed { TypedCells }
@@ -45,4 +46,22 @@ test "the quick search's size is a lower bound, even if it can't write the plan"
   size = Search.new(scene.wanted.cells(), facts, plan.stale, stretches).size
   expect found.size <= size
   expect found.size == size or not found.can_be_written
+}
+
+test "a plan that's cut into short stretches is right, and always gets the quick search" (
+  seed: u64,
+) {
+  set_time_limit(120s)
+  (rows, columns, longest_stretch) =
+    each((62, 160, max_count), (3, 80, 1), (3, 80, 17), (3, 80, 64))
+  scene = text_scene(seed, rows, columns)
+  facts = Survey.new(scene.before, scene.wanted, scene.typed(), scene.leave_cursor)
+  opening = Opening {}
+  plan = Plan { opening, copies: [], stale: facts.changed, longest_stretch }
+  draft = plan.draft(scene.wanted, facts, Int.max_value()) else panic("there was no limit")
+  expect draft is :routed(_, _)
+  size = draft.size()
+  stream = draft.stream(scene.wanted)
+  expect stream.size == size
+  expect_correct(scene, stream)
 }

@@ -75,14 +75,19 @@ pub fn encode(
     fallback.repaint(wanted, cells, leave_cursor)
   }
 
-  plain = check.vetted_update(stream, before, wanted, cells, leave_cursor)
-  if not allow_blocks { return plain }
-  found = encoder.encode_with_blocks(before, wanted, cells, leave_cursor, plain.size) catch _ {
-    none
+  if allow_blocks {
+    found = encoder.encode_with_blocks(before, wanted, cells, leave_cursor, stream.size) catch _ {
+      none
+    }
+
+    if take found is some(shorter)
+        and shorter.size < stream.size
+        and check.vetted_blocks(shorter, before, wanted, cells, leave_cursor) is some(vetted) {
+      return vetted
+    }
   }
 
-  with_blocks = found else return plain
-  check.or_with_blocks(plain, with_blocks, before, wanted, cells, leave_cursor)
+  check.vetted_update(stream, before, wanted, cells, leave_cursor)
 }
 
 // Returns the orders that clear the screen and repaint it, apart from the `typing` fields. They

@@ -1,7 +1,7 @@
 // Fails if any call is too slow on any of the sample updates. test/speed.sh runs it, optimized.
 
 import repainter
-import ./samples { Update, hostile, long_fields, typical }
+import ./samples { Update, hostile, long_fields, moved, typical }
 
 // A busy machine can run at half speed for seconds on end.
 const patience = 20s
@@ -48,6 +48,29 @@ fn is_in_time(updates: [Update], tries: Int, limit: Duration) -> Bool {
   slowest.0 <= limit
 }
 
+fn is_in_time_with_blocks(rows: Size, columns: Size, tries: Int, limit: Duration) -> Bool {
+  var slowest: (Duration, Text) = (0s, "")
+  updates = typical(rows, columns, 0)
+    + hostile(rows, columns, 0)
+    + long_fields(rows, columns)
+    + moved(rows, columns)
+  for Update { name, before, wanted, typing } in updates {
+    stream = repainter.encode(before, wanted, typing, allow_blocks: true)
+    if typing.is_empty() and repainter.apply(before, stream) != wanted {
+      panic("a stream gave the wrong screen")
+    }
+
+    time =
+      best_time(tries, limit, () => repainter.encode(before, wanted, typing, allow_blocks: true))
+    if time > slowest.0 { slowest = (time, name) }
+  }
+
+  Console.print(
+    "{rows} rows of {columns}, with blocks: {slowest.1} took {slowest.0}, of {limit} allowed"
+  )
+  slowest.0 <= limit
+}
+
 // Most limits are about three times the usual time or more, to leave room for a slower machine. But
 // NOTES.md allows no more than a millisecond, up to 62 rows of 160.
 fn main() -> u8 {
@@ -59,6 +82,12 @@ fn main() -> u8 {
     is_in_time(typical(62, 160, 0), tries: 200, limit: 500us),
     is_in_time(hostile(62, 160, 0), tries: 200, limit: 1ms),
     is_in_time(long_fields(62, 160), tries: 200, limit: 1ms),
+    is_in_time_with_blocks(24, 80, tries: 100, limit: 700us),
+    is_in_time_with_blocks(43, 132, tries: 100, limit: 1ms),
+    is_in_time_with_blocks(62, 160, tries: 100, limit: 1ms),
+
+    // This is the largest screen that's searched for blocks.
+    is_in_time_with_blocks(256, 256, tries: 2, limit: 100ms),
   ]
 
   // These catch work that grows faster than the number of cells.

@@ -94,3 +94,72 @@ pub fn long_fields(rows: Size, columns: Size) -> List<Update> {
     Update { name: "a long field", before, wanted, typing: lower_half },
   ]
 }
+
+// Returns a screen with some rows of another put over it, shifted sideways. Each strip of those
+// rows is shifted by its own distance.
+fn with_shifted(
+  take shown: Screen,
+  source: Screen,
+  top: Size,
+  bottom: Size,
+  strip_rows: Size,
+) -> Screen {
+  var shifted = shown
+  for row in top..bottom {
+    distance = 1 + (row - top) / strip_rows % 17
+    for column in distance..source.columns {
+      from = row * source.columns + column - distance
+      shifted.put(row, column, [source.characters[from]], source.attributes[from])
+    }
+  }
+
+  shifted
+}
+
+// These make the most work if block copies are allowed. The search for blocks never runs out of
+// cells to try, and finds enough that the rest has to be coded a second time.
+pub fn moved(rows: Size, columns: Size) -> List<Update> {
+  var rng = random.new(1), updates = List<Update>()
+  (noisy, noisier) = (noise(rows, columns, 3, 1), noise(rows, columns, 3, 2))
+  garbage = Screen.from_grids(columns, rng.bytes(rows * columns), rng.bytes(rows * columns))
+  (log, half) = (job_log(rows, columns, 100), rows / 2)
+  long_field = [Field { row: half / 2, column: 0, length: half * columns - 4 * columns }]
+  scattered = List.filled_by(4 * rows, _ => Field {
+    row: rng.below(rows),
+    column: rng.below(columns),
+    length: 1,
+  })
+
+  for (name, before, wanted) in [
+    ("noise", noisy, noisier),
+    ("coin flips", noise(rows, columns, 2, 1), noise(rows, columns, 2, 2)),
+    ("random bytes", noisy, garbage),
+    ("text", log, job_log(rows, columns, 100 + rows)),
+  ] {
+    few = with_shifted(wanted, before, 3, 6, rows)
+    middle = with_shifted(wanted, before, half / 2, half / 2 + half - 4, rows)
+    updates.append([
+      Update { name: "{name}, a few rows moved", before, wanted: few },
+      Update {
+        name: "{name}, a few rows moved, a long field",
+        before,
+        wanted: few,
+        typing: long_field,
+      },
+      Update { name: "{name}, the middle moved", before, wanted: middle },
+      Update {
+        name: "{name}, the middle moved, typing",
+        before,
+        wanted: middle,
+        typing: scattered,
+      },
+      Update {
+        name: "{name}, each row moved",
+        before,
+        wanted: with_shifted(wanted, before, 0, rows, 1),
+      },
+    ])
+  }
+
+  updates
+}
