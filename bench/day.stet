@@ -1,5 +1,6 @@
 // Times a training center's day: 200,000 updates, taken in turn from 300 terminals, each encoded
 // and then applied. It prints a checksum of the streams, so that two builds can be compared.
+// With the argument --blocks, the host allows block copies.
 
 import random { Rng }
 import repainter { Field, Screen }
@@ -61,6 +62,7 @@ fn report(name: Str, tally: Tally) {
 }
 
 fn main() {
+  allow_blocks = Env.args().any(arg => arg == "--blocks")
   var rng = random.new(1), checksum: u64 = 0
   var terminals = List.filled_by(terminal_count, number => new_terminal(edit rng, number))
   var counts = List.filled(Kind.all.size, 0), tallies = List.filled(Kind.all.size, Tally {})
@@ -75,7 +77,7 @@ fn main() {
       stream = if update.kind is :repaint {
         repainter.repaint(update.wanted, update.typing)
       } else {
-        repainter.encode(terminal.sent, update.wanted, update.typing)
+        repainter.encode(terminal.sent, update.wanted, update.typing, allow_blocks: allow_blocks)
       }
 
       encoded = Clock.monotonic()

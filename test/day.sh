@@ -1,8 +1,9 @@
 #!/bin/sh
-# Holds bench/day.stet's total of bytes to its limit. The plain encoder makes the same choice of
+# Holds bench/day.stet's totals of bytes to their limits. The plain encoder makes the same choice of
 # copies as the real one, so comparing the two can't show that the choice has got worse.
 set -eu
 most=80526111
+most_with_blocks=70000000
 folder=$(mktemp -d)
 trap 'rm -rf "$folder"' EXIT
 
@@ -11,3 +12,11 @@ stet build bench/day.stet -o "$folder/day"
 total=$(sed -n 's/ bytes, with checksum .*//p' "$folder/report")
 echo "The day took $total bytes, of $most allowed."
 test "$total" -le "$most"
+
+# A host that doesn't allow blocks gets the very bytes that it got before there were any.
+grep 'with checksum cd54a60e085d908f$' "$folder/report"
+
+"$folder/day" --blocks > "$folder/report"
+total=$(sed -n 's/ bytes, with checksum .*//p' "$folder/report")
+echo "With blocks it took $total bytes, of $most_with_blocks allowed."
+test "$total" -le "$most_with_blocks"
