@@ -6,6 +6,7 @@
 
 import masks
 import ./bitmap { word_size }
+import ./doubt { GaveUp }
 import ./outline { Outliner, Seed, with_outliner }
 import ./probe { Prober, Sample, Shape, sample_size }
 import ./screen { Screen }
@@ -30,7 +31,7 @@ const sure_saving = 25
 const recent_leads = 4
 
 // A seed whose block would have saved this many bytes when it was found.
-data Lead { seed: Seed, distance: Int, saving: Int }
+data Lead { seed: Seed, distance: i32, saving: Int }
 
 // A block, the bytes that it's estimated to save, and the cells that it leaves stale.
 data Trial { block: Block, saving: Int, stale: List<u64> }
@@ -41,16 +42,23 @@ type Search {
   chosen: List<Block> = [],
   stale: List<u64>,
   leads: List<Lead> = [],
-  work: Int = 0,
+  work_left: Size,
   turn: Size = 0,     // Which shape of sample is next.
   fraction: u16 = 0,  // How far through the untried cells the last probe was.
 }
+  where prober.facts.cell_count == outliner.facts.cell_count,
+    stale.size == outliner.facts.typed.size,
+    turn < shape_count
+  claim @leads.all(lead => @outliner.has_seed(lead.seed))
+
+const shape_count = 4
 
 // Returns the blocks in the order that they have to be copied, and the cells that they leave stale.
 // There are none if the order can't reach the whole screen.
-pub fn choose(before: Screen, wanted: Screen, facts: Survey) -> (List<Block>, List<u64>) {
+pub fn choose(before: Screen, wanted: Screen, facts: Survey) -> (List<Block>, List<u64>)
+    fails GaveUp {
   require before.cell_count() == wanted.cell_count() == facts.cell_count
-  claim result.1.size == facts.typed.size
+  claim if succeeds { result.1.size == facts.typed.size }
 
   if facts.row_has_typing.size > block_reach or facts.columns > block_reach {
     return ([], facts.changed)
@@ -58,10 +66,10 @@ pub fn choose(before: Screen, wanted: Screen, facts: Survey) -> (List<Block>, Li
 
   with_outliner(before, wanted, facts, outliner => {
     prober = Prober.new(before.cells(), wanted.cells(), facts)
-    var search = Search { outliner, prober, stale: facts.changed, work: head_start(facts) }
+    var search = Search { outliner, prober, stale: facts.changed, work_left: work_for(facts) }
 
     // Text is sought first. Blanks tell less, but help to place a block that has little else.
-    search.sweep(uses_blanks: false, [:square, :wide])
+    search.sweep(uses_blanks: false, [:square, :wide, :square, :wide])
     for _ in 0..2 {
       search.sweep(uses_blanks: true, [:column, :narrow, :wide, :square])
     }
@@ -72,15 +80,17 @@ pub fn choose(before: Screen, wanted: Screen, facts: Survey) -> (List<Block>, Li
 }
 
 // Coding a screen is slowest if its attributes keep changing, which leaves less time to search.
-fn head_start(facts: Survey) -> Int {
+fn work_for(facts: Survey) -> Size {
   changes =
     bitmap.count(List.filled_by(facts.changed.size, i => facts.changed[i] & ~facts.joined[i]))
-  min(3 * changes, max_work * 2 / 3)
+  max(max_work - 3 * changes, max_work / 3)
 }
+
+fn Search.spend(edit self, work: Size) { @work_left = max(@work_left - work, 0) }
 
 // Probes until each clue has been in a sample or is put right by a lead, and follows the sure
 // leads. A clue is a stale cell that isn't just more of a run.
-fn Search.sweep(edit self, uses_blanks: Bool, shapes: [Shape]) {
+fn Search.sweep(edit self, uses_blanks: Bool, shapes: [Shape; shape_count]) fails GaveUp {
   facts = @outliner.facts
   var clues = List.filled_by(@stale.size, i => {
     dull = if uses_blanks {
@@ -93,18 +103,21 @@ fn Search.sweep(edit self, uses_blanks: Bool, shapes: [Shape]) {
   })
 
   var untried = copy clues
-  while @work < max_work {
-    @work += 24
+  while @work_left > 0 {
+    decreases @work_left
+
+    @spend(24)
     @fraction = @fraction +% golden_step
     cell = cell_at_fraction(untried, @fraction) else break
-    var sample = @prober.sample(cell, shapes[@turn % shapes.size], clues)
+    if cell >= facts.cell_count { fail GaveUp {} }
+    var sample = @prober.sample(cell, shapes[@turn], clues)
     if sample.count < min_clues { sample = @prober.sample(cell, :wide, clues) }
     bitmap.remove(edit untried, cell)
     for offset in sample.offsets { bitmap.remove(edit untried, cell + offset) }
     if sample.count < min_clues { continue }
 
     trial = @find_lead(cell, sample) else {
-      @turn += 1
+      @turn = (@turn + 1) % shape_count
       continue
     }
 
@@ -112,7 +125,7 @@ fn Search.sweep(edit self, uses_blanks: Bool, shapes: [Shape]) {
 
     // A shape is kept for as long as it finds sure leads.
     if trial.saving < sure_saving {
-      @turn += 1
+      @turn = (@turn + 1) % shape_count
     } else {
       for i, stale in trial.stale { clues[i] &= stale }
     }
@@ -126,6 +139,8 @@ const golden_step = 40_503
 
 // Returns the cell that's this many 65,536ths of the way through a set, unless it's empty.
 simd fn cell_at_fraction(cells: [u64], fraction: u16) -> Size? {
+  require cells.size <= bitmap.size_for(block_reach * block_reach)
+
   var skipped = bitmap.count(cells) * fraction / 65_536
   for i, word in cells {
     if skipped < word.count_ones() {
@@ -142,11 +157,14 @@ simd fn cell_at_fraction(cells: [u64], fraction: u16) -> Size? {
 
 // Notes a lead and returns its trial, if a cell is in a block that's worth copying.
 fn Search.find_lead(edit self, cell: Size, sample: Sample) -> Trial? {
+  require cell < @outliner.facts.cell_count
+  claim if result is some(trial) { trial.stale.size == @stale.size }
+
   (facts, columns) = (@outliner.facts, @outliner.columns)
   var source = @recent_source(cell, sample)
   if source is none {
     source = @prober.best_source(cell, sample)
-    @work += facts.cell_count / word_size
+    @spend(facts.cell_count / word_size)
   }
 
   from = try source
@@ -160,12 +178,15 @@ fn Search.find_lead(edit self, cell: Size, sample: Sample) -> Trial? {
 
   trial = @try_seed(seed)
   if trial.saving < min_saving { return none }
-  @leads.push(Lead { seed, distance: from - cell, saving: trial.saving })
+  @leads.push(Lead { seed, distance: i32(from - cell), saving: trial.saving })
   trial
 }
 
 // Returns a cell's source, if nearly all of its sample has moved as a recent lead did.
 fn Search.recent_source(self, cell: Size, sample: Sample) -> Size? {
+  require cell < @prober.facts.cell_count
+  claim (result else 0) < @prober.facts.cell_count
+
   for lead in reverse @leads.last_items(recent_leads) {
     from = cell + lead.distance
     if 0 <= from < @prober.facts.cell_count
@@ -191,11 +212,14 @@ fn Search.follow_leads(edit self, least: Int) {
 }
 
 fn Search.try_seed(edit self, seed: Seed) -> Trial {
+  require @outliner.has_seed(seed)
+  claim result.stale.size == @stale.size
+
   (facts, columns) = (@outliner.facts, @outliner.columns)
   block = @outliner.grow(seed, @stale)
   var left = copy @stale
   @outliner.copy_block(block, edit left)
-  @work += 64 + 4 * block.height * columns.ceil_div(word_size)
+  @spend(64 + 4 * block.height * columns.ceil_div(word_size))
   first = @outliner.cell_at(block.row, 0) / word_size
   last = @outliner.cell_at(block.row + block.height - 1, columns - 1) / word_size
   saving = estimate(@stale, facts, first, last) - estimate(left, facts, first, last)
@@ -205,7 +229,9 @@ fn Search.try_seed(edit self, seed: Seed) -> Trial {
 // Guesses at the bytes that it takes to paint the stale cells of some words, much as copies.stet
 // does for rows. Only a run's first stale cell counts. A character is charged for its own cell and
 // the two after it, any other space for an erase and a jump, and a new attribute for its order.
-simd fn estimate(stale_cells: [u64], facts: Survey, first: Size, last: Size) -> Int {
+simd fn estimate(stale_cells: [u64], facts: Survey, first: Size, last: Size) -> Size {
+  require last < stale_cells.size == facts.typed.size
+
   var size = 0, previous: u64 = 0, carry: u64 = 1
   for i in first..last + 1 {
     // Adding carries the bit of a run's first cell up to the next stale one.

@@ -131,8 +131,7 @@ pub spec fn Effect.copy_block(self, stream: [u8]) -> Outcome {
 
   distance = (from_row - row) * @columns + from_column - column
   cells = range_list(0, @cells.size).map(cell => {
-    is_inside = row <= cell / @columns < row + height and column <= cell % @columns < column + width
-    if is_inside {
+    if is_inside(cell, @columns, row, column, height, width) {
       Source.old_cell(cell + distance)
     } else {
       @cells.get(cell) else Source.untouched
@@ -140,6 +139,19 @@ pub spec fn Effect.copy_block(self, stream: [u8]) -> Outcome {
   })
 
   :obeyed(Effect { ..self, cells, has_block: true, offset: @offset + 7 })
+}
+
+pub spec fn is_inside(
+  cell: Int,
+  columns: Int,
+  row: Int,
+  column: Int,
+  height: Int,
+  width: Int,
+) -> Bool {
+  require columns >= 1
+
+  row <= cell / columns < row + height and column <= cell % columns < column + width
 }
 
 pub spec fn Effect.replace(self, start: Int, sources: [Source], next: Int) -> Outcome {
@@ -162,7 +174,7 @@ pub spec fn gives(source: Source, cell: Int, before: Screen, character: u8, attr
   }
 }
 
-spec fn has_cell(shown: Screen, cell: Int, character: u8, attribute: u8) -> Bool {
+pub spec fn has_cell(shown: Screen, cell: Int, character: u8, attribute: u8) -> Bool {
   0 <= cell < shown.characters.size
     and shown.characters[cell] == character
     and shown.attributes[cell] == attribute

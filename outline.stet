@@ -45,18 +45,22 @@ data Marks {
 // What taking in a row or a column would do. The harm is in bytes.
 data Tally { score: i16, harm: i16 }
 
+spec fn Tally.is_of_at_most(self, cells: Int) -> Bool {
+  -5 * cells <= @score <= 2 * cells and 0 <= @harm <= (max_harm + 5) * cells
+}
+
 // Takes the number of cells that have each mark. A wrong one counts against a block even if it was
 // stale anyway, or the block would spread over any text that's new.
 inline fn Tally.new(mended: i16, wrong: i16, harmed: i16, lone: i16, barred: i16) -> Tally {
   Tally { score: 2 * mended - wrong - 4 * lone, harm: harmed + 3 * lone + (max_harm + 1) * barred }
 }
 
-pub inline fn with_outliner<T: Owned>(
+pub inline fn with_outliner<T: Owned, E>(
   before: Screen,
   wanted: Screen,
   facts: Survey,
-  f: fn(Outliner) -> T,
-) -> T {
+  f: fn(Outliner) -> T fails E,
+) -> T fails E {
   require before.cell_count() == wanted.cell_count() == facts.cell_count
   require facts.row_has_typing.size <= block_reach, facts.columns <= block_reach
 
@@ -127,6 +131,10 @@ inline fn Outliner.grow_sideways(self, seed: Seed, rows: Margins, stale: [u64]) 
   for word in 0..(room.before + 1 + room.after).ceil_div(word_size) {
     var word_scores = [i16(0); word_size], word_harms = [i16(0); word_size]
     for down in -rows.before..rows.after + 1 {
+      invariant every k in 0..word_size {
+        Tally { score: word_scores[k], harm: word_harms[k] }.is_of_at_most(rows.before + down)
+      }
+
       marks = @marks(seed, down, word * word_size - room.before, stale)
       for k in 0..word_size {
         tally = Tally.new(
@@ -157,6 +165,8 @@ inline fn Outliner.grow_up_and_down(self, seed: Seed, columns: Margins, stale: [
   Margins.widest(seed.row, seed.from_row, @rows).best(down => {
     var score: i16 = 0, harm: i16 = 0
     for word in 0..width.ceil_div(word_size) {
+      invariant Tally { score, harm }.is_of_at_most(word * word_size)
+
       marks = @marks(seed, down, word * word_size - columns.before, stale)
       inside = bitmap.first_bits(min(width - word * word_size, word_size))
       tally = Tally.new(

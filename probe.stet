@@ -33,6 +33,10 @@ pub type Sample {
   digests: [u8; sample_size] = [0; sample_size],
 }
 
+pub spec fn Sample.surrounds(self, cell: Int, cell_count: Int) -> Bool {
+  every offset in @offsets { 0 <= cell + offset < cell_count }
+}
+
 // `old` has a digest of each cell, between two margins. `scores` is scratch space.
 pub type Prober { pub readonly facts: read Survey, new: Cells, old: List<u8>, scores: List<u8> }
   where facts.columns <= block_reach,
@@ -46,6 +50,7 @@ inline fn digest(character: u8, attribute: u8) -> u8 { character ^ attribute.rev
 pub simd fn Prober.new(before: Cells, wanted: Cells, facts: Survey) -> Prober {
   require before.characters.size == wanted.characters.size == facts.cell_count
   require facts.columns <= block_reach
+  claim result.facts.cell_count == facts.cell_count
 
   size = facts.cell_count
   var digests = List.filled(margin + size + word_size + margin, u8(0))
@@ -78,16 +83,20 @@ inline fn Prober.wanted_at(self, cell: Size) -> u8 {
 // Returns the clues around a cell, from the nearest rows first.
 pub fn Prober.sample(self, cell: Size, shape: Shape, clues: [u64]) -> Sample {
   require cell < @facts.cell_count, clues.size == @facts.typed.size
+  claim result.surrounds(cell, @facts.cell_count)
 
   columns = @facts.columns
-  (left, right) = (min(cell % columns, shape.reach), min(columns - 1 - cell % columns, shape.reach))
+  left = min(cell % columns, shape.reach)
+  width = left + 1 + min(columns - 1 - cell % columns, shape.reach)
   var sample = Sample {}
   for step in 0..2 * sample_rows + 1 {
     down = if step % 2 == 1 { (step + 1) / 2 } else { -step / 2 }
     start = cell + down * columns - left
-    if not (0 <= start < @facts.cell_count) { continue }
-    var found = bitmap.window(clues, start) & bitmap.first_bits(left + 1 + right)
+    if start < 0 or start + width > @facts.cell_count { continue }
+    var found = bitmap.window(clues, start) & bitmap.first_bits(width)
     while found != 0 {
+      invariant found < 1 << width
+
       if sample.count == sample_size { return sample }
       clue = start + masks.first_set_bit(found)
       found = masks.clear_first_set_bit(found)

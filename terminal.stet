@@ -2,7 +2,7 @@
 
 import ./effect { Effect }
 import ./promises { spares }
-import ./screen { Screen, space }
+import ./screen { Extent, Screen, space }
 import ./shortcuts { Pen, Shortcuts }
 import ./typed { TypedCells, list_of }
 import ./wire { BadStream, Block }
@@ -133,6 +133,13 @@ inline fn obey(
 fn copy_block(before: Screen, edit after: Screen, typed: read TypedCells?, block: Block) -> Bool {
   require after.columns == before.columns, after.cell_count() == before.cell_count()
   proved require if typed is some(cells) { cells.cell_count == before.cell_count() }
+  spec fits = max(block.column, block.from_column) + block.width <= before.columns
+    and (max(block.row, block.from_row) + block.height) * before.columns <= before.cell_count()
+  claim if result { fits } else { not fits or typed is not none }
+  claim after.columns == before.columns and after.cell_count() == before.cell_count()
+  claim if result {
+    has_copied(block, block.height, before, old after, after, list_of(typed))
+  }
 
   Block { row, column, height, width, from_row, from_column } = block
   if max(column, from_column) + width > before.columns
@@ -141,13 +148,50 @@ fn copy_block(before: Screen, edit after: Screen, typed: read TypedCells?, block
   }
 
   for i in 0..height {
+    invariant after.columns == before.columns and after.cell_count() == before.cell_count()
+    invariant has_copied(block, i, before, old after, after, list_of(typed))
+
     (from, to) =
       ((from_row + i) * before.columns + from_column, (row + i) * before.columns + column)
     if has_typed(typed, from, from + width) or has_typed(typed, to, to + width) { return false }
+    proof row_is_one_stretch(block, i, before.columns, before.cell_count())
     after.copy_cells_of(before, from, to, width)
   }
 
   true
+}
+
+// Whether a block's first rows have been copied, from and to untyped cells, and nothing else has
+// changed since `earlier`.
+spec fn has_copied(
+  block: Block,
+  rows: Int,
+  before: Screen,
+  earlier: Screen,
+  after: Screen,
+  typed: [Bool],
+) -> Bool {
+  distance = (block.from_row - block.row) * before.columns + block.from_column - block.column
+  every cell in 0..after.characters.size {
+    if effect.is_inside(cell, before.columns, block.row, block.column, rows, block.width) {
+      effect.has_cell(before, cell + distance, after.characters[cell], after.attributes[cell])
+        and typed.get(cell) != true
+        and typed.get(cell + distance) != true
+    } else {
+      effect.has_cell(earlier, cell, after.characters[cell], after.attributes[cell])
+    }
+  }
+}
+
+proof fn row_is_one_stretch(block: Block, i: Size, columns: Extent, size: Size) {
+  require block.column + block.width <= columns
+
+  spec start = (block.row + i) * columns + block.column
+  claim every cell in 0..size {
+    effect.is_inside(cell, columns, block.row, block.column, i + 1, block.width)
+      == (effect.is_inside(cell, columns, block.row, block.column, i, block.width)
+        or start <= cell < start + block.width)
+  }
 }
 
 // Returns the index of the first cell of another row, if the screen has that row and it can be
