@@ -2,7 +2,7 @@
 
 import ./effect { Effect }
 import ./promises { spares }
-import ./screen { Extent, Screen, space }
+import ./screen { Screen, space }
 import ./shortcuts { Pen, Shortcuts }
 import ./typed { TypedCells, list_of }
 import ./wire { BadStream, Block }
@@ -148,13 +148,12 @@ fn copy_block(before: Screen, edit after: Screen, typed: read TypedCells?, block
   }
 
   for i in 0..height {
-    invariant after.columns == before.columns and after.cell_count() == before.cell_count()
+    // The rows so far are copied, and no other cell has changed.
     invariant has_copied(block, i, before, old after, after, list_of(typed))
 
     (from, to) =
       ((from_row + i) * before.columns + from_column, (row + i) * before.columns + column)
     if has_typed(typed, from, from + width) or has_typed(typed, to, to + width) { return false }
-    proof row_is_one_stretch(block, i, before.columns, before.cell_count())
     after.copy_cells_of(before, from, to, width)
   }
 
@@ -180,17 +179,6 @@ spec fn has_copied(
     } else {
       effect.has_cell(earlier, cell, after.characters[cell], after.attributes[cell])
     }
-  }
-}
-
-proof fn row_is_one_stretch(block: Block, i: Size, columns: Extent, size: Size) {
-  require block.column + block.width <= columns
-
-  spec start = (block.row + i) * columns + block.column
-  claim every cell in 0..size {
-    effect.is_inside(cell, columns, block.row, block.column, i + 1, block.width)
-      == (effect.is_inside(cell, columns, block.row, block.column, i, block.width)
-        or start <= cell < start + block.width)
   }
 }
 
