@@ -19,13 +19,13 @@ None.
 - The host knows neither what's in a typed cell nor where the typist's cursor is, so a stream depends on neither.
 - If the new screen changes a typed cell, the typist wins. That's the one exception to rule 1's cells.
 - The limit in rule 4 is the plain full repaint, which erases all the untyped cells and then writes them all. `repaint` is usually much shorter, and `encode` is never longer than that either.
-- If the encoder goes wrong, the host gets that full repaint, and isn't told.
+- If the encoder goes wrong, the host gets that full repaint, and isn't told. If only the search for blocks does, it gets the stream without them.
 - A row that has a typed cell is never copied whole, or copied over. A block copy can move the rest of it, but never covers a typed cell or copies from one. Text that comes out from under a field is painted.
 - A host that doesn't allow block copies gets the bytes that it got before there were any, as quickly. A repaint never has one.
 - If block copies are allowed, text that moves as one block costs about ten bytes, however many rows it has, plus painting what's new. The package finds what moved.
 - A host can prove `claim never panics` of its calls, and that's enough. It needn't be able to write `must not panic`.
 - A stream needn't be the shortest possible. But emptying a table or a form whose rows end up alike takes about as many bytes as emptying one row and copying it down, or fewer.
-- bench/day.stet's total of bytes mustn't rise.
+- bench/day.stet's total of bytes mustn't rise, with block copies or without.
 - A row is only copied from up to 64 rows away. One that has moved further is painted.
 - `encode` ignores the old screen's cursor. An empty stream isn't "no change": it sends the cursor to the top left corner. The stream that changes nothing is `bf ff`.
 - A screen can be any size from one cell up. A move or a run of more than 4,096 cells takes several orders.

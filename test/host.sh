@@ -25,7 +25,7 @@ fn main() {
   wanted.move_cursor(0, 6)
   typing = [Field { row: 0, column: 6, length: 60 }]
   shown = repainter.apply(blank, repainter.repaint(blank, typing))
-  stream = repainter.encode(shown, wanted, typing, leave_cursor: true)
+  stream = repainter.encode(shown, wanted, typing, leave_cursor: true, allow_blocks: true)
   Console.print("{repainter.apply(shown, stream) == wanted}")
 }
 END
