@@ -47,9 +47,10 @@ pub inline fn margin(columns: Extent) -> Size { max(word_size - columns, 0) }
 pub inline fn with_rows<E>(shown: Screen, f: fn(Rows) fails E) fails E {
   (columns, count) = (shown.columns, shown.rows())
   if columns >= word_size { return f(Rows { cells: shown.cells(), columns, count }) }
-  filler = List.filled(margin(columns), u8(0))
-  (characters, attributes) =
-    (concat([filler, shown.characters]), concat([filler, shown.attributes]))
+  var characters = List.filled(margin(columns) + shown.cell_count(), u8(0))
+  var attributes = List.filled(margin(columns) + shown.cell_count(), u8(0))
+  characters[margin(columns)..].copy_from(shown.characters)
+  attributes[margin(columns)..].copy_from(shown.attributes)
   f(Rows { cells: Cells { characters, attributes }, columns, count })
 }
 
