@@ -1,7 +1,7 @@
 # Notes
 
 ## Open questions
-None.
+- Should a cell that's both unknown and being typed in be painted? The ticket has every unknown cell painted, but rule 2 outranks it. So the cell is left alone, and the host has to name it again once the typing is over.
 
 ## Rules that must always hold
 1. The terminal ends up showing exactly the new characters and attributes. When I ask for the cursor to be left alone, it ends where the student had it. Otherwise it ends where I put it.
@@ -9,9 +9,11 @@ None.
 3. Whatever a student has typed, the rest of the screen comes out right.
 4. An update never takes more bytes than clearing the screen and repainting it, leaving out the cells that are being typed in. If the cursor is left alone, that repaint has 2 bytes in place of its last jump.
 5. No bytes from the line can crash or hang the terminal. A stream that it refuses changes nothing.
-6. Every screen of up to 62 rows and 160 columns, with up to a few fields for each cell, is coded in well under a millisecond, whether or not I allow block copies. One with more rows, columns or fields is still coded correctly, and may take longer.
-7. No screen or list of fields can crash or hang the host.
+6. Every screen of up to 62 rows and 160 columns, with up to a few fields or unknown stretches for each cell, is coded in well under a millisecond, whether or not I allow block copies. One with more rows, columns, fields or stretches is still coded correctly, and may take longer.
+7. No screen, or list of fields or unknown stretches, can crash or hang the host.
 8. A terminal is never sent a block copy unless I allowed it for that update, and allowing it never costs a byte.
+9. Whatever the terminal really had in the cells that I name as unknown, it ends up showing the new screen, apart from what's being typed.
+10. If I name no unknown cells, I get exactly the bytes that I got before I could name any, as quickly, and my calls needn't change.
 
 ## Other rules
 - A blank cell is a space with attribute 0. Every byte is a valid character and a valid attribute, and neither has any other meaning here.
@@ -23,6 +25,9 @@ None.
 - A row that has a typed cell is never copied whole, or copied over. A block copy can move the rest of it, but never covers a typed cell or copies from one. Text that comes out from under a field is painted.
 - A host that doesn't allow block copies gets the bytes that it got before there were any, as quickly. A repaint never has one.
 - If block copies are allowed, text that moves as one block costs about ten bytes, however many rows it has, plus painting what's new. The package finds what moved.
+- An update's unknown cells are a list of stretches, with the same rules as fields. They may run on into the next row, overlap, be empty and come in any order, and one that leaves the screen is refused. If both lists have such a fault, the field is the one that's named.
+- A stream depends on which cells are unknown, but not on how they're listed, or on what the old screen has in them.
+- Mending unknown cells costs about as much as painting them. A row or a block that has some may still be copied, and whatever came from them is then painted over.
 - A host can prove `claim never panics` of its calls, and that's enough. It needn't be able to write `must not panic`.
 - A stream needn't be the shortest possible. But emptying a table or a form whose rows end up alike takes about as many bytes as emptying one row and copying it down, or fewer.
 - bench/day.stet's total of bytes mustn't rise, with block copies or without.
