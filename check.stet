@@ -7,6 +7,7 @@ import ./screen { Screen }
 import ./survey
 import ./terminal
 import ./typed { TypedCells }
+import ./unknown { UnknownCells }
 
 // Returns the encoder's stream if it keeps every promise, and otherwise the fallback's.
 pub fn vetted_update(
@@ -15,14 +16,16 @@ pub fn vetted_update(
   wanted: Screen,
   typed: TypedCells,
   leave_cursor: Bool,
+  unknown: read UnknownCells? = none,
 ) -> List<u8> {
   require before.columns == wanted.columns
   require before.cell_count() == wanted.cell_count() == typed.cell_count
+  require if unknown is some(lost) { lost.cells.cell_count == typed.cell_count }
   claim promises.updates(result, before, wanted, typed.list(), leave_cursor, allow_blocks: false)
   spec full_size = promises.full_repaint_size(wanted, typed.list(), leave_cursor)
   claim min(stream.size, full_size) <= result.size <= full_size
 
-  if not updates(stream, before, wanted, typed, leave_cursor, allow_blocks: false) {
+  if not mends(stream, before, wanted, typed, leave_cursor, allow_blocks: false, unknown) {
     return fallback.repaint(wanted, typed, leave_cursor)
   }
 
@@ -36,16 +39,21 @@ pub fn vetted_blocks(
   wanted: Screen,
   typed: TypedCells,
   leave_cursor: Bool,
+  unknown: read UnknownCells? = none,
 ) -> List<u8>? {
   require before.columns == wanted.columns
   require before.cell_count() == wanted.cell_count() == typed.cell_count
+  require if unknown is some(lost) { lost.cells.cell_count == typed.cell_count }
   claim if result is some(vetted) {
     promises.updates(vetted, before, wanted, typed.list(), leave_cursor, allow_blocks: true)
       and vetted.size
         == min(stream.size, promises.full_repaint_size(wanted, typed.list(), leave_cursor))
   }
 
-  if not updates(stream, before, wanted, typed, leave_cursor, allow_blocks: true) { return none }
+  if not mends(stream, before, wanted, typed, leave_cursor, allow_blocks: true, unknown) {
+    return none
+  }
+
   fallback.or_shorter(stream, wanted, typed, leave_cursor)
 }
 
@@ -64,6 +72,26 @@ pub fn vetted_repaint(
   }
 
   fallback.or_shorter(stream, wanted, typed, leave_cursor)
+}
+
+// If a stream leaves an unknown cell's contents anywhere, it can't be right for two old screens
+// that differ in every such cell.
+fn mends(
+  stream: [u8],
+  before: Screen,
+  wanted: Screen,
+  typed: TypedCells,
+  leave_cursor: Bool,
+  allow_blocks: Bool,
+  unknown: read UnknownCells?,
+) -> Bool {
+  require before.columns == wanted.columns
+  require before.cell_count() == wanted.cell_count() == typed.cell_count
+  require if unknown is some(lost) { lost.cells.cell_count == typed.cell_count }
+
+  if not updates(stream, before, wanted, typed, leave_cursor, allow_blocks) { return false }
+  lost = unknown else return true
+  updates(stream, lost.garble(before), wanted, typed, leave_cursor, allow_blocks)
 }
 
 fn updates(

@@ -7,7 +7,8 @@ import ./screen { Field }
 import ./wire { Order }
 
 fn passes(scene: Scene, stream: [u8], allow_blocks: Bool = false) -> Bool {
-  updates(stream, scene.before, scene.wanted, scene.typed(), scene.leave_cursor, allow_blocks)
+  Scene { before, wanted, leave_cursor, .. } = scene
+  mends(stream, before, wanted, scene.typed(), leave_cursor, allow_blocks, scene.lost())
 }
 
 // The claims would hold if the check passed nothing.
@@ -130,4 +131,38 @@ test "a stream with blocks is dropped if it's wrong" {
   wrong = stream_of([block_copy(to: (0, 0), size: (1, 6), from: (0, 1))])
   expect vetted_blocks(right, before, wanted, typed, leave_cursor: false) == right
   expect vetted_blocks(wrong, before, wanted, typed, leave_cursor: false) is none
+}
+
+test "a stream that leaves an unknown cell as it was fails the check, unless that's typed in" {
+  shown = screen_of(["abc"])
+  (field, stream) = (Field { row: 0, column: each(0..3), length: 1 }, List<u8>())
+  scene = Scene { before: shown, wanted: shown, unknown: [field] }
+  expect not passes(scene, stream)
+  expect passes(Scene { ..scene, typing: [field] }, stream)
+  expect passes(scene, stream_of([:write("abc".bytes), :jump_back(3)]))
+}
+
+test "a copy from an unknown cell only passes the check if it's then painted over" {
+  unknown = [Field { row: 0, column: 1, length: 1 }]
+  scene = Scene { before: screen_of(["ab", "cd"]), wanted: screen_of(["ab", "ab"]), unknown }
+  copying = each(
+    stream_of([:jump_forward(2), :copy_old_row(-1), :jump_back(3)]),
+    stream_of([:jump_forward(2), :copy_row_above(1), :jump_back(3)]),
+    stream_of([block_copy(to: (1, 0), size: (1, 2), from: (0, 0)), :jump_forward(1)]),
+  )
+
+  source_mended = copying + stream_of([:write("b".bytes), :jump_back(2)])
+  both_mended = source_mended + stream_of([:jump_forward(3), :write("b".bytes), :jump_back(4)])
+  expect passes(Scene { ..scene, unknown: [] }, source_mended, allow_blocks: true)
+  expect not passes(scene, source_mended, allow_blocks: true)
+  expect passes(scene, both_mended, allow_blocks: true)
+}
+
+test "a stream that relies on an unknown cell isn't sent" {
+  shown = screen_of(["ab"])
+  typed = TypedCells.new([], shown)
+  unknown = UnknownCells.of([Field { row: 0, column: 1, length: 1 }], shown)
+  expect vetted_update([], shown, shown, typed, leave_cursor: false, unknown)
+    == fallback.repaint(shown, typed, leave_cursor: false)
+  expect vetted_blocks([], shown, shown, typed, leave_cursor: false, unknown) is none
 }

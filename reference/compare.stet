@@ -39,7 +39,7 @@ fn decoders_agree(before: Screen, stream: [u8]) -> Bool {
 // There's no plain search for blocks. So what's found is obeyed by the plain decoder, and has to
 // give what the stream without blocks does. It's sent if it's the shorter.
 fn blocks_agree(scene: Scene, without: [u8]) -> Bool {
-  Scene { before, wanted, typing, leave_cursor } = scene
+  Scene { before, wanted, typing, leave_cursor, .. } = scene
   sent = repainter.encode(before, wanted, typing, leave_cursor, allow_blocks: true)
   found = encoder.encode_with_blocks(before, wanted, scene.typed(), leave_cursor, limit: 1 << 40)
   stream = found else return sent == without

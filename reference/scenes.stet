@@ -3,15 +3,19 @@
 import random
 import /screen { Field, Screen }
 import /typed { TypedCells }
+import /unknown { UnknownCells }
 
 pub data Scene {
   before: Screen,
   wanted: Screen,
   typing: List<Field> = [],
   leave_cursor: Bool = false,
+  unknown: List<Field> = [],
 }
 
 pub fn Scene.typed(self) -> TypedCells { TypedCells.new(@typing, @wanted) }
+
+pub fn Scene.lost(self) -> UnknownCells? { UnknownCells.of(@unknown, @wanted) }
 
 // Makes two screens that have much in common. Few characters and attributes are used, so that runs
 // and chance matches are common, and rows are moved, repeated and then edited.
