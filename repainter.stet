@@ -11,8 +11,10 @@ import ./encoder
 import ./fallback
 import ./promises
 import ./screen
+import ./stand_in
 import ./terminal
 import ./typed { TypedCells }
+import ./unknown { UnknownCells }
 import ./wire
 
 pub type Screen = screen.Screen
@@ -42,12 +44,16 @@ DifferentSizes is Shown {
 // With `allow_blocks`, the stream may copy blocks of text that have moved, if that makes it
 // shorter. Only ask for that if the terminal knows the order, as an older one would refuse the
 // stream.
+//
+// It doesn't matter what `before` or the terminal has in the `unknown` stretches, which are given
+// as fields are. Each of their cells is put right, unless it's being typed in.
 pub fn encode(
   before: Screen,
   wanted: Screen,
   typing: [Field] = [],
   leave_cursor: Bool = false,
   allow_blocks: Bool = false,
+  unknown: [Field] = [],
 ) -> List<u8> fails DifferentSizes | OffScreen {
   claim never panics
   claim terminates
@@ -55,7 +61,9 @@ pub fn encode(
   spec is_same_shape =
     before.columns == wanted.columns and before.cell_count() == wanted.cell_count()
   claim succeeds
-    == (is_same_shape and every field in typing { promises.is_on_screen(field, wanted) })
+    == (is_same_shape
+      and (every field in typing { promises.is_on_screen(field, wanted) })
+      and every stretch in unknown { promises.is_on_screen(stretch, wanted) })
   claim if succeeds {
     promises.updates(result, before, wanted, typed, leave_cursor, allow_blocks)
   }
@@ -71,6 +79,25 @@ pub fn encode(
   }
 
   cells = TypedCells.new(typing, wanted)
+  lost = UnknownCells.of(unknown, wanted)
+    else return update(before, wanted, cells, leave_cursor, allow_blocks, unknown: none)
+  assumed = stand_in.put_in(before, wanted, cells, lost)
+  update(assumed, wanted, cells, leave_cursor, allow_blocks, lost)
+}
+
+// Any unknown cells of `before` have their stand-ins by now, so only the check is told of them.
+fn update(
+  before: Screen,
+  wanted: Screen,
+  cells: TypedCells,
+  leave_cursor: Bool,
+  allow_blocks: Bool,
+  unknown: read UnknownCells?,
+) -> List<u8> {
+  require before.columns == wanted.columns
+  require before.cell_count() == wanted.cell_count() == cells.cell_count
+  require if unknown is some(lost) { lost.cells.cell_count == cells.cell_count }
+
   stream = encoder.encode(before, wanted, cells, leave_cursor) catch _ {
     fallback.repaint(wanted, cells, leave_cursor)
   }
@@ -82,12 +109,13 @@ pub fn encode(
 
     if take found is some(shorter)
         and shorter.size < stream.size
-        and check.vetted_blocks(shorter, before, wanted, cells, leave_cursor) is some(vetted) {
+        and check.vetted_blocks(shorter, before, wanted, cells, leave_cursor, unknown)
+          is some(vetted) {
       return vetted
     }
   }
 
-  check.vetted_update(stream, before, wanted, cells, leave_cursor)
+  check.vetted_update(stream, before, wanted, cells, leave_cursor, unknown)
 }
 
 // Returns the orders that clear the screen and repaint it, apart from the `typing` fields. They

@@ -1,0 +1,44 @@
+// Lets the encoder deal with unknown cells without knowing of them.
+//
+// Each is taken to hold a stand-in, which is a character and an attribute that no cell is wanted to
+// have. So it's stale, and so is any cell that it's copied to, and the encoder weighs and paints
+// those like any others.
+
+import ./bitmap { word_size }
+import ./screen { Screen }
+import ./typed { TypedCells }
+import ./unknown { UnknownCells }
+
+const look_count = 256 * 256
+
+// A character and an attribute.
+type Look = (u8, u8)
+
+// Returns the old screen, with a stand-in in each unknown cell.
+pub fn put_in(before: Screen, wanted: Screen, typed: TypedCells, unknown: UnknownCells) -> Screen {
+  require before.cell_count() == wanted.cell_count() == typed.cell_count == unknown.cells.cell_count
+
+  unused = unused_look(wanted, typed)
+  var assumed = copy before
+  for cell in 0..wanted.cell_count() {
+    if not unknown.cells.has(cell) { continue }
+    (character, attribute) = unused else (~wanted.characters[cell], 0)
+    assumed.fill(cell, 1, character, attribute)
+  }
+
+  assumed
+}
+
+// Typed cells don't count, as what the host has in them mustn't affect the stream.
+fn unused_look(wanted: Screen, typed: TypedCells) -> Look? {
+  require wanted.cell_count() == typed.cell_count
+
+  var used = bitmap.new(look_count)
+  for cell, character in wanted.characters {
+    number = 256 * Int(wanted.attributes[cell]) + character
+    used[number / word_size] |= u64(not typed.has(cell)) << (number % word_size)
+  }
+
+  number = bitmap.first_in(0, look_count, i => ~used[i])
+  if number == look_count { none } else { (u8(number % 256), u8(number / 256)) }
+}
