@@ -2,7 +2,7 @@
 
 import ./reference/model
 import ./reference/scenes { Scene }
-import ./screen { Screen }
+import ./screen { Field, Screen }
 import ./wire { Block, Order }
 
 // Returns a screen with these rows, all in attribute 0.
@@ -31,10 +31,20 @@ pub fn block_copy(to: (Int, Int), size: (Int, Int), from: (Int, Int)) -> Order {
 }
 
 // Plays a stream on a terminal where someone has typed and moved the cursor since the host last
-// looked. The typed cells must be untouched, and all else as it's wanted.
+// looked. The typed cells must be untouched, and all else as it's wanted. If any cells are unknown,
+// that has to hold with two different things in them.
 pub fn expect_correct(scene: Scene, stream: [u8]) {
+  expect_correct_with(scene, stream, '#', 9)
+  if not scene.unknown.is_empty() { expect_correct_with(scene, stream, ' ', 0) }
+}
+
+fn expect_correct_with(scene: Scene, stream: [u8], character: u8, attribute: u8) {
   is_typed = model.typed_cells(scene)
   var shown = copy scene.before, expected = copy scene.wanted
+  for Field { row, column, length } in scene.unknown {
+    shown.fill(row * shown.columns + column, length, character, attribute)
+  }
+
   for cell, typed in is_typed {
     if typed {
       shown.write(cell, "?", 99)

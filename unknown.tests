@@ -1,5 +1,10 @@
-import ./reference/moves { line, put_cut }
-import ./reference/scenes { Scene }
+import random
+import ./encoder
+import ./helpers { expect_correct }
+import ./reference/model
+import ./reference/moves { line, put_cut, random_moves, random_scroll }
+import ./reference/plain
+import ./reference/scenes { Scene, random_scene, text_scene }
 import ./repainter { apply, encode, repaint }
 
 fn send(scene: Scene, allow_blocks: Bool) -> List<u8> {
@@ -111,4 +116,81 @@ test "an unknown cell that's being typed in is left alone" {
   var expected = listing()
   expected.put(10, 23, "####", attribute: 9)
   expect mended(scene, allow_blocks: each(false, true), most: 13) == expected
+}
+
+fn any_scene(seed: u64) -> Scene {
+  each(
+    random_scene(seed, 10, 90),
+    text_scene(seed, 6, 80),
+    random_moves(seed, 12, 70, 1, 2).scene,
+    random_scroll(seed, 12, 70, field_count: 2),
+  ).with_unknown(seed)
+}
+
+// The check would hide a slip by sending a longer stream. So this compares with the plain encoder,
+// which has no stand-ins, and also asks the search for blocks itself.
+fn expect_every_rule(scene: Scene) {
+  without = send(scene, allow_blocks: false)
+  expect_correct(scene, without)
+  expect without == plain.encode(scene)
+
+  Scene { wanted, leave_cursor, .. } = scene
+  found = encoder.encode_with_blocks(scene.assumed(), wanted, scene.typed(), leave_cursor, 1 << 40)
+  if found is some(with_blocks) { expect_correct(scene, with_blocks) }
+  expect send(scene, allow_blocks: true)
+    == if found is some(shorter) and shorter.size < without.size { shorter } else { without }
+}
+
+test "generated screens are mended, with the plain encoder's bytes or fewer" (seed: u64) {
+  set_time_limit(120s)
+  expect_every_rule(any_scene(seed))
+}
+
+test "mending takes no more than the shortest stream from left to right" (seed: u64) {
+  scene = random_scene(seed, 4, 40).with_unknown(seed)
+  expect send(scene, allow_blocks: false).size <= model.shortest_size(scene)
+}
+
+test "a stream depends only on which cells are unknown, and on no typed cell" (seed: u64) {
+  set_time_limit(120s)
+  var rng = random.new(seed), scene = any_scene(seed)
+  allow_blocks = rng.chance(0.7)
+  expected = send(scene, allow_blocks)
+  (is_unknown, columns) = (model.unknown_cells(scene), scene.wanted.columns)
+  scene.unknown.clear()
+  for cell, is_typed in model.typed_cells(scene) {
+    if is_typed { scene.wanted.fill(cell, 1, u8(rng.below(3)), 0) }
+    if not is_unknown[cell] { continue }
+    scene.before.copy_cells_of(scene.wanted, rng.below(is_unknown.size), cell, 1)
+    scene.unknown.push(Field { row: cell / columns, column: cell % columns, length: 1 })
+  }
+
+  rng.shuffle(edit scene.unknown)
+  expect send(scene, allow_blocks) == expected
+}
+
+test "stretches that are all empty change nothing" (seed: u64) {
+  scene = random_scene(seed, 10, 90)
+  unknown = scene.with_unknown(seed).unknown.map(stretch => Field { ..stretch, length: 0 })
+  allow_blocks = each(false, true)
+  expect send(Scene { ..scene, unknown }, allow_blocks) == send(scene, allow_blocks)
+}
+
+// The host keeps its screen as README.md says, and names a message's cells until they're painted.
+test "a terminal stays right through a session of updates, messages and typing" (seed: u64) {
+  (rows, columns) = (4, 30)
+  var rng = random.new(seed), unknown = List<Field>()
+  var sent = Screen.new(rows, columns), shown = Screen.new(rows, columns)
+  for _ in 0..8 {
+    message = Field { row: rng.below(rows - 1), column: rng.below(columns), length: rng.below(20) }
+    shown.put(message.row, message.column, rng.bytes(message.length), attribute: 9)
+    unknown.push(message)
+
+    typing = List.filled(rng.below(2), Field { row: rng.below(rows), column: 5, length: 20 })
+    wanted = if rng.chance(0.5) { sent } else { text_scene(rng.next(), rows, columns).wanted }
+    stream = encode(sent, wanted, typing, allow_blocks: rng.chance(0.5), unknown: unknown)
+    expect_correct(Scene { before: shown, wanted, typing }, stream)
+    (sent, shown) = (apply(sent, stream), apply(shown, stream))
+    if typing.is_empty() { unknown.clear() }
+  }
 }

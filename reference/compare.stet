@@ -39,9 +39,10 @@ fn decoders_agree(before: Screen, stream: [u8]) -> Bool {
 // There's no plain search for blocks. So what's found is obeyed by the plain decoder, and has to
 // give what the stream without blocks does. It's sent if it's the shorter.
 fn blocks_agree(scene: Scene, without: [u8]) -> Bool {
-  Scene { before, wanted, typing, leave_cursor, .. } = scene
-  sent = repainter.encode(before, wanted, typing, leave_cursor, allow_blocks: true)
-  found = encoder.encode_with_blocks(before, wanted, scene.typed(), leave_cursor, limit: 1 << 40)
+  Scene { before, wanted, typing, leave_cursor, unknown } = scene
+  sent = repainter.encode(before, wanted, typing, leave_cursor, allow_blocks: true, unknown)
+  found =
+    encoder.encode_with_blocks(scene.assumed(), wanted, scene.typed(), leave_cursor, limit: 1 << 40)
   stream = found else return sent == without
   (after, expected) = (model.obey(before, stream), model.obey(before, without))
   after?.cells == expected?.cells
@@ -51,20 +52,18 @@ fn blocks_agree(scene: Scene, without: [u8]) -> Bool {
 }
 
 // Returns the name of a call that disagrees with its plain version.
-fn disagreement(seed: Int) -> Str? {
-  scene = scene_number(seed)
-  var stream = repainter.encode(scene.before, scene.wanted, scene.typing, scene.leave_cursor)
+fn disagreement(scene: Scene, seed: Int) -> Str? {
+  Scene { before, wanted, typing, leave_cursor, unknown } = scene
+  var stream = repainter.encode(before, wanted, typing, leave_cursor, unknown: unknown)
   if stream != plain.encode(scene) { return "encode" }
-  if repainter.repaint(scene.wanted, scene.typing, scene.leave_cursor) != plain.repaint(scene) {
-    return "repaint"
-  }
+  if repainter.repaint(wanted, typing, leave_cursor) != plain.repaint(scene) { return "repaint" }
 
-  if not decoders_agree(scene.before, stream) { return "apply" }
+  if not decoders_agree(before, stream) { return "apply" }
   if not blocks_agree(scene, stream) { return "encode, with blocks," }
 
   var rng = random.new(u64(seed))
   if not stream.is_empty() { stream[rng.below(stream.size)] = u8(rng.below(256)) }
-  if decoders_agree(scene.before, stream) { none } else { "apply, given a damaged stream," }
+  if decoders_agree(before, stream) { none } else { "apply, given a damaged stream," }
 }
 
 fn main() -> u8 {
@@ -74,8 +73,14 @@ fn main() -> u8 {
   }
 
   for seed in 0..count {
-    if disagreement(seed) is some(call) {
+    scene = scene_number(seed)
+    if disagreement(scene, seed) is some(call) {
       Console.print("{call} disagrees with the plain version on scene {seed}")
+      return 1
+    }
+
+    if seed % 3 == 0 and disagreement(scene.with_unknown(u64(seed)), seed) is some(call) {
+      Console.print("{call} disagrees with the plain version on scene {seed}, with unknown cells")
       return 1
     }
   }

@@ -3,7 +3,7 @@
 
 import ./scenes { Scene }
 import ./tables { Table }
-import /screen { Screen }
+import /screen { Field, Screen }
 
 const never_reached = 1 << 40
 
@@ -22,9 +22,10 @@ fn jump_bytes(distance: Int) -> Int {
 // attribute.
 pub fn shortest_size(scene: Scene, start: Int = 0) -> Int {
   (before, wanted, is_typed) = (scene.before, scene.wanted, typed_cells(scene))
-  size = wanted.cell_count()
+  (size, is_unknown) = (wanted.cell_count(), unknown_cells(scene))
   is_right = List.filled_by(size, i => {
     if is_typed[i] { return true }
+    if is_unknown[i] { return false }
     before.characters[i] == wanted.characters[i] and before.attributes[i] == wanted.attributes[i]
   })
 
@@ -90,7 +91,7 @@ pub fn clear_and_paint_size(scene: Scene) -> Int {
   }
 
   blank = Screen.new(scene.wanted.rows(), scene.wanted.columns)
-  size + shortest_size(Scene { ..scene, before: blank }, start: cursor)
+  size + shortest_size(Scene { ..scene, before: blank, unknown: [] }, start: cursor)
 }
 
 // Returns the size of the shortest such stream that paints over all but the typed cells.
@@ -119,11 +120,13 @@ pub fn copy_down_size(emptied: Table) -> Int {
     + 2
 }
 
-pub fn typed_cells(scene: Scene) -> List<Bool> {
-  List.filled_by(scene.wanted.cell_count(), i => {
-    scene.typing.any(
-      field => 0 <= i - (field.row * scene.wanted.columns + field.column) < field.length
-    )
+pub fn typed_cells(scene: Scene) -> List<Bool> { cells_in(scene.typing, scene.wanted) }
+
+pub fn unknown_cells(scene: Scene) -> List<Bool> { cells_in(scene.unknown, scene.wanted) }
+
+fn cells_in(fields: [Field], shown: Screen) -> List<Bool> {
+  List.filled_by(shown.cell_count(), i => {
+    fields.any(field => 0 <= i - (field.row * shown.columns + field.column) < field.length)
   })
 }
 

@@ -35,7 +35,8 @@ fn header(opcode: Int, operand: Int) -> List<u8> {
 fn plans(scene: Scene, clears: Bool) -> List<Plan> {
   wanted = scene.wanted
   shown = if clears { Screen.new(wanted.rows(), wanted.columns) } else { scene.before }
-  var marks = compare(shown, 0, wanted, 0, wanted.cell_count())
+  is_unknown = if clears { List<Bool>() } else { model.unknown_cells(scene) }
+  var marks = compare(shown, 0, wanted, 0, wanted.cell_count(), is_unknown)
   for cell, is_typed in model.typed_cells(scene) {
     if is_typed { marks[cell] = :typed }
   }
@@ -44,11 +45,19 @@ fn plans(scene: Scene, clears: Bool) -> List<Plan> {
   [with_copies(scene, without_copies), without_copies]
 }
 
-fn compare(shown: Screen, from: Int, wanted: Screen, to: Int, count: Int) -> List<Mark> {
+// An unknown cell of `shown` is like no other.
+fn compare(
+  shown: Screen,
+  from: Int,
+  wanted: Screen,
+  to: Int,
+  count: Int,
+  is_unknown: [Bool] = [],
+) -> List<Mark> {
   List.filled_by(count, i => {
     is_same = shown.characters[from + i] == wanted.characters[to + i]
       and shown.attributes[from + i] == wanted.attributes[to + i]
-    if is_same { Mark.correct } else { Mark.stale }
+    if is_same and is_unknown.get(from + i) != true { Mark.correct } else { Mark.stale }
   })
 }
 
@@ -57,6 +66,7 @@ fn compare(shown: Screen, from: Int, wanted: Screen, to: Int, count: Int) -> Lis
 fn with_copies(scene: Scene, take plan: Plan) -> Plan {
   (wanted, columns) = (scene.wanted, scene.wanted.columns)
   is_usable = plan.marks.chunks(columns).map(marks => not marks.has(:typed))
+  is_unknown = model.unknown_cells(scene)
   var result = plan
   for row in 0..wanted.rows() {
     (start, end) = (row * columns, (row + 1) * columns)
@@ -72,7 +82,7 @@ fn with_copies(scene: Scene, take plan: Plan) -> Plan {
       ] {
         if is_usable.get(source) != true or (is_old and result.clears) { continue }
         marks = if is_old {
-          compare(scene.before, source * columns, wanted, start, columns)
+          compare(scene.before, source * columns, wanted, start, columns, is_unknown)
         } else {
           compare(wanted, source * columns, wanted, start, columns)
         }

@@ -2,6 +2,7 @@
 
 import random
 import /screen { Field, Screen }
+import /stand_in
 import /typed { TypedCells }
 import /unknown { UnknownCells }
 
@@ -16,6 +17,25 @@ pub data Scene {
 pub fn Scene.typed(self) -> TypedCells { TypedCells.new(@typing, @wanted) }
 
 pub fn Scene.lost(self) -> UnknownCells? { UnknownCells.of(@unknown, @wanted) }
+
+// Returns the old screen that the encoder's searches are given.
+pub fn Scene.assumed(self) -> Screen {
+  stand_in.put_in(@before, @wanted, @typed(), @lost() else return @before)
+}
+
+// Adds unknown stretches, which are in no order, and may overlap each other or a field, be empty or
+// reach the last cell.
+pub fn Scene.with_unknown(take self, seed: u64) -> Scene {
+  var rng = random.new(~seed)
+  (size, columns) = (@wanted.cell_count(), @wanted.columns)
+  unknown = List.filled_by([1, 3, 12][rng.below(3)], _ => {
+    start = if rng.chance(0.1) { size - 1 } else { rng.below(size) }
+    length = min(rng.between(0, [2, 12, 12, 70, size / 2][rng.below(5)]), size - start)
+    Field { row: start / columns, column: start % columns, length }
+  })
+
+  Scene { ..self, unknown }
+}
 
 // Makes two screens that have much in common. Few characters and attributes are used, so that runs
 // and chance matches are common, and rows are moved, repeated and then edited.
