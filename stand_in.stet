@@ -3,8 +3,13 @@
 // Each is taken to hold a stand-in, which is a character and an attribute that no cell is wanted to
 // have. So it's stale, and so is any cell that it's copied to, and the encoder weighs and paints
 // those like any others.
+//
+// A screen of 65,536 cells or more may want every such pair. The stand-in is then only unlike the
+// cells that a row copy could bring it to. A block could bring it to its match, but the check would
+// drop that stream.
 
 import ./bitmap { word_size }
+import ./rows { reach }
 import ./screen { Screen }
 import ./typed { TypedCells }
 import ./unknown { UnknownCells }
@@ -22,7 +27,7 @@ pub fn put_in(before: Screen, wanted: Screen, typed: TypedCells, unknown: Unknow
   var assumed = copy before
   for cell in 0..wanted.cell_count() {
     if not unknown.cells.has(cell) { continue }
-    (character, attribute) = unused else (~wanted.characters[cell], 0)
+    (character, attribute) = unused else (unused_in_reach(wanted, cell), 0)
     assumed.fill(cell, 1, character, attribute)
   }
 
@@ -41,4 +46,19 @@ fn unused_look(wanted: Screen, typed: TypedCells) -> Look? {
 
   number = bitmap.first_in(0, look_count, i => ~used[i])
   if number == look_count { none } else { (u8(number % 256), u8(number / 256)) }
+}
+
+// Returns a character that isn't wanted in a cell's column, as far each way as rows are copied.
+// That's fewer cells than there are characters.
+fn unused_in_reach(wanted: Screen, cell: Size) -> u8 {
+  require cell < wanted.cell_count()
+
+  var is_used = [false; 256]
+  for rows_down in -reach..=reach {
+    if wanted.characters.get(cell + rows_down * wanted.columns) is some(character) {
+      is_used[character] = true
+    }
+  }
+
+  u8(is_used.find(false) else never)
 }

@@ -194,3 +194,37 @@ test "a terminal stays right through a session of updates, messages and typing" 
     if typing.is_empty() { unknown.clear() }
   }
 }
+
+// Each cell has the next pair of a character and an attribute, until they come round again.
+fn every_look(rows: Int, columns: Int, first: Int) -> Screen {
+  numbers = List.filled_by(rows * columns, cell => (first + cell) % 65_536)
+  Screen.from_grids(columns, numbers.map(n => u8(n % 256)), numbers.map(n => u8(n / 256)))
+}
+
+// The first unknown cell is copied to the top left corner, which wants character 0 in attribute 0.
+test "rows are still copied on a screen that has every character in every attribute" {
+  set_time_limit(120s)
+  (rows, columns, distance) = each((256, 256, 1), (256, 256, 64), (257, 257, 1))
+  unknown = [Field { row: distance, column: 0, length: 5 }, Field { row: 0, column: 0, length: 2 }]
+  (before, wanted) =
+    (every_look(rows, columns, 65_536 - distance * columns), every_look(rows, columns, 0))
+  scene = Scene { before, wanted, unknown }
+  allow_blocks = each(false, true)
+  stream = send(scene, allow_blocks)
+  expect_correct(scene, stream)
+
+  // The screen is rotated, so the top row's unknown cells are copied to a row near the bottom.
+  var marred = copy wanted
+  marred.put(0, 0, "#####", attribute: 9)
+  marred.put(rows - distance, 0, "##", attribute: 9)
+  expect stream.size
+    <= send(Scene { before, wanted }, allow_blocks).size + encode(marred, wanted).size
+}
+
+test "a block that brings a stand-in to the one cell that wants it isn't sent" {
+  set_time_limit(120s)
+  unknown = [Field { row: 0, column: 1, length: 1 }]
+  scene = Scene { before: every_look(256, 256, 65_535), wanted: every_look(256, 256, 0), unknown }
+  expect scene.assumed().characters[1] == scene.wanted.characters[0]
+  expect_correct(scene, send(scene, allow_blocks: true))
+}
