@@ -228,3 +228,21 @@ test "a block that brings a stand-in to the one cell that wants it isn't sent" {
   expect scene.assumed().characters[1] == scene.wanted.characters[0]
   expect_correct(scene, send(scene, allow_blocks: true))
 }
+
+// Copies are chosen by estimates, so this counts the misses in a fixed set of scenes.
+test "a scroll past a message nearly always costs about as much as scrolling and then mending" {
+  set_time_limit(120s)
+  (height, width, slack) = each((1, 10, 10), (1, 80, 10), (5, 30, 50))
+  allow_blocks = each(false, true)
+  var misses = 0
+  for seed in 0..50 {
+    var rng = random.new(u64(seed)), scene = random_scroll(u64(seed), 24, 80, field_count: seed % 2)
+    scroll = send(scene, allow_blocks)
+    (top, column) = (rng.between(0, 24 - height), rng.between(0, 80 - width))
+    scene.unknown = List.filled_by(height, i => Field { row: top + i, column, length: width })
+    repair = encode(apply(scene.assumed(), scroll), scene.wanted, scene.typing, leave_cursor: true)
+    misses += Int(send(scene, allow_blocks).size > scroll.size + repair.size + slack)
+  }
+
+  expect misses <= 1
+}

@@ -1,7 +1,7 @@
 // Fails if any call is too slow on any of the sample updates. test/speed.sh runs it, optimized.
 
 import repainter
-import ./samples { Update, hostile, long_fields, moved, typical }
+import ./samples { Update, hostile, long_fields, moved, typical, unknown_cells }
 
 // A busy machine can run at half speed for seconds on end.
 const patience = 20s
@@ -48,13 +48,16 @@ fn is_in_time(updates: [Update], tries: Int, limit: Duration) -> Bool {
   slowest.0 <= limit
 }
 
-fn is_in_time_with_blocks(rows: Size, columns: Size, tries: Int, limit: Duration) -> Bool {
-  var slowest: (Duration, Text) = (0s, "")
-  updates = typical(rows, columns, 0)
+fn every_sample(rows: Size, columns: Size) -> List<Update> {
+  typical(rows, columns, 0)
     + hostile(rows, columns, 0)
     + long_fields(rows, columns)
     + moved(rows, columns)
-  for Update { name, before, wanted, typing } in updates {
+}
+
+fn is_in_time_with_blocks(rows: Size, columns: Size, tries: Int, limit: Duration) -> Bool {
+  var slowest: (Duration, Text) = (0s, "")
+  for Update { name, before, wanted, typing } in every_sample(rows, columns) {
     stream = repainter.encode(before, wanted, typing, allow_blocks: true)
     if typing.is_empty() and repainter.apply(before, stream) != wanted {
       panic("a stream gave the wrong screen")
@@ -68,6 +71,24 @@ fn is_in_time_with_blocks(rows: Size, columns: Size, tries: Int, limit: Duration
   Console.print(
     "{rows} rows of {columns}, with blocks: {slowest.1} took {slowest.0}, of {limit} allowed"
   )
+  slowest.0 <= limit
+}
+
+// Blocks are allowed, since that only adds to the work.
+fn is_in_time_with_unknown(updates: [Update], tries: Int, limit: Duration) -> Bool {
+  var slowest: (Duration, Text) = (0s, "")
+  (rows, columns) = (updates[0].wanted.rows(), updates[0].wanted.columns)
+  for (lost, unknown) in unknown_cells(rows, columns) {
+    for Update { name, before, wanted, typing } in updates {
+      time = best_time(tries, limit, () => {
+        repainter.encode(before, wanted, typing, allow_blocks: true, unknown: unknown)
+      })
+
+      if time > slowest.0 { slowest = (time, "{name}, and {lost} unknown,") }
+    }
+  }
+
+  Console.print("{rows} rows of {columns}: {slowest.1} took {slowest.0}, of {limit} allowed")
   slowest.0 <= limit
 }
 
@@ -85,6 +106,8 @@ fn main() -> u8 {
     is_in_time_with_blocks(24, 80, tries: 100, limit: 700us),
     is_in_time_with_blocks(43, 132, tries: 100, limit: 1ms),
     is_in_time_with_blocks(62, 160, tries: 100, limit: 1ms),
+    is_in_time_with_unknown(every_sample(24, 80), tries: 20, limit: 700us),
+    is_in_time_with_unknown(every_sample(62, 160), tries: 20, limit: 1ms),
 
     // This is the largest screen that's searched for blocks.
     is_in_time_with_blocks(256, 256, tries: 2, limit: 100ms),
@@ -94,6 +117,7 @@ fn main() -> u8 {
   for (rows, columns) in [(1000, 1000), (30_000, 32), (4, 250_000)] {
     updates = typical(rows, columns, 0) + hostile(rows, columns, 0)
     results.push(is_in_time(updates, tries: 2, limit: 2s))
+    results.push(is_in_time_with_unknown(updates, tries: 1, limit: 2s))
   }
 
   if results.has(false) { 1 } else { 0 }

@@ -95,6 +95,22 @@ pub fn long_fields(rows: Size, columns: Size) -> List<Update> {
   ]
 }
 
+// Returns lists of unknown stretches, with their names.
+pub fn unknown_cells(rows: Size, columns: Size) -> List<(Text, List<Field>)> {
+  var rng = random.new(1)
+  size = rows * columns
+  scattered = List.filled_by(size / 2, _ => {
+    Field { row: rng.below(rows), column: rng.below(columns), length: 1 }
+  })
+
+  [
+    ("ten cells", [Field { row: rows / 2, column: 20, length: 10 }]),
+    ("scattered cells", scattered),
+    ("half", [Field { row: 0, column: 0, length: size / 2 }]),
+    ("every cell", [Field { row: 0, column: 0, length: size }]),
+  ]
+}
+
 // Returns a screen with some rows of another put over it, shifted sideways. Each strip of those
 // rows is shifted by its own distance.
 fn with_shifted(
