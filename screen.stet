@@ -172,6 +172,13 @@ internal fn Screen.fill(edit self, start: Size, count: Size, character: u8, attr
   @attributes[start..start + count].fill(attribute)
 }
 
+internal inline fn Screen.set(edit self, cell: Size, character: u8, attribute: u8) {
+  require cell < @characters.size
+
+  @characters[cell] = character
+  @attributes[cell] = attribute
+}
+
 // Copies a row of another screen. `from` and `to` are the indexes of the rows' first cells.
 internal fn Screen.copy_row_of(edit self, source: Screen, from: Size, to: Size) {
   require from + @columns <= source.characters.size, to + @columns <= @characters.size

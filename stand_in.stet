@@ -12,26 +12,16 @@ import ./bitmap { word_size }
 import ./rows { reach }
 import ./screen { Screen }
 import ./typed { TypedCells }
-import ./unknown { UnknownCells }
+import ./unknown { Look, UnknownCells }
 
 const look_count = 256 * 256
-
-// A character and an attribute.
-type Look = (u8, u8)
 
 // Returns the old screen, with a stand-in in each unknown cell.
 pub fn put_in(before: Screen, wanted: Screen, typed: TypedCells, unknown: UnknownCells) -> Screen {
   require before.cell_count() == wanted.cell_count() == typed.cell_count == unknown.cells.cell_count
 
   unused = unused_look(wanted, typed)
-  var assumed = copy before
-  for cell in 0..wanted.cell_count() {
-    if not unknown.cells.has(cell) { continue }
-    (character, attribute) = unused else (unused_in_reach(wanted, cell), 0)
-    assumed.fill(cell, 1, character, attribute)
-  }
-
-  assumed
+  unknown.paint(before, cell => unused else (unused_in_reach(wanted, cell), 0))
 }
 
 // Typed cells don't count, as what the host has in them mustn't affect the stream.

@@ -14,14 +14,30 @@ pub fn UnknownCells.of(stretches: [Field], shown: Screen) -> UnknownCells? fails
   UnknownCells { cells }
 }
 
+// A character and an attribute.
+pub type Look = (u8, u8)
+
+// Returns a screen like this one, but with a new look in each unknown cell.
+pub inline fn UnknownCells.paint(self, shown: Screen, look_of: fn(Size) -> Look) -> Screen {
+  require shown.cell_count() == @cells.cell_count
+
+  var painted = copy shown, start = @cells.first_in(0, @cells.cell_count)
+  while start < @cells.cell_count {
+    end = @cells.next_free(start)
+    for cell in start..end {
+      (character, attribute) = look_of(cell)
+      painted.set(cell, character, attribute)
+    }
+
+    start = @cells.first_in(end, @cells.cell_count)
+  }
+
+  painted
+}
+
 // Returns a screen like this one, but with another character in each unknown cell.
 pub fn UnknownCells.garble(self, shown: Screen) -> Screen {
   require shown.cell_count() == @cells.cell_count
 
-  var garbled = copy shown
-  garbled.edit_grids((edit characters, edit _attributes) => {
-    for cell, edit character in characters { character ^= u8(@cells.has(cell)) }
-  })
-
-  garbled
+  @paint(shown, cell => (~shown.characters[cell], 0))
 }
