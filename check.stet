@@ -7,7 +7,7 @@ import ./screen { Screen }
 import ./survey
 import ./terminal
 import ./typed { TypedCells }
-import ./unknown { UnknownCells }
+import ./unknown { UnknownCells, list_of }
 
 // Returns the encoder's stream if it keeps every promise, and otherwise the fallback's.
 pub fn vetted_update(
@@ -22,6 +22,7 @@ pub fn vetted_update(
   require before.cell_count() == wanted.cell_count() == typed.cell_count
   require if unknown is some(lost) { lost.cells.cell_count == typed.cell_count }
   claim promises.updates(result, before, wanted, typed.list(), leave_cursor, allow_blocks: false)
+  claim promises.mends(result, wanted, typed.list(), list_of(unknown))
   spec full_size = promises.full_repaint_size(wanted, typed.list(), leave_cursor)
   claim min(stream.size, full_size) <= result.size <= full_size
 
@@ -46,6 +47,7 @@ pub fn vetted_blocks(
   require if unknown is some(lost) { lost.cells.cell_count == typed.cell_count }
   claim if result is some(vetted) {
     promises.updates(vetted, before, wanted, typed.list(), leave_cursor, allow_blocks: true)
+      and promises.mends(vetted, wanted, typed.list(), list_of(unknown))
       and vetted.size
         == min(stream.size, promises.full_repaint_size(wanted, typed.list(), leave_cursor))
   }
@@ -88,6 +90,10 @@ fn mends(
   require before.columns == wanted.columns
   require before.cell_count() == wanted.cell_count() == typed.cell_count
   require if unknown is some(lost) { lost.cells.cell_count == typed.cell_count }
+  claim if result {
+    promises.updates(stream, before, wanted, typed.list(), leave_cursor, allow_blocks)
+      and promises.mends(stream, wanted, typed.list(), list_of(unknown))
+  }
 
   if not updates(stream, before, wanted, typed, leave_cursor, allow_blocks) { return false }
   lost = unknown else return true

@@ -23,6 +23,15 @@ pub spec fn typed_cells(typing: [Field], shown: Screen) -> [Bool] {
   range_list(0, shown.characters.size).map(cell => is_typed(cell, typing, shown))
 }
 
+// Unknown cells are named just as typed ones are.
+pub spec fn is_unknown(cell: Int, stretches: [Field], shown: Screen) -> Bool {
+  is_typed(cell, stretches, shown)
+}
+
+pub spec fn unknown_cells(stretches: [Field], shown: Screen) -> [Bool] {
+  typed_cells(stretches, shown)
+}
+
 // Whether a stream brings a terminal from `before` to `wanted`. No order may paint a typed cell or
 // copy over it, and nothing that's been typed may end up anywhere else.
 pub spec fn updates(
@@ -54,6 +63,21 @@ pub spec fn repaints(stream: [u8], wanted: Screen, typed: [Bool], leave_cursor: 
         is_painted_as(source, cell, wanted)
       }
     }
+}
+
+// Whether a stream leaves nothing that an unknown cell held, except in a typed cell.
+pub spec fn mends(stream: [u8], shape: Screen, typed: [Bool], unknown: [Bool]) -> Bool {
+  effect.outcome(stream, shape) is :obeyed(done) and every cell, source in done.cells {
+    typed.get(cell) == true or is_known(source, cell, unknown)
+  }
+}
+
+pub spec fn is_known(source: Source, cell: Int, unknown: [Bool]) -> Bool {
+  match source {
+    :untouched => unknown.get(cell) != true
+    :painted(_, _) => true
+    :old_cell(from) => unknown.get(from) != true
+  }
 }
 
 // Whether the cursor is left alone if the host asked for that, and otherwise put where it's wanted.

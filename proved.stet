@@ -1,8 +1,11 @@
 // The rules from a student's side: what a terminal shows once it has obeyed a stream, whatever has
-// been typed on it and wherever its cursor is.
+// been typed on it, whatever its unknown cells hold and wherever its cursor is.
 
-import ./promises { is_typed }
+import ./promises { is_typed, is_unknown }
 import ./repainter { Field, Screen, apply, encode, repaint }
+import ./stand_in
+import ./typed { TypedCells }
+import ./unknown { UnknownCells }
 
 pub proof fn an_update_arrives(
   before: Screen,
@@ -10,14 +13,17 @@ pub proof fn an_update_arrives(
   typing: [Field],
   leave_cursor: Bool,
   allow_blocks: Bool,
+  unknown: [Field],
   shown: Screen,
 ) {
   require is_same_shape(shown, before)
   require every cell in 0..before.cell_count() {
-    is_typed(cell, typing, before) or has_same_cell(shown, before, cell)
+    is_typed(cell, typing, before)
+      or is_unknown(cell, unknown, before)
+      or has_same_cell(shown, before, cell)
   }
 
-  claim if encode(before, wanted, typing, leave_cursor, allow_blocks) returns stream {
+  claim if encode(before, wanted, typing, leave_cursor, allow_blocks, unknown) returns stream {
     is_right(apply(shown, stream), shown, wanted, typing, leave_cursor)
   }
 }
@@ -27,9 +33,48 @@ pub proof fn allowing_blocks_never_costs_a_byte(
   wanted: Screen,
   typing: [Field],
   leave_cursor: Bool,
+  unknown: [Field],
 ) {
-  claim if encode(before, wanted, typing, leave_cursor, allow_blocks: false) returns plain {
-    encode(before, wanted, typing, leave_cursor, allow_blocks: true).size <= plain.size
+  claim if encode(
+    before,
+    wanted,
+    typing,
+    leave_cursor,
+    allow_blocks: false,
+    unknown,
+  ) returns plain {
+    encode(before, wanted, typing, leave_cursor, allow_blocks: true, unknown).size <= plain.size
+  }
+}
+
+pub proof fn what_an_unknown_cell_had_is_ignored(
+  before: Screen,
+  other: Screen,
+  wanted: Screen,
+  typing: [Field],
+  leave_cursor: Bool,
+  allow_blocks: Bool,
+  unknown: [Field],
+) {
+  require is_same_shape(other, before), other.cursor_index == before.cursor_index
+  require every cell in 0..before.cell_count() {
+    is_unknown(cell, unknown, before) or has_same_cell(other, before, cell)
+  }
+
+  claim if encode(before, wanted, typing, leave_cursor, allow_blocks, unknown) returns stream {
+    encode(other, wanted, typing, leave_cursor, allow_blocks, unknown) == stream
+  }
+
+  // Once the stand-ins are in, the two calls have the same screen to work from.
+  if not is_same_shape(before, wanted) { return }
+  if TypedCells.new(typing, wanted) returns typed
+      and UnknownCells.of(unknown, wanted) returns cells {
+    if cells is some(lost) {
+      prove stand_in.put_in(other, wanted, typed, lost)
+        == stand_in.put_in(before, wanted, typed, lost)
+    } else {
+      prove other == before
+    }
   }
 }
 

@@ -14,7 +14,7 @@ import ./screen
 import ./stand_in
 import ./terminal
 import ./typed { TypedCells }
-import ./unknown { UnknownCells }
+import ./unknown { UnknownCells, list_of }
 import ./wire
 
 pub type Screen = screen.Screen
@@ -66,6 +66,7 @@ pub fn encode(
       and every stretch in unknown { promises.is_on_screen(stretch, wanted) })
   claim if succeeds {
     promises.updates(result, before, wanted, typed, leave_cursor, allow_blocks)
+      and promises.mends(result, wanted, typed, promises.unknown_cells(unknown, wanted))
   }
 
   claim if succeeds {
@@ -97,6 +98,9 @@ fn update(
   require before.columns == wanted.columns
   require before.cell_count() == wanted.cell_count() == cells.cell_count
   require if unknown is some(lost) { lost.cells.cell_count == cells.cell_count }
+  claim promises.updates(result, before, wanted, cells.list(), leave_cursor, allow_blocks)
+  claim promises.mends(result, wanted, cells.list(), list_of(unknown))
+  claim result.size <= promises.full_repaint_size(wanted, cells.list(), leave_cursor)
 
   stream = encoder.encode(before, wanted, cells, leave_cursor) catch _ {
     fallback.repaint(wanted, cells, leave_cursor)

@@ -12,16 +12,32 @@ import ./bitmap { word_size }
 import ./rows { reach }
 import ./screen { Screen }
 import ./typed { TypedCells }
-import ./unknown { Look, UnknownCells }
+import ./unknown { Look, UnknownCells, look_at }
 
 const look_count = 256 * 256
 
 // Returns the old screen, with a stand-in in each unknown cell.
 pub fn put_in(before: Screen, wanted: Screen, typed: TypedCells, unknown: UnknownCells) -> Screen {
   require before.cell_count() == wanted.cell_count() == typed.cell_count == unknown.cells.cell_count
+  claim result.columns == before.columns and result.cell_count() == before.cell_count()
+  claim result.cursor_index == before.cursor_index
+  claim every cell in 0..before.cell_count() {
+    look_at(result, cell)
+      == if unknown.cells.list()[cell] {
+        look_for(cell, wanted, unused_look(wanted, typed))
+      } else {
+        look_at(before, cell)
+      }
+  }
 
   unused = unused_look(wanted, typed)
-  unknown.paint(before, cell => unused else (unused_in_reach(wanted, cell), 0))
+  unknown.paint(before, cell => look_for(cell, wanted, unused))
+}
+
+inline fn look_for(cell: Size, wanted: Screen, unused: Look?) -> Look {
+  require cell < wanted.cell_count()
+
+  unused else (unused_in_reach(wanted, cell), 0)
 }
 
 // Typed cells don't count, as what the host has in them mustn't affect the stream.
@@ -44,7 +60,9 @@ fn unused_in_reach(wanted: Screen, cell: Size) -> u8 {
   require cell < wanted.cell_count()
 
   var is_used = [false; 256]
-  for rows_down in -reach..=reach {
+  for rows_down in -reach..reach + 1 {
+    invariant is_used.count(used => used) <= rows_down + reach
+
     if wanted.characters.get(cell + rows_down * wanted.columns) is some(character) {
       is_used[character] = true
     }

@@ -27,6 +27,8 @@ fn main() {
   shown = repainter.apply(blank, repainter.repaint(blank, typing))
   stream = repainter.encode(shown, wanted, typing, leave_cursor: true, allow_blocks: true)
   Console.print("{repainter.apply(shown, stream) == wanted}")
+  mending = repainter.encode(wanted, wanted, unknown: typing)
+  Console.print("{mending.size}")
 }
 END
 
