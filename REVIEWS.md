@@ -44,3 +44,46 @@ README.md or NOTES.md names each of these gaps.
 - **A cell that's both unknown and typed in stays wrong, and the host isn't told.** With the ticket's ten cells in both lists, the stream is just `bf ff`. A host that then forgets them keeps a wrong screen. This is the open question in NOTES.md.
 - **A block of long runs can be missed altogether.** Moving most of a bar chart down a row, on 62 rows of 160, took 240 bytes where 13 would do.
 - **Rows are only copied from 64 rows away.** Without blocks, the listing on 130 rows of 80 takes 2,984 bytes to scroll by 64 lines, and 5,835 by 65.
+
+## 2027-01-07, a second look, at ebcf9bd
+I found two more bugs. One costs bytes and the other time, and neither spoils a screen. The code hasn't changed since the review above, so its two bugs are still open.
+
+### What I tried
+All of it was through optimized callers outside the project, with a decoder of my own.
+
+- A search for slow updates on 62 rows of 160, which kept each change that made one slower. Lists of up to four stretches for each cell, and screens of 4 million cells.
+- 25,000 updates on up to 20,000 cells, made of short runs and repeating patterns, with long fields and scattered unknown cells, with blocks and without. None gave a wrong screen, or was longer than `repaint`'s stream or the best one from left to right, which I worked out separately. None depended on a typed or unknown cell, the order of a list or AVX-512. Leaving the cursor alone never cost over 2 bytes.
+- 18,000 known moves in 15 kinds of page, such as striped, colored and EBCDIC ones, half of them past a field in every row. The only ones that took over 20 bytes a block left little but blanks, which README.md allows.
+- Scrolls and shifts past up to 32 scattered fields, and tables whose columns move, against streams made by hand.
+- README.md's first example and the demo. Both work.
+
+### Bugs
+Rows and columns count from 0, the screen has 62 rows of 160, blocks are allowed, and the cursor is left alone.
+
+**3. The search finds only 15 to 22 tall blocks, where README.md promises about 50 moves.** Make a table whose columns are each w cells wide, from the left edge. In row r, its column k has (37(r + 1) + k)³ mod 10007, aligned to the right in the first w - 1 cells, and then a blank. Attributes are 0, but in a colored table those w - 1 cells have attribute 1 + (k mod 3).
+
+| Table | Update | By hand | `encode` | Blocks sent |
+|-|-|-:|-:|-:|
+| 26 columns of 6 | It scrolls up a row, with each column's last cell being typed in, in every row | 341 | 1,893 | 22 |
+| 20 columns of 8 | The columns are put in reverse order | 142 | 902 | 18 |
+| 20 columns of 8, colored | The same | 142 | 3,084 | 15 |
+| 26 columns of 6, colored | The same | 184 | 5,112 | 15 |
+
+The streams made by hand copy one block for each column, and paint the scroll's new last row. That's the right answer, since NOTES.md has a block cost about ten bytes "however many rows it has". README.md's exception allows "about 50 different moves" at this size, or about 10 "if nearly every cell has its own attribute". These have 20 or 26 blocks, the first is a single move, and at most a third of the cells change attribute. The last holds a 9600-baud line for over 5 s, where 0.2 s would do. With blocks of one row each, all of 62 were found.
+
+**4. Text with many doubled letters takes a millisecond or more.** Let letter k, from 0, be the one that's 1 + (k³ mod 10007) mod 25 places after the one before, going round from "z" to "a", and starting after "a". Write each twice, or once if k mod 3 is 2, until the new screen is full. It begins "bbddmppeefwwppc". The old screen is blank, but for the last 157 cells of the new screen's row 30, which it has at the start of that row. Attributes are 0, and there's no typing.
+
+| Unknown cells | With AVX-512 | Without |
+|-|-:|-:|
+| None | 0.87 ms | 1.05 ms |
+| Every even cell of rows 31 to 61, where the old screen also has the new one's rows, a column to the left | 1.01 ms | 1.14 ms |
+| Two stretches for each cell, on the first case's screens. Stretch i begins at cell s = 4960 + (37i mod 4960), and its length is (i³ mod 10007) mod (9920 - s) | 1.17 ms | 1.34 ms |
+
+Rule 6 in NOTES.md has every such update coded in well under a millisecond, and README.md's slowest takes 0.65 ms, or 0.8 ms without AVX-512. The text is contrived, but the rule says every screen. It isn't noise: each time is the best of 1,200 calls, and three batches agreed within 3%. On the same machine, bench/limits.stet's slowest update at this size took 0.45 ms, or 0.63 ms. Without blocks, these cases took 0.5 to 0.9 ms.
+
+### For the owner to decide
+README.md names each of these gaps, and the review above doesn't list them.
+
+- **On a large screen, a few blocks use up the search.** Fill each row of 256 rows of 256 with text, and scroll it past a one-cell field in every 32nd column of every row. That takes 43,344 bytes, where eight blocks and the new row take 357. README.md only gives a number of moves for 62 rows of 160.
+- **One row or column past 256 turns blocks off.** The listing, with a field in columns 74 to 79 of every row, scrolls in 55 bytes on 256 rows of 80, and 12,583 on 257. The order could still reach all but the last row.
+- **Without blocks, a field in every row makes a scroll cost as much as a repaint.** The listing's scroll takes 78 bytes, but 1,175 if column 79 of each row is being typed in. Older terminals have no way around that.
