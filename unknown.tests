@@ -12,9 +12,9 @@ fn send(scene: Scene, allow_blocks: Bool) -> List<u8> {
   encode(before, wanted, typing, leave_cursor, allow_blocks, unknown)
 }
 
-fn listing(first_line: Int = 1) -> Screen {
-  var shown = Screen.new(24, 80)
-  for row in 0..24 { put_cut(edit shown, row, 0, line(first_line + row)) }
+fn listing(first_line: Int = 1, rows: Int = 24, columns: Int = 80) -> Screen {
+  var shown = Screen.new(rows, columns)
+  for row in 0..rows { put_cut(edit shown, row, 0, line(first_line + row)) }
   shown
 }
 
@@ -59,6 +59,26 @@ test "a listing scrolls, and what comes from unknown cells is painted" {
   after = mended(scene, allow_blocks, most)
   expect after == listing(2) and not after.characters.has('#')
   expect after.characters[720..].starts_with(line(11))
+}
+
+// Returns a rectangle's stretches. Each pair is rows and then columns.
+fn rectangle(corner: (Int, Int), size: (Int, Int)) -> List<Field> {
+  List.filled_by(size.0, i => Field { row: corner.0 + i, column: corner.1, length: size.1 })
+}
+
+test "without blocks, a listing's rows are copied past wide unknown stretches" {
+  set_time_limit(120s)
+  ((rows, columns), corner, size, most) = each(
+    ((24, 80), (9, 44), (1, 35), 95),
+    ((24, 80), (6, 20), (12, 40), 460),
+    ((24, 80), (5, 40), (10, 40), 225),
+    ((24, 80), (0, 40), (24, 40), 410),
+    ((62, 160), (0, 120), (62, 40), 470),
+  )
+
+  (before, wanted) = (listing(1, rows, columns), listing(2, rows, columns))
+  scene = Scene { before, wanted, leave_cursor: true, unknown: rectangle(corner, size) }
+  expect mended(scene, allow_blocks: false, most) == wanted
 }
 
 test "a screen that's all unknown takes no more than a repaint" {
