@@ -266,3 +266,31 @@ test "a scroll past a message nearly always costs about as much as scrolling and
 
   expect misses <= 1
 }
+
+// Returns a rectangle's stretches, or ones that are each anywhere in their row.
+fn random_stretches(edit rng: random.Rng, rows: Int, columns: Int) -> List<Field> {
+  (height, width) = (rng.between(1, rows), rng.between(1, columns))
+  corner = (rng.between(0, rows - height), rng.between(0, columns - width))
+  if rng.chance(0.7) { return rectangle(corner, (height, width)) }
+  List.filled_by(height, i => {
+    length = rng.between(1, columns)
+    Field { row: corner.0 + i, column: rng.between(0, columns - length), length }
+  })
+}
+
+test "a scroll past stretches of any width costs what two updates do, and 2 bytes a repaired row" {
+  set_time_limit(120s)
+  seed = u64(each(0..60))
+  (rows, columns) = if seed % 10 == 0 { (62, 160) } else { (24, 80) }
+  var rng = random.new(~seed), scene = random_scroll(seed, rows, columns, field_count: 0)
+  scroll = send(scene, allow_blocks: false)
+  scene.unknown = random_stretches(edit rng, rows, columns)
+  scrolled = apply(scene.assumed(), scroll)
+  repair = encode(scrolled, scene.wanted, leave_cursor: true)
+
+  // A stand-in is the only character 0 on these screens.
+  repaired_rows = scrolled.characters.chunks(columns).filter(row => row.has(0)).size
+  stream = send(scene, allow_blocks: false)
+  expect_correct(scene, stream)
+  expect stream.size <= scroll.size + repair.size + 2 * repaired_rows
+}
