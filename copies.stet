@@ -53,15 +53,7 @@ pub simd fn Sources.choose(
 
   (columns, row_count) = (@new.columns, @has_typing.size)
   uses_planes = bitmap.count(stale) > many_stale * row_count
-  empty = band(_ => 0)
-  var chosen = List<RowCopy>()
-  var lines = List.filled(columns.ceil_div(word_size), Lines {
-    stale: empty,
-    spaces: empty,
-    repeats: empty,
-    left: empty,
-  })
-
+  var chosen = List<RowCopy>(), lines = Lines.for_row(columns)
   var next_stale = bitmap.first_in(0, row_count * columns, i => stale[i])
   while next_stale < row_count * columns {
     invariant chosen.all(row_copy => row_copy.row < row_count)
@@ -109,24 +101,112 @@ pub simd fn Sources.choose(
       }
 
       row_copy = copy_of(score % one_difference, top + lane)
-      overhead =
-        wire.header_size(row_copy.operand + 1) + repair_overhead * Int(score >= one_difference)
-      if overhead + Int(repair.sizes[lane]) >= Int(painting.sizes[lane]) { continue }
+      if row_copy.size(repair, lane) >= Int(painting.sizes[lane]) { continue }
       if chosen.is_empty() { chosen.reserve(min(row_count, reach)) }
       chosen.push(row_copy)
       prove (top + lane + 1) * columns <= facts.cell_count
-      for word, line in lines {
-        prove word * word_size < columns
-        bitmap.flip(
-          edit stale,
-          (top + lane) * columns + word * word_size,
-          line.stale[lane] ^ line.left[lane],
-        )
-      }
+      leave_stale(edit lines, top + lane, lane, columns, edit stale)
     }
   }
 
   chosen
+}
+
+// Returns these copies, or better ones from old rows that are partly unknown, and changes the stale
+// cells to match.
+//
+// Every unknown cell differs, though many may be mended by one erase. So such a row can be the
+// cheapest source without being the closest, and has to be weighed by the estimate.
+pub simd fn Sources.reconsider(
+  self,
+  facts: Survey,
+  chosen: [RowCopy],
+  edit stale: [u64],
+) -> List<RowCopy> fails GaveUp {
+  require facts.cell_count == @new.count * @new.columns, stale.size == facts.typed.size
+  proved require chosen.all(row_copy => row_copy.row < @new.count)
+  claim if succeeds { result.all(row_copy => row_copy.row < @new.count) }
+
+  (columns, row_count) = (@new.columns, @has_typing.size)
+  var lines = Lines.for_row(columns), revised = List<RowCopy>(), next: Size = 0
+  for top in 0..row_count by band_size {
+    count = min(band_size, row_count - top)
+    gather(stale, facts.spaces, facts.repeats, top, count, columns, edit lines)
+    painting = estimate(lines, columns, line => line.stale)
+    var copies: [RowCopy?; band_size] = [none; band_size], sizes = [0; band_size]
+    for lane in 0..count {
+      if chosen.get(next) is some(row_copy) and row_copy.row == top + lane {
+        (copies[lane], sizes[lane]) = (row_copy, row_copy.size(painting, lane))
+        next += 1
+      } else if not @has_typing[top + lane] {
+        sizes[lane] = Int(painting.sizes[lane])
+      }
+    }
+
+    first_in_reach = facts.partly_unknown_rows.partition_point(source => source < top - reach)
+    for source in facts.partly_unknown_rows[first_in_reach..] {
+      if source >= min(top + count + reach, row_count) { break }
+      if @has_typing[source] { continue }
+      var matched: u64 = 0
+      for lane in 0..count {
+        rows_down = source - top - lane
+        if sizes[lane] <= 1 or rows_down == 0 or rows_down.abs() > reach { continue }
+        @compare(top + lane, rows.rank_of(rows_down, is_new: false), lane, edit lines)
+        matched |= u64(1) << lane
+      }
+
+      if matched == 0 { continue }
+      repair = estimate(lines, columns, line => line.left)
+      for lane in 0..count {
+        if (matched >> lane) & 1 == 0 { continue }
+        row_copy = copy_of(rows.rank_of(source - top - lane, is_new: false), top + lane)
+        if row_copy.size(repair, lane) >= sizes[lane] { continue }
+        (copies[lane], sizes[lane]) = (row_copy, row_copy.size(repair, lane))
+        leave_stale(edit lines, top + lane, lane, columns, edit stale)
+      }
+    }
+
+    for row_copy in copies {
+      if row_copy is some(made) { revised.push(made) }
+    }
+  }
+
+  revised
+}
+
+// Guesses at the bytes that it takes to copy a row and repair it.
+inline fn RowCopy.size(self, repair: Estimates, lane: Lane) -> Int {
+  wire.header_size(@operand + 1)
+    + repair_overhead * Int(repair.counts[lane] > 0)
+    + Int(repair.sizes[lane])
+}
+
+// Changes a row's stale cells to those that its copy leaves.
+inline fn leave_stale(
+  edit lines: [Lines],
+  row: Size,
+  lane: Lane,
+  columns: Extent,
+  edit stale: [u64],
+) {
+  require lines.size == columns.ceil_div(word_size),
+    (row + 1) * columns / word_size + 1 < stale.size
+
+  for word, edit line in lines {
+    prove word * word_size < columns
+    bitmap.flip(edit stale, row * columns + word * word_size, line.stale[lane] ^ line.left[lane])
+    line.stale[lane] = line.left[lane]
+  }
+}
+
+inline fn Lines.for_row(columns: Extent) -> List<Lines> {
+  empty = band(_ => 0)
+  List.filled(columns.ceil_div(word_size), Lines {
+    stale: empty,
+    spaces: empty,
+    repeats: empty,
+    left: empty,
+  })
 }
 
 // Returns how many of the rows in top..bottom it takes to reach their last stale cell.

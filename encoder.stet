@@ -17,6 +17,7 @@ import ./rows { Rows, with_rows }
 import ./screen { Screen }
 import ./survey { Survey }
 import ./typed { TypedCells }
+import ./unknown { UnknownCells }
 import ./wire
 
 // A large block leaves a gap that the quick search can't write a jump across. With more stale cells
@@ -24,12 +25,18 @@ import ./wire
 const many_stale = 1000
 
 // The plans include those of `repaint`, so the result can't be longer than that.
-pub fn encode(before: Screen, wanted: Screen, typed: TypedCells, leave_cursor: Bool) -> List<u8>
-    fails GaveUp {
+pub fn encode(
+  before: Screen,
+  wanted: Screen,
+  typed: TypedCells,
+  leave_cursor: Bool,
+  unknown: read UnknownCells? = none,
+) -> List<u8> fails GaveUp {
   require before.columns == wanted.columns,
     before.cell_count() == wanted.cell_count() == typed.cell_count
+  require if unknown is some(lost) { lost.cells.cell_count == typed.cell_count }
 
-  facts = Survey.new(before, wanted, typed, leave_cursor)
+  facts = Survey.new(before, wanted, typed, leave_cursor, unknown)
   var known = Matches.empty(), best: Draft? = none
   with_rows(wanted, new_rows => {
     with_rows(before, old_rows => {
@@ -121,7 +128,11 @@ inline fn each_plan_after(
   }
 
   var left = copy stale
-  chosen = sources.choose(facts, edit left, edit known)
+  var chosen = sources.choose(facts, edit left, edit known)
+  if sources.uses_old and not facts.partly_unknown_rows.is_empty() {
+    chosen = sources.reconsider(facts, chosen, edit left)
+  }
+
   if not chosen.is_empty() { f(Plan { opening, copies: chosen, stale: left }) }
   f(Plan { opening, copies: [], stale })
 }

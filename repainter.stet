@@ -86,7 +86,7 @@ pub fn encode(
   update(assumed, wanted, cells, leave_cursor, allow_blocks, lost)
 }
 
-// Any unknown cells of `before` have their stand-ins by now, so only the check is told of them.
+// Any unknown cells of `before` have their stand-ins by now.
 fn update(
   before: Screen,
   wanted: Screen,
@@ -102,7 +102,7 @@ fn update(
   claim promises.mends(result, wanted, cells.list(), list_of(unknown))
   claim result.size <= promises.full_repaint_size(wanted, cells.list(), leave_cursor)
 
-  stream = encoder.encode(before, wanted, cells, leave_cursor) catch _ {
+  stream = encoder.encode(before, wanted, cells, leave_cursor, unknown) catch _ {
     fallback.repaint(wanted, cells, leave_cursor)
   }
 

@@ -1,4 +1,4 @@
-// Lets the encoder deal with unknown cells without knowing of them.
+// Lets the encoder deal with unknown cells as it does with wrong ones.
 //
 // Each is taken to hold a stand-in, which is a character and an attribute that no cell is wanted to
 // have. So it's stale, and so is any cell that it's copied to, and the encoder weighs and paints

@@ -4,6 +4,7 @@ import masks
 import ./bitmap { Band, WordCells, band, band_at, band_size, word_size }
 import ./screen { Cells, Extent, Screen, max_cell_count, space }
 import ./typed { TypedCells }
+import ./unknown { UnknownCells }
 
 // A typed cell is in no other bitmap, apart from `novel`, and nor is the cell after it in `joined`
 // or `repeats`. Cells past the end of the screen count as typed.
@@ -18,6 +19,7 @@ pub data Survey {
   repeats: List<u64>,  // It has that cell's character too.
   novel: List<u64>,    // It has a new attribute, or a new character other than a space.
   row_has_typing: List<Bool>,
+  partly_unknown_rows: List<Size>,
   cursor: Size?,  // Where it has to end, unless it's to be left alone.
 }
   where typed.size == bitmap.size_for(cell_count),
@@ -39,8 +41,10 @@ pub fn Survey.new(
   wanted: Screen,
   typed_cells: TypedCells,
   leave_cursor: Bool,
+  unknown: read UnknownCells? = none,
 ) -> Survey {
   require before.cell_count() == wanted.cell_count() == typed_cells.cell_count
+  require if unknown is some(lost) { lost.cells.cell_count == typed_cells.cell_count }
   claim result.cell_count == wanted.cell_count() and result.columns == wanted.columns
 
   (size, typed) = (wanted.cell_count(), typed_cells.words[..])
@@ -62,6 +66,7 @@ pub fn Survey.new(
     novel: List.filled(typed.size, u64(0)),
     typed,
     row_has_typing,
+    partly_unknown_rows: unknown?.partial_rows(wanted) else [],
     cursor: if leave_cursor { none } else { wanted.cursor_index },
   }
 

@@ -1,5 +1,6 @@
 // The cells whose contents the host doesn't know.
 
+import ./bitmap
 import ./promises
 import ./screen { Field, OffScreen, Screen }
 import ./typed { TypedCells }
@@ -28,6 +29,20 @@ pub fn UnknownCells.of(stretches: [Field], shown: Screen) -> UnknownCells? fails
 // Where it's optional, none means that no cell is unknown.
 pub spec fn list_of(unknown: read UnknownCells?) -> [Bool] {
   if unknown is some(lost) { lost.cells.list() } else { [] }
+}
+
+// Returns the rows that have both unknown cells and known ones, from top to bottom.
+pub fn UnknownCells.partial_rows(self, shown: Screen) -> List<Size> {
+  require shown.cell_count() == @cells.cell_count
+
+  var found = List<Size>()
+  for row in 0..shown.rows() {
+    (start, end) = (row * shown.columns, (row + 1) * shown.columns)
+    first_known = bitmap.first_in(start, end, i => ~@cells.words[i])
+    if first_known < end and @cells.first_in(start, end) < end { found.push(row) }
+  }
+
+  found
 }
 
 // A character and an attribute.

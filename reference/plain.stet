@@ -62,7 +62,7 @@ fn compare(
 }
 
 // Each row is copied from the source that differs least, and the nearest such, if that's estimated
-// to save bytes.
+// to save bytes. But an old row that's partly unknown is used if it's estimated to save more.
 fn with_copies(scene: Scene, take plan: Plan) -> Plan {
   (wanted, columns) = (scene.wanted, scene.wanted.columns)
   is_usable = plan.marks.chunks(columns).map(marks => not marks.has(:typed))
@@ -93,19 +93,30 @@ fn with_copies(scene: Scene, take plan: Plan) -> Plan {
       }
     }
 
-    repair_size = if closest.has(:stale) {
-      2 + estimate(wanted, start, closest, follows_typing)
-    } else {
-      0
+    var size = copy_size(wanted, start, order, closest, follows_typing)
+    if order.is_empty() or size >= painting_size { (size, order) = (painting_size, []) }
+    for source in max(row - 64, 0)..min(row + 65, wanted.rows()) {
+      lost = is_unknown[source * columns..][..columns]
+      if result.clears or source == row or not is_usable[source] { continue }
+      if not (lost.has(true) and lost.has(false)) { continue }
+      marks = compare(scene.before, source * columns, wanted, start, columns, is_unknown)
+      other = header(6, if source > row { 2 * (source - row) } else { 2 * (row - source) - 1 })
+      other_size = copy_size(wanted, start, other, marks, follows_typing)
+      if other_size < size { (size, order, closest) = (other_size, other, marks) }
     }
 
-    if not order.is_empty() and order.size + repair_size < painting_size {
+    if not order.is_empty() {
       result.copies.push(RowCopy { row, order })
       result.marks[start..end].copy_from(closest)
     }
   }
 
   result
+}
+
+fn copy_size(wanted: Screen, start: Int, order: [u8], marks: [Mark], follows_typing: Bool) -> Int {
+  order.size
+    + if marks.has(:stale) { 2 + estimate(wanted, start, marks, follows_typing) } else { 0 }
 }
 
 // Counts the first stale cell of each run of like cells. A character takes its own cell and the two
