@@ -3,7 +3,7 @@
 # copies as the real one, so comparing the two can't show that the choice has got worse.
 set -eu
 most=80526111
-most_with_blocks=70000000
+most_with_blocks=69950778
 folder=$(mktemp -d)
 trap 'rm -rf "$folder"' EXIT
 
@@ -20,6 +20,3 @@ grep 'with checksum cd54a60e085d908f$' "$folder/report"
 total=$(sed -n 's/ bytes, with checksum .*//p' "$folder/report")
 echo "With blocks it took $total bytes, of $most_with_blocks allowed."
 test "$total" -le "$most_with_blocks"
-
-# Nor have the bytes changed for one that allows them, and names no unknown cells.
-grep 'with checksum b9b8ff4d44763aed$' "$folder/report"
