@@ -1,7 +1,7 @@
 // Fails if any call is too slow on any of the sample updates. test/speed.sh runs it, optimized.
 
 import repainter
-import ./samples { Update, hostile, long_fields, moved, typical, unknown_cells }
+import ./samples { Update, doubled_letters, hostile, long_fields, moved, typical, unknown_cells }
 
 // A busy machine can run at half speed for seconds on end.
 const patience = 20s
@@ -22,7 +22,7 @@ fn best_time<T, E>(tries: Int, limit: Duration, call: fn() -> T fails E) -> Dura
 
 fn is_in_time(updates: [Update], tries: Int, limit: Duration) -> Bool {
   var slowest: (Duration, Text) = (0s, "")
-  for Update { name, before, wanted, typing } in updates {
+  for Update { name, before, wanted, typing, .. } in updates {
     stream = repainter.encode(before, wanted, typing)
     if typing.is_empty() and repainter.apply(before, stream) != wanted {
       panic("a stream gave the wrong screen")
@@ -55,16 +55,19 @@ fn every_sample(rows: Size, columns: Size) -> List<Update> {
     + moved(rows, columns)
 }
 
-fn is_in_time_with_blocks(rows: Size, columns: Size, tries: Int, limit: Duration) -> Bool {
+fn is_in_time_with_blocks(updates: [Update], tries: Int, limit: Duration) -> Bool {
   var slowest: (Duration, Text) = (0s, "")
-  for Update { name, before, wanted, typing } in every_sample(rows, columns) {
-    stream = repainter.encode(before, wanted, typing, allow_blocks: true)
+  (rows, columns) = (updates[0].wanted.rows(), updates[0].wanted.columns)
+  for Update { name, before, wanted, typing, unknown } in updates {
+    stream = repainter.encode(before, wanted, typing, allow_blocks: true, unknown: unknown)
     if typing.is_empty() and repainter.apply(before, stream) != wanted {
       panic("a stream gave the wrong screen")
     }
 
-    time =
-      best_time(tries, limit, () => repainter.encode(before, wanted, typing, allow_blocks: true))
+    time = best_time(tries, limit, () => {
+      repainter.encode(before, wanted, typing, allow_blocks: true, unknown: unknown)
+    })
+
     if time > slowest.0 { slowest = (time, name) }
   }
 
@@ -79,7 +82,7 @@ fn is_in_time_with_unknown(updates: [Update], tries: Int, limit: Duration) -> Bo
   var slowest: (Duration, Text) = (0s, "")
   (rows, columns) = (updates[0].wanted.rows(), updates[0].wanted.columns)
   for (lost, unknown) in unknown_cells(rows, columns) {
-    for Update { name, before, wanted, typing } in updates {
+    for Update { name, before, wanted, typing, .. } in updates {
       time = best_time(tries, limit, () => {
         repainter.encode(before, wanted, typing, allow_blocks: true, unknown: unknown)
       })
@@ -103,14 +106,15 @@ fn main() -> u8 {
     is_in_time(typical(62, 160, 0), tries: 200, limit: 500us),
     is_in_time(hostile(62, 160, 0), tries: 200, limit: 1ms),
     is_in_time(long_fields(62, 160), tries: 200, limit: 1ms),
-    is_in_time_with_blocks(24, 80, tries: 100, limit: 700us),
-    is_in_time_with_blocks(43, 132, tries: 100, limit: 1ms),
-    is_in_time_with_blocks(62, 160, tries: 100, limit: 1ms),
+    is_in_time_with_blocks(every_sample(24, 80), tries: 100, limit: 700us),
+    is_in_time_with_blocks(every_sample(43, 132), tries: 100, limit: 1ms),
+    is_in_time_with_blocks(every_sample(62, 160), tries: 100, limit: 1ms),
+    is_in_time_with_blocks(doubled_letters(), tries: 150, limit: 1ms),
     is_in_time_with_unknown(every_sample(24, 80), tries: 20, limit: 700us),
     is_in_time_with_unknown(every_sample(62, 160), tries: 20, limit: 1ms),
 
     // This is the largest screen that's searched for blocks.
-    is_in_time_with_blocks(256, 256, tries: 2, limit: 100ms),
+    is_in_time_with_blocks(every_sample(256, 256), tries: 2, limit: 100ms),
   ]
 
   // These catch work that grows faster than the number of cells.

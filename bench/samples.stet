@@ -3,7 +3,13 @@
 import random
 import repainter { Field, Screen }
 
-pub data Update { name: Text, before: Screen, wanted: Screen, typing: List<Field> = [] }
+pub data Update {
+  name: Text,
+  before: Screen,
+  wanted: Screen,
+  typing: List<Field> = [],
+  unknown: List<Field> = [],
+}
 
 const words: List<Text> = [
   "JOB", "step", "ended", "dataset", "allocated", "RC=0000", "SYS1.LINKLIB", "on",
@@ -178,4 +184,37 @@ pub fn moved(rows: Size, columns: Size) -> List<Update> {
   }
 
   updates
+}
+
+fn cube(n: Int) -> Int { n.pow(3) % 10_007 }
+
+// One write is best for all of this text, though it's nearly all runs. It's on 62 rows of 160.
+pub fn doubled_letters() -> List<Update> {
+  (columns, size) = (160, 62 * 160)
+  var text = List<u8>(), letter = 0
+  for k in 0..size {
+    letter = (letter + 1 + cube(k) % 25) % 26
+    text.grow_by(if k % 3 == 2 { 1 } else { 2 }, u8('a' + letter))
+  }
+
+  var before = Screen.new(62, columns), wanted = Screen.new(62, columns)
+  wanted.put(0, 0, text[..size])
+  before.put(30, 0, text[30 * columns + 3..31 * columns])
+  var shifted = copy before
+  for row in 31..62 { shifted.put(row, 0, text[row * columns + 1..(row + 1) * columns]) }
+  even_cells = List.filled_by(size / 4, i => stretch(size / 2 + 2 * i, 1, columns))
+  overlapping = List.filled_by(2 * size, i => {
+    start = size / 2 + 37 * i % (size / 2)
+    stretch(start, cube(i) % (size - start), columns)
+  })
+
+  [
+    Update { name: "doubled letters", before, wanted },
+    Update { name: "doubled letters, even cells", before: shifted, wanted, unknown: even_cells },
+    Update { name: "doubled letters, many stretches", before, wanted, unknown: overlapping },
+  ]
+}
+
+fn stretch(start: Int, length: Int, columns: Int) -> Field {
+  Field { row: start / columns, column: start % columns, length }
 }
