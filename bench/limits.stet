@@ -1,7 +1,9 @@
 // Fails if any call is too slow on any of the sample updates. test/speed.sh runs it, optimized.
 
 import repainter
-import ./samples { Update, doubled_letters, hostile, long_fields, moved, typical, unknown_cells }
+import ./samples {
+  Update, doubled_letters, hostile, long_fields, moved, patterned, typical, unknown_cells,
+}
 
 // A busy machine can run at half speed for seconds on end.
 const patience = 20s
@@ -110,6 +112,11 @@ fn main() -> u8 {
     is_in_time_with_blocks(every_sample(43, 132), tries: 100, limit: 1ms),
     is_in_time_with_blocks(every_sample(62, 160), tries: 100, limit: 1ms),
     is_in_time_with_blocks(doubled_letters(), tries: 150, limit: 1ms),
+    is_in_time_with_blocks(
+      List.filled_by(300, i => patterned(62, 160, u64(i))),
+      tries: 5,
+      limit: 1ms,
+    ),
     is_in_time_with_unknown(every_sample(24, 80), tries: 20, limit: 700us),
     is_in_time_with_unknown(every_sample(62, 160), tries: 20, limit: 1ms),
 

@@ -218,3 +218,64 @@ pub fn doubled_letters() -> List<Update> {
 fn stretch(start: Int, length: Int, columns: Int) -> Field {
   Field { row: start / columns, column: start % columns, length }
 }
+
+// A run of like cells, which the old screen may have already.
+data Token { length: Int, is_space: Bool, changes_attribute: Bool, is_correct: Bool }
+
+// The encoder's work depends on which kinds of piece follow each other, on how many of its plans
+// are in the running, and on its lists. So this fills a screen from a few kinds of run, in turn or
+// at random, and then makes copies of every kind worth trying.
+pub fn patterned(rows: Size, columns: Size, seed: u64) -> Update {
+  var rng = random.new(seed), cell = 0, letter = 0, attribute = 0, turn = 0
+  (size, letters, is_periodic) = (rows * columns, [2, 26, 200][rng.below(3)], rng.chance(0.5))
+  tokens = List.filled_by(rng.between(1, 5), _ => Token {
+    length: [1, 1, 2, 2, 2, 3, 4][rng.below(7)],
+    is_space: rng.chance(0.15),
+    changes_attribute: rng.chance(0.1),
+    is_correct: rng.chance(0.15),
+  })
+
+  var wanted = Screen.new(rows, columns)
+  var before = if rng.chance(0.5) { copy wanted } else { noise(rows, columns, 3, seed) }
+  while cell < size {
+    turn = if is_periodic { (turn + 1) % tokens.size } else { rng.below(tokens.size) }
+    Token { length, is_space, changes_attribute, is_correct } = tokens[turn]
+    letter = (letter + rng.between(1, letters - 1)) % letters
+    if changes_attribute { attribute = (attribute + rng.between(1, 19)) % 20 }
+    run = List.filled(min(length, size - cell), if is_space { ' ' } else { u8(33 + letter) })
+    wanted.put(cell / columns, cell % columns, run, u8(attribute))
+    if is_correct { before.put(cell / columns, cell % columns, run, u8(attribute)) }
+    cell += run.size
+  }
+
+  // The old screen has a new row or two, the new one repeats a row, and some rows have shifted.
+  if rng.chance(0.5) { copy_cells(edit before, wanted, 0, columns, columns) }
+  if rng.chance(0.5) { copy_cells(edit wanted, copy wanted, size - 2 * columns, size - columns, columns) }
+  top = rng.below(rows)
+  for row in top..min(top + [1, 1, 4, rows][rng.below(4)], rows) {
+    distance = rng.between(1, 9)
+    copy_cells(edit before, wanted, row * columns + distance, row * columns, columns - distance)
+  }
+
+  typing = if rng.chance(0.3) { random_stretches(edit rng, rows, columns) } else { [] }
+  unknown = if rng.chance(0.5) { random_stretches(edit rng, rows, columns) } else { [] }
+  Update { name: "pattern {seed}", before, wanted, typing, unknown }
+}
+
+fn copy_cells(edit shown: Screen, source: Screen, from: Int, to: Int, count: Int) {
+  for i in 0..count {
+    (row, column) = ((to + i) / shown.columns, (to + i) % shown.columns)
+    shown.put(row, column, [source.characters[from + i]], source.attributes[from + i])
+  }
+}
+
+// There are up to three for each cell, in one part of the screen.
+fn random_stretches(edit rng: random.Rng, rows: Int, columns: Int) -> List<Field> {
+  size = rows * columns
+  room = [size / 50, size / 2, size][rng.below(3)]
+  (first, longest) = (rng.between(0, size - room), [1, 10, room][rng.below(3)])
+  List.filled_by([1, 3 * rows, size / 2, 3 * size][rng.below(4)], _ => {
+    start = rng.below(room)
+    stretch(first + start, rng.between(0, min(longest, room - start)), columns)
+  })
+}
