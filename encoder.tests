@@ -1,4 +1,5 @@
 import random
+import ./bench/samples { Update, patterned }
 import ./helpers { expect_correct, screen_of }
 import ./reference/scenes { Scene, random_scene, text_scene }
 import ./reference/model
@@ -97,6 +98,13 @@ test "the plain encoder's bytes are sent for text" (seed: u64, rows: u8, columns
 
 test "the plain encoder's bytes are sent for tables that are being emptied" (seed: u64) {
   expect_same_as_plain(random_table(seed).scene)
+}
+
+test "the plain encoder's bytes are sent when one write covers many runs" (seed: u64) {
+  set_time_limit(120s)
+  (rows, columns) = each((4, 100), (3, 1500))
+  Update { before, wanted, typing, .. } = patterned(rows, columns, seed)
+  expect_same_as_plain(Scene { before, wanted, typing })
 }
 
 test "the plain encoder's bytes are sent for real sizes of screen, and odd ones" {

@@ -4,6 +4,9 @@
 // way to a piece's end. They depend on those of the piece before, but seldom through more than a
 // few. So a vector of pieces starts from a guess, and each is worked out again from its neighbor
 // until nothing changes. Tracing the best path back works the same way.
+//
+// A write that covers many pieces would take a pass for each. So if a vector is slow to settle, its
+// writes are followed a lane at a time, to make a better guess.
 
 import masks
 import ./bitmap { word_size }
@@ -14,10 +17,11 @@ import ./wire { Opcode, max_count }
 import ./survey
 
 const short: i16 = wire.max_short_count
+const max_slack: i16 = 2
 
 // A place that may be a few short orders past the end of the screen.
 type Reach = i16 where 0 <= it <= max_cells + 2 * short
-type Slack = i16 where 0 <= it <= 2
+type Slack = i16 where 0 <= it <= max_slack
 
 // What's known once a piece has been painted.
 data Progress {
@@ -45,6 +49,10 @@ data Choice {
   short_limit: Reach,
   ends_with_write: Bool,
   span: i16,  // No order that was considered covers more cells.
+
+  // What's added to a write's slack on the way to the piece, and then on the way across it.
+  slack_to: i16,
+  slack_across: i16,
 }
 
 data GroupChoice {
@@ -92,6 +100,8 @@ inline fn later<T: Plain + Copy>(values: Lanes<T>, next: Lanes<T>) -> Lanes<T> {
   lanes(k => if k == lane_count - 1 { next[0] } else { values[k + 1] })
 }
 
+const usual_passes = 4
+
 pub simd fn Route.find(take found: Pieces) -> Route fails GaveUp {
   var choices = List<GroupChoice>(), size: Size = 0, can_be_written = true
   choices.reserve_exact(found.groups.size)
@@ -116,7 +126,9 @@ pub simd fn Route.find(take found: Pieces) -> Route fails GaveUp {
     var costs: Lanes<i16> = [0; lane_count], spans: Lanes<i16> = [0; lane_count]
 
     // Each pass settles at least one more lane.
-    for _ in 0..lane_count {
+    is_in_long_write = last.write_starts[lane_count - 1] < last_ends[lane_count / 2]
+    first_slow_pass = if is_in_long_write { 0 } else { usual_passes - 1 }
+    for pass in 0..lane_count {
       before = GroupProgress {
         same_cost_to: earlier(guess.same_cost_to, last.same_cost_to),
         one_more_to: earlier(guess.one_more_to, last.one_more_to),
@@ -139,6 +151,7 @@ pub simd fn Route.find(take found: Pieces) -> Route fails GaveUp {
       }
 
       if masks.bitmask_x32(k => changes[k] != 0) == 0 { break }
+      if pass % usual_passes == first_slow_pass { guess.follow_writes(group, ends_before, before) }
     }
 
     if masks.bitmask_x32(k => spans[k] > max_count) != 0 { can_be_written = false }
@@ -166,6 +179,33 @@ pub simd fn Route.find(take found: Pieces) -> Route fails GaveUp {
   Route { size, can_be_written, pieces: found, choices }
 }
 
+// Works out each lane's write from its neighbor's, supposing that the rest of `before` is right.
+inline fn GroupProgress.follow_writes(
+  edit self,
+  group: Group,
+  ends_before: Lanes<Place>,
+  before: GroupProgress,
+) {
+  var to: Lanes<i16> = [0; lane_count], across: Lanes<i16> = [0; lane_count]
+  for k in 0..lane_count {
+    choice = choose(group.piece(k), ends_before[k], before.lane(k))
+    (to[k], across[k]) = (choice.slack_to, choice.slack_across)
+  }
+
+  // Lanes that are stored one at a time can't stay in registers, so these are copied at the end.
+  var slacks: Lanes<Slack> = [0; lane_count], starts: Lanes<Place> = [0; lane_count]
+  var slack = Int(before.slacks[0]), start = Int(before.write_starts[0])
+  for k in 0..lane_count {
+    first = Int(group.firsts[k])
+    slack = max(slack + to[k], 0)
+    start = if slack == 0 { first } else { start }
+    slack = min(max(slack + across[k], 0), 1 + Int(group.ends[k] - start > short))
+    (slacks[k], starts[k]) = (Slack(slack), Place(start))
+  }
+
+  (@slacks, @write_starts) = (slacks, starts)
+}
+
 // Costs here count from the end of the piece before.
 inline fn choose(piece: Piece, end_before: Place, before: Progress) -> Choice {
   Piece { run_start, first, end, run_end, .. } = piece
@@ -173,12 +213,13 @@ inline fn choose(piece: Piece, end_before: Place, before: Progress) -> Choice {
   first_cost = i16(first > before.same_cost_to) + i16(first > before.one_more_to)
   start_cost = i16(run_start > before.same_cost_to) + i16(run_start > before.one_more_to)
 
-  slack = if piece.has(pieces.cut_off_flag) {
-    0
+  slack_to = if piece.has(pieces.cut_off_flag) {
+    -max_slack
   } else {
-    max(before.slack + first_cost - (first - end_before), 0)
+    first_cost - (first - end_before)
   }
 
+  slack = max(before.slack + slack_to, 0)
   write_start = if slack == 0 { first } else { before.write_start }
   write_header = 1 + i16(end - write_start > short)
   write_cost = first_cost + (end - first) + write_header - slack
@@ -234,6 +275,14 @@ inline fn choose(piece: Piece, end_before: Place, before: Progress) -> Choice {
     ends_with_write,
     span: (if is_stale { run_end } else { first })
       - (if slack == 0 { end_before } else { write_start }),
+    slack_to,
+    slack_across: if not is_stale {
+      -max_slack
+    } else if piece.has(pieces.text_flag) {
+      max_slack
+    } else {
+      fill_cost - first_cost - (end - first)
+    },
   }
 }
 

@@ -201,7 +201,10 @@ pub fn doubled_letters() -> List<Update> {
   wanted.put(0, 0, text[..size])
   before.put(30, 0, text[30 * columns + 3..31 * columns])
   var shifted = copy before
-  for row in 31..62 { shifted.put(row, 0, text[row * columns + 1..(row + 1) * columns]) }
+  for row in 31..62 {
+    shifted.put(row, 0, text[row * columns + 1..(row + 1) * columns])
+  }
+
   even_cells = List.filled_by(size / 4, i => stretch(size / 2 + 2 * i, 1, columns))
   overlapping = List.filled_by(2 * size, i => {
     start = size / 2 + 37 * i % (size / 2)
@@ -219,8 +222,8 @@ fn stretch(start: Int, length: Int, columns: Int) -> Field {
   Field { row: start / columns, column: start % columns, length }
 }
 
-// A run of like cells, which the old screen may have already.
-data Token { length: Int, is_space: Bool, changes_attribute: Bool, is_correct: Bool }
+// A run of like cells. It has a bit for each one that the old screen has already.
+data Token { length: Int, is_space: Bool, changes_attribute: Bool, correct: Int }
 
 // The encoder's work depends on which kinds of piece follow each other, on how many of its plans
 // are in the running, and on its lists. So this fills a screen from a few kinds of run, in turn or
@@ -232,25 +235,31 @@ pub fn patterned(rows: Size, columns: Size, seed: u64) -> Update {
     length: [1, 1, 2, 2, 2, 3, 4][rng.below(7)],
     is_space: rng.chance(0.15),
     changes_attribute: rng.chance(0.1),
-    is_correct: rng.chance(0.15),
+    correct: if rng.chance(0.3) { rng.below(16) } else { 0 },
   })
 
   var wanted = Screen.new(rows, columns)
   var before = if rng.chance(0.5) { copy wanted } else { noise(rows, columns, 3, seed) }
   while cell < size {
     turn = if is_periodic { (turn + 1) % tokens.size } else { rng.below(tokens.size) }
-    Token { length, is_space, changes_attribute, is_correct } = tokens[turn]
+    Token { length, is_space, changes_attribute, correct } = tokens[turn]
     letter = (letter + rng.between(1, letters - 1)) % letters
     if changes_attribute { attribute = (attribute + rng.between(1, 19)) % 20 }
     run = List.filled(min(length, size - cell), if is_space { ' ' } else { u8(33 + letter) })
     wanted.put(cell / columns, cell % columns, run, u8(attribute))
-    if is_correct { before.put(cell / columns, cell % columns, run, u8(attribute)) }
+    for i in 0..run.size {
+      if (correct >> i) & 1 == 1 { copy_cells(edit before, wanted, cell + i, cell + i, 1) }
+    }
+
     cell += run.size
   }
 
   // The old screen has a new row or two, the new one repeats a row, and some rows have shifted.
   if rng.chance(0.5) { copy_cells(edit before, wanted, 0, columns, columns) }
-  if rng.chance(0.5) { copy_cells(edit wanted, copy wanted, size - 2 * columns, size - columns, columns) }
+  if rng.chance(0.5) {
+    copy_cells(edit wanted, copy wanted, size - 2 * columns, size - columns, columns)
+  }
+
   top = rng.below(rows)
   for row in top..min(top + [1, 1, 4, rows][rng.below(4)], rows) {
     distance = rng.between(1, 9)

@@ -3,6 +3,7 @@
 // instructions. test/vectors.sh runs it.
 
 import random
+import /bench/samples { Update, patterned }
 import /encoder
 import /repainter { Screen }
 import ./model
@@ -23,6 +24,12 @@ fn scene_number(seed: Int) -> Scene {
   if seed % 10 == 1 { return random_table(u64(seed)).scene }
   if seed % 20 == 3 {
     return random_moves(u64(seed), 24, 80, 1 + seed % 3, 2).scene
+  }
+
+  if seed % 20 == 7 {
+    (rows, columns) = if seed % 100 == 7 { (62, 160) } else { (6, 80) }
+    Update { before, wanted, typing, .. } = patterned(rows, columns, u64(seed))
+    return Scene { before, wanted, typing }
   }
 
   if seed % 20 == 5 { return random_scroll(u64(seed), 24, 132, seed % 31) }
