@@ -189,10 +189,10 @@ fn advance(facts: Survey, stale: [u64], stretch: Stretch) -> List<Frontier> fail
   var gap_end = -1, run_end = -1, attribute_end = -1
 
   // A place's excess is how much more it costs to reach than a byte for each cell.
-  var write_start = 0, write_excess = 0
+  var write_start = 0, write_excess = 0, next_gain = -1
   while place < stretch.to {
     invariant 0 <= write_start <= place and -stretch.to <= write_excess <= 2 * stretch.to
-    decreases 2 * stretch.to + 1 - frontiers.size
+    decreases 3 * stretch.to + 1 - frontiers.size
 
     // No cell takes more than two bytes.
     cost = frontiers.size
@@ -219,6 +219,21 @@ fn advance(facts: Survey, stale: [u64], stretch: Stretch) -> List<Frontier> fail
 
     can_write =
       not is_typed and write_excess + place + wire.header_size(place + 1 - write_start) <= cost
+
+    // Until just before another order could gain on it, a long write goes a cell for each byte.
+    if place - write_start >= max_short_count
+        and can_write
+        and second <= place + 1
+        and third <= place + 2 {
+      if place >= next_gain { next_gain = first_gain(facts, stale, place + 1, stretch.to) }
+      end = min(next_gain - 2, write_start + max_count - 1)
+      if place < end {
+        for cell in place..end { frontiers.push(Frontier { place: cell, write_start }) }
+        place = end
+        continue
+      }
+    }
+
     frontiers.push(Frontier { place, write_start: if can_write { write_start } else { no_write } })
 
     free_end = if bitmap.has(facts.spaces, place) { max(gap_end, run_end) } else { gap_end }
@@ -232,6 +247,20 @@ fn advance(facts: Survey, stale: [u64], stretch: Stretch) -> List<Frontier> fail
   }
 
   frontiers
+}
+
+// Returns the first cell in start..end that a write can't go on to, or that's the second of a gap
+// or of a run of spaces, or the third of any run. If there's none, it returns `end`.
+inline fn first_gain(facts: Survey, stale: [u64], start: Size, end: Size) -> Size {
+  require 1 <= start <= end <= facts.cell_count, stale.size == facts.typed.size
+  claim result <= end
+
+  bitmap.first_in(start, end, i => {
+    (repeats, previous) = (facts.repeats[i], max(i - 1, 0))
+    after_stale = (stale[i] <<% 1) | (stale[previous] >> 63)
+    after_repeat = (repeats <<% 1) | (facts.repeats[previous] >> 63)
+    ~facts.joined[i] | ~(stale[i] | after_stale) | (repeats & (facts.spaces[i] | after_repeat))
+  })
 }
 
 // Returns the best start of a write that covers the cell at `place`, and its excess.
