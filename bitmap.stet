@@ -35,23 +35,6 @@ pub inline fn has(words: [u64], cell: Size) -> Bool {
   (words[cell / word_size] >> (cell % word_size)) & 1 == 1
 }
 
-// Adds the cells in start..end to a set.
-pub inline fn add(edit words: [u64], start: Size, end: Size) {
-  require start <= end <= words.size * word_size
-  claim every cell in 0..words.size * word_size {
-    is_set(words[cell / word_size], cell)
-      == (start <= cell < end or is_set((old words)[cell / word_size], cell))
-  }
-
-  if start == end { return }
-  (first, last) = (start / word_size, (end - 1) / word_size)
-  words[first] |= span(first, start, end)
-  if first < last {
-    words[first + 1..last].fill(u64.max_value())
-    words[last] |= span(last, start, end)
-  }
-}
-
 pub inline fn remove(edit words: [u64], cell: Size) {
   require cell / word_size < words.size
 
@@ -140,14 +123,6 @@ pub inline fn after_last_in(start: Size, end: Size, word: fn(Size) -> u64) -> Si
   }
 
   max((index + 1) * word_size - bits.leading_zeros(), start)
-}
-
-// Returns the bits of one word that stand for cells in start..end.
-pub inline fn span(index: Size, start: Size, end: Size) -> u64 {
-  claim every k in 0..word_size { has_bit(result, k) == (start <= index * word_size + k < end) }
-
-  base = index * word_size
-  first_bits((end - base).clamp(0, word_size)) & ~first_bits((start - base).clamp(0, word_size))
 }
 
 pub inline fn band(word: fn(Int) -> u64) -> Band {

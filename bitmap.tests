@@ -12,8 +12,6 @@ test "searches agree with a list of cells" (a: u64, b: u64, c: u64, x: Cell, y: 
     == start + (cells[start..end].find(true) else end - start)
   expect after_last_in(start, end, i => words[i])
     == start + 1 + (cells[start..end].find_last(true) else -1)
-  expect cells_of(List.filled_by(4, i => span(i, start, end)))
-    == List.filled_by(256, cell => start <= cell < end)
 }
 
 test "a window is read and flipped" (a: u64, b: u64, bits: u64, start: Cell) {

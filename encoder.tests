@@ -179,7 +179,7 @@ test "a row isn't copied from its own old contents" {
   typed = scene.typed()
   facts = Survey.new(before, before, typed, leave_cursor: false)
   var stale = copy facts.changed, known = Matches.empty()
-  bitmap.add(edit stale, 8, 12)
+  bitmap.flip(edit stale, 8, 0b1111)
   with_rows(before, same => {
     each_plan_after(Opening {}, stale, same, same, facts, edit known, plan => {
       expect plan.copies.is_empty()

@@ -151,7 +151,9 @@ internal fn Screen.index_of(self, start: Position, length: Int) -> Size fails Of
     result < @characters.size and 0 <= length <= @characters.size - result
   }
 
-  is_on_screen = 0 <= start.row < @rows() and 0 <= start.column < @columns
+  // Dividing before any test lets a caller's loop do it just once.
+  rows = @rows()
+  is_on_screen = 0 <= start.row < rows and 0 <= start.column < @columns
   if not is_on_screen { fail OffScreen { start } }
   index = start.row * @columns + start.column
   if length < 0 or length > @cell_count() - index { fail OffScreen { start } }

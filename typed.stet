@@ -19,17 +19,52 @@ pub fn TypedCells.new(typing: [Field], shown: Screen) -> TypedCells fails OffScr
   var words = bitmap.new(size)
   words[size / word_size..].fill(u64.max_value())
   words[size / word_size] = ~bitmap.first_bits(size % word_size)
+
+  // A long field takes no longer than a short one. Only its first word is filled in at once, and
+  // `ends` says how far the fields that begin in each word go.
+  var ends = List.filled(words.size, Size(0))
   for done, field in typing {
     invariant every earlier in typing[..done] { promises.is_on_screen(earlier, shown) }
     invariant every cell in 0..size {
-      bitmap.is_set(words[cell / word_size], cell) == promises.is_typed(cell, typing[..done], shown)
+      (bitmap.is_set(words[cell / word_size], cell) or runs_on_to(ends, cell))
+        == promises.is_typed(cell, typing[..done], shown)
     }
 
     start = shown.index_of(Position { row: field.row, column: field.column }, field.length)
-    bitmap.add(edit words, start, start + field.length)
+    index = start / word_size
+    words[index] |= bitmap.first_bits(min(field.length, word_size)) <<% (start % word_size)
+    ends[index] = max(ends[index], start + field.length)
   }
 
+  if not typing.is_empty() { fill_in(edit words, ends) }
   TypedCells { cell_count: size, words }
+}
+
+// Whether a field that began in an earlier word goes on to a cell.
+spec fn runs_on_to(ends: [Size], cell: Int) -> Bool {
+  any index in 0..ends.size { index < cell / word_size and cell < ends[index] }
+}
+
+inline fn fill_in(edit words: [u64], ends: [Size]) {
+  require ends.size == words.size
+  claim every cell in 0..words.size * word_size {
+    bitmap.is_set(words[cell / word_size], cell)
+      == (bitmap.is_set((old words)[cell / word_size], cell) or runs_on_to(ends, cell))
+  }
+
+  var end: Size = 0
+  for index in 0..words.size {
+    invariant every earlier in 0..index { ends[earlier] <= end }
+    invariant end == 0 or any earlier in 0..index { ends[earlier] == end }
+    invariant every cell in 0..words.size * word_size {
+      bitmap.is_set(words[cell / word_size], cell)
+        == (bitmap.is_set((old words)[cell / word_size], cell)
+          or (cell / word_size < index and runs_on_to(ends, cell)))
+    }
+
+    words[index] |= bitmap.first_bits((end - index * word_size).clamp(0, word_size))
+    end = max(end, ends[index])
+  }
 }
 
 pub spec fn TypedCells.list(self) -> [Bool] {
