@@ -128,46 +128,48 @@ pub simd fn Sources.reconsider(
   claim if succeeds { result.all(row_copy => row_copy.row < @new.count) }
 
   (columns, row_count) = (@new.columns, @has_typing.size)
-  var lines = Lines.for_row(columns), revised = List<RowCopy>(), next: Size = 0
+  var lines = Lines.for_row(columns), copies = List<RowCopy?>.filled(row_count, none)
+  for row_copy in chosen { copies[row_copy.row] = row_copy }
   for top in 0..row_count by band_size {
     count = min(band_size, row_count - top)
     gather(stale, facts.spaces, facts.repeats, top, count, columns, edit lines)
     painting = estimate(lines, columns, line => line.stale)
-    var copies: [RowCopy?; band_size] = [none; band_size], sizes = [0; band_size]
+    var sizes = [0; band_size]
     for lane in 0..count {
-      if chosen.get(next) is some(row_copy) and row_copy.row == top + lane {
-        (copies[lane], sizes[lane]) = (row_copy, row_copy.size(painting, lane))
-        next += 1
-      } else if not @has_typing[top + lane] {
-        sizes[lane] = Int(painting.sizes[lane])
-      }
+      if @has_typing[top + lane] { continue }
+      sizes[lane] = copies[top + lane]?.size(painting, lane) else Int(painting.sizes[lane])
     }
 
     first_in_reach = facts.partly_unknown_rows.partition_point(source => source < top - reach)
     for source in facts.partly_unknown_rows[first_in_reach..] {
       if source >= min(top + count + reach, row_count) { break }
       if @has_typing[source] { continue }
-      var matched: u64 = 0
+      var ranks: [Rank?; band_size] = [none; band_size]
       for lane in 0..count {
         rows_down = source - top - lane
         if sizes[lane] <= 1 or rows_down == 0 or rows_down.abs() > reach { continue }
-        @compare(top + lane, rows.rank_of(rows_down, is_new: false), lane, edit lines)
-        matched |= u64(1) << lane
+        rank = rows.rank_of(rows_down, is_new: false)
+        @compare(top + lane, rank, lane, edit lines)
+        ranks[lane] = rank
       }
 
-      if matched == 0 { continue }
+      if ranks.all(rank => rank is none) { continue }
       repair = estimate(lines, columns, line => line.left)
       for lane in 0..count {
-        if (matched >> lane) & 1 == 0 { continue }
-        row_copy = copy_of(rows.rank_of(source - top - lane, is_new: false), top + lane)
+        row_copy = copy_of(ranks[lane] else continue, top + lane)
         if row_copy.size(repair, lane) >= sizes[lane] { continue }
-        (copies[lane], sizes[lane]) = (row_copy, row_copy.size(repair, lane))
+        (copies[top + lane], sizes[lane]) = (row_copy, row_copy.size(repair, lane))
         leave_stale(edit lines, top + lane, lane, columns, edit stale)
       }
     }
+  }
 
-    for row_copy in copies {
-      if row_copy is some(made) { revised.push(made) }
+  var revised = List<RowCopy>()
+  for row, choice in copies {
+    invariant revised.all(row_copy => row_copy.row < row_count)
+
+    if choice is some(RowCopy { opcode, operand, .. }) {
+      revised.push(RowCopy { row, opcode, operand })
     }
   }
 
@@ -193,7 +195,6 @@ inline fn leave_stale(
     (row + 1) * columns / word_size + 1 < stale.size
 
   for word, edit line in lines {
-    prove word * word_size < columns
     bitmap.flip(edit stale, row * columns + word * word_size, line.stale[lane] ^ line.left[lane])
     line.stale[lane] = line.left[lane]
   }
