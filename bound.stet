@@ -9,7 +9,7 @@
 // - A stale cell that's a run by itself, and not a space, is charged again for a write's header.
 //   But that's only if no earlier such cell could be in the same write, or an uncharged one is
 //   between.
-// - A change of attribute between two stale cells is charged for the order that sets it.
+// - A change of attribute between two stale cells is charged for the bytes that set it.
 
 import masks
 import ./bitmap { band, band_at, band_size, following }
@@ -27,7 +27,7 @@ pub simd fn least_size(plan: Plan, facts: Survey) -> Int {
     (stale, spaces) = (band_at(plan.stale, at), band_at(facts.spaces, at))
     (joined, repeats) = (band_at(facts.joined, at), band_at(facts.repeats, at))
     (after_stale, after_repeat) = (following(stale, last_stale), following(repeats, last_repeats))
-    in_runs = facts.in_runs(at)
+    (in_runs, high) = (facts.in_runs(at), band_at(facts.high, at))
     charged = band(k => {
       (~repeats[k] & (stale[k] | after_stale[k]))
         | (repeats[k] & ~after_repeat[k] & ~spaces[k] & stale[k])
@@ -39,7 +39,8 @@ pub simd fn least_size(plan: Plan, facts: Survey) -> Int {
     for k in 0..band_size {
       headers = plain[k] & (~joined[k] | after_free[k])
       attributes = stale[k] & after_stale[k] & ~joined[k]
-      charges[k] += charged[k].count_ones() + headers.count_ones() + attributes.count_ones()
+      charges[k] += charged[k].count_ones() + headers.count_ones()
+      charges[k] += attributes.count_ones() + (attributes & high[k]).count_ones()
     }
 
     (last_stale, last_repeats, last_free) = (stale, repeats, free)

@@ -5,9 +5,10 @@ import ./bitmap { Band, WordCells, band, band_at, band_size, word_size }
 import ./screen { Cells, Extent, Screen, max_cell_count, space }
 import ./typed { TypedCells }
 import ./unknown { UnknownCells }
+import ./wire
 
-// A typed cell is in no other bitmap, apart from `novel`, and nor is the cell after it in `joined`
-// or `repeats`. Cells past the end of the screen count as typed.
+// A typed cell is in no other bitmap, apart from `novel` and `high`, and nor is the cell after it
+// in `joined` or `repeats`. Cells past the end of the screen count as typed.
 pub data Survey {
   cell_count: Size,
   columns: Extent,
@@ -18,6 +19,7 @@ pub data Survey {
   joined: List<u64>,   // It has the attribute of the cell before, so one write can cover both.
   repeats: List<u64>,  // It has that cell's character too.
   novel: List<u64>,    // It has a new attribute, or a new character other than a space.
+  high: List<u64>,     // It takes two bytes to set its attribute.
   row_has_typing: List<Bool>,
   partly_unknown_rows: List<Size>,
   cursor: Size?,  // Where it has to end, unless it's to be left alone.
@@ -31,7 +33,8 @@ pub data Survey {
     spaces.size == typed.size,
     joined.size == typed.size,
     repeats.size == typed.size,
-    novel.size == typed.size
+    novel.size == typed.size,
+    high.size == typed.size
 
 // The bytes of 64 cells.
 pub type Vector = [u8; word_size]
@@ -64,6 +67,7 @@ pub fn Survey.new(
     joined: List.filled(typed.size, u64(0)),
     repeats: List.filled(typed.size, u64(0)),
     novel: List.filled(typed.size, u64(0)),
+    high: List.filled(typed.size, u64(0)),
     typed,
     row_has_typing,
     partly_unknown_rows: unknown?.partial_rows(wanted) else [],
@@ -125,6 +129,7 @@ inline fn Survey.compare(
   @joined[index] = equal(attributes, load_some(wanted.attributes, start + 1, followed))
   @spaces[index] = masks.bitmask_x64(k => characters[k] == space)
   @inked[index] = masks.bitmask_x64(k => attributes[k] != 0)
+  @high[index] = masks.bitmask_x64(k => attributes[k] >= wire.max_short_count)
 }
 
 // Returns the cells of a band that are like the one before them or the one after.

@@ -113,7 +113,7 @@ fn main() -> u8 {
     is_in_time_with_blocks(every_sample(62, 160), tries: 100, limit: 1ms),
     is_in_time_with_blocks(doubled_letters(), tries: 150, limit: 1ms),
     is_in_time_with_blocks(
-      List.filled_by(300, i => patterned(62, 160, u64(i))),
+      List.filled_by(400, i => patterned(62, 160, u64(i))),
       tries: 5,
       limit: 1ms,
     ),
