@@ -1,6 +1,7 @@
 import random
 import ./encoder
 import ./helpers { block_copy, expect_correct, stream_of }
+import ./reference/figures { Ledger }
 import ./reference/moves { line, put_cut, random_moves, random_scroll }
 import ./reference/model
 import ./reference/scenes { Scene, random_scene, text_scene }
@@ -134,6 +135,27 @@ test "each line is shifted by its own distance" {
   stream = send(scene, allow_blocks: true)
   expect_correct(scene, stream)
   expect stream.size <= 20 * block_order_size + 2
+}
+
+fn expect_at_most(scene: Scene, most: Int) {
+  stream = send(scene, allow_blocks: true)
+  expect_correct(scene, stream)
+  expect stream.size <= most
+}
+
+test "a wide table scrolls past a field in each of its columns" {
+  set_time_limit(120s)
+  scene = Ledger { count: 26, width: 6 }.scroll().scene
+  expect scene.before.characters.starts_with("  618  4837  9284")
+  expect_at_most(scene, 420)
+}
+
+test "a wide table's columns are reversed, with or without colors" {
+  set_time_limit(120s)
+  (count, width, is_colored, most) =
+    each((20, 8, false, 202), (20, 8, true, 202), (26, 6, true, 262))
+  order = List.filled_by(count, k => count - 1 - k)
+  expect_at_most(Ledger { count, width, is_colored }.reorder(order).scene, most)
 }
 
 // The search can miss a move, so this counts the misses in a fixed set of scenes.

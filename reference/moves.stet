@@ -59,7 +59,7 @@ fn random_span(edit rng: Rng, start: Int, end: Int) -> (Int, Int, Int) {
   (if rng.chance(0.5) { near } else { rng.between(start, end - length) }, length, from)
 }
 
-fn copy_block(edit shown: Screen, source: Screen, block: Block) {
+pub fn copy_block(edit shown: Screen, source: Screen, block: Block) {
   for i in 0..block.height {
     from = (block.from_row + i) * shown.columns + block.from_column
     shown.copy_cells_of(source, from, (block.row + i) * shown.columns + block.column, block.width)
