@@ -1,8 +1,8 @@
 import random
 import ./encoder
 import ./helpers { block_copy, expect_correct, stream_of }
-import ./reference/figures { Ledger }
-import ./reference/moves { line, put_cut, random_moves, random_scroll }
+import ./reference/figures { Ledger, random_ledger }
+import ./reference/moves { Moves, line, put_cut, random_moves, random_scroll }
 import ./reference/model
 import ./reference/scenes { Scene, random_scene, text_scene }
 import ./repainter { DifferentSizes, OffScreen, apply, encode }
@@ -156,6 +156,16 @@ test "a wide table's columns are reversed, with or without colors" {
     each((20, 8, false, 202), (20, 8, true, 202), (26, 6, true, 262))
   order = List.filled_by(count, k => count - 1 - k)
   expect_at_most(Ledger { count, width, is_colored }.reorder(order).scene, most)
+}
+
+// Allows ten bytes for each block, plus painting what's new.
+fn expect_thrifty(moved: Moves) {
+  expect_at_most(moved.scene, 10 * moved.blocks.size + send(moved.rest(), allow_blocks: false).size)
+}
+
+test "up to 50 blocks cost ten bytes each, whatever their height and colors" {
+  set_time_limit(120s)
+  expect_thrifty(random_ledger(u64(each(0..40))))
 }
 
 // The search can miss a move, so this counts the misses in a fixed set of scenes.

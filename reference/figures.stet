@@ -1,5 +1,6 @@
 // Makes screens of figures, on which moves are hard to find, and moves parts of them.
 
+import random
 import ./moves { Moves, copy_block, put_cut }
 import ./scenes { Scene }
 import /screen { Field, Screen }
@@ -52,6 +53,23 @@ fn Ledger.column_move(self, to: Int, from: Int) -> Block {
     from_row: 0,
     from_column: from * @width,
   }
+}
+
+// Scrolls or shuffles a table of any height that has up to 50 columns.
+pub fn random_ledger(seed: u64) -> Moves {
+  var rng = random.new(seed)
+  (width, first) = ([3, 3, 4, 5, 6, 8, 16][rng.below(7)], rng.below(1000))
+  ledger = Ledger {
+    count: min(160 / width, 50),
+    width,
+    is_colored: rng.chance(0.5),
+    rows: if rng.chance(0.5) { 62 } else { rng.between(8, 62) },
+  }
+
+  if rng.chance(0.3) { return ledger.scroll(first) }
+  var order = List.filled_by(ledger.count, k => k)
+  rng.shuffle(edit order)
+  ledger.reorder(order, first)
 }
 
 // Copies blocks, and leaves the rest of a screen as it was.
