@@ -30,8 +30,8 @@ const sure_saving = 25
 // Fields cut one move into many blocks, so the moves of this many leads are tried before probing.
 const recent_leads = 4
 
-// A seed whose block would have saved this many bytes when it was found.
-data Lead { seed: Seed, distance: i32, saving: Int }
+// A seed, the block that grew from it, and the bytes that it would have saved when it was found.
+data Lead { seed: Seed, block: Block, distance: i32, saving: Int }
 
 // A block, the bytes that it's estimated to save, and the cells that it leaves stale.
 data Trial { block: Block, saving: Int, stale: List<u64> }
@@ -49,7 +49,7 @@ type Search {
   where prober.facts.cell_count == outliner.facts.cell_count,
     stale.size == outliner.facts.typed.size,
     turn < shape_count
-  claim @leads.all(lead => @outliner.has_seed(lead.seed))
+  claim @leads.all(lead => @outliner.has_seed(lead.seed) and @outliner.has_block(lead.block))
 
 const shape_count = 4
 
@@ -178,7 +178,7 @@ fn Search.find_lead(edit self, cell: Size, sample: Sample) -> Trial? {
 
   trial = @try_seed(seed)
   if trial.saving < min_saving { return none }
-  @leads.push(Lead { seed, distance: i32(from - cell), saving: trial.saving })
+  @leads.push(Lead { seed, block: trial.block, distance: i32(from - cell), saving: trial.saving })
   trial
 }
 
@@ -198,30 +198,42 @@ fn Search.recent_source(self, cell: Size, sample: Sample) -> Size? {
   none
 }
 
-// Takes the leads that saved at least this much, best first. Each block is grown again, as those
-// before it may have done some of its work.
+// Takes the leads that saved at least this much, best first. A block is grown again if those before
+// it may have done some of its work.
 fn Search.follow_leads(edit self, least: Int) {
   @leads.sort_by_int(lead => lead.saving)
-  while @leads.last() is some(lead) and lead.saving >= least {
-    trial = @try_seed(lead.seed)
+  while @leads.last() is some(Lead { seed, block, saving, .. }) and saving >= least {
     _ = @leads.pop()
+    if not @chosen.any(earlier => overlaps(block, earlier)) {
+      @spend(block.height * block.width.ceil_div(word_size) / 2)
+      @outliner.copy_block(block, edit @stale)
+      @chosen.push(block)
+      continue
+    }
+
+    trial = @try_seed(seed)
     if trial.saving < min_saving { continue }
     @chosen.push(trial.block)
     @stale = trial.stale
   }
 }
 
+fn overlaps(a: Block, b: Block) -> Bool {
+  max(a.row, b.row) < min(a.row + a.height, b.row + b.height)
+    and max(a.column, b.column) < min(a.column + a.width, b.column + b.width)
+}
+
 fn Search.try_seed(edit self, seed: Seed) -> Trial {
   require @outliner.has_seed(seed)
-  claim result.stale.size == @stale.size
+  claim result.stale.size == @stale.size, @outliner.has_block(result.block)
 
   (facts, columns) = (@outliner.facts, @outliner.columns)
-  block = @outliner.grow(seed, @stale)
+  block = @outliner.grow(seed, @stale, edit @work_left)
   var left = copy @stale
   @outliner.copy_block(block, edit left)
-  @spend(64 + 4 * block.height * columns.ceil_div(word_size))
   first = @outliner.cell_at(block.row, 0) / word_size
   last = @outliner.cell_at(block.row + block.height - 1, columns - 1) / word_size
+  @spend(48 + (block.height * block.width.ceil_div(word_size) + last - first) / 2)
   saving = estimate(@stale, facts, first, last) - estimate(left, facts, first, last)
   Trial { block, saving, stale: left }
 }

@@ -12,7 +12,7 @@ import ./wire { Block, BlockExtent, BlockPlace, block_reach }
 // cells that are already right. Another block can go on from the far side.
 const max_harm = 10
 
-// Each round grows a block both ways, until its rows stay the same.
+// Each round grows a block both ways, until its rows or its columns stay the same.
 const max_rounds = 3
 
 // The old and new screens. Each grid has a spare vector at its end, so one can begin at any cell.
@@ -44,6 +44,9 @@ data Marks {
 
 // What taking in a row or a column would do. The harm is in bytes.
 data Tally { score: i16, harm: i16 }
+
+// The tallies of 64 columns, from the one that's `start` to the right of a seed.
+data ColumnTallies { start: i16, scores: [i16; word_size], harms: [i16; word_size] }
 
 spec fn Tally.is_of_at_most(self, cells: Int) -> Bool {
   -5 * cells <= @score <= 2 * cells and 0 <= @harm <= (max_harm + 5) * cells
@@ -88,15 +91,17 @@ pub fn Outliner.has_block(self, block: Block) -> Bool {
 }
 
 // Returns the block that grows from a seed. If neither of the seed's cells is typed in, nor is any
-// of the block's or its source's.
-pub simd fn Outliner.grow(self, seed: Seed, stale: [u64]) -> Block {
+// of the block's or its source's. Each word of cells that it looks at is a unit of work.
+pub simd fn Outliner.grow(self, seed: Seed, stale: [u64], edit work_left: Size) -> Block {
   require @has_seed(seed), stale.size == @facts.typed.size
-  claim @has_block(result)
+  claim @has_block(result), work_left <= old work_left
 
   var rows = Margins { before: 0, after: 0 }, columns = Margins { before: 0, after: 0 }
-  for _ in 0..max_rounds {
-    columns = @grow_sideways(seed, rows, stale)
-    taller = @grow_up_and_down(seed, columns, stale)
+  for round in 0..max_rounds {
+    wider = @grow_sideways(seed, rows, stale, edit work_left)
+    if round > 0 and wider == columns { break }
+    columns = wider
+    taller = @grow_up_and_down(seed, columns, stale, edit work_left)
     if taller == rows { break }
     rows = taller
   }
@@ -122,47 +127,88 @@ inline fn Margins.widest(place: BlockPlace, from: BlockPlace, extent: BlockExten
   Margins { before: min(place, from), after: extent - 1 - max(place, from) }
 }
 
-inline fn Outliner.grow_sideways(self, seed: Seed, rows: Margins, stale: [u64]) -> Margins {
+// Columns are only tallied as the block comes to them, so a narrow one is quick, however tall.
+inline fn Outliner.grow_sideways(
+  self,
+  seed: Seed,
+  rows: Margins,
+  stale: [u64],
+  edit work_left: Size,
+) -> Margins {
   require @has_seed(seed), rows.fit(seed.row, seed.from_row, @rows), stale.size == @facts.typed.size
-  claim result.fit(seed.column, seed.from_column, @columns)
+  claim result.fit(seed.column, seed.from_column, @columns), work_left <= old work_left
 
   room = Margins.widest(seed.column, seed.from_column, @columns)
-  var scores = [i16(0); block_reach], harms = [i16(0); block_reach]
-  for word in 0..(room.before + 1 + room.after).ceil_div(word_size) {
-    var word_scores = [i16(0); word_size], word_harms = [i16(0); word_size]
-    for down in -rows.before..rows.after + 1 {
-      invariant every k in 0..word_size {
-        Tally { score: word_scores[k], harm: word_harms[k] }.is_of_at_most(rows.before + down)
-      }
-
-      marks = @marks(seed, down, word * word_size - room.before, stale)
-      for k in 0..word_size {
-        tally = Tally.new(
-          bit(marks.mended, k),
-          bit(marks.wrong, k),
-          bit(marks.harmed, k),
-          bit(marks.lone, k),
-          bit(marks.barred, k),
-        )
-        word_scores[k] += tally.score
-        word_harms[k] += tally.harm
-      }
+  var tallies = @tally_columns(seed, rows, max(-word_size / 2, -room.before), stale, edit work_left)
+  room.best(right => {
+    if not (0 <= right - tallies.start < word_size) {
+      start = if right < 0 { max(right + 1 - word_size, -room.before) } else { right }
+      tallies = @tally_columns(seed, rows, start, stale, edit work_left)
     }
 
-    scores[word * word_size..][..word_size].copy_from(word_scores)
-    harms[word * word_size..][..word_size].copy_from(word_harms)
-  }
-
-  room.best(right => Tally { score: scores[room.before + right], harm: harms[room.before + right] })
+    Tally {
+      score: tallies.scores[right - tallies.start],
+      harm: tallies.harms[right - tallies.start],
+    }
+  })
 }
 
-inline fn Outliner.grow_up_and_down(self, seed: Seed, columns: Margins, stale: [u64]) -> Margins {
+simd fn Outliner.tally_columns(
+  self,
+  seed: Seed,
+  rows: Margins,
+  start: Int,
+  stale: [u64],
+  edit work_left: Size,
+) -> ColumnTallies {
+  require @has_seed(seed), rows.fit(seed.row, seed.from_row, @rows), stale.size == @facts.typed.size
+  require -min(seed.column, seed.from_column)
+    <= start
+    < @columns - max(seed.column, seed.from_column)
+  claim result.start == start, work_left <= old work_left
+
+  var mended = [u8(0); word_size], wrong = [u8(0); word_size], barred: u64 = 0
+  var harmed = [u8(0); word_size], lone = [u8(0); word_size]
+  for done in 0..rows.before + 1 + rows.after {
+    invariant every k in 0..word_size {
+      max(max(mended[k], wrong[k]), max(harmed[k], lone[k])) <= done
+    }
+
+    marks = @marks(seed, done - rows.before, start, stale)
+    barred |= marks.barred
+
+    // A byte can't count the last row of the very tallest block, which is close enough.
+    if done >= 255 { break }
+    for k in 0..word_size { mended[k] += bit(marks.mended, k) }
+    for k in 0..word_size { wrong[k] += bit(marks.wrong, k) }
+    for k in 0..word_size { harmed[k] += bit(marks.harmed, k) }
+    for k in 0..word_size { lone[k] += bit(marks.lone, k) }
+  }
+
+  work_left = max(work_left - (rows.before + 1 + rows.after), 0)
+  var scores = [i16(0); word_size], harms = [i16(0); word_size]
+  for k in 0..word_size {
+    tally = Tally.new(mended[k], wrong[k], harmed[k], lone[k], bit(barred, k))
+    (scores[k], harms[k]) = (tally.score, tally.harm)
+  }
+
+  ColumnTallies { start: i16(start), scores, harms }
+}
+
+inline fn Outliner.grow_up_and_down(
+  self,
+  seed: Seed,
+  columns: Margins,
+  stale: [u64],
+  edit work_left: Size,
+) -> Margins {
   require @has_seed(seed), columns.fit(seed.column, seed.from_column, @columns)
   require stale.size == @facts.typed.size
-  claim result.fit(seed.row, seed.from_row, @rows)
+  claim result.fit(seed.row, seed.from_row, @rows), work_left <= old work_left
 
   width = columns.before + 1 + columns.after
   Margins.widest(seed.row, seed.from_row, @rows).best(down => {
+    work_left = max(work_left - width.ceil_div(word_size), 0)
     var score: i16 = 0, harm: i16 = 0
     for word in 0..width.ceil_div(word_size) {
       invariant Tally { score, harm }.is_of_at_most(word * word_size)
@@ -184,7 +230,7 @@ inline fn Outliner.grow_up_and_down(self, seed: Seed, columns: Margins, stale: [
   })
 }
 
-inline fn bit(word: u64, k: Int) -> i16 {
+inline fn bit(word: u64, k: Int) -> u8 {
   require 0 <= k < word_size
 
   if (word >> k) & 1 == 1 { 1 } else { 0 }
