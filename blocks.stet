@@ -15,7 +15,15 @@ import ./wire { Block, block_order_size, block_reach }
 
 // The search stops once it has done this much work, which keeps it inside the rule about time. A
 // unit is about what it takes to probe one vector of the old screen.
-const max_work = 18_000
+const max_work = 31_000
+
+// The last of it is kept for following leads.
+const kept_work = 3000
+
+// It gives up sooner if it finds little. But each sure lead buys it more patience, up to about what
+// a tall block takes to find.
+const max_patience = 18_000
+const lead_work = 550
 
 // With fewer clues than this, a sample would match by chance.
 const min_clues = 4
@@ -43,6 +51,7 @@ type Search {
   stale: List<u64>,
   leads: List<Lead> = [],
   work_left: Size,
+  patience: Size,     // How much of that work it's willing to do without another sure lead.
   turn: Size = 0,     // Which shape of sample is next.
   fraction: u16 = 0,  // How far through the untried cells the last probe was.
 }
@@ -66,10 +75,19 @@ pub fn choose(before: Screen, wanted: Screen, facts: Survey) -> (List<Block>, Li
 
   with_outliner(before, wanted, facts, outliner => {
     prober = Prober.new(before.cells(), wanted.cells(), facts)
-    var search = Search { outliner, prober, stale: facts.changed, work_left: work_for(facts) }
+
+    // The more pieces there are to code, the less time is left to search.
+    breaks = facts.count_breaks(facts.changed)
+    var search = Search {
+      outliner,
+      prober,
+      stale: facts.changed,
+      work_left: (53_000 - 6 * breaks).clamp(max_patience / 3 + kept_work, max_work),
+      patience: max(max_patience - 3 * breaks, max_patience / 3),
+    }
 
     // Text is sought first. Blanks tell less, but help to place a block that has little else.
-    search.sweep(uses_blanks: false, [:square, :wide, :square, :wide])
+    search.sweep(uses_blanks: false, [:square, :wide, :narrow, :wide])
     for _ in 0..2 {
       search.sweep(uses_blanks: true, [:column, :narrow, :wide, :square])
     }
@@ -79,14 +97,11 @@ pub fn choose(before: Screen, wanted: Screen, facts: Survey) -> (List<Block>, Li
   })
 }
 
-// Coding a screen is slowest if its attributes keep changing, which leaves less time to search.
-fn work_for(facts: Survey) -> Size {
-  changes =
-    bitmap.count(List.filled_by(facts.changed.size, i => facts.changed[i] & ~facts.joined[i]))
-  max(max_work - 3 * changes, max_work / 3)
+fn Search.spend(edit self, work: Size) {
+  (@work_left, @patience) = (max(@work_left - work, 0), max(@patience - work, 0))
 }
 
-fn Search.spend(edit self, work: Size) { @work_left = max(@work_left - work, 0) }
+fn Search.may_probe(self) -> Bool { @work_left > kept_work and @patience > 0 }
 
 // Probes until each clue has been in a sample or is put right by a lead, and follows the sure
 // leads. A clue is a stale cell that isn't just more of a run.
@@ -103,7 +118,7 @@ fn Search.sweep(edit self, uses_blanks: Bool, shapes: [Shape; shape_count]) fail
   })
 
   var untried = copy clues
-  while @work_left > 0 {
+  while @may_probe() {
     decreases @work_left
 
     @spend(24)
@@ -179,6 +194,10 @@ fn Search.find_lead(edit self, cell: Size, sample: Sample) -> Trial? {
   trial = @try_seed(seed)
   if trial.saving < min_saving { return none }
   @leads.push(Lead { seed, block: trial.block, distance: i32(from - cell), saving: trial.saving })
+  if trial.saving >= sure_saving {
+    @patience = min(@patience + min(3 * trial.saving, lead_work), max_patience)
+  }
+
   trial
 }
 
@@ -199,7 +218,7 @@ fn Search.recent_source(self, cell: Size, sample: Sample) -> Size? {
 }
 
 // Takes the leads that saved at least this much, best first. A block is grown again if those before
-// it may have done some of its work.
+// it may have done some of its work, and is dropped if there's no time for that.
 fn Search.follow_leads(edit self, least: Int) {
   @leads.sort_by_int(lead => lead.saving)
   while @leads.last() is some(Lead { seed, block, saving, .. }) and saving >= least {
@@ -211,6 +230,7 @@ fn Search.follow_leads(edit self, least: Int) {
       continue
     }
 
+    if @work_left == 0 { continue }
     trial = @try_seed(seed)
     if trial.saving < min_saving { continue }
     @chosen.push(trial.block)
@@ -228,12 +248,13 @@ fn Search.try_seed(edit self, seed: Seed) -> Trial {
   claim result.stale.size == @stale.size, @outliner.has_block(result.block)
 
   (facts, columns) = (@outliner.facts, @outliner.columns)
-  block = @outliner.grow(seed, @stale, edit @work_left)
+  var words_seen: u16 = 0
+  block = @outliner.grow(seed, @stale, edit words_seen)
   var left = copy @stale
   @outliner.copy_block(block, edit left)
   first = @outliner.cell_at(block.row, 0) / word_size
   last = @outliner.cell_at(block.row + block.height - 1, columns - 1) / word_size
-  @spend(48 + (block.height * block.width.ceil_div(word_size) + last - first) / 2)
+  @spend(48 + Int(words_seen) + (block.height * block.width.ceil_div(word_size) + last - first) / 2)
   saving = estimate(@stale, facts, first, last) - estimate(left, facts, first, last)
   Trial { block, saving, stale: left }
 }

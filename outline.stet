@@ -91,17 +91,17 @@ pub fn Outliner.has_block(self, block: Block) -> Bool {
 }
 
 // Returns the block that grows from a seed. If neither of the seed's cells is typed in, nor is any
-// of the block's or its source's. Each word of cells that it looks at is a unit of work.
-pub simd fn Outliner.grow(self, seed: Seed, stale: [u64], edit work_left: Size) -> Block {
+// of the block's or its source's. It counts the words of cells that it looks at.
+pub simd fn Outliner.grow(self, seed: Seed, stale: [u64], edit words_seen: u16) -> Block {
   require @has_seed(seed), stale.size == @facts.typed.size
-  claim @has_block(result), work_left <= old work_left
+  claim @has_block(result)
 
   var rows = Margins { before: 0, after: 0 }, columns = Margins { before: 0, after: 0 }
   for round in 0..max_rounds {
-    wider = @grow_sideways(seed, rows, stale, edit work_left)
+    wider = @grow_sideways(seed, rows, stale, edit words_seen)
     if round > 0 and wider == columns { break }
     columns = wider
-    taller = @grow_up_and_down(seed, columns, stale, edit work_left)
+    taller = @grow_up_and_down(seed, columns, stale, edit words_seen)
     if taller == rows { break }
     rows = taller
   }
@@ -133,17 +133,18 @@ inline fn Outliner.grow_sideways(
   seed: Seed,
   rows: Margins,
   stale: [u64],
-  edit work_left: Size,
+  edit words_seen: u16,
 ) -> Margins {
   require @has_seed(seed), rows.fit(seed.row, seed.from_row, @rows), stale.size == @facts.typed.size
-  claim result.fit(seed.column, seed.from_column, @columns), work_left <= old work_left
+  claim result.fit(seed.column, seed.from_column, @columns)
 
   room = Margins.widest(seed.column, seed.from_column, @columns)
-  var tallies = @tally_columns(seed, rows, max(-word_size / 2, -room.before), stale, edit work_left)
+  var tallies =
+    @tally_columns(seed, rows, max(-word_size / 2, -room.before), stale, edit words_seen)
   room.best(right => {
     if not (0 <= right - tallies.start < word_size) {
       start = if right < 0 { max(right + 1 - word_size, -room.before) } else { right }
-      tallies = @tally_columns(seed, rows, start, stale, edit work_left)
+      tallies = @tally_columns(seed, rows, start, stale, edit words_seen)
     }
 
     Tally {
@@ -159,13 +160,13 @@ simd fn Outliner.tally_columns(
   rows: Margins,
   start: Int,
   stale: [u64],
-  edit work_left: Size,
+  edit words_seen: u16,
 ) -> ColumnTallies {
   require @has_seed(seed), rows.fit(seed.row, seed.from_row, @rows), stale.size == @facts.typed.size
   require -min(seed.column, seed.from_column)
     <= start
     < @columns - max(seed.column, seed.from_column)
-  claim result.start == start, work_left <= old work_left
+  claim result.start == start
 
   var mended = [u8(0); word_size], wrong = [u8(0); word_size], barred: u64 = 0
   var harmed = [u8(0); word_size], lone = [u8(0); word_size]
@@ -185,7 +186,7 @@ simd fn Outliner.tally_columns(
     for k in 0..word_size { lone[k] += bit(marks.lone, k) }
   }
 
-  work_left = max(work_left - (rows.before + 1 + rows.after), 0)
+  words_seen = words_seen.saturating_add(u16(rows.before + 1 + rows.after))
   var scores = [i16(0); word_size], harms = [i16(0); word_size]
   for k in 0..word_size {
     tally = Tally.new(mended[k], wrong[k], harmed[k], lone[k], bit(barred, k))
@@ -200,15 +201,15 @@ inline fn Outliner.grow_up_and_down(
   seed: Seed,
   columns: Margins,
   stale: [u64],
-  edit work_left: Size,
+  edit words_seen: u16,
 ) -> Margins {
   require @has_seed(seed), columns.fit(seed.column, seed.from_column, @columns)
   require stale.size == @facts.typed.size
-  claim result.fit(seed.row, seed.from_row, @rows), work_left <= old work_left
+  claim result.fit(seed.row, seed.from_row, @rows)
 
   width = columns.before + 1 + columns.after
   Margins.widest(seed.row, seed.from_row, @rows).best(down => {
-    work_left = max(work_left - width.ceil_div(word_size), 0)
+    words_seen = words_seen.saturating_add(u16(width.ceil_div(word_size)))
     var score: i16 = 0, harm: i16 = 0
     for word in 0..width.ceil_div(word_size) {
       invariant Tally { score, harm }.is_of_at_most(word * word_size)

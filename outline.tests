@@ -10,8 +10,8 @@ fn grown(scene: Scene, seed: Seed) -> (Block, List<u64>) {
   typed = scene.typed()
   facts = Survey.new(scene.before, scene.wanted, typed, leave_cursor: true)
   with_outliner(scene.before, scene.wanted, facts, outliner => {
-    var work_left: Size = 0
-    block = outliner.grow(seed, facts.changed, edit work_left)
+    var words_seen: u16 = 0
+    block = outliner.grow(seed, facts.changed, edit words_seen)
     var stale = copy facts.changed
     outliner.copy_block(block, edit stale)
     (block, stale)

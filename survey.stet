@@ -140,6 +140,15 @@ pub inline fn Survey.in_runs(self, at: Size) -> Band {
   band(k => repeats[k] | (repeats[k] >> 1) | (later[k] <<% 63))
 }
 
+// Returns how many of some cells change the attribute or begin a run. Those are slowest to code.
+pub simd fn Survey.count_breaks(self, cells: [u64]) -> Int {
+  require cells.size == @typed.size
+
+  bitmap.count(List.filled_by(cells.size, i => {
+    cells[i] & (~@joined[i] | (~@repeats[i] & (@repeats[i] >> 1)))
+  }))
+}
+
 inline fn equal(a: Vector, b: Vector) -> u64 { masks.bitmask_x64(k => a[k] == b[k]) }
 
 // Returns a bit for each of the 64 cells from `start` on that differs.
