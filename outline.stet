@@ -12,8 +12,12 @@ import ./wire { Block, BlockExtent, BlockPlace, block_reach }
 // cells that are already right. Another block can go on from the far side.
 const max_harm = 10
 
-// Each round grows a block both ways, until its rows or its columns stay the same.
+// Each round grows a block both ways, until its rows or its columns stay the same. The first allows
+// no harm sideways, as one row may bear what a whole column of them couldn't.
 const max_rounds = 3
+
+// A block of one row that's narrower than this matched by chance, and isn't worth a second round.
+const min_width = 6
 
 // The old and new screens. Each grid has a spare vector at its end, so one can begin at any cell.
 pub type Outliner {
@@ -98,11 +102,12 @@ pub simd fn Outliner.grow(self, seed: Seed, stale: [u64], edit words_seen: u16) 
 
   var rows = Margins { before: 0, after: 0 }, columns = Margins { before: 0, after: 0 }
   for round in 0..max_rounds {
-    wider = @grow_sideways(seed, rows, stale, edit words_seen)
+    wider =
+      @grow_sideways(seed, rows, if round == 0 { 0 } else { max_harm }, stale, edit words_seen)
     if round > 0 and wider == columns { break }
     columns = wider
     taller = @grow_up_and_down(seed, columns, stale, edit words_seen)
-    if taller == rows { break }
+    if taller == rows and (round > 0 or columns.before + 1 + columns.after < min_width) { break }
     rows = taller
   }
 
@@ -132,6 +137,7 @@ inline fn Outliner.grow_sideways(
   self,
   seed: Seed,
   rows: Margins,
+  most_harm: Int,
   stale: [u64],
   edit words_seen: u16,
 ) -> Margins {
@@ -141,7 +147,7 @@ inline fn Outliner.grow_sideways(
   room = Margins.widest(seed.column, seed.from_column, @columns)
   var tallies =
     @tally_columns(seed, rows, max(-word_size / 2, -room.before), stale, edit words_seen)
-  room.best(right => {
+  room.best(most_harm, right => {
     if not (0 <= right - tallies.start < word_size) {
       start = if right < 0 { max(right + 1 - word_size, -room.before) } else { right }
       tallies = @tally_columns(seed, rows, start, stale, edit words_seen)
@@ -208,7 +214,7 @@ inline fn Outliner.grow_up_and_down(
   claim result.fit(seed.row, seed.from_row, @rows)
 
   width = columns.before + 1 + columns.after
-  Margins.widest(seed.row, seed.from_row, @rows).best(down => {
+  Margins.widest(seed.row, seed.from_row, @rows).best(max_harm, down => {
     words_seen = words_seen.saturating_add(u16(width.ceil_div(word_size)))
     var score: i16 = 0, harm: i16 = 0
     for word in 0..width.ceil_div(word_size) {
@@ -240,14 +246,14 @@ inline fn bit(word: u64, k: Int) -> u8 {
 inline fn count(word: u64) -> i16 { i16(word.count_ones()) }
 
 // Returns the margins within these that score best, given the tally at each distance from the seed.
-inline fn Margins.best(self, tally_at: fn(Int) -> Tally) -> Margins {
+inline fn Margins.best(self, most_harm: Int, tally_at: fn(Int) -> Tally) -> Margins {
   Margins {
-    before: best_margin(@before, distance => tally_at(-distance)),
-    after: best_margin(@after, distance => tally_at(distance)),
+    before: best_margin(@before, most_harm, distance => tally_at(-distance)),
+    after: best_margin(@after, most_harm, distance => tally_at(distance)),
   }
 }
 
-inline fn best_margin(room: BlockPlace, tally_at: fn(Int) -> Tally) -> BlockPlace {
+inline fn best_margin(room: BlockPlace, most_harm: Int, tally_at: fn(Int) -> Tally) -> BlockPlace {
   claim result <= room
 
   // The sums are of what lies beyond the best margin so far.
@@ -256,7 +262,7 @@ inline fn best_margin(room: BlockPlace, tally_at: fn(Int) -> Tally) -> BlockPlac
     tally = tally_at(distance)
     score += tally.score
     harm += tally.harm
-    if harm > max_harm { break }
+    if harm > most_harm { break }
     if score > 0 { (best, score, harm) = (distance, 0, 0) }
   }
 

@@ -36,6 +36,13 @@ test "a block stops at a column that stays still, though the text beyond it move
   expect grown(Scene { before, wanted }, scrolled_seed).0 == scrolled(height: 3, width: 4)
 }
 
+// The seed's row alone would go on past the middle, and then no other row could.
+test "a block grows as tall as it can, before it takes in cells that it spoils" {
+  before = screen_of(["abcd1-1-1efghij", "klmn2-2-2opqrst", "ABCD3=3=3EFGHIJ", "KLMN4=4=4OPQRST"])
+  wanted = screen_of(["klmn1-1-1opqrst", "ABCD2-2-2EFGHIJ", "KLMN3=3=3OPQRST", "KLMN4=4=4OPQRST"])
+  expect grown(Scene { before, wanted }, scrolled_seed).0 == scrolled(height: 3, width: 4)
+}
+
 test "a block stops short of a typed cell, whether it would cover it or copy it" {
   before = screen_of(["abcdef", "ghijkl", "mnopqr", "stuvwx"])
   wanted = screen_of(["ghijkl", "mnopqr", "stuvwx", "stuvwx"])
