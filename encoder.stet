@@ -24,6 +24,9 @@ import ./wire
 // than this there's no time left for the slow one, so the plan is cut into shorter stretches.
 const many_stale = 1000
 
+// If the blocks leave more runs and changes of attribute than this, there's only time for one plan.
+const many_breaks = 4000
+
 // The plans include those of `repaint`, so the result can't be longer than that.
 pub fn encode(
   before: Screen,
@@ -75,11 +78,15 @@ pub fn encode_with_blocks(
   var opening = Opening {}, known = Matches.empty(), best: Draft? = none
   for block in chosen { wire.put(edit opening.orders, :copy_block(block)) }
   longest_stretch = if bitmap.count(stale) > many_stale { wire.max_count } else { facts.cell_count }
-  with_rows(wanted, new_rows => with_rows(before, old_rows => {
-    each_plan_after(opening, stale, old_rows, new_rows, facts, edit known, plan => {
-      consider(Plan { ..plan, longest_stretch }, wanted, facts, edit best, limit)
-    })
-  }))
+  if facts.count_breaks(stale) > many_breaks {
+    consider(Plan { opening, copies: [], stale, longest_stretch }, wanted, facts, edit best, limit)
+  } else {
+    with_rows(wanted, new_rows => with_rows(before, old_rows => {
+      each_plan_after(opening, stale, old_rows, new_rows, facts, edit known, plan => {
+        consider(Plan { ..plan, longest_stretch }, wanted, facts, edit best, limit)
+      })
+    }))
+  }
 
   (try take best).stream(wanted)
 }

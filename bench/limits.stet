@@ -2,7 +2,7 @@
 
 import repainter
 import ./samples {
-  Update, doubled_letters, hostile, long_fields, moved, patterned, typical, unknown_cells,
+  Update, doubled_letters, hostile, long_fields, moved, patterned, tiled, typical, unknown_cells,
 }
 
 // A busy machine can run at half speed for seconds on end.
@@ -100,6 +100,8 @@ fn is_in_time_with_unknown(updates: [Update], tries: Int, limit: Duration) -> Bo
 // Most limits are about three times the usual time or more, to leave room for a slower machine. But
 // NOTES.md allows no more than a millisecond, up to 62 rows of 160.
 fn main() -> u8 {
+  patterns = List.filled_by(400, i => patterned(62, 160, u64(i)))
+  tiles = patterns[..100].chunks(2).list().flat_map(pair => tiled(pair[0], pair[1]))
   var results: List<Bool> = [
     is_in_time(typical(24, 80, 0), tries: 1000, limit: 100us),
     is_in_time(hostile(24, 80, 0), tries: 500, limit: 400us),
@@ -112,11 +114,8 @@ fn main() -> u8 {
     is_in_time_with_blocks(every_sample(43, 132), tries: 100, limit: 1ms),
     is_in_time_with_blocks(every_sample(62, 160), tries: 100, limit: 1ms),
     is_in_time_with_blocks(doubled_letters(), tries: 150, limit: 1ms),
-    is_in_time_with_blocks(
-      List.filled_by(400, i => patterned(62, 160, u64(i))),
-      tries: 5,
-      limit: 1ms,
-    ),
+    is_in_time_with_blocks(patterns, tries: 5, limit: 1ms),
+    is_in_time_with_blocks(tiles, tries: 5, limit: 1ms),
     is_in_time_with_unknown(every_sample(24, 80), tries: 20, limit: 700us),
     is_in_time_with_unknown(every_sample(62, 160), tries: 20, limit: 1ms),
 

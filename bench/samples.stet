@@ -186,6 +186,26 @@ pub fn moved(rows: Size, columns: Size) -> List<Update> {
   updates
 }
 
+// The search for blocks goes on for longest if it keeps finding them. So half of each screen is
+// tiles from anywhere on the old one, and the rest is new. Each row also has an unknown cell.
+pub fn tiled(old: Update, new: Update) -> List<Update> {
+  (rows, columns) = (old.wanted.rows(), old.wanted.columns)
+  unknown = List.filled_by(rows, row => Field { row, column: row % columns, length: 1 })
+  [(rows, 3), (rows, 9), (12, 16), (1, 80)].map(((height, width)) => {
+    var rng = random.new(1), wanted = copy new.wanted
+    for top in 0..=rows - height by height {
+      for left in 0..=columns - width by 2 * width {
+        from = rng.between(0, rows - height) * columns + rng.between(0, columns - width)
+        for i in 0..height {
+          copy_cells(edit wanted, old.wanted, from + i * columns, (top + i) * columns + left, width)
+        }
+      }
+    }
+
+    Update { name: "{old.name}, in tiles {width} wide", before: old.wanted, wanted, unknown }
+  })
+}
+
 fn cube(n: Int) -> Int { n.pow(3) % 10_007 }
 
 // One write is best for all of this text, though it's nearly all runs. It's on 62 rows of 160.
