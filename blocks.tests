@@ -1,7 +1,7 @@
 import random
 import ./encoder
 import ./helpers { block_copy, expect_correct, stream_of }
-import ./reference/figures { Ledger, random_ledger }
+import ./reference/figures { Ledger, chart, dump, random_ledger }
 import ./reference/moves { Moves, line, put_cut, random_moves, random_scroll }
 import ./reference/model
 import ./reference/scenes { Scene, random_scene, text_scene }
@@ -166,6 +166,24 @@ fn expect_thrifty(moved: Moves) {
 test "up to 50 blocks cost ten bytes each, whatever their height and colors" {
   set_time_limit(120s)
   expect_thrifty(random_ledger(u64(each(0..40))))
+}
+
+test "most of a row of binary digits is copied to another" {
+  set_time_limit(120s)
+  (rows, columns, block) = each(
+    (24, 80, block_copy(to: (19, 1), size: (1, 73), from: (3, 6))),
+    (62, 160, block_copy(to: (0, 0), size: (1, 157), from: (22, 3))),
+  )
+
+  before = dump(rows, columns)
+  expect before.characters.starts_with("01101010 11100101")
+  expect_at_most(update(before, apply(before, stream_of([block]))), 12)
+}
+
+test "a bar chart scrolls beside its labels" {
+  set_time_limit(120s)
+  n = each(1..=40)
+  expect_at_most(update(chart(n), chart(n + 1)), 25)
 }
 
 // The search can miss a move, so this counts the misses in a fixed set of scenes.

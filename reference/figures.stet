@@ -72,6 +72,28 @@ pub fn random_ledger(seed: u64) -> Moves {
   ledger.reorder(order, first)
 }
 
+// Returns a dump of binary digits.
+pub fn dump(rows: Int, columns: Int, first: Int = 0) -> Screen {
+  var shown = Screen.new(rows, columns)
+  for row in 0..rows {
+    bytes = List.filled_by(columns.ceil_div(9), k => (figure(first + row, k) % 256).to_radix(2, 8))
+    put_cut(edit shown, row, 0, bytes.join(" "))
+  }
+
+  shown
+}
+
+// Returns a bar chart, with a label in each row that stays still as the bars scroll.
+pub fn chart(first: Int) -> Screen {
+  var shown = Screen.new(62, 160)
+  for row in 0..62 {
+    shown.put(row, 0, row.zero_pad(6))
+    shown.put(row, 8, "#".repeat(1 + figure(first + row - 1, 0) % 150))
+  }
+
+  shown
+}
+
 // Copies blocks, and leaves the rest of a screen as it was.
 pub fn moved(take before: Screen, take blocks: List<Block>) -> Moves {
   var wanted = copy before
