@@ -1,7 +1,9 @@
 import random
 import ./encoder
 import ./helpers { block_copy, expect_correct, stream_of }
-import ./reference/figures { Ledger, chart, dump, random_ledger }
+import ./reference/figures {
+  Chart, Ledger, dump, random_chart_step, random_ledger, random_repetitive_move,
+}
 import ./reference/moves { Moves, line, put_cut, random_moves, random_scroll }
 import ./reference/model
 import ./reference/scenes { Scene, random_scene, text_scene }
@@ -183,7 +185,16 @@ test "most of a row of binary digits is copied to another" {
 test "a bar chart scrolls beside its labels" {
   set_time_limit(120s)
   n = each(1..=40)
-  expect_at_most(update(chart(n), chart(n + 1)), 25)
+  expect_at_most(update(Chart {}.from_bar(n), Chart {}.from_bar(n + 1)), 25)
+}
+
+test "a lone block costs ten bytes, though a few of its cells look like any others" {
+  set_time_limit(120s)
+  (rows, columns) = each((24, 80), (62, 160))
+  for seed in 0..60 {
+    expect_thrifty(random_repetitive_move(u64(seed), rows, columns))
+    expect_thrifty(random_chart_step(u64(seed), rows, columns))
+  }
 }
 
 // The search can miss a move, so this counts the misses in a fixed set of scenes.
