@@ -66,6 +66,28 @@ pub inline fn flip(edit words: [u64], start: Size, bits: u64) {
 
 pub inline fn count(words: [u64]) -> Int { words.sum(word => word.count_ones()) }
 
+pub inline fn count_in(words: [u64], start: Size, end: Size) -> Size {
+  require start <= end, end / word_size + 1 < words.size
+  claim result <= end - start + word_size
+
+  var found: Size = 0
+  for at in start..end by word_size {
+    invariant found <= at - start
+
+    found += (window(words, at) & first_bits(min(end - at, word_size))).count_ones()
+  }
+
+  found
+}
+
+// Returns the number of the set bit that has `skipped` others below it, or else 64.
+pub inline fn nth_bit(word: u64, skipped: Int) -> WordCells {
+  if skipped >= word.count_ones() { return word_size }
+  var rest = word
+  for _ in 0..skipped { rest = masks.clear_first_set_bit(rest) }
+  masks.first_set_bit(rest)
+}
+
 // Returns the first of the set's cells in start..end, or else `end`. The set is given a word
 // at a time, so that it can be a bitmap's complement.
 pub inline fn first_in(start: Size, end: Size, word: fn(Size) -> u64) -> Size {

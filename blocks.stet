@@ -4,7 +4,6 @@
 // that has a source. Those are then taken in order of what they save, and what's left is swept
 // again. As with rows, a poor choice can't make a stream wrong or longer.
 
-import masks
 import ./bitmap { word_size }
 import ./doubt { GaveUp }
 import ./outline { Outliner, Seed, with_outliner }
@@ -28,6 +27,9 @@ const lead_work = 550
 // With fewer clues than this, a sample would match by chance.
 const min_clues = 4
 
+// How many probes of one skim may find nothing.
+const max_misses = 2
+
 // A block has to pay for its order, with a byte to spare as the saving is only an estimate.
 const min_saving = block_order_size + 2
 
@@ -49,6 +51,7 @@ type Search {
   prober: Prober,
   chosen: List<Block> = [],
   stale: List<u64>,
+  unexplained: List<u64>,  // The stale cells that no sure lead would put right.
   leads: List<Lead> = [],
   work_left: Size,
   patience: Size,     // How much of that work it's willing to do without another sure lead.
@@ -57,6 +60,7 @@ type Search {
 }
   where prober.facts.cell_count == outliner.facts.cell_count,
     stale.size == outliner.facts.typed.size,
+    unexplained.size == stale.size,
     turn < shape_count
   claim @leads.all(lead => @outliner.has_seed(lead.seed) and @outliner.has_block(lead.block))
 
@@ -82,12 +86,15 @@ pub fn choose(before: Screen, wanted: Screen, facts: Survey) -> (List<Block>, Li
       outliner,
       prober,
       stale: facts.changed,
+      unexplained: facts.changed,
       work_left: (53_000 - 6 * breaks).clamp(max_patience / 3 + kept_work, max_work),
       patience: max(max_patience - 3 * breaks, max_patience / 3),
     }
 
     // Text is sought first. Blanks tell less, but help to place a block that has little else.
+    search.skim()
     search.sweep(uses_blanks: false, [:square, :wide, :narrow, :wide])
+    search.skim()
     for _ in 0..2 {
       search.sweep(uses_blanks: true, [:column, :narrow, :wide, :square])
     }
@@ -103,6 +110,36 @@ fn Search.spend(edit self, work: Size) {
 
 fn Search.may_probe(self) -> Bool { @work_left > kept_work and @patience > 0 }
 
+// Looks for blocks that have their rows to themselves, until a few probes have found none. In
+// repetitive text or long runs, it takes a sample of whole rows to tell one place from another.
+fn Search.skim(edit self) fails GaveUp {
+  facts = @outliner.facts
+  var misses = 0
+  while misses < max_misses and @may_probe() {
+    decreases @work_left
+
+    // The inside of a run tells little, unless its neighbors are right as they are.
+    clues = List.filled_by(@unexplained.size, i => {
+      (cells, repeats) = (@unexplained[i], facts.repeats[i])
+      cells & ~(repeats & (repeats >> 1) & ((cells <<% 1) | (cells >> 1)))
+    })
+
+    cell = @next_cell(clues) else break
+    sample = @prober.spread_sample(cell, clues)
+    source = if sample.count < min_clues {
+      none
+    } else {
+      @recent_source(cell, sample) else @probe(cell, sample)
+    }
+
+    if @find_lead(cell, source) is some(trial) and trial.saving >= sure_saving { continue }
+
+    // Another sample of so few clues would be the same.
+    if bitmap.count(clues) <= sample_size { break }
+    misses += 1
+  }
+}
+
 // Probes until each clue has been in a sample or is put right by a lead, and follows the sure
 // leads. A clue is a stale cell that isn't just more of a run.
 fn Search.sweep(edit self, uses_blanks: Bool, shapes: [Shape; shape_count]) fails GaveUp {
@@ -114,24 +151,22 @@ fn Search.sweep(edit self, uses_blanks: Bool, shapes: [Shape; shape_count]) fail
       facts.repeats[i] | (facts.spaces[i] & facts.joined[i])
     }
 
-    @stale[i] & ~dull
+    @unexplained[i] & ~dull
   })
 
   var untried = copy clues
   while @may_probe() {
     decreases @work_left
 
-    @spend(24)
-    @fraction = @fraction +% golden_step
-    cell = cell_at_fraction(untried, @fraction) else break
-    if cell >= facts.cell_count { fail GaveUp {} }
+    cell = @next_cell(untried) else break
     var sample = @prober.sample(cell, shapes[@turn], clues)
     if sample.count < min_clues { sample = @prober.sample(cell, :wide, clues) }
     bitmap.remove(edit untried, cell)
     for offset in sample.offsets { bitmap.remove(edit untried, cell + offset) }
     if sample.count < min_clues { continue }
 
-    trial = @find_lead(cell, sample) else {
+    source = @recent_source(cell, sample) else @probe(cell, sample)
+    trial = @find_lead(cell, source) else {
       @turn = (@turn + 1) % shape_count
       continue
     }
@@ -147,10 +182,22 @@ fn Search.sweep(edit self, uses_blanks: Bool, shapes: [Shape; shape_count]) fail
   }
 
   @follow_leads(sure_saving)
+  @unexplained = copy @stale
 }
 
 // Steps of the golden ratio spread the probes evenly, however soon they stop.
 const golden_step = 40_503
+
+// Returns the cell of a set that's to be probed next, unless it's empty.
+inline fn Search.next_cell(edit self, cells: [u64]) -> Size? fails GaveUp {
+  require cells.size == @stale.size
+
+  @spend(24)
+  @fraction = @fraction +% golden_step
+  cell = try cell_at_fraction(cells, @fraction)
+  if cell >= @outliner.facts.cell_count { fail GaveUp {} }
+  cell
+}
 
 // Returns the cell that's this many 65,536ths of the way through a set, unless it's empty.
 simd fn cell_at_fraction(cells: [u64], fraction: u16) -> Size? {
@@ -158,30 +205,27 @@ simd fn cell_at_fraction(cells: [u64], fraction: u16) -> Size? {
 
   var skipped = bitmap.count(cells) * fraction / 65_536
   for i, word in cells {
-    if skipped < word.count_ones() {
-      var rest = word
-      for _ in 0..skipped { rest = masks.clear_first_set_bit(rest) }
-      return i * word_size + masks.first_set_bit(rest)
-    }
-
+    if skipped < word.count_ones() { return i * word_size + bitmap.nth_bit(word, skipped) }
     skipped -= word.count_ones()
   }
 
   none
 }
 
-// Notes a lead and returns its trial, if a cell is in a block that's worth copying.
-fn Search.find_lead(edit self, cell: Size, sample: Sample) -> Trial? {
-  require cell < @outliner.facts.cell_count
+fn Search.probe(edit self, cell: Size, sample: Sample) -> Size? {
+  require cell < @prober.facts.cell_count
+  claim (result else 0) < @prober.facts.cell_count
+
+  @spend(@prober.facts.cell_count / word_size)
+  @prober.best_source(cell, sample)
+}
+
+// Notes a lead and returns its trial, if a cell has a source, and their block is worth copying.
+fn Search.find_lead(edit self, cell: Size, source: Size?) -> Trial? {
+  require max(cell, source else 0) < @outliner.facts.cell_count
   claim if result is some(trial) { trial.stale.size == @stale.size }
 
   (facts, columns) = (@outliner.facts, @outliner.columns)
-  var source = @recent_source(cell, sample)
-  if source is none {
-    source = @prober.best_source(cell, sample)
-    @spend(facts.cell_count / word_size)
-  }
-
   from = try source
   if bitmap.has(facts.typed, from) { return none }
   seed = Seed {
@@ -196,6 +240,7 @@ fn Search.find_lead(edit self, cell: Size, sample: Sample) -> Trial? {
   @leads.push(Lead { seed, block: trial.block, distance: i32(from - cell), saving: trial.saving })
   if trial.saving >= sure_saving {
     @patience = min(@patience + min(3 * trial.saving, lead_work), max_patience)
+    for i, stale in trial.stale { @unexplained[i] &= stale }
   }
 
   trial

@@ -113,6 +113,60 @@ pub fn Prober.sample(self, cell: Size, shape: Shape, clues: [u64]) -> Sample {
   sample
 }
 
+// Returns clues from all over the changed rows around a cell, in order. They tell more than its
+// neighbors do, if all of those rows have moved together.
+pub simd fn Prober.spread_sample(self, cell: Size, clues: [u64]) -> Sample {
+  require cell < @facts.cell_count, clues.size == @facts.typed.size
+  claim result.surrounds(cell, @facts.cell_count)
+
+  (start, end) = @rows_around(cell, clues)
+  total = bitmap.count_in(clues, start, end)
+  var sample = Sample { count: min(total, sample_size) }, taken: Size = 0, passed = 0
+  for at in start..end by word_size {
+    invariant sample.surrounds(cell, @facts.cell_count), 0 <= passed <= at - start
+
+    width = min(end - at, word_size)
+    word = bitmap.window(clues, at) & bitmap.first_bits(width)
+    while taken < sample_size {
+      invariant sample.surrounds(cell, @facts.cell_count)
+
+      place = bitmap.nth_bit(word, total * (2 * taken + 1) / (2 * sample_size) - passed)
+      if place >= width { break }
+      (sample.offsets[taken], sample.digests[taken]) = (at + place - cell, @wanted_at(at + place))
+      taken += 1
+    }
+
+    passed += word.count_ones()
+  }
+
+  sample
+}
+
+// Returns the cells of enough rows to have plenty of clues. It stops at a row with none, as that
+// may be a block's edge, unless they wouldn't fill a sample.
+inline fn Prober.rows_around(self, cell: Size, clues: [u64]) -> (Size, Size) {
+  require cell < @facts.cell_count, clues.size == @facts.typed.size
+  claim cell - margin <= result.0 <= cell < result.1 <= min(cell + margin, @facts.cell_count)
+
+  columns = @facts.columns
+  var start = cell - cell % columns, end = min(start + columns, @facts.cell_count)
+  var total = bitmap.count_in(clues, start, end)
+  for step in 0..2 * sample_rows {
+    invariant cell - start < (1 + (step + 1) / 2) * block_reach,
+      end - cell <= (1 + step / 2) * block_reach
+    invariant 0 <= start <= cell < end <= @facts.cell_count
+
+    if total >= 4 * sample_size { break }
+    next = if step % 2 == 0 { start - columns } else { end }
+    if next < 0 or next + columns > @facts.cell_count { continue }
+    more = bitmap.count_in(clues, next, next + columns)
+    if more == 0 and total >= sample_size { continue }
+    (start, end, total) = (min(start, next), max(end, next + columns), total + more)
+  }
+
+  (start, end)
+}
+
 // Returns how much of a cell's sample matches around an old cell, or 0 if those two cells differ.
 pub fn Prober.score(self, cell: Size, sample: Sample, from: Size) -> Int {
   require max(cell, from) < @facts.cell_count

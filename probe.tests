@@ -17,6 +17,20 @@ test "a word that's in several places is told apart by the row below" {
   expect source_of(Scene { before, wanted }, 24, each(Shape.all)) == 4
 }
 
+test "a spread sample reaches the ends of a row, and stops at one that hasn't changed" {
+  (blank, digits) = (" ".repeat(40), "0123456789".repeat(4))
+  scene = Scene {
+    before: screen_of([blank, blank, blank]),
+    wanted: screen_of([digits, blank, digits]),
+  }
+
+  typed = scene.typed()
+  facts = Survey.new(scene.before, scene.wanted, typed, leave_cursor: true)
+  sample =
+    Prober.new(scene.before.cells(), scene.wanted.cells(), facts).spread_sample(0, facts.changed)
+  expect sample.offsets == [1, 3, 6, 8, 11, 13, 16, 18, 21, 23, 26, 28, 31, 33, 36, 38]
+}
+
 test "of sources that match as well as each other, the nearest is taken" {
   before = screen_of(["xyz...xyz......xyz"])
   wanted = screen_of(["xyz...xyzxyz...xyz"])
