@@ -27,8 +27,9 @@ const lead_work = 550
 // With fewer clues than this, a sample would match by chance.
 const min_clues = 4
 
-// How many probes of one skim may find nothing.
+// How many probes of one skim may find nothing, and the work that each may do to break a tie.
 const max_misses = 2
+const max_tie_work = 1000
 
 // A block has to pay for its order, with a byte to spare as the saving is only an estimate.
 const min_saving = block_order_size + 2
@@ -129,7 +130,7 @@ fn Search.skim(edit self) fails GaveUp {
     source = if sample.count < min_clues {
       none
     } else {
-      @recent_source(cell, sample) else @probe(cell, sample)
+      @recent_source(cell, sample) else @probe_and_break_ties(cell, sample)
     }
 
     if @find_lead(cell, source) is some(trial) and trial.saving >= sure_saving { continue }
@@ -218,6 +219,23 @@ fn Search.probe(edit self, cell: Size, sample: Sample) -> Size? {
 
   @spend(@prober.facts.cell_count / word_size)
   @prober.best_source(cell, sample)
+}
+
+// Of the sources that match a spread sample best, returns the one that does most for its rows.
+fn Search.probe_and_break_ties(edit self, cell: Size, sample: Sample) -> Size? {
+  require cell < @prober.facts.cell_count
+  proved require sample.surrounds(cell, @prober.facts.cell_count)
+  claim (result else 0) < @prober.facts.cell_count
+
+  nearest = try @probe(cell, sample)
+  top = (cell + sample.offsets[0]) / @outliner.columns
+  bottom = (cell + sample.offsets[sample_size - 1]) / @outliner.columns
+  area = @outliner.enclose(top, max(top, bottom), @unexplained)
+  work = 1 + area.height * area.width.ceil_div(word_size)
+  sources = @prober.ties(cell, nearest, most: 1 + max_tie_work / work)
+  if sources.size == 1 { return nearest }
+  @spend(sources.size * work)
+  sources.max_by(from => @outliner.count_right(area, i32(from - cell), @unexplained))
 }
 
 // Notes a lead and returns its trial, if a cell has a source, and their block is worth copying.

@@ -299,6 +299,45 @@ inline fn Outliner.differences(self, from: Size, to: Size) -> u64 {
   survey.differences(@old.part(from, from + word_size), @new.part(to, to + word_size), 0)
 }
 
+// Returns the smallest block that has the stale cells of some rows, and doesn't move.
+pub fn Outliner.enclose(self, top: BlockPlace, bottom: BlockPlace, stale: [u64]) -> Block {
+  require top <= bottom < @rows, stale.size == @facts.typed.size
+  claim @has_block(result)
+
+  var left: BlockPlace = @columns - 1, right: BlockExtent = 1
+  for row in top..=bottom {
+    invariant left < @columns and right <= @columns
+
+    start = @cell_at(row, 0)
+    left = bitmap.first_in(start, start + left, i => stale[i]) - start
+    right = bitmap.after_last_in(start + right, start + @columns, i => stale[i]) - start
+  }
+
+  (height, width) = (bottom + 1 - top, max(right - left, 1))
+  Block { row: top, column: left, height, width, from_row: top, from_column: left }
+}
+
+// Counts the cells of a block that would be right if they came from this far away, and the stale
+// ones twice.
+pub simd fn Outliner.count_right(self, block: Block, distance: i32, stale: [u64]) -> Int {
+  require @has_block(block), stale.size == @facts.typed.size
+
+  var found = 0
+  for down in 0..block.height {
+    for right in 0..block.width by word_size {
+      to = @cell_at(block.row + down, block.column + right)
+      from = to + distance
+      if not (0 <= from < @facts.cell_count) { continue }
+      barred = bitmap.window(@facts.typed, to) | bitmap.window(@facts.typed, from)
+      inside = bitmap.first_bits(min(block.width - right, word_size))
+      same = ~(@differences(from, to) | barred) & inside
+      found += same.count_ones() + (same & bitmap.window(stale, to)).count_ones()
+    }
+  }
+
+  found
+}
+
 // Changes the stale cells to those that are left once a block has been copied.
 pub simd fn Outliner.copy_block(self, block: Block, edit stale: [u64]) {
   require @has_block(block), stale.size == @facts.typed.size

@@ -208,3 +208,28 @@ pub simd fn Prober.best_source(edit self, cell: Size, sample: Sample) -> Size? {
   later = @scores[cell..size].find(best) else return earlier
   if earlier is some(from) and cell - from < later { from } else { cell + later }
 }
+
+// Returns up to `most` cells that scored as well as the last probe's best source, nearest first.
+pub fn Prober.ties(self, cell: Size, source: Size, most: Size) -> List<Size> {
+  require max(cell, source) < @facts.cell_count
+  claim result.all(from => from < @facts.cell_count)
+
+  (size, best) = (@facts.cell_count, @scores[source])
+  var found = List<Size>(), earlier = @scores[..cell].find_last(best)
+  var later = cell + @scores[cell..size].find_or_end(best)
+  for _ in 0..most {
+    invariant found.all(from => from < size), (earlier else 0) <= cell <= later <= size
+
+    if earlier is some(from) and (later == size or cell - from < later - cell) {
+      found.push(from)
+      earlier = @scores[..from].find_last(best)
+    } else if later < size {
+      found.push(later)
+      later += 1 + @scores[later + 1..size].find_or_end(best)
+    } else {
+      break
+    }
+  }
+
+  found
+}

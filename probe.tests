@@ -37,6 +37,16 @@ test "of sources that match as well as each other, the nearest is taken" {
   expect source_of(Scene { before, wanted }, 9, :wide) == 6
 }
 
+test "sources that tie are listed from the nearest" {
+  before = screen_of(["xyz...xyz......xyz"])
+  scene = Scene { before, wanted: screen_of(["xyz...xyzxyz...xyz"]) }
+  typed = scene.typed()
+  facts = Survey.new(before, scene.wanted, typed, leave_cursor: true)
+  var prober = Prober.new(before.cells(), scene.wanted.cells(), facts)
+  expect prober.best_source(9, prober.sample(9, :wide, facts.changed)) == 6
+  expect prober.ties(9, 6, most: 5) == [6, 15, 0] and prober.ties(9, 6, most: 2) == [6, 15]
+}
+
 test "text that's new, or was in a typed cell, has no source" {
   before = screen_of(["abcdef......"])
   expect source_of(Scene { before, wanted: screen_of(["abcdefaVWXYZ"]) }, 6, :wide) is none
