@@ -9,6 +9,7 @@
 // writes are followed a lane at a time, to make a better guess.
 
 import masks
+import cpu/simd512
 import ./bitmap { word_size }
 import ./doubt { GaveUp }
 import ./hops { Hops }
@@ -100,9 +101,11 @@ inline fn later<T: Plain + Copy>(values: Lanes<T>, next: Lanes<T>) -> Lanes<T> {
   lanes(k => if k == lane_count - 1 { next[0] } else { values[k + 1] })
 }
 
-const usual_passes = 4
+const usual_passes = 8
 
 pub simd fn Route.find(take found: Pieces) -> Route fails GaveUp {
+  // The loop that goes a lane at a time would otherwise leave this with no version for AVX-512.
+  simd512.enable()
   var choices = List<GroupChoice>(), size: Size = 0, can_be_written = true
   choices.reserve_exact(found.groups.size)
   var last_ends: Lanes<Place> = [0; lane_count], last_cells: Lanes<u16> = [0; lane_count]
