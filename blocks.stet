@@ -28,7 +28,7 @@ const lead_work = 550
 const min_clues = 4
 
 // How many probes of one skim may find nothing, and the work that each may do to break a tie.
-const max_misses = 2
+const max_misses = 3
 const max_tie_work = 1000
 
 // A block has to pay for its order, with a byte to spare as the saving is only an estimate.
@@ -95,7 +95,7 @@ pub fn choose(before: Screen, wanted: Screen, facts: Survey) -> (List<Block>, Li
     // Text is sought first. Blanks tell less, but help to place a block that has little else.
     search.skim()
     search.sweep(uses_blanks: false, [:square, :wide, :narrow, :wide])
-    search.skim()
+    if not search.chosen.is_empty() { search.skim() }
     for _ in 0..2 {
       search.sweep(uses_blanks: true, [:column, :narrow, :wide, :square])
     }
