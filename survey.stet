@@ -140,12 +140,14 @@ pub inline fn Survey.in_runs(self, at: Size) -> Band {
   band(k => repeats[k] | (repeats[k] >> 1) | (later[k] <<% 63))
 }
 
-// Returns how many of some cells change the attribute or begin a run. Those are slowest to code.
+// Returns how many of some cells change the attribute, or begin their part of a run. Those are the
+// slowest to code.
 pub simd fn Survey.count_breaks(self, cells: [u64]) -> Int {
   require cells.size == @typed.size
 
   bitmap.count(List.filled_by(cells.size, i => {
-    cells[i] & (~@joined[i] | (~@repeats[i] & (@repeats[i] >> 1)))
+    in_runs = @repeats[i] | (@repeats[i] >> 1)
+    cells[i] & (~@joined[i] | (in_runs & ~(@repeats[i] & (cells[i] <<% 1))))
   }))
 }
 
