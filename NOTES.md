@@ -24,7 +24,7 @@ None.
 - If the encoder goes wrong, the host gets that full repaint, and isn't told. If only the search for blocks does, it gets the stream without them.
 - A row that has a typed cell is never copied whole, or copied over. A block copy can move the rest of it, but never covers a typed cell or copies from one. Text that comes out from under a field is painted.
 - A repaint never has a block copy.
-- If block copies are allowed, text that moves as one block costs about ten bytes, however many rows it has, plus painting what's new. The package finds what moved.
+- If block copies are allowed, text that moves as one block costs about ten bytes, however many rows it has, plus painting what's new. The package finds what moved. Where finding every move would take too long, rule 6 wins, and README.md says what's missed.
 - An update's unknown cells are a list of stretches, with the same rules as fields. They may run on into the next row, overlap, be empty and come in any order, and one that leaves the screen is refused. If both lists have such a fault, the field is the one that's named.
 - A cell that's both unknown and being typed in is left alone. The host isn't told, and names it again once the typing is over.
 - A stream depends on which cells are unknown, but not on how they're listed, or on what the old screen has in them.

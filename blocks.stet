@@ -1,8 +1,9 @@
 // Chooses the blocks that are worth copying.
 //
 // It probes stale cells all over the screen for where they came from, and grows a block from each
-// that has a source. Those are then taken in order of what they save, and what's left is swept
-// again. As with rows, a poor choice can't make a stream wrong or longer.
+// that has a source. A short skim tries samples of whole rows, and then a sweep tries small ones.
+// The blocks are taken in order of what they save, and what's left is searched again. As with rows,
+// a poor choice can't make a stream wrong or longer.
 
 import ./bitmap { word_size }
 import ./doubt { GaveUp }
@@ -81,7 +82,8 @@ pub fn choose(before: Screen, wanted: Screen, facts: Survey) -> (List<Block>, Li
   with_outliner(before, wanted, facts, outliner => {
     prober = Prober.new(before.cells(), wanted.cells(), facts)
 
-    // The more pieces there are to code, the less time is left to search.
+    // The more breaks there are to code, the less time is left to search. These rates were found by
+    // timing the samples in bench/limits.stet.
     breaks = facts.count_breaks(facts.changed)
     var search = Search {
       outliner,

@@ -3,8 +3,8 @@
 // There's one with copies and one without, and then the same again after clearing the screen. The
 // first usually wins, and the others are ruled out as cheaply as they can be.
 //
-// If the host allows it, two more begin by copying blocks. They only have to beat the best of
-// those.
+// If the host allows it, up to two more begin by copying blocks. They only have to beat the best
+// of those.
 
 import ./bitmap
 import ./blocks

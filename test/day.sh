@@ -3,7 +3,7 @@
 # copies as the real one, so comparing the two can't show that the choice has got worse.
 set -eu
 most=80526111
-most_with_blocks=69950778
+most_with_blocks=69912596
 folder=$(mktemp -d)
 trap 'rm -rf "$folder"' EXIT
 
