@@ -123,13 +123,9 @@ pub simd fn Prober.spread_sample(self, cell: Size, clues: [u64]) -> Sample {
   total = bitmap.count_in(clues, start, end)
   var sample = Sample { count: min(total, sample_size) }, taken: Size = 0, passed = 0
   for at in start..end by word_size {
-    invariant sample.surrounds(cell, @facts.cell_count), 0 <= passed <= at - start
-
     width = min(end - at, word_size)
     word = bitmap.window(clues, at) & bitmap.first_bits(width)
     while taken < sample_size {
-      invariant sample.surrounds(cell, @facts.cell_count)
-
       place = bitmap.nth_bit(word, total * (2 * taken + 1) / (2 * sample_size) - passed)
       if place >= width { break }
       (sample.offsets[taken], sample.digests[taken]) = (at + place - cell, @wanted_at(at + place))

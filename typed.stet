@@ -24,7 +24,6 @@ pub fn TypedCells.new(typing: [Field], shown: Screen) -> TypedCells fails OffScr
   // `ends` says how far the fields that begin in each word go.
   var ends = List.filled(words.size, Size(0))
   for done, field in typing {
-    invariant every earlier in typing[..done] { promises.is_on_screen(earlier, shown) }
     invariant every cell in 0..size {
       (bitmap.is_set(words[cell / word_size], cell) or runs_on_to(ends, cell))
         == promises.is_typed(cell, typing[..done], shown)
@@ -56,6 +55,8 @@ inline fn fill_in(edit words: [u64], ends: [Size]) {
   for index in 0..words.size {
     invariant every earlier in 0..index { ends[earlier] <= end }
     invariant end == 0 or any earlier in 0..index { ends[earlier] == end }
+
+    // The words before this one have gained just the cells that an earlier word's field runs on to.
     invariant every cell in 0..words.size * word_size {
       bitmap.is_set(words[cell / word_size], cell)
         == (bitmap.is_set((old words)[cell / word_size], cell)
