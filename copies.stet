@@ -184,13 +184,7 @@ inline fn RowCopy.size(self, repair: Estimates, lane: Lane) -> Int {
 }
 
 // Changes a row's stale cells to those that its copy leaves.
-inline fn leave_stale(
-  edit lines: [Lines],
-  row: Size,
-  lane: Lane,
-  columns: Extent,
-  edit stale: [u64],
-) {
+fn leave_stale(edit lines: [Lines], row: Size, lane: Lane, columns: Extent, edit stale: [u64]) {
   require lines.size == columns.ceil_div(word_size),
     (row + 1) * columns / word_size + 1 < stale.size
 

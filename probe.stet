@@ -208,12 +208,13 @@ pub simd fn Prober.best_source(edit self, cell: Size, sample: Sample) -> Size? {
 // Returns up to `most` cells that scored as well as the last probe's best source, nearest first.
 pub fn Prober.ties(self, cell: Size, source: Size, most: Size) -> List<Size> {
   require max(cell, source) < @facts.cell_count
-  claim result.all(from => from < @facts.cell_count)
+  claim result.size <= most, result.all(from => from < @facts.cell_count)
 
   (size, best) = (@facts.cell_count, @scores[source])
   var found = List<Size>(), earlier = @scores[..cell].find_last(best)
   var later = cell + @scores[cell..size].find_or_end(best)
-  for _ in 0..most {
+  for done in 0..most {
+    invariant found.size <= done
     invariant found.all(from => from < size), (earlier else 0) <= cell <= later <= size
 
     if earlier is some(from) and (later == size or cell - from < later - cell) {
