@@ -30,6 +30,12 @@ pub fn block_copy(to: (Int, Int), size: (Int, Int), from: (Int, Int)) -> Order {
   })
 }
 
+// Returns the words that a call fails with, if it does.
+pub fn refusal<T, E: Shown>(call: fn() -> T fails E) -> Text? {
+  _ = call() catch problem { return "{problem}" }
+  none
+}
+
 // Plays a stream on a terminal where someone has typed and moved the cursor since the host last
 // looked. The typed cells must be untouched, and all else as it's wanted. If any cells are unknown,
 // that has to hold with two different things in them.

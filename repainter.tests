@@ -1,5 +1,5 @@
 import random
-import ./helpers { expect_correct, screen_of, stream_of }
+import ./helpers { expect_correct, refusal, screen_of, stream_of }
 import ./reference/scenes { Scene, random_scene, text_scene }
 import ./reference/model
 import ./reference/plain
@@ -59,6 +59,15 @@ test "the first field that isn't on the screen is refused by name" {
   }
 
   expect repaint(blank, typing, leave_cursor) fails OffScreen { start: Position { row, column } }
+}
+
+test "a refusal says in words what's wrong, and names the screens' shapes before a field" {
+  (wanted, typing) = (Screen.new(2, 2), [Field { row: 2, column: 0, length: 1 }])
+  allow_blocks = each(false, true)
+  expect refusal(() => encode(Screen.new(2, 2), wanted, typing, allow_blocks: allow_blocks))
+    == "the cells from row 2, column 0 don't fit on the screen"
+  expect refusal(() => encode(Screen.new(3, 2), wanted, typing, allow_blocks: allow_blocks))
+    == "the old and new screens must have the same rows and columns"
 }
 
 test "the screen is cleared first when that saves changes of attribute" {

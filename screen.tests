@@ -1,3 +1,5 @@
+import ./helpers { refusal }
+
 test "a new screen is blank" {
   blank = Screen.new(2, 3)
   expect blank.rows() == 2 and blank.columns == 3
@@ -27,4 +29,9 @@ test "grids must match, and have whole rows" {
   expect Screen.from_grids(2, [1, 2, 3, 4], [5, 6]) fails NotAGrid {}
   expect Screen.from_grids(2, [1, 2, 3], [5, 6, 7]) fails NotAGrid {}
   expect Screen.from_grids(2, [], []) fails NotAGrid {}
+}
+
+test "a refusal of grids says in words what's wrong" {
+  expect refusal(() => Screen.from_grids(2, [1, 2, 3], [0, 0, 0]))
+    == "the grids must be the same size, and have one or more whole rows"
 }

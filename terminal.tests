@@ -1,5 +1,5 @@
 import random
-import ./helpers { block_copy, screen_of, stream_of }
+import ./helpers { block_copy, refusal, screen_of, stream_of }
 import ./reference/scenes { random_scene }
 import ./reference/model
 import ./repainter { apply }
@@ -64,6 +64,25 @@ test "the cursor may pass the last cell, but can't copy there or stay there" {
   expect apply(before, stream_of([:erase(4)])) fails :cursor_past_end
 }
 
+test "a refusal says in words what the first fault is" {
+  (stream, words): (List<u8>, Str) = each(
+    ([0x00, 0x41, 0x78], "the order at byte 1 is incomplete"),
+    ([0x00, 0xb1, 0x00], "the order at byte 1 sets an attribute above 255"),
+    ([0x00, 0x83], "the order at byte 1 reaches outside the screen"),
+    ([0x83], "the stream leaves the cursor past the last cell"),
+    ([0x84, 0xb1, 0x00], "the order at byte 0 reaches outside the screen"),
+  )
+
+  expect refusal(() => apply(screen_of(["ab", "cd"]), stream)) == words
+}
+
+test "a stream may leave the cursor alone twice" {
+  var before = screen_of(["ab", "cd"]), expected = screen_of(["xb", "cd"])
+  before.move_cursor(1, 0)
+  expected.move_cursor(1, 0)
+  expect apply(before, [0xbf, 0xff, 0x40, 0x78, 0xbf, 0xff]) == expected
+}
+
 test "an order that leaves the cursor alone can come anywhere, and doesn't disturb the others" {
   var before = screen_of(["ab", "cd"])
   before.move_cursor(each(0, 1), each(0, 1))
@@ -112,6 +131,24 @@ test "a block copy leaves the cursor and the attribute as they were" {
   after = apply(two_rows_of_four(), stream)
   expect after.characters == "axcdcdgh".bytes and after.attributes == [1, 9, 3, 4, 3, 4, 7, 8]
   expect after.cursor_index == 2
+}
+
+test "a row above has what a block brought to it, and an old row doesn't" {
+  (row_copy, middle): (u8, Str) = each((0xe0, "ef"), (0xc1, "ab"))
+  var expected = screen_of(["ef", middle, "ef"])
+  expected.move_cursor(2, 0)
+  expect apply(screen_of(["ab", "cd", "ef"]), [0xb8, 0, 0, 0, 1, 2, 0, 0x01, row_copy]) == expected
+}
+
+test "a block that begins in row 255 may go on below it, if the screen does" {
+  stream: List<u8> = [0xb8, 0xff, 0, 1, 0, 0, 0]
+  var before = Screen.new(257, 1), too_short = Screen.new(256, 1)
+  before.put(0, 0, "ab")
+  too_short.put(0, 0, "ab")
+  var expected = copy before
+  expected.put(255, 0, "ab")
+  expect apply(before, stream) == expected
+  expect refusal(() => apply(too_short, stream)) == "the order at byte 0 reaches outside the screen"
 }
 
 fn expect_same_as_model(before: Screen, stream: [u8]) {

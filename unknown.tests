@@ -1,6 +1,6 @@
 import random
 import ./encoder
-import ./helpers { expect_correct }
+import ./helpers { expect_correct, screen_of }
 import ./reference/model
 import ./reference/moves { line, put_cut, random_moves, random_scroll }
 import ./reference/plain
@@ -136,6 +136,17 @@ test "an unknown cell that's being typed in is left alone" {
   var expected = listing()
   expected.put(10, 23, "####", attribute: 9)
   expect mended(scene, allow_blocks: each(false, true), most: 13) == expected
+}
+
+test "if every cell is both unknown and typed in, only the cursor's order is sent" {
+  var wanted = screen_of(["wx", "yz"])
+  wanted.move_cursor(1, 1)
+  everything = [Field { row: 0, column: 0, length: 4 }]
+  (leave_cursor, expected): (Bool, List<u8>) = each((false, [0x02]), (true, [0xbf, 0xff]))
+  allow_blocks = each(false, true)
+  expect encode(screen_of(["ab", "cd"]), wanted, everything, leave_cursor, allow_blocks, everything)
+    == expected
+  expect repaint(wanted, everything, leave_cursor) == expected
 }
 
 fn any_scene(seed: u64) -> Scene {
