@@ -1,26 +1,25 @@
 // Checks a stream before it's sent, by playing it on the terminal's own decoder.
 
 import ./bitmap { word_size }
+import ./cell_set { CellSet, list_of }
 import ./fallback
 import ./promises
 import ./screen { Screen }
 import ./survey
 import ./terminal
-import ./typed { TypedCells }
-import ./unknown { UnknownCells, list_of }
 
 // Returns the encoder's stream if it keeps every promise, and otherwise the fallback's.
 pub fn vetted_update(
   take stream: List<u8>,
   before: Screen,
   wanted: Screen,
-  typed: TypedCells,
+  typed: CellSet,
   leave_cursor: Bool,
-  unknown: read UnknownCells? = none,
+  unknown: read CellSet? = none,
 ) -> List<u8> {
   require before.columns == wanted.columns
   require before.cell_count() == wanted.cell_count() == typed.cell_count
-  require if unknown is some(lost) { lost.cells.cell_count == typed.cell_count }
+  require if unknown is some(set) { set.cell_count == typed.cell_count }
   claim promises.updates(result, before, wanted, typed.list(), leave_cursor, allow_blocks: false)
   claim promises.mends(result, wanted, typed.list(), list_of(unknown))
   spec full_size = promises.full_repaint_size(wanted, typed.list(), leave_cursor)
@@ -38,13 +37,13 @@ pub fn vetted_blocks(
   take stream: List<u8>,
   before: Screen,
   wanted: Screen,
-  typed: TypedCells,
+  typed: CellSet,
   leave_cursor: Bool,
-  unknown: read UnknownCells? = none,
+  unknown: read CellSet? = none,
 ) -> List<u8>? {
   require before.columns == wanted.columns
   require before.cell_count() == wanted.cell_count() == typed.cell_count
-  require if unknown is some(lost) { lost.cells.cell_count == typed.cell_count }
+  require if unknown is some(set) { set.cell_count == typed.cell_count }
   claim if result is some(vetted) {
     promises.updates(vetted, before, wanted, typed.list(), leave_cursor, allow_blocks: true)
       and promises.mends(vetted, wanted, typed.list(), list_of(unknown))
@@ -62,7 +61,7 @@ pub fn vetted_blocks(
 pub fn vetted_repaint(
   take stream: List<u8>,
   wanted: Screen,
-  typed: TypedCells,
+  typed: CellSet,
   leave_cursor: Bool,
 ) -> List<u8> {
   require wanted.cell_count() == typed.cell_count
@@ -82,29 +81,40 @@ fn mends(
   stream: [u8],
   before: Screen,
   wanted: Screen,
-  typed: TypedCells,
+  typed: CellSet,
   leave_cursor: Bool,
   allow_blocks: Bool,
-  unknown: read UnknownCells?,
+  unknown: read CellSet?,
 ) -> Bool {
   require before.columns == wanted.columns
   require before.cell_count() == wanted.cell_count() == typed.cell_count
-  require if unknown is some(lost) { lost.cells.cell_count == typed.cell_count }
+  require if unknown is some(set) { set.cell_count == typed.cell_count }
   claim if result {
     promises.updates(stream, before, wanted, typed.list(), leave_cursor, allow_blocks)
       and promises.mends(stream, wanted, typed.list(), list_of(unknown))
   }
 
   if not updates(stream, before, wanted, typed, leave_cursor, allow_blocks) { return false }
-  lost = unknown else return true
-  updates(stream, lost.garble(before), wanted, typed, leave_cursor, allow_blocks)
+  garbled = garble(before, unknown else return true)
+  updates(stream, garbled, wanted, typed, leave_cursor, allow_blocks)
+}
+
+// Returns a screen like this one, but with another character in each unknown cell.
+fn garble(shown: Screen, unknown: CellSet) -> Screen {
+  require shown.cell_count() == unknown.cell_count
+  claim result.columns == shown.columns and result.cell_count() == shown.cell_count()
+  claim every cell in 0..shown.cell_count() {
+    not unknown.list()[cell] or result.characters[cell] != shown.characters[cell]
+  }
+
+  unknown.paint(shown, cell => (~shown.characters[cell], 0))
 }
 
 fn updates(
   stream: [u8],
   before: Screen,
   wanted: Screen,
-  typed: TypedCells,
+  typed: CellSet,
   leave_cursor: Bool,
   allow_blocks: Bool,
 ) -> Bool {
@@ -123,7 +133,7 @@ fn updates(
 
 // A cell that a stream doesn't paint keeps a character of the background. That can't pass for the
 // wanted one if the screen has no such character, or on two different backgrounds.
-fn repaints(stream: [u8], wanted: Screen, typed: TypedCells, leave_cursor: Bool) -> Bool {
+fn repaints(stream: [u8], wanted: Screen, typed: CellSet, leave_cursor: Bool) -> Bool {
   require wanted.cell_count() == typed.cell_count
   claim if result {
     promises.repaints(stream, wanted, typed.list(), leave_cursor)
@@ -135,7 +145,7 @@ fn repaints(stream: [u8], wanted: Screen, typed: TypedCells, leave_cursor: Bool)
 }
 
 // Whether two screens have the same cells, apart from typed ones.
-simd fn agree(a: Screen, b: Screen, typed: TypedCells) -> Bool {
+simd fn agree(a: Screen, b: Screen, typed: CellSet) -> Bool {
   require a.cell_count() == b.cell_count() == typed.cell_count
   claim if result {
     every cell in 0..a.cell_count() { agree_at(a, b, typed.list(), cell) }

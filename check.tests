@@ -8,7 +8,7 @@ import ./wire { Order }
 
 fn passes(scene: Scene, stream: [u8], allow_blocks: Bool = false) -> Bool {
   Scene { before, wanted, leave_cursor, .. } = scene
-  mends(stream, before, wanted, scene.typed(), leave_cursor, allow_blocks, scene.lost())
+  mends(stream, before, wanted, scene.typed(), leave_cursor, allow_blocks, scene.unknown_set())
 }
 
 // The claims would hold if the check passed nothing.
@@ -71,7 +71,7 @@ test "the check tells leaving the cursor from placing it, though both screens ha
 test "a repaint that leaves a cell out fails the check, whatever is wanted there" {
   var wanted = screen_of(["ab"])
   wanted.put(0, 1, [each(u8(0), 1, ' ')])
-  typed = TypedCells.new([], wanted)
+  typed = CellSet.new([], wanted)
   expect repaints(
     stream_of([:write(wanted.characters), :jump_back(2)]),
     wanted,
@@ -106,7 +106,7 @@ test "a damaged stream only passes the check if it's still right" (seed: u64) {
 
 test "a stream that's wrong or too long is replaced by a full repaint, and no other is" {
   (before, wanted) = (screen_of(["abcd"]), screen_of(["wxyz"]))
-  typed = TypedCells.new([], wanted)
+  typed = CellSet.new([], wanted)
   (leave_cursor, last): (Bool, Order) = each((false, :jump_back(4)), (true, :leave_cursor))
   full = fallback.repaint(wanted, typed, leave_cursor)
   right = stream_of([:write("wxyz".bytes), last])
@@ -126,7 +126,7 @@ test "a stream that's wrong or too long is replaced by a full repaint, and no ot
 
 test "a stream with blocks is dropped if it's wrong" {
   (before, wanted) = (screen_of(["abcdefgh"]), screen_of(["bcdefghh"]))
-  typed = TypedCells.new([], wanted)
+  typed = CellSet.new([], wanted)
   right = stream_of([block_copy(to: (0, 0), size: (1, 7), from: (0, 1))])
   wrong = stream_of([block_copy(to: (0, 0), size: (1, 6), from: (0, 1))])
   expect vetted_blocks(right, before, wanted, typed, leave_cursor: false) == right
@@ -160,8 +160,8 @@ test "a copy from an unknown cell only passes the check if it's then painted ove
 
 test "a stream that relies on an unknown cell isn't sent" {
   shown = screen_of(["ab"])
-  typed = TypedCells.new([], shown)
-  unknown = UnknownCells.of([Field { row: 0, column: 1, length: 1 }], shown)
+  typed = CellSet.new([], shown)
+  unknown = CellSet.unless_empty([Field { row: 0, column: 1, length: 1 }], shown)
   expect vetted_update([], shown, shown, typed, leave_cursor: false, unknown)
     == fallback.repaint(shown, typed, leave_cursor: false)
   expect vetted_blocks([], shown, shown, typed, leave_cursor: false, unknown) is none

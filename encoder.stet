@@ -9,6 +9,7 @@
 import ./bitmap
 import ./blocks
 import ./bound
+import ./cell_set { CellSet }
 import ./copies { Sources }
 import ./doubt { GaveUp }
 import ./painter { Draft, Opening, Plan }
@@ -16,8 +17,6 @@ import ./planes { Matches }
 import ./rows { Rows, with_rows }
 import ./screen { Screen }
 import ./survey { Survey }
-import ./typed { TypedCells }
-import ./unknown { UnknownCells }
 import ./wire
 
 // A large block leaves a gap that the quick search can't write a jump across. With more stale cells
@@ -31,13 +30,13 @@ const many_breaks = 4000
 pub fn encode(
   before: Screen,
   wanted: Screen,
-  typed: TypedCells,
+  typed: CellSet,
   leave_cursor: Bool,
-  unknown: read UnknownCells? = none,
+  unknown: read CellSet? = none,
 ) -> List<u8> fails GaveUp {
   require before.columns == wanted.columns,
     before.cell_count() == wanted.cell_count() == typed.cell_count
-  require if unknown is some(lost) { lost.cells.cell_count == typed.cell_count }
+  require if unknown is some(set) { set.cell_count == typed.cell_count }
 
   facts = Survey.new(before, wanted, typed, leave_cursor, unknown)
   var known = Matches.empty(), best: Draft? = none
@@ -64,7 +63,7 @@ pub fn encode(
 pub fn encode_with_blocks(
   before: Screen,
   wanted: Screen,
-  typed: TypedCells,
+  typed: CellSet,
   leave_cursor: Bool,
   limit: Size,
 ) -> List<u8>? fails GaveUp {
@@ -91,7 +90,7 @@ pub fn encode_with_blocks(
   (try take best).stream(wanted)
 }
 
-pub fn repaint(wanted: Screen, typed: TypedCells, leave_cursor: Bool) -> List<u8> fails GaveUp {
+pub fn repaint(wanted: Screen, typed: CellSet, leave_cursor: Bool) -> List<u8> fails GaveUp {
   require wanted.cell_count() == typed.cell_count
 
   facts = Survey.new(wanted, wanted, typed, leave_cursor)

@@ -3,10 +3,10 @@
 
 part proofs/fallback
 
+import ./cell_set { CellSet }
 import ./effect { Effect, Outcome }
 import ./promises { size_from_clearing, size_from_writing }
 import ./screen { Screen }
-import ./typed { TypedCells }
 import ./wire { Order, max_count }
 
 // A stream, and the state that it leaves a terminal in.
@@ -17,7 +17,7 @@ type Writer {
   so_far: ProofOnly<Effect>,
 }
 
-pub fn repaint(wanted: Screen, typed: TypedCells, leave_cursor: Bool) -> List<u8> {
+pub fn repaint(wanted: Screen, typed: CellSet, leave_cursor: Bool) -> List<u8> {
   require typed.cell_count == wanted.cell_count()
   claim promises.repaints(result, wanted, typed.list(), leave_cursor)
   claim result.size == promises.full_repaint_size(wanted, typed.list(), leave_cursor)
@@ -32,7 +32,7 @@ pub fn repaint(wanted: Screen, typed: TypedCells, leave_cursor: Bool) -> List<u8
 pub fn or_shorter(
   take stream: List<u8>,
   wanted: Screen,
-  typed: TypedCells,
+  typed: CellSet,
   leave_cursor: Bool,
 ) -> List<u8> {
   require typed.cell_count == wanted.cell_count()
@@ -42,12 +42,12 @@ pub fn or_shorter(
 
   // Nearly every stream has fewer bytes than the screen has cells.
   proof clearing_takes(wanted, typed.list(), leave_cursor, 0, 0)
-  if stream.size <= typed.free_count() { return stream }
+  if stream.size <= typed.count_outside() { return stream }
   full = repaint(wanted, typed, leave_cursor)
   if stream.size <= full.size { stream } else { full }
 }
 
-fn Writer.clear(edit self, wanted: Screen, typed: TypedCells, _leave_cursor: Bool) {
+fn Writer.clear(edit self, wanted: Screen, typed: CellSet, _leave_cursor: Bool) {
   require typed.cell_count == wanted.cell_count()
   proved require @has_painted(wanted, typed.list(), 0) and @attribute == 0
   claim @has_painted(wanted, typed.list(), 0) and @attribute == 0
@@ -65,7 +65,7 @@ fn Writer.clear(edit self, wanted: Screen, typed: TypedCells, _leave_cursor: Boo
       == total
     decreases typed.cell_count - done
 
-    start = typed.next_free(done)
+    start = typed.next_outside(done)
     proof clearing_skips(wanted, typed.list(), _leave_cursor, done, start, @cursor)
     if start == typed.cell_count { return }
     end = typed.first_in(start, min(start + max_count, typed.cell_count))
@@ -76,7 +76,7 @@ fn Writer.clear(edit self, wanted: Screen, typed: TypedCells, _leave_cursor: Boo
   }
 }
 
-fn Writer.paint(edit self, wanted: Screen, typed: TypedCells, leave_cursor: Bool) {
+fn Writer.paint(edit self, wanted: Screen, typed: CellSet, leave_cursor: Bool) {
   require typed.cell_count == wanted.cell_count()
   proved require @has_painted(wanted, typed.list(), 0) and not @so_far.leaves_cursor
   claim @has_painted(wanted, typed.list(), typed.cell_count)
@@ -93,7 +93,7 @@ fn Writer.paint(edit self, wanted: Screen, typed: TypedCells, leave_cursor: Bool
       == total
     decreases typed.cell_count - done
 
-    start = typed.next_free(done)
+    start = typed.next_outside(done)
     proof writing_skips(wanted, typed.list(), leave_cursor, done, start, @cursor, @attribute)
     if start == typed.cell_count { break }
     end = write_end(wanted, typed, start)
@@ -107,7 +107,7 @@ fn Writer.paint(edit self, wanted: Screen, typed: TypedCells, leave_cursor: Bool
   if leave_cursor { @put(:leave_cursor, wanted) } else { @jump_to(wanted.cursor_index, wanted) }
 }
 
-inline fn write_end(wanted: Screen, typed: TypedCells, start: Size) -> Size {
+inline fn write_end(wanted: Screen, typed: CellSet, start: Size) -> Size {
   require start < typed.cell_count == wanted.cell_count()
   proved require not typed.list()[start]
   claim start < result <= min(start + max_count, typed.cell_count)

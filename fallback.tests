@@ -7,7 +7,7 @@ test "a full repaint, worked by hand" {
   var wanted = screen_of(["abc", "def"])
   wanted.put(1, 1, "ef", attribute: 7)
   wanted.move_cursor(0, 1)
-  typed = TypedCells.new([Field { row: 0, column: 2, length: 1 }], wanted)
+  typed = CellSet.new([Field { row: 0, column: 2, length: 1 }], wanted)
   (leave_cursor, last): (Bool, Order) = each((false, :jump_back(5)), (true, :leave_cursor))
   expect repaint(wanted, typed, leave_cursor) == stream_of([
     :erase(2),

@@ -1,8 +1,8 @@
 import ./bench/samples { hostile }
+import ./cell_set { CellSet }
 import ./helpers { expect_correct }
 import ./reference/scenes { text_scene }
 import ./screen { Field }
-import ./typed { TypedCells }
 
 // If the quick search gave up on everything, the other tests would still pass.
 test "no plan on a small screen needs the slow search, which finds the same orders" (seed: u64) {
@@ -25,7 +25,7 @@ test "hostile updates get the quick search, up to the largest terminal" {
   set_time_limit(120s)
   (rows, columns) = each((24, 80), (43, 132), (62, 160))
   for update in hostile(rows, columns, 0) {
-    typed = TypedCells.new(update.typing, update.wanted)
+    typed = CellSet.new(update.typing, update.wanted)
     facts = Survey.new(update.before, update.wanted, typed, leave_cursor: false)
     for (opening, stale) in [(Opening {}, facts.changed), (clear(facts), facts.inked)] {
       plan = Plan { opening, copies: [], stale }
@@ -37,7 +37,7 @@ test "hostile updates get the quick search, up to the largest terminal" {
 test "the quick search's size is a lower bound, even if it can't write the plan" (seed: u64) {
   set_time_limit(120s)
   scene = text_scene(seed, 62, 160)
-  typed = TypedCells.new([Field { row: 20, column: 0, length: 4200 }], scene.wanted)
+  typed = CellSet.new([Field { row: 20, column: 0, length: 4200 }], scene.wanted)
   facts = Survey.new(scene.before, scene.wanted, typed, scene.leave_cursor)
   opening = clear(facts)
   plan = Plan { opening, copies: [], stale: facts.inked }

@@ -14,22 +14,14 @@ pub spec fn start_of(field: Field, shown: Screen) -> Int {
   field.row * shown.columns + field.column
 }
 
-pub spec fn is_typed(cell: Int, typing: [Field], shown: Screen) -> Bool {
-  any field in typing { 0 <= cell - start_of(field, shown) < field.length }
+// Both the typed cells and the unknown ones are named by a list of fields.
+pub spec fn is_covered(cell: Int, fields: [Field], shown: Screen) -> Bool {
+  any field in fields { 0 <= cell - start_of(field, shown) < field.length }
 }
 
-// Says of each cell whether it's being typed in.
-pub spec fn typed_cells(typing: [Field], shown: Screen) -> [Bool] {
-  range_list(0, shown.characters.size).map(cell => is_typed(cell, typing, shown))
-}
-
-// Unknown cells are named just as typed ones are.
-pub spec fn is_unknown(cell: Int, stretches: [Field], shown: Screen) -> Bool {
-  is_typed(cell, stretches, shown)
-}
-
-pub spec fn unknown_cells(stretches: [Field], shown: Screen) -> [Bool] {
-  typed_cells(stretches, shown)
+// Says of each cell whether it's in one of the fields.
+pub spec fn covered_cells(fields: [Field], shown: Screen) -> [Bool] {
+  range_list(0, shown.characters.size).map(cell => is_covered(cell, fields, shown))
 }
 
 // Whether a stream brings a terminal from `before` to `wanted`. No order may paint a typed cell or

@@ -1,11 +1,10 @@
 // The rules from a student's side: what a terminal shows once it has obeyed a stream, whatever has
 // been typed on it, whatever its unknown cells hold and wherever its cursor is.
 
-import ./promises { is_typed, is_unknown }
+import ./cell_set { CellSet }
+import ./promises { is_covered }
 import ./repainter { Field, Screen, apply, encode, repaint }
 import ./stand_in
-import ./typed { TypedCells }
-import ./unknown { UnknownCells }
 
 pub proof fn an_update_arrives(
   before: Screen,
@@ -18,8 +17,8 @@ pub proof fn an_update_arrives(
 ) {
   require is_same_shape(shown, before)
   require every cell in 0..before.cell_count() {
-    is_typed(cell, typing, before)
-      or is_unknown(cell, unknown, before)
+    is_covered(cell, typing, before)
+      or is_covered(cell, unknown, before)
       or has_same_cell(shown, before, cell)
   }
 
@@ -58,7 +57,7 @@ pub proof fn what_an_unknown_cell_had_is_ignored(
 ) {
   require is_same_shape(other, before), other.cursor_index == before.cursor_index
   require every cell in 0..before.cell_count() {
-    is_unknown(cell, unknown, before) or has_same_cell(other, before, cell)
+    is_covered(cell, unknown, before) or has_same_cell(other, before, cell)
   }
 
   claim if encode(before, wanted, typing, leave_cursor, allow_blocks, unknown) returns stream {
@@ -67,11 +66,11 @@ pub proof fn what_an_unknown_cell_had_is_ignored(
 
   // Once the stand-ins are in, the two calls have the same screen to work from.
   if not is_same_shape(before, wanted) { return }
-  if TypedCells.new(typing, wanted) returns typed
-      and UnknownCells.of(unknown, wanted) returns cells {
-    if cells is some(lost) {
-      prove stand_in.put_in(other, wanted, typed, lost)
-        == stand_in.put_in(before, wanted, typed, lost)
+  if CellSet.new(typing, wanted) returns typed
+      and CellSet.unless_empty(unknown, wanted) returns cells {
+    if cells is some(unknown_cells) {
+      prove stand_in.put_in(other, wanted, typed, unknown_cells)
+        == stand_in.put_in(before, wanted, typed, unknown_cells)
     } else {
       prove other == before
     }
@@ -97,7 +96,7 @@ spec fn is_right(
   is_same_shape(after, wanted)
     and after.cursor_index == (if leave_cursor { shown } else { wanted }).cursor_index
     and every cell in 0..wanted.cell_count() {
-      has_same_cell(after, if is_typed(cell, typing, wanted) { shown } else { wanted }, cell)
+      has_same_cell(after, if is_covered(cell, typing, wanted) { shown } else { wanted }, cell)
     }
 }
 

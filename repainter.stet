@@ -5,6 +5,7 @@ pub module
 // One host serves every classroom, so a panic would stop them all.
 must not panic
 
+import ./cell_set { CellSet, list_of }
 import ./check
 import ./effect
 import ./encoder
@@ -13,8 +14,6 @@ import ./promises
 import ./screen
 import ./stand_in
 import ./terminal
-import ./typed { TypedCells }
-import ./unknown { UnknownCells, list_of }
 import ./wire
 
 pub type Screen = screen.Screen
@@ -57,7 +56,7 @@ pub fn encode(
 ) -> List<u8> fails DifferentSizes | OffScreen {
   claim never panics
   claim terminates
-  spec typed = promises.typed_cells(typing, wanted)
+  spec typed = promises.covered_cells(typing, wanted)
   spec is_same_shape =
     before.columns == wanted.columns and before.cell_count() == wanted.cell_count()
   claim succeeds
@@ -66,7 +65,7 @@ pub fn encode(
       and every stretch in unknown { promises.is_on_screen(stretch, wanted) })
   claim if succeeds {
     promises.updates(result, before, wanted, typed, leave_cursor, allow_blocks)
-      and promises.mends(result, wanted, typed, promises.unknown_cells(unknown, wanted))
+      and promises.mends(result, wanted, typed, promises.covered_cells(unknown, wanted))
   }
 
   claim if succeeds {
@@ -79,25 +78,25 @@ pub fn encode(
     fail DifferentSizes {}
   }
 
-  cells = TypedCells.new(typing, wanted)
-  lost = UnknownCells.of(unknown, wanted)
+  cells = CellSet.new(typing, wanted)
+  unknown_cells = CellSet.unless_empty(unknown, wanted)
     else return update(before, wanted, cells, leave_cursor, allow_blocks, unknown: none)
-  assumed = stand_in.put_in(before, wanted, cells, lost)
-  update(assumed, wanted, cells, leave_cursor, allow_blocks, lost)
+  assumed = stand_in.put_in(before, wanted, cells, unknown_cells)
+  update(assumed, wanted, cells, leave_cursor, allow_blocks, unknown_cells)
 }
 
 // Any unknown cells of `before` have their stand-ins by now.
 fn update(
   before: Screen,
   wanted: Screen,
-  cells: TypedCells,
+  cells: CellSet,
   leave_cursor: Bool,
   allow_blocks: Bool,
-  unknown: read UnknownCells?,
+  unknown: read CellSet?,
 ) -> List<u8> {
   require before.columns == wanted.columns
   require before.cell_count() == wanted.cell_count() == cells.cell_count
-  require if unknown is some(lost) { lost.cells.cell_count == cells.cell_count }
+  require if unknown is some(set) { set.cell_count == cells.cell_count }
   claim promises.updates(result, before, wanted, cells.list(), leave_cursor, allow_blocks)
   claim promises.mends(result, wanted, cells.list(), list_of(unknown))
   claim result.size <= promises.full_repaint_size(wanted, cells.list(), leave_cursor)
@@ -129,14 +128,14 @@ pub fn repaint(wanted: Screen, typing: [Field] = [], leave_cursor: Bool = false)
     fails OffScreen {
   claim never panics
   claim terminates
-  spec typed = promises.typed_cells(typing, wanted)
+  spec typed = promises.covered_cells(typing, wanted)
   claim succeeds == every field in typing { promises.is_on_screen(field, wanted) }
   claim if succeeds { promises.repaints(result, wanted, typed, leave_cursor) }
   claim if succeeds {
     result.size <= promises.full_repaint_size(wanted, typed, leave_cursor)
   }
 
-  cells = TypedCells.new(typing, wanted)
+  cells = CellSet.new(typing, wanted)
   stream = encoder.repaint(wanted, cells, leave_cursor) catch _ {
     fallback.repaint(wanted, cells, leave_cursor)
   }

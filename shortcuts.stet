@@ -5,9 +5,9 @@
 
 part proofs/shortcuts
 
+import ./cell_set { CellSet, list_of }
 import ./effect { Effect, Source }
 import ./screen { space }
-import ./typed { TypedCells, list_of }
 import ./wire { Opcode }
 
 const lane_count = 64
@@ -66,7 +66,7 @@ pub simd fn Shortcuts.follow(
   stream: [u8],
   edit characters: [u8],
   edit attributes: [u8],
-  typed: read TypedCells?,
+  typed: read CellSet?,
   from: Pen,
   edit so_far: ProofOnly<Effect>,
 ) -> Pen {

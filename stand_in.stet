@@ -9,21 +9,20 @@
 // drop that stream.
 
 import ./bitmap { word_size }
+import ./cell_set { CellSet, Look, look_at }
 import ./rows { reach }
 import ./screen { Screen }
-import ./typed { TypedCells }
-import ./unknown { Look, UnknownCells, look_at }
 
 const look_count = 256 * 256
 
 // Returns the old screen, with a stand-in in each unknown cell.
-pub fn put_in(before: Screen, wanted: Screen, typed: TypedCells, unknown: UnknownCells) -> Screen {
-  require before.cell_count() == wanted.cell_count() == typed.cell_count == unknown.cells.cell_count
+pub fn put_in(before: Screen, wanted: Screen, typed: CellSet, unknown: CellSet) -> Screen {
+  require before.cell_count() == wanted.cell_count() == typed.cell_count == unknown.cell_count
   claim result.columns == before.columns and result.cell_count() == before.cell_count()
   claim result.cursor_index == before.cursor_index
   claim every cell in 0..before.cell_count() {
     look_at(result, cell)
-      == if unknown.cells.list()[cell] {
+      == if unknown.list()[cell] {
         look_for(cell, wanted, unused_look(wanted, typed))
       } else {
         look_at(before, cell)
@@ -41,7 +40,7 @@ inline fn look_for(cell: Size, wanted: Screen, unused: Look?) -> Look {
 }
 
 // Typed cells don't count, as what the host has in them mustn't affect the stream.
-fn unused_look(wanted: Screen, typed: TypedCells) -> Look? {
+fn unused_look(wanted: Screen, typed: CellSet) -> Look? {
   require wanted.cell_count() == typed.cell_count
 
   var used = bitmap.new(look_count)

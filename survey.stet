@@ -2,9 +2,8 @@
 
 import masks
 import ./bitmap { Band, WordCells, band, band_at, band_size, word_size }
+import ./cell_set { CellSet }
 import ./screen { Cells, Extent, Screen, max_cell_count, space }
-import ./typed { TypedCells }
-import ./unknown { UnknownCells }
 import ./wire
 
 // A typed cell is in no other bitmap, apart from `novel` and `high`, and nor is the cell after it
@@ -42,12 +41,12 @@ pub type Vector = [u8; word_size]
 pub fn Survey.new(
   before: Screen,
   wanted: Screen,
-  typed_cells: TypedCells,
+  typed_cells: CellSet,
   leave_cursor: Bool,
-  unknown: read UnknownCells? = none,
+  unknown: read CellSet? = none,
 ) -> Survey {
   require before.cell_count() == wanted.cell_count() == typed_cells.cell_count
-  require if unknown is some(lost) { lost.cells.cell_count == typed_cells.cell_count }
+  require if unknown is some(set) { set.cell_count == typed_cells.cell_count }
   claim result.cell_count == wanted.cell_count() and result.columns == wanted.columns
 
   (size, typed) = (wanted.cell_count(), typed_cells.words[..])

@@ -1,10 +1,10 @@
 // The terminal's decoder.
 
+import ./cell_set { CellSet, list_of }
 import ./effect { Effect }
 import ./promises { spares }
 import ./screen { Screen, space }
 import ./shortcuts { Pen, Shortcuts }
-import ./typed { TypedCells, list_of }
 import ./wire { BadStream, Block }
 
 // A host can't tell from one screen whether its cursor was left alone, or put where it already was.
@@ -16,8 +16,7 @@ pub data Played { shown: Screen, leaves_cursor: Bool, has_block: Bool }
 //
 // A host that's checking a stream passes the typed cells. They then count as off the screen, for
 // an order that paints them, copies over them or copies from them.
-pub fn play(before: Screen, stream: [u8], typed: read TypedCells? = none) -> Played
-    fails BadStream {
+pub fn play(before: Screen, stream: [u8], typed: read CellSet? = none) -> Played fails BadStream {
   require if typed is some(cells) { cells.cell_count == before.cell_count() }
   claim never panics
   claim terminates
@@ -67,7 +66,7 @@ inline fn obey(
   before: Screen,
   stream: [u8],
   edit after: Screen,
-  typed: read TypedCells?,
+  typed: read CellSet?,
   pen: Pen,
   so_far: ProofOnly<Effect>,
 ) -> Pen fails BadStream {
@@ -130,7 +129,7 @@ inline fn obey(
 }
 
 // Returns false if the block or its source leaves the screen, or has a typed cell.
-fn copy_block(before: Screen, edit after: Screen, typed: read TypedCells?, block: Block) -> Bool {
+fn copy_block(before: Screen, edit after: Screen, typed: read CellSet?, block: Block) -> Bool {
   require after.columns == before.columns, after.cell_count() == before.cell_count()
   proved require if typed is some(cells) { cells.cell_count == before.cell_count() }
   spec fits = max(block.column, block.from_column) + block.width <= before.columns
@@ -184,12 +183,7 @@ spec fn has_copied(
 
 // Returns the index of the first cell of another row, if the screen has that row and it can be
 // used.
-inline fn row_below(
-  shown: Screen,
-  typed: read TypedCells?,
-  row_start: Size,
-  rows_down: Int,
-) -> Size? {
+inline fn row_below(shown: Screen, typed: read CellSet?, row_start: Size, rows_down: Int) -> Size? {
   require row_start <= shown.characters.size, -wire.max_count <= rows_down <= wire.max_count
 
   start = row_start + rows_down * shown.columns
@@ -197,6 +191,6 @@ inline fn row_below(
   if has_typed(typed, start, start + shown.columns) { none } else { start }
 }
 
-inline fn has_typed(typed: read TypedCells?, start: Size, end: Size) -> Bool {
+inline fn has_typed(typed: read CellSet?, start: Size, end: Size) -> Bool {
   typed is some(cells) and cells.first_in(start, end) < end
 }

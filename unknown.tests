@@ -1,3 +1,5 @@
+// Tests of updates that name unknown cells.
+
 import random
 import ./encoder
 import ./helpers { expect_correct, screen_of }
@@ -6,6 +8,7 @@ import ./reference/moves { line, put_cut, random_moves, random_scroll }
 import ./reference/plain
 import ./reference/scenes { Scene, random_scene, text_scene }
 import ./repainter { apply, encode, repaint }
+import ./screen { Field, OffScreen, Position, Screen }
 
 fn send(scene: Scene, allow_blocks: Bool) -> List<u8> {
   Scene { before, wanted, typing, leave_cursor, unknown } = scene
@@ -119,16 +122,14 @@ test "a stretch that leaves the screen is refused by name, even if it's empty" {
 
   scene = mending([ten_cells, Field { row, column, length }])
   expect send(scene, allow_blocks: each(false, true)) fails OffScreen {
-    start: screen.Position { row, column },
+    start: Position { row, column },
   }
 }
 
 test "a field that leaves the screen is named before a stretch that does" {
   var scene = mending([Field { row: 24, column: 0, length: 1 }])
   scene.typing = [Field { row: 25, column: 0, length: 1 }]
-  expect send(scene, allow_blocks: false) fails OffScreen {
-    start: screen.Position { row: 25, column: 0 },
-  }
+  expect send(scene, allow_blocks: false) fails OffScreen { start: Position { row: 25, column: 0 } }
 }
 
 test "an unknown cell that's being typed in is left alone" {

@@ -1,8 +1,8 @@
 // The plain encoder, which visits every cell and builds every plan. The real one has to send the
 // very same bytes, ties included. This calls none of the package's coding.
 
-import ./scenes { Scene }
 import ./model
+import ./scenes { Scene }
 import /screen { Screen }
 
 type Mark = correct | stale | typed
@@ -96,9 +96,9 @@ fn with_copies(scene: Scene, take plan: Plan) -> Plan {
     var size = copy_size(wanted, start, order, closest, follows_typing)
     if order.is_empty() or size >= painting_size { (size, order) = (painting_size, []) }
     for source in max(row - 64, 0)..min(row + 65, wanted.rows()) {
-      lost = is_unknown[source * columns..][..columns]
+      in_source = is_unknown[source * columns..][..columns]
       if result.clears or source == row or not is_usable[source] { continue }
-      if not (lost.has(true) and lost.has(false)) { continue }
+      if not (in_source.has(true) and in_source.has(false)) { continue }
       marks = compare(scene.before, source * columns, wanted, start, columns, is_unknown)
       other = header(6, if source > row { 2 * (source - row) } else { 2 * (row - source) - 1 })
       other_size = copy_size(wanted, start, other, marks, follows_typing)

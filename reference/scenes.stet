@@ -1,10 +1,9 @@
 // Generates pairs of screens, for the tests and for compare.stet.
 
 import random
+import /cell_set { CellSet }
 import /screen { Field, Screen }
 import /stand_in
-import /typed { TypedCells }
-import /unknown { UnknownCells }
 
 pub data Scene {
   before: Screen,
@@ -14,13 +13,13 @@ pub data Scene {
   unknown: List<Field> = [],
 }
 
-pub fn Scene.typed(self) -> TypedCells { TypedCells.new(@typing, @wanted) }
+pub fn Scene.typed(self) -> CellSet { CellSet.new(@typing, @wanted) }
 
-pub fn Scene.lost(self) -> UnknownCells? { UnknownCells.of(@unknown, @wanted) }
+pub fn Scene.unknown_set(self) -> CellSet? { CellSet.unless_empty(@unknown, @wanted) }
 
 // Returns the old screen that the encoder's searches are given.
 pub fn Scene.assumed(self) -> Screen {
-  stand_in.put_in(@before, @wanted, @typed(), @lost() else return @before)
+  stand_in.put_in(@before, @wanted, @typed(), @unknown_set() else return @before)
 }
 
 // Adds unknown stretches, which are in no order, and may overlap each other or a field, be empty or
