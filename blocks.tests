@@ -1,5 +1,4 @@
 import random
-import ./encoder
 import ./helpers { block_copy, expect_correct, stream_of }
 import ./reference/figures {
   Chart, Ledger, dump, random_chart_step, random_ledger, random_repetitive_move,
@@ -227,13 +226,7 @@ fn any_scene(seed: u64) -> Scene {
 fn expect_every_rule(scene: Scene) {
   (stream, plain) = (send(scene, allow_blocks: true), send(scene, allow_blocks: false))
   expect_correct(scene, stream)
-  found = encoder.encode_with_blocks(
-    scene.before,
-    scene.wanted,
-    scene.typed(),
-    scene.leave_cursor,
-    limit: 1 << 40,
-  )
+  found = scene.stream_with_blocks()
   if found is some(with_blocks) { expect_correct(scene, with_blocks) }
   expect stream
     == if found is some(shorter) and shorter.size < plain.size { shorter } else { plain }

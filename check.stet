@@ -1,102 +1,32 @@
 // Checks a stream before it's sent, by playing it on the terminal's own decoder.
 
 import ./bitmap { word_size }
-import ./cell_set { CellSet, list_of }
+import ./cell_set { CellSet }
 import ./fallback
 import ./promises
+import ./request { Change, Goal }
 import ./screen { Screen }
 import ./survey
 import ./terminal
 
-// Returns the encoder's stream if it keeps every promise, and otherwise the fallback's.
-pub fn vetted_update(
-  take stream: List<u8>,
-  before: Screen,
-  wanted: Screen,
-  typed: CellSet,
-  leave_cursor: Bool,
-  unknown: read CellSet? = none,
-) -> List<u8> {
-  require before.columns == wanted.columns
-  require before.cell_count() == wanted.cell_count() == typed.cell_count
-  require if unknown is some(set) { set.cell_count == typed.cell_count }
-  claim promises.updates(result, before, wanted, typed.list(), leave_cursor, allow_blocks: false)
-  claim promises.mends(result, wanted, typed.list(), list_of(unknown))
-  spec full_size = promises.full_repaint_size(wanted, typed.list(), leave_cursor)
-  claim min(stream.size, full_size) <= result.size <= full_size
+// Returns the encoder's stream, given what the check said of it. One that's wrong or too long is
+// replaced by the fallback's.
+pub fn vetted(take stream: List<u8>, is_right: Bool, goal: Goal) -> List<u8> {
+  claim (is_right and result == stream) or goal.is_repainted_by(result)
+  spec full_size = goal.full_repaint_size()
+  claim result.size == if is_right { min(stream.size, full_size) } else { full_size }
 
-  if not mends(stream, before, wanted, typed, leave_cursor, allow_blocks: false, unknown) {
-    return fallback.repaint(wanted, typed, leave_cursor)
-  }
-
-  fallback.or_shorter(stream, wanted, typed, leave_cursor)
-}
-
-// The same for a stream that copies blocks, except that a wrong one gives none.
-pub fn vetted_blocks(
-  take stream: List<u8>,
-  before: Screen,
-  wanted: Screen,
-  typed: CellSet,
-  leave_cursor: Bool,
-  unknown: read CellSet? = none,
-) -> List<u8>? {
-  require before.columns == wanted.columns
-  require before.cell_count() == wanted.cell_count() == typed.cell_count
-  require if unknown is some(set) { set.cell_count == typed.cell_count }
-  claim if result is some(vetted) {
-    promises.updates(vetted, before, wanted, typed.list(), leave_cursor, allow_blocks: true)
-      and promises.mends(vetted, wanted, typed.list(), list_of(unknown))
-      and vetted.size
-        == min(stream.size, promises.full_repaint_size(wanted, typed.list(), leave_cursor))
-  }
-
-  if not mends(stream, before, wanted, typed, leave_cursor, allow_blocks: true, unknown) {
-    return none
-  }
-
-  fallback.or_shorter(stream, wanted, typed, leave_cursor)
-}
-
-pub fn vetted_repaint(
-  take stream: List<u8>,
-  wanted: Screen,
-  typed: CellSet,
-  leave_cursor: Bool,
-) -> List<u8> {
-  require wanted.cell_count() == typed.cell_count
-  claim promises.repaints(result, wanted, typed.list(), leave_cursor)
-  claim result.size <= promises.full_repaint_size(wanted, typed.list(), leave_cursor)
-
-  if not repaints(stream, wanted, typed, leave_cursor) {
-    return fallback.repaint(wanted, typed, leave_cursor)
-  }
-
-  fallback.or_shorter(stream, wanted, typed, leave_cursor)
+  if is_right { fallback.or_shorter(stream, goal) } else { fallback.repaint(goal) }
 }
 
 // If a stream leaves an unknown cell's contents anywhere, it can't be right for two old screens
 // that differ in every such cell.
-fn mends(
-  stream: [u8],
-  before: Screen,
-  wanted: Screen,
-  typed: CellSet,
-  leave_cursor: Bool,
-  allow_blocks: Bool,
-  unknown: read CellSet?,
-) -> Bool {
-  require before.columns == wanted.columns
-  require before.cell_count() == wanted.cell_count() == typed.cell_count
-  require if unknown is some(set) { set.cell_count == typed.cell_count }
-  claim if result {
-    promises.updates(stream, before, wanted, typed.list(), leave_cursor, allow_blocks)
-      and promises.mends(stream, wanted, typed.list(), list_of(unknown))
-  }
+pub fn is_right_update(stream: [u8], change: Change, allow_blocks: Bool) -> Bool {
+  claim if result { change.is_made_by(stream, allow_blocks) }
 
-  if not updates(stream, before, wanted, typed, leave_cursor, allow_blocks) { return false }
-  garbled = garble(before, unknown else return true)
-  updates(stream, garbled, wanted, typed, leave_cursor, allow_blocks)
+  if not reaches(stream, change.before, change.goal, allow_blocks) { return false }
+  unknown = change.unknown else return true
+  reaches(stream, garble(change.before, unknown), change.goal, allow_blocks)
 }
 
 // Returns a screen like this one, but with another character in each unknown cell.
@@ -110,38 +40,36 @@ fn garble(shown: Screen, unknown: CellSet) -> Screen {
   unknown.paint(shown, cell => (~shown.characters[cell], 0))
 }
 
-fn updates(
-  stream: [u8],
-  before: Screen,
-  wanted: Screen,
-  typed: CellSet,
-  leave_cursor: Bool,
-  allow_blocks: Bool,
-) -> Bool {
-  require before.columns == wanted.columns
-  require before.cell_count() == wanted.cell_count() == typed.cell_count
+// A cell that a stream doesn't paint keeps a character of the background. That can't pass for the
+// wanted one if the screen has no such character, or on two different backgrounds.
+pub fn is_right_repaint(stream: [u8], goal: Goal) -> Bool {
+  claim if result { goal.is_repainted_by(stream) }
+
+  reaches(stream, goal.wanted.filled_with(0), goal, allow_blocks: false)
+    and (not goal.wanted.characters.has(0)
+      or reaches(stream, goal.wanted.filled_with(1), goal, allow_blocks: false))
+}
+
+// Whether a stream reaches the goal on a terminal that shows `before`.
+fn reaches(stream: [u8], before: Screen, goal: Goal, allow_blocks: Bool) -> Bool {
+  require before.columns == goal.wanted.columns, before.cell_count() == goal.wanted.cell_count()
   claim if result {
-    promises.updates(stream, before, wanted, typed.list(), leave_cursor, allow_blocks)
+    promises.updates(
+      stream,
+      before,
+      goal.wanted,
+      goal.typed.list(),
+      goal.leave_cursor,
+      allow_blocks,
+    )
   }
 
+  Goal { wanted, typed, leave_cursor } = goal
   played = terminal.play(before, stream, typed) catch _ { return false }
   played.leaves_cursor == leave_cursor
     and (allow_blocks or not played.has_block)
     and (leave_cursor or played.shown.cursor_index == wanted.cursor_index)
     and agree(played.shown, wanted, typed)
-}
-
-// A cell that a stream doesn't paint keeps a character of the background. That can't pass for the
-// wanted one if the screen has no such character, or on two different backgrounds.
-fn repaints(stream: [u8], wanted: Screen, typed: CellSet, leave_cursor: Bool) -> Bool {
-  require wanted.cell_count() == typed.cell_count
-  claim if result {
-    promises.repaints(stream, wanted, typed.list(), leave_cursor)
-  }
-
-  updates(stream, wanted.filled_with(0), wanted, typed, leave_cursor, allow_blocks: false)
-    and (not wanted.characters.has(0)
-      or updates(stream, wanted.filled_with(1), wanted, typed, leave_cursor, allow_blocks: false))
 }
 
 // Whether two screens have the same cells, apart from typed ones.

@@ -7,15 +7,14 @@ import ./screen { Field }
 import ./wire { Order }
 
 fn passes(scene: Scene, stream: [u8], allow_blocks: Bool = false) -> Bool {
-  Scene { before, wanted, leave_cursor, .. } = scene
-  mends(stream, before, wanted, scene.typed(), leave_cursor, allow_blocks, scene.unknown_set())
+  is_right_update(stream, scene.change(), allow_blocks)
 }
 
 // The claims would hold if the check passed nothing.
 test "the check passes the stream of every plan" (seed: u64) {
   scene = each(random_scene(seed, 10, 90), text_scene(seed, 6, 80))
   for stream in plain.streams(scene) { expect passes(scene, stream) }
-  expect repaints(plain.repaint(scene), scene.wanted, scene.typed(), scene.leave_cursor)
+  expect is_right_repaint(plain.repaint(scene), scene.goal())
 }
 
 test "an order that covers a typed cell fails the check, even if it changes nothing" {
@@ -54,7 +53,7 @@ test "a block fails the check unless it's allowed, even if it's all painted over
   stream = stream_of([block, :write("ab".bytes), :jump_back(2)])
   expect passes(scene, stream, allow_blocks: true)
   expect not passes(scene, stream, allow_blocks: false)
-  expect not repaints(stream, shown, scene.typed(), leave_cursor: false)
+  expect not is_right_repaint(stream, scene.goal())
 }
 
 test "the check tells leaving the cursor from placing it, though both screens have it in one place" {
@@ -71,19 +70,9 @@ test "the check tells leaving the cursor from placing it, though both screens ha
 test "a repaint that leaves a cell out fails the check, whatever is wanted there" {
   var wanted = screen_of(["ab"])
   wanted.put(0, 1, [each(u8(0), 1, ' ')])
-  typed = CellSet.new([], wanted)
-  expect repaints(
-    stream_of([:write(wanted.characters), :jump_back(2)]),
-    wanted,
-    typed,
-    leave_cursor: false,
-  )
-  expect not repaints(
-    stream_of([:write("a".bytes), :jump_back(1)]),
-    wanted,
-    typed,
-    leave_cursor: false,
-  )
+  goal = Goal { wanted, typed: CellSet.new([], wanted), leave_cursor: false }
+  expect is_right_repaint(stream_of([:write(wanted.characters), :jump_back(2)]), goal)
+  expect not is_right_repaint(stream_of([:write("a".bytes), :jump_back(1)]), goal)
 }
 
 test "a damaged stream only passes the check if it's still right" (seed: u64) {
@@ -104,33 +93,38 @@ test "a damaged stream only passes the check if it's still right" (seed: u64) {
   }
 }
 
+fn vetted_update(scene: Scene, stream: [u8]) -> List<u8> {
+  vetted(stream, passes(scene, stream), scene.goal())
+}
+
 test "a stream that's wrong or too long is replaced by a full repaint, and no other is" {
   (before, wanted) = (screen_of(["abcd"]), screen_of(["wxyz"]))
-  typed = CellSet.new([], wanted)
   (leave_cursor, last): (Bool, Order) = each((false, :jump_back(4)), (true, :leave_cursor))
-  full = fallback.repaint(wanted, typed, leave_cursor)
+  scene = Scene { before, wanted, leave_cursor }
+  goal = scene.goal()
+  full = fallback.repaint(goal)
   right = stream_of([:write("wxyz".bytes), last])
   idle = stream_of([:set_attribute(0)])
   expect full.size == right.size + 2
 
   for stream in [right, right + idle + idle] {
-    expect vetted_update(stream, before, wanted, typed, leave_cursor) == stream
-    expect vetted_repaint(stream, wanted, typed, leave_cursor) == stream
+    expect vetted_update(scene, stream) == stream
+    expect vetted(stream, is_right_repaint(stream, goal), goal) == stream
   }
 
   for stream in [List<u8>(), copy right[..3], right + idle + idle + idle] {
-    expect vetted_update(stream, before, wanted, typed, leave_cursor) == full
-    expect vetted_repaint(stream, wanted, typed, leave_cursor) == full
+    expect vetted_update(scene, stream) == full
+    expect vetted(stream, is_right_repaint(stream, goal), goal) == full
   }
 }
 
-test "a stream with blocks is dropped if it's wrong" {
-  (before, wanted) = (screen_of(["abcdefgh"]), screen_of(["bcdefghh"]))
-  typed = CellSet.new([], wanted)
+test "a stream with blocks fails the check if it's wrong" {
+  scene = Scene { before: screen_of(["abcdefgh"]), wanted: screen_of(["bcdefghh"]) }
   right = stream_of([block_copy(to: (0, 0), size: (1, 7), from: (0, 1))])
   wrong = stream_of([block_copy(to: (0, 0), size: (1, 6), from: (0, 1))])
-  expect vetted_blocks(right, before, wanted, typed, leave_cursor: false) == right
-  expect vetted_blocks(wrong, before, wanted, typed, leave_cursor: false) is none
+  expect passes(scene, right, allow_blocks: true)
+  expect fallback.or_shorter(right, scene.goal()) == right
+  expect not passes(scene, wrong, allow_blocks: true)
 }
 
 test "a stream that leaves an unknown cell as it was fails the check, unless that's typed in" {
@@ -160,9 +154,7 @@ test "a copy from an unknown cell only passes the check if it's then painted ove
 
 test "a stream that relies on an unknown cell isn't sent" {
   shown = screen_of(["ab"])
-  typed = CellSet.new([], shown)
-  unknown = CellSet.unless_empty([Field { row: 0, column: 1, length: 1 }], shown)
-  expect vetted_update([], shown, shown, typed, leave_cursor: false, unknown)
-    == fallback.repaint(shown, typed, leave_cursor: false)
-  expect vetted_blocks([], shown, shown, typed, leave_cursor: false, unknown) is none
+  scene = Scene { before: shown, wanted: shown, unknown: [Field { row: 0, column: 1, length: 1 }] }
+  expect vetted_update(scene, []) == fallback.repaint(scene.goal())
+  expect not passes(scene, [], allow_blocks: true)
 }

@@ -9,11 +9,11 @@
 import ./bitmap
 import ./blocks
 import ./bound
-import ./cell_set { CellSet }
 import ./copies { Sources }
 import ./doubt { GaveUp }
 import ./painter { Draft, Opening, Plan }
 import ./planes { Matches }
+import ./request { Change, Goal }
 import ./rows { Rows, with_rows }
 import ./screen { Screen }
 import ./survey { Survey }
@@ -27,18 +27,10 @@ const many_stale = 1000
 const many_breaks = 4000
 
 // The plans include those of `repaint`, so the result can't be longer than that.
-pub fn encode(
-  before: Screen,
-  wanted: Screen,
-  typed: CellSet,
-  leave_cursor: Bool,
-  unknown: read CellSet? = none,
-) -> List<u8> fails GaveUp {
-  require before.columns == wanted.columns,
-    before.cell_count() == wanted.cell_count() == typed.cell_count
-  require if unknown is some(set) { set.cell_count == typed.cell_count }
-
-  facts = Survey.new(before, wanted, typed, leave_cursor, unknown)
+pub fn encode(change: Change) -> List<u8> fails GaveUp {
+  before = change.before
+  wanted = change.goal.wanted
+  facts = Survey.new(before, change.goal, change.unknown)
   var known = Matches.empty(), best: Draft? = none
   with_rows(wanted, new_rows => {
     with_rows(before, old_rows => {
@@ -60,18 +52,11 @@ pub fn encode(
 }
 
 // Returns a stream that copies blocks, if it finds one that takes fewer bytes than `limit`.
-pub fn encode_with_blocks(
-  before: Screen,
-  wanted: Screen,
-  typed: CellSet,
-  leave_cursor: Bool,
-  limit: Size,
-) -> List<u8>? fails GaveUp {
-  require before.columns == wanted.columns,
-    before.cell_count() == wanted.cell_count() == typed.cell_count
-
+pub fn encode_with_blocks(change: Change, limit: Size) -> List<u8>? fails GaveUp {
   if limit <= wire.block_order_size { return none }
-  facts = Survey.new(before, wanted, typed, leave_cursor)
+  before = change.before
+  wanted = change.goal.wanted
+  facts = Survey.new(before, change.goal)
   (chosen, stale) = blocks.choose(before, wanted, facts)
   if chosen.is_empty() { return none }
   var opening = Opening {}, known = Matches.empty(), best: Draft? = none
@@ -90,10 +75,9 @@ pub fn encode_with_blocks(
   (try take best).stream(wanted)
 }
 
-pub fn repaint(wanted: Screen, typed: CellSet, leave_cursor: Bool) -> List<u8> fails GaveUp {
-  require wanted.cell_count() == typed.cell_count
-
-  facts = Survey.new(wanted, wanted, typed, leave_cursor)
+pub fn repaint(goal: Goal) -> List<u8> fails GaveUp {
+  wanted = goal.wanted
+  facts = Survey.new(wanted, goal)
   var known = Matches.empty(), best: Draft? = none
   with_rows(wanted, new_rows => {
     each_plan(none, new_rows, facts, edit known, plan => consider(plan, wanted, facts, edit best))

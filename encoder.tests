@@ -9,8 +9,7 @@ import ./reference/tables { random_table }
 // Returns the streams of the plans with and without copies, after checking what's predicted of
 // each.
 fn streams_of(scene: Scene, clears: Bool) -> List<List<u8>> {
-  (wanted, facts) =
-    (scene.wanted, Survey.new(scene.before, scene.wanted, scene.typed(), scene.leave_cursor))
+  (wanted, facts) = (scene.wanted, Survey.new(scene.before, scene.goal()))
   var known = Matches.empty(), streams = List<List<u8>>()
   with_rows(scene.before, old_rows => with_rows(wanted, new_rows => {
     each_plan(if clears { none } else { old_rows }, new_rows, facts, edit known, plan => {
@@ -82,9 +81,8 @@ test "a long write is split at the best places" {
 
 // Each plan's stream is compared, since a slip in one that usually loses would seldom show.
 fn expect_same_as_plain(scene: Scene) {
-  (before, wanted, typed) = (scene.before, scene.wanted, scene.typed())
-  expect encode(before, wanted, typed, scene.leave_cursor) == plain.encode(scene)
-  expect repaint(wanted, typed, scene.leave_cursor) == plain.repaint(scene)
+  expect encode(scene.change()) == plain.encode(scene)
+  expect repaint(scene.goal()) == plain.repaint(scene)
   expect streams_of(scene, clears: false) + streams_of(scene, clears: true) == plain.streams(scene)
 }
 
@@ -176,8 +174,7 @@ test "the plain encoder's bytes are sent for a few changes among long runs" (see
 test "a row isn't copied from its own old contents" {
   before = screen_of(["abcdefgh", "ABCDEFGH"])
   scene = Scene { before, wanted: before }
-  typed = scene.typed()
-  facts = Survey.new(before, before, typed, leave_cursor: false)
+  facts = Survey.new(before, scene.goal())
   var stale = copy facts.changed, known = Matches.empty()
   bitmap.flip(edit stale, 8, 0b1111)
   with_rows(before, same => {

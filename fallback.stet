@@ -6,6 +6,7 @@ part proofs/fallback
 import ./cell_set { CellSet }
 import ./effect { Effect, Outcome }
 import ./promises { size_from_clearing, size_from_writing }
+import ./request { Goal }
 import ./screen { Screen }
 import ./wire { Order, max_count }
 
@@ -17,11 +18,11 @@ type Writer {
   so_far: ProofOnly<Effect>,
 }
 
-pub fn repaint(wanted: Screen, typed: CellSet, leave_cursor: Bool) -> List<u8> {
-  require typed.cell_count == wanted.cell_count()
-  claim promises.repaints(result, wanted, typed.list(), leave_cursor)
-  claim result.size == promises.full_repaint_size(wanted, typed.list(), leave_cursor)
+pub fn repaint(goal: Goal) -> List<u8> {
+  claim goal.is_repainted_by(result)
+  claim result.size == goal.full_repaint_size()
 
+  Goal { wanted, typed, leave_cursor } = goal
   var writer = Writer { so_far: proof_only(effect.at_start(wanted)) }
   writer.clear(wanted, typed, leave_cursor)
   writer.paint(wanted, typed, leave_cursor)
@@ -29,21 +30,14 @@ pub fn repaint(wanted: Screen, typed: CellSet, leave_cursor: Bool) -> List<u8> {
 }
 
 // Returns a stream, or else the fallback's if that's shorter.
-pub fn or_shorter(
-  take stream: List<u8>,
-  wanted: Screen,
-  typed: CellSet,
-  leave_cursor: Bool,
-) -> List<u8> {
-  require typed.cell_count == wanted.cell_count()
-  claim result == stream or promises.repaints(result, wanted, typed.list(), leave_cursor)
-  claim result.size
-    == min(stream.size, promises.full_repaint_size(wanted, typed.list(), leave_cursor))
+pub fn or_shorter(take stream: List<u8>, goal: Goal) -> List<u8> {
+  claim result == stream or goal.is_repainted_by(result)
+  claim result.size == min(stream.size, goal.full_repaint_size())
 
   // Nearly every stream has fewer bytes than the screen has cells.
-  proof clearing_takes(wanted, typed.list(), leave_cursor, 0, 0)
-  if stream.size <= typed.count_outside() { return stream }
-  full = repaint(wanted, typed, leave_cursor)
+  proof clearing_takes(goal.wanted, goal.typed.list(), goal.leave_cursor, 0, 0)
+  if stream.size <= goal.typed.count_outside() { return stream }
+  full = repaint(goal)
   if stream.size <= full.size { stream } else { full }
 }
 

@@ -9,7 +9,7 @@ test "a full repaint, worked by hand" {
   wanted.move_cursor(0, 1)
   typed = CellSet.new([Field { row: 0, column: 2, length: 1 }], wanted)
   (leave_cursor, last): (Bool, Order) = each((false, :jump_back(5)), (true, :leave_cursor))
-  expect repaint(wanted, typed, leave_cursor) == stream_of([
+  expect repaint(Goal { wanted, typed, leave_cursor }) == stream_of([
     :erase(2),
     :jump_forward(1),
     :erase(3),
@@ -25,5 +25,5 @@ test "a full repaint, worked by hand" {
 
 test "a full repaint works on the plain decoder" (seed: u64) {
   scene = each(random_scene(seed, 8, 24), text_scene(seed, 2, 4500))
-  expect_correct(scene, repaint(scene.wanted, scene.typed(), scene.leave_cursor))
+  expect_correct(scene, repaint(scene.goal()))
 }

@@ -7,8 +7,7 @@ import ./terminal
 
 // Returns the block that grows from a seed, and the stale cells that it leaves.
 fn grown(scene: Scene, seed: Seed) -> (Block, List<u64>) {
-  typed = scene.typed()
-  facts = Survey.new(scene.before, scene.wanted, typed, leave_cursor: true)
+  facts = Survey.new(scene.before, scene.goal())
   with_outliner(scene.before, scene.wanted, facts, outliner => {
     var words_seen: u16 = 0
     block = outliner.grow(seed, facts.changed, edit words_seen)

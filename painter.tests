@@ -2,12 +2,13 @@ import ./bench/samples { hostile }
 import ./cell_set { CellSet }
 import ./helpers { expect_correct }
 import ./reference/scenes { text_scene }
+import ./request { Goal }
 import ./screen { Field }
 
 // If the quick search gave up on everything, the other tests would still pass.
 test "no plan on a small screen needs the slow search, which finds the same orders" (seed: u64) {
   scene = text_scene(seed, 6, 80)
-  facts = Survey.new(scene.before, scene.wanted, scene.typed(), scene.leave_cursor)
+  facts = Survey.new(scene.before, scene.goal())
   opening = Opening {}
   plan = Plan { opening, copies: [], stale: facts.changed }
   draft = plan.draft(scene.wanted, facts, Int.max_value()) else panic("there was no limit")
@@ -26,7 +27,7 @@ test "hostile updates get the quick search, up to the largest terminal" {
   (rows, columns) = each((24, 80), (43, 132), (62, 160))
   for update in hostile(rows, columns, 0) {
     typed = CellSet.new(update.typing, update.wanted)
-    facts = Survey.new(update.before, update.wanted, typed, leave_cursor: false)
+    facts = Survey.new(update.before, Goal { wanted: update.wanted, typed, leave_cursor: false })
     for (opening, stale) in [(Opening {}, facts.changed), (clear(facts), facts.inked)] {
       plan = Plan { opening, copies: [], stale }
       expect plan.draft(update.wanted, facts, Int.max_value()) is some(:routed(_, _))
@@ -38,7 +39,7 @@ test "the quick search's size is a lower bound, even if it can't write the plan"
   set_time_limit(120s)
   scene = text_scene(seed, 62, 160)
   typed = CellSet.new([Field { row: 20, column: 0, length: 4200 }], scene.wanted)
-  facts = Survey.new(scene.before, scene.wanted, typed, scene.leave_cursor)
+  facts = Survey.new(scene.before, Goal { ..scene.goal(), typed })
   opening = clear(facts)
   plan = Plan { opening, copies: [], stale: facts.inked }
   (stretches, _) = plan.divide(scene.wanted, facts)
@@ -55,7 +56,7 @@ test "a plan that's cut into short stretches is right, and always gets the quick
   (rows, columns, longest_stretch) =
     each((62, 160, max_count), (3, 80, 1), (3, 80, 17), (3, 80, 64))
   scene = text_scene(seed, rows, columns)
-  facts = Survey.new(scene.before, scene.wanted, scene.typed(), scene.leave_cursor)
+  facts = Survey.new(scene.before, scene.goal())
   opening = Opening {}
   plan = Plan { opening, copies: [], stale: facts.changed, longest_stretch }
   draft = plan.draft(scene.wanted, facts, Int.max_value()) else panic("there was no limit")

@@ -4,8 +4,7 @@ import ./reference/scenes { Scene, random_scene }
 import ./screen { Field, Screen }
 
 fn source_of(scene: Scene, cell: Size, shape: Shape) -> Size? {
-  typed = scene.typed()
-  facts = Survey.new(scene.before, scene.wanted, typed, leave_cursor: true)
+  facts = Survey.new(scene.before, scene.goal())
   var prober = Prober.new(scene.before.cells(), scene.wanted.cells(), facts)
   sample = prober.sample(cell, shape, facts.changed)
   prober.best_source(cell, sample)
@@ -24,8 +23,7 @@ test "a spread sample reaches the ends of a row, and stops at one that hasn't ch
     wanted: screen_of([digits, blank, digits]),
   }
 
-  typed = scene.typed()
-  facts = Survey.new(scene.before, scene.wanted, typed, leave_cursor: true)
+  facts = Survey.new(scene.before, scene.goal())
   sample =
     Prober.new(scene.before.cells(), scene.wanted.cells(), facts).spread_sample(0, facts.changed)
   expect sample.offsets == [1, 3, 6, 8, 11, 13, 16, 18, 21, 23, 26, 28, 31, 33, 36, 38]
@@ -40,8 +38,7 @@ test "of sources that match as well as each other, the nearest is taken" {
 test "sources that tie are listed from the nearest" {
   before = screen_of(["xyz...xyz......xyz"])
   scene = Scene { before, wanted: screen_of(["xyz...xyzxyz...xyz"]) }
-  typed = scene.typed()
-  facts = Survey.new(before, scene.wanted, typed, leave_cursor: true)
+  facts = Survey.new(before, scene.goal())
   var prober = Prober.new(before.cells(), scene.wanted.cells(), facts)
   expect prober.best_source(9, prober.sample(9, :wide, facts.changed)) == 6
   expect prober.ties(9, 6, most: 5) == [6, 15, 0] and prober.ties(9, 6, most: 2) == [6, 15]
@@ -67,8 +64,7 @@ test "a source is never past the last cell" {
 test "the vectors find the source that scoring each cell in turn does" (seed: u64) {
   var rng = random.new(seed)
   scene = random_scene(seed, 12, 90)
-  typed = scene.typed()
-  facts = Survey.new(scene.before, scene.wanted, typed, leave_cursor: true)
+  facts = Survey.new(scene.before, scene.goal())
   cell = bitmap.first_in(rng.below(facts.cell_count), facts.cell_count, i => facts.changed[i])
   if cell == facts.cell_count { return }
 

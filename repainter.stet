@@ -5,12 +5,13 @@ pub module
 // One host serves every classroom, so a panic would stop them all.
 must not panic
 
-import ./cell_set { CellSet, list_of }
+import ./cell_set { CellSet }
 import ./check
 import ./effect
 import ./encoder
 import ./fallback
 import ./promises
+import ./request { Change, Goal }
 import ./screen
 import ./stand_in
 import ./terminal
@@ -78,47 +79,30 @@ pub fn encode(
     fail DifferentSizes {}
   }
 
-  cells = CellSet.new(typing, wanted)
+  goal = Goal { wanted, typed: CellSet.new(typing, wanted), leave_cursor }
   unknown_cells = CellSet.unless_empty(unknown, wanted)
-    else return update(before, wanted, cells, leave_cursor, allow_blocks, unknown: none)
-  assumed = stand_in.put_in(before, wanted, cells, unknown_cells)
-  update(assumed, wanted, cells, leave_cursor, allow_blocks, unknown_cells)
+    else return update(Change { before, goal, unknown: none }, allow_blocks)
+  assumed = stand_in.put_in(before, wanted, goal.typed, unknown_cells)
+  update(Change { before: assumed, goal, unknown: unknown_cells }, allow_blocks)
 }
 
-// Any unknown cells of `before` have their stand-ins by now.
-fn update(
-  before: Screen,
-  wanted: Screen,
-  cells: CellSet,
-  leave_cursor: Bool,
-  allow_blocks: Bool,
-  unknown: read CellSet?,
-) -> List<u8> {
-  require before.columns == wanted.columns
-  require before.cell_count() == wanted.cell_count() == cells.cell_count
-  require if unknown is some(set) { set.cell_count == cells.cell_count }
-  claim promises.updates(result, before, wanted, cells.list(), leave_cursor, allow_blocks)
-  claim promises.mends(result, wanted, cells.list(), list_of(unknown))
-  claim result.size <= promises.full_repaint_size(wanted, cells.list(), leave_cursor)
+// Any unknown cells of the old screen have their stand-ins by now.
+fn update(change: Change, allow_blocks: Bool) -> List<u8> {
+  claim change.is_made_by(result, allow_blocks)
+  claim result.size <= change.goal.full_repaint_size()
 
-  stream = encoder.encode(before, wanted, cells, leave_cursor, unknown) catch _ {
-    fallback.repaint(wanted, cells, leave_cursor)
-  }
-
+  stream = encoder.encode(change) catch _ { fallback.repaint(change.goal) }
   if allow_blocks {
-    found = encoder.encode_with_blocks(before, wanted, cells, leave_cursor, stream.size) catch _ {
-      none
-    }
-
+    found = encoder.encode_with_blocks(change, stream.size) catch _ { none }
     if take found is some(shorter)
         and shorter.size < stream.size
-        and check.vetted_blocks(shorter, before, wanted, cells, leave_cursor, unknown)
-          is some(vetted) {
-      return vetted
+        and check.is_right_update(shorter, change, allow_blocks: true) {
+      return fallback.or_shorter(shorter, change.goal)
     }
   }
 
-  check.vetted_update(stream, before, wanted, cells, leave_cursor, unknown)
+  is_right = check.is_right_update(stream, change, allow_blocks: false)
+  check.vetted(stream, is_right, change.goal)
 }
 
 // Returns the orders that clear the screen and repaint it, apart from the `typing` fields. They
@@ -135,12 +119,10 @@ pub fn repaint(wanted: Screen, typing: [Field] = [], leave_cursor: Bool = false)
     result.size <= promises.full_repaint_size(wanted, typed, leave_cursor)
   }
 
-  cells = CellSet.new(typing, wanted)
-  stream = encoder.repaint(wanted, cells, leave_cursor) catch _ {
-    fallback.repaint(wanted, cells, leave_cursor)
-  }
-
-  check.vetted_repaint(stream, wanted, cells, leave_cursor)
+  goal = Goal { wanted, typed: CellSet.new(typing, wanted), leave_cursor }
+  stream = encoder.repaint(goal) catch _ { fallback.repaint(goal) }
+  is_right = check.is_right_repaint(stream, goal)
+  check.vetted(stream, is_right, goal)
 }
 
 // The terminal's decoder. Returns what a terminal shows once it has obeyed a whole stream.

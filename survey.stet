@@ -3,6 +3,7 @@
 import masks
 import ./bitmap { Band, WordCells, band, band_at, band_size, word_size }
 import ./cell_set { CellSet }
+import ./request { Goal }
 import ./screen { Cells, Extent, Screen, max_cell_count, space }
 import ./wire
 
@@ -38,23 +39,18 @@ pub data Survey {
 // The bytes of 64 cells.
 pub type Vector = [u8; word_size]
 
-pub fn Survey.new(
-  before: Screen,
-  wanted: Screen,
-  typed_cells: CellSet,
-  leave_cursor: Bool,
-  unknown: read CellSet? = none,
-) -> Survey {
-  require before.cell_count() == wanted.cell_count() == typed_cells.cell_count
-  require if unknown is some(set) { set.cell_count == typed_cells.cell_count }
-  claim result.cell_count == wanted.cell_count() and result.columns == wanted.columns
+pub fn Survey.new(before: Screen, goal: Goal, unknown: read CellSet? = none) -> Survey {
+  require before.cell_count() == goal.wanted.cell_count()
+  require if unknown is some(set) { set.cell_count == before.cell_count() }
+  claim result.cell_count == goal.wanted.cell_count() and result.columns == goal.wanted.columns
 
-  (size, typed) = (wanted.cell_count(), typed_cells.words[..])
-  var row_has_typing = List.filled(wanted.rows(), false), cell = typed_cells.first_in(0, size)
+  wanted = goal.wanted
+  (size, typed) = (wanted.cell_count(), goal.typed.words[..])
+  var row_has_typing = List.filled(wanted.rows(), false), cell = goal.typed.first_in(0, size)
   while cell < size {
     row = cell / wanted.columns
     row_has_typing[row] = true
-    cell = typed_cells.first_in((row + 1) * wanted.columns, size)
+    cell = goal.typed.first_in((row + 1) * wanted.columns, size)
   }
 
   var survey = Survey {
@@ -70,7 +66,7 @@ pub fn Survey.new(
     typed,
     row_has_typing,
     partly_unknown_rows: unknown?.partial_rows(wanted) else [],
-    cursor: if leave_cursor { none } else { wanted.cursor_index },
+    cursor: if goal.leave_cursor { none } else { wanted.cursor_index },
   }
 
   survey.describe(before.cells(), wanted.cells())

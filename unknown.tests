@@ -1,7 +1,6 @@
 // Tests of updates that name unknown cells.
 
 import random
-import ./encoder
 import ./helpers { expect_correct, screen_of }
 import ./reference/model
 import ./reference/moves { line, put_cut, random_moves, random_scroll }
@@ -167,7 +166,7 @@ fn expect_every_rule(scene: Scene) {
   expect without == plain.encode(scene)
 
   Scene { wanted, leave_cursor, .. } = scene
-  found = encoder.encode_with_blocks(scene.assumed(), wanted, scene.typed(), leave_cursor, 1 << 40)
+  found = scene.stream_with_blocks()
   if found is some(with_blocks) { expect_correct(scene, with_blocks) }
   expect send(scene, allow_blocks: true)
     == if found is some(shorter) and shorter.size < without.size { shorter } else { without }

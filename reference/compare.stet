@@ -4,7 +4,6 @@
 
 import random
 import /bench/samples { Update, patterned }
-import /encoder
 import /repainter { Screen }
 import ./model
 import ./moves { random_moves, random_scroll }
@@ -48,8 +47,7 @@ fn decoders_agree(before: Screen, stream: [u8]) -> Bool {
 fn blocks_agree(scene: Scene, without: [u8]) -> Bool {
   Scene { before, wanted, typing, leave_cursor, unknown } = scene
   sent = repainter.encode(before, wanted, typing, leave_cursor, allow_blocks: true, unknown)
-  found =
-    encoder.encode_with_blocks(scene.assumed(), wanted, scene.typed(), leave_cursor, limit: 1 << 40)
+  found = scene.stream_with_blocks()
   stream = found else return sent == without
   (after, expected) = (model.obey(before, stream), model.obey(before, without))
   after?.cells == expected?.cells

@@ -2,6 +2,8 @@
 
 import random
 import /cell_set { CellSet }
+import /encoder
+import /request { Change, Goal }
 import /screen { Field, Screen }
 import /stand_in
 
@@ -15,11 +17,23 @@ pub data Scene {
 
 pub fn Scene.typed(self) -> CellSet { CellSet.new(@typing, @wanted) }
 
-pub fn Scene.unknown_set(self) -> CellSet? { CellSet.unless_empty(@unknown, @wanted) }
+pub fn Scene.goal(self) -> Goal {
+  Goal { wanted: @wanted, typed: @typed(), leave_cursor: @leave_cursor }
+}
+
+pub fn Scene.change(self) -> Change {
+  Change { before: @before, goal: @goal(), unknown: CellSet.unless_empty(@unknown, @wanted) }
+}
 
 // Returns the old screen that the encoder's searches are given.
 pub fn Scene.assumed(self) -> Screen {
-  stand_in.put_in(@before, @wanted, @typed(), @unknown_set() else return @before)
+  stand_in.put_in(@before, @wanted, @typed(), @change().unknown else return @before)
+}
+
+// Returns the encoder's stream with blocks, unchecked and however long it is.
+pub fn Scene.stream_with_blocks(self) -> List<u8>? {
+  assumed = @assumed()
+  encoder.encode_with_blocks(Change { ..@change(), before: assumed }, limit: 1 << 40)
 }
 
 // Adds unknown stretches, which are in no order, and may overlap each other or a field, be empty or
