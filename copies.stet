@@ -21,9 +21,15 @@ const many_stale = 4
 
 pub data RowCopy { row: Size, opcode: wire.Opcode, operand: wire.Operand }
 
-// After a clear, no old row is used, and `old` is just another name for `new`.
-pub data Sources { old: Rows, new: Rows, uses_old: Bool, has_typing: [Bool] }
-  where old.count == new.count == has_typing.size, old.columns == new.columns
+// The old screen's rows, and from top to bottom, those that are to be weighed as partly unknown.
+pub data OldRows { rows: Rows, partly_unknown: [Size] }
+
+// The rows that a plan can copy from. One that clears the screen first has no old rows.
+pub data Sources { old: OldRows?, new: Rows, has_typing: [Bool] }
+  where new.count == has_typing.size,
+    if old is some(earlier) {
+      earlier.rows.count == new.count and earlier.rows.columns == new.columns
+    }
 
 // Rows are weighed up to eight at a time, each in a lane. This is one word of each.
 data Lines { stale: Band, spaces: Band, repeats: Band, left: Band }
@@ -48,7 +54,7 @@ pub simd fn Sources.choose(
   edit known: Matches,
 ) -> List<RowCopy> fails GaveUp {
   require facts.cell_count == @new.count * @new.columns, stale.size == facts.typed.size
-  require not @uses_old or known.covers_old()
+  require @old is none or known.covers_old()
   claim if succeeds { result.all(row_copy => row_copy.row < @new.count) }
 
   (columns, row_count) = (@new.columns, @has_typing.size)
@@ -74,7 +80,12 @@ pub simd fn Sources.choose(
       (row, own_score) = (top + lane, Int(painting.counts[lane]) * one_difference)
       if painting.sizes[lane] <= 1 or @has_typing[row] { continue }
       if uses_planes and not known.has(row) { known = @match_rows(row) }
-      scores[lane] = if known.has(row) { known.best(row, @uses_old) } else { @sift(row, own_score) }
+      scores[lane] = if known.has(row) {
+        known.best(row, with_old: @old is not none)
+      } else {
+        @sift(row, own_score)
+      }
+
       if scores[lane] >= own_score { continue }
       @compare(row, scores[lane] % one_difference, lane, edit lines)
       matched |= u64(1) << lane
@@ -120,6 +131,7 @@ pub simd fn Sources.choose(
 pub simd fn Sources.reconsider(
   self,
   facts: Survey,
+  partly_unknown: [Size],
   chosen: [RowCopy],
   edit stale: [u64],
 ) -> List<RowCopy> fails GaveUp {
@@ -140,8 +152,8 @@ pub simd fn Sources.reconsider(
       sizes[lane] = copies[top + lane]?.size(painting, lane) else Int(painting.sizes[lane])
     }
 
-    first_in_reach = facts.partly_unknown_rows.partition_point(source => source < top - reach)
-    for source in facts.partly_unknown_rows[first_in_reach..] {
+    first_in_reach = partly_unknown.partition_point(source => source < top - reach)
+    for source in partly_unknown[first_in_reach..] {
       if source >= min(top + count + reach, row_count) { break }
       if @has_typing[source] { continue }
       var ranks: [Rank?; band_size] = [none; band_size]
@@ -298,7 +310,12 @@ simd fn Sources.compare(self, row: Size, rank: Rank, lane: Lane, edit lines: [Li
 
   source_row = row + rows.rows_down(rank)
   if not (0 <= source_row < @new.count) { fail GaveUp {} }
-  source = (if rows.is_new(rank) { @new } else { @old }).row(source_row)
+  source = if rows.is_new(rank) {
+    @new.row(source_row)
+  } else {
+    (@old else fail GaveUp {}).rows.row(source_row)
+  }
+
   target = @new.row(row)
   width = source.characters.size
   var start: Size = 0
@@ -318,16 +335,10 @@ simd fn Sources.compare(self, row: Size, rank: Rank, lane: Lane, edit lines: [Li
 // Matches the rows from one on, as many as can share their sources' planes.
 fn Sources.match_rows(self, row: Size) -> Matches {
   require row < @new.count
-  claim not @uses_old or result.covers_old()
+  claim @old is none or result.covers_old()
 
   start = row / reach * reach
-  Matches.new(
-    if @uses_old { @old } else { none },
-    @new,
-    @has_typing,
-    start,
-    min(start + reach, @has_typing.size),
-  )
+  Matches.new(@old?.rows, @new, @has_typing, start, min(start + reach, @has_typing.size))
 }
 
 // Returns the best score of any source, or else `to_beat`.
@@ -337,8 +348,8 @@ fn Sources.sift(self, row: Size, to_beat: Score) -> Score {
 
   (top, bottom) = (max(row - reach, 0), min(row + reach + 1, @has_typing.size))
   target = @new.row(row)
-  best = if @uses_old {
-    @old.sift(false, top, bottom, target, row, @has_typing, to_beat)
+  best = if @old is some(earlier) {
+    earlier.rows.sift(false, top, bottom, target, row, @has_typing, to_beat)
   } else {
     to_beat
   }

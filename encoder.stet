@@ -9,7 +9,7 @@
 import ./bitmap
 import ./blocks
 import ./bound
-import ./copies { Sources }
+import ./copies { OldRows, Sources }
 import ./doubt { GaveUp }
 import ./painter { Draft, Opening, Plan }
 import ./planes { Matches }
@@ -30,21 +30,24 @@ const many_breaks = 4000
 pub fn encode(change: Change) -> List<u8> fails GaveUp {
   before = change.before
   wanted = change.goal.wanted
-  facts = Survey.new(before, change.goal, change.unknown)
+  facts = Survey.new(before, change.goal)
+  partly_unknown = change.unknown?.partial_rows(wanted) else []
   var known = Matches.empty(), best: Draft? = none
-  with_rows(wanted, new_rows => {
-    with_rows(before, old_rows => {
-      each_plan(
-        old_rows,
-        new_rows,
-        facts,
-        edit known,
-        plan => consider(plan, wanted, facts, edit best),
-      )
+  with_rows(wanted, new => {
+    with_rows(before, rows => {
+      sources = Sources {
+        old: OldRows { rows, partly_unknown },
+        new,
+        has_typing: facts.row_has_typing,
+      }
+
+      each_plan(Opening {}, facts.changed, sources, facts, edit known, plan => {
+        consider(plan, wanted, facts, edit best)
+      })
     })
 
-    if not bound.repaint_takes(size_of(best), new_rows, facts) {
-      each_plan(none, new_rows, facts, edit known, plan => consider(plan, wanted, facts, edit best))
+    if not bound.repaint_takes(size_of(best), new, facts) {
+      each_clearing_plan(new, facts, edit known, plan => consider(plan, wanted, facts, edit best))
     }
   })
 
@@ -65,8 +68,12 @@ pub fn encode_with_blocks(change: Change, limit: Size) -> List<u8>? fails GaveUp
   if facts.count_breaks(stale) > many_breaks {
     consider(Plan { opening, copies: [], stale, longest_stretch }, wanted, facts, edit best, limit)
   } else {
-    with_rows(wanted, new_rows => with_rows(before, old_rows => {
-      each_plan_after(opening, stale, old_rows, new_rows, facts, edit known, plan => {
+    with_rows(wanted, new => with_rows(before, rows => {
+      // Weighing the partly unknown rows is slow, and `encode` has done it for the stream that this
+      // has to beat. Here blocks can bring their known cells, so they're just rows like any other.
+      earlier = OldRows { rows, partly_unknown: [] }
+      sources = Sources { old: earlier, new, has_typing: facts.row_has_typing }
+      each_plan(opening, stale, sources, facts, edit known, plan => {
         consider(Plan { ..plan, longest_stretch }, wanted, facts, edit best, limit)
       })
     }))
@@ -79,52 +86,42 @@ pub fn repaint(goal: Goal) -> List<u8> fails GaveUp {
   wanted = goal.wanted
   facts = Survey.new(wanted, goal)
   var known = Matches.empty(), best: Draft? = none
-  with_rows(wanted, new_rows => {
-    each_plan(none, new_rows, facts, edit known, plan => consider(plan, wanted, facts, edit best))
+  with_rows(wanted, new => {
+    each_clearing_plan(new, facts, edit known, plan => consider(plan, wanted, facts, edit best))
   })
 
   finish(best, wanted)
 }
 
 // Calls `f` with the plan that has copies, if any are worth making, and then with the one that has
-// none. They clear the screen unless the old rows are given.
+// none. `stale` has the cells that the opening leaves to be put right.
 inline fn each_plan(
-  old_rows: read Rows?,
-  new_rows: Rows,
-  facts: Survey,
-  edit known: Matches,
-  f: fn(Plan) fails GaveUp,
-) fails GaveUp {
-  opening = if old_rows is none { painter.clear(facts) } else { Opening {} }
-  stale = if old_rows is none { facts.inked[..] } else { facts.changed[..] }
-  each_plan_after(opening, stale, old_rows, new_rows, facts, edit known, f)
-}
-
-// The same, given an opening and the cells that it leaves stale.
-inline fn each_plan_after(
   opening: Opening,
   stale: [u64],
-  old_rows: read Rows?,
-  new_rows: Rows,
+  sources: Sources,
   facts: Survey,
   edit known: Matches,
   f: fn(Plan) fails GaveUp,
 ) fails GaveUp {
-  sources = Sources {
-    old: old_rows else new_rows,
-    new: new_rows,
-    uses_old: old_rows is not none,
-    has_typing: facts.row_has_typing,
-  }
-
   var left = copy stale
   var chosen = sources.choose(facts, edit left, edit known)
-  if sources.uses_old and not facts.partly_unknown_rows.is_empty() {
-    chosen = sources.reconsider(facts, chosen, edit left)
+  if sources.old is some(earlier) and not earlier.partly_unknown.is_empty() {
+    chosen = sources.reconsider(facts, earlier.partly_unknown, chosen, edit left)
   }
 
   if not chosen.is_empty() { f(Plan { opening, copies: chosen, stale: left }) }
   f(Plan { opening, copies: [], stale })
+}
+
+// The same, for the plans that clear the screen first.
+inline fn each_clearing_plan(
+  new: Rows,
+  facts: Survey,
+  edit known: Matches,
+  f: fn(Plan) fails GaveUp,
+) fails GaveUp {
+  sources = Sources { old: none, new, has_typing: facts.row_has_typing }
+  each_plan(painter.clear(facts), facts.inked, sources, facts, edit known, f)
 }
 
 // Makes a plan the best if it's shorter than that, and than `to_beat`.

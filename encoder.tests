@@ -11,20 +11,43 @@ import ./reference/tables { random_table }
 fn streams_of(scene: Scene, clears: Bool) -> List<List<u8>> {
   (wanted, facts) = (scene.wanted, Survey.new(scene.before, scene.goal()))
   var known = Matches.empty(), streams = List<List<u8>>()
-  with_rows(scene.before, old_rows => with_rows(wanted, new_rows => {
-    each_plan(if clears { none } else { old_rows }, new_rows, facts, edit known, plan => {
-      draft = plan.draft(wanted, facts, Int.max_value()) else panic("there was no limit")
-      size = draft.size()
-      expect plan.draft(wanted, facts, size) is none
-      expect plan.draft(wanted, facts, size + 1) is not none
-      streams.push(draft.stream(wanted))
-      expect size == streams[streams.size - 1].size
-      expect bound.least_size(plan, facts) <= size
-      expect not (clears and bound.repaint_takes(size + 1, new_rows, facts))
-    })
+  with_rows(scene.before, rows => with_rows(wanted, new => {
+    if clears {
+      each_clearing_plan(
+        new,
+        facts,
+        edit known,
+        plan => streams.push(stream_for(plan, wanted, facts)),
+      )
+      for stream in streams { expect not bound.repaint_takes(stream.size + 1, new, facts) }
+    } else {
+      each_plan(
+        Opening {},
+        facts.changed,
+        sources_of(rows, new, facts),
+        facts,
+        edit known,
+        plan => { streams.push(stream_for(plan, wanted, facts)) },
+      )
+    }
   }))
 
   [streams[0], streams[streams.size - 1]]
+}
+
+fn sources_of(rows: Rows, new: Rows, facts: Survey) -> Sources {
+  Sources { old: OldRows { rows, partly_unknown: [] }, new, has_typing: facts.row_has_typing }
+}
+
+fn stream_for(plan: Plan, wanted: Screen, facts: Survey) -> List<u8> {
+  draft = plan.draft(wanted, facts, Int.max_value()) else panic("there was no limit")
+  size = draft.size()
+  expect plan.draft(wanted, facts, size) is none
+  expect plan.draft(wanted, facts, size + 1) is not none
+  expect bound.least_size(plan, facts) <= size
+  stream = draft.stream(wanted)
+  expect stream.size == size
+  stream
 }
 
 fn expect_shortest(scene: Scene) {
@@ -178,7 +201,7 @@ test "a row isn't copied from its own old contents" {
   var stale = copy facts.changed, known = Matches.empty()
   bitmap.flip(edit stale, 8, 0b1111)
   with_rows(before, same => {
-    each_plan_after(Opening {}, stale, same, same, facts, edit known, plan => {
+    each_plan(Opening {}, stale, sources_of(same, same, facts), facts, edit known, plan => {
       expect plan.copies.is_empty()
     })
   })

@@ -83,10 +83,10 @@ pub fn Matches.has(self, row: Size) -> Bool { @start <= row < @start + @new.size
 // Whether the old rows were among the sources.
 pub fn Matches.covers_old(self) -> Bool { @old.size == @new.size }
 
-pub inline fn Matches.best(self, row: Size, uses_old: Bool) -> Score {
-  require @has(row), not uses_old or @covers_old()
+pub inline fn Matches.best(self, row: Size, with_old: Bool) -> Score {
+  require @has(row), not with_old or @covers_old()
 
-  Int(min(@new[row - @start], if uses_old { @old[row - @start] } else { unusable }))
+  Int(min(@new[row - @start], if with_old { @old[row - @start] } else { unusable }))
 }
 
 // Each band has a tile for each word of a row.

@@ -2,7 +2,6 @@
 
 import masks
 import ./bitmap { Band, WordCells, band, band_at, band_size, word_size }
-import ./cell_set { CellSet }
 import ./request { Goal }
 import ./screen { Cells, Extent, Screen, max_cell_count, space }
 import ./wire
@@ -21,7 +20,6 @@ pub data Survey {
   novel: List<u64>,    // It has a new attribute, or a new character other than a space.
   high: List<u64>,     // It takes two bytes to set its attribute.
   row_has_typing: List<Bool>,
-  partly_unknown_rows: List<Size>,
   cursor: Size?,  // Where it has to end, unless it's to be left alone.
 }
   where typed.size == bitmap.size_for(cell_count),
@@ -39,9 +37,8 @@ pub data Survey {
 // The bytes of 64 cells.
 pub type Vector = [u8; word_size]
 
-pub fn Survey.new(before: Screen, goal: Goal, unknown: read CellSet? = none) -> Survey {
+pub fn Survey.new(before: Screen, goal: Goal) -> Survey {
   require before.cell_count() == goal.wanted.cell_count()
-  require if unknown is some(set) { set.cell_count == before.cell_count() }
   claim result.cell_count == goal.wanted.cell_count() and result.columns == goal.wanted.columns
 
   wanted = goal.wanted
@@ -65,7 +62,6 @@ pub fn Survey.new(before: Screen, goal: Goal, unknown: read CellSet? = none) -> 
     high: List.filled(typed.size, u64(0)),
     typed,
     row_has_typing,
-    partly_unknown_rows: unknown?.partial_rows(wanted) else [],
     cursor: if goal.leave_cursor { none } else { wanted.cursor_index },
   }
 
