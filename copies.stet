@@ -7,7 +7,7 @@ import masks
 import ./bitmap { Band, band, band_size, word_size }
 import ./doubt { GaveUp }
 import ./planes { Matches }
-import ./rows { Rank, Rows, Score, one_difference, reach }
+import ./rows { Rank, Row, Rows, Score, one_difference, reach }
 import ./screen { Extent, max_cell_count }
 import ./survey { Survey }
 import ./wire
@@ -17,9 +17,10 @@ const repair_overhead = 2
 
 // With more stale cells than this for each row of the screen, it's quicker to match all the rows by
 // their planes than to sift the sources for each.
-const many_stale = 4
+const max_stale_to_sift = 4
 
-pub data RowCopy { row: Size, opcode: wire.Opcode, operand: wire.Operand }
+pub data CopyOrder { opcode: wire.Opcode, operand: wire.Operand }
+pub data RowCopy { row: Size, order: CopyOrder }
 
 // The old screen's rows, and from top to bottom, those that are to be weighed as partly unknown.
 pub data OldRows { rows: Rows, partly_unknown: [Size] }
@@ -31,7 +32,19 @@ pub data Sources { old: OldRows?, new: Rows, has_typing: [Bool] }
       earlier.rows.count == new.count and earlier.rows.columns == new.columns
     }
 
-// Rows are weighed up to eight at a time, each in a lane. This is one word of each.
+// Rows are weighed up to eight at a time, each in a lane. A batch has `count` of them from `top`
+// on, and the cheapest way that's been found to put each one right.
+type Batch {
+  columns: Extent,
+  lines: List<Lines>,
+  top: Size = 0,
+  count: Size = 0,
+  sizes: Band = [0; band_size],
+  orders: [CopyOrder?; band_size] = [none; band_size],  // A row that has none is painted.
+} where count <= band_size, columns <= max_cell_count, lines.size == columns.ceil_div(word_size)
+
+// One word of each of a batch's rows. `left` is what the source that's being weighed would leave
+// stale.
 data Lines { stale: Band, spaces: Band, repeats: Band, left: Band }
 
 // How many of each row's cells are stale, and a guess at the bytes that it takes to paint them.
@@ -58,8 +71,8 @@ pub simd fn Sources.choose(
   claim if succeeds { result.all(row_copy => row_copy.row < @new.count) }
 
   (columns, row_count) = (@new.columns, @has_typing.size)
-  uses_planes = bitmap.count(stale) > many_stale * row_count
-  var chosen = List<RowCopy>(), lines = Lines.for_row(columns)
+  uses_planes = bitmap.count(stale) > max_stale_to_sift * row_count
+  var chosen = List<RowCopy>(), batch = Batch { columns, lines: Lines.for_row(columns) }
   var next_stale = bitmap.first_in(0, row_count * columns, i => stale[i])
   while next_stale < row_count * columns {
     invariant chosen.all(row_copy => row_copy.row < row_count)
@@ -69,130 +82,154 @@ pub simd fn Sources.choose(
     bottom = min(top + band_size, row_count)
     count = rows_to_last_stale(stale, next_stale, top, bottom, columns)
     next_stale = bitmap.first_in(bottom * columns, row_count * columns, i => stale[i])
-    gather(stale, facts.spaces, facts.repeats, top, count, columns, edit lines)
-    painting = estimate(lines, columns, line => line.stale)
-
-    // No copy is shorter than a byte, and a row with a typed cell can't be copied over.
-    var scores = [0; band_size], matched: u64 = 0
-    for lane in 0..count {
-      invariant matched < 1 << lane and scores.all(score => score >= 0)
-
-      (row, own_score) = (top + lane, Int(painting.counts[lane]) * one_difference)
-      if painting.sizes[lane] <= 1 or @has_typing[row] { continue }
-      if uses_planes and not known.has(row) { known = @match_rows(row) }
-      scores[lane] = if known.has(row) {
-        known.best(row, with_old: @old is not none)
-      } else {
-        @sift(row, own_score)
-      }
-
-      if scores[lane] >= own_score { continue }
-      @compare(row, scores[lane] % one_difference, lane, edit lines)
-      matched |= u64(1) << lane
+    painting = batch.begin(facts, stale, top, count)
+    @offer_closest(edit batch, painting, uses_planes, edit known, edit stale)
+    if @old is some(earlier) and not earlier.partly_unknown.is_empty() {
+      @offer_partly_unknown(edit batch, edit stale)
     }
 
-    var repair = estimate(lines, columns, line => line.left)
-    while matched != 0 {
-      invariant matched < 1 << count and chosen.all(row_copy => row_copy.row < row_count)
-      invariant repair.are_within(lines.size)
+    for lane in 0..count {
+      invariant chosen.all(row_copy => row_copy.row < row_count)
 
-      lane = masks.first_set_bit(matched)
-      matched = masks.clear_first_set_bit(matched)
-      var score = scores[lane]
-      if Int(repair.counts[lane]) != score / one_difference {
-        // Some digests were the same by chance.
-        own_score = Int(painting.counts[lane]) * one_difference
-        score = @sift(
-          top + lane,
-          min(own_score, Int(repair.counts[lane]) * one_difference + score % one_difference),
-        )
-        if score >= own_score { continue }
-        @compare(top + lane, score % one_difference, lane, edit lines)
-        repair = estimate(lines, columns, line => line.left)
-      }
-
-      row_copy = copy_of(score % one_difference, top + lane)
-      if row_copy.size(repair, lane) >= Int(painting.sizes[lane]) { continue }
+      order = batch.orders[lane] else continue
       if chosen.is_empty() { chosen.reserve(min(row_count, reach)) }
-      chosen.push(row_copy)
-      prove (top + lane + 1) * columns <= facts.cell_count
-      leave_stale(edit lines, top + lane, lane, columns, edit stale)
+      chosen.push(RowCopy { row: top + lane, order })
     }
   }
 
   chosen
 }
 
-// Returns these copies, or better ones from old rows that are partly unknown, and changes the stale
-// cells to match.
-//
-// Every unknown cell differs, though many may be mended by one erase. So such a row can be the
-// cheapest source without being the closest, and has to be weighed by the estimate.
-pub simd fn Sources.reconsider(
-  self,
-  facts: Survey,
-  partly_unknown: [Size],
-  chosen: [RowCopy],
-  edit stale: [u64],
-) -> List<RowCopy> fails GaveUp {
-  require facts.cell_count == @new.count * @new.columns, stale.size == facts.typed.size
-  proved require chosen.all(row_copy => row_copy.row < @new.count)
-  claim if succeeds { result.all(row_copy => row_copy.row < @new.count) }
-
-  (columns, row_count) = (@new.columns, @has_typing.size)
-  var lines = Lines.for_row(columns), copies = List<RowCopy?>.filled(row_count, none)
-  for row_copy in chosen { copies[row_copy.row] = row_copy }
-  for top in 0..row_count by band_size {
-    count = min(band_size, row_count - top)
-    gather(stale, facts.spaces, facts.repeats, top, count, columns, edit lines)
-    painting = estimate(lines, columns, line => line.stale)
-    var sizes = [0; band_size]
-    for lane in 0..count {
-      if @has_typing[top + lane] { continue }
-      sizes[lane] = copies[top + lane]?.size(painting, lane) else Int(painting.sizes[lane])
-    }
-
-    first_in_reach = partly_unknown.partition_point(source => source < top - reach)
-    for source in partly_unknown[first_in_reach..] {
-      if source >= min(top + count + reach, row_count) { break }
-      if @has_typing[source] { continue }
-      var ranks: [Rank?; band_size] = [none; band_size]
-      for lane in 0..count {
-        rows_down = source - top - lane
-        if sizes[lane] <= 1 or rows_down == 0 or rows_down.abs() > reach { continue }
-        rank = rows.rank_of(rows_down, is_new: false)
-        @compare(top + lane, rank, lane, edit lines)
-        ranks[lane] = rank
-      }
-
-      if ranks.all(rank => rank is none) { continue }
-      repair = estimate(lines, columns, line => line.left)
-      for lane in 0..count {
-        row_copy = copy_of(ranks[lane] else continue, top + lane)
-        if row_copy.size(repair, lane) >= sizes[lane] { continue }
-        (copies[top + lane], sizes[lane]) = (row_copy, row_copy.size(repair, lane))
-        leave_stale(edit lines, top + lane, lane, columns, edit stale)
-      }
-    }
-  }
-
-  var revised = List<RowCopy>()
-  for row, choice in copies {
-    invariant revised.all(row_copy => row_copy.row < row_count)
-
-    if choice is some(RowCopy { opcode, operand, .. }) {
-      revised.push(RowCopy { row, opcode, operand })
-    }
-  }
-
-  revised
+// Whether a bitmap has all of a batch's rows.
+spec fn Batch.is_in(self, cells: [u64]) -> Bool {
+  (@top + @count) * @columns / word_size + 1 < cells.size
 }
 
-// Guesses at the bytes that it takes to copy a row and repair it.
-inline fn RowCopy.size(self, repair: Estimates, lane: Lane) -> Int {
-  wire.header_size(@operand + 1)
+// Moves a batch on to other rows, each of which is to be painted so far. Returns the cost of that.
+inline fn Batch.begin(edit self, facts: Survey, stale: [u64], top: Size, count: Size) -> Estimates {
+  require count <= band_size, (top + count) * @columns <= facts.cell_count
+  require stale.size == facts.typed.size
+  claim result.are_within(@lines.size)
+
+  gather(stale, facts.spaces, facts.repeats, top, count, @columns, edit @lines)
+  painting = estimate(@lines, @columns, line => line.stale)
+  (@top, @count, @sizes) = (top, count, painting.sizes)
+  @orders = [none; band_size]
+  painting
+}
+
+// Offers each row the source that differs from it least, if that's less than the row itself does.
+inline fn Sources.offer_closest(
+  self,
+  edit batch: Batch,
+  painting: Estimates,
+  uses_planes: Bool,
+  edit known: Matches,
+  edit stale: [u64],
+) fails GaveUp {
+  require batch.top + batch.count <= @new.count, @old is none or known.covers_old()
+  proved require batch.is_in(stale), painting.are_within(batch.lines.size)
+  claim @old is none or known.covers_old()
+
+  var scores = [0; band_size], matched: u64 = 0
+  for lane in 0..batch.count {
+    invariant matched < 1 << lane and scores.all(score => score >= 0)
+
+    if not @may_improve(batch, lane) { continue }
+    (row, own_score) = (batch.top + lane, Int(painting.counts[lane]) * one_difference)
+    if uses_planes and not known.has(row) { known = @match_rows(row) }
+    scores[lane] = if known.has(row) {
+      known.best(row, with_old: @old is not none)
+    } else {
+      @sift(row, own_score)
+    }
+
+    if scores[lane] >= own_score { continue }
+    @compare(edit batch, lane, scores[lane] % one_difference)
+    matched |= u64(1) << lane
+  }
+
+  if matched == 0 { return }
+  var repair = batch.estimate_repairs()
+  while matched != 0 {
+    invariant matched < 1 << batch.count and repair.are_within(batch.lines.size)
+
+    lane = masks.first_set_bit(matched)
+    matched = masks.clear_first_set_bit(matched)
+    var score = Int(repair.counts[lane]) * one_difference + scores[lane] % one_difference
+    if score != scores[lane] {
+      // Some digests were the same by chance, so another source may be closer.
+      (row, own_score) = (batch.top + lane, Int(painting.counts[lane]) * one_difference)
+      score = @sift(row, min(own_score, score))
+      if score >= own_score { continue }
+      @compare(edit batch, lane, score % one_difference)
+      repair = batch.estimate_repairs()
+    }
+
+    batch.offer(lane, score % one_difference, repair, edit stale)
+  }
+}
+
+// Offers each row all the partly unknown old rows that are in its reach.
+//
+// Every unknown cell differs, though many may be mended by one erase. So such a row can be the
+// cheapest source without being the closest.
+simd fn Sources.offer_partly_unknown(self, edit batch: Batch, edit stale: [u64]) {
+  require batch.top + batch.count <= @new.count
+  proved require batch.is_in(stale)
+
+  earlier = @old else return
+  (top, count) = (batch.top, batch.count)
+  first_in_reach = earlier.partly_unknown.partition_point(source => source < top - reach)
+  for source in earlier.partly_unknown[first_in_reach..] {
+    if source >= min(top + count + reach, @new.count) { break }
+    if @has_typing[source] { continue }
+    cells = earlier.rows.row(source)
+    var ranks: [Rank?; band_size] = [none; band_size]
+    for lane in 0..count {
+      rows_down = source - top - lane
+      if not @may_improve(batch, lane) or rows_down == 0 or rows_down.abs() > reach { continue }
+      batch.compare(lane, cells, @new.row(top + lane))
+      ranks[lane] = rows.rank_of(rows_down, is_new: false)
+    }
+
+    if ranks.all(rank => rank is none) { continue }
+    repair = batch.estimate_repairs()
+    for lane in 0..count {
+      // Most repairs cost too much by themselves.
+      if repair.sizes[lane] < batch.sizes[lane] and ranks[lane] is some(rank) {
+        batch.offer(lane, rank, repair, edit stale)
+      }
+    }
+  }
+}
+
+// No copy is shorter than a byte, and a row with a typed cell can't be copied over.
+inline fn Sources.may_improve(self, batch: Batch, lane: Lane) -> Bool {
+  require batch.top + lane < @new.count
+
+  batch.sizes[lane] > 1 and not @has_typing[batch.top + lane]
+}
+
+inline fn Batch.estimate_repairs(self) -> Estimates {
+  claim result.are_within(@lines.size)
+
+  estimate(@lines, @columns, line => line.left)
+}
+
+// Takes the source that a row was last compared with, if copying and repairing is then cheapest.
+// The row's stale cells become those that the copy leaves.
+inline fn Batch.offer(edit self, lane: Lane, rank: Rank, repair: Estimates, edit stale: [u64]) {
+  require lane < @count
+  proved require @is_in(stale), repair.are_within(@lines.size)
+
+  order = order_for(rank)
+  size = wire.header_size(order.operand + 1)
     + repair_overhead * Int(repair.counts[lane] > 0)
     + Int(repair.sizes[lane])
+  if u64(size) >= @sizes[lane] { return }
+  (@sizes[lane], @orders[lane]) = (u64(size), order)
+  leave_stale(edit @lines, @top + lane, lane, @columns, edit stale)
 }
 
 // Changes a row's stale cells to those that its copy leaves.
@@ -304,25 +341,26 @@ inline fn estimate(lines: [Lines], columns: Extent, stale_in: fn(Lines) -> Band)
   }
 }
 
-// Fills in the cells of a row that a copy would leave stale.
-simd fn Sources.compare(self, row: Size, rank: Rank, lane: Lane, edit lines: [Lines]) fails GaveUp {
-  require row < @new.count
+// Fills in the cells of a batch's row that the source with this rank would leave stale.
+inline fn Sources.compare(self, edit batch: Batch, lane: Lane, rank: Rank) fails GaveUp {
+  require batch.top + lane < @new.count
 
+  row = batch.top + lane
   source_row = row + rows.rows_down(rank)
   if not (0 <= source_row < @new.count) { fail GaveUp {} }
-  source = if rows.is_new(rank) {
-    @new.row(source_row)
-  } else {
-    (@old else fail GaveUp {}).rows.row(source_row)
-  }
+  grid = if rows.is_new(rank) { @new } else { (@old else fail GaveUp {}).rows }
+  batch.compare(lane, grid.row(source_row), @new.row(row))
+}
 
-  target = @new.row(row)
-  width = source.characters.size
+inline fn Batch.compare(edit self, lane: Lane, source: Row, target: Row) {
+  require source.characters.size == target.characters.size
+
+  (width, columns) = (source.characters.size, @columns)
   var start: Size = 0
-  for edit line in lines {
+  for edit line in @lines {
     if start + word_size >= width {
       // The last vector ends where the row does.
-      skipped = -@new.columns & (word_size - 1)
+      skipped = -columns & (word_size - 1)
       line.left[lane] = survey.differences(source, target, width - word_size) >> skipped
       break
     }
@@ -357,11 +395,10 @@ fn Sources.sift(self, row: Size, to_beat: Score) -> Score {
   @new.sift(true, top, row, target, row, @has_typing, best)
 }
 
-inline fn copy_of(rank: Rank, row: Size) -> RowCopy {
-  opcode = if rows.is_new(rank) { wire.Opcode.copy_row_above } else { wire.Opcode.copy_old_row }
-  RowCopy {
-    row,
-    opcode,
-    operand: if rows.is_new(rank) { rank / 4 } else { wire.to_zigzag(rows.rows_down(rank)) },
+inline fn order_for(rank: Rank) -> CopyOrder {
+  if rows.is_new(rank) {
+    CopyOrder { opcode: :copy_row_above, operand: rank / 4 }
+  } else {
+    CopyOrder { opcode: :copy_old_row, operand: wire.to_zigzag(rows.rows_down(rank)) }
   }
 }

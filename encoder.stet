@@ -104,11 +104,7 @@ inline fn each_plan(
   f: fn(Plan) fails GaveUp,
 ) fails GaveUp {
   var left = copy stale
-  var chosen = sources.choose(facts, edit left, edit known)
-  if sources.old is some(earlier) and not earlier.partly_unknown.is_empty() {
-    chosen = sources.reconsider(facts, earlier.partly_unknown, chosen, edit left)
-  }
-
+  chosen = sources.choose(facts, edit left, edit known)
   if not chosen.is_empty() { f(Plan { opening, copies: chosen, stale: left }) }
   f(Plan { opening, copies: [], stale })
 }

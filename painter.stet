@@ -146,7 +146,8 @@ simd fn Plan.divide(self, wanted: Screen, facts: Survey) -> (List<Stretch>, Hops
     }
 
     if not is_last {
-      wire.put_header(edit orders, @copies[index].opcode, @copies[index].operand)
+      order = @copies[index].order
+      wire.put_header(edit orders, order.opcode, order.operand)
       cursor = end + wanted.columns
     }
   }
