@@ -21,10 +21,13 @@ import ./wire
 
 // A large block leaves a gap that the quick search can't write a jump across. With more stale cells
 // than this there's no time left for the slow one, so the plan is cut into shorter stretches.
-const many_stale = 1000
+const max_stale_for_slow_search = 1000
 
 // If the blocks leave more runs and changes of attribute than this, there's only time for one plan.
-const many_breaks = 4000
+const max_breaks_for_two_plans = 4000
+
+// The shortest draft so far. If there's a limit, a plan has to take fewer bytes than that to win.
+type Contest { best: Draft? = none, limit: Int? = none }
 
 // The plans include those of `repaint`, so the result can't be longer than that.
 pub fn encode(change: Change) -> List<u8> fails GaveUp {
@@ -32,7 +35,7 @@ pub fn encode(change: Change) -> List<u8> fails GaveUp {
   wanted = change.goal.wanted
   facts = Survey.new(before, change.goal)
   partly_unknown = change.unknown?.partial_rows(wanted) else []
-  var known = Matches.empty(), best: Draft? = none
+  var known = Matches.empty(), contest = Contest {}
   with_rows(wanted, new => {
     with_rows(before, rows => {
       sources = Sources {
@@ -42,16 +45,16 @@ pub fn encode(change: Change) -> List<u8> fails GaveUp {
       }
 
       each_plan(Opening {}, facts.changed, sources, facts, edit known, plan => {
-        consider(plan, wanted, facts, edit best)
+        contest.enter(plan, wanted, facts)
       })
     })
 
-    if not bound.repaint_takes(size_of(best), new, facts) {
-      each_clearing_plan(new, facts, edit known, plan => consider(plan, wanted, facts, edit best))
+    if not bound.repaint_takes(contest.limit else never, new, facts) {
+      each_clearing_plan(new, facts, edit known, plan => contest.enter(plan, wanted, facts))
     }
   })
 
-  finish(best, wanted)
+  (take contest.best else never).stream(wanted)
 }
 
 // Returns a stream that copies blocks, if it finds one that takes fewer bytes than `limit`.
@@ -62,11 +65,16 @@ pub fn encode_with_blocks(change: Change, limit: Size) -> List<u8>? fails GaveUp
   facts = Survey.new(before, change.goal)
   (chosen, stale) = blocks.choose(before, wanted, facts)
   if chosen.is_empty() { return none }
-  var opening = Opening {}, known = Matches.empty(), best: Draft? = none
+  var opening = Opening {}, known = Matches.empty(), contest = Contest { limit }
   for block in chosen { wire.put(edit opening.orders, :copy_block(block)) }
-  longest_stretch = if bitmap.count(stale) > many_stale { wire.max_count } else { facts.cell_count }
-  if facts.count_breaks(stale) > many_breaks {
-    consider(Plan { opening, copies: [], stale, longest_stretch }, wanted, facts, edit best, limit)
+  longest_stretch = if bitmap.count(stale) > max_stale_for_slow_search {
+    wire.max_count
+  } else {
+    facts.cell_count
+  }
+
+  if facts.count_breaks(stale) > max_breaks_for_two_plans {
+    contest.enter(Plan { opening, copies: [], stale, longest_stretch }, wanted, facts)
   } else {
     with_rows(wanted, new => with_rows(before, rows => {
       // Weighing the partly unknown rows is slow, and `encode` has done it for the stream that this
@@ -74,23 +82,23 @@ pub fn encode_with_blocks(change: Change, limit: Size) -> List<u8>? fails GaveUp
       earlier = OldRows { rows, partly_unknown: [] }
       sources = Sources { old: earlier, new, has_typing: facts.row_has_typing }
       each_plan(opening, stale, sources, facts, edit known, plan => {
-        consider(Plan { ..plan, longest_stretch }, wanted, facts, edit best, limit)
+        contest.enter(Plan { ..plan, longest_stretch }, wanted, facts)
       })
     }))
   }
 
-  (try take best).stream(wanted)
+  (try take contest.best).stream(wanted)
 }
 
 pub fn repaint(goal: Goal) -> List<u8> fails GaveUp {
   wanted = goal.wanted
   facts = Survey.new(wanted, goal)
-  var known = Matches.empty(), best: Draft? = none
+  var known = Matches.empty(), contest = Contest {}
   with_rows(wanted, new => {
-    each_clearing_plan(new, facts, edit known, plan => consider(plan, wanted, facts, edit best))
+    each_clearing_plan(new, facts, edit known, plan => contest.enter(plan, wanted, facts))
   })
 
-  finish(best, wanted)
+  (take contest.best else never).stream(wanted)
 }
 
 // Calls `f` with the plan that has copies, if any are worth making, and then with the one that has
@@ -120,27 +128,15 @@ inline fn each_clearing_plan(
   each_plan(painter.clear(facts), facts.inked, sources, facts, edit known, f)
 }
 
-// Makes a plan the best if it's shorter than that, and than `to_beat`.
-fn consider(
-  plan: Plan,
-  wanted: Screen,
-  facts: Survey,
-  edit best: Draft?,
-  to_beat: Int = Int.max_value(),
-) fails GaveUp {
+// Makes a plan the best, if it's under the limit. Its size is then the limit for the others.
+fn Contest.enter(edit self, plan: Plan, wanted: Screen, facts: Survey) fails GaveUp {
   require wanted.cell_count() == facts.cell_count, wanted.columns == facts.columns
   proved require plan.fits(facts)
-  claim if succeeds and to_beat == Int.max_value() { best is not none }
+  claim if succeeds and (old @limit is none or old @best is not none) { @best is not none }
+  claim if succeeds { @limit is not none }
 
-  limit = min(size_of(best), to_beat)
-  if limit < Int.max_value() and bound.least_size(plan, facts) >= limit { return }
-  if plan.draft(wanted, facts, limit) is some(draft) { best = draft }
-}
-
-fn size_of(best: read Draft?) -> Int { best?.size() else Int.max_value() }
-
-fn finish(take best: Draft?, wanted: Screen) -> List<u8> fails GaveUp {
-  proved require best is not none
-
-  (best else never).stream(wanted)
+  if @limit is some(limit) and bound.least_size(plan, facts) >= limit { return }
+  draft = plan.draft(wanted, facts, @limit) else return
+  @limit = draft.size()
+  @best = draft
 }

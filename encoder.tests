@@ -40,7 +40,7 @@ fn sources_of(rows: Rows, new: Rows, facts: Survey) -> Sources {
 }
 
 fn stream_for(plan: Plan, wanted: Screen, facts: Survey) -> List<u8> {
-  draft = plan.draft(wanted, facts, Int.max_value()) else panic("there was no limit")
+  draft = plan.draft(wanted, facts, limit: none) else panic("there was no limit")
   size = draft.size()
   expect plan.draft(wanted, facts, size) is none
   expect plan.draft(wanted, facts, size + 1) is not none

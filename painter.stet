@@ -55,27 +55,29 @@ pub fn clear(facts: Survey) -> Opening {
   opening
 }
 
-// Returns none if the plan takes `limit` bytes or more.
+// Returns none if there's a limit, and the plan takes that many bytes or more.
 //
 // Both searches find the same orders. The first is much quicker, but can't write every plan. It can
 // still rule one out. The second's stream is written at once, as that's far smaller than its
 // frontiers.
-pub fn Plan.draft(self, wanted: Screen, facts: Survey, limit: Int) -> Draft? fails GaveUp {
+pub fn Plan.draft(self, wanted: Screen, facts: Survey, limit: Int?) -> Draft? fails GaveUp {
   require wanted.cell_count() == facts.cell_count, wanted.columns == facts.columns
   proved require @fits(facts)
-  claim if succeeds and limit == Int.max_value() { result is not none }
+  claim if succeeds and limit is none { result is not none }
 
   (stretches, hops) = @divide(wanted, facts)
   if wanted.cell_count() <= pieces.max_cells {
     found = Route.find(Pieces.new(wanted.cells(), facts, @stale, stretches))
-    if found.size + hops.size() >= limit { return none }
+    if reaches(found.size + hops.size(), limit) { return none }
     if found.can_be_written { return :routed(found, hops) }
   }
 
   search = Search.new(wanted.cells(), facts, @stale, stretches)
-  if search.size + hops.size() >= limit { return none }
+  if reaches(search.size + hops.size(), limit) { return none }
   :written(search.write(wanted.cells(), facts, hops))
 }
+
+inline fn reaches(size: Int, limit: Int?) -> Bool { limit is some(bytes) and size >= bytes }
 
 pub fn Draft.size(self) -> Int {
   match self {

@@ -11,7 +11,7 @@ test "no plan on a small screen needs the slow search, which finds the same orde
   facts = Survey.new(scene.before, scene.goal())
   opening = Opening {}
   plan = Plan { opening, copies: [], stale: facts.changed }
-  draft = plan.draft(scene.wanted, facts, Int.max_value()) else panic("there was no limit")
+  draft = plan.draft(scene.wanted, facts, limit: none) else panic("there was no limit")
   expect draft is :routed(_, _)
 
   (stretches, hops) = plan.divide(scene.wanted, facts)
@@ -30,7 +30,7 @@ test "hostile updates get the quick search, up to the largest terminal" {
     facts = Survey.new(update.before, Goal { wanted: update.wanted, typed, leave_cursor: false })
     for (opening, stale) in [(Opening {}, facts.changed), (clear(facts), facts.inked)] {
       plan = Plan { opening, copies: [], stale }
-      expect plan.draft(update.wanted, facts, Int.max_value()) is some(:routed(_, _))
+      expect plan.draft(update.wanted, facts, limit: none) is some(:routed(_, _))
     }
   }
 }
@@ -59,7 +59,7 @@ test "a plan that's cut into short stretches is right, and always gets the quick
   facts = Survey.new(scene.before, scene.goal())
   opening = Opening {}
   plan = Plan { opening, copies: [], stale: facts.changed, longest_stretch }
-  draft = plan.draft(scene.wanted, facts, Int.max_value()) else panic("there was no limit")
+  draft = plan.draft(scene.wanted, facts, limit: none) else panic("there was no limit")
   expect draft is :routed(_, _)
   size = draft.size()
   stream = draft.stream(scene.wanted)
