@@ -3,9 +3,10 @@
 // It probes stale cells all over the screen for where they came from, and grows a block from each
 // that has a source. A short skim tries samples of whole rows, and then a sweep tries small ones.
 // The blocks are taken in order of what they save, and what's left is searched again. As with rows,
-// a poor choice can't make a stream wrong or longer.
+// a poor choice can't make a stream wrong or longer. budget.stet says when it has to stop.
 
 import ./bitmap { word_size }
+import ./budget { Budget }
 import ./doubt { GaveUp }
 import ./outline { Outliner, Seed, with_outliner }
 import ./probe { Prober, Sample, Shape, sample_size }
@@ -13,24 +14,11 @@ import ./screen { Screen }
 import ./survey { Survey }
 import ./wire { Block, block_order_size, block_reach }
 
-// The search stops once it has done this much work, which keeps it inside the rule about time. A
-// unit is about what it takes to probe one vector of the old screen.
-const max_work = 31_000
-
-// The last of it is kept for following leads.
-const kept_work = 3000
-
-// It gives up sooner if it finds little. But each sure lead buys it more patience, up to about what
-// a tall block takes to find.
-const max_patience = 18_000
-const lead_work = 550
-
 // With fewer clues than this, a sample would match by chance.
 const min_clues = 4
 
-// How many probes of one skim may find nothing, and the work that each may do to break a tie.
+// How many probes of one skim may find nothing.
 const max_misses = 3
-const max_tie_work = 1000
 
 // A block has to pay for its order, with a byte to spare as the saving is only an estimate.
 const min_saving = block_order_size + 2
@@ -55,8 +43,7 @@ type Search {
   stale: List<u64>,
   unexplained: List<u64>,  // The stale cells that no sure lead would put right.
   leads: List<Lead> = [],
-  work_left: Size,
-  patience: Size,     // How much of that work it's willing to do without another sure lead.
+  budget: Budget,
   turn: Size = 0,     // Which shape of sample is next.
   fraction: u16 = 0,  // How far through the untried cells the last probe was.
 }
@@ -81,17 +68,12 @@ pub fn choose(before: Screen, wanted: Screen, facts: Survey) -> (List<Block>, Li
 
   with_outliner(before, wanted, facts, outliner => {
     prober = Prober.new(before.cells(), wanted.cells(), facts)
-
-    // The more breaks there are to code, the less time is left to search. These rates were found by
-    // timing the samples in bench/limits.stet.
-    breaks = facts.count_breaks(facts.changed)
     var search = Search {
       outliner,
       prober,
       stale: facts.changed,
       unexplained: facts.changed,
-      work_left: (53_000 - 6 * breaks).clamp(max_patience / 3 + kept_work, max_work),
-      patience: max(max_patience - 3 * breaks, max_patience / 3),
+      budget: Budget.new(breaks: facts.count_breaks(facts.changed)),
     }
 
     // Text is sought first. Blanks tell less, but help to place a block that has little else.
@@ -107,19 +89,13 @@ pub fn choose(before: Screen, wanted: Screen, facts: Survey) -> (List<Block>, Li
   })
 }
 
-fn Search.spend(edit self, work: Size) {
-  (@work_left, @patience) = (max(@work_left - work, 0), max(@patience - work, 0))
-}
-
-fn Search.may_probe(self) -> Bool { @work_left > kept_work and @patience > 0 }
-
 // Looks for blocks that have their rows to themselves, until a few probes have found none. In
 // repetitive text or long runs, it takes a sample of whole rows to tell one place from another.
 fn Search.skim(edit self) fails GaveUp {
   facts = @outliner.facts
   var misses = 0
-  while misses < max_misses and @may_probe() {
-    decreases @work_left
+  while misses < max_misses and @budget.may_probe() {
+    decreases @budget.work_left
 
     // The inside of a run tells little, unless its neighbors are right as they are.
     clues = List.filled_by(@unexplained.size, i => {
@@ -158,8 +134,8 @@ fn Search.sweep(edit self, uses_blanks: Bool, shapes: [Shape; shape_count]) fail
   })
 
   var untried = copy clues
-  while @may_probe() {
-    decreases @work_left
+  while @budget.may_probe() {
+    decreases @budget.work_left
 
     cell = @next_cell(untried) else break
     var sample = @prober.sample(cell, shapes[@turn], clues)
@@ -195,7 +171,7 @@ const golden_step = 40_503
 inline fn Search.next_cell(edit self, cells: [u64]) -> Size? fails GaveUp {
   require cells.size == @stale.size
 
-  @spend(24)
+  @budget.charge_pick()
   @fraction = @fraction +% golden_step
   cell = try cell_at_fraction(cells, @fraction)
   if cell >= @outliner.facts.cell_count { fail GaveUp {} }
@@ -219,7 +195,7 @@ fn Search.probe(edit self, cell: Size, sample: Sample) -> Size? {
   require cell < @prober.facts.cell_count
   claim (result else 0) < @prober.facts.cell_count
 
-  @spend(@prober.facts.cell_count / word_size)
+  @budget.charge_probe(@prober.facts.cell_count)
   @prober.best_source(cell, sample)
 }
 
@@ -233,10 +209,9 @@ fn Search.probe_and_break_ties(edit self, cell: Size, sample: Sample) -> Size? {
   top = (cell + sample.offsets[0]) / @outliner.columns
   bottom = (cell + sample.offsets[sample_size - 1]) / @outliner.columns
   area = @outliner.enclose(top, max(top, bottom), @unexplained)
-  work = 1 + area.height * area.width.ceil_div(word_size)
-  sources = @prober.ties(cell, nearest, most: 1 + max_tie_work / work)
+  sources = @prober.ties(cell, nearest, most: budget.most_ties(area))
   if sources.size == 1 { return nearest }
-  @spend(sources.size * work)
+  @budget.charge_ties(area, sources.size)
   sources.max_by(from => @outliner.count_right(area, i32(from - cell), @unexplained))
 }
 
@@ -259,7 +234,7 @@ fn Search.find_lead(edit self, cell: Size, source: Size?) -> Trial? {
   if trial.saving < min_saving { return none }
   @leads.push(Lead { seed, block: trial.block, distance: i32(from - cell), saving: trial.saving })
   if trial.saving >= sure_saving {
-    @patience = min(@patience + min(3 * trial.saving, lead_work), max_patience)
+    @budget.reward_sure_lead(trial.saving)
     for i, stale in trial.stale { @unexplained[i] &= stale }
   }
 
@@ -289,13 +264,13 @@ fn Search.follow_leads(edit self, least: Int) {
   while @leads.last() is some(Lead { seed, block, saving, .. }) and saving >= least {
     _ = @leads.pop()
     if not @chosen.any(earlier => overlaps(block, earlier)) {
-      @spend(block.height * block.width.ceil_div(word_size) / 2)
+      @budget.charge_copy(block)
       @outliner.copy_block(block, edit @stale)
       @chosen.push(block)
       continue
     }
 
-    if @work_left == 0 { continue }
+    if @budget.is_spent() { continue }
     trial = @try_seed(seed)
     if trial.saving < min_saving { continue }
     @chosen.push(trial.block)
@@ -319,7 +294,7 @@ fn Search.try_seed(edit self, seed: Seed) -> Trial {
   @outliner.copy_block(block, edit left)
   first = @outliner.cell_at(block.row, 0) / word_size
   last = @outliner.cell_at(block.row + block.height - 1, columns - 1) / word_size
-  @spend(48 + Int(words_seen) + (block.height * block.width.ceil_div(word_size) + last - first) / 2)
+  @budget.charge_trial(block, words_seen, words_estimated: last - first)
   saving = estimate(@stale, facts, first, last) - estimate(left, facts, first, last)
   Trial { block, saving, stale: left }
 }
