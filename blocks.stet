@@ -288,8 +288,7 @@ fn Search.try_seed(edit self, seed: Seed) -> Trial {
   claim result.stale.size == @stale.size, @outliner.has_block(result.block)
 
   (facts, columns) = (@outliner.facts, @outliner.columns)
-  var words_seen: u16 = 0
-  block = @outliner.grow(seed, @stale, edit words_seen)
+  (block, words_seen) = @outliner.grow(seed, @stale)
   var left = copy @stale
   @outliner.copy_block(block, edit left)
   first = @outliner.cell_at(block.row, 0) / word_size

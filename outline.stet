@@ -34,6 +34,11 @@ pub type Outliner {
 // A cell of the new screen, and the cell of the old one that it may have come from.
 pub data Seed { row: BlockPlace, column: BlockPlace, from_row: BlockPlace, from_column: BlockPlace }
 
+// A block that's being grown. It counts the words of cells that it looks at, as a measure of its
+// work.
+type Growth { outliner: read Outliner, seed: Seed, stale: [u64], words_seen: u16 = 0 }
+  where outliner.has_seed(seed), stale.size == outliner.facts.typed.size
+
 // How many rows or columns a block has on each side of its seed's.
 data Margins { before: BlockPlace, after: BlockPlace }
 
@@ -94,24 +99,24 @@ pub fn Outliner.has_block(self, block: Block) -> Bool {
     and max(block.column, block.from_column) + block.width <= @columns
 }
 
-// Returns the block that grows from a seed. If neither of the seed's cells is typed in, nor is any
-// of the block's or its source's. It counts the words of cells that it looks at.
-pub simd fn Outliner.grow(self, seed: Seed, stale: [u64], edit words_seen: u16) -> Block {
+// Returns the block that grows from a seed, and how many words of cells were looked at. If
+// neither of the seed's cells is typed in, nor is any of the block's or its source's.
+pub simd fn Outliner.grow(self, seed: Seed, stale: [u64]) -> (Block, u16) {
   require @has_seed(seed), stale.size == @facts.typed.size
-  claim @has_block(result)
+  claim @has_block(result.0)
 
+  var growth = Growth { outliner: self, seed, stale }
   var rows = Margins { before: 0, after: 0 }, columns = Margins { before: 0, after: 0 }
   for round in 0..max_rounds {
-    wider =
-      @grow_sideways(seed, rows, if round == 0 { 0 } else { max_harm }, stale, edit words_seen)
+    wider = growth.sideways(rows, most_harm: if round == 0 { 0 } else { max_harm })
     if round > 0 and wider == columns { break }
     columns = wider
-    taller = @grow_up_and_down(seed, columns, stale, edit words_seen)
+    taller = growth.up_and_down(columns)
     if taller == rows and (round > 0 or columns.before + 1 + columns.after < min_width) { break }
     rows = taller
   }
 
-  Block {
+  block = Block {
     row: seed.row - rows.before,
     column: seed.column - columns.before,
     height: rows.before + 1 + rows.after,
@@ -119,6 +124,8 @@ pub simd fn Outliner.grow(self, seed: Seed, stale: [u64], edit words_seen: u16) 
     from_row: seed.from_row - rows.before,
     from_column: seed.from_column - columns.before,
   }
+
+  (block, growth.words_seen)
 }
 
 // Whether a block with these margins stays on the screen one way, as does its source.
@@ -133,24 +140,16 @@ inline fn Margins.widest(place: BlockPlace, from: BlockPlace, extent: BlockExten
 }
 
 // Columns are only tallied as the block comes to them, so a narrow one is quick, however tall.
-inline fn Outliner.grow_sideways(
-  self,
-  seed: Seed,
-  rows: Margins,
-  most_harm: Int,
-  stale: [u64],
-  edit words_seen: u16,
-) -> Margins {
-  require @has_seed(seed), rows.fit(seed.row, seed.from_row, @rows), stale.size == @facts.typed.size
-  claim result.fit(seed.column, seed.from_column, @columns)
+inline fn Growth.sideways(edit self, rows: Margins, most_harm: Int) -> Margins {
+  require rows.fit(@seed.row, @seed.from_row, @outliner.rows)
+  claim result.fit(@seed.column, @seed.from_column, @outliner.columns)
 
-  room = Margins.widest(seed.column, seed.from_column, @columns)
-  var tallies =
-    @tally_columns(seed, rows, max(-word_size / 2, -room.before), stale, edit words_seen)
+  room = Margins.widest(@seed.column, @seed.from_column, @outliner.columns)
+  var tallies = @tally_columns(rows, max(-word_size / 2, -room.before))
   room.best(most_harm, right => {
     if not (0 <= right - tallies.start < word_size) {
       start = if right < 0 { max(right + 1 - word_size, -room.before) } else { right }
-      tallies = @tally_columns(seed, rows, start, stale, edit words_seen)
+      tallies = @tally_columns(rows, start)
     }
 
     Tally {
@@ -160,18 +159,11 @@ inline fn Outliner.grow_sideways(
   })
 }
 
-simd fn Outliner.tally_columns(
-  self,
-  seed: Seed,
-  rows: Margins,
-  start: Int,
-  stale: [u64],
-  edit words_seen: u16,
-) -> ColumnTallies {
-  require @has_seed(seed), rows.fit(seed.row, seed.from_row, @rows), stale.size == @facts.typed.size
-  require -min(seed.column, seed.from_column)
+simd fn Growth.tally_columns(edit self, rows: Margins, start: Int) -> ColumnTallies {
+  require rows.fit(@seed.row, @seed.from_row, @outliner.rows)
+  require -min(@seed.column, @seed.from_column)
     <= start
-    < @columns - max(seed.column, seed.from_column)
+    < @outliner.columns - max(@seed.column, @seed.from_column)
   claim result.start == start
 
   var mended = [u8(0); word_size], wrong = [u8(0); word_size], barred: u64 = 0
@@ -181,7 +173,7 @@ simd fn Outliner.tally_columns(
       max(max(mended[k], wrong[k]), max(harmed[k], lone[k])) <= done
     }
 
-    marks = @marks(seed, done - rows.before, start, stale)
+    marks = @outliner.marks(@seed, done - rows.before, start, @stale)
     barred |= marks.barred
 
     // A byte can't count the last row of the very tallest block, which is close enough.
@@ -192,7 +184,7 @@ simd fn Outliner.tally_columns(
     for k in 0..word_size { lone[k] += bit(marks.lone, k) }
   }
 
-  words_seen = words_seen.saturating_add(u16(rows.before + 1 + rows.after))
+  @words_seen = @words_seen.saturating_add(u16(rows.before + 1 + rows.after))
   var scores = [i16(0); word_size], harms = [i16(0); word_size]
   for k in 0..word_size {
     tally = Tally.new(mended[k], wrong[k], harmed[k], lone[k], bit(barred, k))
@@ -202,25 +194,18 @@ simd fn Outliner.tally_columns(
   ColumnTallies { start: i16(start), scores, harms }
 }
 
-inline fn Outliner.grow_up_and_down(
-  self,
-  seed: Seed,
-  columns: Margins,
-  stale: [u64],
-  edit words_seen: u16,
-) -> Margins {
-  require @has_seed(seed), columns.fit(seed.column, seed.from_column, @columns)
-  require stale.size == @facts.typed.size
-  claim result.fit(seed.row, seed.from_row, @rows)
+inline fn Growth.up_and_down(edit self, columns: Margins) -> Margins {
+  require columns.fit(@seed.column, @seed.from_column, @outliner.columns)
+  claim result.fit(@seed.row, @seed.from_row, @outliner.rows)
 
   width = columns.before + 1 + columns.after
-  Margins.widest(seed.row, seed.from_row, @rows).best(max_harm, down => {
-    words_seen = words_seen.saturating_add(u16(width.ceil_div(word_size)))
+  Margins.widest(@seed.row, @seed.from_row, @outliner.rows).best(max_harm, down => {
+    @words_seen = @words_seen.saturating_add(u16(width.ceil_div(word_size)))
     var score: i16 = 0, harm: i16 = 0
     for word in 0..width.ceil_div(word_size) {
       invariant Tally { score, harm }.is_of_at_most(word * word_size)
 
-      marks = @marks(seed, down, word * word_size - columns.before, stale)
+      marks = @outliner.marks(@seed, down, word * word_size - columns.before, @stale)
       inside = bitmap.first_bits(min(width - word * word_size, word_size))
       tally = Tally.new(
         count(marks.mended & inside),

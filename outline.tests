@@ -9,8 +9,7 @@ import ./terminal
 fn grown(scene: Scene, seed: Seed) -> (Block, List<u64>) {
   facts = Survey.new(scene.before, scene.goal())
   with_outliner(scene.before, scene.wanted, facts, outliner => {
-    var words_seen: u16 = 0
-    block = outliner.grow(seed, facts.changed, edit words_seen)
+    (block, _) = outliner.grow(seed, facts.changed)
     var stale = copy facts.changed
     outliner.copy_block(block, edit stale)
     (block, stale)
