@@ -30,14 +30,18 @@ const no_write = -1
 data Step { opcode: Opcode, count: wire.Count }
 
 // The frontiers of each of a plan's stretches. The size is in bytes, and leaves out the hops.
-pub type Search {
+pub type SlowSearch {
   pub readonly size: Size,
   stale: [u64],
   stretches: List<(Stretch, List<Frontier>)>,
 }
 
-pub fn Search.new(wanted: Cells, facts: Survey, stale: [u64], stretches: [Stretch]) -> Search
-    fails GaveUp {
+pub fn SlowSearch.new(
+  wanted: Cells,
+  facts: Survey,
+  stale: [u64],
+  stretches: [Stretch],
+) -> SlowSearch fails GaveUp {
   require wanted.characters.size == facts.cell_count, stale.size == facts.typed.size
   proved require stretches.all(stretch => stretch.to <= facts.cell_count)
   claim if succeeds { result.fits(facts, stretches.size) }
@@ -45,17 +49,17 @@ pub fn Search.new(wanted: Cells, facts: Survey, stale: [u64], stretches: [Stretc
   searched = stretches.map(stretch => (stretch, advance(facts, stale, stretch)))
   var size = attribute_bytes(wanted, facts, stale)
   for (_, frontiers) in searched { size = Size.of(size + frontiers.size) else fail GaveUp {} }
-  Search { size, stale, stretches: searched }
+  SlowSearch { size, stale, stretches: searched }
 }
 
-pub spec fn Search.fits(self, facts: Survey, stretch_count: Int) -> Bool {
+pub spec fn SlowSearch.fits(self, facts: Survey, stretch_count: Int) -> Bool {
   @stale.size == facts.typed.size
     and @stretches.size == stretch_count
     and every searched in @stretches { searched.0.to <= facts.cell_count }
 }
 
 // Returns the stream.
-pub fn Search.write(self, wanted: Cells, facts: Survey, hops: Hops) -> List<u8> fails GaveUp {
+pub fn SlowSearch.write(self, wanted: Cells, facts: Survey, hops: Hops) -> List<u8> fails GaveUp {
   require wanted.characters.size == facts.cell_count
   proved require @fits(facts, hops.count() - 1)
 

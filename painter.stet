@@ -3,7 +3,7 @@
 import ./bitmap
 import ./copies { RowCopy }
 import ./doubt { GaveUp }
-import ./frontier { Search }
+import ./frontier { SlowSearch }
 import ./hops { Hops }
 import ./pieces { Pieces, Stretch }
 import ./route { Route }
@@ -72,7 +72,7 @@ pub fn Plan.draft(self, wanted: Screen, facts: Survey, limit: Int?) -> Draft? fa
     if found.can_be_written { return :routed(found, hops) }
   }
 
-  search = Search.new(wanted.cells(), facts, @stale, stretches)
+  search = SlowSearch.new(wanted.cells(), facts, @stale, stretches)
   if reaches(search.size + hops.size(), limit) { return none }
   :written(search.write(wanted.cells(), facts, hops))
 }

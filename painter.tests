@@ -15,7 +15,7 @@ test "no plan on a small screen needs the slow search, which finds the same orde
   expect draft is :routed(_, _)
 
   (stretches, hops) = plan.divide(scene.wanted, facts)
-  search = Search.new(scene.wanted.cells(), facts, plan.stale, stretches)
+  search = SlowSearch.new(scene.wanted.cells(), facts, plan.stale, stretches)
   expect draft.size() == search.size + hops.size()
   expect draft.stream(scene.wanted) == search.write(scene.wanted.cells(), facts, hops)
 }
@@ -44,7 +44,7 @@ test "the quick search's size is a lower bound, even if it can't write the plan"
   plan = Plan { opening, copies: [], stale: facts.inked }
   (stretches, _) = plan.divide(scene.wanted, facts)
   found = Route.find(Pieces.new(scene.wanted.cells(), facts, plan.stale, stretches))
-  size = Search.new(scene.wanted.cells(), facts, plan.stale, stretches).size
+  size = SlowSearch.new(scene.wanted.cells(), facts, plan.stale, stretches).size
   expect found.size <= size
   expect found.size == size or not found.can_be_written
 }

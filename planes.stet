@@ -114,10 +114,9 @@ simd fn Tiles.new(grid: Rows, top: Size, bottom: Size) -> Tiles {
       (characters, attributes) =
         (survey.load(grid.cells.characters, start), survey.load(grid.cells.attributes, start))
 
-      // Small attributes go in the top bits, which vary least in text.
       var digests = [u8(0); word_size]
       for k in 0..word_size {
-        digests[k] = (characters[k] ^ attributes[k].reverse_bits()) & in_word[k]
+        digests[k] = survey.digest(characters[k], attributes[k]) & in_word[k]
       }
 
       edit tile = tiles[i / band_size * words + column / word_size]

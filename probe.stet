@@ -7,7 +7,7 @@
 import masks
 import ./bitmap { word_size }
 import ./screen { Cells }
-import ./survey { Survey }
+import ./survey { Survey, digest }
 import ./wire { block_reach }
 
 pub const sample_size = 16
@@ -43,9 +43,6 @@ pub type Prober { pub readonly facts: read Survey, new: Cells, old: List<u8>, sc
     new.characters.size == facts.cell_count,
     old.size == margin + facts.cell_count + word_size + margin,
     scores.size == facts.cell_count + word_size
-
-// Small attributes go in the top bits, which vary least in text.
-inline fn digest(character: u8, attribute: u8) -> u8 { character ^ attribute.reverse_bits() }
 
 pub simd fn Prober.new(before: Cells, wanted: Cells, facts: Survey) -> Prober {
   require before.characters.size == wanted.characters.size == facts.cell_count

@@ -142,6 +142,9 @@ pub simd fn Survey.count_breaks(self, cells: [u64]) -> Int {
   }))
 }
 
+// Reduces a cell to one byte. Small attributes go in the top bits, which vary least in text.
+pub inline fn digest(character: u8, attribute: u8) -> u8 { character ^ attribute.reverse_bits() }
+
 inline fn equal(a: Vector, b: Vector) -> u64 { masks.bitmask_x64(k => a[k] == b[k]) }
 
 // Returns a bit for each of the 64 cells from `start` on that differs.
