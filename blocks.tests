@@ -1,11 +1,10 @@
 import random
+import ./generators/figures { Chart, dump, random_chart_step, random_repetitive_move }
+import ./generators/moves { Moves, line, put_cut, random_moves, random_scroll }
+import ./generators/scenes { Scene, random_scene, text_scene }
+import ./generators/tables { Ledger, random_ledger }
 import ./helpers { block_copy, expect_correct, stream_of }
-import ./reference/figures {
-  Chart, Ledger, dump, random_chart_step, random_ledger, random_repetitive_move,
-}
-import ./reference/moves { Moves, line, put_cut, random_moves, random_scroll }
 import ./reference/model
-import ./reference/scenes { Scene, random_scene, text_scene }
 import ./repainter { DifferentSizes, OffScreen, apply, encode }
 import ./screen { Field }
 

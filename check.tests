@@ -1,8 +1,8 @@
 import random
+import ./generators/scenes { Scene, random_scene, text_scene }
 import ./helpers { block_copy, screen_of, stream_of }
 import ./reference/model
 import ./reference/plain
-import ./reference/scenes { Scene, random_scene, text_scene }
 import ./screen { Field }
 import ./wire { Order }
 

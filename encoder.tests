@@ -1,10 +1,10 @@
 import random
 import ./bench/samples { Update, patterned }
+import ./generators/scenes { Scene, random_scene, text_scene }
+import ./generators/tables { random_table }
 import ./helpers { expect_correct, screen_of }
-import ./reference/scenes { Scene, random_scene, text_scene }
 import ./reference/model
 import ./reference/plain
-import ./reference/tables { random_table }
 
 // Returns the streams of the plans with and without copies, after checking what's predicted of
 // each.

@@ -1,5 +1,5 @@
+import ./generators/scenes { Scene, random_scene, text_scene }
 import ./helpers { expect_correct, screen_of, stream_of }
-import ./reference/scenes { Scene, random_scene, text_scene }
 import ./screen { Field }
 
 // This pins down the size that the claims measure streams against.

@@ -1,7 +1,7 @@
 // Helpers that the tests of several modules share.
 
+import ./generators/scenes { Scene }
 import ./reference/model
-import ./reference/scenes { Scene }
 import ./screen { Field, Screen }
 import ./wire { Block, Order }
 

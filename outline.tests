@@ -1,7 +1,7 @@
 import random
+import ./generators/scenes { Scene, random_scene }
 import ./helpers { screen_of, stream_of }
 import ./reference/model
-import ./reference/scenes { Scene, random_scene }
 import ./screen { Field }
 import ./terminal
 

@@ -1,7 +1,7 @@
 import ./bench/samples { hostile }
 import ./cell_set { CellSet }
+import ./generators/scenes { text_scene }
 import ./helpers { expect_correct }
-import ./reference/scenes { text_scene }
 import ./request { Goal }
 import ./screen { Field }
 

@@ -1,6 +1,6 @@
 import random
+import ./generators/scenes { Scene, random_scene }
 import ./helpers { screen_of }
-import ./reference/scenes { Scene, random_scene }
 import ./screen { Field, Screen }
 
 fn source_of(scene: Scene, cell: Size, shape: Shape) -> Size? {

@@ -1,9 +1,9 @@
 import random
+import ./generators/scenes { Scene, random_scene, text_scene }
+import ./generators/tables { random_table, ruled_table }
 import ./helpers { expect_correct, refusal, screen_of, stream_of }
-import ./reference/scenes { Scene, random_scene, text_scene }
 import ./reference/model
 import ./reference/plain
-import ./reference/tables { random_table }
 
 test "a few unchanged cells are rewritten, and more are jumped over" {
   before = screen_of(["abcdefgh"])
@@ -210,24 +210,6 @@ test "a row that has just been painted is copied" {
 test "a row that's nearly right is copied and then repaired" {
   expect encode(screen_of([one, two]), screen_of(["THREE POTATO AND FOUR?", two]))
     == stream_of([:copy_old_row(1), :jump_back(1), :write("?".bytes), :jump_back(22)])
-}
-
-// Each figure is the number of the cell that has the "|" before it.
-fn ruled_table(top: Int, bottom: Int, digits: Int, has_figures: Bool) -> Screen {
-  var shown = Screen.new(24, 80)
-  shown.put(0, 0, "ABCDEFGHIJ".repeat(8))
-  shown.put(23, 0, "KLMNOPQRST".repeat(8))
-  for row in top..=bottom {
-    for column in 0..80 by digits + 1 {
-      shown.put(
-        row,
-        column,
-        if has_figures { "|{(80 * row + column).zero_pad(digits)}" } else { "|" },
-      )
-    }
-  }
-
-  shown
 }
 
 test "a table's figures are blanked by emptying one row and copying it down" {

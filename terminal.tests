@@ -1,6 +1,6 @@
 import random
+import ./generators/scenes { random_scene }
 import ./helpers { block_copy, refusal, screen_of, stream_of }
-import ./reference/scenes { random_scene }
 import ./reference/model
 import ./repainter { apply }
 import ./screen { Position }

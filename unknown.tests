@@ -1,11 +1,11 @@
 // Tests of updates that name unknown cells.
 
 import random
+import ./generators/moves { line, put_cut, random_moves, random_scroll }
+import ./generators/scenes { Scene, random_scene, text_scene }
 import ./helpers { expect_correct, screen_of }
 import ./reference/model
-import ./reference/moves { line, put_cut, random_moves, random_scroll }
 import ./reference/plain
-import ./reference/scenes { Scene, random_scene, text_scene }
 import ./repainter { apply, encode, repaint }
 import ./screen { Field, OffScreen, Position, Screen }
 

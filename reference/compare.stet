@@ -3,13 +3,13 @@
 // instructions. test/vectors.sh runs it.
 
 import random
+import ../generators/moves { random_moves, random_scroll }
+import ../generators/scenes { Scene, random_scene, text_scene }
+import ../generators/tables { random_table }
+import ./model
+import ./plain
 import /bench/samples { Update, patterned }
 import /repainter { Screen }
-import ./model
-import ./moves { random_moves, random_scroll }
-import ./plain
-import ./scenes { Scene, random_scene, text_scene }
-import ./tables { random_table }
 
 // The largest are too big for the quick search, or have orders that reach the longest count.
 const rare_shapes = [(24, 80), (43, 132), (150, 5), (100, 160), (2, 6400), (1, 16_001), (130, 130)]

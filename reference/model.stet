@@ -1,8 +1,8 @@
 // Slow, plain versions to test against. They follow the format's description, and call none of the
 // package's coding or decoding.
 
-import ./scenes { Scene }
-import ./tables { Table }
+import ../generators/scenes { Scene }
+import ../generators/tables { Table }
 import /screen { Field, Screen }
 
 const never_reached = 1 << 40

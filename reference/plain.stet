@@ -1,8 +1,8 @@
 // The plain encoder, which visits every cell and builds every plan. The real one has to send the
 // very same bytes, ties included. This calls none of the package's coding.
 
+import ../generators/scenes { Scene }
 import ./model
-import ./scenes { Scene }
 import /screen { Screen }
 
 type Mark = correct | stale | typed

@@ -1,4 +1,4 @@
-// Generates pairs of screens, for the tests and for compare.stet.
+// Generates pairs of screens, for the tests and for reference/compare.stet.
 
 import random
 import /cell_set { CellSet }

@@ -66,6 +66,13 @@ pub fn copy_block(edit shown: Screen, source: Screen, block: Block) {
   }
 }
 
+// Copies blocks, and leaves the rest of a screen as it was.
+pub fn moved(take before: Screen, take blocks: List<Block>) -> Moves {
+  var wanted = copy before
+  for block in blocks { copy_block(edit wanted, before, block) }
+  Moves { scene: Scene { before, wanted, leave_cursor: true }, blocks }
+}
+
 // Cuts a page into panes, and moves a block of any size by any distance in each.
 pub fn random_moves(
   seed: u64,
