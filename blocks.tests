@@ -1,4 +1,5 @@
 import random
+import ./generators/fields { rectangle }
 import ./generators/figures { Chart, dump, random_chart_step, random_repetitive_move }
 import ./generators/moves { Moves, line, put_cut, random_moves, random_scroll }
 import ./generators/scenes { Scene, random_scene, text_scene }
@@ -36,7 +37,7 @@ fn editor(text_of: fn(Int) -> Text) -> Screen {
 expect line(1) == "READ FROM TO GIVING END TOTAL PERFORM"
 
 test "an editor scrolls past a field in every row, and the typing stays where it is" {
-  typing = List.filled_by(20, i => Field { row: 2 + i, column: 0, length: 6 })
+  typing = rectangle(corner: (2, 0), size: (20, 6))
   scene = update(editor(line), editor(row => line(row + 1)), typing)
   expect_sizes(scene, most: 64, without: 988)
 

@@ -1,4 +1,5 @@
 import random
+import ./generators/fields { field_at }
 import ./generators/scenes { Scene, random_scene, text_scene }
 import ./generators/tables { random_table, ruled_table }
 import ./helpers { expect_correct, refusal, screen_of, stream_of }
@@ -297,7 +298,7 @@ test "the encoder never gives up or fails the check, however the fields fall" (s
   scene.typing = List.filled_by([1, 3, 40][rng.below(3)], _ => {
     start = if rng.chance(0.2) { size - 1 } else { rng.below(size) }
     length = min([0, 1, 2, 63, 64, 65][rng.below(6)], size - start)
-    Field { row: start / columns, column: start % columns, length }
+    field_at(start, length, columns)
   })
 
   expect encode(scene.before, scene.wanted, scene.typing, scene.leave_cursor) == plain.encode(scene)

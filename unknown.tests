@@ -1,6 +1,7 @@
 // Tests of updates that name unknown cells.
 
 import random
+import ./generators/fields { field_at, rectangle }
 import ./generators/moves { line, put_cut, random_moves, random_scroll }
 import ./generators/scenes { Scene, random_scene, text_scene }
 import ./helpers { expect_correct, screen_of }
@@ -61,11 +62,6 @@ test "a listing scrolls, and what comes from unknown cells is painted" {
   after = mended(scene, allow_blocks, most)
   expect after == listing(2) and not after.characters.has('#')
   expect after.characters[720..].starts_with(line(11))
-}
-
-// Returns a rectangle's stretches. Each pair is rows and then columns.
-fn rectangle(corner: (Int, Int), size: (Int, Int)) -> List<Field> {
-  List.filled_by(size.0, i => Field { row: corner.0 + i, column: corner.1, length: size.1 })
 }
 
 test "without blocks, a listing's rows are copied past wide unknown stretches" {
@@ -193,7 +189,7 @@ test "a stream depends only on which cells are unknown, and on no typed cell" (s
     if is_typed { scene.wanted.fill(cell, 1, u8(rng.below(3)), 0) }
     if not is_unknown[cell] { continue }
     scene.before.copy_cells_of(scene.wanted, rng.below(is_unknown.size), cell, 1)
-    scene.unknown.push(Field { row: cell / columns, column: cell % columns, length: 1 })
+    scene.unknown.push(field_at(cell, 1, columns))
   }
 
   rng.shuffle(edit scene.unknown)
@@ -270,7 +266,7 @@ test "a scroll past a message nearly always costs about as much as scrolling and
     var rng = random.new(u64(seed)), scene = random_scroll(u64(seed), 24, 80, field_count: seed % 2)
     scroll = send(scene, allow_blocks)
     (top, column) = (rng.between(0, 24 - height), rng.between(0, 80 - width))
-    scene.unknown = List.filled_by(height, i => Field { row: top + i, column, length: width })
+    scene.unknown = rectangle((top, column), (height, width))
     repair = encode(apply(scene.assumed(), scroll), scene.wanted, scene.typing, leave_cursor: true)
     misses += Int(send(scene, allow_blocks).size > scroll.size + repair.size + slack)
   }

@@ -2,6 +2,7 @@
 
 import random
 import repainter { Field, Screen }
+import /generators/fields { field_at, rectangle }
 
 pub data Update {
   name: Text,
@@ -71,10 +72,8 @@ pub fn typical(rows: Size, columns: Size, variant: Size) -> List<Update> {
 pub fn hostile(rows: Size, columns: Size, variant: Size) -> List<Update> {
   seed = 100 * (variant + 1)
   (noisy, noisier) = (noise(rows, columns, 3, u64(seed)), noise(rows, columns, 3, u64(seed + 1)))
-  fields = List.filled_by(rows - 3, i => Field { row: i + 3, column: 20, length: 10 })
-  every_other = List.filled_by(rows * columns / 2, i => {
-    Field { row: 2 * i / columns, column: 2 * i % columns, length: 1 }
-  })
+  fields = rectangle(corner: (3, 20), size: (rows - 3, 10))
+  every_other = List.filled_by(rows * columns / 2, i => field_at(2 * i, 1, columns))
 
   var rng = random.new(u64(seed))
   garbage = Screen.from_grids(columns, rng.bytes(rows * columns), rng.bytes(rows * columns))
@@ -225,10 +224,10 @@ pub fn doubled_letters() -> List<Update> {
     shifted.put(row, 0, text[row * columns + 1..(row + 1) * columns])
   }
 
-  even_cells = List.filled_by(size / 4, i => stretch(size / 2 + 2 * i, 1, columns))
+  even_cells = List.filled_by(size / 4, i => field_at(size / 2 + 2 * i, 1, columns))
   overlapping = List.filled_by(2 * size, i => {
     start = size / 2 + 37 * i % (size / 2)
-    stretch(start, cube(i) % (size - start), columns)
+    field_at(start, cube(i) % (size - start), columns)
   })
 
   [
@@ -236,10 +235,6 @@ pub fn doubled_letters() -> List<Update> {
     Update { name: "doubled letters, even cells", before: shifted, wanted, unknown: even_cells },
     Update { name: "doubled letters, many stretches", before, wanted, unknown: overlapping },
   ]
-}
-
-fn stretch(start: Int, length: Int, columns: Int) -> Field {
-  Field { row: start / columns, column: start % columns, length }
 }
 
 // A run of like cells. It has a bit for each one that the old screen has already.
@@ -305,6 +300,6 @@ fn random_stretches(edit rng: random.Rng, rows: Int, columns: Int) -> List<Field
   (first, longest) = (rng.between(0, size - room), [1, 10, room][rng.below(3)])
   List.filled_by([1, 3 * rows, size / 2, 3 * size][rng.below(4)], _ => {
     start = rng.below(room)
-    stretch(first + start, rng.between(0, min(longest, room - start)), columns)
+    field_at(first + start, rng.between(0, min(longest, room - start)), columns)
   })
 }

@@ -1,6 +1,7 @@
 // Generates pairs of screens, for the tests and for reference/compare.stet.
 
 import random
+import ./fields { field_at }
 import /cell_set { CellSet }
 import /encoder
 import /request { Change, Goal }
@@ -44,7 +45,7 @@ pub fn Scene.with_unknown(take self, seed: u64) -> Scene {
   unknown = List.filled_by([1, 3, 12][rng.below(3)], _ => {
     start = if rng.chance(0.1) { size - 1 } else { rng.below(size) }
     length = min(rng.between(0, [2, 12, 12, 70, size / 2][rng.below(5)]), size - start)
-    Field { row: start / columns, column: start % columns, length }
+    field_at(start, length, columns)
   })
 
   Scene { ..self, unknown }
@@ -75,7 +76,7 @@ pub fn random_scene(seed: u64, max_rows: Int, max_columns: Int) -> Scene {
   typing = List.filled_by(max(rng.between(-2, 3), 0), _ => {
     start = rng.below(rows * columns)
     length = min(rng.below(6), rows * columns - start)
-    Field { row: start / columns, column: start % columns, length }
+    field_at(start, length, columns)
   })
 
   Scene { before, wanted, typing, leave_cursor: rng.chance(0.5) }
@@ -129,7 +130,7 @@ pub fn text_scene(seed: u64, rows: Int, columns: Int) -> Scene {
   typing = List.filled_by(max(rng.between(-4, 4), 0), _ => {
     start = rng.below(size)
     length = min(rng.below(if rng.chance(0.5) { 4 } else { 100 }), size - start)
-    Field { row: start / columns, column: start % columns, length }
+    field_at(start, length, columns)
   })
 
   Scene { before, wanted, typing, leave_cursor: rng.chance(0.5) }
