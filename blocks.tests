@@ -1,27 +1,24 @@
 import random
 import ./generators/fields { rectangle }
 import ./generators/figures { Chart, dump, random_chart_step, random_repetitive_move }
-import ./generators/moves { Moves, line, put_cut, random_moves, random_scroll }
-import ./generators/scenes { Scene, random_scene, text_scene }
+import ./generators/moves { Moves, line, listing, put_cut, random_moves }
+import ./generators/scenes { Scene }
 import ./generators/tables { Ledger, random_ledger }
-import ./helpers { block_copy, expect_correct, stream_of }
+import ./helpers { any_scene, block_copy, expect_correct, expect_every_rule, send, stream_of }
 import ./reference/model
 import ./repainter { DifferentSizes, OffScreen, apply, encode }
 import ./screen { Field }
-
-fn send(scene: Scene, allow_blocks: Bool) -> List<u8> {
-  encode(scene.before, scene.wanted, scene.typing, scene.leave_cursor, allow_blocks)
-}
 
 fn update(take before: Screen, take wanted: Screen, take typing: List<Field> = []) -> Scene {
   Scene { before, wanted, typing, leave_cursor: true }
 }
 
-fn expect_sizes(scene: Scene, most: Int, without: Int) {
+// `most` is for the stream with blocks, and `without` is the exact size of the one that has none.
+fn expect_at_most(scene: Scene, most: Int, without: Int? = none) {
   stream = send(scene, allow_blocks: true)
   expect_correct(scene, stream)
   expect stream.size <= most
-  expect send(scene, allow_blocks: false).size == without
+  if without is some(size) { expect send(scene, allow_blocks: false).size == size }
 }
 
 fn editor(text_of: fn(Int) -> Text) -> Screen {
@@ -39,7 +36,7 @@ expect line(1) == "READ FROM TO GIVING END TOTAL PERFORM"
 test "an editor scrolls past a field in every row, and the typing stays where it is" {
   typing = rectangle(corner: (2, 0), size: (20, 6))
   scene = update(editor(line), editor(row => line(row + 1)), typing)
-  expect_sizes(scene, most: 64, without: 988)
+  expect_at_most(scene, most: 64, without: 988)
 
   var shown = copy scene.before, expected = copy scene.wanted
   for row in 2..=21 {
@@ -54,7 +51,7 @@ test "an editor scrolls past a field in every row, and the typing stays where it
 
 test "an editor shifts sideways, with its cursor left alone or placed" {
   var scene = update(editor(line), editor(row => line(row)[8..]))
-  expect_sizes(scene, most: 24, without: 848)
+  expect_at_most(scene, most: 24, without: 848)
 
   scene.leave_cursor = false
   scene.wanted.move_cursor(1, 13)
@@ -65,14 +62,14 @@ test "an editor shifts sideways, with its cursor left alone or placed" {
 
 test "some lines are indented" {
   indented = editor(row => if 5 <= row <= 14 { "    {line(row)}" } else { line(row) })
-  expect_sizes(update(editor(line), indented), most: 56, without: 516)
+  expect_at_most(update(editor(line), indented), most: 56, without: 516)
 }
 
 test "a character is inserted in a line" {
   var before = Screen.new(24, 80), wanted = Screen.new(24, 80)
   before.put(5, 0, line(6))
   wanted.put(5, 0, "{line(6)[..3]}X{line(6)[3..]}")
-  expect_sizes(update(before, wanted), most: 18, without: 61)
+  expect_at_most(update(before, wanted), most: 18, without: 61)
 }
 
 fn panes(rows: Int, columns: Int, left: Int, right: Int) -> Screen {
@@ -86,8 +83,8 @@ fn panes(rows: Int, columns: Int, left: Int, right: Int) -> Screen {
 }
 
 test "two panes scroll opposite ways" {
-  expect_sizes(update(panes(24, 80, 1, 50), panes(24, 80, 2, 48)), most: 160, without: 1022)
-  expect_sizes(update(panes(62, 160, 1, 70), panes(62, 160, 2, 68)), most: 220, without: 3137)
+  expect_at_most(update(panes(24, 80, 1, 50), panes(24, 80, 2, 48)), most: 160, without: 1022)
+  expect_at_most(update(panes(62, 160, 1, 70), panes(62, 160, 2, 68)), most: 220, without: 3137)
 }
 
 fn window_at(row: Int, column: Int) -> Screen {
@@ -101,20 +98,14 @@ fn window_at(row: Int, column: Int) -> Screen {
 }
 
 test "a window moves diagonally" {
-  expect_sizes(update(window_at(4, 10), window_at(6, 15)), most: 48, without: 283)
-}
-
-fn page(first: Int) -> Screen {
-  var shown = Screen.new(24, 80)
-  for row in 0..24 { put_cut(edit shown, row, 0, line(first + row)) }
-  shown
+  expect_at_most(update(window_at(4, 10), window_at(6, 15)), most: 48, without: 283)
 }
 
 test "a page scrolls around a field, and text that comes out from under it is painted" {
-  scene = update(page(1), page(2), [Field { row: 10, column: 20, length: 10 }])
-  expect_sizes(scene, most: 125, without: 166)
+  scene = update(listing(1), listing(2), [Field { row: 10, column: 20, length: 10 }])
+  expect_at_most(scene, most: 125, without: 166)
 
-  var shown = page(1), expected = page(2)
+  var shown = listing(1), expected = listing(2)
   shown.put(10, 20, "##########")
   expected.put(10, 20, "##########")
   expect apply(shown, send(scene, allow_blocks: true)) == expected
@@ -125,23 +116,13 @@ test "a block that's tall, wide or neither takes one order, wherever it goes" {
   (height, width) = each((1, 30), (2, 12), (5, 5), (20, 1), (20, 2), (12, 40))
   (to, from) = each(((0, 1), (0, 0)), ((4, 0), (1, 2)), ((24 - height, 80 - width), (0, 3)))
   block = block_copy(to, size: (height, width), from)
-  scene = update(page(1), apply(page(1), stream_of([block])))
-  stream = send(scene, allow_blocks: true)
-  expect_correct(scene, stream)
-  expect stream.size <= block_order_size + 2
+  scene = update(listing(1), apply(listing(1), stream_of([block])))
+  expect_at_most(scene, block_order_size + 2)
 }
 
 test "each line is shifted by its own distance" {
   scene = update(editor(line), editor(row => line(row)[1 + row * row % 9..]))
-  stream = send(scene, allow_blocks: true)
-  expect_correct(scene, stream)
-  expect stream.size <= 20 * block_order_size + 2
-}
-
-fn expect_at_most(scene: Scene, most: Int) {
-  stream = send(scene, allow_blocks: true)
-  expect_correct(scene, stream)
-  expect stream.size <= most
+  expect_at_most(scene, 20 * block_order_size + 2)
 }
 
 test "a wide table scrolls past a field in each of its columns" {
@@ -212,36 +193,16 @@ test "generated moves nearly always cost ten bytes each, plus painting what's ne
   expect misses <= 1
 }
 
-fn any_scene(seed: u64) -> Scene {
-  each(
-    random_scene(seed, 10, 90),
-    text_scene(seed, 6, 80),
-    random_moves(seed, 12, 70, 1, 2).scene,
-    random_scroll(seed, 12, 70, field_count: 6),
-  )
-}
-
-// If the encoder gave up or failed the check, the stream without blocks would quietly be sent. So
-// this also asks the encoder itself, with no limit.
-fn expect_every_rule(scene: Scene) {
-  (stream, plain) = (send(scene, allow_blocks: true), send(scene, allow_blocks: false))
-  expect_correct(scene, stream)
-  found = scene.stream_with_blocks()
-  if found is some(with_blocks) { expect_correct(scene, with_blocks) }
-  expect stream
-    == if found is some(shorter) and shorter.size < plain.size { shorter } else { plain }
-}
-
 test "blocks are sent if they save bytes, and the screen comes out right" (seed: u64) {
   set_time_limit(120s)
-  expect_every_rule(any_scene(seed))
+  expect_every_rule(any_scene(seed, field_count: 6))
 }
 
 test "a stream with blocks depends on no typed cell, nor on a cursor that's left alone" (
   seed: u64,
 ) {
   set_time_limit(120s)
-  var rng = random.new(seed), scene = any_scene(seed)
+  var rng = random.new(seed), scene = any_scene(seed, field_count: 6)
   scene.leave_cursor = true
   left = send(scene, allow_blocks: true)
   size = scene.wanted.cell_count()
@@ -258,9 +219,9 @@ test "a stream with blocks depends on no typed cell, nor on a cursor that's left
 }
 
 test "the same calls are refused if blocks are allowed" {
-  expect encode(page(1), Screen.new(24, 79), allow_blocks: true) fails DifferentSizes {}
+  expect encode(listing(1), Screen.new(24, 79), allow_blocks: true) fails DifferentSizes {}
   typing = [Field { row: 23, column: 79, length: 2 }]
-  expect encode(page(1), page(2), typing, allow_blocks: true) fails OffScreen { .. }
+  expect encode(listing(1), listing(2), typing, allow_blocks: true) fails OffScreen { .. }
 }
 
 test "blocks are found on up to 256 rows of 256, and larger screens come out right without" {

@@ -1,7 +1,10 @@
 // Helpers that the tests of several modules share.
 
-import ./generators/scenes { Scene }
+import ./generators/moves { random_moves, random_scroll }
+import ./generators/scenes { Scene, random_scene, text_scene }
 import ./reference/model
+import ./reference/plain
+import ./repainter { encode }
 import ./screen { Field, Screen }
 import ./wire { Block, Order }
 
@@ -34,6 +37,35 @@ pub fn block_copy(to: (Int, Int), size: (Int, Int), from: (Int, Int)) -> Order {
 pub fn refusal<T, E: Shown>(call: fn() -> T fails E) -> Text? {
   _ = call() catch problem { return "{problem}" }
   none
+}
+
+// Tries each kind of generated scene. The one that scrolls has this many fields.
+pub fn any_scene(seed: u64, field_count: Int) -> Scene {
+  each(
+    random_scene(seed, 10, 90),
+    text_scene(seed, 6, 80),
+    random_moves(seed, 12, 70, 1, 2).scene,
+    random_scroll(seed, 12, 70, field_count),
+  )
+}
+
+pub fn send(scene: Scene, allow_blocks: Bool = false) -> List<u8> {
+  Scene { before, wanted, typing, leave_cursor, unknown } = scene
+  encode(before, wanted, typing, leave_cursor, allow_blocks, unknown)
+}
+
+// Tries an update with blocks and without. The check would hide a slip by sending a longer stream.
+// So this compares with the plain encoder, which has no stand-ins, and also asks the search for
+// blocks itself.
+pub fn expect_every_rule(scene: Scene) {
+  without = send(scene, allow_blocks: false)
+  expect_correct(scene, without)
+  expect without == plain.encode(scene)
+
+  found = scene.stream_with_blocks()
+  if found is some(with_blocks) { expect_correct(scene, with_blocks) }
+  expect send(scene, allow_blocks: true)
+    == if found is some(shorter) and shorter.size < without.size { shorter } else { without }
 }
 
 // Plays a stream on a terminal where someone has typed and moved the cursor since the host last

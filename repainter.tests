@@ -2,7 +2,7 @@ import random
 import ./generators/fields { field_at }
 import ./generators/scenes { Scene, random_scene, text_scene }
 import ./generators/tables { random_table, ruled_table }
-import ./helpers { expect_correct, refusal, screen_of, stream_of }
+import ./helpers { expect_correct, refusal, screen_of, send, stream_of }
 import ./reference/model
 import ./reference/plain
 
@@ -131,9 +131,14 @@ test "if nothing changes, leaving the cursor alone is the whole stream" {
   expect apply(shown, []) == Screen.new(rows, columns)
 }
 
-fn expect_every_rule(scene: Scene) {
-  stream = encode(scene.before, scene.wanted, scene.typing, scene.leave_cursor)
-  repainted = repaint(scene.wanted, scene.typing, scene.leave_cursor)
+fn send_repaint(scene: Scene) -> List<u8> {
+  repaint(scene.wanted, scene.typing, scene.leave_cursor)
+}
+
+// Holds an update and a repaint to the model's shortest streams, which only suits a small screen.
+fn expect_right_and_short(scene: Scene) {
+  stream = send(scene)
+  repainted = send_repaint(scene)
   expect_correct(scene, stream)
   expect_correct(scene, repainted)
   expect stream.size <= repainted.size <= model.clear_and_paint_size(scene)
@@ -142,28 +147,35 @@ fn expect_every_rule(scene: Scene) {
 }
 
 test "every rule holds on generated screens" (seed: u64) {
-  expect_every_rule(random_scene(seed, 8, 24))
+  expect_right_and_short(random_scene(seed, 8, 24))
 }
 
-test "a cursor that's left alone ends where it was, wherever any screen had it" (seed: u64) {
+fn expect_cursor_is_left_alone(
+  seed: u64,
+  stream_for: fn(Scene) -> List<u8> fails DifferentSizes | OffScreen,
+) {
   var rng = random.new(seed), scene = each(random_scene(seed, 8, 24), text_scene(seed, 3, 80))
-  is_repaint = each(false, true)
+  scene.leave_cursor = true
   size = scene.wanted.cell_count()
-  left = send(scene, is_repaint, leave_cursor: true)
+  left = stream_for(scene)
   for cursor in [0, rng.below(size), size - 1] {
     (scene.before.cursor_index, scene.wanted.cursor_index) = (rng.below(size), cursor)
-    placed = send(scene, is_repaint, leave_cursor: false)
+    placed = stream_for(Scene { ..scene, leave_cursor: false })
     var expected = apply(scene.before, placed)
     expected.cursor_index = scene.before.cursor_index
     expect apply(scene.before, left) == expected
-    expect send(scene, is_repaint, leave_cursor: true) == left
+    expect stream_for(scene) == left
     expect left.size <= placed.size + 2
   }
 }
 
-fn send(scene: Scene, is_repaint: Bool, leave_cursor: Bool) -> List<u8> {
-  if is_repaint { return repaint(scene.wanted, scene.typing, leave_cursor) }
-  encode(scene.before, scene.wanted, scene.typing, leave_cursor)
+test "a cursor that's left alone ends where it was, wherever any screen had it" (seed: u64) {
+  is_repaint = each(false, true)
+  expect_cursor_is_left_alone(seed, scene => if is_repaint {
+    send_repaint(scene)
+  } else {
+    send(scene)
+  })
 }
 
 // Each of four cells is blank or a letter in either attribute, before and after.
@@ -180,7 +192,7 @@ test "every rule holds on every tiny screen" {
     for wanted in screens {
       var scene = Scene { before, wanted, typing, leave_cursor }
       scene.wanted.cursor_index = index % 4
-      expect_every_rule(scene)
+      expect_right_and_short(scene)
     }
   }
 }
@@ -238,7 +250,7 @@ test "a row with a typed cell is neither copied nor copied over" {
   typing = [Field { row: each(0, 1), column: 5, length: 1 }]
   before = screen_of([one, two])
   wanted = each(screen_of([two, one]), screen_of([three, three]))
-  expect_every_rule(Scene { before, wanted, typing })
+  expect_right_and_short(Scene { before, wanted, typing })
 }
 
 fn noise(rows: Int, columns: Int) -> Screen {
@@ -301,8 +313,8 @@ test "the encoder never gives up or fails the check, however the fields fall" (s
     field_at(start, length, columns)
   })
 
-  expect encode(scene.before, scene.wanted, scene.typing, scene.leave_cursor) == plain.encode(scene)
-  expect repaint(scene.wanted, scene.typing, scene.leave_cursor) == plain.repaint(scene)
+  expect send(scene) == plain.encode(scene)
+  expect send_repaint(scene) == plain.repaint(scene)
 }
 
 // The host keeps its screen as README.md says. It changes the field too, while it's being typed in.
@@ -323,8 +335,9 @@ test "a terminal stays right through a session of updates and typing" (seed: u64
 
     wanted = text_scene(rng.next(), rows, columns).wanted
     leave_cursor = not typing.is_empty() and rng.chance(0.8)
-    stream = send(Scene { before: sent, wanted, typing }, is_repaint: rng.chance(0.1), leave_cursor)
-    expect_correct(Scene { before: shown, wanted, typing, leave_cursor }, stream)
+    scene = Scene { before: sent, wanted, typing, leave_cursor }
+    stream = if rng.chance(0.1) { send_repaint(scene) } else { send(scene) }
+    expect_correct(Scene { ..scene, before: shown }, stream)
     (sent, shown) = (apply(sent, stream), apply(shown, stream))
   }
 }

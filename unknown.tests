@@ -2,24 +2,12 @@
 
 import random
 import ./generators/fields { field_at, rectangle }
-import ./generators/moves { line, put_cut, random_moves, random_scroll }
+import ./generators/moves { line, listing, random_scroll }
 import ./generators/scenes { Scene, random_scene, text_scene }
-import ./helpers { expect_correct, screen_of }
+import ./helpers { any_scene, expect_correct, expect_every_rule, screen_of, send }
 import ./reference/model
-import ./reference/plain
 import ./repainter { apply, encode, repaint }
 import ./screen { Field, OffScreen, Position, Screen }
-
-fn send(scene: Scene, allow_blocks: Bool) -> List<u8> {
-  Scene { before, wanted, typing, leave_cursor, unknown } = scene
-  encode(before, wanted, typing, leave_cursor, allow_blocks, unknown)
-}
-
-fn listing(first_line: Int = 1, rows: Int = 24, columns: Int = 80) -> Screen {
-  var shown = Screen.new(rows, columns)
-  for row in 0..rows { put_cut(edit shown, row, 0, line(first_line + row)) }
-  shown
-}
 
 fn mending(take unknown: List<Field>) -> Scene {
   Scene { before: listing(), wanted: listing(), leave_cursor: true, unknown }
@@ -145,32 +133,9 @@ test "if every cell is both unknown and typed in, only the cursor's order is sen
   expect repaint(wanted, everything, leave_cursor) == expected
 }
 
-fn any_scene(seed: u64) -> Scene {
-  each(
-    random_scene(seed, 10, 90),
-    text_scene(seed, 6, 80),
-    random_moves(seed, 12, 70, 1, 2).scene,
-    random_scroll(seed, 12, 70, field_count: 2),
-  ).with_unknown(seed)
-}
-
-// The check would hide a slip by sending a longer stream. So this compares with the plain encoder,
-// which has no stand-ins, and also asks the search for blocks itself.
-fn expect_every_rule(scene: Scene) {
-  without = send(scene, allow_blocks: false)
-  expect_correct(scene, without)
-  expect without == plain.encode(scene)
-
-  Scene { wanted, leave_cursor, .. } = scene
-  found = scene.stream_with_blocks()
-  if found is some(with_blocks) { expect_correct(scene, with_blocks) }
-  expect send(scene, allow_blocks: true)
-    == if found is some(shorter) and shorter.size < without.size { shorter } else { without }
-}
-
 test "generated screens are mended, with the plain encoder's bytes or fewer" (seed: u64) {
   set_time_limit(120s)
-  expect_every_rule(any_scene(seed))
+  expect_every_rule(any_scene(seed, field_count: 2).with_unknown(seed))
 }
 
 test "mending takes no more than the shortest stream from left to right" (seed: u64) {
@@ -180,7 +145,7 @@ test "mending takes no more than the shortest stream from left to right" (seed: 
 
 test "a stream depends only on which cells are unknown, and on no typed cell" (seed: u64) {
   set_time_limit(120s)
-  var rng = random.new(seed), scene = any_scene(seed)
+  var rng = random.new(seed), scene = any_scene(seed, field_count: 2).with_unknown(seed)
   allow_blocks = rng.chance(0.7)
   expected = send(scene, allow_blocks)
   (is_unknown, columns) = (model.unknown_cells(scene), scene.wanted.columns)

@@ -20,6 +20,13 @@ pub fn put_cut(edit shown: Screen, row: Int, column: Int, text: Str, attribute: 
   shown.put(row, column, text.first_bytes(shown.columns - column), attribute)
 }
 
+// Returns a screen with a line in each row.
+pub fn listing(first_line: Int = 1, rows: Int = 24, columns: Int = 80) -> Screen {
+  var shown = Screen.new(rows, columns)
+  for row in 0..rows { put_cut(edit shown, row, 0, line(first_line + row)) }
+  shown
+}
+
 // A scene, and the blocks that were moved to make it.
 pub data Moves { scene: Scene, blocks: List<Block> }
 
