@@ -1,19 +1,16 @@
 #!/bin/sh
-# Holds bench/day.stet's totals of bytes to their limits. The plain encoder makes the same choice of
-# copies as the real one, so comparing the two can't show that the choice has got worse.
+# Holds bench/day.stet to its checksum without blocks, and to its total of bytes with them. The
+# plain encoder makes the same choice of copies as the real one, so comparing the two can't show
+# that the choice has got worse.
 set -eu
-most=80526111
 most_with_blocks=69912596
 folder=$(mktemp -d)
 trap 'rm -rf "$folder"' EXIT
 
 stet build bench/day.stet -o "$folder/day"
-"$folder/day" > "$folder/report"
-total=$(sed -n 's/ bytes, with checksum .*//p' "$folder/report")
-echo "The day took $total bytes, of $most allowed."
-test "$total" -le "$most"
 
 # A host that doesn't allow blocks gets the very bytes that it got before there were any.
+"$folder/day" > "$folder/report"
 grep 'with checksum cd54a60e085d908f$' "$folder/report"
 
 "$folder/day" --blocks > "$folder/report"
