@@ -24,6 +24,15 @@ pub const lane_count = 32
 pub type Place = i16 where 0 <= it <= max_cells
 pub type Lanes<T: Plain> = [T; lane_count]
 
+// An attribute and then a character, which are packed so that they share a lane.
+pub type Cell = u16
+
+inline fn cell_of(character: u8, attribute: u8) -> Cell { u16(attribute) * 256 + u16(character) }
+
+pub inline fn attribute_of(cell: Cell) -> u16 { cell >> 8 }
+
+pub inline fn character_of(cell: Cell) -> u16 { cell & 255 }
+
 // Cells to be painted from left to right. The cursor has to go from one end to the other.
 pub data Stretch { from: Size, to: Size, last_stale: Size } where from <= last_stale < to
 
@@ -35,9 +44,15 @@ const begins_flag: u8 = 8       // It doesn't continue a run.
 const hop_flag: u8 = 16
 
 // The stale cells are first..end, in a run of run_start..run_end. A hop goes from `first` to `end`,
-// in either direction, and has the attribute of the piece before it. `cell` has the first cell's
-// attribute and then its character.
-pub data Piece { run_start: Place, first: Place, end: Place, run_end: Place, cell: u16, flags: u16 }
+// in either direction, and has the attribute of the piece before it. `cell` is its first one.
+pub data Piece {
+  run_start: Place,
+  first: Place,
+  end: Place,
+  run_end: Place,
+  cell: Cell,
+  flags: u16,
+}
 
 // A vector's worth of pieces. The last group is filled out with zeros, which are empty hops.
 pub data Group {
@@ -45,11 +60,11 @@ pub data Group {
   firsts: Lanes<Place>,
   ends: Lanes<Place>,
   run_ends: Lanes<Place>,
-  cells: Lanes<u16>,
+  cells: Lanes<Cell>,
   flags: Lanes<u16>,
 }
 
-pub data Pieces { count: Size, groups: List<Group> }
+pub data Pieces { groups: List<Group> }
 
 // The pieces are first packed into one list, which has a part for each of these.
 table Column {
@@ -102,7 +117,7 @@ pub inline fn Group.piece(self, k: masks.Lane32) -> Piece {
 
 pub inline fn Piece.has(self, flag: u8) -> Bool { @flags & u16(flag) != 0 }
 
-pub inline fn Piece.is_space(self) -> Bool { @cell & 255 == u16(screen.space) }
+pub inline fn Piece.is_space(self) -> Bool { character_of(@cell) == u16(screen.space) }
 
 pub fn Pieces.new(wanted: Cells, facts: Survey, stale: [u64], stretches: [Stretch]) -> Pieces
     fails GaveUp {
@@ -115,7 +130,7 @@ pub fn Pieces.new(wanted: Cells, facts: Survey, stale: [u64], stretches: [Stretc
   capacity = stale_count + hops + lane_count
   var columns = List.filled(Column.all.size * capacity, u16(0))
   count = pack(segments, edit columns, capacity)
-  Pieces { count, groups: group(columns, capacity, count) }
+  Pieces { groups: group(columns, capacity, count) }
 }
 
 // Returns how many pieces the segments make.
@@ -139,7 +154,7 @@ simd fn pack(segments: Segments, edit columns: [u16], capacity: Size) -> Size fa
       (lanes_at(segments.characters, at), lanes_at(segments.attributes, at))
     run_start = lanes(k => if here[k] & begins_flag != 0 { first[k] } else { before[k] })
     run_end = lanes(k => if next[k] & begins_flag != 0 { end[k] } else { after[k] })
-    cell = lanes(k => u16(attributes[k]) * 256 + u16(characters[k]))
+    cell = lanes(k => cell_of(characters[k], attributes[k]))
     (first_order, last_order) =
       (packing.order<lane_count>(firsts), packing.order<lane_count>(lasts))
     append(edit columns, capacity, :run_start, first_count, run_start, first_order)

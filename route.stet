@@ -13,11 +13,14 @@ import cpu/simd512
 import ./bitmap { word_size }
 import ./doubt { GaveUp }
 import ./hops { Hops }
-import ./pieces { Group, Lanes, Piece, Pieces, Place, lane_count, lanes, max_cells }
-import ./wire { Opcode, max_count }
+import ./pieces {
+  Group, Lanes, Piece, Pieces, Place, attribute_of, character_of, lane_count, lanes, max_cells,
+}
+import ./wire { header_of, max_count }
 import ./survey
 
 const short: i16 = wire.max_short_count
+const max_short_operand: u16 = wire.max_short_count - 1
 const max_slack: i16 = 2
 
 // A place that may be a few short orders past the end of the screen.
@@ -159,12 +162,20 @@ pub simd fn Route.find(take found: Pieces) -> Route fails GaveUp {
 
     if masks.bitmask_x32(k => spans[k] > max_count) != 0 { can_be_written = false }
     sets_attribute = lanes(
-      k => u16(group.piece(k).has(pieces.stale_flag) & ((group.cells[k] ^ cells_before[k]) > 255))
+      k => u16(
+        group.piece(k).has(pieces.stale_flag)
+          & (attribute_of(group.cells[k]) != attribute_of(cells_before[k]))
+      )
     )
     var group_size: i32 = 0
     for k in 0..lane_count {
-      group_size += i32(costs[k])
-        + i32(if group.cells[k] >> 8 >= 16 { sets_attribute[k] * 2 } else { sets_attribute[k] })
+      group_size += i32(costs[k]) + i32(
+        if attribute_of(group.cells[k]) >= wire.max_short_count {
+          sets_attribute[k] * 2
+        } else {
+          sets_attribute[k]
+        }
+      )
     }
 
     size = Size.of(size + group_size) else fail GaveUp {}
@@ -378,15 +389,13 @@ inline fn Pair.then(self, more: Pair) -> Quad {
   Quad { bits: u32(@bits) | (u32(more.bits) << (@size * 8)), size: @size + more.size }
 }
 
-// Returns an order's header, or nothing if its count is 0.
-inline fn header(opcode: u16, count: i16) -> Pair {
+// Returns an order's header, given the one for an operand of 0, or nothing if its count is 0.
+inline fn header(base: u16, count: i16) -> Pair {
   operand = u16(max(count, 1) - 1)
-  long = opcode | wire.long_flag | (operand >> 8) | ((operand & 255) << 8)
-  bits = if count <= 0 { 0 } else if count <= short { opcode | operand } else { long }
+  long = base | wire.long_flag | (operand >> 8) | ((operand & 255) << 8)
+  bits = if count <= 0 { 0 } else if count <= short { base | operand } else { long }
   Pair { bits, size: u16(count > 0) + u16(count > short) }
 }
-
-inline fn code(opcode: Opcode) -> u16 { u16(Int(opcode) * 32) }
 
 // Each piece's bytes are a head, some of the screen's characters, and a tail.
 data GroupBytes {
@@ -404,27 +413,28 @@ simd fn GroupBytes.spell(edit self, group: Group, chosen: GroupChoice) {
   for k in 0..lane_count {
     piece = group.piece(k)
     orders = chosen.orders(piece, k, chosen.exits[k])
-    fill = if piece.is_space() { code(:erase) } else { code(:repeat) }
+    fill: u16 = if piece.is_space() { header_of(:erase) } else { header_of(:repeat) }
     attribute = header(
-      code(:set_attribute),
-      if chosen.sets_attribute[k] != 0 { i16(piece.cell >> 8) + 1 } else { 0 },
+      header_of(:set_attribute),
+      if chosen.sets_attribute[k] != 0 { i16(attribute_of(piece.cell)) + 1 } else { 0 },
     )
-    head = attribute.then(header(if orders.is_write { code(:write) } else { fill }, orders.count))
+    head =
+      attribute.then(header(if orders.is_write { header_of(:write) } else { fill }, orders.count))
 
     // A second fill, or a second jump, always has the longest count for a short header.
-    character = if piece.is_space() { 0 } else { (piece.cell & 255) << 8 }
+    character = if piece.is_space() { 0 } else { character_of(piece.cell) << 8 }
     second_fill = Pair {
-      bits: if orders.second_fill == 0 { 0 } else { fill | 15 | character },
+      bits: if orders.second_fill == 0 { 0 } else { fill | max_short_operand | character },
       size: if orders.second_fill == 0 { 0 } else if piece.is_space() { 1 } else { 2 },
     }
 
     is_two = (orders.near_jump > 0) & (orders.far_jump > 0)
     jump = header(
-      code(:jump_forward),
+      header_of(:jump_forward),
       if orders.near_jump > 0 { orders.near_jump } else { orders.far_jump },
     )
     tail = second_fill.then(Pair {
-      bits: if is_two { jump.bits | (15 << 8) } else { jump.bits },
+      bits: if is_two { jump.bits | (max_short_operand << 8) } else { jump.bits },
       size: if is_two { 2 } else { jump.size },
     })
 

@@ -8,7 +8,7 @@ part proofs/shortcuts
 import ./cell_set { CellSet, list_of }
 import ./effect { Effect, Source }
 import ./screen { space }
-import ./wire { Opcode }
+import ./wire { header_of }
 
 const lane_count = 64
 const table_size = 4 * lane_count
@@ -52,9 +52,6 @@ const same_attribute: u8 = 255
 
 const opcode_bits: u8 = 0xe0
 const long_flag: u8 = wire.long_flag
-
-// Returns the first byte of an order whose operand is 0.
-inline fn header_of(opcode: Opcode) -> u8 { u8(Int(opcode) * 32) }
 
 pub fn Shortcuts.new() -> Shortcuts { Shortcuts {} }
 

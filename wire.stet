@@ -84,6 +84,9 @@ BadStream is Shown {
   }
 }
 
+// Returns the first byte of an order whose operand is 0.
+pub inline fn header_of(opcode: Opcode) -> u8 { u8(Int(opcode) * 32) }
+
 pub fn header_size(count: Int) -> Int {
   if count <= max_short_count { 1 } else { 2 }
 }
@@ -118,9 +121,9 @@ pub inline fn put(edit stream: List<u8>, order: Order) {
 
 pub inline fn put_header(edit stream: List<u8>, opcode: Opcode, operand: Operand) {
   if operand < max_short_count {
-    stream.push(u8(Int(opcode) * 32 + operand))
+    stream.push(u8(Int(header_of(opcode)) + operand))
   } else {
-    stream.push(u8(Int(opcode) * 32 + long_flag + operand / 256))
+    stream.push(u8(Int(header_of(opcode)) + long_flag + operand / 256))
     stream.push(u8(operand % 256))
   }
 }
