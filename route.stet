@@ -14,7 +14,8 @@ import ./bitmap { word_size }
 import ./doubt { GaveUp }
 import ./hops { Hops }
 import ./pieces {
-  Group, Lanes, Piece, Pieces, Place, attribute_of, character_of, lane_count, lanes, max_cells,
+  Cell, Group, Lanes, Piece, Pieces, Place, attribute_of, character_of, lane_count, lanes,
+  max_cells,
 }
 import ./wire { header_of, max_count }
 import ./survey
@@ -45,6 +46,23 @@ data GroupProgress {
   slacks: Lanes<Slack>,
 }
 
+// The best write that ends where a piece does. Like a fill's, its cost counts from the end of the
+// piece before.
+data Write {
+  start: Place,
+  header_size: i16,
+  cost: i16,
+
+  // What's added to the slack on the way to the piece, and what's then left. With none left, the
+  // write starts at the piece.
+  slack_to: i16,
+  slack: i16,
+}
+
+// The best erase or repeat that paints a piece. One that ends by `short_end` has a short header,
+// and takes `short_cost`. Any other takes a byte more.
+data Fill { cost: i16, short_cost: i16, short_end: i16 }
+
 // How a piece is best painted.
 data Choice {
   progress: Progress,
@@ -57,6 +75,15 @@ data Choice {
   // What's added to a write's slack on the way to the piece, and then on the way across it.
   slack_to: i16,
   slack_across: i16,
+}
+
+// The parts of each lane's Choice, once they all agree with their neighbors.
+data Settled {
+  progress: GroupProgress,
+  costs: Lanes<i16>,
+  short_limits: Lanes<Reach>,
+  ends_with_write: Lanes<u16>,
+  spans: Lanes<i16>,
 }
 
 data GroupChoice {
@@ -104,14 +131,12 @@ inline fn later<T: Plain + Copy>(values: Lanes<T>, next: Lanes<T>) -> Lanes<T> {
   lanes(k => if k == lane_count - 1 { next[0] } else { values[k + 1] })
 }
 
-const usual_passes = 8
-
 pub simd fn Route.find(take found: Pieces) -> Route fails GaveUp {
   // The loop that goes a lane at a time would otherwise leave this with no version for AVX-512.
   simd512.enable()
   var choices = List<GroupChoice>(), size: Size = 0, can_be_written = true
   choices.reserve_exact(found.groups.size)
-  var last_ends: Lanes<Place> = [0; lane_count], last_cells: Lanes<u16> = [0; lane_count]
+  var last_ends: Lanes<Place> = [0; lane_count], last_cells: Lanes<Cell> = [0; lane_count]
   var last = GroupProgress {
     same_cost_to: last_ends,
     one_more_to: [0; lane_count],
@@ -120,77 +145,96 @@ pub simd fn Route.find(take found: Pieces) -> Route fails GaveUp {
   }
 
   for group in found.groups {
-    (ends_before, cells_before) = (earlier(group.ends, last_ends), earlier(group.cells, last_cells))
-    var guess = GroupProgress {
-      same_cost_to: group.run_ends,
-      one_more_to: lanes(k => group.run_ends[k] + short),
-      write_starts: group.firsts,
-      slacks: [0; lane_count],
-    }
-
-    var short_limits: Lanes<Reach> = [0; lane_count], ends_with_write: Lanes<u16> = [0; lane_count]
-    var costs: Lanes<i16> = [0; lane_count], spans: Lanes<i16> = [0; lane_count]
-
-    // Each pass settles at least one more lane.
-    is_in_long_write = last.write_starts[lane_count - 1] < last_ends[lane_count / 2]
-    first_slow_pass = if is_in_long_write { 0 } else { usual_passes - 1 }
-    for pass in 0..lane_count {
-      before = GroupProgress {
-        same_cost_to: earlier(guess.same_cost_to, last.same_cost_to),
-        one_more_to: earlier(guess.one_more_to, last.one_more_to),
-        write_starts: earlier(guess.write_starts, last.write_starts),
-        slacks: earlier(guess.slacks, last.slacks),
-      }
-
-      var changes: Lanes<i16> = [0; lane_count]
-      for k in 0..lane_count {
-        choice = choose(group.piece(k), ends_before[k], before.lane(k))
-        next = choice.progress
-        changes[k] = (next.same_cost_to ^ guess.same_cost_to[k])
-          | (next.one_more_to ^ guess.one_more_to[k])
-          | (next.write_start ^ guess.write_starts[k])
-          | (next.slack ^ guess.slacks[k])
-        (guess.same_cost_to[k], guess.one_more_to[k]) = (next.same_cost_to, next.one_more_to)
-        (guess.write_starts[k], guess.slacks[k]) = (next.write_start, next.slack)
-        (short_limits[k], ends_with_write[k]) = (choice.short_limit, u16(choice.ends_with_write))
-        (costs[k], spans[k]) = (choice.added_cost, choice.span)
-      }
-
-      if masks.bitmask_x32(k => changes[k] != 0) == 0 { break }
-      if pass % usual_passes == first_slow_pass { guess.follow_writes(group, ends_before, before) }
-    }
-
-    if masks.bitmask_x32(k => spans[k] > max_count) != 0 { can_be_written = false }
-    sets_attribute = lanes(
-      k => u16(
-        group.piece(k).has(pieces.stale_flag)
-          & (attribute_of(group.cells[k]) != attribute_of(cells_before[k]))
-      )
-    )
-    var group_size: i32 = 0
-    for k in 0..lane_count {
-      group_size += i32(costs[k]) + i32(
-        if attribute_of(group.cells[k]) >= wire.max_short_count {
-          sets_attribute[k] * 2
-        } else {
-          sets_attribute[k]
-        }
-      )
-    }
-
-    size = Size.of(size + group_size) else fail GaveUp {}
+    settled = settle(group, last, last_ends)
+    if masks.bitmask_x32(k => settled.spans[k] > max_count) != 0 { can_be_written = false }
+    sets_attribute = attribute_changes(group, last_cells)
+    size = Size.of(size + group_size(group, settled.costs, sets_attribute)) else fail GaveUp {}
     choices.push(GroupChoice {
-      progress: guess,
-      short_limits,
-      ends_with_write,
+      progress: settled.progress,
+      short_limits: settled.short_limits,
+      ends_with_write: settled.ends_with_write,
       sets_attribute,
       exits: [0; lane_count],
     })
 
-    (last, last_ends, last_cells) = (guess, group.ends, group.cells)
+    (last, last_ends, last_cells) = (settled.progress, group.ends, group.cells)
   }
 
   Route { size, can_be_written, pieces: found, choices }
+}
+
+// Returns 1 for each piece that has to set the attribute, given the cells of the group before.
+inline fn attribute_changes(group: Group, last_cells: Lanes<Cell>) -> Lanes<u16> {
+  cells_before = earlier(group.cells, last_cells)
+  lanes(k => {
+    is_new = attribute_of(group.cells[k]) != attribute_of(cells_before[k])
+    u16(group.piece(k).has(pieces.stale_flag) & is_new)
+  })
+}
+
+// Returns the bytes of a group's orders. The costs leave out those that set attributes, which are
+// the same on every path.
+inline fn group_size(group: Group, costs: Lanes<i16>, sets_attribute: Lanes<u16>) -> i32 {
+  var size: i32 = 0
+  for k in 0..lane_count {
+    has_long_header = attribute_of(group.cells[k]) > max_short_operand
+    size += i32(costs[k])
+      + i32(if has_long_header { sets_attribute[k] * 2 } else { sets_attribute[k] })
+  }
+
+  size
+}
+
+// Nearly every group settles within this many passes. Following its writes is slower than a pass,
+// so that's only done once in this many. It only changes the guess, and never the answer.
+const usual_passes = 8
+
+// Chooses how to paint each piece of a group, given the progress and the ends of the group before.
+inline fn settle(group: Group, last: GroupProgress, last_ends: Lanes<Place>) -> Settled {
+  ends_before = earlier(group.ends, last_ends)
+  var guess = GroupProgress {
+    same_cost_to: group.run_ends,
+    one_more_to: lanes(k => group.run_ends[k] + short),
+    write_starts: group.firsts,
+    slacks: [0; lane_count],
+  }
+
+  var short_limits: Lanes<Reach> = [0; lane_count], ends_with_write: Lanes<u16> = [0; lane_count]
+  var costs: Lanes<i16> = [0; lane_count], spans: Lanes<i16> = [0; lane_count]
+
+  // If one write covered the second half of the group before, it's likely to go on through this
+  // one. So its writes are followed after the first pass, without waiting to see that it's slow.
+  is_in_long_write = last.write_starts[lane_count - 1] < last_ends[lane_count / 2]
+  first_slow_pass = if is_in_long_write { 0 } else { usual_passes - 1 }
+
+  // Each pass settles at least one more lane.
+  for pass in 0..lane_count {
+    before = GroupProgress {
+      same_cost_to: earlier(guess.same_cost_to, last.same_cost_to),
+      one_more_to: earlier(guess.one_more_to, last.one_more_to),
+      write_starts: earlier(guess.write_starts, last.write_starts),
+      slacks: earlier(guess.slacks, last.slacks),
+    }
+
+    var changes: Lanes<i16> = [0; lane_count]
+    for k in 0..lane_count {
+      choice = choose(group.piece(k), ends_before[k], before.lane(k))
+      next = choice.progress
+      changes[k] = (next.same_cost_to ^ guess.same_cost_to[k])
+        | (next.one_more_to ^ guess.one_more_to[k])
+        | (next.write_start ^ guess.write_starts[k])
+        | (next.slack ^ guess.slacks[k])
+      (guess.same_cost_to[k], guess.one_more_to[k]) = (next.same_cost_to, next.one_more_to)
+      (guess.write_starts[k], guess.slacks[k]) = (next.write_start, next.slack)
+      (short_limits[k], ends_with_write[k]) = (choice.short_limit, u16(choice.ends_with_write))
+      (costs[k], spans[k]) = (choice.added_cost, choice.span)
+    }
+
+    if masks.bitmask_x32(k => changes[k] != 0) == 0 { break }
+    if pass % usual_passes == first_slow_pass { guess.follow_writes(group, ends_before, before) }
+  }
+
+  Settled { progress: guess, costs, short_limits, ends_with_write, spans }
 }
 
 // Works out each lane's write from its neighbor's, supposing that the rest of `before` is right.
@@ -220,13 +264,17 @@ inline fn GroupProgress.follow_writes(
   (@slacks, @write_starts) = (slacks, starts)
 }
 
-// Costs here count from the end of the piece before.
-inline fn choose(piece: Piece, end_before: Place, before: Progress) -> Choice {
-  Piece { run_start, first, end, run_end, .. } = piece
-  (is_stale, is_space) = (piece.has(pieces.stale_flag), piece.is_space())
-  first_cost = i16(first > before.same_cost_to) + i16(first > before.one_more_to)
-  start_cost = i16(run_start > before.same_cost_to) + i16(run_start > before.one_more_to)
+// Returns the bytes that it takes to go on from a piece's end to a place, by a jump or a longer
+// fill.
+inline fn Progress.cost_to(self, place: Place) -> i16 {
+  i16(place > @same_cost_to) + i16(place > @one_more_to)
+}
 
+inline fn weigh_write(piece: Piece, end_before: Place, before: Progress) -> Write {
+  Piece { first, end, .. } = piece
+  first_cost = before.cost_to(first)
+
+  // A write that goes on saves the jump to the piece, but has to send the cells in between.
   slack_to = if piece.has(pieces.cut_off_flag) {
     -max_slack
   } else {
@@ -234,68 +282,93 @@ inline fn choose(piece: Piece, end_before: Place, before: Progress) -> Choice {
   }
 
   slack = max(before.slack + slack_to, 0)
-  write_start = if slack == 0 { first } else { before.write_start }
-  write_header = 1 + i16(end - write_start > short)
-  write_cost = first_cost + (end - first) + write_header - slack
+  start = if slack == 0 { first } else { before.write_start }
+  header_size = 1 + i16(end - start > short)
+  cost = first_cost + (end - first) + header_size - slack
+  Write { start, header_size, cost, slack_to, slack }
+}
 
-  // These are the last places up to `first` that cost as much as the run's start, and at most a
-  // byte more. A fill has a short header if it ends by `short_end`.
-  one_more_end = min(first, before.one_more_to)
-  level_end = if start_cost == 0 {
-    run_start
+inline fn weigh_fill(piece: Piece, before: Progress) -> Fill {
+  start_cost = before.cost_to(piece.run_start)
+
+  // This is the last place up to the piece that costs as much to reach as its run's start.
+  latest_start = if start_cost == 0 {
+    piece.run_start
   } else if start_cost == 1 {
-    one_more_end
+    min(piece.first, before.one_more_to)
   } else {
-    first
+    piece.first
   }
 
-  next_level_end = if start_cost == 0 { one_more_end } else { first }
-  (short_cost, short_end) = (start_cost + 1 + i16(not is_space), level_end + short)
-  fill_cost = short_cost + i16(end > short_end)
-  ends_with_write =
-    piece.has(pieces.text_flag) | (not is_stale) | ((not is_space) & (write_cost <= fill_cost))
-  saving = if piece.has(pieces.text_flag) { 0 } else { max(write_cost - fill_cost, 0) }
-  cost = write_cost - saving
+  (short_cost, short_end) = (start_cost + 1 + i16(not piece.is_space()), latest_start + short)
+  Fill { cost: short_cost + i16(piece.end > short_end), short_cost, short_end }
+}
 
-  short_reach = min(run_end, short_end)
-  fill_reach = if cost > short_cost {
+// Returns how far the cursor can get for the cost of a piece, and for one byte more. A fill may go
+// on to the end of the run, and a short jump may follow it.
+inline fn Fill.reach(self, piece: Piece, cost: i16) -> (Place, Reach) {
+  Piece { end, run_end, .. } = piece
+  short_reach = min(run_end, @short_end)
+  fill_reach = if cost > @short_cost {
     run_end
-  } else if cost == short_cost {
+  } else if cost == @short_cost {
     short_reach
   } else {
     end
   }
 
   same_cost_to = max(end, fill_reach)
-  one_more_to = max(same_cost_to + short, if cost >= short_cost { run_end } else { short_reach })
+  (same_cost_to, max(same_cost_to + short, if cost >= @short_cost { run_end } else { short_reach }))
+}
 
-  // A write that's under way may reach one cell past `next_level_end` as cheaply.
-  is_next_as_cheap = first_cost + 1 + i16(first - write_start >= short) - slack == start_cost
+// Returns a Choice's `short_limit`.
+inline fn Fill.short_limit(self, piece: Piece, before: Progress, write: Write) -> Reach {
+  (first, start_cost) = (piece.first, before.cost_to(piece.run_start))
+
+  // This is the last place up to the piece that costs at most a byte more than its run's start.
+  next_level_end = if start_cost == 0 { min(first, before.one_more_to) } else { first }
+
+  // A write that's under way may reach one cell past that as cheaply.
+  is_next_as_cheap =
+    before.cost_to(first) + 1 + i16(first - write.start >= short) - write.slack == start_cost
+  if piece.is_space() {
+    max(next_level_end, @short_end)
+  } else if is_next_as_cheap {
+    first + 1
+  } else {
+    next_level_end
+  }
+}
+
+// Chooses between a write and a fill. Only a write can paint text, and a hop paints nothing.
+inline fn choose(piece: Piece, end_before: Place, before: Progress) -> Choice {
+  Piece { first, end, run_end, .. } = piece
+  (is_stale, is_text) = (piece.has(pieces.stale_flag), piece.has(pieces.text_flag))
+  (write, fill) = (weigh_write(piece, end_before, before), weigh_fill(piece, before))
+  saving = if is_text { 0 } else { max(write.cost - fill.cost, 0) }
+  cost = write.cost - saving
+  (same_cost_to, one_more_to) = fill.reach(piece, cost)
   Choice {
     progress: Progress {
       same_cost_to,
       one_more_to,
-      write_start,
-      slack: if is_stale { max(write_header - saving, 0) } else { 0 },
+      write_start: write.start,
+      slack: if is_stale { max(write.header_size - saving, 0) } else { 0 },
     },
-    added_cost: if is_stale { cost } else { first_cost },
-    short_limit: if is_space {
-      max(next_level_end, short_end)
-    } else if is_next_as_cheap {
-      first + 1
-    } else {
-      next_level_end
-    },
-    ends_with_write,
+    added_cost: if is_stale { cost } else { before.cost_to(first) },
+    short_limit: fill.short_limit(piece, before, write),
+    ends_with_write: is_text
+      | (not is_stale)
+      | ((not piece.is_space()) & (write.cost <= fill.cost)),
     span: (if is_stale { run_end } else { first })
-      - (if slack == 0 { end_before } else { write_start }),
-    slack_to,
+      - (if write.slack == 0 { end_before } else { write.start }),
+    slack_to: write.slack_to,
     slack_across: if not is_stale {
       -max_slack
-    } else if piece.has(pieces.text_flag) {
+    } else if is_text {
       max_slack
     } else {
-      fill_cost - first_cost - (end - first)
+      fill.cost - before.cost_to(first) - (end - first)
     },
   }
 }
