@@ -223,7 +223,7 @@ inline fn Batch.offer(edit self, lane: Lane, rank: Rank, repair: Estimates, edit
   require lane < @count
   proved require @is_in(stale), repair.are_within(@lines.size)
 
-  order = order_for(rank)
+  order = orders_by_rank[rank]
   size = wire.header_size(order.operand + 1)
     + repair_overhead * Int(repair.counts[lane] > 0)
     + Int(repair.sizes[lane])
@@ -352,6 +352,7 @@ inline fn Sources.compare(self, edit batch: Batch, lane: Lane, rank: Rank) fails
   batch.compare(lane, grid.row(source_row), @new.row(row))
 }
 
+// The same, given the cells of the source and of the row.
 inline fn Batch.compare(edit self, lane: Lane, source: Row, target: Row) {
   require source.characters.size == target.characters.size
 
@@ -395,7 +396,10 @@ fn Sources.sift(self, row: Size, to_beat: Score) -> Score {
   @new.sift(true, top, row, target, row, @has_typing, best)
 }
 
-inline fn order_for(rank: Rank) -> CopyOrder {
+// Every offer needs its order, and looking that up is quicker than working it out.
+const orders_by_rank: List<CopyOrder> = List.filled_by(4 * reach, rank => order_for(rank))
+
+fn order_for(rank: Rank) -> CopyOrder {
   if rows.is_new(rank) {
     CopyOrder { opcode: :copy_row_above, operand: rank / 4 }
   } else {
